@@ -19,3 +19,4 @@
 7. Appealing can't make things worse for me, and nobody who ruled on my case hears the appeal.
 
 ## Other rules
+- A role can't be corrected, even if it was given by mistake. The person needs another account.

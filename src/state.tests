@@ -1,9 +1,19 @@
 // These tests break each rule in `State.rules` on purpose. The routes never do, so nothing else
 // would notice if a rule were weakened or removed.
 
-// Returns whether the rules let `user_id` make this edit.
+// A course in which each person is named after their role.
+fn botany() -> State {
+  var state = State {}
+  for role in Role.all {
+    state.seats.insert(("botany", role.name), Seat { name: role.name, role })
+  }
+
+  state
+}
+
+// Returns whether the rules let `user_id` make this edit to that course.
 fn is_allowed(user_id: Str, make_edit: fn(edit State)) -> Bool {
-  before = State {}
+  before = botany()
   role = if user_id == "admin" { admin_role } else { 0 }
   var after = copy before, tx = saved_state.fake_tx(user_id, Moment.epoch(), role)
   make_edit(edit after)
@@ -15,4 +25,20 @@ test "only an administrator sets up a course" {
   course = Course { title: "Botany" }
   expect is_allowed("admin", state => state.courses.insert("botany", course))
   expect not is_allowed("ann", state => state.courses.insert("botany", course))
+}
+
+test "only an administrator gives out roles" {
+  seat = Seat { name: "bo", role: :panelist }
+  expect is_allowed("admin", state => state.seats.insert(("botany", "bo"), seat))
+  expect not is_allowed("instructor", state => state.seats.insert(("botany", "bo"), seat))
+}
+
+test "a person keeps one role in a course for good" {
+  key: (Text, Text) = ("botany", "screener")
+  expect is_allowed("admin", state => _ = state.seats.update(key, seat => seat.is_active = false))
+  expect not is_allowed(
+    "admin",
+    state => _ = state.seats.update(key, seat => seat.role = :panelist),
+  )
+  expect not is_allowed("admin", state => state.seats.remove(key))
 }
