@@ -1,0 +1,160 @@
+// Finds the passages that an assignment's submissions share, and groups those that are related.
+//
+// Supplied words are taken out first. A *run* is then `shortest_match` of the remaining words in a
+// row, and a passage is a stretch of overlapping runs that someone outside the team has too.
+import graph { UnionFind }
+import ./evidence { Evidence, MatchSize, Passage, WorkNumber }
+import ./supplied { Phrases }
+import ./words { Vocabulary, WordId }
+
+// These keep a scan's results small, even if a whole class hands in the same text.
+pub const max_sources = 10
+pub const max_passages = 100
+
+// Whose work a submission is. Those with the same authors are never matched with each other.
+pub type Authors = team(Int) | alone(WorkNumber)
+
+// `own` is the words that weren't supplied.
+data Work { authors: Authors, is_supplied: List<Bool>, own: List<WordId> }
+
+pub type Scan {
+  shortest_match: MatchSize,
+  vocabulary: Vocabulary,
+  phrases: Phrases,
+  works: List<Work> = [],
+}
+
+pub fn Scan.new(materials: [Text], shortest_match: MatchSize) -> Scan {
+  var vocabulary = Vocabulary()
+  phrases = Phrases.of(materials, edit vocabulary)
+  Scan { shortest_match, vocabulary, phrases }
+}
+
+// Adds the next submission that was handed in.
+pub fn Scan.add(edit self, text: Str, team: Int?) {
+  all_words = @vocabulary.read(text)
+  is_supplied = @phrases.mark(all_words)
+  own = own_positions(is_supplied).map(at => all_words[at])
+  authors: Authors = if team is some(number) {
+    :team(number)
+  } else {
+    :alone(WorkNumber(@works.size))
+  }
+
+  @works.push(Work { authors, is_supplied, own })
+}
+
+fn own_positions(is_supplied: [Bool]) -> List<Size> {
+  var positions = List<Size>()
+  for at, is_given in is_supplied {
+    if not is_given { positions.push(at) }
+  }
+
+  positions
+}
+
+// A submission that shares something. `group` is the earliest one that it's linked to, directly or
+// through others, and may be itself.
+pub data Suspect { work: WorkNumber, group: WorkNumber, evidence: Evidence }
+
+pub fn Scan.suspects(self) -> List<Suspect> {
+  runs = index_runs(@works, @shortest_match)
+  var links = UnionFind(), found = List<(WorkNumber, Evidence)>()
+  for number, work in @works {
+    passages = @passages_of(WorkNumber(number), runs, edit links)
+    if passages.is_empty() { continue }
+    kept = longest(passages, work.is_supplied)
+    left_out = passages.size - kept.size
+    found.push(
+      (
+        WorkNumber(number),
+        Evidence {
+          shortest_match: @shortest_match,
+          is_supplied: work.is_supplied,
+          passages: kept,
+          left_out,
+        },
+      )
+    )
+  }
+
+  groups = links.labels(@works.size)
+  found.map(((work, evidence)) => Suspect { work, group: WorkNumber(groups[work]), evidence })
+}
+
+type RunId = u32
+
+// `ids` has each submission's runs in order, where equal runs have the same id. `holders` lists the
+// submissions that have a run, in order, if there's more than one.
+data Runs { ids: List<List<RunId>>, holders: Map<RunId, List<WorkNumber>> }
+
+fn index_runs(works: [Work], size: MatchSize) -> Runs {
+  var runs = Runs { ids: [], holders: Map() }, first_holders = Map<[WordId], WorkNumber>()
+  for at, work in works {
+    number = WorkNumber(at)
+    var ids = List<RunId>()
+    for end in size..=work.own.size {
+      id = RunId(first_holders.position_or_insert(work.own[end - size..end], number))
+      ids.push(id)
+      first = first_holders.value_at(id)
+      if first == number { continue }
+      edit holders = runs.holders.get_or_insert_by(id, () => [first])
+      if holders.last() != number { holders.push(number) }
+    }
+
+    runs.ids.push(ids)
+  }
+
+  runs
+}
+
+// Returns a submission's passages in order, and links it to the work that they're shared with.
+fn Scan.passages_of(self, number: WorkNumber, runs: Runs, edit links: UnionFind) -> List<Passage> {
+  work = @works[number]
+  positions = own_positions(work.is_supplied)
+  var passages = List<Passage>()
+  for at, id in runs.ids[number] {
+    holders = runs.holders.get(id) else continue
+    sources = @earliest_outsiders(holders, work.authors)
+
+    // One link is enough, since each holder of this run makes its own.
+    _ = links.union(number, sources.first() else continue)
+    (start, end) = (positions[at], positions[at + @shortest_match - 1] + 1)
+    add_run(edit passages, Passage { start, end, sources, found_in: holders.size })
+  }
+
+  passages
+}
+
+fn Scan.earliest_outsiders(self, holders: [WorkNumber], authors: Authors) -> List<WorkNumber> {
+  var outsiders = List<WorkNumber>()
+  for holder in holders {
+    if @works[holder].authors != authors { outsiders.push(holder) }
+    if outsiders.size == max_sources { break }
+  }
+
+  outsiders
+}
+
+// A run that overlaps the last passage becomes part of it, so no word is in two passages.
+fn add_run(edit passages: List<Passage>, take run: Passage) {
+  if edit passages.last() is some(last) and run.start < last.end {
+    last.end = run.end
+    last.found_in = max(last.found_in, run.found_in)
+    if last.sources != run.sources {
+      last.sources.extend(run.sources)
+      last.sources.sort()
+      last.sources.dedup()
+      last.sources.truncate(max_sources)
+    }
+  } else {
+    passages.push(run)
+  }
+}
+
+fn longest(passages: [Passage], is_supplied: [Bool]) -> List<Passage> {
+  passages
+    .sorted_by(passage => -evidence.own_words(is_supplied, passage.start, passage.end))
+    .first_items(max_passages)
+    .sorted_by(passage => passage.start)
+}
