@@ -34,6 +34,38 @@ fn enroll(admin: TestClient, course: Str, name: Str, role: Str) -> TestClient {
   person
 }
 
+// A course with an instructor, a screener and one assignment. `course` and `assignment` are paths.
+data Class {
+  admin: TestClient,
+  course: Text,
+  assignment: Text,
+  instructor: TestClient,
+  screener: TestClient,
+}
+
+// Each person's name begins with `prefix`.
+fn new_class(prefix: Str = "", policy: Str = `{"shortest_match":5}`) -> Class {
+  admin = log_in("admin")
+  course = new_course(admin, "{prefix} botany")
+  instructor = enroll(admin, course, "{prefix}ivy", "instructor")
+  body =
+    `{"title":"TITLE","policy":POLICY}`.replace("TITLE", "{prefix} essay").replace("POLICY", policy)
+  id = instructor.post("{course}/assignments", body).text_at("id")
+  screener = enroll(admin, course, "{prefix}sam", "screener")
+  Class { admin, course, assignment: "{course}/assignments/{id}", instructor, screener }
+}
+
+fn Class.add(self, name: Str, role: Str) -> TestClient { enroll(@admin, @course, name, role) }
+
+fn Class.supply(self, text: Str) -> Reply {
+  body = json.object().put("title", "Handout").put("text", text).finish()
+  @instructor.post("{@assignment}/materials", body)
+}
+
+fn Class.set_teams(self, teams: List<List<Text>>) -> Reply {
+  @instructor.put("{@assignment}/teams", json.object().put("teams", teams).finish())
+}
+
 // ## Courses
 
 test "only an administrator creates a course" with scenarios {
@@ -75,15 +107,61 @@ test "someone who has left can come back, but not in another role" with scenario
   })
 }
 
+// ## Assignments
+
+test "an instructor sets an assignment, which only their course sees" with scenarios {
+  with_server(() => {
+    class = new_class(policy: `{"reply_days":7}`)
+    (ann, path) = (class.add("ann", "student"), "{class.course}/assignments")
+    expect ann.get(path).json_at("items.0.policy")
+      == `{"shortest_match":8,"reply_days":7,"appeal_days":14,"panel_size":3}`
+    expect ann.post(path, `{"title":"Mine"}`).status() == 403
+    expect sign_up("bo").get(path).status() == 404 and class.admin.get(path).status() == 404
+    for policy in [`{"panel_size":2}`, `{"reply_days":0}`, `{"shortest_match":4}`] {
+      expect class.instructor.post(path, `{"title":"T","policy":P}`.replace("P", policy)).status()
+        == 400
+    }
+  })
+}
+
+test "an assignment takes up to 200 materials of up to 10,000 words" with scenarios {
+  with_server(() => {
+    class = new_class()
+    expect class.supply("...").status() == 400 and class.supply("a ".repeat(10_001)).status() == 400
+    expect class.supply("a ".repeat(10_000)).status() == 204
+    for _ in 1..200 { expect class.supply("Why?").status() == 204 }
+    expect class.supply("Why?").text_at("error") == "full"
+    expect class.screener.get("{class.assignment}/materials").text_at("items.1.text") == "Why?"
+  })
+}
+
+test "a team is made of students, and nobody is in two" with scenarios {
+  with_server(() => {
+    class = new_class()
+    ann = class.add("ann", "student")
+    for name in ["bo", "cy"] { _ = class.add(name, "student") }
+    expect class.set_teams([["ann", "sam"]]).text_at("error") == "not_a_student"
+    expect class.set_teams([["ann", "nobody"]]).text_at("error") == "not_a_student"
+    expect class.set_teams([["ann", "bo"], ["Bo", "cy"]]).text_at("error") == "listed_twice"
+    expect class.set_teams([["ANN", "bo"]]).status() == 204
+    expect class.screener.get("{class.assignment}/teams").json_at("teams") == `[["ann","bo"]]`
+    expect ann.get("{class.assignment}/teams").status() == 403
+  })
+}
+
 // ## Every route
 
 // The next two tests find each route by themselves. A customer here is one course.
 fn set_up_customer(name: Str) -> Customer {
-  admin = log_in("admin")
-  course = new_course(admin, "{name} course")
+  class = new_class(name)
+  students = ["ann", "bo", "cy", "di"].map(first => class.add("{name}{first}", "student"))
+  spare = class.add("{name}ida", "instructor")
+  _ = class.supply("{name} asks why")
+  _ = class.set_teams([["{name}ann", "{name}bo"], ["{name}cy", "{name}di"]])
   Customer {
-    people: [enroll(admin, course, "{name}ivy", "instructor")],
-    staff: [admin],
+    people: [class.instructor, class.screener, students[0]],
+    leavers: [(spare, class.admin.new_request("DELETE", "{class.course}/people/{name}ida", ""))],
+    staff: [class.admin],
     staff_only: ["POST /courses", "/courses/:course/people/*"],
   }
 }

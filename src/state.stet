@@ -1,7 +1,9 @@
 // The stored data, and the rules that every change to it has to follow.
 import unicode
+import server/private_rows { Private }
 import server/saved_state { Tx }
 import server/store
+import ./policy { Policy }
 
 // The role that server/members gives the provider's administrators.
 pub const admin_role = 1
@@ -26,10 +28,23 @@ pub SeatIndexes is store.Indexes<(Text, Text), Seat> {
   }
 }
 
+pub data Assignment { title: Title, policy: Policy }
+
+// Text that the instructor gave the students, such as the question or a template.
+pub data Material { title: Title, text: Text }
+
+// The member ids of each team that may work together. Nobody is in two.
+pub data Teams { members: List<List<Text>> }
+
+// A `Private` row belongs to its course, and can only be read through access.stet.
 pub type State {
   pub courses: store.Table<Text, Course> = store.Table(),
   // By course and member.
   pub seats: store.Table<(Text, Text), Seat, store.InMemory, SeatIndexes> = store.Table(),
+  // These are by course and assignment, and then by their own id if an assignment has several.
+  pub assignments: store.Table<(Text, Text), Private<Assignment>> = store.Table(),
+  pub materials: store.Table<(Text, Text, Text), Private<Material>> = store.Table(),
+  pub teams: store.Table<(Text, Text), Private<Teams>> = store.Table(),
 }
 
 pub State is store.Tables
@@ -42,11 +57,20 @@ pub fn State.seat_named(self, course: Str, name: Str) -> (Text, Seat)? {
   (member, seat)
 }
 
+pub fn State.name_of(self, course: Str, member: Str) -> Text {
+  @seats.get((course, member))?.name else panic("a seat is never removed")
+}
+
+fn State.acts_as(self, course: Str, member: Str, role: Role) -> Bool {
+  @seats.get((course, member)) is some(seat) and seat.is_active and seat.role == role
+}
+
 pub State is saved_state.Stored {
   keeps_members = true
 
   fn rules(before: State, after: State, edit tx: Tx) {
-    State { courses, seats } = after  // A new table won't compile until it's listed here.
+    // A new table won't compile until it's listed here.
+    State { courses, seats, assignments, materials, teams } = after
 
     is_admin = tx.role >= admin_role
     by_admin = courses.all_changes(before.courses, (_, _, _) => is_admin)
@@ -56,5 +80,24 @@ pub State is saved_state.Stored {
     same_role =
       seats.all_changes(before.seats, (_, was, now) => was is none or was?.role == now?.role)
     tx.guard_rule("a person keeps one role in a course for good", same_role)
+
+    by_instructor = assignments.all_changes(
+      before.assignments,
+      ((course, _), _, _) => before.acts_as(course, tx.user_id, :instructor),
+    )
+      and materials.all_changes(
+        before.materials,
+        ((course, _, _), _, _) => before.acts_as(course, tx.user_id, :instructor),
+      )
+      and teams.all_changes(
+        before.teams,
+        ((course, _), _, _) => before.acts_as(course, tx.user_id, :instructor),
+      )
+    tx.guard_rule("only a course's instructor sets its work", by_instructor)
+
+    tx.guard_rule(
+      "supplied material is never taken back",
+      materials.all_old_rows(before.materials, _ => false),
+    )
   }
 }

@@ -1,6 +1,10 @@
 // These tests break each rule in `State.rules` on purpose. The routes never do, so nothing else
 // would notice if a rule were weakened or removed.
 
+fn material() -> Private<Material> {
+  Private("botany", Material { title: "Question", text: "Why?" })
+}
+
 // A course in which each person is named after their role.
 fn botany() -> State {
   var state = State {}
@@ -8,6 +12,7 @@ fn botany() -> State {
     state.seats.insert(("botany", role.name), Seat { name: role.name, role })
   }
 
+  state.materials.insert(("botany", "essay", "question"), material())
   state
 }
 
@@ -41,4 +46,22 @@ test "a person keeps one role in a course for good" {
     state => _ = state.seats.update(key, seat => seat.role = :panelist),
   )
   expect not is_allowed("admin", state => state.seats.remove(key))
+}
+
+test "only a course's instructor sets its work" {
+  assignment = Private("botany", Assignment { title: "Essay", policy: Policy {} })
+  teams = Private("botany", Teams { members: [] })
+  who = each(Role.all).name
+  may = who == "instructor"
+  expect is_allowed(who, state => state.assignments.put(("botany", "essay"), assignment)) == may
+  expect is_allowed(who, state => state.materials.put(("botany", "essay", "2"), material())) == may
+  expect is_allowed(who, state => state.teams.put(("botany", "essay"), teams)) == may
+  expect not is_allowed(who, state => state.teams.put(("zoology", "essay"), teams))
+}
+
+test "supplied material is never taken back" {
+  expect not is_allowed(
+    "instructor",
+    state => state.materials.remove(("botany", "essay", "question")),
+  )
 }

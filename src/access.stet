@@ -1,0 +1,65 @@
+// Who may do what in a course. Handlers look inside rows only through these functions.
+import error
+import server/http
+import server/private_rows { Private, Reader }
+import server/saved_state { Tx }
+import ./state { Assignment, Material, Role, State, Teams }
+
+// Who is asking. The fields are private, so that handlers can't test a role or read a row
+// themselves.
+pub check Viewer { reader: Reader, id: Text, role: Role }
+
+// Someone who isn't in the course gets 404, as if it didn't exist.
+fn admit(state: State, member: Str, course: Str) -> Viewer {
+  claim if succeeds { result.id == member and result.reader.owner == course }
+  claim if succeeds { state.seats.row((course, member))?.role == result.role }
+
+  seat = error.found(state.seats.get((course, member)))
+  if not seat.is_active { fail error.not_found() }
+  Viewer { reader: private_rows.read_as(course), id: member, role: seat.role }
+}
+
+pub fn viewer_for(state: State, caller: http.SignedIn<Text>, course: Str) -> Viewer {
+  admit(state, caller.id, course)
+}
+
+pub fn writer_for(state: State, tx: Tx, course: Str) -> Viewer { admit(state, tx.user_id, course) }
+
+pub fn Viewer.course(self) -> Str { @reader.owner }
+
+pub type Action = see_assignments | set_work | see_set_up
+
+table may(role: Role, action: Action) -> Bool {
+  _                        | :see_assignments => true
+  :instructor              | :set_work        => true
+  :instructor or :screener | :see_set_up      => true
+  _                        | _                => false
+}
+
+pub fn Viewer.permit(self, action: Action) {
+  if not may(@role, action) {
+    fail error.forbidden("your role can't do that", code: "not_allowed")
+  }
+}
+
+// ## Assignments
+
+pub fn read_assignment(viewer: Viewer, stored: Private<Assignment>) -> Assignment? {
+  stored.read(viewer.reader)
+}
+
+pub fn assignment(state: State, viewer: Viewer, id: Str, action: Action) -> Assignment {
+  viewer.permit(action)
+  stored = error.found(state.assignments.get((viewer.course(), id)))
+  error.found(read_assignment(viewer, stored))
+}
+
+pub fn read_material(viewer: Viewer, stored: Private<Material>) -> Material? {
+  if may(viewer.role, :see_set_up) { stored.read(viewer.reader) } else { none }
+}
+
+pub fn teams(state: State, viewer: Viewer, assignment_id: Str) -> Teams {
+  viewer.permit(:see_set_up)
+  stored = state.teams.get((viewer.course(), assignment_id)) else return Teams { members: [] }
+  error.found(stored.read(viewer.reader))
+}

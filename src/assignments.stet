@@ -1,0 +1,155 @@
+// The routes by which an instructor sets an assignment, with its material and permitted teams.
+import error
+import json { Json }
+import server/http { Created, Reply, Request, Response, SignedIn }
+import server/private_rows { Private }
+import server/verbs { Verbs }
+import ./access
+import ./paging { Listing, Wanted }
+import ./policy { Policy }
+import ./state { Assignment, database, Material, State, Teams, Title }
+import ./words
+
+pub fn add_routes(edit router: http.Router<Text>) {
+  router.write("POST /courses/:course/assignments", create)
+  router.read("GET /courses/:course/assignments", list)
+  router.write("POST /courses/:course/assignments/:id/materials", add_material)
+  router.read("GET /courses/:course/assignments/:id/materials", list_materials)
+  router.write("PUT /courses/:course/assignments/:id/teams", set_teams)
+  router.read("GET /courses/:course/assignments/:id/teams", show_teams)
+}
+
+// A submission or a piece of material, as it's sent.
+pub type Document = Text
+  where it.size <= 100_000 and 1 <= words.split(it).size <= 10_000,
+    "must have 1 to 10,000 words, in at most 100,000 bytes"
+
+const max_materials = 200
+
+data NewAssignment is Json { title: Title, policy: Policy = Policy {} }
+data AssignmentView is Json { id: Text, title: Text, policy: Policy }
+
+fn view(id: Str, assignment: Assignment) -> AssignmentView {
+  AssignmentView { id, title: assignment.title, policy: assignment.policy }
+}
+
+fn create(caller: SignedIn<Text>, request: Request, course: Str, new: NewAssignment) -> Response {
+  database.write(request, caller, (state, tx) => {
+    access.writer_for(state, tx, course).permit(:set_work)
+    id = tx.new_id()
+    assignment = Assignment { title: new.title, policy: new.policy }
+    state.assignments.insert((course, id), Private(course, assignment))
+    Created(view(id, assignment)).respond()
+  })
+}
+
+fn list(
+  caller: SignedIn<Text>,
+  request: Request,
+  course: Str,
+  wanted: Wanted,
+) -> Listing<AssignmentView> {
+  database.read(request, state => {
+    viewer = access.viewer_for(state, caller, course)
+    viewer.permit(:see_assignments)
+    rows = state.assignments.all().under(course)
+    paging.listing(rows.page(wanted.from, wanted.limit, ((_, id), stored) => {
+      view(id, try access.read_assignment(viewer, stored))
+    }))
+  })
+}
+
+// ## Supplied material
+
+data NewMaterial is Json { title: Title, text: Document }
+data MaterialView is Json { title: Text, text: Text }
+
+fn add_material(
+  caller: SignedIn<Text>,
+  request: Request,
+  course: Str,
+  id: Str,
+  new: NewMaterial,
+) -> Response {
+  database.write(request, caller, (state, tx) => {
+    viewer = access.writer_for(state, tx, course)
+    _ = access.assignment(state, viewer, id, :set_work)
+    count = state.materials.count_under((course, id))
+    if count >= max_materials {
+      fail error.conflict("an assignment has at most {max_materials} materials", code: "full")
+    }
+
+    material = Material { title: new.title, text: new.text }
+    state.materials.insert((course, id, tx.new_id()), Private(course, material))
+    http.empty(204)
+  })
+}
+
+fn list_materials(
+  caller: SignedIn<Text>,
+  request: Request,
+  course: Str,
+  id: Str,
+  wanted: Wanted,
+) -> Listing<MaterialView> {
+  database.read(request, state => {
+    viewer = access.viewer_for(state, caller, course)
+    _ = access.assignment(state, viewer, id, :see_set_up)
+    rows = state.materials.all().under((course, id))
+    paging.listing(rows.page(wanted.from, wanted.limit, (_, stored) => {
+      material = try access.read_material(viewer, stored)
+      MaterialView { title: material.title, text: material.text }
+    }))
+  })
+}
+
+// ## Permitted teams
+
+type TeamNames = List<Text> where 2 <= it.size <= 50, "must have 2 to 50 students"
+data NamedTeams is Json { teams: List<TeamNames> }
+
+fn set_teams(
+  caller: SignedIn<Text>,
+  request: Request,
+  course: Str,
+  id: Str,
+  new: NamedTeams,
+) -> Response {
+  database.write(request, caller, (state, tx) => {
+    viewer = access.writer_for(state, tx, course)
+    _ = access.assignment(state, viewer, id, :set_work)
+    state.teams.put((course, id), Private(course, look_up(state, course, new)))
+    http.empty(204)
+  })
+}
+
+fn look_up(state: State, course: Str, named: NamedTeams) -> Teams {
+  var placed = Set<Text>()
+  members = named.teams.map(names => names.map(name => {
+    found = state.seat_named(course, name)
+    (member, seat) = found else fail not_a_student()
+    if seat.role != :student { fail not_a_student() }
+    if not placed.add(member) {
+      fail error.bad_request("a student is listed twice", code: "listed_twice")
+    }
+
+    member
+  }))
+
+  Teams { members }
+}
+
+fn not_a_student() -> error.Error {
+  error.bad_request("a team has someone who isn't a student in this course", code: "not_a_student")
+}
+
+data TeamsView is Json { teams: List<List<Text>> }
+
+fn show_teams(caller: SignedIn<Text>, request: Request, course: Str, id: Str) -> TeamsView {
+  database.read(request, state => {
+    viewer = access.viewer_for(state, caller, course)
+    _ = access.assignment(state, viewer, id, :see_set_up)
+    members = access.teams(state, viewer, id).members
+    TeamsView { teams: members.map(team => team.map(member => state.name_of(course, member))) }
+  })
+}
