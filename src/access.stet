@@ -3,7 +3,7 @@ import error
 import server/http
 import server/private_rows { Private, Reader }
 import server/saved_state { Tx }
-import ./state { Assignment, Material, Role, State, Teams }
+import ./state { Assignment, Material, Role, State, Submission, Teams }
 
 // Who is asking. The fields are private, so that handlers can't test a role or read a row
 // themselves.
@@ -27,13 +27,14 @@ pub fn writer_for(state: State, tx: Tx, course: Str) -> Viewer { admit(state, tx
 
 pub fn Viewer.course(self) -> Str { @reader.owner }
 
-pub type Action = see_assignments | set_work | see_set_up
+pub type Action = see_assignments | set_work | see_set_up | hand_in | see_all_work
 
 table may(role: Role, action: Action) -> Bool {
-  _                        | :see_assignments => true
-  :instructor              | :set_work        => true
-  :instructor or :screener | :see_set_up      => true
-  _                        | _                => false
+  _                        | :see_assignments             => true
+  :instructor              | :set_work                    => true
+  :instructor or :screener | :see_set_up or :see_all_work => true
+  :student                 | :hand_in                     => true
+  _                        | _                            => false
 }
 
 pub fn Viewer.permit(self, action: Action) {
@@ -62,4 +63,13 @@ pub fn teams(state: State, viewer: Viewer, assignment_id: Str) -> Teams {
   viewer.permit(:see_set_up)
   stored = state.teams.get((viewer.course(), assignment_id)) else return Teams { members: [] }
   error.found(stored.read(viewer.reader))
+}
+
+// ## Submissions
+
+pub fn read_submission(viewer: Viewer, stored: Private<Submission>) -> read Submission? {
+  claim if result is some(work) and viewer.role == :student { work.student == viewer.id }
+
+  work = try stored.read(viewer.reader)
+  if may(viewer.role, :see_all_work) or work.student == viewer.id { work } else { none }
 }

@@ -7,12 +7,13 @@ import server/verbs { Verbs }
 import ./access
 import ./paging { Listing, Wanted }
 import ./policy { Policy }
-import ./state { Assignment, database, Material, State, Teams, Title }
+import ./state { Assignment, database, Material, Phase, State, Teams, Title }
 import ./words
 
 pub fn add_routes(edit router: http.Router<Text>) {
   router.write("POST /courses/:course/assignments", create)
   router.read("GET /courses/:course/assignments", list)
+  router.write("POST /courses/:course/assignments/:id/close", close)
   router.write("POST /courses/:course/assignments/:id/materials", add_material)
   router.read("GET /courses/:course/assignments/:id/materials", list_materials)
   router.write("PUT /courses/:course/assignments/:id/teams", set_teams)
@@ -27,10 +28,10 @@ pub type Document = Text
 const max_materials = 200
 
 data NewAssignment is Json { title: Title, policy: Policy = Policy {} }
-data AssignmentView is Json { id: Text, title: Text, policy: Policy }
+data AssignmentView is Json { id: Text, title: Text, policy: Policy, phase: Phase }
 
 fn view(id: Str, assignment: Assignment) -> AssignmentView {
-  AssignmentView { id, title: assignment.title, policy: assignment.policy }
+  AssignmentView { id, title: assignment.title, policy: assignment.policy, phase: assignment.phase }
 }
 
 fn create(caller: SignedIn<Text>, request: Request, course: Str, new: NewAssignment) -> Response {
@@ -56,6 +57,16 @@ fn list(
     paging.listing(rows.page(wanted.from, wanted.limit, ((_, id), stored) => {
       view(id, try access.read_assignment(viewer, stored))
     }))
+  })
+}
+
+fn close(caller: SignedIn<Text>, request: Request, course: Str, id: Str) -> Response {
+  database.write(request, caller, (state, tx) => {
+    viewer = access.writer_for(state, tx, course)
+    var assignment = access.assignment(state, viewer, id, :set_work)
+    if assignment.phase == :open { assignment.phase = :closed }
+    state.assignments.put((course, id), Private(course, assignment))
+    http.json_of(200, view(id, assignment))
   })
 }
 

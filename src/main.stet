@@ -15,14 +15,20 @@ import ./accounts
 import ./assignments
 import ./courses
 import ./state { admin_role, database }
+import ./submissions
 
-// A course's rows can only be read for someone who has a seat in it.
-claim never uses private_rows.read_as except [access.viewer_for, access.writer_for]
+// A course's rows can only be read for someone who has a seat in it, or to check a change.
+claim never uses private_rows.read_as except [
+  access.viewer_for,
+  access.writer_for,
+  state.State.rules,
+]
 
 fn add_routes(edit router: http.Router<Text>) {
   accounts.add_routes(edit router)
   courses.add_routes(edit router)
   assignments.add_routes(edit router)
+  submissions.add_routes(edit router)
   router.health("/healthz", () => true)
 }
 

@@ -1,8 +1,10 @@
 // These tests run the real server on a simulated network, disk and clock.
 import json
+import tasks
 import server/access_test { Customer }
 import server/request_search
 import server/scenarios { Reply, TestClient, anonymous, as_user }
+import server/two_worlds
 
 fn with_server(scene: fn()) {
   scenarios.run(main, settings: ["ADMIN_NAME=admin", "ADMIN_PASSWORD=admin long secret"], scene)
@@ -64,6 +66,14 @@ fn Class.supply(self, text: Str) -> Reply {
 
 fn Class.set_teams(self, teams: List<List<Text>>) -> Reply {
   @instructor.put("{@assignment}/teams", json.object().put("teams", teams).finish())
+}
+
+fn Class.hand_in(self, student: TestClient, text: Str) -> Reply {
+  student.post("{@assignment}/submissions", json.object().put("text", text).finish())
+}
+
+fn Class.close(self) {
+  expect @instructor.post("{@assignment}/close", "").status() == 200
 }
 
 // ## Courses
@@ -149,6 +159,57 @@ test "a team is made of students, and nobody is in two" with scenarios {
   })
 }
 
+// ## Submissions
+
+test "a student hands in once, until the assignment closes" with scenarios {
+  with_server(() => {
+    class = new_class()
+    (ann, bo) = (class.add("ann", "student"), class.add("bo", "student"))
+    expect class.hand_in(ann, "Leaves are green.").status() == 201
+    expect class.hand_in(ann, "Leaves are red.").text_at("error") == "already_handed_in"
+    expect class.hand_in(class.screener, "Leaves are blue.").status() == 403
+    class.close()
+    expect class.hand_in(bo, "Leaves are late.").text_at("error") == "closed"
+
+    for reader in [ann, class.instructor, class.screener] {
+      expect reader.get("{class.assignment}/submissions/ann").text_at("text") == "Leaves are green."
+    }
+
+    for other in [bo, class.add("pat", "panelist")] {
+      expect other.get("{class.assignment}/submissions/ann").status() == 404
+      expect other.get("{class.assignment}/submissions").status() == 403
+    }
+  })
+}
+
+test "students who hand in at the same time each get one submission" with scenarios {
+  with_server(() => {
+    class = new_class()
+    students = ["ann", "bo"].map(name => class.add(name, "student"))
+    statuses = simulate(only: [], () => {
+      tasks.map_index(4, i => class.hand_in(students[i % 2], "Leaves are green.").status())
+    })
+
+    expect statuses.sorted() == [201, 201, 409, 409]
+    expect class.screener.get("{class.assignment}/submissions").int_at("items.size") == 2
+  })
+}
+
+test "another student can't tell that Ann has handed in" with scenarios {
+  set_time_limit(5m)
+  two_worlds.run(with_server, worlds => {
+    class = new_class()
+    (ann, bo) = (class.add("ann", "student"), class.add("bo", "student"))
+    _ = worlds.secretly(
+      owner: ann,
+      outsiders: [bo, anonymous()],
+      () => class.hand_in(ann, "Leaves"),
+    )
+    _ = bo.put("{class.assignment}/teams", `{"teams":[["ann","bo"]]}`)
+    worlds.also_get(["{class.assignment}/submissions/ann"])
+  })
+}
+
 // ## Every route
 
 // The next two tests find each route by themselves. A customer here is one course.
@@ -158,6 +219,10 @@ fn set_up_customer(name: Str) -> Customer {
   spare = class.add("{name}ida", "instructor")
   _ = class.supply("{name} asks why")
   _ = class.set_teams([["{name}ann", "{name}bo"], ["{name}cy", "{name}di"]])
+  for student in students[..3] {
+    _ = class.hand_in(student, "{name} says that leaves are green")
+  }
+
   Customer {
     people: [class.instructor, class.screener, students[0]],
     leavers: [(spare, class.admin.new_request("DELETE", "{class.course}/people/{name}ida", ""))],

@@ -3,6 +3,7 @@ import unicode
 import server/private_rows { Private }
 import server/saved_state { Tx }
 import server/store
+import ./evidence { WorkNumber }
 import ./policy { Policy }
 
 // The role that server/members gives the provider's administrators.
@@ -28,13 +29,28 @@ pub SeatIndexes is store.Indexes<(Text, Text), Seat> {
   }
 }
 
-pub data Assignment { title: Title, policy: Policy }
+pub type Phase = open | closed
+
+pub data Assignment { title: Title, policy: Policy, phase: Phase = :open }
 
 // Text that the instructor gave the students, such as the question or a template.
 pub data Material { title: Title, text: Text }
 
 // The member ids of each team that may work together. Nobody is in two.
 pub data Teams { members: List<List<Text>> }
+
+pub data Submission { student: Text, handed_in_at: Moment, text: Text }
+
+pub type WorkKey = (Text, Text, WorkNumber)
+
+pub data SubmissionIndexes { student: store.Index<(Text, Text, Text)> }
+
+pub SubmissionIndexes is store.Indexes<WorkKey, Private<Submission>> {
+  fn add_keys(edit self, key: WorkKey, stored: Private<Submission>) {
+    (course, assignment, _) = key
+    @student.add_unique((course, assignment, stored.read_for_index(@student).student))
+  }
+}
 
 // A `Private` row belongs to its course, and can only be read through access.stet.
 pub type State {
@@ -45,6 +61,8 @@ pub type State {
   pub assignments: store.Table<(Text, Text), Private<Assignment>> = store.Table(),
   pub materials: store.Table<(Text, Text, Text), Private<Material>> = store.Table(),
   pub teams: store.Table<(Text, Text), Private<Teams>> = store.Table(),
+  pub submissions: store.Table<WorkKey, Private<Submission>, store.InMemory, SubmissionIndexes> =
+    store.Table(),
 }
 
 pub State is store.Tables
@@ -61,6 +79,11 @@ pub fn State.name_of(self, course: Str, member: Str) -> Text {
   @seats.get((course, member))?.name else panic("a seat is never removed")
 }
 
+pub fn State.work_of(self, course: Str, assignment: Str, student: Str) -> Private<Submission>? {
+  (_, stored) = try @submissions.find(it => it.student, (course, assignment, student))
+  stored
+}
+
 fn State.acts_as(self, course: Str, member: Str, role: Role) -> Bool {
   @seats.get((course, member)) is some(seat) and seat.is_active and seat.role == role
 }
@@ -70,7 +93,7 @@ pub State is saved_state.Stored {
 
   fn rules(before: State, after: State, edit tx: Tx) {
     // A new table won't compile until it's listed here.
-    State { courses, seats, assignments, materials, teams } = after
+    State { courses, seats, assignments, materials, teams, submissions } = after
 
     is_admin = tx.role >= admin_role
     by_admin = courses.all_changes(before.courses, (_, _, _) => is_admin)
@@ -99,5 +122,15 @@ pub State is saved_state.Stored {
       "supplied material is never taken back",
       materials.all_old_rows(before.materials, _ => false),
     )
+
+    handed_in_once = submissions.all_changes(before.submissions, ((course, id, _), was, now) => {
+      reader = private_rows.read_as(course)
+      was is none
+        and now?.read(reader)?.student == tx.user_id
+        and before.acts_as(course, tx.user_id, :student)
+        and before.assignments.get((course, id))?.read(reader)?.phase == :open
+    })
+
+    tx.guard_rule("a student hands in their own work in time, and it never changes", handed_in_once)
   }
 }

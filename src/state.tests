@@ -5,6 +5,10 @@ fn material() -> Private<Material> {
   Private("botany", Material { title: "Question", text: "Why?" })
 }
 
+fn work_by(student: Str, text: Str) -> Private<Submission> {
+  Private("botany", Submission { student, handed_in_at: Moment.epoch(), text })
+}
+
 // A course in which each person is named after their role.
 fn botany() -> State {
   var state = State {}
@@ -13,6 +17,12 @@ fn botany() -> State {
   }
 
   state.materials.insert(("botany", "essay", "question"), material())
+  for (id, phase) in [("essay", Phase.open), ("quiz", Phase.closed)] {
+    assignment = Assignment { title: id, policy: Policy {}, phase }
+    state.assignments.insert(("botany", id), Private("botany", assignment))
+  }
+
+  state.submissions.insert(("botany", "essay", 0), work_by("student", "First"))
   state
 }
 
@@ -64,4 +74,16 @@ test "supplied material is never taken back" {
     "instructor",
     state => state.materials.remove(("botany", "essay", "question")),
   )
+}
+
+fn may_hand_in(who: Str, author: Str, key: WorkKey) -> Bool {
+  is_allowed(who, state => state.submissions.put(key, work_by(author, "Second")))
+}
+
+test "a student hands in their own work in time, and it never changes" {
+  expect may_hand_in("student", "student", ("botany", "essay", 1))
+  expect not may_hand_in("student", "bo", ("botany", "essay", 1))
+  expect not may_hand_in("screener", "screener", ("botany", "essay", 1))
+  expect not may_hand_in("student", "student", ("botany", "quiz", 0))
+  expect not may_hand_in("student", "student", ("botany", "essay", 0))
 }
