@@ -18,6 +18,13 @@ pub type Stance = admit | deny | no_comment
 pub data Answer is Json { passage: Int, stance: Stance, explanation: Statement? = none }
 pub data Reply { answers: List<Answer>, sent_at: Moment }
 
+pub type Verdict = copied | not_copied
+
+pub data Vote is Json { passage: Int, verdict: Verdict, reason: Statement }
+pub data Ballot { panelist: Text, votes: List<Vote>, cast_at: Moment }
+
+pub data Appeal { passages: List<Int>, grounds: Statement, sent_at: Moment }
+
 pub type Case {
   pub readonly student: Text,
   pub readonly policy: Policy,
@@ -25,6 +32,9 @@ pub type Case {
   pub readonly notice: Notice? = none,
   pub readonly opened_at: Moment? = none,  // when the student was first shown the notice
   pub readonly reply: Reply? = none,
+  pub readonly ballots: List<Ballot> = [],
+  pub readonly appeal: Appeal? = none,
+  pub readonly appeal_ballots: List<Ballot> = [],
   pub readonly dismissal: Dismissal? = none,
 }
 
@@ -40,10 +50,13 @@ pub type Stage =
   | notified  // The student hasn't opened the notice.
   | awaiting_reply
   | hearing
+  | ruled  // There are findings against the student, and there's still time to appeal.
+  | appeal
+  | final
   | dismissed
   | void  // Material that was added later accounts for every passage at issue.
 
-pub type Refusal = wrong_stage(Stage) | wrong_passages
+pub type Refusal = wrong_stage(Stage) | wrong_passages | already_voted
 
 // The stage is worked out from the record and the time, so nothing has to run at a deadline.
 pub fn Case.stage(self, now: Moment) -> Stage {
@@ -54,8 +67,13 @@ pub fn Case.stage(self, now: Moment) -> Stage {
 
   if @at_issue().is_empty() { return :void }
   due = @reply_due() else return :notified
-  if @reply is none and now < due { return :awaiting_reply }
-  :hearing
+  if @reply is none and @ballots.is_empty() and now < due { return :awaiting_reply }
+  appeal_due = @appeal_due() else return :hearing
+  if @appeal is not none {
+    return if @is_full(@appeal_ballots) or @contested().is_empty() { :final } else { :appeal }
+  }
+
+  if now < appeal_due and not @upheld().is_empty() { :ruled } else { :final }
 }
 
 // The passages in the notice that are still matches.
@@ -65,6 +83,12 @@ pub fn Case.at_issue(self) -> List<Int> {
 }
 
 pub fn Case.reply_due(self) -> Moment? { (try @opened_at) + 24h * @policy.reply_days }
+
+pub fn Case.ruled_at(self) -> Moment? {
+  if @is_full(@ballots) { @ballots.last()?.cast_at } else { none }
+}
+
+pub fn Case.appeal_due(self) -> Moment? { (try @ruled_at()) + 24h * @policy.appeal_days }
 
 // Whether `ids` has one or more of `allowed`, and none twice.
 fn is_choice_from(ids: [Int], allowed: [Int]) -> Bool {
@@ -85,9 +109,10 @@ pub fn Case.notify(edit self, take notice: Notice) {
   @notice = notice
 }
 
+// Once a panelist has voted, the case is the panel's to decide.
 pub fn Case.dismiss(edit self, take dismissal: Dismissal) {
   stage = @stage(dismissal.at)
-  if stage is not :screening | :notified | :awaiting_reply | :hearing {
+  if stage is not :screening | :notified | :awaiting_reply | :hearing or not @ballots.is_empty() {
     fail Refusal.wrong_stage(stage)
   }
 
@@ -109,14 +134,111 @@ pub fn Case.open(edit self, now: Moment) {
   if @opened_at is none { @opened_at = now }
 }
 
-// The reply has to cover every passage, since it ends the student's chance to answer.
+// The reply has to cover every passage, since it ends the student's chance to answer. A late
+// one is still taken, until a panelist has voted without it.
 pub fn Case.answer(edit self, take reply: Reply) {
   stage = @stage(reply.sent_at)
-  if stage is not :awaiting_reply | :hearing or @reply is not none {
+  if stage is not :awaiting_reply | :hearing or @reply is not none or not @ballots.is_empty() {
     fail Refusal.wrong_stage(stage)
   }
 
   answered = reply.answers.map(answer => answer.passage)
   if not is_each_of(answered, @at_issue()) { fail Refusal.wrong_passages }
   @reply = reply
+}
+
+// ## The panel
+
+// Adds a ballot to the hearing or to the appeal, whichever is under way. The ballot that fills the
+// panel makes its ruling.
+pub fn Case.vote(edit self, take ballot: Ballot) {
+  stage = @stage(ballot.cast_at)
+  if stage is not :hearing | :appeal { fail Refusal.wrong_stage(stage) }
+  if @has_voted(ballot.panelist) { fail Refusal.already_voted }
+  wanted = if stage == :hearing { @at_issue() } else { @contested() }
+  if not is_each_of(ballot.votes.map(vote => vote.passage), wanted) { fail Refusal.wrong_passages }
+  if stage == :hearing { @ballots.push(ballot) } else { @appeal_ballots.push(ballot) }
+}
+
+pub fn Case.has_voted(self, panelist: Str) -> Bool {
+  @ballots.any(ballot => ballot.panelist == panelist)
+    or @appeal_ballots.any(ballot => ballot.panelist == panelist)
+}
+
+fn Case.is_full(self, ballots: [Ballot]) -> Bool { ballots.size >= @policy.panel_size }
+
+fn Ballot.says(self, id: Int, verdict: Verdict) -> Bool {
+  @votes.any(vote => vote.passage == id and vote.verdict == verdict)
+}
+
+// Whether a full panel's majority gave this verdict.
+fn Case.decides(self, ballots: [Ballot], id: Int, verdict: Verdict) -> Bool {
+  @is_full(ballots) and ballots.count(ballot => ballot.says(id, verdict)) > ballots.size / 2
+}
+
+// The passages that count as copied.
+pub fn Case.upheld(self) -> List<Int> {
+  @at_issue().filter(id => {
+    @decides(@ballots, id, :copied) and not @decides(@appeal_ballots, id, :not_copied)
+  })
+}
+
+pub fn Case.copied_words(self) -> Int { @evidence.words_in_all(@upheld()) }
+
+// A passage is `set_aside` if material that was added later accounts for it.
+pub type Outcome = upheld | cleared | overturned | set_aside
+
+// The reasons are those of each panel's majority.
+pub data Finding is Json {
+  passage: Int,
+  outcome: Outcome,
+  reasons: List<Text>,
+  appeal_reasons: List<Text>,
+}
+
+// One for each passage in the notice. There are none until the panel has ruled.
+pub fn Case.findings(self) -> List<Finding> {
+  if not @is_full(@ballots) { return [] }
+  notice = @notice else panic("there's no ballot without a notice")
+  upheld = @upheld()
+  notice.passages.map(id => {
+    outcome: Outcome = if upheld.has(id) {
+      :upheld
+    } else if not @evidence.stands(id) {
+      :set_aside
+    } else if @decides(@ballots, id, :copied) {
+      :overturned
+    } else {
+      :cleared
+    }
+
+    Finding {
+      passage: id,
+      outcome,
+      reasons: @reasons(@ballots, id),
+      appeal_reasons: @reasons(@appeal_ballots, id),
+    }
+  })
+}
+
+fn Case.reasons(self, ballots: [Ballot], id: Int) -> List<Text> {
+  ballots
+    .flat_map(ballot => ballot.votes.filter(vote => vote.passage == id))
+    .filter(vote => @decides(ballots, id, vote.verdict))
+    .map(vote => vote.reason)
+}
+
+// ## The appeal
+
+pub fn Case.lodge(edit self, take appeal: Appeal) {
+  stage = @stage(appeal.sent_at)
+  if stage != :ruled { fail Refusal.wrong_stage(stage) }
+  if not is_choice_from(appeal.passages, @upheld()) { fail Refusal.wrong_passages }
+  @appeal = appeal
+}
+
+// The passages in the appeal that are still matches.
+pub fn Case.contested(self) -> List<Int> {
+  appeal = @appeal else return []
+  appeal.passages.filter(id => @evidence.stands(id))
 }

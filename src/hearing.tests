@@ -92,3 +92,99 @@ test "a case is void once later material accounts for all that's at issue" {
   unscreened.discount(supplied_words(0, 30))
   expect unscreened.stage(day(2)) == :void
 }
+
+// A ballot whose reason for each vote is the panelist's name.
+fn ballot(panelist: Statement, copied: [Int], not_copied: [Int], at: Moment) -> Ballot {
+  votes = copied.map(passage => Vote { passage, verdict: :copied, reason: panelist })
+    + not_copied.map(passage => Vote { passage, verdict: :not_copied, reason: panelist })
+  Ballot { panelist, votes, cast_at: at }
+}
+
+fn appeal_of(passages: [Int], at: Moment) -> Appeal {
+  Appeal { passages: copy passages, grounds: "I wrote it.", sent_at: at }
+}
+
+// On day 20, a panel upheld passage 0 and cleared passage 2, each by two votes to one.
+fn ruled_case() -> Case {
+  var case = opened_case()
+  case.vote(ballot("pat", [0, 2], [], day(15)))
+  case.vote(ballot("pia", [], [0, 2], day(16)))
+  expect case.findings().is_empty() and case.upheld().is_empty()
+  case.vote(ballot("pol", [0], [2], day(20)))
+  case
+}
+
+test "a panel waits for the reply or its deadline, and votes on exactly what was shown" {
+  var case = opened_case()
+  expect case.vote(ballot("pat", [0, 2], [], day(15) - 1ms)) fails :wrong_stage(:awaiting_reply)
+  case.answer(denial_of([0, 2], day(2)))
+  expect case.vote(ballot("pat", [0, 1, 2], [], day(2))) fails :wrong_passages
+  expect case.vote(ballot("pat", [0], [], day(2))) fails :wrong_passages
+  expect case.vote(ballot("pat", [0, 2], [0], day(2))) fails :wrong_passages
+  case.vote(ballot("pat", [0], [2], day(2)))
+  expect case.vote(ballot("pat", [0], [2], day(2))) fails :already_voted
+}
+
+test "a late reply or a dismissal is taken until the first ballot, even if the clock goes back" {
+  var late = opened_case(), silent = opened_case()
+  late.answer(denial_of([0, 2], day(40)))
+  silent.vote(ballot("pat", [0, 2], [], day(15)))
+  at = day(each(2, 16))
+  expect silent.answer(denial_of([0, 2], at)) fails :wrong_stage(:hearing)
+  expect silent.dismiss(dismissal_at(at)) fails :wrong_stage(:hearing)
+}
+
+test "a majority decides each passage" {
+  var case = ruled_case()
+  expect case.findings() == [
+    Finding { passage: 0, outcome: :upheld, reasons: ["pat", "pol"], appeal_reasons: [] },
+    Finding { passage: 2, outcome: :cleared, reasons: ["pia", "pol"], appeal_reasons: [] },
+  ]
+  expect case.copied_words() == 10
+  expect case.vote(ballot("pru", [0, 2], [], day(21))) fails :wrong_stage(:ruled)
+}
+
+test "a student who is cleared has nothing to appeal" {
+  var case = opened_case()
+  for name in ["pat", "pia", "pol"] { case.vote(ballot(name, [], [0, 2], day(15))) }
+  expect case.stage(day(15)) == :final and case.copied_words() == 0
+}
+
+test "only upheld findings can be appealed, once and in time" {
+  var case = ruled_case()
+  expect case.lodge(appeal_of([0], day(34))) fails :wrong_stage(:final)
+  expect case.lodge(appeal_of([0, 2], day(21))) fails :wrong_passages
+  case.lodge(appeal_of([0], day(34) - 1ms))
+  expect case.lodge(appeal_of([0], day(21))) fails :wrong_stage(:appeal)
+  expect case.stage(day(9_000)) == :appeal
+}
+
+test "a new panel's majority settles the appeal" {
+  var case = ruled_case()
+  case.lodge(appeal_of([0], day(21)))
+  expect case.vote(ballot("pia", [], [0], day(22))) fails :already_voted
+  expect case.vote(ballot("ada", [0, 2], [], day(22))) fails :wrong_passages
+  case.vote(ballot("ada", [], [0], day(22)))
+  case.vote(ballot("abe", [0], [], day(22)))
+  expect case.upheld() == [0] and case.findings()[0].appeal_reasons.is_empty()
+  if each(true, false) {
+    case.vote(ballot("avi", [], [0], day(22)))
+    expect case.findings()[0].outcome == :overturned and case.copied_words() == 0
+    expect case.findings()[0].appeal_reasons == ["ada", "avi"]
+  } else {
+    case.vote(ballot("avi", [0], [], day(22)))
+    expect case.findings()[0].outcome == :upheld and case.copied_words() == 10
+  }
+
+  expect case.stage(day(22)) == :final
+}
+
+test "later material reduces a finding, and then sets it aside" {
+  var case = ruled_case()
+  case.lodge(appeal_of([0], day(21)))
+  case.discount(supplied_words(0, 2))
+  expect case.copied_words() == 8 and case.stage(day(22)) == :appeal
+  case.discount(supplied_words(2, 3))
+  expect case.findings()[0].outcome == :set_aside and case.copied_words() == 0
+  expect case.stage(day(22)) == :final
+}
