@@ -3,7 +3,7 @@ import error
 import server/http
 import server/private_rows { Private, Reader }
 import server/saved_state { Tx }
-import ./state { Assignment, Material, Role, State, Submission, Teams }
+import ./state { Assignment, CaseFile, Material, Role, State, Submission, Teams }
 
 // Who is asking. The fields are private, so that handlers can't test a role or read a row
 // themselves.
@@ -27,12 +27,13 @@ pub fn writer_for(state: State, tx: Tx, course: Str) -> Viewer { admit(state, tx
 
 pub fn Viewer.course(self) -> Str { @reader.owner }
 
-pub type Action = see_assignments | set_work | see_set_up | hand_in | see_all_work
+pub type Action = see_assignments | set_work | see_set_up | hand_in | see_all_work | screen
 
 table may(role: Role, action: Action) -> Bool {
   _                        | :see_assignments             => true
   :instructor              | :set_work                    => true
   :instructor or :screener | :see_set_up or :see_all_work => true
+  :screener                | :screen                      => true
   :student                 | :hand_in                     => true
   _                        | _                            => false
 }
@@ -59,6 +60,11 @@ pub fn read_material(viewer: Viewer, stored: Private<Material>) -> Material? {
   if may(viewer.role, :see_set_up) { stored.read(viewer.reader) } else { none }
 }
 
+pub fn material_texts(state: State, viewer: Viewer, assignment_id: Str) -> List<Text> {
+  stored = state.materials.all().under((viewer.course(), assignment_id)).values()
+  stored.map(each => error.found(read_material(viewer, each)).text)
+}
+
 pub fn teams(state: State, viewer: Viewer, assignment_id: Str) -> Teams {
   viewer.permit(:see_set_up)
   stored = state.teams.get((viewer.course(), assignment_id)) else return Teams { members: [] }
@@ -72,4 +78,11 @@ pub fn read_submission(viewer: Viewer, stored: Private<Submission>) -> read Subm
 
   work = try stored.read(viewer.reader)
   if may(viewer.role, :see_all_work) or work.student == viewer.id { work } else { none }
+}
+
+// ## Cases
+
+// Returns none if the viewer may not see this case now.
+pub fn read_case(viewer: Viewer, stored: Private<CaseFile>, _now: Moment) -> read CaseFile? {
+  if viewer.role == :screener { stored.read(viewer.reader) } else { none }
 }

@@ -70,6 +70,12 @@ fn close(caller: SignedIn<Text>, request: Request, course: Str, id: Str) -> Resp
   })
 }
 
+fn refuse_if_scanned(assignment: Assignment) {
+  if assignment.phase == :scanned {
+    fail error.conflict("the assignment has been scanned", code: "scanned")
+  }
+}
+
 // ## Supplied material
 
 data NewMaterial is Json { title: Title, text: Document }
@@ -84,7 +90,7 @@ fn add_material(
 ) -> Response {
   database.write(request, caller, (state, tx) => {
     viewer = access.writer_for(state, tx, course)
-    _ = access.assignment(state, viewer, id, :set_work)
+    refuse_if_scanned(access.assignment(state, viewer, id, :set_work))
     count = state.materials.count_under((course, id))
     if count >= max_materials {
       fail error.conflict("an assignment has at most {max_materials} materials", code: "full")
@@ -128,7 +134,7 @@ fn set_teams(
 ) -> Response {
   database.write(request, caller, (state, tx) => {
     viewer = access.writer_for(state, tx, course)
-    _ = access.assignment(state, viewer, id, :set_work)
+    refuse_if_scanned(access.assignment(state, viewer, id, :set_work))
     state.teams.put((course, id), Private(course, look_up(state, course, new)))
     http.empty(204)
   })

@@ -62,7 +62,7 @@ pub fn Evidence.standing(self) -> List<Int> {
 }
 
 // Returns this evidence with more of its words marked as supplied.
-pub fn Evidence.discounted(self, also_supplied: [Bool]) -> Evidence {
+pub fn Evidence.discounted(take self, also_supplied: [Bool]) -> Evidence {
   require also_supplied.size == @is_supplied.size
 
   is_supplied = List.filled_by(@is_supplied.size, at => @is_supplied[at] or also_supplied[at])

@@ -56,6 +56,8 @@ pub type Stage =
   | dismissed
   | void  // Material that was added later accounts for every passage at issue.
 
+pub Stage is Json
+
 pub type Refusal = wrong_stage(Stage) | wrong_passages | already_voted
 
 // The stage is worked out from the record and the time, so nothing has to run at a deadline.

@@ -14,6 +14,7 @@ import ./access
 import ./accounts
 import ./assignments
 import ./courses
+import ./scans
 import ./state { admin_role, database }
 import ./submissions
 
@@ -29,6 +30,7 @@ fn add_routes(edit router: http.Router<Text>) {
   courses.add_routes(edit router)
   assignments.add_routes(edit router)
   submissions.add_routes(edit router)
+  scans.add_routes(edit router)
   router.health("/healthz", () => true)
 }
 

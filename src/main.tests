@@ -76,6 +76,13 @@ fn Class.close(self) {
   expect @instructor.post("{@assignment}/close", "").status() == 200
 }
 
+fn Class.scan(self) -> Reply { @instructor.post("{@assignment}/scan", "") }
+
+fn Class.groups(self) -> Reply { @screener.get("{@assignment}/groups") }
+
+const on_light = "Leaves catch the light with green pigment"
+const on_roots = "Roots draw water up from the deep soil"
+
 // ## Courses
 
 test "only an administrator creates a course" with scenarios {
@@ -210,7 +217,91 @@ test "another student can't tell that Ann has handed in" with scenarios {
   })
 }
 
+// ## Scans
+
+test "a scan discounts material and teamwork, and groups the rest" with scenarios {
+  with_server(() => {
+    class = new_class()
+    (question, teamwork) = ("Say how a plant feeds itself", "We grew our beans in two jars")
+    essays: List<(Text, Text)> = [
+      ("ann", "{question}. {on_light}."),
+      ("bo", "{question}? {teamwork}."),
+      ("cy", "{teamwork}!"),
+      ("di", "{on_roots}, and {on_light}"),
+      ("ed", on_roots),
+      ("flo", "one two three four five"),
+      ("gus", "One, two, three, four, five."),
+    ]
+    for (name, text) in essays {
+      expect class.hand_in(class.add(name, "student"), text).status() == 201
+    }
+
+    expect class.scan().text_at("error") == "not_closed"
+    class.close()
+    expect class.supply(question).status() == 204
+      and class.set_teams([["bo", "cy"]]).status() == 204
+    expect class.scan().body == `{"cases":5,"groups":2}`
+
+    found = class.groups()
+    names = ["0.cases.0", "0.cases.1", "0.cases.2", "1.cases.0", "1.cases.1"].map(
+      at => found.text_at("groups.{at}.student")
+    )
+    expect names == ["ann", "di", "ed", "flo", "gus"]
+    expect found.int_at("groups.0.cases.0.shared_words") == 7
+    expect found.int_at("groups.0.cases.0.total_words") == 13
+    expect class.instructor.get("{class.assignment}/groups").status() == 403
+
+    class.close()
+    expect class.scan().text_at("error") == "scanned"
+    expect class.set_teams([]).text_at("error") == "scanned"
+  })
+}
+
+// A closed assignment in which Ann and Bo handed in the same words.
+fn class_with_twins() -> Class {
+  class = new_class()
+  for name in ["ann", "bo"] { _ = class.hand_in(class.add(name, "student"), on_light) }
+  class.close()
+  class
+}
+
+test "a team that's accepted during a scan is never missed" with scenarios {
+  with_server(() => {
+    class = class_with_twins()
+    (_, _, team) = simulate(only: [], () => {
+      tasks.all(() => class.scan(), () => class.scan(), () => class.set_teams([["ann", "bo"]]))
+    })
+
+    if team.status() == 204 {
+      expect class.groups().int_at("groups.size") == 0
+    } else {
+      expect class.groups().int_at("groups.0.cases.size") == 2
+    }
+  })
+}
+
+test "whatever fails during a scan, trying again leaves each student one case" with scenarios {
+  with_server(() => {
+    class = class_with_twins()
+    first = simulate(() => class.scan())
+    second = class.scan()
+    if first.end is :status(200) { expect second.status() == 409 }
+    expect class.groups().int_at("groups.0.cases.size") == 2
+  })
+}
+
 // ## Every route
+
+// Sets the class a second assignment, for which every student hands in the same text, and scans it.
+fn scanned_copy(class: Class, name: Str, students: [TestClient]) -> Class {
+  body = `{"title":"NAME quiz","policy":{"panel_size":1}}`.replace("NAME", name)
+  id = class.instructor.post("{class.course}/assignments", body).text_at("id")
+  quiz = Class { ..class, assignment: "{class.course}/assignments/{id}" }
+  for student in students { _ = quiz.hand_in(student, "{on_light}, says {name}") }
+  quiz.close()
+  expect quiz.scan().status() == 200 and quiz.groups().int_at("groups.size") == 1
+  quiz
+}
 
 // The next two tests find each route by themselves. A customer here is one course.
 fn set_up_customer(name: Str) -> Customer {
@@ -223,6 +314,7 @@ fn set_up_customer(name: Str) -> Customer {
     _ = class.hand_in(student, "{name} says that leaves are green")
   }
 
+  _ = scanned_copy(class, name, students)
   Customer {
     people: [class.instructor, class.screener, students[0]],
     leavers: [(spare, class.admin.new_request("DELETE", "{class.course}/people/{name}ida", ""))],

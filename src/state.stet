@@ -4,6 +4,7 @@ import server/private_rows { Private }
 import server/saved_state { Tx }
 import server/store
 import ./evidence { WorkNumber }
+import ./hearing { Case }
 import ./policy { Policy }
 
 // The role that server/members gives the provider's administrators.
@@ -29,7 +30,7 @@ pub SeatIndexes is store.Indexes<(Text, Text), Seat> {
   }
 }
 
-pub type Phase = open | closed
+pub type Phase = open | closed | scanned
 
 pub data Assignment { title: Title, policy: Policy, phase: Phase = :open }
 
@@ -52,6 +53,19 @@ pub SubmissionIndexes is store.Indexes<WorkKey, Private<Submission>> {
   }
 }
 
+// A case and the submission that it's about. Related cases of an assignment have the same `group`.
+pub data CaseFile { assignment: Text, work: WorkNumber, group: WorkNumber, case: Case }
+
+pub data CaseIndexes { work: store.Index<WorkKey> }
+
+pub CaseIndexes is store.Indexes<(Text, Text), Private<CaseFile>> {
+  fn add_keys(edit self, key: (Text, Text), stored: Private<CaseFile>) {
+    (course, _) = key
+    file = stored.read_for_index(@work)
+    @work.add_unique((course, file.assignment, file.work))
+  }
+}
+
 // A `Private` row belongs to its course, and can only be read through access.stet.
 pub type State {
   pub courses: store.Table<Text, Course> = store.Table(),
@@ -62,6 +76,9 @@ pub type State {
   pub materials: store.Table<(Text, Text, Text), Private<Material>> = store.Table(),
   pub teams: store.Table<(Text, Text), Private<Teams>> = store.Table(),
   pub submissions: store.Table<WorkKey, Private<Submission>, store.InMemory, SubmissionIndexes> =
+    store.Table(),
+  // By course and id.
+  pub cases: store.Table<(Text, Text), Private<CaseFile>, store.InMemory, CaseIndexes> =
     store.Table(),
 }
 
@@ -93,7 +110,7 @@ pub State is saved_state.Stored {
 
   fn rules(before: State, after: State, edit tx: Tx) {
     // A new table won't compile until it's listed here.
-    State { courses, seats, assignments, materials, teams, submissions } = after
+    State { courses, seats, assignments, materials, teams, submissions, cases } = after
 
     is_admin = tx.role >= admin_role
     by_admin = courses.all_changes(before.courses, (_, _, _) => is_admin)
@@ -132,5 +149,11 @@ pub State is saved_state.Stored {
     })
 
     tx.guard_rule("a student hands in their own work in time, and it never changes", handed_in_once)
+
+    by_right_person = cases.all_changes(before.cases, ((course, _), was, now) => {
+      was is none and now is not none and before.acts_as(course, tx.user_id, :instructor)
+    })
+
+    tx.guard_rule("each step of a case is taken by the right person", by_right_person)
   }
 }

@@ -1,3 +1,5 @@
+import ./evidence { Evidence, Passage }
+
 // These tests break each rule in `State.rules` on purpose. The routes never do, so nothing else
 // would notice if a rule were weakened or removed.
 
@@ -7,6 +9,16 @@ fn material() -> Private<Material> {
 
 fn work_by(student: Str, text: Str) -> Private<Submission> {
   Private("botany", Submission { student, handed_in_at: Moment.epoch(), text })
+}
+
+fn new_case() -> Case {
+  passage = Passage { start: 0, end: 8, sources: [1], found_in: 2 }
+  evidence = Evidence { shortest_match: 8, is_supplied: List.filled(8, false), passages: [passage] }
+  Case("student", Policy { panel_size: 1 }, evidence)
+}
+
+fn filed(take case: Case) -> Private<CaseFile> {
+  Private("botany", CaseFile { assignment: "essay", work: 0, group: 0, case })
 }
 
 // A course in which each person is named after their role.
@@ -86,4 +98,10 @@ test "a student hands in their own work in time, and it never changes" {
   expect not may_hand_in("screener", "screener", ("botany", "essay", 1))
   expect not may_hand_in("student", "student", ("botany", "quiz", 0))
   expect not may_hand_in("student", "student", ("botany", "essay", 0))
+}
+
+test "only an instructor's scan begins a case" {
+  who = each(Role.all).name
+  expect is_allowed(who, state => state.cases.insert(("botany", "1"), filed(new_case())))
+    == (who == "instructor")
 }

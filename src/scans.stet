@@ -1,0 +1,138 @@
+// The routes that scan a closed assignment, and show its cases in groups.
+import codec
+import error
+import json { Json }
+import server/http { Request, Response, SignedIn }
+import server/private_rows { Private }
+import server/verbs { Verbs }
+import ./access { Viewer }
+import ./hearing { Case, Stage }
+import ./matching { Scan }
+import ./state { Assignment, CaseFile, database, State, Teams }
+
+// Enough for the largest assignment.
+const whole_assignment = http.Options { time_limit: 5m, cpu: 60s, memory: 4 << 30 }
+
+pub fn add_routes(edit router: http.Router<Text>) {
+  router.with(whole_assignment, group => {
+    group.write("POST /courses/:course/assignments/:id/scan", scan)
+  })
+
+  router.read("GET /courses/:course/assignments/:id/groups", list_groups)
+}
+
+// What a scan depends on that can still change after the assignment has closed. Material is never
+// edited or removed, so its count is enough.
+data Basis { material_count: Int, teams: Teams }
+
+fn basis_of(state: State, viewer: Viewer, id: Str) -> Basis {
+  Basis {
+    material_count: state.materials.count_under((viewer.course(), id)),
+    teams: access.teams(state, viewer, id),
+  }
+}
+
+fn ready_to_scan(state: State, viewer: Viewer, id: Str) -> Assignment {
+  assignment = access.assignment(state, viewer, id, :set_work)
+  match assignment.phase {
+    :open => fail error.conflict("close the assignment first", code: "not_closed")
+    :closed => assignment
+    :scanned => fail error.conflict("the assignment has been scanned", code: "scanned")
+  }
+}
+
+fn find_cases(state: State, viewer: Viewer, id: Str) -> List<CaseFile> {
+  policy = ready_to_scan(state, viewer, id).policy
+  var team_of = Map<Text, Int>()
+  for number, team in access.teams(state, viewer, id).members {
+    for member in team { team_of[member] = number }
+  }
+
+  var comparison = Scan(access.material_texts(state, viewer, id), policy.shortest_match)
+  var students = List<Text>()
+  for row in state.submissions.all().under((viewer.course(), id)) {
+    work = access.read_submission(viewer, row.value()) else panic("an instructor reads all work")
+    comparison.add(work.text, team_of.get(work.student))
+    students.push(work.student)
+  }
+
+  comparison.suspects().map(suspect => CaseFile {
+    assignment: id,
+    work: suspect.work,
+    group: suspect.group,
+    case: Case(students[suspect.work], policy, suspect.evidence),
+  })
+}
+
+data Scanned is Json { cases: Int, groups: Int }
+
+// The search is too long for a change, which would hold up every other writer. So it runs first,
+// and the change checks that its answer is still right.
+fn scan(caller: SignedIn<Text>, request: Request, course: Str, id: Str) -> Response {
+  (basis, files) = database.read(request, state => {
+    viewer = access.viewer_for(state, caller, course)
+    found = find_cases(state, viewer, id)
+    (basis_of(state, viewer, id), found)
+  })
+
+  database.write(request, caller, (state, tx) => {
+    viewer = access.writer_for(state, tx, course)
+    assignment = ready_to_scan(state, viewer, id)
+    if basis_of(state, viewer, id) != basis { fail changed_meanwhile() }
+    state.assignments.put((course, id), Private(course, Assignment {
+      ..assignment,
+      phase: :scanned,
+    }))
+
+    // Ids in sequence would tell a student where their case falls among the others.
+    for file in files {
+      state.cases.insert((course, codec.hex(Random.bytes(16))), Private(course, file))
+    }
+
+    http.json_of(200, Scanned {
+      cases: files.size,
+      groups: files.count(file => file.group == file.work),
+    })
+  })
+}
+
+fn changed_meanwhile() -> error.Error {
+  error.conflict("the assignment changed meanwhile, so try again", code: "try_again")
+}
+
+// ## Groups
+
+// This is the only place that shows a score, and only screeners see it.
+data ScoredCase is Json {
+  id: Text,
+  student: Text,
+  stage: Stage,
+  shared_words: Int,
+  total_words: Int,
+}
+
+data Group is Json { cases: List<ScoredCase> }
+data Groups is Json { groups: List<Group> }
+
+// Groups, and the cases in each, are in the order that the work was handed in.
+fn list_groups(caller: SignedIn<Text>, request: Request, course: Str, id: Str) -> Groups {
+  now = Clock.now()
+  database.read(request, state => {
+    viewer = access.viewer_for(state, caller, course)
+    _ = access.assignment(state, viewer, id, :screen)
+    var groups = Map<Int, List<ScoredCase>>()
+    for row in state.cases.all_by(it => it.work).under((course, id)) {
+      file = access.read_case(viewer, row.value(), now) else panic("a screener reads every case")
+      found = file.case.evidence
+      groups.get_or_insert(file.group, []).push(ScoredCase {
+        id: row.key().1,
+        student: state.name_of(course, file.case.student),
+        stage: file.case.stage(now),
+        shared_words: found.words_in_all(found.standing()),
+        total_words: found.is_supplied.size,
+      })
+    }
+
+    Groups { groups: groups.map((_, cases) => Group { cases }) }
+  })
+}
