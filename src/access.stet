@@ -3,6 +3,8 @@ import error
 import server/http
 import server/private_rows { Private, Reader }
 import server/saved_state { Tx }
+import ./evidence { WorkNumber }
+import ./hearing { Case }
 import ./state { Assignment, CaseFile, Material, Role, State, Submission, Teams }
 
 // Who is asking. The fields are private, so that handlers can't test a role or read a row
@@ -37,6 +39,8 @@ table may(role: Role, action: Action) -> Bool {
   :student                 | :hand_in                     => true
   _                        | _                            => false
 }
+
+pub fn Viewer.may(self, action: Action) -> Bool { may(@role, action) }
 
 pub fn Viewer.permit(self, action: Action) {
   if not may(@role, action) {
@@ -85,4 +89,29 @@ pub fn read_submission(viewer: Viewer, stored: Private<Submission>) -> read Subm
 // Returns none if the viewer may not see this case now.
 pub fn read_case(viewer: Viewer, stored: Private<CaseFile>, _now: Moment) -> read CaseFile? {
   if viewer.role == :screener { stored.read(viewer.reader) } else { none }
+}
+
+pub fn case_file(state: State, viewer: Viewer, id: Str, now: Moment) -> CaseFile {
+  stored = error.found(state.cases.get((viewer.course(), id)))
+  file = read_case(viewer, stored, now) else fail error.not_found()
+  file
+}
+
+// The ids of the passages that someone who may see this case is shown.
+pub fn visible_passages(_viewer: Viewer, case: Case) -> List<Int> {
+  List.filled_by(case.evidence.passages.size, id => id)
+}
+
+// The submission that a case is about, to quote its passages from.
+pub fn case_text(state: State, viewer: Viewer, file: CaseFile) -> Text {
+  key = (copy viewer.course(), file.assignment, file.work)
+  state.submissions.get(key)?.read(viewer.reader)?.text else panic("a case's submission is kept")
+}
+
+pub fn author_name(state: State, viewer: Viewer, assignment_id: Str, work: WorkNumber) -> Text {
+  author = state.submissions.read((viewer.course(), assignment_id, work), stored => {
+    stored.read(viewer.reader)?.student else panic("a submission belongs to its course")
+  })
+
+  state.name_of(viewer.course(), author else panic("a source's submission is kept"))
 }

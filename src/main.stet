@@ -13,6 +13,7 @@ import server/saved_state
 import ./access
 import ./accounts
 import ./assignments
+import ./cases
 import ./courses
 import ./scans
 import ./state { admin_role, database }
@@ -31,6 +32,7 @@ fn add_routes(edit router: http.Router<Text>) {
   assignments.add_routes(edit router)
   submissions.add_routes(edit router)
   scans.add_routes(edit router)
+  cases.add_routes(edit router)
   router.health("/healthz", () => true)
 }
 

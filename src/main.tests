@@ -290,6 +290,64 @@ test "whatever fails during a scan, trying again leaves each student one case" w
   })
 }
 
+// ## Screening
+
+// Ann, and then Bo, handed in work that shares two passages. The cases are paths.
+data Affair { class: Class, ann: TestClient, bo: TestClient, anns_case: Text, bos_case: Text }
+
+fn Class.case_at(self, position: Int) -> Text {
+  "{@course}/cases/{@groups().text_at("groups.0.cases.{position}.id")}"
+}
+
+fn new_affair(policy: Str = `{"shortest_match":5}`) -> Affair {
+  class = new_class(policy: policy)
+  (ann, bo) = (class.add("ann.lee", "student"), class.add("bo.diaz", "student"))
+  _ = class.supply("Second part")
+  _ = class.hand_in(ann, "By Ann Lee. {on_light}. Privately, I like ferns. {on_roots}.")
+  _ = class.hand_in(bo, "LEAVES catch the light (second part) with green pigment; also: {on_roots}")
+  class.close()
+  expect class.scan().status() == 200
+  Affair { class, ann, bo, anns_case: class.case_at(0), bos_case: class.case_at(1) }
+}
+
+fn Class.notify(self, case: Str, passages: List<Int>, message: Str = "Please explain.") -> Reply {
+  body = json.object().put("passages", passages).put("message", message).finish()
+  @screener.post("{case}/notice", body)
+}
+
+test "a screener sees every passage, and chooses which to ask about" with scenarios {
+  with_server(() => {
+    Affair { class, bos_case, anns_case, .. } = new_affair()
+    seen = class.screener.get(bos_case)
+    expect seen.text_at("stage") == "screening" and seen.int_at("passages.size") == 2
+    expect seen.text_at("passages.0.text")
+      == "LEAVES catch the light (second part) with green pigment"
+    expect seen.json_at("passages.0.supplied") == `["second part"]`
+    expect seen.int_at("passages.0.words") == 7
+    expect seen.json_at("passages.0.sources") == `[{"student":"ann.lee","handed_in":"before"}]`
+
+    expect class.notify(bos_case, [2]).text_at("error") == "wrong_passages"
+    expect class.notify(bos_case, [1]).json_at("notice.passages") == "[1]"
+    expect class.notify(bos_case, [0]).text_at("error") == "wrong_stage"
+    dismissed = class.screener.post("{anns_case}/dismissal", `{"reason":"She was first."}`)
+    expect dismissed.text_at("screening.dismissed_because") == "She was first."
+
+    listed = class.screener.get("{class.course}/cases?stage=notified")
+    expect listed.int_at("items.size") == 1 and listed.text_at("items.0.student") == "bo.diaz"
+  })
+}
+
+test "nobody but a screener learns of a case that's being screened" with scenarios {
+  with_server(() => {
+    Affair { class, bo, bos_case, .. } = new_affair()
+    for other in [bo, class.instructor, class.add("pat", "panelist")] {
+      expect other.get(bos_case).status() == 404
+      expect other.get("{class.course}/cases").int_at("items.size") == 0
+      expect other.post("{bos_case}/dismissal", `{"reason":"No."}`).status() == 403
+    }
+  })
+}
+
 // ## Every route
 
 // Sets the class a second assignment, for which every student hands in the same text, and scans it.
@@ -314,7 +372,10 @@ fn set_up_customer(name: Str) -> Customer {
     _ = class.hand_in(student, "{name} says that leaves are green")
   }
 
-  _ = scanned_copy(class, name, students)
+  quiz = scanned_copy(class, name, students)
+  _ = quiz.notify(quiz.case_at(0), [0], "{name} asks")
+  _ = quiz.screener.get("{quiz.course}/cases")
+  _ = quiz.screener.post("{quiz.case_at(3)}/dismissal", `{"reason":"A stock phrase."}`)
   Customer {
     people: [class.instructor, class.screener, students[0]],
     leavers: [(spare, class.admin.new_request("DELETE", "{class.course}/people/{name}ida", ""))],

@@ -151,9 +151,35 @@ pub State is saved_state.Stored {
     tx.guard_rule("a student hands in their own work in time, and it never changes", handed_in_once)
 
     by_right_person = cases.all_changes(before.cases, ((course, _), was, now) => {
-      was is none and now is not none and before.acts_as(course, tx.user_id, :instructor)
+      reader = private_rows.read_as(course)
+      file = now?.read(reader) else return false
+      earlier = was?.read(reader) else return before.acts_as(course, tx.user_id, :instructor)
+      seat = before.seats.get((course, tx.user_id)) else return false
+      (earlier.assignment, earlier.work, earlier.group) == (file.assignment, file.work, file.group)
+        and is_own_step(earlier.case, file.case, seat, tx)
     })
 
     tx.guard_rule("each step of a case is taken by the right person", by_right_person)
   }
+}
+
+// Whether a change only adds to a case's record, and only what's this person's to add.
+fn is_own_step(was: Case, now: Case, seat: Seat, tx: Tx) -> Bool {
+  is_screener = seat.is_active and seat.role == :screener
+  (was.student, was.policy) == (now.student, now.policy)
+    and was.evidence == now.evidence
+    and is_kept_or_added(
+      was.notice,
+      now.notice,
+      notice => is_screener and notice.screener == tx.user_id,
+    )
+    and is_kept_or_added(
+      was.dismissal,
+      now.dismissal,
+      ending => is_screener and ending.screener == tx.user_id,
+    )
+}
+
+fn is_kept_or_added<T: Equal>(was: T?, now: T?, may_add: fn(T) -> Bool) -> Bool {
+  was == now or (was is none and now is some(added) and may_add(added))
 }

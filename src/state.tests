@@ -1,4 +1,5 @@
 import ./evidence { Evidence, Passage }
+import ./hearing { Dismissal, Notice, Statement }
 
 // These tests break each rule in `State.rules` on purpose. The routes never do, so nothing else
 // would notice if a rule were weakened or removed.
@@ -39,8 +40,7 @@ fn botany() -> State {
 }
 
 // Returns whether the rules let `user_id` make this edit to that course.
-fn is_allowed(user_id: Str, make_edit: fn(edit State)) -> Bool {
-  before = botany()
+fn is_allowed(user_id: Str, make_edit: fn(edit State), before: State = botany()) -> Bool {
   role = if user_id == "admin" { admin_role } else { 0 }
   var after = copy before, tx = saved_state.fake_tx(user_id, Moment.epoch(), role)
   make_edit(edit after)
@@ -104,4 +104,34 @@ test "only an instructor's scan begins a case" {
   who = each(Role.all).name
   expect is_allowed(who, state => state.cases.insert(("botany", "1"), filed(new_case())))
     == (who == "instructor")
+}
+
+// Returns the people whom the rules let change a case from `was` to `now`.
+fn who_may_change(was: Case, now: Case) -> List<Text> {
+  var before = botany()
+  before.cases.insert(("botany", "1"), filed(was))
+  names: List<Text> = Role.all.map(role => role.name)
+  names.filter(
+    name => is_allowed(name, state => state.cases.put(("botany", "1"), filed(now)), before)
+  )
+}
+
+fn notified_case(message: Statement = "Why?") -> Case {
+  var case = new_case()
+  case.notify(Notice { passages: [0], message, screener: "screener", sent_at: Moment.epoch() })
+  case
+}
+
+test "only a screener sends a notice or dismisses, and nobody rewrites or removes a case" {
+  var dismissed = new_case()
+  dismissed.dismiss(Dismissal { reason: "No.", screener: "screener", at: Moment.epoch() })
+  expect who_may_change(new_case(), notified_case()) == ["screener"]
+  expect who_may_change(new_case(), dismissed) == ["screener"]
+  expect who_may_change(notified_case(), notified_case("Another message")).is_empty()
+  expect who_may_change(dismissed, new_case()).is_empty()
+  expect who_may_change(new_case(), Case("bo", new_case().policy, new_case().evidence)).is_empty()
+
+  var before = botany()
+  before.cases.insert(("botany", "1"), filed(new_case()))
+  expect not is_allowed(each(Role.all).name, state => state.cases.remove(("botany", "1")), before)
 }

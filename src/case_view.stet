@@ -1,0 +1,103 @@
+// A case as it's sent to someone. access.stet decides which passages and names go in it.
+import json { Json }
+import ./access { Viewer }
+import ./evidence { Evidence, WorkNumber }
+import ./hearing { Stage }
+import ./state { CaseFile, State }
+import ./words { Word }
+
+// Whether the other work was handed in before or after the student's.
+pub type Order = before | after
+
+pub data Source { student: Text, handed_in: Order }
+
+// `text` is always from the student's own submission, so it gives away nobody else's work.
+// `supplied` has the parts of it that don't count, and `words` counts the rest.
+pub data PassageView {
+  id: Int,
+  text: Text,
+  supplied: List<Text>,
+  words: Int,
+  stands: Bool,
+  found_in: Int,
+  sources: List<Source>,
+}
+
+pub data NoticeView { passages: List<Int>, message: Text, sent_at: Moment }
+
+// What only screeners are told.
+pub data Screening { passages_left_out: Int, dismissed_because: Text? }
+
+pub data CaseView is Json {
+  id: Text,
+  assignment: Text,
+  student: Text,
+  stage: Stage,
+  passages: List<PassageView>,
+  notice: NoticeView?,
+  screening: Screening?,
+}
+
+pub fn of(state: State, viewer: Viewer, id: Str, file: CaseFile, now: Moment) -> CaseView {
+  case = file.case
+  screening = Screening {
+    passages_left_out: case.evidence.left_out,
+    dismissed_because: case.dismissal?.reason,
+  }
+
+  CaseView {
+    id,
+    assignment: file.assignment,
+    student: state.name_of(viewer.course(), case.student),
+    stage: case.stage(now),
+    passages: passage_views(state, viewer, file),
+    notice: case.notice.map(sent => NoticeView {
+      passages: sent.passages,
+      message: sent.message,
+      sent_at: sent.sent_at,
+    }),
+    screening: if viewer.may(:screen) { screening } else { none },
+  }
+}
+
+fn passage_views(state: State, viewer: Viewer, file: CaseFile) -> List<PassageView> {
+  text = access.case_text(state, viewer, file)
+  all_words = words.split(text)
+  found = file.case.evidence
+  access.visible_passages(viewer, file.case).map(id => {
+    passage = found.passages[id]
+    PassageView {
+      id,
+      text: quote(text, all_words[passage.start..passage.end]),
+      supplied: supplied_parts(found, id).map(((start, end)) => quote(text, all_words[start..end])),
+      words: found.words_in(id),
+      stands: found.stands(id),
+      found_in: passage.found_in,
+      sources: passage.sources.map(work => Source {
+        student: access.author_name(state, viewer, file.assignment, work),
+        handed_in: if work < file.work { :before } else { :after },
+      }),
+    }
+  })
+}
+
+fn quote(text: Str, stretch: [Word]) -> Text {
+  require not stretch.is_empty()
+
+  copy text[stretch[0].start..stretch[stretch.size - 1].end]
+}
+
+// The stretches of supplied words in a passage, each as a start and an end.
+fn supplied_parts(found: Evidence, id: Int) -> List<(Int, Int)> {
+  var parts = List<(Int, Int)>()
+  for at in found.passages[id].start..found.passages[id].end {
+    if not found.is_supplied[at] { continue }
+    if edit parts.last() is some(part) and part.1 == at {
+      part.1 = at + 1
+    } else {
+      parts.push((at, at + 1))
+    }
+  }
+
+  parts
+}
