@@ -20,3 +20,5 @@
 
 ## Other rules
 - A role can't be corrected, even if it was given by mistake. The person needs another account.
+- A student isn't told of a case that's dismissed before a notice is sent, and is never told why one
+  was dismissed.

@@ -9,7 +9,7 @@ import ./state { Assignment, CaseFile, Material, Role, State, Submission, Teams 
 
 // Who is asking. The fields are private, so that handlers can't test a role or read a row
 // themselves.
-pub check Viewer { reader: Reader, id: Text, role: Role }
+pub check Viewer { reader: Reader, id: Text, role: Role, is_active: Bool }
 
 // Someone who isn't in the course gets 404, as if it didn't exist.
 fn admit(state: State, member: Str, course: Str) -> Viewer {
@@ -17,8 +17,13 @@ fn admit(state: State, member: Str, course: Str) -> Viewer {
   claim if succeeds { state.seats.row((course, member))?.role == result.role }
 
   seat = error.found(state.seats.get((course, member)))
-  if not seat.is_active { fail error.not_found() }
-  Viewer { reader: private_rows.read_as(course), id: member, role: seat.role }
+  if not seat.has_access() { fail error.not_found() }
+  Viewer {
+    reader: private_rows.read_as(course),
+    id: member,
+    role: seat.role,
+    is_active: seat.is_active,
+  }
 }
 
 pub fn viewer_for(state: State, caller: http.SignedIn<Text>, course: Str) -> Viewer {
@@ -29,21 +34,23 @@ pub fn writer_for(state: State, tx: Tx, course: Str) -> Viewer { admit(state, tx
 
 pub fn Viewer.course(self) -> Str { @reader.owner }
 
-pub type Action = see_assignments | set_work | see_set_up | hand_in | see_all_work | screen
+pub type Action = see_assignments | set_work | see_set_up | hand_in | see_all_work | screen | defend
 
 table may(role: Role, action: Action) -> Bool {
   _                        | :see_assignments             => true
   :instructor              | :set_work                    => true
   :instructor or :screener | :see_set_up or :see_all_work => true
   :screener                | :screen                      => true
-  :student                 | :hand_in                     => true
+  :student                 | :hand_in or :defend          => true
   _                        | _                            => false
 }
 
-pub fn Viewer.may(self, action: Action) -> Bool { may(@role, action) }
+pub fn Viewer.may(self, action: Action) -> Bool {
+  may(@role, action) and (@is_active or action == :defend)
+}
 
 pub fn Viewer.permit(self, action: Action) {
-  if not may(@role, action) {
+  if not @may(action) {
     fail error.forbidden("your role can't do that", code: "not_allowed")
   }
 }
@@ -88,7 +95,21 @@ pub fn read_submission(viewer: Viewer, stored: Private<Submission>) -> read Subm
 
 // Returns none if the viewer may not see this case now.
 pub fn read_case(viewer: Viewer, stored: Private<CaseFile>, _now: Moment) -> read CaseFile? {
-  if viewer.role == :screener { stored.read(viewer.reader) } else { none }
+  claim if result is some(file) and viewer.role == :student { file.case.student == viewer.id }
+
+  file = try stored.read(viewer.reader)
+  may_see = match viewer.role {
+    :screener => true
+    :student => file.case.student == viewer.id and file.case.notice is not none
+    :panelist | :instructor => false
+  }
+
+  if may_see { file } else { none }
+}
+
+// A student's list is of their own cases, so that it takes no longer when others have some.
+pub fn Viewer.only_cases_of(self) -> Text? {
+  if @role == :student { @id } else { none }
 }
 
 pub fn case_file(state: State, viewer: Viewer, id: Str, now: Moment) -> CaseFile {
@@ -98,8 +119,9 @@ pub fn case_file(state: State, viewer: Viewer, id: Str, now: Moment) -> CaseFile
 }
 
 // The ids of the passages that someone who may see this case is shown.
-pub fn visible_passages(_viewer: Viewer, case: Case) -> List<Int> {
-  List.filled_by(case.evidence.passages.size, id => id)
+pub fn visible_passages(viewer: Viewer, case: Case) -> List<Int> {
+  if viewer.role == :screener { return List.filled_by(case.evidence.passages.size, id => id) }
+  case.shown()
 }
 
 // The submission that a case is about, to quote its passages from.
@@ -108,7 +130,11 @@ pub fn case_text(state: State, viewer: Viewer, file: CaseFile) -> Text {
   state.submissions.get(key)?.read(viewer.reader)?.text else panic("a case's submission is kept")
 }
 
-pub fn author_name(state: State, viewer: Viewer, assignment_id: Str, work: WorkNumber) -> Text {
+// Returns none if the name is hidden from the viewer.
+pub fn author_name(state: State, viewer: Viewer, assignment_id: Str, work: WorkNumber) -> Text? {
+  claim if viewer.role == :student { result is none }
+
+  if viewer.role == :student { return none }
   author = state.submissions.read((viewer.course(), assignment_id, work), stored => {
     stored.read(viewer.reader)?.student else panic("a submission belongs to its course")
   })

@@ -2,13 +2,14 @@
 import json { Json }
 import ./access { Viewer }
 import ./evidence { Evidence, WorkNumber }
-import ./hearing { Stage }
+import ./hearing { Reply, Stage }
 import ./state { CaseFile, State }
 import ./words { Word }
 
 // Whether the other work was handed in before or after the student's.
 pub type Order = before | after
 
+// A student sees each other student as "Student 1" and so on, in the order that they first appear.
 pub data Source { student: Text, handed_in: Order }
 
 // `text` is always from the student's own submission, so it gives away nobody else's work.
@@ -35,6 +36,9 @@ pub data CaseView is Json {
   stage: Stage,
   passages: List<PassageView>,
   notice: NoticeView?,
+  opened_at: Moment?,
+  reply_due: Moment?,
+  reply: Reply?,
   screening: Screening?,
 }
 
@@ -56,6 +60,9 @@ pub fn of(state: State, viewer: Viewer, id: Str, file: CaseFile, now: Moment) ->
       message: sent.message,
       sent_at: sent.sent_at,
     }),
+    opened_at: case.opened_at,
+    reply_due: case.reply_due(),
+    reply: case.reply,
     screening: if viewer.may(:screen) { screening } else { none },
   }
 }
@@ -64,6 +71,7 @@ fn passage_views(state: State, viewer: Viewer, file: CaseFile) -> List<PassageVi
   text = access.case_text(state, viewer, file)
   all_words = words.split(text)
   found = file.case.evidence
+  var aliases = Map<WorkNumber, Text>()
   access.visible_passages(viewer, file.case).map(id => {
     passage = found.passages[id]
     PassageView {
@@ -74,7 +82,8 @@ fn passage_views(state: State, viewer: Viewer, file: CaseFile) -> List<PassageVi
       stands: found.stands(id),
       found_in: passage.found_in,
       sources: passage.sources.map(work => Source {
-        student: access.author_name(state, viewer, file.assignment, work),
+        student: access.author_name(state, viewer, file.assignment, work)
+          else aliases.get_or_insert(work, "Student {aliases.size + 1}"),
         handed_in: if work < file.work { :before } else { :after },
       }),
     }

@@ -7,7 +7,7 @@ import server/saved_state { Tx }
 import server/verbs { Verbs }
 import ./access { Action, Viewer }
 import ./case_view { CaseView }
-import ./hearing { Case, Dismissal, Notice, Refusal, Stage, Statement }
+import ./hearing { Answer, Case, Dismissal, Notice, Refusal, Reply, Stage, Statement }
 import ./paging { Listing, PageSize }
 import ./state { CaseFile, database, State }
 
@@ -16,6 +16,8 @@ pub fn add_routes(edit router: http.Router<Text>) {
   router.read("GET /courses/:course/cases/:id", show)
   router.write("POST /courses/:course/cases/:id/notice", notify)
   router.write("POST /courses/:course/cases/:id/dismissal", dismiss)
+  router.write("POST /courses/:course/cases/:id/open", open)
+  router.write("POST /courses/:course/cases/:id/reply", answer)
 }
 
 data WantedCases is http.Query { stage: Stage? = none, from: Text = "", limit: PageSize = 50 }
@@ -30,16 +32,34 @@ fn list(
   now = Clock.now()
   database.read(request, state => {
     viewer = access.viewer_for(state, caller, course)
-    paging.listing(
-      state.cases.all().under(course).page(wanted.from, wanted.limit, ((_, id), stored) => {
-        file = try access.read_case(viewer, stored, now)
-        stage = file.case.stage(now)
-        if wanted.stage is some(only) and stage != only { return none }
-        student = state.name_of(course, file.case.student)
-        CaseSummary { id, assignment: file.assignment, student, stage }
-      })
-    )
+    (from, limit) = (wanted.from, wanted.limit)
+    if viewer.only_cases_of() is some(student) {
+      own = state.cases.all_with_key(it => it.student, (course, student))
+      return paging.listing(own.page(from, limit, ((_, id), stored) => {
+        summary(state, viewer, id, stored, wanted.stage, now)
+      }))
+    }
+
+    paging.listing(state.cases.all().under(course).page(from, limit, ((_, id), stored) => {
+      summary(state, viewer, id, stored, wanted.stage, now)
+    }))
   })
+}
+
+// Returns none if the viewer may not see the case, or it isn't at the stage that they asked for.
+fn summary(
+  state: State,
+  viewer: Viewer,
+  id: Str,
+  stored: Private<CaseFile>,
+  wanted: Stage?,
+  now: Moment,
+) -> CaseSummary? {
+  file = try access.read_case(viewer, stored, now)
+  stage = file.case.stage(now)
+  if wanted is some(only) and stage != only { return none }
+  student = state.name_of(viewer.course(), file.case.student)
+  CaseSummary { id, assignment: file.assignment, student, stage }
 }
 
 fn show(caller: SignedIn<Text>, request: Request, course: Str, id: Str) -> CaseView {
@@ -114,5 +134,29 @@ fn dismiss(
   database.write(request, caller, (state, tx) => {
     dismissal = Dismissal { reason: new.reason, screener: tx.user_id, at: tx.now }
     advance(edit state, tx, course, id, :screen, case => case.dismiss(dismissal))
+  })
+}
+
+// ## The student's reply
+
+// This is a write, since it records that the student was shown the passages.
+fn open(caller: SignedIn<Text>, request: Request, course: Str, id: Str) -> Response {
+  database.write(request, caller, (state, tx) => {
+    advance(edit state, tx, course, id, :defend, case => case.open(tx.now))
+  })
+}
+
+data NewReply is Json { answers: List<Answer> }
+
+fn answer(
+  caller: SignedIn<Text>,
+  request: Request,
+  course: Str,
+  id: Str,
+  new: NewReply,
+) -> Response {
+  database.write(request, caller, (state, tx) => {
+    reply = Reply { answers: new.answers, sent_at: tx.now }
+    advance(edit state, tx, course, id, :defend, case => case.answer(reply))
   })
 }

@@ -36,7 +36,7 @@ fn list(by: MaybeStaff<Text>, request: Request, wanted: Wanted) -> Listing<Cours
     seats = state.seats.all_with_key(it => it.member, by.caller.id)
     paging.listing(seats.page(wanted.from, wanted.limit, ((id, _), seat) => {
       course = state.courses.get(id) else panic("a seat's course is never removed")
-      if seat.is_active { CourseView { id, title: course.title, role: seat.role } } else { none }
+      if seat.has_access() { CourseView { id, title: course.title, role: seat.role } } else { none }
     }))
   })
 }

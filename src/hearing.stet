@@ -16,7 +16,7 @@ pub data Dismissal { reason: Statement, screener: Text, at: Moment }
 pub type Stance = admit | deny | no_comment
 
 pub data Answer is Json { passage: Int, stance: Stance, explanation: Statement? = none }
-pub data Reply { answers: List<Answer>, sent_at: Moment }
+pub data Reply is Json { answers: List<Answer>, sent_at: Moment }
 
 pub type Verdict = copied | not_copied
 
@@ -76,6 +76,11 @@ pub fn Case.stage(self, now: Moment) -> Stage {
   }
 
   if now < appeal_due and not @upheld().is_empty() { :ruled } else { :final }
+}
+
+// The passages that the student has been shown.
+pub fn Case.shown(self) -> List<Int> {
+  if @opened_at is not none and @notice is some(notice) { notice.passages } else { [] }
 }
 
 // The passages in the notice that are still matches.

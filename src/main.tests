@@ -348,6 +348,51 @@ test "nobody but a screener learns of a case that's being screened" with scenari
   })
 }
 
+// ## The student's reply
+
+fn deny(student: TestClient, case: Str, passages: [Int]) -> Reply {
+  answers = passages.map(
+    id => `{"passage":ID,"stance":"deny","explanation":"I wrote it."}`.replace("ID", "{id}")
+  )
+  student.post("{case}/reply", `{"answers":[ALL]}`.replace("ALL", answers.join(",")))
+}
+
+test "a student opens the notice, and sees only the chosen passages of their own work"
+    with scenarios {
+  with_server(() => {
+    Affair { class, ann, bo, bos_case, .. } = new_affair()
+    _ = class.notify(bos_case, [1])
+    expect bo.get("{class.course}/cases").text_at("items.0.stage") == "notified"
+    expect bo.get(bos_case).int_at("passages.size") == 0
+    expect deny(bo, bos_case, [1]).text_at("error") == "wrong_stage"
+
+    opened = bo.post("{bos_case}/open", "")
+    expect opened.int_at("passages.size") == 1 and opened.text_at("passages.0.text") == on_roots
+    expect opened.json_at("passages.0.sources") == `[{"student":"Student 1","handed_in":"before"}]`
+    for hidden in ["ann.lee", "Ann Lee", "ferns", "pigment", "screening"] {
+      expect not opened.contains(hidden)
+    }
+
+    expect ann.get(bos_case).status() == 404 and deny(ann, bos_case, [1]).status() == 404
+    expect class.screener.post("{bos_case}/open", "").status() == 403
+    expect deny(bo, bos_case, [0, 1]).text_at("error") == "wrong_passages"
+    expect deny(bo, bos_case, [1]).text_at("stage") == "hearing"
+    expect class.screener.get(bos_case).text_at("reply.answers.0.explanation") == "I wrote it."
+  })
+}
+
+test "a student who has left the course can still reply, but can't hand in" with scenarios {
+  with_server(() => {
+    Affair { class, bo, bos_case, .. } = new_affair()
+    _ = class.notify(bos_case, [0])
+    expect class.admin.delete("{class.course}/people/bo.diaz").status() == 204
+    expect bo.get("/courses").int_at("items.size") == 1
+    expect bo.post("{bos_case}/open", "").status() == 200
+      and deny(bo, bos_case, [0]).status() == 200
+    expect class.hand_in(bo, "More").status() == 403
+  })
+}
+
 // ## Every route
 
 // Sets the class a second assignment, for which every student hands in the same text, and scans it.
@@ -375,6 +420,8 @@ fn set_up_customer(name: Str) -> Customer {
   quiz = scanned_copy(class, name, students)
   _ = quiz.notify(quiz.case_at(0), [0], "{name} asks")
   _ = quiz.screener.get("{quiz.course}/cases")
+  _ = students[0].post("{quiz.case_at(0)}/open", "")
+  _ = deny(students[0], quiz.case_at(0), [0])
   _ = quiz.screener.post("{quiz.case_at(3)}/dismissal", `{"reason":"A stock phrase."}`)
   Customer {
     people: [class.instructor, class.screener, students[0]],

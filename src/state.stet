@@ -20,6 +20,9 @@ pub type Role = instructor | student | screener | panelist
 // role and, say, judge the case that they screened.
 pub data Seat { name: Text, role: Role, is_active: Bool = true }
 
+// A student who has left can still defend themselves.
+pub fn Seat.has_access(self) -> Bool { @is_active or @role == :student }
+
 pub data SeatIndexes { member: store.Index<Text>, name: store.Index<(Text, Text)> }
 
 pub SeatIndexes is store.Indexes<(Text, Text), Seat> {
@@ -56,13 +59,14 @@ pub SubmissionIndexes is store.Indexes<WorkKey, Private<Submission>> {
 // A case and the submission that it's about. Related cases of an assignment have the same `group`.
 pub data CaseFile { assignment: Text, work: WorkNumber, group: WorkNumber, case: Case }
 
-pub data CaseIndexes { work: store.Index<WorkKey> }
+pub data CaseIndexes { work: store.Index<WorkKey>, student: store.Index<(Text, Text)> }
 
 pub CaseIndexes is store.Indexes<(Text, Text), Private<CaseFile>> {
   fn add_keys(edit self, key: (Text, Text), stored: Private<CaseFile>) {
     (course, _) = key
     file = stored.read_for_index(@work)
     @work.add_unique((course, file.assignment, file.work))
+    @student.add((course, file.case.student))
   }
 }
 
@@ -166,8 +170,11 @@ pub State is saved_state.Stored {
 // Whether a change only adds to a case's record, and only what's this person's to add.
 fn is_own_step(was: Case, now: Case, seat: Seat, tx: Tx) -> Bool {
   is_screener = seat.is_active and seat.role == :screener
+  is_student = tx.user_id == was.student
   (was.student, was.policy) == (now.student, now.policy)
     and was.evidence == now.evidence
+    and is_kept_or_added(was.opened_at, now.opened_at, at => is_student and at == tx.now)
+    and is_kept_or_added(was.reply, now.reply, reply => is_student and reply.sent_at == tx.now)
     and is_kept_or_added(
       was.notice,
       now.notice,

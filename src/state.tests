@@ -1,5 +1,5 @@
 import ./evidence { Evidence, Passage }
-import ./hearing { Dismissal, Notice, Statement }
+import ./hearing { Answer, Dismissal, Notice, Reply, Statement }
 
 // These tests break each rule in `State.rules` on purpose. The routes never do, so nothing else
 // would notice if a rule were weakened or removed.
@@ -134,4 +134,23 @@ test "only a screener sends a notice or dismisses, and nobody rewrites or remove
   var before = botany()
   before.cases.insert(("botany", "1"), filed(new_case()))
   expect not is_allowed(each(Role.all).name, state => state.cases.remove(("botany", "1")), before)
+}
+
+fn opened_case(at: Moment = Moment.epoch()) -> Case {
+  var case = notified_case()
+  case.open(at)
+  case
+}
+
+fn answered_case() -> Case {
+  var case = opened_case()
+  case.answer(Reply { answers: [Answer { passage: 0, stance: :deny }], sent_at: Moment.epoch() })
+  case
+}
+
+test "only the student opens a notice or replies, and not at an earlier date" {
+  expect who_may_change(notified_case(), opened_case()) == ["student"]
+  expect who_may_change(notified_case(), opened_case(Moment.epoch() - 1h)).is_empty()
+  expect who_may_change(opened_case(), answered_case()) == ["student"]
+  expect who_may_change(answered_case(), opened_case()).is_empty()
 }
