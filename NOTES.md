@@ -22,3 +22,5 @@
 - A role can't be corrected, even if it was given by mistake. The person needs another account.
 - A student isn't told of a case that's dismissed before a notice is sent, and is never told why one
   was dismissed.
+- A ballot stands even if its panelist later leaves the course.
+- A student is told the reasons of a panel's majority, but not who sat on it.

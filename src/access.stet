@@ -34,13 +34,22 @@ pub fn writer_for(state: State, tx: Tx, course: Str) -> Viewer { admit(state, tx
 
 pub fn Viewer.course(self) -> Str { @reader.owner }
 
-pub type Action = see_assignments | set_work | see_set_up | hand_in | see_all_work | screen | defend
+pub type Action =
+  | see_assignments
+  | set_work
+  | see_set_up
+  | hand_in
+  | see_all_work
+  | screen
+  | defend
+  | vote
 
 table may(role: Role, action: Action) -> Bool {
   _                        | :see_assignments             => true
   :instructor              | :set_work                    => true
   :instructor or :screener | :see_set_up or :see_all_work => true
   :screener                | :screen                      => true
+  :panelist                | :vote                        => true
   :student                 | :hand_in or :defend          => true
   _                        | _                            => false
 }
@@ -94,18 +103,21 @@ pub fn read_submission(viewer: Viewer, stored: Private<Submission>) -> read Subm
 // ## Cases
 
 // Returns none if the viewer may not see this case now.
-pub fn read_case(viewer: Viewer, stored: Private<CaseFile>, _now: Moment) -> read CaseFile? {
+pub fn read_case(viewer: Viewer, stored: Private<CaseFile>, now: Moment) -> read CaseFile? {
   claim if result is some(file) and viewer.role == :student { file.case.student == viewer.id }
 
   file = try stored.read(viewer.reader)
   may_see = match viewer.role {
     :screener => true
     :student => file.case.student == viewer.id and file.case.notice is not none
-    :panelist | :instructor => false
+    :panelist => file.case.stage(now) is :hearing | :ruled | :appeal | :final
+    :instructor => file.case.stage(now) == :final and not file.case.upheld().is_empty()
   }
 
   if may_see { file } else { none }
 }
+
+pub fn Viewer.has_voted(self, case: Case) -> Bool { case.has_voted(@id) }
 
 // A student's list is of their own cases, so that it takes no longer when others have some.
 pub fn Viewer.only_cases_of(self) -> Text? {

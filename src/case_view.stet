@@ -2,7 +2,7 @@
 import json { Json }
 import ./access { Viewer }
 import ./evidence { Evidence, WorkNumber }
-import ./hearing { Reply, Stage }
+import ./hearing { Appeal, Case, Finding, Reply, Stage }
 import ./state { CaseFile, State }
 import ./words { Word }
 
@@ -26,6 +26,12 @@ pub data PassageView {
 
 pub data NoticeView { passages: List<Int>, message: Text, sent_at: Moment }
 
+// `copied_words` counts the words of the findings that are upheld today.
+pub data Ruling { ruled_at: Moment, findings: List<Finding>, copied_words: Int, appeal_due: Moment }
+
+// What only panelists are told. Nobody sees a ballot before its panel has ruled.
+pub data Voting { passages: List<Int>, has_voted: Bool }
+
 // What only screeners are told.
 pub data Screening { passages_left_out: Int, dismissed_because: Text? }
 
@@ -39,6 +45,9 @@ pub data CaseView is Json {
   opened_at: Moment?,
   reply_due: Moment?,
   reply: Reply?,
+  ruling: Ruling?,
+  appeal: Appeal?,
+  voting: Voting?,
   screening: Screening?,
 }
 
@@ -49,6 +58,7 @@ pub fn of(state: State, viewer: Viewer, id: Str, file: CaseFile, now: Moment) ->
     dismissed_because: case.dismissal?.reason,
   }
 
+  voting = Voting { passages: case.put_to_vote(now), has_voted: viewer.has_voted(case) }
   CaseView {
     id,
     assignment: file.assignment,
@@ -63,7 +73,19 @@ pub fn of(state: State, viewer: Viewer, id: Str, file: CaseFile, now: Moment) ->
     opened_at: case.opened_at,
     reply_due: case.reply_due(),
     reply: case.reply,
+    ruling: ruling_of(case),
+    appeal: case.appeal,
+    voting: if viewer.may(:vote) { voting } else { none },
     screening: if viewer.may(:screen) { screening } else { none },
+  }
+}
+
+fn ruling_of(case: Case) -> Ruling? {
+  Ruling {
+    ruled_at: try case.ruled_at(),
+    findings: case.findings(),
+    copied_words: case.copied_words(),
+    appeal_due: try case.appeal_due(),
   }
 }
 

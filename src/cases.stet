@@ -7,7 +7,9 @@ import server/saved_state { Tx }
 import server/verbs { Verbs }
 import ./access { Action, Viewer }
 import ./case_view { CaseView }
-import ./hearing { Answer, Case, Dismissal, Notice, Refusal, Reply, Stage, Statement }
+import ./hearing {
+  Answer, Appeal, Ballot, Case, Dismissal, Notice, Refusal, Reply, Stage, Statement, Vote,
+}
 import ./paging { Listing, PageSize }
 import ./state { CaseFile, database, State }
 
@@ -18,6 +20,8 @@ pub fn add_routes(edit router: http.Router<Text>) {
   router.write("POST /courses/:course/cases/:id/dismissal", dismiss)
   router.write("POST /courses/:course/cases/:id/open", open)
   router.write("POST /courses/:course/cases/:id/reply", answer)
+  router.write("POST /courses/:course/cases/:id/ballots", vote)
+  router.write("POST /courses/:course/cases/:id/appeal", appeal)
 }
 
 data WantedCases is http.Query { stage: Stage? = none, from: Text = "", limit: PageSize = 50 }
@@ -158,5 +162,37 @@ fn answer(
   database.write(request, caller, (state, tx) => {
     reply = Reply { answers: new.answers, sent_at: tx.now }
     advance(edit state, tx, course, id, :defend, case => case.answer(reply))
+  })
+}
+
+// ## The panel and the appeal
+
+data NewBallot is Json { votes: List<Vote> }
+
+fn vote(
+  caller: SignedIn<Text>,
+  request: Request,
+  course: Str,
+  id: Str,
+  new: NewBallot,
+) -> Response {
+  database.write(request, caller, (state, tx) => {
+    ballot = Ballot { panelist: tx.user_id, votes: new.votes, cast_at: tx.now }
+    advance(edit state, tx, course, id, :vote, case => case.vote(ballot))
+  })
+}
+
+data NewAppeal is Json { passages: List<Int>, grounds: Statement }
+
+fn appeal(
+  caller: SignedIn<Text>,
+  request: Request,
+  course: Str,
+  id: Str,
+  new: NewAppeal,
+) -> Response {
+  database.write(request, caller, (state, tx) => {
+    lodged = Appeal { passages: new.passages.sorted(), grounds: new.grounds, sent_at: tx.now }
+    advance(edit state, tx, course, id, :defend, case => case.lodge(lodged))
   })
 }

@@ -23,7 +23,7 @@ pub type Verdict = copied | not_copied
 pub data Vote is Json { passage: Int, verdict: Verdict, reason: Statement }
 pub data Ballot { panelist: Text, votes: List<Vote>, cast_at: Moment }
 
-pub data Appeal { passages: List<Int>, grounds: Statement, sent_at: Moment }
+pub data Appeal is Json { passages: List<Int>, grounds: Statement, sent_at: Moment }
 
 pub type Case {
   pub readonly student: Text,
@@ -162,9 +162,18 @@ pub fn Case.vote(edit self, take ballot: Ballot) {
   stage = @stage(ballot.cast_at)
   if stage is not :hearing | :appeal { fail Refusal.wrong_stage(stage) }
   if @has_voted(ballot.panelist) { fail Refusal.already_voted }
-  wanted = if stage == :hearing { @at_issue() } else { @contested() }
+  wanted = @put_to_vote(ballot.cast_at)
   if not is_each_of(ballot.votes.map(vote => vote.passage), wanted) { fail Refusal.wrong_passages }
   if stage == :hearing { @ballots.push(ballot) } else { @appeal_ballots.push(ballot) }
+}
+
+// The passages that a ballot has to cover.
+pub fn Case.put_to_vote(self, now: Moment) -> List<Int> {
+  match @stage(now) {
+    :hearing => @at_issue()
+    :appeal => @contested()
+    else => []
+  }
 }
 
 pub fn Case.has_voted(self, panelist: Str) -> Bool {
@@ -245,7 +254,7 @@ pub fn Case.lodge(edit self, take appeal: Appeal) {
 }
 
 // The passages in the appeal that are still matches.
-pub fn Case.contested(self) -> List<Int> {
+fn Case.contested(self) -> List<Int> {
   appeal = @appeal else return []
   appeal.passages.filter(id => @evidence.stands(id))
 }

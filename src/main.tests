@@ -3,7 +3,7 @@ import json
 import tasks
 import server/access_test { Customer }
 import server/request_search
-import server/scenarios { Reply, TestClient, anonymous, as_user }
+import server/scenarios { Reply, TestClient, anonymous, as_user, day, kill, start, wait }
 import server/two_worlds
 
 fn with_server(scene: fn()) {
@@ -393,14 +393,121 @@ test "a student who has left the course can still reply, but can't hand in" with
   })
 }
 
+// ## The panel and the appeal
+
+fn vote(
+  panelist: TestClient,
+  case: Str,
+  copied: [Int],
+  not_copied: [Int],
+  reason: Str = "I read both.",
+) -> Reply {
+  verdicts = copied.map(id => (id, "copied")) + not_copied.map(id => (id, "not_copied"))
+  votes = verdicts.map(
+    ((id, verdict)) => json.object()
+      .put("passage", id)
+      .put("verdict", verdict)
+      .put("reason", reason)
+      .finish()
+  )
+  panelist.post("{case}/ballots", `{"votes":[ALL]}`.replace("ALL", votes.join(",")))
+}
+
+fn appeal_against(student: TestClient, case: Str, passages: List<Int>) -> Reply {
+  student.post(
+    "{case}/appeal",
+    json.object().put("passages", passages).put("grounds", "It's mine.").finish(),
+  )
+}
+
+fn Class.bring_to_hearing(self, student: TestClient, case: Str, passages: List<Int>) {
+  expect @notify(case, passages).status() == 200
+  expect student.post("{case}/open", "").status() == 200
+  expect deny(student, case, passages).status() == 200
+}
+
+test "a panel rules on each student separately, and another hears the appeal" with scenarios {
+  with_server(() => {
+    Affair { class, ann, bo, anns_case, bos_case } = new_affair()
+    panel = List.filled_by(6, n => class.add("pat{n}", "panelist"))
+    class.bring_to_hearing(ann, anns_case, [0, 1])
+    class.bring_to_hearing(bo, bos_case, [0, 1])
+    for panelist in panel[..3] { expect vote(panelist, anns_case, [], [0, 1]).status() == 200 }
+    expect ann.get(anns_case).text_at("stage") == "final"
+    expect ann.get(anns_case).text_at("ruling.findings.1.outcome") == "cleared"
+
+    expect vote(panel[0], bos_case, [0, 1], [], "An early view.").json_at("voting.has_voted")
+      == "true"
+    for other in [panel[1], bo, class.screener] {
+      expect not other.get(bos_case).contains("early view")
+    }
+
+    _ = vote(panel[1], bos_case, [0], [1])
+    _ = vote(panel[2], bos_case, [1], [0])
+    kill()
+    start([])
+    expect bo.get(bos_case).int_at("ruling.copied_words") == 15
+    expect class.instructor.get(bos_case).status() == 404
+
+    expect appeal_against(bo, bos_case, [1]).text_at("stage") == "appeal"
+    expect vote(panel[0], bos_case, [1], []).text_at("error") == "already_voted"
+    expect panel[3].get(bos_case).json_at("voting") == `{"passages":[1],"has_voted":false}`
+    for panelist in panel[3..] { expect vote(panelist, bos_case, [], [1]).status() == 200 }
+    ended = bo.get(bos_case)
+    expect ended.text_at("stage") == "final" and ended.int_at("ruling.copied_words") == 7
+    expect ended.text_at("ruling.findings.1.outcome") == "overturned"
+
+    // The instructor hears only of findings that stand at the end.
+    told = class.instructor.get("{class.course}/cases")
+    expect told.int_at("items.size") == 1 and told.text_at("items.0.student") == "bo.diaz"
+  })
+}
+
+test "a silent student is judged only after opening the notice, on what it showed" with scenarios {
+  with_server(() => {
+    policy = `{"shortest_match":5,"reply_days":2,"appeal_days":1,"panel_size":1}`
+    Affair { class, bo, bos_case, .. } = new_affair(policy)
+    pat = class.add("pat", "panelist")
+    _ = class.notify(bos_case, [1])
+    wait(day * 3)
+    expect vote(pat, bos_case, [1], []).status() == 404
+    _ = bo.post("{bos_case}/open", "")
+    wait(day * 2 - 1h)
+    expect vote(pat, bos_case, [1], []).status() == 404
+    wait(1h)
+    expect pat.get(bos_case).int_at("passages.size") == 1
+    expect vote(pat, bos_case, [0, 1], []).text_at("error") == "wrong_passages"
+    expect vote(pat, bos_case, [1], []).text_at("stage") == "ruled"
+    wait(day)
+    expect appeal_against(bo, bos_case, [1]).text_at("error") == "wrong_stage"
+    expect class.instructor.get(bos_case).int_at("ruling.copied_words") == 8
+  })
+}
+
+test "when five panelists vote at once, exactly three make the panel" with scenarios {
+  with_server(() => {
+    Affair { class, bo, bos_case, .. } = new_affair()
+    panel = List.filled_by(5, n => class.add("pat{n}", "panelist"))
+    class.bring_to_hearing(bo, bos_case, [0])
+    statuses =
+      simulate(only: [], () => tasks.map_index(5, n => vote(panel[n], bos_case, [0], []).status()))
+    expect statuses.sorted() == [200, 200, 200, 409, 409]
+    expect bo.get(bos_case).int_at("ruling.findings.0.reasons.size") == 3
+  })
+}
+
 // ## Every route
 
-// Sets the class a second assignment, for which every student hands in the same text, and scans it.
+// Sets the class a second assignment, in which every student has the same two passages, and scans
+// it.
 fn scanned_copy(class: Class, name: Str, students: [TestClient]) -> Class {
   body = `{"title":"NAME quiz","policy":{"panel_size":1}}`.replace("NAME", name)
   id = class.instructor.post("{class.course}/assignments", body).text_at("id")
   quiz = Class { ..class, assignment: "{class.course}/assignments/{id}" }
-  for student in students { _ = quiz.hand_in(student, "{on_light}, says {name}") }
+  for n, student in students {
+    _ = quiz.hand_in(student, "{on_light}, says {name}. {n} {n}. {on_roots}")
+  }
+
   quiz.close()
   expect quiz.scan().status() == 200 and quiz.groups().int_at("groups.size") == 1
   quiz
@@ -417,14 +524,18 @@ fn set_up_customer(name: Str) -> Customer {
     _ = class.hand_in(student, "{name} says that leaves are green")
   }
 
+  _ = class.screener.get("{class.assignment}/submissions/{name}ann")
   quiz = scanned_copy(class, name, students)
-  _ = quiz.notify(quiz.case_at(0), [0], "{name} asks")
+  (pat, pia) = (class.add("{name}pat", "panelist"), class.add("{name}pia", "panelist"))
+  case = quiz.case_at(0)
+  quiz.bring_to_hearing(students[0], case, [0, 1])
+  _ = vote(pat, case, [0, 1], [])
+  _ = appeal_against(students[0], case, [0, 1])
+  _ = vote(pia, case, [0], [1])
   _ = quiz.screener.get("{quiz.course}/cases")
-  _ = students[0].post("{quiz.case_at(0)}/open", "")
-  _ = deny(students[0], quiz.case_at(0), [0])
   _ = quiz.screener.post("{quiz.case_at(3)}/dismissal", `{"reason":"A stock phrase."}`)
   Customer {
-    people: [class.instructor, class.screener, students[0]],
+    people: [class.instructor, class.screener, pat, pia, students[0]],
     leavers: [(spare, class.admin.new_request("DELETE", "{class.course}/people/{name}ida", ""))],
     staff: [class.admin],
     staff_only: ["POST /courses", "/courses/:course/people/*"],
@@ -437,5 +548,6 @@ test "each route keeps courses apart" with scenarios {
 }
 
 test "no sequence of requests breaks a rule" (seed: request_search.Seed) with scenarios {
+  set_time_limit(5m)
   request_search.run(with_server, seed, set_up_customer)
 }

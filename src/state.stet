@@ -4,7 +4,7 @@ import server/private_rows { Private }
 import server/saved_state { Tx }
 import server/store
 import ./evidence { WorkNumber }
-import ./hearing { Case }
+import ./hearing { Ballot, Case }
 import ./policy { Policy }
 
 // The role that server/members gives the provider's administrators.
@@ -170,11 +170,17 @@ pub State is saved_state.Stored {
 // Whether a change only adds to a case's record, and only what's this person's to add.
 fn is_own_step(was: Case, now: Case, seat: Seat, tx: Tx) -> Bool {
   is_screener = seat.is_active and seat.role == :screener
+  is_panelist = seat.is_active and seat.role == :panelist
   is_student = tx.user_id == was.student
   (was.student, was.policy) == (now.student, now.policy)
     and was.evidence == now.evidence
     and is_kept_or_added(was.opened_at, now.opened_at, at => is_student and at == tx.now)
     and is_kept_or_added(was.reply, now.reply, reply => is_student and reply.sent_at == tx.now)
+    and is_kept_or_added(was.appeal, now.appeal, appeal => is_student and appeal.sent_at == tx.now)
+    and (was.ballots == now.ballots
+      or (is_panelist and adds_own_ballot(was.ballots, now.ballots, tx)))
+    and (was.appeal_ballots == now.appeal_ballots
+      or (is_panelist and adds_own_ballot(was.appeal_ballots, now.appeal_ballots, tx)))
     and is_kept_or_added(
       was.notice,
       now.notice,
@@ -185,6 +191,11 @@ fn is_own_step(was: Case, now: Case, seat: Seat, tx: Tx) -> Bool {
       now.dismissal,
       ending => is_screener and ending.screener == tx.user_id,
     )
+}
+
+fn adds_own_ballot(was: [Ballot], now: [Ballot], tx: Tx) -> Bool {
+  added = now.last() else return false
+  now[..now.size - 1] == was and added.panelist == tx.user_id and added.cast_at == tx.now
 }
 
 fn is_kept_or_added<T: Equal>(was: T?, now: T?, may_add: fn(T) -> Bool) -> Bool {

@@ -1,5 +1,5 @@
 import ./evidence { Evidence, Passage }
-import ./hearing { Answer, Dismissal, Notice, Reply, Statement }
+import ./hearing { Answer, Appeal, Dismissal, Notice, Reply, Statement, Vote }
 
 // These tests break each rule in `State.rules` on purpose. The routes never do, so nothing else
 // would notice if a rule were weakened or removed.
@@ -153,4 +153,27 @@ test "only the student opens a notice or replies, and not at an earlier date" {
   expect who_may_change(notified_case(), opened_case(Moment.epoch() - 1h)).is_empty()
   expect who_may_change(opened_case(), answered_case()) == ["student"]
   expect who_may_change(answered_case(), opened_case()).is_empty()
+}
+
+fn with_ballot(take case: Case, panelist: Str, at: Moment = Moment.epoch()) -> Case {
+  vote = Vote { passage: 0, verdict: :copied, reason: "The same." }
+  case.vote(Ballot { panelist, votes: [vote], cast_at: at })
+  case
+}
+
+test "a panelist adds only their own ballot, and only the student appeals" {
+  (answered, ruled) = (answered_case(), with_ballot(answered_case(), "pia"))
+  expect who_may_change(answered, with_ballot(answered, "panelist")) == ["panelist"]
+  expect who_may_change(answered, with_ballot(answered, "screener")).is_empty()
+  expect who_may_change(ruled, with_ballot(answered, "panelist")).is_empty()
+
+  // A ballot with a later date could cut short the time to reply.
+  early = with_ballot(opened_case(), "panelist", Moment.epoch() + 720h)
+  expect who_may_change(opened_case(), early).is_empty()
+
+  var appealed = copy ruled
+  appealed.lodge(Appeal { passages: [0], grounds: "It's mine.", sent_at: Moment.epoch() })
+  expect who_may_change(ruled, appealed) == ["student"]
+  expect who_may_change(appealed, with_ballot(appealed, "panelist")) == ["panelist"]
+  expect who_may_change(appealed, with_ballot(appealed, "student")).is_empty()
 }
