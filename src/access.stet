@@ -153,3 +153,21 @@ pub fn author_name(state: State, viewer: Viewer, assignment_id: Str, work: WorkN
 
   state.name_of(viewer.course(), author else panic("a source's submission is kept"))
 }
+
+// The names of the other students whose cases are related to this one.
+pub fn others_in_group(state: State, viewer: Viewer, file: CaseFile) -> List<Text> {
+  claim if viewer.role == :student { fails }
+
+  if not viewer.may(:screen) { viewer.permit(:vote) }
+  var others = List<Text>()
+  for row in state.cases.all_with_key(
+    it => it.group,
+    (viewer.course(), file.assignment, file.group),
+  ) {
+    student =
+      row.value().read(viewer.reader)?.case.student else panic("a case belongs to its course")
+    if student != file.case.student { others.push(state.name_of(viewer.course(), student)) }
+  }
+
+  others
+}

@@ -10,6 +10,7 @@ import ./case_view { CaseView }
 import ./hearing {
   Answer, Appeal, Ballot, Case, Dismissal, Notice, Refusal, Reply, Stage, Statement, Vote,
 }
+import ./names
 import ./paging { Listing, PageSize }
 import ./state { CaseFile, database, State }
 
@@ -75,18 +76,27 @@ fn show(caller: SignedIn<Text>, request: Request, course: Str, id: Str) -> CaseV
 }
 
 // Takes one step of a case, saves it, and responds with the case as the caller now sees it.
+// `told` is what staff have written that the student will read.
 fn advance(
   edit state: State,
   tx: Tx,
   course: Str,
   id: Str,
   action: Action,
+  told: Str = "",
   step: fn(edit Case) fails Refusal,
 ) -> Response {
   viewer = access.writer_for(state, tx, course)
   viewer.permit(action)
   var file = access.case_file(state, viewer, id, tx.now)
   step(edit file.case) catch refusal { fail explain(refusal) }
+  if not told.is_empty() and names.has_any(told, access.others_in_group(state, viewer, file)) {
+    fail error.bad_request(
+      "the student will read this, and it names another",
+      code: "names_a_student",
+    )
+  }
+
   state.cases.put((course, id), Private(course, file))
   http.json_of(200, case_view.of(state, viewer, id, file, tx.now))
 }
@@ -122,7 +132,7 @@ fn notify(
       sent_at: tx.now,
     }
 
-    advance(edit state, tx, course, id, :screen, case => case.notify(notice))
+    advance(edit state, tx, course, id, :screen, new.message, case => case.notify(notice))
   })
 }
 
@@ -178,7 +188,8 @@ fn vote(
 ) -> Response {
   database.write(request, caller, (state, tx) => {
     ballot = Ballot { panelist: tx.user_id, votes: new.votes, cast_at: tx.now }
-    advance(edit state, tx, course, id, :vote, case => case.vote(ballot))
+    reasons = new.votes.map(each => each.reason).join("\n")
+    advance(edit state, tx, course, id, :vote, reasons, case => case.vote(ballot))
   })
 }
 

@@ -496,6 +496,19 @@ test "when five panelists vote at once, exactly three make the panel" with scena
   })
 }
 
+test "a notice or a reason can't name another student in the group" with scenarios {
+  with_server(() => {
+    Affair { class, bo, bos_case, .. } = new_affair(`{"shortest_match":5,"panel_size":1}`)
+    pat = class.add("pat", "panelist")
+    expect class.notify(bos_case, [0], "This is Ann Lee's.").text_at("error") == "names_a_student"
+    expect bo.get(bos_case).status() == 404
+    class.bring_to_hearing(bo, bos_case, [0])
+    expect vote(pat, bos_case, [0], [], "From ann.lee").text_at("error") == "names_a_student"
+    expect vote(pat, bos_case, [0], [], "Bo Diaz copied it.").status() == 200
+    expect not bo.get(bos_case).contains("ann.lee")
+  })
+}
+
 // ## Every route
 
 // Sets the class a second assignment, in which every student has the same two passages, and scans

@@ -59,7 +59,11 @@ pub SubmissionIndexes is store.Indexes<WorkKey, Private<Submission>> {
 // A case and the submission that it's about. Related cases of an assignment have the same `group`.
 pub data CaseFile { assignment: Text, work: WorkNumber, group: WorkNumber, case: Case }
 
-pub data CaseIndexes { work: store.Index<WorkKey>, student: store.Index<(Text, Text)> }
+pub data CaseIndexes {
+  work: store.Index<WorkKey>,
+  student: store.Index<(Text, Text)>,
+  group: store.Index<WorkKey>,
+}
 
 pub CaseIndexes is store.Indexes<(Text, Text), Private<CaseFile>> {
   fn add_keys(edit self, key: (Text, Text), stored: Private<CaseFile>) {
@@ -67,6 +71,7 @@ pub CaseIndexes is store.Indexes<(Text, Text), Private<CaseFile>> {
     file = stored.read_for_index(@work)
     @work.add_unique((course, file.assignment, file.work))
     @student.add((course, file.case.student))
+    @group.add((course, file.assignment, file.group))
   }
 }
 
