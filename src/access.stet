@@ -5,7 +5,7 @@ import server/private_rows { Private, Reader }
 import server/saved_state { Tx }
 import ./evidence { WorkNumber }
 import ./hearing { Case }
-import ./state { Assignment, CaseFile, Material, Role, State, Submission, Teams }
+import ./state { Assignment, CaseFile, Material, Role, State, Submission, Teams, WorkKey }
 
 // Who is asking. The fields are private, so that handlers can't test a role or read a row
 // themselves.
@@ -170,4 +170,14 @@ pub fn others_in_group(state: State, viewer: Viewer, file: CaseFile) -> List<Tex
   }
 
   others
+}
+
+// Marks more words as supplied in a submission's case, if it has one. The instructor who does this
+// isn't shown the case.
+pub fn discount_case(edit state: State, viewer: Viewer, work: WorkKey, is_supplied: [Bool]) {
+  viewer.permit(:set_work)
+  (key, stored) = state.cases.find(it => it.work, work) else return
+  var file: CaseFile = stored.read(viewer.reader) else panic("a case belongs to its course")
+  file.case.discount(is_supplied)
+  state.cases.put(key, Private(viewer.course(), file))
 }

@@ -1,4 +1,4 @@
-// The routes by which an instructor sets an assignment, with its material and permitted teams.
+// The routes by which an instructor sets an assignment, with its permitted teams.
 import error
 import json { Json }
 import server/http { Created, Reply, Request, Response, SignedIn }
@@ -7,15 +7,13 @@ import server/verbs { Verbs }
 import ./access
 import ./paging { Listing, Wanted }
 import ./policy { Policy }
-import ./state { Assignment, database, Material, Phase, State, Teams, Title }
+import ./state { Assignment, database, Phase, State, Teams, Title }
 import ./words
 
 pub fn add_routes(edit router: http.Router<Text>) {
   router.write("POST /courses/:course/assignments", create)
   router.read("GET /courses/:course/assignments", list)
   router.write("POST /courses/:course/assignments/:id/close", close)
-  router.write("POST /courses/:course/assignments/:id/materials", add_material)
-  router.read("GET /courses/:course/assignments/:id/materials", list_materials)
   router.write("PUT /courses/:course/assignments/:id/teams", set_teams)
   router.read("GET /courses/:course/assignments/:id/teams", show_teams)
 }
@@ -24,8 +22,6 @@ pub fn add_routes(edit router: http.Router<Text>) {
 pub type Document = Text
   where it.size <= 100_000 and 1 <= words.split(it).size <= 10_000,
     "must have 1 to 10,000 words, in at most 100,000 bytes"
-
-const max_materials = 200
 
 data NewAssignment is Json { title: Title, policy: Policy = Policy {} }
 data AssignmentView is Json { id: Text, title: Text, policy: Policy, phase: Phase }
@@ -70,56 +66,6 @@ fn close(caller: SignedIn<Text>, request: Request, course: Str, id: Str) -> Resp
   })
 }
 
-fn refuse_if_scanned(assignment: Assignment) {
-  if assignment.phase == :scanned {
-    fail error.conflict("the assignment has been scanned", code: "scanned")
-  }
-}
-
-// ## Supplied material
-
-data NewMaterial is Json { title: Title, text: Document }
-data MaterialView is Json { title: Text, text: Text }
-
-fn add_material(
-  caller: SignedIn<Text>,
-  request: Request,
-  course: Str,
-  id: Str,
-  new: NewMaterial,
-) -> Response {
-  database.write(request, caller, (state, tx) => {
-    viewer = access.writer_for(state, tx, course)
-    refuse_if_scanned(access.assignment(state, viewer, id, :set_work))
-    count = state.materials.count_under((course, id))
-    if count >= max_materials {
-      fail error.conflict("an assignment has at most {max_materials} materials", code: "full")
-    }
-
-    material = Material { title: new.title, text: new.text }
-    state.materials.insert((course, id, tx.new_id()), Private(course, material))
-    http.empty(204)
-  })
-}
-
-fn list_materials(
-  caller: SignedIn<Text>,
-  request: Request,
-  course: Str,
-  id: Str,
-  wanted: Wanted,
-) -> Listing<MaterialView> {
-  database.read(request, state => {
-    viewer = access.viewer_for(state, caller, course)
-    _ = access.assignment(state, viewer, id, :see_set_up)
-    rows = state.materials.all().under((course, id))
-    paging.listing(rows.page(wanted.from, wanted.limit, (_, stored) => {
-      material = try access.read_material(viewer, stored)
-      MaterialView { title: material.title, text: material.text }
-    }))
-  })
-}
-
 // ## Permitted teams
 
 type TeamNames = List<Text> where 2 <= it.size <= 50, "must have 2 to 50 students"
@@ -134,7 +80,10 @@ fn set_teams(
 ) -> Response {
   database.write(request, caller, (state, tx) => {
     viewer = access.writer_for(state, tx, course)
-    refuse_if_scanned(access.assignment(state, viewer, id, :set_work))
+    if access.assignment(state, viewer, id, :set_work).phase == :scanned {
+      fail error.conflict("the assignment has been scanned", code: "scanned")
+    }
+
     state.teams.put((course, id), Private(course, look_up(state, course, new)))
     http.empty(204)
   })

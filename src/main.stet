@@ -15,6 +15,7 @@ import ./accounts
 import ./assignments
 import ./cases
 import ./courses
+import ./materials
 import ./scans
 import ./state { admin_role, database }
 import ./submissions
@@ -31,6 +32,7 @@ fn add_routes(edit router: http.Router<Text>) {
   courses.add_routes(edit router)
   assignments.add_routes(edit router)
   submissions.add_routes(edit router)
+  materials.add_routes(edit router)
   scans.add_routes(edit router)
   cases.add_routes(edit router)
   router.health("/healthz", () => true)

@@ -509,6 +509,36 @@ test "a notice or a reason can't name another student in the group" with scenari
   })
 }
 
+// ## Late material
+
+test "material that's added after a ruling is taken out of every case" with scenarios {
+  with_server(() => {
+    Affair { class, bo, anns_case, bos_case, .. } =
+      new_affair(`{"shortest_match":5,"panel_size":1}`)
+    class.bring_to_hearing(bo, bos_case, [0, 1])
+    expect vote(class.add("pat", "panelist"), bos_case, [0, 1], []).int_at("ruling.copied_words")
+      == 15
+
+    expect class.supply("Remember that leaves catch the light with green pigment.").status() == 204
+    expect class.supply("Deep soil").status() == 204
+    revised = bo.get(bos_case)
+    expect revised.text_at("ruling.findings.0.outcome") == "set_aside"
+    expect revised.json_at("passages.1.supplied") == `["deep soil"]`
+    expect revised.int_at("ruling.copied_words") == 6
+    expect class.notify(anns_case, [0]).text_at("error") == "wrong_passages"
+  })
+}
+
+test "material that's accepted during a scan is never missed" with scenarios {
+  with_server(() => {
+    class = class_with_twins()
+    (_, added) =
+      simulate(only: [], () => tasks.all(() => class.scan(), () => class.supply(on_light)))
+    live = class.screener.get("{class.course}/cases?stage=screening").int_at("items.size")
+    expect live == if added.status() == 204 { 0 } else { 2 }
+  })
+}
+
 // ## Every route
 
 // Sets the class a second assignment, in which every student has the same two passages, and scans

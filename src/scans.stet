@@ -11,7 +11,7 @@ import ./matching { Scan }
 import ./state { Assignment, CaseFile, database, State, Teams }
 
 // Enough for the largest assignment.
-const whole_assignment = http.Options { time_limit: 5m, cpu: 60s, memory: 4 << 30 }
+pub const whole_assignment = http.Options { time_limit: 5m, cpu: 60s, memory: 4 << 30 }
 
 pub fn add_routes(edit router: http.Router<Text>) {
   router.with(whole_assignment, group => {
@@ -96,7 +96,7 @@ fn scan(caller: SignedIn<Text>, request: Request, course: Str, id: Str) -> Respo
   })
 }
 
-fn changed_meanwhile() -> error.Error {
+pub fn changed_meanwhile() -> error.Error {
   error.conflict("the assignment changed meanwhile, so try again", code: "try_again")
 }
 

@@ -3,7 +3,7 @@ import unicode
 import server/private_rows { Private }
 import server/saved_state { Tx }
 import server/store
-import ./evidence { WorkNumber }
+import ./evidence { Evidence, WorkNumber }
 import ./hearing { Ballot, Case }
 import ./policy { Policy }
 
@@ -174,11 +174,13 @@ pub State is saved_state.Stored {
 
 // Whether a change only adds to a case's record, and only what's this person's to add.
 fn is_own_step(was: Case, now: Case, seat: Seat, tx: Tx) -> Bool {
+  is_instructor = seat.is_active and seat.role == :instructor
   is_screener = seat.is_active and seat.role == :screener
   is_panelist = seat.is_active and seat.role == :panelist
   is_student = tx.user_id == was.student
   (was.student, was.policy) == (now.student, now.policy)
-    and was.evidence == now.evidence
+    and (was.evidence == now.evidence
+      or (is_instructor and only_discounts(was.evidence, now.evidence)))
     and is_kept_or_added(was.opened_at, now.opened_at, at => is_student and at == tx.now)
     and is_kept_or_added(was.reply, now.reply, reply => is_student and reply.sent_at == tx.now)
     and is_kept_or_added(was.appeal, now.appeal, appeal => is_student and appeal.sent_at == tx.now)
@@ -196,6 +198,12 @@ fn is_own_step(was: Case, now: Case, seat: Seat, tx: Tx) -> Bool {
       now.dismissal,
       ending => is_screener and ending.screener == tx.user_id,
     )
+}
+
+fn only_discounts(was: Evidence, now: Evidence) -> Bool {
+  (was.passages, was.shortest_match, was.is_supplied.size)
+      == (now.passages, now.shortest_match, now.is_supplied.size)
+    and every at in 0..was.is_supplied.size { now.is_supplied[at] or not was.is_supplied[at] }
 }
 
 fn adds_own_ballot(was: [Ballot], now: [Ballot], tx: Tx) -> Bool {

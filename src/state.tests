@@ -1,4 +1,4 @@
-import ./evidence { Evidence, Passage }
+import ./evidence { Passage }
 import ./hearing { Answer, Appeal, Dismissal, Notice, Reply, Statement, Vote }
 
 // These tests break each rule in `State.rules` on purpose. The routes never do, so nothing else
@@ -176,4 +176,11 @@ test "a panelist adds only their own ballot, and only the student appeals" {
   expect who_may_change(ruled, appealed) == ["student"]
   expect who_may_change(appealed, with_ballot(appealed, "panelist")) == ["panelist"]
   expect who_may_change(appealed, with_ballot(appealed, "student")).is_empty()
+}
+
+test "only an instructor discounts words, and they never count again" {
+  var discounted = new_case()
+  discounted.discount(List.filled_by(8, at => at == 3))
+  expect who_may_change(new_case(), discounted) == ["instructor"]
+  expect who_may_change(discounted, new_case()).is_empty()
 }
