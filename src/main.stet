@@ -52,7 +52,9 @@ fn main() {
 
   // Check the settings first, since opening the data may upgrade it, and that can't be undone.
   http_config.validate(host)
-  with saved_state.Store = database.open() {
+
+  // Material that's added late rewrites all of an assignment's cases in one change.
+  with saved_state.Store = database.open(saved_state.Options { max_change_bytes: 512 << 20 }) {
     members.add_admin_from_env("ADMIN_NAME", "ADMIN_PASSWORD", database, admin_role)
     cores.each(config.core_count(port), _ => {
       http.serve(

@@ -5,14 +5,18 @@ import ./words
 // "Bo Diaz's essay", but not in "Bo's essay".
 pub fn has_any(text: Str, names: [Text]) -> Bool {
   // A word keeps its apostrophe in O'Brien, and loses it in Diaz's.
-  readings = [spelled(text), spelled(text.replace("'", " ").replace("\u{2019}", " "))]
-  names.any(name => {
-    wanted = spelled(name)
-    not wanted.is_blank() and readings.any(reading => reading.contains(wanted))
+  readings = [keys(text), keys(text.replace("'", " ").replace("\u{2019}", " "))]
+  readings.any(reading => {
+    (used, line) = (Set.of(reading), spaced(reading))
+
+    // A group may have thousands of names, and most are ruled out without a search.
+    names.any(name => {
+      parts = keys(name)
+      not parts.is_empty() and parts.all(part => used.has(part)) and line.contains(spaced(parts))
+    })
   })
 }
 
-// The text's words, with a space on both sides of each.
-fn spelled(text: Str) -> Text {
-  " " + words.split(text).map(word => word.key).join(" ") + " "
-}
+fn keys(text: Str) -> List<Text> { words.split(text).map(word => word.key) }
+
+fn spaced(parts: [Text]) -> Text { " {parts.join(" ")} " }

@@ -1,0 +1,83 @@
+#!/usr/bin/env python3
+"""Times the largest assignment that the limits allow, with the texts that are hardest to scan.
+
+Run it in an empty folder, with the built server in $PROGRAM and a free port in $PORT.
+"""
+import os
+import sys
+import time
+from concurrent.futures import ThreadPoolExecutor
+
+sys.path.insert(0, os.path.join(os.path.dirname(os.path.abspath(__file__)), "..", "test"))
+from run import Course, call, essay, start
+
+STUDENTS = 2_000
+
+
+def nothing_shared(student):
+    return " ".join(f"{student:04}w{at:04}" for at in range(10_000))
+
+
+def shared_in_pairs(student):
+    return nothing_shared(student // 2)
+
+
+def timed(label, *request):
+    began = time.monotonic()
+    reply = call(*request)
+    print(f"  {label}: {time.monotonic() - began:.2f} s", flush=True)
+    return reply
+
+
+def try_assignment(course, panelist, students, write, expected):
+    print(write.__name__)
+    assignment = course.set_assignment(shortest_match=50)
+    for n in range(199):
+        material = {"title": "Reading", "text": nothing_shared(STUDENTS + n)}
+        call(course.instructor, "POST", f"{assignment}/materials", material)
+    teams = [[f"student{n}" for n in range(first, STUDENTS, 40)] for first in range(40)]
+    timed("teams", course.instructor, "PUT", f"{assignment}/teams", {"teams": teams})
+    for n, student in enumerate(students):
+        call(student, "POST", f"{assignment}/submissions", {"text": write(n)})
+    call(course.instructor, "POST", f"{assignment}/close")
+    assert timed("scan", course.instructor, "POST", f"{assignment}/scan") == expected
+
+    groups = timed("groups", course.screener, "GET", f"{assignment}/groups")["groups"]
+    timed("list", course.screener, "GET", f"{course.path}/cases?stage=final")
+    if groups:
+        case = f"{course.path}/cases/{groups[0]['cases'][-1]['id']}"
+        ids = [passage["id"] for passage in call(course.screener, "GET", case)["passages"]]
+        statement = "student " * 500  # It nearly matches each name that's searched for.
+        notice = {"passages": ids, "message": statement}
+        timed("notice", course.screener, "POST", f"{case}/notice", notice)
+        student = students[int(groups[0]["cases"][-1]["student"].removeprefix("student"))]
+        call(student, "POST", f"{case}/open")
+        answers = [{"passage": id, "stance": "deny"} for id in ids]
+        call(student, "POST", f"{case}/reply", {"answers": answers})
+        votes = [{"passage": id, "verdict": "copied", "reason": statement} for id in ids]
+        timed("ballot", panelist, "POST", f"{case}/ballots", {"votes": votes})
+    late = {"title": "Late", "text": write(0)}
+    timed("late material", course.instructor, "POST", f"{assignment}/materials", late)
+
+
+def main():
+    server = start()
+    try:
+        course = Course()
+
+        # One address can only sign up 600 people an hour.
+        def enroll(n):
+            return course.enroll(f"student{n}", "student", f"127.0.0.{2 + n // 200}")
+
+        with ThreadPoolExecutor(4) as pool:
+            students = list(pool.map(enroll, range(STUDENTS)))
+        panelist = course.enroll("pat", "panelist")
+        try_assignment(course, panelist, students, essay, {"cases": STUDENTS, "groups": 1})
+        try_assignment(course, panelist, students, nothing_shared, {"cases": 0, "groups": 0})
+        pairs = {"cases": STUDENTS, "groups": STUDENTS // 2}
+        try_assignment(course, panelist, students, shared_in_pairs, pairs)
+    finally:
+        server.kill()
+
+
+main()

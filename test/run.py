@@ -1,0 +1,104 @@
+#!/usr/bin/env python3
+"""Takes the largest case through the built server, which is in $PROGRAM, and kills it on the way.
+
+slow/largest_class.py uses these helpers too.
+"""
+import http.client
+import json
+import os
+import subprocess
+
+PASSWORD = "a long secret for tests"
+PORT = int(os.environ["PORT"])
+
+
+def start():
+    settings = dict(os.environ, ADMIN_NAME="admin", ADMIN_PASSWORD=PASSWORD)
+    server = subprocess.Popen([os.environ["PROGRAM"]], env=settings, stdout=subprocess.PIPE)
+    assert server.stdout.readline(), "the server didn't start"
+    return server
+
+
+def call(token, method, path, body=None, address="127.0.0.1"):
+    connection = http.client.HTTPConnection("127.0.0.1", PORT, 300, (address, 0))
+    headers = {"Content-Type": "application/json"}
+    if token:
+        headers["Authorization"] = f"Bearer {token}"
+    connection.request(method, path, None if body is None else json.dumps(body), headers)
+    response = connection.getresponse()
+    text = response.read()
+    connection.close()
+    assert response.status < 300, (method, path, response.status, text)
+    return json.loads(text) if text else None
+
+
+class Course:
+    def __init__(self):
+        self.admin = call(None, "POST", "/login", {"name": "admin", "password": PASSWORD})["token"]
+        self.path = "/courses/" + call(self.admin, "POST", "/courses", {"title": "Botany"})["id"]
+        self.instructor = self.enroll("ivy", "instructor")
+        self.screener = self.enroll("sam", "screener")
+
+    def enroll(self, name, role, address="127.0.0.1"):
+        token = call(None, "POST", "/join", {"name": name, "password": PASSWORD}, address)["token"]
+        call(self.admin, "PUT", f"{self.path}/people/{name}", {"role": role})
+        return token
+
+    def set_assignment(self, **policy):
+        body = {"title": "Essay", "policy": policy}
+        created = call(self.instructor, "POST", f"{self.path}/assignments", body)
+        return f"{self.path}/assignments/{created['id']}"
+
+
+def essay(student):
+    """10,000 words in nearly 100,000 bytes, of which every hundredth is the student's own."""
+    return " ".join(f"own{student:06}" if at % 100 == 99 else f"word{at:05}" for at in range(10_000))
+
+
+def main():
+    server = start()
+    try:
+        course = Course()
+        assignment = course.set_assignment(panel_size=7)
+        students = [course.enroll(f"student{n}", "student") for n in range(12)]
+        panelists = [course.enroll(f"panelist{n}", "panelist") for n in range(14)]
+        for n, student in enumerate(students):
+            call(student, "POST", f"{assignment}/submissions", {"text": essay(n)})
+        call(course.instructor, "POST", f"{assignment}/close")
+        assert call(course.instructor, "POST", f"{assignment}/scan") == {"cases": 12, "groups": 1}
+
+        student, ids, statement = students[-1], list(range(100)), "\u00e9 " * 1_333 + "x"
+        last = call(course.screener, "GET", f"{assignment}/groups")["groups"][0]["cases"][-1]
+        case = f"{course.path}/cases/{last['id']}"
+
+        def vote(panel, verdict):
+            votes = [{"passage": id, "verdict": verdict(id), "reason": statement} for id in ids]
+            for panelist in panel:
+                call(panelist, "POST", f"{case}/ballots", {"votes": votes})
+
+        call(course.screener, "POST", f"{case}/notice", {"passages": ids, "message": statement})
+        sources = call(student, "POST", f"{case}/open")["passages"][99]["sources"]
+        assert [source["student"] for source in sources] == [f"Student {n}" for n in range(1, 11)]
+        answers = [{"passage": id, "stance": "deny", "explanation": statement} for id in ids]
+        call(student, "POST", f"{case}/reply", {"answers": answers})
+        vote(panelists[:7], lambda _: "copied")
+
+        server.kill()
+        server.wait()
+        server = start()
+        assert call(student, "GET", case)["ruling"]["copied_words"] == 9_900
+
+        call(student, "POST", f"{case}/appeal", {"passages": ids, "grounds": statement})
+        vote(panelists[7:], lambda id: "copied" if id < 10 else "not_copied")
+        call(course.instructor, "POST", f"{assignment}/materials", {"title": "Late", "text": "word00000"})
+        ended = call(course.instructor, "GET", case)
+        assert (ended["stage"], ended["ruling"]["copied_words"]) == ("final", 989)
+
+        server.terminate()
+        assert server.wait(10) == 0, "the server didn't stop cleanly"
+    finally:
+        server.kill()
+
+
+if __name__ == "__main__":
+    main()
