@@ -43,12 +43,53 @@ pub fn Evidence.words_in(self, id: Int) -> Size {
 
 // How many words count in these passages together. An id may be repeated.
 pub fn Evidence.words_in_all(self, ids: [Int]) -> Int {
+  // Each word of the submission is counted once or not at all.
+  claim result == @counted_before(ids, @is_supplied.size)
+
   var total = 0
   for id in 0..@passages.size {
-    if ids.has(id) { total += @words_in(id) }
+    invariant total == @counted_before(ids, @gap_start(id))
+
+    spec passage = @passages[id]
+    proof skips(self, ids, @gap_start(id), if ids.has(id) { passage.start } else { passage.end })
+    if ids.has(id) {
+      proof adds_own_words(self, ids, passage.start, passage.end)
+      total += @words_in(id)
+    }
   }
 
+  proof skips(self, ids, @gap_start(@passages.size), @is_supplied.size)
   total
+}
+
+spec fn Evidence.counts(self, ids: [Int], at: Int) -> Bool {
+  @is_supplied.get(at) == false and any id in 0..@passages.size {
+    ids.has(id) and @passages[id].start <= at < @passages[id].end
+  }
+}
+
+spec fn Evidence.counted_before(self, ids: [Int], end: Int) -> Int {
+  range_list(0, end).count(at => @counts(ids, at))
+}
+
+// Where the gap before this passage starts.
+spec fn Evidence.gap_start(self, id: Int) -> Int { @passages.get(id - 1)?.end else 0 }
+
+proof fn skips(evidence: Evidence, ids: [Int], start: Int, end: Int) {
+  require 0 <= start <= end, every at in start..end { not evidence.counts(ids, at) }
+  claim evidence.counted_before(ids, end) == evidence.counted_before(ids, start)
+
+  if start < end { skips(evidence, ids, start, end - 1) }
+}
+
+proof fn adds_own_words(evidence: Evidence, ids: [Int], start: Int, end: Int) {
+  require 0 <= start <= end <= evidence.is_supplied.size
+  require every at in start..end { evidence.counts(ids, at) == not evidence.is_supplied[at] }
+  claim evidence.counted_before(ids, end)
+    == evidence.counted_before(ids, start)
+      + evidence.is_supplied[start..end].count(is_given => not is_given)
+
+  if start < end { adds_own_words(evidence, ids, start, end - 1) }
 }
 
 // Whether there's such a passage, and it's still a match. It stops being one if material that's
@@ -64,6 +105,9 @@ pub fn Evidence.standing(self) -> List<Int> {
 // Returns this evidence with more of its words marked as supplied.
 pub fn Evidence.discounted(take self, also_supplied: [Bool]) -> Evidence {
   require also_supplied.size == @is_supplied.size
+  claim every at in 0..also_supplied.size {
+    result.is_supplied[at] == (@is_supplied[at] or also_supplied[at])
+  }
 
   is_supplied = List.filled_by(@is_supplied.size, at => @is_supplied[at] or also_supplied[at])
   Evidence { ..self, is_supplied }

@@ -37,6 +37,40 @@ pub type Case {
   pub readonly appeal_ballots: List<Ballot> = [],
   pub readonly dismissal: Dismissal? = none,
 }
+  // Nobody votes on a passage that the student wasn't shown.
+  claim every ballot in @ballots {
+    every vote in ballot.votes {
+      @opened_at is not none and @notice is some(notice) and notice.passages.has(vote.passage)
+    }
+  }
+
+  // Nobody votes until the student has replied, or has had all of their time to.
+  claim if @ballots.first() is some(first) {
+    @opened_at is some(opened)
+      and (@reply is not none or first.cast_at >= opened + 24h * @policy.reply_days)
+  }
+
+  // Each panelist votes once, so nobody hears an appeal against their own ruling.
+  // allow(slow-guard): a panel has at most seven people
+  claim every i in 0..@ballots.size {
+    every j in 0..i { @ballots[i].panelist != @ballots[j].panelist }
+  }
+  // allow(slow-guard): as above
+  claim every i in 0..@appeal_ballots.size {
+    every j in 0..i { @appeal_ballots[i].panelist != @appeal_ballots[j].panelist }
+  }
+  // allow(slow-guard): as above
+  claim every first in @ballots {
+    every second in @appeal_ballots { first.panelist != second.panelist }
+  }
+
+  // What the student was asked stays as it was, and no reply is slipped in after the voting starts.
+  claim every method {
+    if old @notice is not none { @notice == old @notice }
+  }
+  claim every method {
+    if not (old @ballots).is_empty() { @reply == old @reply }
+  }
 
 pub Case is store.Row
 pub Case is Equal
@@ -144,6 +178,10 @@ pub fn Case.open(edit self, now: Moment) {
 // The reply has to cover every passage, since it ends the student's chance to answer. A late
 // one is still taken, until a panelist has voted without it.
 pub fn Case.answer(edit self, take reply: Reply) {
+  claim if succeeds {
+    every id in (old self).at_issue() { reply.answers.any(each => each.passage == id) }
+  }
+
   stage = @stage(reply.sent_at)
   if stage is not :awaiting_reply | :hearing or @reply is not none or not @ballots.is_empty() {
     fail Refusal.wrong_stage(stage)
@@ -159,6 +197,13 @@ pub fn Case.answer(edit self, take reply: Reply) {
 // Adds a ballot to the hearing or to the appeal, whichever is under way. The ballot that fills the
 // panel makes its ruling.
 pub fn Case.vote(edit self, take ballot: Ballot) {
+  // An appeal's ballot never adds a finding.
+  claim if (old @ballots).size >= @policy.panel_size {
+    every id: Int {
+      if @holds_against(id) { (old self).holds_against(id) }
+    }
+  }
+
   stage = @stage(ballot.cast_at)
   if stage is not :hearing | :appeal { fail Refusal.wrong_stage(stage) }
   if @has_voted(ballot.panelist) { fail Refusal.already_voted }
@@ -194,9 +239,36 @@ fn Case.decides(self, ballots: [Ballot], id: Int, verdict: Verdict) -> Bool {
 
 // The passages that count as copied.
 pub fn Case.upheld(self) -> List<Int> {
+  claim every id: Int { result.has(id) == @holds_against(id) }
+  claim every id in result { @had_chance_to_answer(id) }
+
+  prove every id: Int {
+    if votes_for(@ballots, id, :copied) > 0 { @notice is some(notice) and notice.passages.has(id) }
+  }
+
   @at_issue().filter(id => {
     @decides(@ballots, id, :copied) and not @decides(@appeal_ballots, id, :not_copied)
   })
+}
+
+spec fn votes_for(ballots: [Ballot], id: Int, verdict: Verdict) -> Int {
+  ballots.count(ballot => ballot.votes.any(vote => vote.passage == id and vote.verdict == verdict))
+}
+
+spec fn Case.holds_against(self, id: Int) -> Bool {
+  @evidence.stands(id)
+    and @ballots.size >= @policy.panel_size
+    and 2 * votes_for(@ballots, id, :copied) > @ballots.size
+    and (@appeal_ballots.size < @policy.panel_size
+      or 2 * votes_for(@appeal_ballots, id, :not_copied) <= @appeal_ballots.size)
+}
+
+spec fn Case.had_chance_to_answer(self, id: Int) -> Bool {
+  @notice is some(notice)
+    and notice.passages.has(id)
+    and @opened_at is some(opened)
+    and @ballots.first() is some(first)
+    and (@reply is not none or first.cast_at >= opened + 24h * @policy.reply_days)
 }
 
 pub fn Case.copied_words(self) -> Int { @evidence.words_in_all(@upheld()) }
@@ -214,6 +286,11 @@ pub data Finding is Json {
 
 // One for each passage in the notice. There are none until the panel has ruled.
 pub fn Case.findings(self) -> List<Finding> {
+  claim every finding in result { @had_chance_to_answer(finding.passage) }
+  claim every finding in result {
+    (finding.outcome == :upheld) == @holds_against(finding.passage)
+  }
+
   if not @is_full(@ballots) { return [] }
   notice = @notice else panic("there's no ballot without a notice")
   upheld = @upheld()

@@ -23,13 +23,30 @@ pub fn Phrases.of(materials: [Text], edit vocabulary: Vocabulary) -> Phrases {
 }
 
 fn Phrases.add_runs(edit self, material: [WordId]) {
+  claim every start in 0..=material.size - 4 { @known.has(material[start..start + 4]) }
+  claim every phrase in old @known { @known.has(phrase) }
+
   for end in phrase_size..=material.size { @known.add(copy material[end - phrase_size..end]) }
 }
 
 // Says, for each word of a submission, whether it's supplied text.
 pub fn Phrases.mark(self, submission: [WordId]) -> List<Bool> {
+  claim result.size == submission.size
+  claim every start in 0..submission.size {
+    every end in start + 1..=min(start + 4, submission.size) {
+      if @known.has(submission[start..end]) {
+        every at in start..end { result[at] }
+      }
+    }
+  }
+
   var is_supplied = List.filled(submission.size, false)
   for start in 0..submission.size {
+    invariant is_supplied.size == submission.size
+    invariant every done in 0..start {
+      every at in done..@phrase_end(submission, done) { is_supplied[at] }
+    }
+
     for at in start..@phrase_end(submission, start) { is_supplied[at] = true }
   }
 
@@ -38,6 +55,12 @@ pub fn Phrases.mark(self, submission: [WordId]) -> List<Bool> {
 
 // Returns where the longest phrase that begins at `start` ends, or `start` if none begins there.
 fn Phrases.phrase_end(self, submission: [WordId], start: Size) -> Int {
+  require start < submission.size
+  claim start <= result <= submission.size
+  claim every end in result + 1..=min(start + 4, submission.size) {
+    not @known.has(submission[start..end])
+  }
+
   for end in reverse start + 1..min(start + phrase_size, submission.size) + 1 {
     if @known.has(submission[start..end]) { return end }
   }
