@@ -110,10 +110,15 @@ fn index_runs(works: [Work], size: MatchSize) -> Runs {
 
 // Returns a submission's passages in order, and links it to the work that they're shared with.
 fn Scan.passages_of(self, number: WorkNumber, runs: Runs, edit links: UnionFind) -> List<Passage> {
+  // Sharing with a teammate never makes a passage.
+  claim every passage in result { @has_outside_sources(passage, @works[number].authors) }
+
   work = @works[number]
   positions = own_positions(work.is_supplied)
   var passages = List<Passage>()
   for at, id in runs.ids[number] {
+    invariant every passage in passages { @has_outside_sources(passage, work.authors) }
+
     holders = runs.holders.get(id) else continue
     sources = @earliest_outsiders(holders, work.authors)
 
@@ -126,7 +131,17 @@ fn Scan.passages_of(self, number: WorkNumber, runs: Runs, edit links: UnionFind)
   passages
 }
 
+spec fn Scan.has_outside_sources(self, passage: Passage, authors: Authors) -> Bool {
+  not passage.sources.is_empty() and every source in passage.sources {
+    @works.get(source) is some(other) and other.authors != authors
+  }
+}
+
 fn Scan.earliest_outsiders(self, holders: [WorkNumber], authors: Authors) -> List<WorkNumber> {
+  claim every source in result {
+    @works.get(source) is some(other) and other.authors != authors
+  }
+
   var outsiders = List<WorkNumber>()
   for holder in holders {
     if @works[holder].authors != authors { outsiders.push(holder) }
