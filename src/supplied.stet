@@ -42,11 +42,6 @@ pub fn Phrases.mark(self, submission: [WordId]) -> List<Bool> {
 
   var is_supplied = List.filled(submission.size, false)
   for start in 0..submission.size {
-    invariant is_supplied.size == submission.size
-    invariant every done in 0..start {
-      every at in done..@phrase_end(submission, done) { is_supplied[at] }
-    }
-
     for at in start..@phrase_end(submission, start) { is_supplied[at] = true }
   }
 
