@@ -132,6 +132,13 @@ pub fn case_file(state: State, viewer: Viewer, id: Str, now: Moment) -> CaseFile
 
 // The ids of the passages that someone who may see this case is shown.
 pub fn visible_passages(viewer: Viewer, case: Case) -> List<Int> {
+  // The student and the panel see the same passages, which are the notice's.
+  claim if viewer.role != :screener and case.opened_at is not none and case.notice is some(notice) {
+    result == notice.passages
+  }
+
+  claim if viewer.role != :screener and case.opened_at is none { result.is_empty() }
+
   if viewer.role == :screener { return List.filled_by(case.evidence.passages.size, id => id) }
   case.shown()
 }

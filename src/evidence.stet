@@ -68,7 +68,7 @@ spec fn Evidence.counts(self, ids: [Int], at: Int) -> Bool {
   }
 }
 
-spec fn Evidence.counted_before(self, ids: [Int], end: Int) -> Int {
+pub spec fn Evidence.counted_before(self, ids: [Int], end: Int) -> Int {
   range_list(0, end).count(at => @counts(ids, at))
 }
 

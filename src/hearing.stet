@@ -271,7 +271,11 @@ spec fn Case.had_chance_to_answer(self, id: Int) -> Bool {
     and (@reply is not none or first.cast_at >= opened + 24h * @policy.reply_days)
 }
 
-pub fn Case.copied_words(self) -> Int { @evidence.words_in_all(@upheld()) }
+pub fn Case.copied_words(self) -> Int {
+  claim result == @evidence.counted_before(@upheld(), @evidence.is_supplied.size)
+
+  @evidence.words_in_all(@upheld())
+}
 
 // A passage is `set_aside` if material that was added later accounts for it.
 pub type Outcome = upheld | cleared | overturned | set_aside
