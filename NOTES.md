@@ -7,6 +7,8 @@
   such cases, and the provider has to chase the student outside this service.
 - **How short can "text supplied by the instructor" be?** Single common words can't all be excused.
   We excuse any four words in a row from the material, and any shorter line of it that appears whole.
+- **How does a student hear of a notice or a ruling?** The service sends no mail, so they have to look
+  at their cases. The time to appeal runs from the ruling, whether or not they've read it.
 - **Should a finding carry a penalty?** The spec names none, so a ruling stops at its findings.
 
 ## Rules that must always hold
@@ -24,3 +26,8 @@
   was dismissed.
 - A ballot stands even if its panelist later leaves the course.
 - A student is told the reasons of a panel's majority, but not who sat on it.
+- A panelist may sit on several cases in one group, and hear one student's appeal after ruling on
+  another's case.
+- A student who has left a course can still open, answer and appeal their cases, and read their work.
+- A team that wasn't recorded before the scan can't be added. A screener dismisses those cases.
+- An account can't be renamed or deleted, and its password can't be changed or reset.

@@ -1,4 +1,137 @@
 # Copied Coursework Hearings
 
 An HTTP service that finds shared passages in online coursework, and takes each case through
-screening, the student's reply, a panel and an appeal.
+screening, the student's reply, a panel and an appeal. A similarity score decides nothing.
+
+## Running it
+
+    stet build
+    ADMIN_NAME=admin ADMIN_PASSWORD='a long admin secret' tmp/main
+
+It listens on 127.0.0.1:8080 and saves its data in data/. `HOST`, `PORT` and `DATA` change those.
+While it runs, this takes a case to a ruling:
+
+```sh
+call() { curl -s "127.0.0.1:8080$3" -X "$2" -H "Authorization: Bearer $1" ${4:+--json "$4"}; }
+admin=$(curl -s 127.0.0.1:8080/login --json '{"name":"admin","password":"a long admin secret"}' | jq -r .token)
+course=/courses/$(call $admin POST /courses '{"title":"Botany"}' | jq -r .id)
+enroll() {
+  curl -s 127.0.0.1:8080/join --json "{\"name\":\"$1\",\"password\":\"a long demo secret\"}" | jq -r .token
+  call $admin PUT $course/people/$1 "{\"role\":\"$2\"}" >/dev/null
+}
+ivy=$(enroll ivy instructor) sam=$(enroll sam screener) pat=$(enroll pat panelist)
+ann=$(enroll ann student) bo=$(enroll bo student)
+
+essay=$course/assignments/$(call $ivy POST $course/assignments '{"title":"Leaves","policy":{"panel_size":1}}' | jq -r .id)
+call $ivy POST $essay/materials '{"title":"Question","text":"Why are leaves green?"}'
+work='{"text":"Why are leaves green? Their pigment soaks up red and blue light and reflects the rest."}'
+call $ann POST $essay/submissions "$work"
+call $bo POST $essay/submissions "$work"
+call $ivy POST $essay/close
+call $ivy POST $essay/scan
+
+case=$course/cases/$(call $sam GET $essay/groups | jq -r '.groups[0].cases[1].id')
+call $sam POST $case/notice '{"passages":[0],"message":"Where did this come from?"}'
+call $bo POST $case/open
+call $bo POST $case/reply '{"answers":[{"passage":0,"stance":"deny","explanation":"I wrote it."}]}'
+call $pat POST $case/ballots '{"votes":[{"passage":0,"verdict":"copied","reason":"It matches earlier work."}]}'
+call $bo GET $case | jq .ruling
+```
+
+## How matching works
+
+- Words are compared without case, punctuation or invisible characters. Each Chinese or Japanese
+  character is a word.
+- A word is **supplied** if it's among four in a row from the instructor's material, or in a shorter
+  line of the material that appears whole. Supplied words are taken out before matching.
+- A **match** is `shortest_match` of the remaining words in a row, which someone outside the
+  student's team also has in the same assignment. Overlapping matches join into one **passage**.
+- Each submission with a passage gets a **case**, whoever handed in first. Cases that are linked by
+  matches, directly or through others, are a **group**.
+- Material can be added at any time, and its words then stop counting in every case. A passage
+  that's left with fewer than `shortest_match` no longer `stands`, and its finding is set aside.
+
+## A case's stages
+
+| Stage | What happens next |
+|-|-|
+| `screening` | A screener sends one notice, of the passages that deserve an answer. |
+| `notified` | The student opens it, which starts their `reply_days`. They see those passages in their own words, and the others as "Student 1" and so on. |
+| `awaiting_reply` | The student replies once, to every passage. A late reply is taken until the first ballot. |
+| `hearing` | The first `panel_size` panelists to vote are the panel. Their majority decides each passage. |
+| `ruled` | The student has `appeal_days` to appeal any of the findings that were upheld. |
+| `appeal` | As many panelists again, none of them from the first panel, uphold or overturn each. |
+| `final` | The instructor can see the case, if a finding is still upheld. |
+| `dismissed` | Nothing. A screener can dismiss a case until the first ballot. |
+| `void` | Nothing. Later material accounts for every passage at issue. |
+
+A finding is `upheld`, `cleared`, `overturned` or `set_aside`. Screeners see every case, a student
+sees their own once it has a notice, and panelists see those that have reached a hearing. A notice's
+message or a vote's reason is refused if it has the whole account name of another student in the
+group. That can't catch a first name or a description, so staff still have to take care.
+
+## Routes
+
+Bodies are JSON. `POST /join` and `POST /login` take a `name` and a `password`, and return a bearer
+`token`, which `POST /logout` ends. An error is `{"error": code, "message": words}`. A list has
+`items` and `next`, and takes `?from=NEXT&limit=50`. Below, C is `/courses/ID`, A is
+`C/assignments/ID` and K is `C/cases/ID`.
+
+| Route | Who | Body |
+|-|-|-|
+| `POST /courses` | administrator | `title` |
+| `GET /courses` | anyone signed in, for their own | |
+| `PUT C/people/NAME` | administrator | `role`: `instructor`, `student`, `screener` or `panelist` |
+| `GET C/people`, `DELETE C/people/NAME` | administrator | |
+| `POST C/assignments` | instructor | `title`, and optionally `policy` |
+| `GET C/assignments` | everyone in the course | |
+| `POST A/materials` | instructor | `title`, `text` |
+| `PUT A/teams` | instructor, until the scan | `teams`: lists of names, which replace the old ones |
+| `POST A/submissions` | student, once | `text` |
+| `GET A/materials`, `A/teams`, `A/submissions` | instructor, screener | |
+| `GET A/submissions/NAME` | those, and its author | |
+| `POST A/close`, and then `POST A/scan` | instructor, once | |
+| `GET A/groups` | screener | |
+| `GET C/cases`, optionally with `?stage=`, and `GET K` | as above | |
+| `POST K/notice` | screener | `passages`, `message` |
+| `POST K/dismissal` | screener | `reason` |
+| `POST K/open` | the student | |
+| `POST K/reply` | the student | `answers`: each a `passage`, a `stance` (`admit`, `deny` or `no_comment`) and an optional `explanation` |
+| `POST K/ballots` | panelist | `votes`: each a `passage`, a `verdict` (`copied` or `not_copied`) and a `reason` |
+| `POST K/appeal` | the student | `passages`, `grounds` |
+
+A `policy` has `shortest_match` (5 to 50, by default 8), `reply_days` and `appeal_days` (1 to 365, by
+default 14) and `panel_size` (1, 3, 5 or 7, by default 3). A person has one role in a course, for
+good. If a scan and a change to its material or teams overlap, one may get 409 `try_again`.
+
+**Limits.** A submission or a material has up to 10,000 words in 100,000 bytes, and a message, reason
+or explanation up to 4,000 bytes. An assignment has up to 2,000 submissions and 200 materials, and a
+team up to 50 students. A case keeps its 100 longest passages, and tells the screener how many it
+left out. A passage lists its 10 earliest sources. Scanning 2,000 submissions of the largest size
+took 11 to 24 seconds, and the server used up to 3.3 GB of memory.
+
+## What's proved, and what's tested
+
+**Proved**
+- Every finding is about a passage in a notice that the student opened, and the voting began only
+  after they had replied or their time was up. The student and the panel are given the ids of exactly
+  the notice's passages. Quoting the right text for each is only tested.
+- A finding is upheld exactly when its passage stands, most of a full panel voted that it was copied,
+  and no appeal panel's majority disagreed. An appeal's ballot never adds a finding, and nobody
+  votes twice on a case, even across the two panels.
+- A ruling's `copied_words` counts each word of the upheld passages once, and none that's marked as
+  supplied. Every appearance of a supplied phrase gets marked, and marks that are added later never
+  undo earlier ones. Collecting the phrases from the material, and reaching every case with late
+  material, are only tested.
+- Each passage that the matcher finds has a source, and all of its sources are outside the team that
+  the matcher was given. Looking up the teams is only tested.
+- The access checks give a student no case or submission but their own, and no source's name. That
+  the routes go through those checks is only tested.
+
+**Checked on every change.** Each step of a case is taken by the right person, and only adds to its
+record. Submissions, materials and roles never change. A case's passages don't overlap.
+
+**Only tested.** Splitting words, finding and grouping matches (against a word-by-word version),
+refusing names in free text, the appeal's deadline, what staff may see, keeping courses apart,
+simultaneous requests, and recovery from a crash. test/run.py takes the largest case through the
+built server, and slow/largest_class.py the largest assignment.
