@@ -1,5 +1,5 @@
 // These tests run the real server on a simulated network, disk and clock.
-import json
+import json { Json }
 import tasks
 import server/access_test { Customer }
 import server/request_search
@@ -536,6 +536,175 @@ test "material that's accepted during a scan is never missed" with scenarios {
       simulate(only: [], () => tasks.all(() => class.scan(), () => class.supply(on_light)))
     live = class.screener.get("{class.course}/cases?stage=screening").int_at("items.size")
     expect live == if added.status() == 204 { 0 } else { 2 }
+  })
+}
+
+const leaves_question = "Explain in your own words why the leaves of most plants are green."
+const on_pigment = "Their pigment soaks up red and blue light and reflects the rest."
+
+// Each student hands in their essay, in this order, and the work is scanned with no material.
+fn scan_essays(essays: [(Text, Text)], teams: List<List<Text>> = []) -> (Class, List<TestClient>) {
+  class = new_class(policy: `{"shortest_match":8,"panel_size":1}`)
+  students = essays.map(((name, _)) => class.add(name, "student"))
+  for at, (_, text) in essays { expect class.hand_in(students[at], text).status() == 201 }
+  expect class.set_teams(teams).status() == 204
+  class.close()
+  expect class.scan().status() == 200
+  (class, students)
+}
+
+data ListedCase is Json { id: Text, student: Text, stage: Text, shared_words: Int }
+
+fn Class.listed_groups(self) -> List<List<ListedCase>> {
+  found = @groups()
+  List.filled_by(found.int_at("groups.size"), at => {
+    json.decode<List<ListedCase>>(found.json_at("groups.{at}.cases"))
+  })
+}
+
+// A line for each group, with each case's student, stage and shared words.
+fn Class.group_lines(self) -> List<Text> {
+  @listed_groups().map(group => {
+    group.map(case => "{case.student} {case.stage} {case.shared_words}").join(", ")
+  })
+}
+
+fn Class.case_of(self, name: Str) -> Text {
+  listed = @listed_groups().flat_map(group => group).filter(case => case.student == name)
+  "{@course}/cases/{listed[0].id}"
+}
+
+// Each of a student's passages as its `words`, its `found_in` and its sources.
+fn Class.tallies(self, name: Str) -> List<(Int, Int, List<Text>)> {
+  seen = @screener.get(@case_of(name))
+  List.filled_by(seen.int_at("passages.size"), id => {
+    sources = List.filled_by(seen.int_at("passages.{id}.sources.size"), at => {
+      seen.text_at("passages.{id}.sources.{at}.student")
+    })
+
+    (seen.int_at("passages.{id}.words"), seen.int_at("passages.{id}.found_in"), sources)
+  })
+}
+
+// Has a panel uphold the student's first passage, and returns the words that it finds copied.
+fn Class.uphold(self, student: TestClient, case: Str) -> Int {
+  @bring_to_hearing(student, case, [0])
+  vote(@add("pat", "panelist"), case, [0], []).int_at("ruling.copied_words")
+}
+
+test "those who share only a late question are neither sources nor in the group" with scenarios {
+  with_server(() => {
+    others = List.filled_by(12, n => "s{(n + 1).zero_pad(2)}")
+    answer = "{leaves_question} {on_pigment}"
+    pair: List<(Text, Text)> = [("ann", answer), ("bo", answer)]
+    (class, students) = scan_essays(others.map(name => (name, "{leaves_question} {name}")) + pair)
+    expect class.supply(leaves_question).status() == 204
+    if each(false, true) {
+      kill()
+      start([])
+    }
+
+    expect class.tallies("bo") == [(12, 2, ["ann"])]
+    bos_case = class.case_of("bo")
+    seen = class.screener.get(bos_case)
+    expect "{seen.text_at("passages.0.text")}." == answer
+    expect seen.json_at("passages.0.sources") == `[{"student":"ann","handed_in":"before"}]`
+    expect class.screener.get(class.case_of("ann")).json_at("passages.0.sources")
+      == `[{"student":"bo","handed_in":"after"}]`
+    expect class.group_lines()
+      == others.map(name => "{name} void 0") + ["ann screening 12, bo screening 12"]
+
+    expect class.notify(bos_case, [0], "Ask s03.").text_at("error") == "names_a_student"
+    expect class.notify(bos_case, [0]).status() == 200
+    expect students[13].post("{bos_case}/open", "").json_at("passages.0.sources")
+      == `[{"student":"Student 1","handed_in":"before"}]`
+  })
+}
+
+test "a finding is set aside if only a late question made its words a match" with scenarios {
+  with_server(() => {
+    (class, students) = scan_essays([
+      ("ann", "I will answer this one. {leaves_question} Chlorophyll is why."),
+      ("bo", "Here goes. {leaves_question} It is because they reflect green light."),
+      ("cy", "I will answer this one. {leaves_question} It is because of a pigment."),
+    ])
+    (cy, cys_case) = (students[2], class.case_of("cy"))
+    expect class.uphold(cy, cys_case) == 21
+
+    expect class.supply(leaves_question).status() == 204
+    expect class.tallies("cy") == [(0, 1, [])]
+    revised = cy.get(cys_case)
+    expect revised.text_at("ruling.findings.0.outcome") == "set_aside"
+    expect revised.int_at("ruling.copied_words") == 0
+    expect class.group_lines() == ["ann void 0", "bo void 0", "cy void 0"]
+  })
+}
+
+test "a finding keeps just the words that match without a late question" with scenarios {
+  with_server(() => {
+    (class, students) = scan_essays([
+      ("ann", "I will answer this one. {leaves_question} Chlorophyll is why."),
+      ("bo", "Here goes. {leaves_question} {on_pigment}"),
+      ("cy", "I will answer this one. {leaves_question} {on_pigment}"),
+    ])
+    (cy, cys_case) = (students[2], class.case_of("cy"))
+    expect class.uphold(cy, cys_case) == 30
+
+    expect class.supply(leaves_question).status() == 204
+    expect class.tallies("cy") == [(12, 2, ["bo"])]
+    revised = cy.get(cys_case)
+    expect revised.text_at("ruling.findings.0.outcome") == "upheld"
+    expect revised.int_at("ruling.copied_words") == 12
+    expect revised.int_at("passages.0.supplied.size") == 1
+    expect "{revised.text_at("passages.0.supplied.0")}." == leaves_question
+    expect class.group_lines() == ["ann void 0", "bo screening 12, cy ruled 12"]
+  })
+}
+
+const around_question = "Plants look green outdoors. {leaves_question} Pigment reflects that light."
+
+test "a match may run across a late question" with scenarios {
+  with_server(() => {
+    (class, _) = scan_essays([("ann", around_question), ("bo", around_question)])
+    expect class.supply(leaves_question).status() == 204
+    expect class.tallies("ann") == [(8, 2, ["bo"])] and class.tallies("bo") == [(8, 2, ["ann"])]
+    expect class.group_lines() == ["ann screening 8, bo screening 8"]
+  })
+}
+
+test "a teammate's match doesn't keep a passage standing after a late question" with scenarios {
+  with_server(() => {
+    essays: List<(Text, Text)> = [
+      ("ann", around_question),
+      ("bo", around_question),
+      ("cy", "Plants look green outdoors. {leaves_question}"),
+      ("dee", "{leaves_question} Pigment reflects that light."),
+    ]
+    (class, _) = scan_essays(essays, [["ann", "bo"]])
+    expect class.supply(leaves_question).status() == 204
+    for (name, _) in essays { expect class.tallies(name) == [(0, 1, [])] }
+    expect class.group_lines() == ["ann void 0", "bo void 0", "cy void 0", "dee void 0"]
+  })
+}
+
+// Two lines of a template that set apart work which is otherwise the same.
+const anns_line = "Show all your working."
+const bos_line = "Give one example please."
+
+fn around_line(line: Str) -> Text {
+  "Plants look green outdoors. {leaves_question} {line} Pigment reflects that light."
+}
+
+test "more material never brings back a word or joins groups" with scenarios {
+  with_server(() => {
+    (class, _) = scan_essays([("ann", around_line(anns_line)), ("bo", around_line(bos_line))])
+    expect class.tallies("ann") == [(17, 2, ["bo"])] and class.tallies("bo") == [(17, 2, ["ann"])]
+    materials: List<Text> = [leaves_question, "{anns_line}\n{bos_line}"]
+    for material in materials {
+      expect class.supply(material).status() == 204
+      expect class.tallies("ann") == [(0, 1, [])] and class.tallies("bo") == [(0, 1, [])]
+      expect class.group_lines() == ["ann void 0", "bo void 0"]
+    }
   })
 }
 
