@@ -1,10 +1,12 @@
 // These tests run the real server on a simulated network, disk and clock.
 import json { Json }
+import random
 import tasks
 import server/access_test { Customer }
 import server/request_search
 import server/scenarios { Reply, TestClient, anonymous, as_user, day, kill, start, wait }
 import server/two_worlds
+import ./plain_cases { PlainClass }
 
 fn with_server(scene: fn()) {
   scenarios.run(main, settings: ["ADMIN_NAME=admin", "ADMIN_PASSWORD=admin long secret"], scene)
@@ -704,6 +706,50 @@ test "more material never brings back a word or joins groups" with scenarios {
       expect class.supply(material).status() == 204
       expect class.tallies("ann") == [(0, 1, [])] and class.tallies("bo") == [(0, 1, [])]
       expect class.group_lines() == ["ann void 0", "bo void 0"]
+    }
+  })
+}
+
+// The student who wrote each of the plain version's essays.
+fn author(essay: Int) -> Text { "student{essay}" }
+
+fn Class.expect_same_as(self, plain: PlainClass) {
+  listed = @listed_groups().map(group => group.map(case => (case.student, case.shared_words)))
+  expect listed
+    == plain.groups().map(group => group.map(case => (author(case.essay), case.shared_words())))
+  for case in plain.cases {
+    expected = plain.tallies(case)
+      .map(((count, found_in, sources)) => (count, found_in, sources.map(author)))
+    expect @tallies(author(case.essay)) == expected
+  }
+}
+
+test "whenever material is added, the cases agree with a plain version" (seed: u64) with scenarios {
+  set_time_limit(5m)
+  with_server(() => {
+    var rng = random.new(seed), headings = copy plain_cases.headings
+    var plain = PlainClass { essays: plain_cases.random_essays(edit rng, 6), supplied: [] }
+    class = new_class()
+    var team = List<Text>()
+    for at, essay in plain.essays {
+      expect class.hand_in(class.add(author(at), "student"), essay.words.join(" ")).status() == 201
+      if essay.team is not none { team.push(author(at)) }
+    }
+
+    if team.size > 1 { expect class.set_teams([team]).status() == 204 }
+    class.close()
+    rng.shuffle(edit headings)
+    scanned_before = rng.below(2)
+    for at, heading in headings {
+      if at == scanned_before {
+        expect class.scan().status() == 200
+        plain.scan()
+        class.expect_same_as(plain)
+      }
+
+      expect class.supply(heading).status() == 204
+      plain.supply(heading)
+      class.expect_same_as(plain)
     }
   })
 }
