@@ -48,8 +48,18 @@ call $bo GET $case | jq .ruling
   student's team also has in the same assignment. Overlapping matches join into one **passage**.
 - Each submission with a passage gets a **case**, whoever handed in first. Cases that are linked by
   matches, directly or through others, are a **group**.
-- Material can be added at any time, and its words then stop counting in every case. A passage
-  that's left with fewer than `shortest_match` no longer `stands`, and its finding is set aside.
+
+Material can be added at any time. After the scan, every case then goes by the **fair scan**, which is
+the scan as it would have been with all the material so far.
+
+- A word of a passage keeps counting only if it's in a match of the fair scan, and one that has
+  stopped never counts again. A passage that's left with fewer than `shortest_match` no longer
+  `stands`, and its finding is set aside.
+- A passage's sources and `found_in` come from the fair scan's matches that cover a word that counts
+  in it. With no such word it has no sources, and `found_in` is 1.
+- Groups only split. Two cases stay together if the fair scan links them too.
+- No case or passage is added. Passages keep their ids and their text, and notices, replies,
+  ballots, appeals and deadlines stay as they are.
 
 ## A case's stages
 
@@ -63,12 +73,13 @@ call $bo GET $case | jq .ruling
 | `appeal` | As many panelists again, none of them from the first panel, uphold or overturn each. |
 | `final` | The instructor can see the case, if a finding is still upheld. |
 | `dismissed` | Nothing. A screener can dismiss a case until the first ballot. |
-| `void` | Nothing. Later material accounts for every passage at issue. |
+| `void` | Nothing. After later material, no passage at issue stands. |
 
 A finding is `upheld`, `cleared`, `overturned` or `set_aside`. Screeners see every case, a student
 sees their own once it has a notice, and panelists see those that have reached a hearing. A notice's
 message or a vote's reason is refused if it has the whole account name of another student in the
-group. That can't catch a first name or a description, so staff still have to take care.
+group, even one that has since split. That can't catch a first name or a description, so staff still
+have to take care.
 
 ## Routes
 

@@ -5,7 +5,8 @@ import server/private_rows { Private, Reader }
 import server/saved_state { Tx }
 import ./evidence { WorkNumber }
 import ./hearing { Case }
-import ./state { Assignment, CaseFile, Material, Role, State, Submission, Teams, WorkKey }
+import ./matching { Suspect }
+import ./state { Assignment, CaseFile, Material, Role, State, Submission, Teams }
 
 // Who is asking. The fields are private, so that handlers can't test a role or read a row
 // themselves.
@@ -161,7 +162,8 @@ pub fn author_name(state: State, viewer: Viewer, assignment_id: Str, work: WorkN
   state.name_of(viewer.course(), author else panic("a source's submission is kept"))
 }
 
-// The names of the other students whose cases are related to this one.
+// The names of the other students whose cases the scan grouped with this one. Staff have seen them
+// together, so that goes on after the group splits.
 pub fn others_in_group(state: State, viewer: Viewer, file: CaseFile) -> List<Text> {
   claim if viewer.role == :student { fails }
 
@@ -179,12 +181,32 @@ pub fn others_in_group(state: State, viewer: Viewer, file: CaseFile) -> List<Tex
   others
 }
 
-// Marks more words as supplied in a submission's case, if it has one. The instructor who does this
-// isn't shown the case.
-pub fn discount_case(edit state: State, viewer: Viewer, work: WorkKey, is_supplied: [Bool]) {
+// ## Late material
+
+// What an assignment's cases rest on, in the order that the work was handed in. It's for the fair
+// scan, and isn't shown to the instructor.
+pub fn suspects(state: State, viewer: Viewer, assignment_id: Str) -> List<Suspect> {
   viewer.permit(:set_work)
-  (key, stored) = state.cases.find(it => it.work, work) else return
+  var found = List<Suspect>()
+  for row in state.cases.all_by(it => it.work).under((viewer.course(), assignment_id)) {
+    file = row.value().read(viewer.reader) else panic("a case belongs to its course")
+    found.push(Suspect {
+      work: file.work,
+      group: file.current_group(),
+      evidence: file.case.evidence,
+    })
+  }
+
+  found
+}
+
+// Saves what the fair scan left of one of those.
+pub fn revise_case(edit state: State, viewer: Viewer, assignment_id: Str, left: Suspect) {
+  viewer.permit(:set_work)
+  (key, stored) = state.cases.find(it => it.work, (viewer.course(), assignment_id, left.work))
+    else panic("a case is never removed")
   var file: CaseFile = stored.read(viewer.reader) else panic("a case belongs to its course")
-  file.case.discount(is_supplied)
+  file.case.discount(left.evidence)
+  if left.group != file.current_group() { file.subgroup = left.group }
   state.cases.put(key, Private(viewer.course(), file))
 }

@@ -13,7 +13,8 @@ pub type Order = before | after
 pub data Source { student: Text, handed_in: Order }
 
 // `text` is always from the student's own submission, so it gives away nobody else's work.
-// `supplied` has the parts of it that don't count, and `words` counts the rest.
+// `supplied` has the parts of it that are the instructor's, and `words` counts those of the rest
+// that still match.
 pub data PassageView {
   id: Int,
   text: Text,

@@ -13,13 +13,31 @@ pub type WorkNumber = u32
 pub data Passage { start: Size, end: Size, sources: List<WorkNumber>, found_in: Size }
   where start < end
 
+// This keeps a passage small, even if a whole class hands in the same text.
+pub const max_sources = 10
+
+// Takes in the sources of a match that this passage has words of.
+pub fn Passage.add_sources(edit self, run: Passage) {
+  @found_in = max(@found_in, run.found_in)
+  if @sources != run.sources {
+    @sources.extend(run.sources)
+    @sources.sort()
+    @sources.dedup()
+    @sources.truncate(max_sources)
+  }
+}
+
 // `is_supplied` has an item for each word of the submission. A passage's id is its position in
 // `passages`, and `left_out` counts the shorter ones that there wasn't room for.
+//
+// `is_unmatched` marks the passages' words that later material has left outside every match. It's
+// empty if there are none.
 pub data Evidence {
   shortest_match: MatchSize,
   is_supplied: List<Bool>,
   passages: List<Passage>,
   left_out: Size = 0,
+  is_unmatched: List<Bool> = [],
 } where are_apart(passages, is_supplied.size)
 
 fn are_apart(passages: [Passage], word_count: Size) -> Bool {
@@ -28,17 +46,22 @@ fn are_apart(passages: [Passage], word_count: Size) -> Bool {
   }
 }
 
-// How many of the words `start..end` weren't supplied.
-pub fn own_words(is_supplied: [Bool], start: Size, end: Size) -> Size {
-  require start <= end <= is_supplied.size
+// Whether this word counts, if it's in a passage.
+fn Evidence.may_count(self, at: Size) -> Bool {
+  require at < @is_supplied.size
 
-  is_supplied[start..end].count(is_given => not is_given)
+  not @is_supplied[at] and @is_unmatched.get(at) != true
 }
 
 pub fn Evidence.words_in(self, id: Int) -> Size {
   require 0 <= id < @passages.size
 
-  own_words(@is_supplied, @passages[id].start, @passages[id].end)
+  var total = 0
+  for at in @passages[id].start..@passages[id].end {
+    if @may_count(at) { total += 1 }
+  }
+
+  total
 }
 
 // How many words count in these passages together. An id may be repeated.
@@ -102,13 +125,69 @@ pub fn Evidence.standing(self) -> List<Int> {
   List.filled_by(@passages.size, id => id).filter(id => @stands(id))
 }
 
-// Returns this evidence with more of its words marked as supplied.
-pub fn Evidence.discounted(take self, also_supplied: [Bool]) -> Evidence {
+// ## Late material
+
+// Returns what's left of this evidence after the fair scan, which is the scan as it would have been
+// with all the material so far. `matches` are the runs of this submission that it matches.
+pub fn Evidence.discounted(take self, also_supplied: [Bool], matches: [Passage]) -> Evidence {
   require also_supplied.size == @is_supplied.size
   claim every at in 0..also_supplied.size {
     result.is_supplied[at] == (@is_supplied[at] or also_supplied[at])
   }
 
-  is_supplied = List.filled_by(@is_supplied.size, at => @is_supplied[at] or also_supplied[at])
-  Evidence { ..self, is_supplied }
+  size = @is_supplied.size
+  (was_matched, is_matched) = (covered(@passages, size), covered(matches, size))
+  is_unmatched = List.filled_by(size, at => {
+    @is_unmatched.get(at) == true or (was_matched[at] and not is_matched[at])
+  })
+
+  left = Evidence {
+    ..self,
+    is_supplied: List.filled_by(size, at => @is_supplied[at] or also_supplied[at]),
+    is_unmatched: if is_unmatched.has(true) { is_unmatched } else { [] },
+  }
+
+  Evidence { ..left, passages: left.passages.map(passage => left.sourced_from(matches, passage)) }
+}
+
+// Says, for each word of a submission, whether it's in one of these stretches.
+fn covered(stretches: [Passage], word_count: Size) -> List<Bool> {
+  var is_covered = List.filled(word_count, false)
+  for stretch in stretches {
+    for at in stretch.start..stretch.end { is_covered[at] = true }
+  }
+
+  is_covered
+}
+
+// Returns the passage with the sources of just those matches that cover a word that counts in it.
+fn Evidence.sourced_from(self, matches: [Passage], passage: Passage) -> Passage {
+  var sourced = Passage { ..passage, sources: [], found_in: 1 }
+  for run in matches {
+    if @counts_any(max(run.start, passage.start), min(run.end, passage.end)) {
+      sourced.add_sources(run)
+    }
+  }
+
+  sourced
+}
+
+fn Evidence.counts_any(self, start: Size, end: Size) -> Bool {
+  for at in start..end {
+    if @may_count(at) { return true }
+  }
+
+  false
+}
+
+// Whether this has the same passages as `was`, and every word that was discounted there still is.
+pub fn Evidence.only_discounts(self, was: Evidence) -> Bool {
+  (@shortest_match, @is_supplied.size, @passages.size, @left_out)
+      == (was.shortest_match, was.is_supplied.size, was.passages.size, was.left_out)
+    and every id, passage in @passages {
+      passage.start == was.passages[id].start and passage.end == was.passages[id].end
+    }
+    and every at in 0..@is_supplied.size {
+      (@is_supplied[at] or not was.is_supplied[at]) and (was.may_count(at) or not @may_count(at))
+    }
 }

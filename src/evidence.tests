@@ -15,10 +15,27 @@ test "supplied words don't count, and nor does a repeated id" {
 }
 
 test "a passage falls once later material leaves too little of it" {
-  evidence = two_passages().discounted(supplied_at([0, 3]))
+  evidence = two_passages().discounted(supplied_at([0, 3]), two_passages().passages)
   expect evidence.words_in(0) == 5 and evidence.standing() == [0, 1]
-  expect evidence.discounted(supplied_at([6])).standing() == [1]
+  expect evidence.discounted(supplied_at([6]), evidence.passages).standing() == [1]
   expect not evidence.stands(-1) and not evidence.stands(2)
+}
+
+test "a match gives its sources to each passage in which it covers a word that counts" {
+  across = Passage { start: 5, end: 12, sources: [2], found_in: 3 }
+  left = two_passages().discounted(supplied_at([]), [across])
+  expect left.words_in(0) == 2 and left.words_in(1) == 2 and left.standing().is_empty()
+  expect left.passages.all(each => each.sources == [2] and each.found_in == 3)
+
+  // The words that this one covers have stopped counting.
+  again = left.discounted(supplied_at([]), [passage(0, 5)])
+  expect again.words_in(0) == 0
+  expect again.passages[0] == Passage { start: 0, end: 7, sources: [], found_in: 1 }
+}
+
+test "material that makes no difference leaves the evidence as it was" {
+  evidence = two_passages()
+  expect evidence.discounted(supplied_at([]), evidence.passages) == evidence
 }
 
 test "passages may touch, but can't overlap or run past the end" {

@@ -161,10 +161,10 @@ pub fn Case.dismiss(edit self, take dismissal: Dismissal) {
 }
 
 // Takes account of material that was added after the scan, whatever stage the case has reached.
-pub fn Case.discount(edit self, also_supplied: [Bool]) {
-  require also_supplied.size == @evidence.is_supplied.size
+pub fn Case.discount(edit self, take left: Evidence) {
+  require left.only_discounts(@evidence)
 
-  @evidence = @evidence.discounted(also_supplied)
+  @evidence = left
 }
 
 // ## The student's reply

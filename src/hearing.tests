@@ -18,8 +18,9 @@ fn new_case() -> Case {
   )
 }
 
-fn supplied_words(start: Int, end: Int) -> List<Bool> {
-  List.filled_by(30, at => start <= at < end)
+// Later material accounts for the words `start..end`, and the rest still match.
+fn Case.supply(edit self, start: Int, end: Int) {
+  @discount(@evidence.discounted(List.filled_by(30, at => start <= at < end), @evidence.passages))
 }
 
 fn notice_of(passages: [Int], at: Moment = Moment.epoch()) -> Notice {
@@ -44,7 +45,7 @@ fn opened_case() -> Case {
 
 test "a screener sends one notice, of passages that stand" {
   var case = new_case()
-  case.discount(supplied_words(10, 13))
+  case.supply(10, 13)
   wrong: List<List<Int>> = [[], [0, 0], [3], [-1], [0, 1]]
   for ids in wrong { expect case.notify(notice_of(ids)) fails :wrong_passages }
   case.notify(notice_of([2]))
@@ -83,13 +84,13 @@ test "a dismissed case goes no further" {
 
 test "a case is void once later material accounts for all that's at issue" {
   var case = opened_case()
-  case.discount(supplied_words(0, 3))
+  case.supply(0, 3)
   expect case.at_issue() == [2] and case.stage(day(2)) == :awaiting_reply
-  case.discount(supplied_words(27, 30))
+  case.supply(27, 30)
   expect case.stage(day(2)) == :void
 
   var unscreened = new_case()
-  unscreened.discount(supplied_words(0, 30))
+  unscreened.supply(0, 30)
   expect unscreened.stage(day(2)) == :void
 }
 
@@ -182,9 +183,9 @@ test "a new panel's majority settles the appeal" {
 test "later material reduces a finding, and then sets it aside" {
   var case = ruled_case()
   case.lodge(appeal_of([0], day(21)))
-  case.discount(supplied_words(0, 2))
+  case.supply(0, 2)
   expect case.copied_words() == 8 and case.stage(day(22)) == :appeal
-  case.discount(supplied_words(2, 3))
+  case.supply(2, 3)
   expect case.findings()[0].outcome == :set_aside and case.copied_words() == 0
   expect case.stage(day(22)) == :final
 }

@@ -3,12 +3,11 @@
 // Supplied words are taken out first. A *run* is then `shortest_match` of the remaining words in a
 // row, and a passage is a stretch of overlapping runs that someone outside the team has too.
 import graph { UnionFind }
-import ./evidence { Evidence, MatchSize, Passage, WorkNumber }
+import ./evidence { Evidence, MatchSize, max_sources, Passage, WorkNumber }
 import ./supplied { Phrases }
 import ./words { Vocabulary, WordId }
 
-// These keep a scan's results small, even if a whole class hands in the same text.
-pub const max_sources = 10
+// This keeps a scan's results small.
 pub const max_passages = 100
 
 // Whose work a submission is. Those with the same authors are never matched with each other.
@@ -82,6 +81,35 @@ pub fn Scan.suspects(self) -> List<Suspect> {
   found.map(((work, evidence)) => Suspect { work, group: WorkNumber(groups[work]), evidence })
 }
 
+// Returns what's left of the suspects of an earlier scan, which had the same submissions and teams
+// but less material. They're in the order that the work was handed in.
+//
+// Taking out more words can bring others together into new matches, so this scan's own passages and
+// groups can't simply replace the earlier ones.
+pub fn Scan.revise(self, earlier: [Suspect]) -> List<Suspect> {
+  runs = index_runs(@works, @shortest_match)
+  var links = UnionFind(), left = Map.of(earlier, suspect => (suspect.work, suspect))
+  for number, work in @works {
+    // Work that has no case may still link two that have.
+    matches = @matches_of(WorkNumber(number), runs, edit links)
+    if edit left.get(WorkNumber(number)) is some(suspect) {
+      suspect.evidence = suspect.evidence.discounted(work.is_supplied, matches)
+    }
+  }
+
+  split_groups(left.values(), links.labels(@works.size))
+}
+
+// Two suspects stay in a group only if their work has the same label too.
+fn split_groups(take suspects: List<Suspect>, labels: [Size]) -> List<Suspect> {
+  var earliest = Map<(WorkNumber, Size), WorkNumber>()
+  for edit suspect in suspects {
+    suspect.group = earliest.get_or_insert((suspect.group, labels[suspect.work]), suspect.work)
+  }
+
+  suspects
+}
+
 type RunId = u32
 
 // `ids` has each submission's runs in order, where equal runs have the same id. `holders` lists the
@@ -113,22 +141,34 @@ fn Scan.passages_of(self, number: WorkNumber, runs: Runs, edit links: UnionFind)
   // Sharing with a teammate never makes a passage.
   claim every passage in result { @has_outside_sources(passage, @works[number].authors) }
 
+  var passages = List<Passage>()
+  for run in take @matches_of(number, runs, edit links) {
+    invariant every passage in passages { @has_outside_sources(passage, @works[number].authors) }
+
+    add_run(edit passages, run)
+  }
+
+  passages
+}
+
+// The same, but with each run that matches as a passage by itself, so they may overlap.
+fn Scan.matches_of(self, number: WorkNumber, runs: Runs, edit links: UnionFind) -> List<Passage> {
+  claim every run in result { @has_outside_sources(run, @works[number].authors) }
+
   work = @works[number]
   positions = own_positions(work.is_supplied)
-  var passages = List<Passage>()
+  var matches = List<Passage>()
   for at, id in runs.ids[number] {
-    invariant every passage in passages { @has_outside_sources(passage, work.authors) }
-
     holders = runs.holders.get(id) else continue
     sources = @earliest_outsiders(holders, work.authors)
 
     // One link is enough, since each holder of this run makes its own.
     _ = links.union(number, sources.first() else continue)
     (start, end) = (positions[at], positions[at + @shortest_match - 1] + 1)
-    add_run(edit passages, Passage { start, end, sources, found_in: holders.size })
+    matches.push(Passage { start, end, sources, found_in: holders.size })
   }
 
-  passages
+  matches
 }
 
 spec fn Scan.has_outside_sources(self, passage: Passage, authors: Authors) -> Bool {
@@ -155,13 +195,7 @@ fn Scan.earliest_outsiders(self, holders: [WorkNumber], authors: Authors) -> Lis
 fn add_run(edit passages: List<Passage>, take run: Passage) {
   if edit passages.last() is some(last) and run.start < last.end {
     last.end = run.end
-    last.found_in = max(last.found_in, run.found_in)
-    if last.sources != run.sources {
-      last.sources.extend(run.sources)
-      last.sources.sort()
-      last.sources.dedup()
-      last.sources.truncate(max_sources)
-    }
+    last.add_sources(run)
   } else {
     passages.push(run)
   }
@@ -169,7 +203,7 @@ fn add_run(edit passages: List<Passage>, take run: Passage) {
 
 fn longest(passages: [Passage], is_supplied: [Bool]) -> List<Passage> {
   passages
-    .sorted_by(passage => -evidence.own_words(is_supplied, passage.start, passage.end))
+    .sorted_by(passage => -is_supplied[passage.start..passage.end].count(is_given => not is_given))
     .first_items(max_passages)
     .sorted_by(passage => passage.start)
 }

@@ -7,11 +7,10 @@ import server/private_rows { Private }
 import server/verbs { Verbs }
 import ./access { Viewer }
 import ./assignments { Document }
+import ./matching { Suspect }
 import ./paging { Listing, Wanted }
-import ./scans
-import ./state { database, Material, State, Title, WorkKey }
-import ./supplied { Phrases }
-import ./words { Vocabulary }
+import ./scans { Basis }
+import ./state { database, Material, State, Title }
 
 pub fn add_routes(edit router: http.Router<Text>) {
   router.with(scans.whole_assignment, group => {
@@ -26,8 +25,8 @@ const max_materials = 200
 data NewMaterial is Json { title: Title, text: Document }
 data MaterialView is Json { title: Text, text: Text }
 
-// As in a scan, the search comes before the change. Scanned work never changes, so its answer is
-// only out of date if the scan finishes in between.
+// As in a scan, the search comes before the change. Its answer is out of date if the scan
+// finishes in between, or other material arrives.
 fn add(
   caller: SignedIn<Text>,
   request: Request,
@@ -35,45 +34,49 @@ fn add(
   id: Str,
   new: NewMaterial,
 ) -> Response {
-  discounts = database.read(request, state => {
-    find_discounts(state, access.viewer_for(state, caller, course), id, new.text)
+  revision = database.read(request, state => {
+    scan_again(state, access.viewer_for(state, caller, course), id, new.text)
   })
 
   database.write(request, caller, (state, tx) => {
     viewer = access.writer_for(state, tx, course)
     is_scanned = access.assignment(state, viewer, id, :set_work).phase == :scanned
-    if is_scanned and discounts is none { fail scans.changed_meanwhile() }
+    if is_scanned and revision?.basis != scans.basis_of(state, viewer, id) {
+      fail scans.changed_meanwhile()
+    }
+
     if state.materials.count_under((course, id)) >= max_materials {
       fail error.conflict("an assignment has at most {max_materials} materials", code: "full")
     }
 
     material = Material { title: new.title, text: new.text }
     state.materials.insert((course, id, tx.new_id()), Private(course, material))
-    if discounts is some(found) {
-      for each in found {
-        access.discount_case(edit state, viewer, each.work, each.is_supplied)
-      }
+    if revision is some(found) {
+      for left in found.changed { access.revise_case(edit state, viewer, id, left) }
     }
 
     http.empty(204)
   })
 }
 
-// The words of one submission that the new material accounts for.
-data Discount { work: WorkKey, is_supplied: List<Bool> }
+// `changed` is what's left of each case that the new material makes a difference to.
+data Revision { basis: Basis, changed: List<Suspect> }
 
+// Runs the fair scan, which is the scan as it would have been with this material and all the rest.
 // Returns none if the assignment hasn't been scanned.
-fn find_discounts(state: State, viewer: Viewer, id: Str, material: Text) -> List<Discount>? {
+fn scan_again(state: State, viewer: Viewer, id: Str, material: Text) -> Revision? {
   if access.assignment(state, viewer, id, :set_work).phase != :scanned { return none }
-  var vocabulary = Vocabulary(), discounts = List<Discount>()
-  phrases = Phrases.of([material], edit vocabulary)
-  for row in state.submissions.all().under((viewer.course(), id)) {
-    work = access.read_submission(viewer, row.value()) else panic("an instructor reads all work")
-    is_supplied = phrases.mark(vocabulary.read(work.text))
-    if is_supplied.has(true) { discounts.push(Discount { work: row.key(), is_supplied }) }
+  earlier = access.suspects(state, viewer, id)
+  var changed = List<Suspect>()
+  if not earlier.is_empty() {
+    materials = access.material_texts(state, viewer, id) + [material]
+    (fair, _) = scans.read_work(state, viewer, id, materials)
+    for at, left in take fair.revise(earlier) {
+      if left != earlier[at] { changed.push(left) }
+    }
   }
 
-  discounts
+  Revision { basis: scans.basis_of(state, viewer, id), changed }
 }
 
 fn list(

@@ -23,9 +23,9 @@ pub fn add_routes(edit router: http.Router<Text>) {
 
 // What a scan depends on that can still change after the assignment has closed. Material is never
 // edited or removed, so its count is enough.
-data Basis { material_count: Int, teams: Teams }
+pub data Basis { material_count: Int, teams: Teams }
 
-fn basis_of(state: State, viewer: Viewer, id: Str) -> Basis {
+pub fn basis_of(state: State, viewer: Viewer, id: Str) -> Basis {
   Basis {
     material_count: state.materials.count_under((viewer.course(), id)),
     teams: access.teams(state, viewer, id),
@@ -41,21 +41,27 @@ fn ready_to_scan(state: State, viewer: Viewer, id: Str) -> Assignment {
   }
 }
 
-fn find_cases(state: State, viewer: Viewer, id: Str) -> List<CaseFile> {
-  policy = ready_to_scan(state, viewer, id).policy
+// Returns a scan of all of an assignment's work, and the student who handed in each piece.
+pub fn read_work(state: State, viewer: Viewer, id: Str, materials: [Text]) -> (Scan, List<Text>) {
+  policy = access.assignment(state, viewer, id, :set_work).policy
   var team_of = Map<Text, Int>()
   for number, team in access.teams(state, viewer, id).members {
     for member in team { team_of[member] = number }
   }
 
-  var comparison = Scan(access.material_texts(state, viewer, id), policy.shortest_match)
-  var students = List<Text>()
+  var comparison = Scan(materials, policy.shortest_match), students = List<Text>()
   for row in state.submissions.all().under((viewer.course(), id)) {
     work = access.read_submission(viewer, row.value()) else panic("an instructor reads all work")
     comparison.add(work.text, team_of.get(work.student))
     students.push(work.student)
   }
 
+  (comparison, students)
+}
+
+fn find_cases(state: State, viewer: Viewer, id: Str) -> List<CaseFile> {
+  policy = ready_to_scan(state, viewer, id).policy
+  (comparison, students) = read_work(state, viewer, id, access.material_texts(state, viewer, id))
   comparison.suspects().map(suspect => CaseFile {
     assignment: id,
     work: suspect.work,
@@ -124,7 +130,7 @@ fn list_groups(caller: SignedIn<Text>, request: Request, course: Str, id: Str) -
     for row in state.cases.all_by(it => it.work).under((course, id)) {
       file = access.read_case(viewer, row.value(), now) else panic("a screener reads every case")
       found = file.case.evidence
-      groups.get_or_insert(file.group, []).push(ScoredCase {
+      groups.get_or_insert(file.current_group(), []).push(ScoredCase {
         id: row.key().1,
         student: state.name_of(course, file.case.student),
         stage: file.case.stage(now),

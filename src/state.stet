@@ -1,9 +1,9 @@
 // The stored data, and the rules that every change to it has to follow.
 import unicode
-import server/private_rows { Private }
+import server/private_rows { Private, Reader }
 import server/saved_state { Tx }
 import server/store
-import ./evidence { Evidence, WorkNumber }
+import ./evidence { WorkNumber }
 import ./hearing { Ballot, Case }
 import ./policy { Policy }
 
@@ -56,8 +56,18 @@ pub SubmissionIndexes is store.Indexes<WorkKey, Private<Submission>> {
   }
 }
 
-// A case and the submission that it's about. Related cases of an assignment have the same `group`.
-pub data CaseFile { assignment: Text, work: WorkNumber, group: WorkNumber, case: Case }
+// A case and the submission that it's about. Cases that the scan found related have the same
+// `group`, which never changes. If later material splits that, `subgroup` is the part that a case
+// has moved to. Each is the number of its earliest work.
+pub data CaseFile {
+  assignment: Text,
+  work: WorkNumber,
+  group: WorkNumber,
+  case: Case,
+  subgroup: WorkNumber? = none,
+}
+
+pub fn CaseFile.current_group(self) -> WorkNumber { @subgroup else @group }
 
 pub data CaseIndexes {
   work: store.Index<WorkKey>,
@@ -165,6 +175,9 @@ pub State is saved_state.Stored {
       earlier = was?.read(reader) else return before.acts_as(course, tx.user_id, :instructor)
       seat = before.seats.get((course, tx.user_id)) else return false
       (earlier.assignment, earlier.work, earlier.group) == (file.assignment, file.work, file.group)
+        and (earlier.subgroup == file.subgroup
+          or (before.acts_as(course, tx.user_id, :instructor)
+            and only_splits(before, course, earlier, file, reader)))
         and is_own_step(earlier.case, file.case, seat, tx)
     })
 
@@ -180,7 +193,7 @@ fn is_own_step(was: Case, now: Case, seat: Seat, tx: Tx) -> Bool {
   is_student = tx.user_id == was.student
   (was.student, was.policy) == (now.student, now.policy)
     and (was.evidence == now.evidence
-      or (is_instructor and only_discounts(was.evidence, now.evidence)))
+      or (is_instructor and now.evidence.only_discounts(was.evidence)))
     and is_kept_or_added(was.opened_at, now.opened_at, at => is_student and at == tx.now)
     and is_kept_or_added(was.reply, now.reply, reply => is_student and reply.sent_at == tx.now)
     and is_kept_or_added(was.appeal, now.appeal, appeal => is_student and appeal.sent_at == tx.now)
@@ -200,10 +213,11 @@ fn is_own_step(was: Case, now: Case, seat: Seat, tx: Tx) -> Bool {
     )
 }
 
-fn only_discounts(was: Evidence, now: Evidence) -> Bool {
-  (was.passages, was.shortest_match, was.is_supplied.size)
-      == (now.passages, now.shortest_match, now.is_supplied.size)
-    and every at in 0..was.is_supplied.size { now.is_supplied[at] or not was.is_supplied[at] }
+// Whether a case's new group is led by a case that it was already grouped with.
+fn only_splits(before: State, course: Str, was: CaseFile, now: CaseFile, reader: Reader) -> Bool {
+  (_, leader) = before.cases.find(it => it.work, (course, now.assignment, now.current_group()))
+    else return false
+  leader.read(reader)?.current_group() == was.current_group()
 }
 
 fn adds_own_ballot(was: [Ballot], now: [Ballot], tx: Tx) -> Bool {

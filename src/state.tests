@@ -1,4 +1,4 @@
-import ./evidence { Passage }
+import ./evidence { Evidence, Passage }
 import ./hearing { Answer, Appeal, Dismissal, Notice, Reply, Statement, Vote }
 
 // These tests break each rule in `State.rules` on purpose. The routes never do, so nothing else
@@ -178,9 +178,48 @@ test "a panelist adds only their own ballot, and only the student appeals" {
   expect who_may_change(appealed, with_ballot(appealed, "student")).is_empty()
 }
 
+fn case_with(take evidence: Evidence) -> Case { Case("student", new_case().policy, evidence) }
+
 test "only an instructor discounts words, and they never count again" {
-  var discounted = new_case()
-  discounted.discount(List.filled_by(8, at => at == 3))
-  expect who_may_change(new_case(), discounted) == ["instructor"]
-  expect who_may_change(discounted, new_case()).is_empty()
+  found = new_case().evidence
+  supplied = case_with(found.discounted(List.filled_by(8, at => at == 3), found.passages))
+  unmatched = case_with(found.discounted(found.is_supplied, []))
+  for discounted in [supplied, unmatched] {
+    expect who_may_change(new_case(), discounted) == ["instructor"]
+    expect who_may_change(discounted, new_case()).is_empty()
+  }
+}
+
+test "nobody adds or moves a passage" {
+  found = new_case().evidence
+  moved = Passage { ..found.passages[0], start: 1 }
+  for other in [Evidence { ..found, passages: [] }, Evidence { ..found, passages: [moved] }] {
+    expect who_may_change(case_with(other), new_case()).is_empty()
+  }
+}
+
+// Work 0 to 2 were one group, from which 2 has split. Work 3 is another.
+fn may_regroup(who: Str, work: WorkNumber, subgroup: WorkNumber?) -> Bool {
+  files = List.filled_by(4, at => CaseFile {
+    assignment: "essay",
+    work: WorkNumber(at),
+    group: if at == 3 { 3 } else { 0 },
+    case: new_case(),
+    subgroup: if at == 2 { 2 } else { none },
+  })
+
+  var before = botany()
+  for at, file in files {
+    before.cases.insert(("botany", "{at}"), Private("botany", file))
+  }
+
+  moved = Private("botany", CaseFile { ..files[work], subgroup })
+  is_allowed(who, state => state.cases.put(("botany", "{work}"), moved), before)
+}
+
+test "only an instructor splits a group, and nobody joins two" {
+  who = each(Role.all).name
+  expect may_regroup(who, 1, 1) == (who == "instructor")
+  expect not may_regroup(who, 1, 2) and not may_regroup(who, 1, 3) and not may_regroup(who, 1, 4)
+  expect not may_regroup(who, 2, none)
 }
