@@ -56,7 +56,8 @@ the scan as it would have been with all the material so far.
   stopped never counts again. A passage that's left with fewer than `shortest_match` no longer
   `stands`, and its finding is set aside.
 - A passage's sources and `found_in` come from the fair scan's matches that cover a word that counts
-  in it. With no such word it has no sources, and `found_in` is 1.
+  in it. With no such word it has no sources, and `found_in` is 1. Taking out more words can bring
+  others together, so a source may be new, and have no case.
 - Groups only split. Two cases stay together if the fair scan links them too.
 - No case or passage is added. Passages keep their ids and their text, and notices, replies,
   ballots, appeals and deadlines stay as they are.
@@ -78,8 +79,8 @@ the scan as it would have been with all the material so far.
 A finding is `upheld`, `cleared`, `overturned` or `set_aside`. Screeners see every case, a student
 sees their own once it has a notice, and panelists see those that have reached a hearing. A notice's
 message or a vote's reason is refused if it has the whole account name of another student in the
-group, even one that has since split. That can't catch a first name or a description, so staff still
-have to take care.
+group, even one that has since split, or of anyone who has been one of the case's sources. That can't
+catch a first name or a description, so staff still have to take care.
 
 ## Routes
 

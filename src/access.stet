@@ -162,23 +162,27 @@ pub fn author_name(state: State, viewer: Viewer, assignment_id: Str, work: WorkN
   state.name_of(viewer.course(), author else panic("a source's submission is kept"))
 }
 
-// The names of the other students whose cases the scan grouped with this one. Staff have seen them
-// together, so that goes on after the group splits.
-pub fn others_in_group(state: State, viewer: Viewer, file: CaseFile) -> List<Text> {
+// The names of the other students whom staff may have seen with this case. Those are the group that
+// the scan gave it, even if that has split since, and the sources that later material gave it.
+pub fn related_names(state: State, viewer: Viewer, file: CaseFile) -> List<Text> {
   claim if viewer.role == :student { fails }
 
   if not viewer.may(:screen) { viewer.permit(:vote) }
-  var others = List<Text>()
+  var others = Set<Text>()
   for row in state.cases.all_with_key(
     it => it.group,
     (viewer.course(), file.assignment, file.group),
   ) {
     student =
       row.value().read(viewer.reader)?.case.student else panic("a case belongs to its course")
-    if student != file.case.student { others.push(state.name_of(viewer.course(), student)) }
+    if student != file.case.student { _ = others.add(state.name_of(viewer.course(), student)) }
   }
 
-  others
+  for work in file.late_sources {
+    others.add(author_name(state, viewer, file.assignment, work) else panic("staff see names"))
+  }
+
+  others.keys()
 }
 
 // ## Late material
@@ -206,6 +210,9 @@ pub fn revise_case(edit state: State, viewer: Viewer, assignment_id: Str, left: 
   (key, stored) = state.cases.find(it => it.work, (viewer.course(), assignment_id, left.work))
     else panic("a case is never removed")
   var file: CaseFile = stored.read(viewer.reader) else panic("a case belongs to its course")
+  var known = file.case.evidence.sources()
+  known.extend(file.late_sources)
+  file.late_sources.extend(left.evidence.sources().difference(known).keys())
   file.case.discount(left.evidence)
   if left.group != file.current_group() { file.subgroup = left.group }
   state.cases.put(key, Private(viewer.course(), file))

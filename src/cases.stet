@@ -90,7 +90,7 @@ fn advance(
   viewer.permit(action)
   var file = access.case_file(state, viewer, id, tx.now)
   step(edit file.case) catch refusal { fail explain(refusal) }
-  if not told.is_empty() and names.has_any(told, access.others_in_group(state, viewer, file)) {
+  if not told.is_empty() and names.has_any(told, access.related_names(state, viewer, file)) {
     fail error.bad_request(
       "the student will read this, and it names another",
       code: "names_a_student",

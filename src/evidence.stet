@@ -125,6 +125,13 @@ pub fn Evidence.standing(self) -> List<Int> {
   List.filled_by(@passages.size, id => id).filter(id => @stands(id))
 }
 
+// The sources of all of its passages.
+pub fn Evidence.sources(self) -> Set<WorkNumber> {
+  var all = Set<WorkNumber>()
+  for passage in @passages { all.extend(passage.sources) }
+  all
+}
+
 // ## Late material
 
 // Returns what's left of this evidence after the fair scan, which is the scan as it would have been

@@ -710,6 +710,28 @@ test "more material never brings back a word or joins groups" with scenarios {
   })
 }
 
+test "someone whom late material makes a source can't be named from then on" with scenarios {
+  with_server(() => {
+    (class, students) = scan_essays([
+      ("ann", "{around_question} {on_pigment}"),
+      ("bo", "{around_question} {on_pigment}"),
+      ("cy", "Plants look green outdoors. {anns_line} Pigment reflects that light."),
+      ("dee", on_roots),
+    ])
+    (bos_case, pat) = (class.case_of("bo"), class.add("pat", "panelist"))
+    expect class.supply("{leaves_question}\n{anns_line}").status() == 204
+    expect class.tallies("bo") == [(20, 3, ["ann", "cy"])]
+    expect class.group_lines() == ["ann screening 20, bo screening 20"]
+    expect class.notify(bos_case, [0], "Cy has this too.").text_at("error") == "names_a_student"
+
+    class.bring_to_hearing(students[1], bos_case, [0])
+    expect class.supply("Plants look green outdoors.").status() == 204
+    expect class.tallies("bo") == [(16, 2, ["ann"])]
+    expect vote(pat, bos_case, [0], [], "Cy had it too.").text_at("error") == "names_a_student"
+    expect vote(pat, bos_case, [0], [], "Dee was never a source.").status() == 200
+  })
+}
+
 // The student who wrote each of the plain version's essays.
 fn author(essay: Int) -> Text { "student{essay}" }
 

@@ -59,12 +59,16 @@ pub SubmissionIndexes is store.Indexes<WorkKey, Private<Submission>> {
 // A case and the submission that it's about. Cases that the scan found related have the same
 // `group`, which never changes. If later material splits that, `subgroup` is the part that a case
 // has moved to. Each is the number of its earliest work.
+//
+// `late_sources` lists the work that later material has ever added to the case's sources. That may
+// be outside the group, and have no case of its own.
 pub data CaseFile {
   assignment: Text,
   work: WorkNumber,
   group: WorkNumber,
   case: Case,
   subgroup: WorkNumber? = none,
+  late_sources: List<WorkNumber> = [],
 }
 
 pub fn CaseFile.current_group(self) -> WorkNumber { @subgroup else @group }
@@ -178,6 +182,7 @@ pub State is saved_state.Stored {
         and (earlier.subgroup == file.subgroup
           or (before.acts_as(course, tx.user_id, :instructor)
             and only_splits(before, course, earlier, file, reader)))
+        and file.late_sources.first_items(earlier.late_sources.size) == earlier.late_sources
         and is_own_step(earlier.case, file.case, seat, tx)
     })
 

@@ -198,6 +198,18 @@ test "nobody adds or moves a passage" {
   }
 }
 
+test "a late source is never forgotten" {
+  file = CaseFile { assignment: "essay", work: 0, group: 0, case: new_case(), late_sources: [5] }
+  var before = botany()
+  before.cases.insert(("botany", "1"), Private("botany", file))
+  lists: List<List<WorkNumber>> = [[5, 2], [2], []]
+  for late_sources in lists {
+    changed = Private("botany", CaseFile { ..file, late_sources })
+    expect is_allowed("instructor", state => state.cases.put(("botany", "1"), changed), before)
+      == late_sources.has(5)
+  }
+}
+
 // Work 0 to 2 were one group, from which 2 has split. Work 3 is another.
 fn may_regroup(who: Str, work: WorkNumber, subgroup: WorkNumber?) -> Bool {
   files = List.filled_by(4, at => CaseFile {
