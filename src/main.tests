@@ -732,6 +732,47 @@ test "someone whom late material makes a source can't be named from then on" wit
   })
 }
 
+test "late materials that arrive together are all taken, and none is missed" with scenarios {
+  with_server(() => {
+    // Either material alone leaves Cy a match, and a group with the other student.
+    (class, students) = scan_essays([
+      ("ann", "{on_light}. {anns_line}"),
+      ("bo", "{on_roots}. {bos_line}"),
+      ("cy", "{on_light}. {anns_line} Then: {on_roots}. {bos_line}"),
+    ])
+    cys_case = class.case_of("cy")
+    (first, second, notice) = simulate(
+      only: [],
+      () => tasks.all(
+        () => class.supply(anns_line),
+        () => class.supply("Deep soil\n{bos_line}"),
+        () => class.notify(cys_case, [0]),
+      ),
+    )
+
+    expect first.status() == 204 and second.status() == 204
+    expect class.tallies("cy") == [(0, 1, []), (0, 1, [])]
+    expect class.group_lines() == ["ann void 0", "bo void 0", "cy void 0"]
+    expect (students[2].get(cys_case).status() == 200) == (notice.status() == 200)
+  })
+}
+
+test "whatever fails during late material, it reaches every case or none" with scenarios {
+  with_server(() => {
+    class = class_with_twins()
+    expect class.scan().status() == 200
+    added = simulate(() => class.supply(on_light))
+    is_saved = class.screener.get("{class.assignment}/materials").int_at("items.size") == 1
+    if added.end is :status(204) { expect is_saved }
+    if not is_saved {
+      expect class.group_lines() == ["ann screening 7, bo screening 7"]
+      expect class.supply(on_light).status() == 204
+    }
+
+    expect class.group_lines() == ["ann void 0", "bo void 0"]
+  })
+}
+
 // The student who wrote each of the plain version's essays.
 fn author(essay: Int) -> Text { "student{essay}" }
 

@@ -4,6 +4,7 @@ import error
 import json { Json }
 import server/http { Request, Response, SignedIn }
 import server/private_rows { Private }
+import server/slots
 import server/verbs { Verbs }
 import ./access { Viewer }
 import ./assignments { Document }
@@ -22,12 +23,32 @@ pub fn add_routes(edit router: http.Router<Text>) {
 
 const max_materials = 200
 
+// This leaves an upload enough of its request's time for the largest scan.
+const longest_wait = 4m
+
 data NewMaterial is Json { title: Title, text: Document }
 data MaterialView is Json { title: Text, text: Text }
 
-// As in a scan, the search comes before the change. Its answer is out of date if the scan
-// finishes in between, or other material arrives.
+// An assignment's uploads take turns, since each one's fair scan has to include all those before.
 fn add(
+  caller: SignedIn<Text>,
+  request: Request,
+  course: Str,
+  id: Str,
+  new: NewMaterial,
+) -> Response {
+  // Only the instructor may join the queue.
+  database.read(request, state => {
+    _ = access.assignment(state, access.viewer_for(state, caller, course), id, :set_work)
+  })
+
+  slots.run_when_free("materials of {id}", () => 1, longest_wait, () => {
+    add_in_turn(caller, request, course, id, new)
+  }) else fail scans.changed_meanwhile()
+}
+
+// As in a scan, the search comes before the change, which checks that its answer is still right.
+fn add_in_turn(
   caller: SignedIn<Text>,
   request: Request,
   course: Str,
