@@ -32,7 +32,7 @@ def timed(label, *request):
 def try_assignment(course, panelist, students, write, expected):
     print(write.__name__)
     assignment = course.set_assignment(shortest_match=50)
-    for n in range(199):
+    for n in range(198):
         material = {"title": "Reading", "text": nothing_shared(STUDENTS + n)}
         call(course.instructor, "POST", f"{assignment}/materials", material)
     teams = [[f"student{n}" for n in range(first, STUDENTS, 40)] for first in range(40)]
@@ -56,8 +56,17 @@ def try_assignment(course, panelist, students, write, expected):
         call(student, "POST", f"{case}/reply", {"answers": answers})
         votes = [{"passage": id, "verdict": "copied", "reason": statement} for id in ids]
         timed("ballot", panelist, "POST", f"{case}/ballots", {"votes": votes})
-    late = {"title": "Late", "text": write(0)}
-    timed("late material", course.instructor, "POST", f"{assignment}/materials", late)
+
+    # The first takes a word from each of a case's passages, and the second nearly all that's left.
+    for text, share in [("\n".join(write(0).split()[::100]), "a little"), (write(0), "the rest")]:
+        late = {"title": "Late", "text": text}
+        timed(f"late material, {share}", course.instructor, "POST", f"{assignment}/materials", late)
+        after = timed("groups", course.screener, "GET", f"{assignment}/groups")["groups"]
+        if groups and share == "a little":
+            assert len(after) == len(groups)
+            assert after[0]["cases"][0]["shared_words"] == groups[0]["cases"][0]["shared_words"] - 100
+    if groups:
+        assert [(case["stage"], case["shared_words"]) for case in after[0]["cases"]] == [("void", 0)]
 
 
 def main():
