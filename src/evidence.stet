@@ -30,15 +30,22 @@ pub fn Passage.add_sources(edit self, run: Passage) {
 // `is_supplied` has an item for each word of the submission. A passage's id is its position in
 // `passages`, and `left_out` counts the shorter ones that there wasn't room for.
 //
-// `is_unmatched` marks the passages' words that later material has left outside every match. It's
-// empty if there are none.
+// `is_excused` is none until later material leaves a passage's word outside every match. It then
+// marks all such words, along with the supplied ones.
 pub data Evidence {
   shortest_match: MatchSize,
   is_supplied: List<Bool>,
   passages: List<Passage>,
   left_out: Size = 0,
-  is_unmatched: List<Bool> = [],
-} where are_apart(passages, is_supplied.size)
+  is_excused: List<Bool>? = none,
+}
+  where are_apart(passages, is_supplied.size)
+    and if is_excused is some(marks) { includes(marks, is_supplied) }
+
+// Whether `marks` is about the same words as `others`, and marks all that it does.
+fn includes(marks: [Bool], others: [Bool]) -> Bool {
+  marks.size == others.size and every at in 0..marks.size { marks[at] or not others[at] }
+}
 
 fn are_apart(passages: [Passage], word_count: Size) -> Bool {
   every i in 0..passages.size {
@@ -46,22 +53,22 @@ fn are_apart(passages: [Passage], word_count: Size) -> Bool {
   }
 }
 
-// Whether this word counts, if it's in a passage.
-fn Evidence.may_count(self, at: Size) -> Bool {
-  require at < @is_supplied.size
+// Says, for each word of the submission, whether it can't count.
+fn Evidence.excused(self) -> [Bool] {
+  if @is_excused is some(marks) { marks } else { @is_supplied }
+}
 
-  not @is_supplied[at] and @is_unmatched.get(at) != true
+// How many of the words `start..end` aren't marked.
+pub fn own_words(is_marked: [Bool], start: Size, end: Size) -> Size {
+  require start <= end <= is_marked.size
+
+  is_marked[start..end].count(is_given => not is_given)
 }
 
 pub fn Evidence.words_in(self, id: Int) -> Size {
   require 0 <= id < @passages.size
 
-  var total = 0
-  for at in @passages[id].start..@passages[id].end {
-    if @may_count(at) { total += 1 }
-  }
-
-  total
+  own_words(@excused(), @passages[id].start, @passages[id].end)
 }
 
 // How many words count in these passages together. An id may be repeated.
@@ -144,17 +151,17 @@ pub fn Evidence.discounted(take self, also_supplied: [Bool], matches: [Passage])
 
   size = @is_supplied.size
   (was_matched, is_matched) = (covered(@passages, size), covered(matches, size))
-  is_unmatched = List.filled_by(size, at => {
-    @is_unmatched.get(at) == true or (was_matched[at] and not is_matched[at])
+  is_supplied = List.filled_by(size, at => @is_supplied[at] or also_supplied[at])
+  is_excused = List.filled_by(size, at => {
+    @excused()[at] or also_supplied[at] or (was_matched[at] and not is_matched[at])
   })
 
-  left = Evidence {
+  Evidence {
     ..self,
-    is_supplied: List.filled_by(size, at => @is_supplied[at] or also_supplied[at]),
-    is_unmatched: if is_unmatched.has(true) { is_unmatched } else { [] },
+    is_supplied,
+    passages: @passages.map(passage => passage.sourced_from(matches, is_excused)),
+    is_excused: if is_excused == is_supplied { none } else { is_excused },
   }
-
-  Evidence { ..left, passages: left.passages.map(passage => left.sourced_from(matches, passage)) }
 }
 
 // Says, for each word of a submission, whether it's in one of these stretches.
@@ -168,33 +175,23 @@ fn covered(stretches: [Passage], word_count: Size) -> List<Bool> {
 }
 
 // Returns the passage with the sources of just those matches that cover a word that counts in it.
-fn Evidence.sourced_from(self, matches: [Passage], passage: Passage) -> Passage {
-  var sourced = Passage { ..passage, sources: [], found_in: 1 }
+fn Passage.sourced_from(self, matches: [Passage], is_excused: [Bool]) -> Passage {
+  var sourced = Passage { ..self, sources: [], found_in: 1 }
   for run in matches {
-    if @counts_any(max(run.start, passage.start), min(run.end, passage.end)) {
-      sourced.add_sources(run)
-    }
+    (start, end) = (max(run.start, @start), min(run.end, @end))
+    if start < end and is_excused[start..end].has(false) { sourced.add_sources(run) }
   }
 
   sourced
 }
 
-fn Evidence.counts_any(self, start: Size, end: Size) -> Bool {
-  for at in start..end {
-    if @may_count(at) { return true }
-  }
-
-  false
-}
-
 // Whether this has the same passages as `was`, and every word that was discounted there still is.
 pub fn Evidence.only_discounts(self, was: Evidence) -> Bool {
-  (@shortest_match, @is_supplied.size, @passages.size, @left_out)
-      == (was.shortest_match, was.is_supplied.size, was.passages.size, was.left_out)
+  (@shortest_match, @passages.size, @left_out)
+      == (was.shortest_match, was.passages.size, was.left_out)
     and every id, passage in @passages {
       passage.start == was.passages[id].start and passage.end == was.passages[id].end
     }
-    and every at in 0..@is_supplied.size {
-      (@is_supplied[at] or not was.is_supplied[at]) and (was.may_count(at) or not @may_count(at))
-    }
+    and includes(@is_supplied, was.is_supplied)
+    and includes(@excused(), was.excused())
 }

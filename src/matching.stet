@@ -203,7 +203,7 @@ fn add_run(edit passages: List<Passage>, take run: Passage) {
 
 fn longest(passages: [Passage], is_supplied: [Bool]) -> List<Passage> {
   passages
-    .sorted_by(passage => -is_supplied[passage.start..passage.end].count(is_given => not is_given))
+    .sorted_by(passage => -evidence.own_words(is_supplied, passage.start, passage.end))
     .first_items(max_passages)
     .sorted_by(passage => passage.start)
 }
