@@ -18,6 +18,8 @@ pub const max_sources = 10
 
 // Takes in the sources of a match that this passage has words of.
 pub fn Passage.add_sources(edit self, run: Passage) {
+  claim every source in @sources { (old @sources).has(source) or run.sources.has(source) }
+
   @found_in = max(@found_in, run.found_in)
   if @sources != run.sources {
     @sources.extend(run.sources)
@@ -92,8 +94,13 @@ pub fn Evidence.words_in_all(self, ids: [Int]) -> Int {
   total
 }
 
+// Whether this word counts, if it's in a passage.
+spec fn Evidence.may_count(self, at: Int) -> Bool {
+  @is_supplied.get(at) == false and if @is_excused is some(marks) { marks.get(at) == false }
+}
+
 spec fn Evidence.counts(self, ids: [Int], at: Int) -> Bool {
-  @is_supplied.get(at) == false and any id in 0..@passages.size {
+  @may_count(at) and any id in 0..@passages.size {
     ids.has(id) and @passages[id].start <= at < @passages[id].end
   }
 }
@@ -114,10 +121,10 @@ proof fn skips(evidence: Evidence, ids: [Int], start: Int, end: Int) {
 
 proof fn adds_own_words(evidence: Evidence, ids: [Int], start: Int, end: Int) {
   require 0 <= start <= end <= evidence.is_supplied.size
-  require every at in start..end { evidence.counts(ids, at) == not evidence.is_supplied[at] }
+  require every at in start..end { evidence.counts(ids, at) == not evidence.excused()[at] }
   claim evidence.counted_before(ids, end)
     == evidence.counted_before(ids, start)
-      + evidence.is_supplied[start..end].count(is_given => not is_given)
+      + evidence.excused()[start..end].count(is_given => not is_given)
 
   if start < end { adds_own_words(evidence, ids, start, end - 1) }
 }
@@ -149,6 +156,26 @@ pub fn Evidence.discounted(take self, also_supplied: [Bool], matches: [Passage])
     result.is_supplied[at] == (@is_supplied[at] or also_supplied[at])
   }
 
+  claim result.only_discounts(self)
+
+  // A word goes on counting exactly if it's in one of the matches, and isn't supplied.
+  claim every passage in @passages {
+    every at in passage.start..passage.end {
+      result.may_count(at) == (@may_count(at) and not also_supplied[at] and is_in_any(matches, at))
+    }
+  }
+
+  // Nobody is a source unless they share a match that covers a word that counts in the passage.
+  claim every passage in result.passages {
+    every source in passage.sources {
+      any run in matches {
+        run.sources.has(source) and any at in passage.start..passage.end {
+          run.start <= at < run.end and result.may_count(at)
+        }
+      }
+    }
+  }
+
   size = @is_supplied.size
   (was_matched, is_matched) = (covered(@passages, size), covered(matches, size))
   is_supplied = List.filled_by(size, at => @is_supplied[at] or also_supplied[at])
@@ -164,8 +191,15 @@ pub fn Evidence.discounted(take self, also_supplied: [Bool], matches: [Passage])
   }
 }
 
+spec fn is_in_any(stretches: [Passage], at: Int) -> Bool {
+  any stretch in stretches { stretch.start <= at < stretch.end }
+}
+
 // Says, for each word of a submission, whether it's in one of these stretches.
 fn covered(stretches: [Passage], word_count: Size) -> List<Bool> {
+  claim result.size == word_count
+  claim every at in 0..word_count { result[at] == is_in_any(stretches, at) }
+
   var is_covered = List.filled(word_count, false)
   for stretch in stretches {
     for at in stretch.start..stretch.end { is_covered[at] = true }
@@ -176,6 +210,14 @@ fn covered(stretches: [Passage], word_count: Size) -> List<Bool> {
 
 // Returns the passage with the sources of just those matches that cover a word that counts in it.
 fn Passage.sourced_from(self, matches: [Passage], is_excused: [Bool]) -> Passage {
+  claim result.start == @start and result.end == @end
+  claim every source in result.sources {
+    any run in matches {
+      run.sources.has(source)
+        and any at in @start..@end { run.start <= at < run.end and is_excused.get(at) == false }
+    }
+  }
+
   var sourced = Passage { ..self, sources: [], found_in: 1 }
   for run in matches {
     (start, end) = (max(run.start, @start), min(run.end, @end))

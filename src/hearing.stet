@@ -164,6 +164,13 @@ pub fn Case.dismiss(edit self, take dismissal: Dismissal) {
 pub fn Case.discount(edit self, take left: Evidence) {
   require left.only_discounts(@evidence)
 
+  // It never adds a finding, or a word to the findings.
+  claim every id: Int {
+    if @holds_against(id) { (old self).holds_against(id) }
+  }
+
+  claim @copied_words() <= (old self).copied_words()
+
   @evidence = left
 }
 

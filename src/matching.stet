@@ -100,14 +100,29 @@ pub fn Scan.revise(self, earlier: [Suspect]) -> List<Suspect> {
   split_groups(left.values(), links.labels(@works.size))
 }
 
-// Two suspects stay in a group only if their work has the same label too.
-fn split_groups(take suspects: List<Suspect>, labels: [Size]) -> List<Suspect> {
-  var earliest = Map<(WorkNumber, Size), WorkNumber>()
-  for edit suspect in suspects {
-    suspect.group = earliest.get_or_insert((suspect.group, labels[suspect.work]), suspect.work)
+// Each new group is named after its earliest work. `labels` has the same number for all the work
+// that the fair scan links.
+fn split_groups(suspects: [Suspect], labels: [Size]) -> List<Suspect> {
+  require every i in 0..suspects.size {
+    every j in 0..i { suspects[j].work < suspects[i].work }
   }
 
-  suspects
+  // Two cases are together exactly if they were before, and are still linked.
+  claim result.size == suspects.size
+  claim every i in 0..suspects.size {
+    every j in 0..suspects.size {
+      (result[i].group == result[j].group)
+        == (suspects[i].group == suspects[j].group
+          and labels[suspects[i].work] == labels[suspects[j].work])
+    }
+  }
+
+  suspects.map(suspect => {
+    leader = suspects.first_where(
+      other => other.group == suspect.group and labels[other.work] == labels[suspect.work]
+    ) else panic("it's together with itself")
+    Suspect { ..suspect, group: leader.work }
+  })
 }
 
 type RunId = u32
