@@ -66,6 +66,34 @@ test "only the hundred longest passages are kept" {
   expect spans(found).last() == some((606, 612))
 }
 
+// ## Late material
+
+fn revised(texts: [Text], late: [Text]) -> List<Suspect> {
+  var fair = Scan(late, 5)
+  for text in texts { fair.add(text, none) }
+  fair.revise(scan(texts))
+}
+
+test "work that has no case can keep two cases together, and still gets none" {
+  texts: List<Text> = [
+    "why is it so green x a b c d e",
+    "why is it so green y p q r s t",
+    "a b aim c d e p q aim r s t",
+  ]
+  expect revised(texts, ["Why is it so green?"]).map(suspect => suspect.group) == [0, 1]
+  left = revised(texts, ["Why is it so green?", "Aim"])
+  expect left.map(suspect => (suspect.work, suspect.group)) == [(0, 0), (1, 0)]
+  expect left.all(suspect => spans(suspect) == [(0, 5)] and total(suspect) == 0)
+}
+
+test "a word goes on counting in a match that the fair scan would have no room for" {
+  pieces =
+    List.filled_by(101, n => "a{n} b{n} c{n} d{n} e{n} " + if n == 0 { "aim aim" } else { "f" })
+  left = revised([pieces.join(" x "), pieces.join(" y ")], ["Aim"])[0]
+  expect left.evidence.passages.size == 100 and left.evidence.left_out == 1
+  expect left.evidence.words_in(0) == 5 and left.evidence.passages[0].sources == [1]
+}
+
 // ## A plain version
 
 // Texts are made of few words, so that they often match. A `heading` is the supplied word.
