@@ -149,7 +149,8 @@ pub fn Evidence.sources(self) -> Set<WorkNumber> {
 // ## Late material
 
 // Returns what's left of this evidence after the fair scan, which is the scan as it would have been
-// with all the material so far. `matches` are the runs of this submission that it matches.
+// with all the material so far. `matches` are the runs of this submission that it matches, in
+// order.
 pub fn Evidence.discounted(take self, also_supplied: [Bool], matches: [Passage]) -> Evidence {
   require also_supplied.size == @is_supplied.size
   claim every at in 0..also_supplied.size {
@@ -201,9 +202,7 @@ fn covered(stretches: [Passage], word_count: Size) -> List<Bool> {
   claim every at in 0..word_count { result[at] == is_in_any(stretches, at) }
 
   var is_covered = List.filled(word_count, false)
-  for stretch in stretches {
-    for at in stretch.start..stretch.end { is_covered[at] = true }
-  }
+  for stretch in stretches { is_covered[stretch.start..stretch.end].fill(true) }
 
   is_covered
 }
@@ -219,7 +218,9 @@ fn Passage.sourced_from(self, matches: [Passage], is_excused: [Bool]) -> Passage
   }
 
   var sourced = Passage { ..self, sources: [], found_in: 1 }
-  for run in matches {
+  for position in matches.partition_point(run => run.end <= @start)..matches.size {
+    run = matches[position]
+    if run.start >= @end { break }
     (start, end) = (max(run.start, @start), min(run.end, @end))
     if start < end and is_excused[start..end].has(false) { sourced.add_sources(run) }
   }
