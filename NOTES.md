@@ -29,6 +29,6 @@ None. The owner has settled these:
   another's case.
 - A student who has left a course can still open, answer and appeal their cases, and read their work.
 - A team that wasn't recorded before the scan can't be added. A screener dismisses those cases.
-- Cases that were saved before there was a fair scan go by it once their assignment next gets
-  material.
+- Cases that got late material under an older release go by the fair scan once their assignment next
+  gets some, whatever its text.
 - An account can't be renamed or deleted, and its password can't be changed or reset.

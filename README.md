@@ -115,12 +115,13 @@ Bodies are JSON. `POST /join` and `POST /login` take a `name` and a `password`, 
 A `policy` has `shortest_match` (5 to 50, by default 8), `reply_days` and `appeal_days` (1 to 365, by
 default 14) and `panel_size` (1, 3, 5 or 7, by default 3). A person has one role in a course, for
 good. If a scan and a change to its material or teams overlap, one may get 409 `try_again`.
+An assignment's materials are taken one at a time, and one that waits four minutes gets that too.
 
 **Limits.** A submission or a material has up to 10,000 words in 100,000 bytes, and a message, reason
 or explanation up to 4,000 bytes. An assignment has up to 2,000 submissions and 200 materials, and a
 team up to 50 students. A case keeps its 100 longest passages, and tells the screener how many it
 left out. A passage lists its 10 earliest sources. Scanning 2,000 submissions of the largest size
-took 11 to 24 seconds, and the server used up to 3.3 GB of memory.
+took 11 to 24 seconds, late material took about as long, and the server used up to 3.3 GB of memory.
 
 ## What's proved, and what's tested
 
@@ -132,18 +133,25 @@ took 11 to 24 seconds, and the server used up to 3.3 GB of memory.
   and no appeal panel's majority disagreed. An appeal's ballot never adds a finding, and nobody
   votes twice on a case, even across the two panels.
 - A ruling's `copied_words` counts each word of the upheld passages once, and none that's marked as
-  supplied. Every appearance of a supplied phrase gets marked, and marks that are added later never
-  undo earlier ones. Collecting the phrases from the material, and reaching every case with late
-  material, are only tested.
-- Each passage that the matcher finds has a source, and all of its sources are outside the team that
-  the matcher was given. Looking up the teams is only tested.
+  supplied or unmatched. Every appearance of a supplied phrase gets marked. Collecting the phrases
+  from the material is only tested.
+- Each passage or match that the matcher finds has a source, and all of its sources are outside the
+  team that the matcher was given. Looking up the teams is only tested.
+- Late material never adds a finding, or raises `copied_words`.
+- Given the fair scan's matches, a word goes on counting exactly if one covers it and it isn't
+  supplied, and every source comes from a match that covers a word that counts in the passage. Given
+  its links, two cases stay together exactly if they were together and are linked. Finding those
+  matches and links, listing all the earliest sources, `found_in`, and saving the result to every
+  case are only tested.
 - The access checks give a student no case or submission but their own, and no source's name. That
   the routes go through those checks is only tested.
 
 **Checked on every change.** Each step of a case is taken by the right person, and only adds to its
-record. Submissions, materials and roles never change. A case's passages don't overlap.
+record. A word that has stopped counting never counts again, no passage is added or moved, and a case
+only moves to a group that's led by one it was already with. Submissions, materials and roles never
+change. A case's passages don't overlap.
 
-**Only tested.** Splitting words, finding and grouping matches (against a word-by-word version),
-refusing names in free text, the appeal's deadline, what staff may see, keeping courses apart,
-simultaneous requests, and recovery from a crash. test/run.py takes the largest case through the
-built server, and slow/largest_class.py the largest assignment.
+**Only tested.** Splitting words, finding and grouping matches and the fair scan (each against a
+word-by-word version), refusing names in free text, the appeal's deadline, what staff may see, keeping
+courses apart, simultaneous requests, and recovery from a crash. test/run.py takes the largest case
+through the built server, and slow/largest_class.py the largest assignment.

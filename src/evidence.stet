@@ -130,7 +130,7 @@ proof fn adds_own_words(evidence: Evidence, ids: [Int], start: Int, end: Int) {
 }
 
 // Whether there's such a passage, and it's still a match. It stops being one if material that's
-// added later accounts for too much of it.
+// added later leaves too few of its words counting.
 pub fn Evidence.stands(self, id: Int) -> Bool {
   0 <= id < @passages.size and @words_in(id) >= @shortest_match
 }

@@ -88,7 +88,7 @@ pub type Stage =
   | appeal
   | final
   | dismissed
-  | void  // Material that was added later accounts for every passage at issue.
+  | void  // After later material, no passage at issue stands.
 
 pub Stage is Json
 
@@ -284,7 +284,7 @@ pub fn Case.copied_words(self) -> Int {
   @evidence.words_in_all(@upheld())
 }
 
-// A passage is `set_aside` if material that was added later accounts for it.
+// A passage is `set_aside` if it no longer stands, after material that was added later.
 pub type Outcome = upheld | cleared | overturned | set_aside
 
 // The reasons are those of each panel's majority.
