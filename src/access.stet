@@ -6,7 +6,7 @@ import server/saved_state { Tx }
 import ./evidence { WorkNumber }
 import ./hearing { Case }
 import ./matching { Suspect }
-import ./state { Assignment, CaseFile, Material, Role, State, Submission, Teams }
+import ./state { Assignment, CaseFile, Material, Revision, Role, State, Submission, Teams, WorkKey }
 
 // Who is asking. The fields are private, so that handlers can't test a role or read a row
 // themselves.
@@ -104,10 +104,15 @@ pub fn read_submission(viewer: Viewer, stored: Private<Submission>) -> read Subm
 // ## Cases
 
 // Returns none if the viewer may not see this case now.
-pub fn read_case(viewer: Viewer, stored: Private<CaseFile>, now: Moment) -> read CaseFile? {
+pub fn read_case(
+  state: State,
+  viewer: Viewer,
+  stored: Private<CaseFile>,
+  now: Moment,
+) -> CaseFile? {
   claim if result is some(file) and viewer.role == :student { file.case.student == viewer.id }
 
-  file = try stored.read(viewer.reader)
+  file = state.up_to_date(try stored.read(viewer.reader), viewer.reader)
   may_see = match viewer.role {
     :screener => true
     :student => file.case.student == viewer.id and file.case.notice is not none
@@ -127,8 +132,7 @@ pub fn Viewer.only_cases_of(self) -> Text? {
 
 pub fn case_file(state: State, viewer: Viewer, id: Str, now: Moment) -> CaseFile {
   stored = error.found(state.cases.get((viewer.course(), id)))
-  file = read_case(viewer, stored, now) else fail error.not_found()
-  file
+  error.found(read_case(state, viewer, stored, now))
 }
 
 // The ids of the passages that someone who may see this case is shown.
@@ -193,7 +197,8 @@ pub fn suspects(state: State, viewer: Viewer, assignment_id: Str) -> List<Suspec
   viewer.permit(:set_work)
   var found = List<Suspect>()
   for row in state.cases.all_by(it => it.work).under((viewer.course(), assignment_id)) {
-    file = row.value().read(viewer.reader) else panic("a case belongs to its course")
+    stored = row.value().read(viewer.reader) else panic("a case belongs to its course")
+    file = state.up_to_date(stored, viewer.reader)
     found.push(Suspect {
       work: file.work,
       group: file.current_group(),
@@ -207,13 +212,15 @@ pub fn suspects(state: State, viewer: Viewer, assignment_id: Str) -> List<Suspec
 // Saves what the fair scan left of one of those.
 pub fn revise_case(edit state: State, viewer: Viewer, assignment_id: Str, left: Suspect) {
   viewer.permit(:set_work)
-  (key, stored) = state.cases.find(it => it.work, (viewer.course(), assignment_id, left.work))
-    else panic("a case is never removed")
-  var file: CaseFile = stored.read(viewer.reader) else panic("a case belongs to its course")
+  key: WorkKey = (viewer.course(), assignment_id, left.work)
+  file = state.case_about(key, viewer.reader) else panic("a case is never removed")
   var known = file.case.evidence.sources()
   known.extend(file.late_sources)
-  file.late_sources.extend(left.evidence.sources().difference(known).keys())
-  file.case.discount(left.evidence)
-  if left.group != file.current_group() { file.subgroup = left.group }
-  state.cases.put(key, Private(viewer.course(), file))
+  revision = Revision {
+    evidence: left.evidence,
+    subgroup: if left.group == file.current_group() { file.subgroup } else { left.group },
+    late_sources: file.late_sources + left.evidence.sources().difference(known).keys(),
+  }
+
+  state.revisions.put(key, Private(viewer.course(), revision))
 }

@@ -60,7 +60,7 @@ fn summary(
   wanted: Stage?,
   now: Moment,
 ) -> CaseSummary? {
-  file = try access.read_case(viewer, stored, now)
+  file = try access.read_case(state, viewer, stored, now)
   stage = file.case.stage(now)
   if wanted is some(only) and stage != only { return none }
   student = state.name_of(viewer.course(), file.case.student)
@@ -170,7 +170,7 @@ fn answer(
   new: NewReply,
 ) -> Response {
   database.write(request, caller, (state, tx) => {
-    reply = Reply { answers: new.answers, sent_at: tx.now }
+    reply = Reply { answers: Frozen.of(new.answers), sent_at: tx.now }
     advance(edit state, tx, course, id, :defend, case => case.answer(reply))
   })
 }
@@ -187,7 +187,7 @@ fn vote(
   new: NewBallot,
 ) -> Response {
   database.write(request, caller, (state, tx) => {
-    ballot = Ballot { panelist: tx.user_id, votes: new.votes, cast_at: tx.now }
+    ballot = Ballot { panelist: tx.user_id, votes: Frozen.of(new.votes), cast_at: tx.now }
     reasons = new.votes.map(each => each.reason).join("\n")
     advance(edit state, tx, course, id, :vote, reasons, case => case.vote(ballot))
   })

@@ -16,12 +16,14 @@ pub data Dismissal { reason: Statement, screener: Text, at: Moment }
 pub type Stance = admit | deny | no_comment
 
 pub data Answer is Json { passage: Int, stance: Stance, explanation: Statement? = none }
-pub data Reply is Json { answers: List<Answer>, sent_at: Moment }
+
+// A reply or a ballot may have 400 KB of text, so copies of a case share it.
+pub data Reply is Json { answers: Frozen<List<Answer>>, sent_at: Moment }
 
 pub type Verdict = copied | not_copied
 
 pub data Vote is Json { passage: Int, verdict: Verdict, reason: Statement }
-pub data Ballot { panelist: Text, votes: List<Vote>, cast_at: Moment }
+pub data Ballot { panelist: Text, votes: Frozen<List<Vote>>, cast_at: Moment }
 
 pub data Appeal is Json { passages: List<Int>, grounds: Statement, sent_at: Moment }
 

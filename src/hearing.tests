@@ -28,7 +28,10 @@ fn notice_of(passages: [Int], at: Moment = Moment.epoch()) -> Notice {
 }
 
 fn denial_of(passages: [Int], at: Moment) -> Reply {
-  Reply { answers: passages.map(passage => Answer { passage, stance: :deny }), sent_at: at }
+  Reply {
+    answers: Frozen.of(passages.map(passage => Answer { passage, stance: :deny })),
+    sent_at: at,
+  }
 }
 
 fn dismissal_at(at: Moment) -> Dismissal {
@@ -98,7 +101,7 @@ test "a case is void once later material accounts for all that's at issue" {
 fn ballot(panelist: Statement, copied: [Int], not_copied: [Int], at: Moment) -> Ballot {
   votes = copied.map(passage => Vote { passage, verdict: :copied, reason: panelist })
     + not_copied.map(passage => Vote { passage, verdict: :not_copied, reason: panelist })
-  Ballot { panelist, votes, cast_at: at }
+  Ballot { panelist, votes: Frozen.of(votes), cast_at: at }
 }
 
 fn appeal_of(passages: [Int], at: Moment) -> Appeal {

@@ -55,14 +55,14 @@ fn add_in_turn(
   id: Str,
   new: NewMaterial,
 ) -> Response {
-  revision = database.read(request, state => {
+  fair_scan = database.read(request, state => {
     scan_again(state, access.viewer_for(state, caller, course), id, new.text)
   })
 
   database.write(request, caller, (state, tx) => {
     viewer = access.writer_for(state, tx, course)
     is_scanned = access.assignment(state, viewer, id, :set_work).phase == :scanned
-    if is_scanned and revision?.basis != scans.basis_of(state, viewer, id) {
+    if is_scanned and fair_scan?.basis != scans.basis_of(state, viewer, id) {
       fail scans.changed_meanwhile()
     }
 
@@ -72,7 +72,7 @@ fn add_in_turn(
 
     material = Material { title: new.title, text: new.text }
     state.materials.insert((course, id, tx.new_id()), Private(course, material))
-    if revision is some(found) {
+    if fair_scan is some(found) {
       for left in found.changed { access.revise_case(edit state, viewer, id, left) }
     }
 
@@ -81,11 +81,11 @@ fn add_in_turn(
 }
 
 // `changed` is what's left of each case that the new material makes a difference to.
-data Revision { basis: Basis, changed: List<Suspect> }
+data FairScan { basis: Basis, changed: List<Suspect> }
 
 // Runs the fair scan, which is the scan as it would have been with this material and all the rest.
 // Returns none if the assignment hasn't been scanned.
-fn scan_again(state: State, viewer: Viewer, id: Str, material: Text) -> Revision? {
+fn scan_again(state: State, viewer: Viewer, id: Str, material: Text) -> FairScan? {
   if access.assignment(state, viewer, id, :set_work).phase != :scanned { return none }
   earlier = access.suspects(state, viewer, id)
   var changed = List<Suspect>()
@@ -97,7 +97,7 @@ fn scan_again(state: State, viewer: Viewer, id: Str, material: Text) -> Revision
     }
   }
 
-  Revision { basis: scans.basis_of(state, viewer, id), changed }
+  FairScan { basis: scans.basis_of(state, viewer, id), changed }
 }
 
 fn list(

@@ -128,7 +128,8 @@ fn list_groups(caller: SignedIn<Text>, request: Request, course: Str, id: Str) -
     _ = access.assignment(state, viewer, id, :screen)
     var groups = Map<Int, List<ScoredCase>>()
     for row in state.cases.all_by(it => it.work).under((course, id)) {
-      file = access.read_case(viewer, row.value(), now) else panic("a screener reads every case")
+      file =
+        access.read_case(state, viewer, row.value(), now) else panic("a screener reads every case")
       found = file.case.evidence
       groups.get_or_insert(file.current_group(), []).push(ScoredCase {
         id: row.key().1,

@@ -3,7 +3,7 @@ import unicode
 import server/private_rows { Private, Reader }
 import server/saved_state { Tx }
 import server/store
-import ./evidence { WorkNumber }
+import ./evidence { Evidence, WorkNumber }
 import ./hearing { Ballot, Case }
 import ./policy { Policy }
 
@@ -62,6 +62,8 @@ pub SubmissionIndexes is store.Indexes<WorkKey, Private<Submission>> {
 //
 // `late_sources` lists the work that later material has ever added to the case's sources. That may
 // be outside the group, and have no case of its own.
+//
+// A stored file is as of the case's last step. `State.up_to_date` applies any material since then.
 pub data CaseFile {
   assignment: Text,
   work: WorkNumber,
@@ -72,6 +74,11 @@ pub data CaseFile {
 }
 
 pub fn CaseFile.current_group(self) -> WorkNumber { @subgroup else @group }
+
+// The parts of a case's file that late material changes, as the latest left them. They have a row
+// of their own because one upload revises every case at once, and a case's reply and ballots may
+// take 6 MB.
+pub data Revision { evidence: Evidence, subgroup: WorkNumber?, late_sources: List<WorkNumber> }
 
 pub data CaseIndexes {
   work: store.Index<WorkKey>,
@@ -103,6 +110,8 @@ pub type State {
   // By course and id.
   pub cases: store.Table<(Text, Text), Private<CaseFile>, store.InMemory, CaseIndexes> =
     store.Table(),
+  // By the submission that the case is about.
+  pub revisions: store.Table<WorkKey, Private<Revision>> = store.Table(),
 }
 
 pub State is store.Tables
@@ -124,6 +133,20 @@ pub fn State.work_of(self, course: Str, assignment: Str, student: Str) -> Privat
   stored
 }
 
+// Returns a stored case's file with its revision applied, if it has one.
+pub fn State.up_to_date(self, take file: CaseFile, reader: Reader) -> CaseFile {
+  stored = @revisions.get((reader.owner, file.assignment, file.work)) else return file
+  revision = stored.read(reader) else panic("a revision belongs to its course")
+  file.case.discount(revision.evidence)
+  CaseFile { ..file, subgroup: revision.subgroup, late_sources: revision.late_sources }
+}
+
+// Returns the case about this submission, up to date.
+pub fn State.case_about(self, key: WorkKey, reader: Reader) -> CaseFile? {
+  (_, stored) = try @cases.find(it => it.work, key)
+  @up_to_date(try stored.read(reader), reader)
+}
+
 fn State.acts_as(self, course: Str, member: Str, role: Role) -> Bool {
   @seats.get((course, member)) is some(seat) and seat.is_active and seat.role == role
 }
@@ -133,7 +156,7 @@ pub State is saved_state.Stored {
 
   fn rules(before: State, after: State, edit tx: Tx) {
     // A new table won't compile until it's listed here.
-    State { courses, seats, assignments, materials, teams, submissions, cases } = after
+    State { courses, seats, assignments, materials, teams, submissions, cases, revisions } = after
 
     is_admin = tx.role >= admin_role
     by_admin = courses.all_changes(before.courses, (_, _, _) => is_admin)
@@ -176,29 +199,47 @@ pub State is saved_state.Stored {
     by_right_person = cases.all_changes(before.cases, ((course, _), was, now) => {
       reader = private_rows.read_as(course)
       file = now?.read(reader) else return false
-      earlier = was?.read(reader) else return before.acts_as(course, tx.user_id, :instructor)
+      stored = was?.read(reader) else return before.acts_as(course, tx.user_id, :instructor)
+      earlier = before.up_to_date(stored, reader)
       seat = before.seats.get((course, tx.user_id)) else return false
       (earlier.assignment, earlier.work, earlier.group) == (file.assignment, file.work, file.group)
-        and (earlier.subgroup == file.subgroup
-          or (before.acts_as(course, tx.user_id, :instructor)
-            and only_splits(before, course, earlier, file, reader)))
-        and file.late_sources.first_items(earlier.late_sources.size) == earlier.late_sources
+        and (earlier.subgroup, earlier.late_sources) == (file.subgroup, file.late_sources)
         and is_own_step(earlier.case, file.case, seat, tx)
     })
 
     tx.guard_rule("each step of a case is taken by the right person", by_right_person)
+
+    only_takes_away = revisions.all_changes(before.revisions, (key, _, now) => {
+      (course, _, _) = key
+      reader = private_rows.read_as(course)
+      revision = now?.read(reader) else return false
+      earlier = before.case_about(key, reader) else return false
+      before.acts_as(course, tx.user_id, :instructor)
+        and revision.evidence.only_discounts(earlier.case.evidence)
+        and (earlier.subgroup == revision.subgroup
+          or only_splits(before, earlier, revision.subgroup else earlier.group, reader))
+        and revision.late_sources.first_items(earlier.late_sources.size) == earlier.late_sources
+    })
+
+    tx.guard_rule(
+      "an instructor's revision only discounts words and splits groups",
+      only_takes_away,
+    )
+
+    // Otherwise, enough long replies and ballots would make the change too large to save.
+    leaves_records = materials.all_changes(before.materials, (_, _, _) => false)
+      or cases.all_changes(before.cases, (_, _, _) => false)
+    tx.guard_rule("adding material rewrites no case's record", leaves_records)
   }
 }
 
 // Whether a change only adds to a case's record, and only what's this person's to add.
 fn is_own_step(was: Case, now: Case, seat: Seat, tx: Tx) -> Bool {
-  is_instructor = seat.is_active and seat.role == :instructor
   is_screener = seat.is_active and seat.role == :screener
   is_panelist = seat.is_active and seat.role == :panelist
   is_student = tx.user_id == was.student
   (was.student, was.policy) == (now.student, now.policy)
-    and (was.evidence == now.evidence
-      or (is_instructor and now.evidence.only_discounts(was.evidence)))
+    and was.evidence == now.evidence
     and is_kept_or_added(was.opened_at, now.opened_at, at => is_student and at == tx.now)
     and is_kept_or_added(was.reply, now.reply, reply => is_student and reply.sent_at == tx.now)
     and is_kept_or_added(was.appeal, now.appeal, appeal => is_student and appeal.sent_at == tx.now)
@@ -219,10 +260,9 @@ fn is_own_step(was: Case, now: Case, seat: Seat, tx: Tx) -> Bool {
 }
 
 // Whether a case's new group is led by a case that it was already grouped with.
-fn only_splits(before: State, course: Str, was: CaseFile, now: CaseFile, reader: Reader) -> Bool {
-  (_, leader) = before.cases.find(it => it.work, (course, now.assignment, now.current_group()))
-    else return false
-  leader.read(reader)?.current_group() == was.current_group()
+fn only_splits(before: State, was: CaseFile, leader: WorkNumber, reader: Reader) -> Bool {
+  before.case_about((reader.owner, was.assignment, leader), reader)?.current_group()
+    == was.current_group()
 }
 
 fn adds_own_ballot(was: [Ballot], now: [Ballot], tx: Tx) -> Bool {

@@ -144,7 +144,8 @@ fn opened_case(at: Moment = Moment.epoch()) -> Case {
 
 fn answered_case() -> Case {
   var case = opened_case()
-  case.answer(Reply { answers: [Answer { passage: 0, stance: :deny }], sent_at: Moment.epoch() })
+  answers: List<Answer> = [Answer { passage: 0, stance: :deny }]
+  case.answer(Reply { answers: Frozen.of(answers), sent_at: Moment.epoch() })
   case
 }
 
@@ -156,8 +157,8 @@ test "only the student opens a notice or replies, and not at an earlier date" {
 }
 
 fn with_ballot(take case: Case, panelist: Str, at: Moment = Moment.epoch()) -> Case {
-  vote = Vote { passage: 0, verdict: :copied, reason: "The same." }
-  case.vote(Ballot { panelist, votes: [vote], cast_at: at })
+  votes: List<Vote> = [Vote { passage: 0, verdict: :copied, reason: "The same." }]
+  case.vote(Ballot { panelist, votes: Frozen.of(votes), cast_at: at })
   case
 }
 
@@ -180,14 +181,68 @@ test "a panelist adds only their own ballot, and only the student appeals" {
 
 fn case_with(take evidence: Evidence) -> Case { Case("student", new_case().policy, evidence) }
 
+const first_work: WorkKey = ("botany", "essay", 0)
+
+fn revised_to(
+  take evidence: Evidence,
+  take late_sources: List<WorkNumber> = [],
+) -> Private<Revision> {
+  Private("botany", Revision { evidence, subgroup: none, late_sources })
+}
+
+// The course with one case. Its evidence is in its own row, or else in a revision.
+fn course_with(evidence: Evidence, is_in_revision: Bool) -> State {
+  var state = botany()
+  state.cases.insert(
+    ("botany", "1"),
+    filed(if is_in_revision { new_case() } else { case_with(evidence) }),
+  )
+  if is_in_revision { state.revisions.insert(first_work, revised_to(evidence)) }
+  state
+}
+
+fn who_may_revise(before: State, now: Evidence) -> List<Text> {
+  names: List<Text> = Role.all.map(role => role.name)
+  names.filter(
+    name => is_allowed(name, state => state.revisions.put(first_work, revised_to(now)), before)
+  )
+}
+
 test "only an instructor discounts words, and they never count again" {
   found = new_case().evidence
-  supplied = case_with(found.discounted(List.filled_by(8, at => at == 3), found.passages))
-  unmatched = case_with(found.discounted(found.is_supplied, []))
-  for discounted in [supplied, unmatched] {
-    expect who_may_change(new_case(), discounted) == ["instructor"]
-    expect who_may_change(discounted, new_case()).is_empty()
+  supplied = found.discounted(List.filled_by(8, at => at == 3), found.passages)
+  unmatched = found.discounted(found.is_supplied, [])
+  is_in_revision = each(false, true)
+  for left in [supplied, unmatched] {
+    expect who_may_revise(course_with(found, is_in_revision), left) == ["instructor"]
+    expect who_may_revise(course_with(left, is_in_revision), found).is_empty()
+    expect who_may_change(case_with(left), new_case()).is_empty()
+    expect not is_allowed(
+      "instructor",
+      state => state.revisions.remove(first_work),
+      course_with(left, true),
+    )
   }
+
+  expect who_may_revise(botany(), found).is_empty()
+}
+
+test "a step keeps what late material left of a case" {
+  found = new_case().evidence
+  left = found.discounted(List.filled_by(8, at => at == 3), found.passages)
+  var stepped = notified_case()
+  stale = filed(stepped)
+  stepped.discount(left)
+  before = course_with(left, true)
+  expect is_allowed("screener", state => state.cases.put(("botany", "1"), filed(stepped)), before)
+  expect not is_allowed("screener", state => state.cases.put(("botany", "1"), stale), before)
+}
+
+test "adding material rewrites no case's record" {
+  expect not is_allowed("instructor", state => {
+    state.materials.insert(("botany", "essay", "late"), material())
+    state.cases.insert(("botany", "1"), filed(new_case()))
+  })
 }
 
 test "nobody adds or moves a passage" {
@@ -195,6 +250,7 @@ test "nobody adds or moves a passage" {
   moved = Passage { ..found.passages[0], start: 1 }
   for other in [Evidence { ..found, passages: [] }, Evidence { ..found, passages: [moved] }] {
     expect who_may_change(case_with(other), new_case()).is_empty()
+    expect who_may_revise(course_with(other, false), found).is_empty()
   }
 }
 
@@ -204,9 +260,11 @@ test "a late source is never forgotten" {
   before.cases.insert(("botany", "1"), Private("botany", file))
   lists: List<List<WorkNumber>> = [[5, 2], [2], []]
   for late_sources in lists {
-    changed = Private("botany", CaseFile { ..file, late_sources })
-    expect is_allowed("instructor", state => state.cases.put(("botany", "1"), changed), before)
+    revision = revised_to(file.case.evidence, late_sources)
+    expect is_allowed("instructor", state => state.revisions.put(first_work, revision), before)
       == late_sources.has(5)
+    changed = Private("botany", CaseFile { ..file, late_sources })
+    expect not is_allowed("instructor", state => state.cases.put(("botany", "1"), changed), before)
   }
 }
 
@@ -225,8 +283,10 @@ fn may_regroup(who: Str, work: WorkNumber, subgroup: WorkNumber?) -> Bool {
     before.cases.insert(("botany", "{at}"), Private("botany", file))
   }
 
-  moved = Private("botany", CaseFile { ..files[work], subgroup })
-  is_allowed(who, state => state.cases.put(("botany", "{work}"), moved), before)
+  rewritten = Private("botany", CaseFile { ..files[work], subgroup })
+  expect not is_allowed(who, state => state.cases.put(("botany", "{work}"), rewritten), before)
+  moved = Private("botany", Revision { evidence: new_case().evidence, subgroup, late_sources: [] })
+  is_allowed(who, state => state.revisions.put(("botany", "essay", work), moved), before)
 }
 
 test "only an instructor splits a group, and nobody joins two" {
