@@ -66,6 +66,26 @@ pub type Case {
     every second in @appeal_ballots { first.panelist != second.panelist }
   }
 
+  // A panel has no more than its size, and a case that it has begun on isn't dismissed.
+  claim @ballots.size <= @policy.panel_size and @appeal_ballots.size <= @policy.panel_size
+  claim @ballots.is_empty() or @dismissal is none
+
+  // An appeal follows a ruling, within the time to appeal.
+  claim if @appeal is some(appeal) { is_in_time_to_appeal(@ballots, @policy, appeal.sent_at) }
+
+  // An appeal's panel votes only on what the student appealed.
+  claim every ballot in @appeal_ballots {
+    every vote in ballot.votes {
+      @appeal is some(appeal) and appeal.passages.has(vote.passage)
+    }
+  }
+
+  // Nothing moves the deadline to appeal, once a ruling has set it.
+  claim every method {
+    @policy == old @policy
+      and if (old @ballots).size == @policy.panel_size { @ballots == old @ballots }
+  }
+
   // What the student was asked stays as it was, and no reply is slipped in after the voting starts.
   claim every method {
     if old @notice is not none { @notice == old @notice }
@@ -98,6 +118,9 @@ pub type Refusal = wrong_stage(Stage) | wrong_passages | already_voted
 
 // The stage is worked out from the record and the time, so nothing has to run at a deadline.
 pub fn Case.stage(self, now: Moment) -> Stage {
+  // So a case isn't final, and shown to the instructor, while the student can still appeal.
+  claim (result == :ruled) == (@may_appeal(now) and any id: Int { @holds_against(id) })
+
   if @dismissal is not none { return :dismissed }
   if @notice is none {
     return if @evidence.standing().is_empty() { :void } else { :screening }
@@ -131,7 +154,14 @@ pub fn Case.ruled_at(self) -> Moment? {
   if @is_full(@ballots) { @ballots.last()?.cast_at } else { none }
 }
 
-pub fn Case.appeal_due(self) -> Moment? { (try @ruled_at()) + 24h * @policy.appeal_days }
+pub fn Case.appeal_due(self) -> Moment? {
+  // The deadline that the student is told is the one that's kept.
+  claim every at: Moment {
+    (result is some(due) and at < due) == is_in_time_to_appeal(@ballots, @policy, at)
+  }
+
+  (try @ruled_at()) + 24h * @policy.appeal_days
+}
 
 // Whether `ids` has one or more of `allowed`, and none twice.
 fn is_choice_from(ids: [Int], allowed: [Int]) -> Bool {
@@ -336,7 +366,28 @@ fn Case.reasons(self, ballots: [Ballot], id: Int) -> List<Text> {
 
 // ## The appeal
 
+spec fn is_in_time_to_appeal(ballots: [Ballot], policy: Policy, at: Moment) -> Bool {
+  ballots.size == policy.panel_size
+    and ballots.last() is some(deciding)
+    and at < deciding.cast_at + 24h * policy.appeal_days
+}
+
+spec fn Case.may_appeal(self, at: Moment) -> Bool {
+  @appeal is none and is_in_time_to_appeal(@ballots, @policy, at)
+}
+
 pub fn Case.lodge(edit self, take appeal: Appeal) {
+  // A first appeal is taken exactly if it's in time, and lists upheld findings once each.
+  claim succeeds
+    == ((old self).may_appeal(appeal.sent_at)
+      and not appeal.passages.is_empty()
+      and Set.of(appeal.passages).size == appeal.passages.size
+      and every id in appeal.passages { (old self).holds_against(id) })
+  claim if succeeds { @appeal == appeal } else { self == old self }
+
+  // Appealing changes no finding by itself.
+  claim every id: Int { @holds_against(id) == (old self).holds_against(id) }
+
   stage = @stage(appeal.sent_at)
   if stage != :ruled { fail Refusal.wrong_stage(stage) }
   if not is_choice_from(appeal.passages, @upheld()) { fail Refusal.wrong_passages }
