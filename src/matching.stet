@@ -13,26 +13,50 @@ pub const max_passages = 100
 // Whose work a submission is. Those with the same authors are never matched with each other.
 pub type Authors = team(Int) | alone(WorkNumber)
 
-// `own` is the words that weren't supplied.
-data Work { authors: Authors, is_supplied: List<Bool>, own: List<WordId> }
+// `own` is the words that weren't supplied, and `spelling` has the keys of all of them.
+data Work {
+  authors: Authors,
+  is_supplied: List<Bool>,
+  own: List<WordId>,
+  spelling: ProofOnly<List<Text>>,
+}
 
 pub type Scan {
   shortest_match: MatchSize,
   vocabulary: Vocabulary,
   phrases: Phrases,
   works: List<Work> = [],
+  materials: ProofOnly<List<Text>>,
 }
+  claim @phrases.are_of(@materials, @vocabulary)
+
+  // A word is marked as supplied exactly if it's in a phrase of the materials.
+  claim every work in @works {
+    supplied.are_marks_of(work.is_supplied, work.spelling, @materials)
+  }
 
 pub fn Scan.new(materials: [Text], shortest_match: MatchSize) -> Scan {
+  claim result.materials == materials and result.shortest_match == shortest_match
+  claim result.works.is_empty()
+
   var vocabulary = Vocabulary()
   phrases = Phrases.of(materials, edit vocabulary)
-  Scan { shortest_match, vocabulary, phrases }
+  Scan { shortest_match, vocabulary, phrases, materials: proof_only(materials) }
 }
 
 // Adds the next submission that was handed in.
 pub fn Scan.add(edit self, text: Str, team: Int?) {
+  claim @works.size == old @works.size + 1 and (old @works).is_prefix_of(@works)
+  claim @works.last() is some(added) and added.spelling == words.keys_of(text)
+  claim @materials == old @materials and @shortest_match == old @shortest_match
+
   all_words = @vocabulary.read(text)
   is_supplied = @phrases.mark(all_words)
+  spec spelling = words.keys_of(text)
+  proof supplied.stay_those_of(@phrases, @materials, old @vocabulary, @vocabulary)
+  proof supplied.marks_follow_materials(
+    @phrases, @materials, @vocabulary, all_words, spelling, is_supplied,
+  )
   own = own_positions(is_supplied).map(at => all_words[at])
   authors: Authors = if team is some(number) {
     :team(number)
@@ -40,7 +64,7 @@ pub fn Scan.add(edit self, text: Str, team: Int?) {
     :alone(WorkNumber(@works.size))
   }
 
-  @works.push(Work { authors, is_supplied, own })
+  @works.push(Work { authors, is_supplied, own, spelling: proof_only(spelling) })
 }
 
 fn own_positions(is_supplied: [Bool]) -> List<Size> {

@@ -1,5 +1,5 @@
 // Notices when something that's written to a student names another.
-import ./words
+import ./words { keys }
 
 // Whether one of these account names is in the text, as whole words. So "bo.diaz" is found in
 // "Bo Diaz's essay", but not in "Bo's essay".
@@ -16,7 +16,5 @@ pub fn has_any(text: Str, names: [Text]) -> Bool {
     })
   })
 }
-
-fn keys(text: Str) -> List<Text> { words.split(text).map(word => word.key) }
 
 fn spaced(parts: [Text]) -> Text { " {parts.join(" ")} " }

@@ -1,5 +1,5 @@
 // Recognizes the instructor's own text in a submission.
-import ./words { Vocabulary, WordId }
+import ./words { keys_of, Vocabulary, WordId }
 
 // This many words in a row from the material are supplied text. It's less than the shortest match
 // that an assignment can ask for, so that part of a quotation can't make up most of a match.
@@ -9,24 +9,178 @@ const phrase_size = 4
 // such as a template's heading.
 pub type Phrases { known: Set<List<WordId>> = Set() }
 
+// Whether words with these keys are a phrase of this material. This is README.md's rule.
+pub spec fn is_phrase(spelling: [Text], material: Str) -> Bool {
+  is_run_of(spelling, material) or is_short_line_of(spelling, lines_of(material))
+}
+
+// Any text that code can hold meets the condition.
+spec fn lines_of(text: Str) -> [Str] {
+  if text.size <= Size.max_items() { text.lines() } else { [] }
+}
+
+spec fn is_run_of(spelling: [Text], text: Str) -> Bool {
+  any end in 4..=keys_of(text).size { keys_of(text)[end - 4..end] == spelling }
+}
+
+spec fn is_short_line_of(spelling: [Text], lines: [Str]) -> Bool {
+  0 < spelling.size < 4 and any line in lines { keys_of(line) == spelling }
+}
+
+spec fn Phrases.knows(self, spelling: [Text], vocabulary: Vocabulary) -> Bool {
+  any ids in @known { vocabulary.spells(ids, spelling) }
+}
+
+spec fn Phrases.are_in(self, vocabulary: Vocabulary) -> Bool {
+  every ids in @known { vocabulary.has(ids) }
+}
+
+// Whether these are all the phrases of the materials, and nothing else.
+pub spec fn Phrases.are_of(self, materials: [Text], vocabulary: Vocabulary) -> Bool {
+  opaque
+  @are_in(vocabulary) and every spelling: List<Text> {
+    @knows(spelling, vocabulary) == any material in materials { is_phrase(spelling, material) }
+  }
+}
+
 pub fn Phrases.of(materials: [Text], edit vocabulary: Vocabulary) -> Phrases {
+  claim result.are_of(materials, vocabulary)
+
   var phrases = Phrases {}
-  for material in materials {
-    phrases.add_runs(vocabulary.read(material))
-    for line in material.lines() {
-      heading = vocabulary.read(line)
-      if 0 < heading.size < phrase_size { phrases.known.add(heading) }
-    }
+  for done, material in materials {
+    invariant phrases.are_of(materials[..done], vocabulary)
+
+    phrases.add_runs(material, edit vocabulary)
+    phrases.add_short_lines(material, edit vocabulary)
   }
 
   phrases
 }
 
-fn Phrases.add_runs(edit self, material: [WordId]) {
-  claim every start in 0..=material.size - 4 { @known.has(material[start..start + 4]) }
-  claim every phrase in old @known { @known.has(phrase) }
+fn Phrases.add_runs(edit self, material: Str, edit vocabulary: Vocabulary) {
+  proved require @are_in(vocabulary)
+  claim @are_in(vocabulary)
+  claim every spelling: List<Text> {
+    @knows(spelling, vocabulary)
+      == ((old self).knows(spelling, old vocabulary) or is_run_of(spelling, material))
+  }
 
-  for end in phrase_size..=material.size { @known.add(copy material[end - phrase_size..end]) }
+  ids = vocabulary.read(material)
+  proof outlast_new_words(self, old vocabulary, vocabulary)
+  spec all = keys_of(material)
+  for end in phrase_size..ids.size + 1 {
+    invariant @are_in(vocabulary)
+    invariant every spelling: List<Text> {
+      @knows(spelling, vocabulary)
+        == ((old self).knows(spelling, old vocabulary)
+          or any earlier in 4..end { all[earlier - 4..earlier] == spelling })
+    }
+
+    @add(ids[end - phrase_size..end], proof_only(all[end - 4..end]), vocabulary)
+  }
+}
+
+fn Phrases.add_short_lines(edit self, material: Str, edit vocabulary: Vocabulary) {
+  proved require @are_in(vocabulary)
+  claim @are_in(vocabulary)
+  claim every spelling: List<Text> {
+    @knows(spelling, vocabulary)
+      == ((old self).knows(spelling, old vocabulary)
+        or is_short_line_of(spelling, lines_of(material)))
+  }
+
+  lines = material.lines()
+  for done, line in lines {
+    invariant @are_in(vocabulary)
+    invariant every spelling: List<Text> {
+      @knows(spelling, vocabulary)
+        == ((old self).knows(spelling, old vocabulary) or is_short_line_of(spelling, lines[..done]))
+    }
+
+    spec earlier = vocabulary
+    ids = vocabulary.read(line)
+    proof outlast_new_words(self, earlier, vocabulary)
+    if 0 < ids.size < phrase_size { @add(ids, proof_only(keys_of(line)), vocabulary) }
+  }
+}
+
+fn Phrases.add(edit self, ids: [WordId], added: ProofOnly<List<Text>>, vocabulary: Vocabulary) {
+  proved require @are_in(vocabulary) and vocabulary.has(ids) and vocabulary.spells(ids, added)
+  claim @are_in(vocabulary)
+  claim every spelling: List<Text> {
+    @knows(spelling, vocabulary) == ((old self).knows(spelling, vocabulary) or spelling == added)
+  }
+
+  @known.add(copy ids)
+}
+
+pub proof fn stay_those_of(
+  phrases: Phrases,
+  materials: [Text],
+  earlier: Vocabulary,
+  later: Vocabulary,
+) {
+  require phrases.are_of(materials, earlier) and later.extends(earlier)
+  claim phrases.are_of(materials, later)
+
+  outlast_new_words(phrases, earlier, later)
+}
+
+proof fn outlast_new_words(phrases: Phrases, earlier: Vocabulary, later: Vocabulary) {
+  require phrases.are_in(earlier) and later.extends(earlier)
+  claim phrases.are_in(later)
+  claim every spelling: List<Text> {
+    phrases.knows(spelling, later) == phrases.knows(spelling, earlier)
+  }
+
+  prove every ids in phrases.known {
+    later.has(ids) and every spelling: List<Text> {
+      later.spells(ids, spelling) == earlier.spells(ids, spelling)
+    }
+  } by {
+    words.ids_keep_their_words(earlier, later, ids)
+  }
+}
+
+// Whether `marks` has just those words of a submission that are in a phrase of these materials.
+pub spec fn are_marks_of(marks: [Bool], spelling: [Text], materials: [Text]) -> Bool {
+  opaque
+  marks.size == spelling.size and every at in 0..marks.size {
+    marks[at] == any start in 0..=at {
+      any end in at + 1..=spelling.size {
+        any material in materials { is_phrase(spelling[start..end], material) }
+      }
+    }
+  }
+}
+
+pub proof fn marks_follow_materials(
+  phrases: Phrases,
+  materials: [Text],
+  vocabulary: Vocabulary,
+  ids: List<WordId>,
+  spelling: [Text],
+  marks: [Bool],
+) {
+  require phrases.are_of(materials, vocabulary) and vocabulary.spells(ids, spelling)
+  require marks.size == ids.size and every at in 0..ids.size { marks[at] == phrases.cover(ids, at) }
+  claim are_marks_of(marks, spelling, materials)
+
+  prove every start in 0..=ids.size {
+    every end in start..=ids.size {
+      phrases.known.has(ids[start..end])
+        == any material in materials { is_phrase(spelling[start..end], material) }
+    }
+  } by {
+    prove vocabulary.spells(ids[start..end], spelling[start..end])
+    prove phrases.known.has(ids[start..end]) == phrases.knows(spelling[start..end], vocabulary)
+  }
+}
+
+pub spec fn Phrases.cover(self, submission: [WordId], at: Int) -> Bool {
+  any start in 0..=at {
+    any end in at + 1..=min(start + 4, submission.size) { @known.has(submission[start..end]) }
+  }
 }
 
 // Says, for each word of a submission, whether it's supplied text.
@@ -40,6 +194,8 @@ pub fn Phrases.mark(self, submission: [WordId]) -> List<Bool> {
     }
   }
 
+  claim every at in 0..submission.size { result[at] == @cover(submission, at) }
+
   var is_supplied = List.filled(submission.size, false)
   for start in 0..submission.size {
     for at in start..@phrase_end(submission, start) { is_supplied[at] = true }
@@ -51,7 +207,8 @@ pub fn Phrases.mark(self, submission: [WordId]) -> List<Bool> {
 // Returns where the longest phrase that begins at `start` ends, or `start` if none begins there.
 fn Phrases.phrase_end(self, submission: [WordId], start: Size) -> Int {
   require start < submission.size
-  claim start <= result <= submission.size
+  claim start <= result <= min(start + 4, submission.size)
+  claim result == start or @known.has(submission[start..result])
   claim every end in result + 1..=min(start + 4, submission.size) {
     not @known.has(submission[start..end])
   }

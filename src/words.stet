@@ -66,15 +66,63 @@ pub fn split(text: Str) -> List<Word> {
   found
 }
 
+// What's compared of a text, which is the key of each of its words.
+pub fn keys(text: Str) -> List<Text> { split(text).map(word => word.key) }
+
+// The same, for claims. It's `keys(text)` for any text on which that call returns.
+pub spec fn keys_of(text: Str) -> [Text] {
+  if text.size <= Size.max_items() and known_keys(text) is some(found) { found } else { [] }
+}
+
+fn known_keys(text: Str) -> List<Text>? { keys(text) }
+
 pub type WordId = u32
 
 // Numbers each different word, so that runs of words are cheap to compare.
 pub type Vocabulary { ids: Map<Text, WordId> = Map() }
+  // No two words have the same number.
+  claim every at, entry in @ids.entry_list() { entry.value == at }
 
 pub fn Vocabulary.new() -> Vocabulary { Vocabulary {} }
 
 pub fn Vocabulary.read(edit self, text: Str) -> List<WordId> {
+  claim @spells(result, keys_of(text)) and @has(result)
+  claim @extends(old self)
+
   var ids = List<WordId>()
-  for word in split(text) { ids.push(@ids.get_or_insert(word.key, WordId(@ids.size))) }
+  for key in keys(text) { ids.push(@ids.get_or_insert(key, WordId(@ids.size))) }
   ids
+}
+
+// Whether `ids` are the numbers of the words that have these keys.
+pub spec fn Vocabulary.spells(self, ids: [WordId], spelling: [Text]) -> Bool {
+  ids.size == spelling.size and every at in 0..ids.size { @ids.get(spelling[at]) == ids[at] }
+}
+
+// Whether each of these numbers is a word's.
+pub spec fn Vocabulary.has(self, ids: [WordId]) -> Bool {
+  every id in ids { id < @ids.size }
+}
+
+// Whether every word has kept the number that it had.
+pub spec fn Vocabulary.extends(self, earlier: Vocabulary) -> Bool {
+  earlier.ids.entry_list().is_prefix_of(@ids.entry_list())
+}
+
+pub proof fn ids_keep_their_words(earlier: Vocabulary, later: Vocabulary, ids: [WordId]) {
+  require later.extends(earlier) and earlier.has(ids)
+  claim later.has(ids)
+  claim every spelling: List<Text> { later.spells(ids, spelling) == earlier.spells(ids, spelling) }
+}
+
+// So comparing numbers is as good as comparing words.
+pub proof fn same_ids_are_same_words(
+  vocabulary: Vocabulary,
+  ids: [WordId],
+  spelling: [Text],
+  other_ids: [WordId],
+  other_spelling: [Text],
+) {
+  require vocabulary.spells(ids, spelling) and vocabulary.spells(other_ids, other_spelling)
+  claim (ids == other_ids) == (spelling == other_spelling)
 }

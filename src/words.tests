@@ -1,5 +1,3 @@
-fn keys(text: Str) -> List<Text> { split(text).map(word => word.key) }
-
 test "case, punctuation and spacing are ignored" {
   expect keys("  The CAT,\n sat -- on 2 mats.") == ["the", "cat", "sat", "on", "2", "mats"]
   expect keys("").is_empty() and keys(" ... '' ").is_empty()
