@@ -95,7 +95,7 @@ pub fn Evidence.words_in_all(self, ids: [Int]) -> Int {
 }
 
 // Whether this word counts, if it's in a passage.
-spec fn Evidence.may_count(self, at: Int) -> Bool {
+pub spec fn Evidence.may_count(self, at: Int) -> Bool {
   @is_supplied.get(at) == false and if @is_excused is some(marks) { marks.get(at) == false }
 }
 

@@ -2,6 +2,8 @@
 //
 // Supplied words are taken out first. A *run* is then `shortest_match` of the remaining words in a
 // row, and a passage is a stretch of overlapping runs that someone outside the team has too.
+part proofs/matching
+
 import graph { UnionFind }
 import ./evidence { Evidence, MatchSize, max_sources, Passage, WorkNumber }
 import ./supplied { Phrases }
@@ -35,6 +37,9 @@ pub type Scan {
     supplied.are_marks_of(work.is_supplied, work.spelling, @materials)
   }
 
+  // The numbers that are compared stand for the words that weren't supplied.
+  claim every work in @works { @vocabulary.spells(work.own, work.own_spelling()) }
+
 pub fn Scan.new(materials: [Text], shortest_match: MatchSize) -> Scan {
   claim result.materials == materials and result.shortest_match == shortest_match
   claim result.works.is_empty()
@@ -48,6 +53,8 @@ pub fn Scan.new(materials: [Text], shortest_match: MatchSize) -> Scan {
 pub fn Scan.add(edit self, text: Str, team: Int?) {
   claim @works.size == old @works.size + 1 and (old @works).is_prefix_of(@works)
   claim @works.last() is some(added) and added.spelling == words.keys_of(text)
+  claim @works.last()?.authors
+    == if team is some(number) { Authors.team(number) } else { :alone(WorkNumber(old @works.size)) }
   claim @materials == old @materials and @shortest_match == old @shortest_match
 
   all_words = @vocabulary.read(text)
@@ -68,6 +75,8 @@ pub fn Scan.add(edit self, text: Str, team: Int?) {
 }
 
 fn own_positions(is_supplied: [Bool]) -> List<Size> {
+  claim result == unmarked(is_supplied)
+
   var positions = List<Size>()
   for at, is_given in is_supplied {
     if not is_given { positions.push(at) }
@@ -81,9 +90,13 @@ fn own_positions(is_supplied: [Bool]) -> List<Size> {
 pub data Suspect { work: WorkNumber, group: WorkNumber, evidence: Evidence }
 
 pub fn Scan.suspects(self) -> List<Suspect> {
+  claim every suspect in result { @is_evidence_of(suspect.work, suspect.evidence) }
+
   runs = index_runs(@works, @shortest_match)
   var links = UnionFind(), found = List<(WorkNumber, Evidence)>()
   for number, work in @works {
+    invariant every each in found { @is_evidence_of(each.0, each.1) }
+
     passages = @passages_of(WorkNumber(number), runs, edit links)
     if passages.is_empty() { continue }
     kept = longest(passages, work.is_supplied)
@@ -111,13 +124,26 @@ pub fn Scan.suspects(self) -> List<Suspect> {
 // Taking out more words can bring others together into new matches, so this scan's own passages and
 // groups can't simply replace the earlier ones.
 pub fn Scan.revise(self, earlier: [Suspect]) -> List<Suspect> {
+  claim every was in earlier {
+    any suspect in result { suspect.work == was.work }
+  }
+
+  claim every suspect in result {
+    if suspect.work < @works.size { @leaves_counting(suspect.work, suspect.evidence) }
+  }
+
   runs = index_runs(@works, @shortest_match)
   var links = UnionFind(), left = Map.of(earlier, suspect => (suspect.work, suspect))
   for number, work in @works {
+    invariant every key, suspect in left {
+      suspect.work == key and if key < number { @leaves_counting(key, suspect.evidence) }
+    }
+
     // Work that has no case may still link two that have.
     matches = @matches_of(WorkNumber(number), runs, edit links)
     if edit left.get(WorkNumber(number)) is some(suspect) {
       suspect.evidence = suspect.evidence.discounted(work.is_supplied, matches)
+      proof rests_on_matches(self, number, matches, suspect.evidence)
     }
   }
 
@@ -141,6 +167,10 @@ fn split_groups(suspects: [Suspect], labels: [Size]) -> List<Suspect> {
     }
   }
 
+  claim every i in 0..suspects.size {
+    result[i].work == suspects[i].work and result[i].evidence == suspects[i].evidence
+  }
+
   suspects.map(suspect => {
     leader = suspects.first_where(
       other => other.group == suspect.group and labels[other.work] == labels[suspect.work]
@@ -156,11 +186,19 @@ type RunId = u32
 data Runs { ids: List<List<RunId>>, holders: Map<RunId, List<WorkNumber>> }
 
 fn index_runs(works: [Work], size: MatchSize) -> Runs {
+  claim result.are_of(works, size)
+
   var runs = Runs { ids: [], holders: Map() }, first_holders = Map<[WordId], WorkNumber>()
   for at, work in works {
+    invariant runs.ids.size == at and runs.follow(works, size, first_holders)
+
     number = WorkNumber(at)
     var ids = List<RunId>()
-    for end in size..=work.own.size {
+    for end in size..work.own.size + 1 {
+      invariant runs.ids.size == at and runs.follow(works, size, first_holders)
+      invariant ids.size == end - size and are_ids_of(ids, work.own, size, first_holders)
+
+      prove holds_run(works, number, work.own[end - size..end])
       id = RunId(first_holders.position_or_insert(work.own[end - size..end], number))
       ids.push(id)
       first = first_holders.value_at(id)
@@ -177,11 +215,21 @@ fn index_runs(works: [Work], size: MatchSize) -> Runs {
 
 // Returns a submission's passages in order, and links it to the work that they're shared with.
 fn Scan.passages_of(self, number: WorkNumber, runs: Runs, edit links: UnionFind) -> List<Passage> {
+  proved require runs.are_of(@works, @shortest_match)
+  claim every passage in result { @bears_out(number, passage) }
+
   // Sharing with a teammate never makes a passage.
   claim every passage in result { @has_outside_sources(passage, @works[number].authors) }
 
   var passages = List<Passage>()
-  for run in take @matches_of(number, runs, edit links) {
+  matches = @matches_of(number, runs, edit links)
+  spec all = matches
+  for done, run in take matches {
+    invariant every passage in passages { @bears_out(number, passage) }
+    invariant if passages.last() is some(last) {
+      done > 0 and last.start <= all[done - 1].start and last.end == all[done - 1].end
+    }
+
     invariant every passage in passages { @has_outside_sources(passage, @works[number].authors) }
 
     add_run(edit passages, run)
@@ -192,18 +240,37 @@ fn Scan.passages_of(self, number: WorkNumber, runs: Runs, edit links: UnionFind)
 
 // The same, but with each run that matches as a passage by itself, so they may overlap.
 fn Scan.matches_of(self, number: WorkNumber, runs: Runs, edit links: UnionFind) -> List<Passage> {
+  proved require runs.are_of(@works, @shortest_match)
   claim every run in result { @has_outside_sources(run, @works[number].authors) }
+  claim every run in result { @is_match(number, run) }
+  claim every i in 1..result.size {
+    result[i - 1].start < result[i].start and result[i - 1].end < result[i].end
+  }
 
   work = @works[number]
   positions = own_positions(work.is_supplied)
   var matches = List<Passage>()
   for at, id in runs.ids[number] {
+    invariant every run in matches { @is_match(number, run) }
+    invariant if matches.last() is some(last) {
+      at > 0
+        and at + @shortest_match - 2 < positions.size
+        and last.start <= positions[at - 1]
+        and last.end <= positions[at + @shortest_match - 2] + 1
+    }
+
     holders = runs.holders.get(id) else continue
     sources = @earliest_outsiders(holders, work.authors)
 
     // One link is enough, since each holder of this run makes its own.
     _ = links.union(number, sources.first() else continue)
     (start, end) = (positions[at], positions[at + @shortest_match - 1] + 1)
+    prove every source in sources {
+      every word in start..end { @shares_word(number, word, source) }
+    } by {
+      same_run_is_shared(self, number, at, source)
+    }
+
     matches.push(Passage { start, end, sources, found_in: holders.size })
   }
 
@@ -217,6 +284,7 @@ spec fn Scan.has_outside_sources(self, passage: Passage, authors: Authors) -> Bo
 }
 
 fn Scan.earliest_outsiders(self, holders: [WorkNumber], authors: Authors) -> List<WorkNumber> {
+  claim every source in result { holders.has(source) }
   claim every source in result {
     @works.get(source) is some(other) and other.authors != authors
   }
@@ -241,8 +309,79 @@ fn add_run(edit passages: List<Passage>, take run: Passage) {
 }
 
 fn longest(passages: [Passage], is_supplied: [Bool]) -> List<Passage> {
+  claim every passage in result { passages.has(passage) }
+
   passages
     .sorted_by(passage => -evidence.own_words(is_supplied, passage.start, passage.end))
     .first_items(max_passages)
     .sorted_by(passage => passage.start)
+}
+
+// ## What the claims mean by a match
+
+// The positions of the words that aren't marked, in order.
+spec fn unmarked(marks: [Bool]) -> [Int] {
+  claim every at in result { 0 <= at < marks.size and not marks[at] }
+  claim every j in 0..result.size {
+    every i in 0..j { result[i] < result[j] }
+  }
+
+  range_list(0, marks.size).filter(at => not marks[at])
+}
+
+spec fn Work.own_spelling(self) -> [Text] {
+  unmarked(@is_supplied).map(at => @spelling.get(at) else "")
+}
+
+spec fn has_run<T: Exact + Equal>(items: [T], run: [T]) -> Bool {
+  any end in run.size..=items.size { items[end - run.size..end] == run }
+}
+
+// Whether the word `at` of one submission is in a match with `source`. That's `shortest_match`
+// unsupplied words in a row, which the source has too, and the source is outside the team.
+spec fn Scan.shares_word(self, number: Int, at: Int, source: Int) -> Bool {
+  opaque
+  work = @works.get(number) else return false
+  other = @works.get(source) else return false
+  positions = unmarked(work.is_supplied)
+  other.authors != work.authors and any first in 0..=positions.size - @shortest_match {
+    positions[first] <= at <= positions[first + @shortest_match - 1]
+      and has_run(other.own_spelling(), work.own_spelling()[first..first + @shortest_match])
+  }
+}
+
+spec fn Scan.is_matched(self, number: Int, at: Int) -> Bool {
+  any source in 0..@works.size { @shares_word(number, at, source) }
+}
+
+// Whether all of a passage is in matches, and each of its sources shares one of those.
+spec fn Scan.bears_out(self, number: Int, passage: Passage) -> Bool {
+  (every at in passage.start..passage.end { @is_matched(number, at) })
+    and every source in passage.sources {
+      any at in passage.start..passage.end { @shares_word(number, at, source) }
+    }
+}
+
+spec fn Scan.is_evidence_of(self, number: Int, found: Evidence) -> Bool {
+  @works.get(number) is some(work)
+    and found.is_supplied == work.is_supplied
+    and found.shortest_match == @shortest_match
+    and every passage in found.passages { @bears_out(number, passage) }
+}
+
+// Whether each word that counts is unsupplied and in one of this scan's matches, and each source
+// shares such a word.
+spec fn Scan.leaves_counting(self, number: Int, left: Evidence) -> Bool {
+  @works.get(number) is some(work) and every passage in left.passages {
+    (every at in passage.start..passage.end {
+      if left.may_count(at) {
+        work.is_supplied.get(at) == false and @is_matched(number, at)
+      }
+    })
+      and every source in passage.sources {
+        any at in passage.start..passage.end {
+          left.may_count(at) and @shares_word(number, at, source)
+        }
+      }
+  }
 }
