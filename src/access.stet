@@ -143,27 +143,41 @@ pub fn visible_passages(viewer: Viewer, case: Case) -> List<Int> {
   }
 
   claim if viewer.role != :screener and case.opened_at is none { result.is_empty() }
+  claim every id in case.upheld() { result.has(id) }
 
-  if viewer.role == :screener { return List.filled_by(case.evidence.passages.size, id => id) }
-  case.shown()
+  if viewer.role != :screener { return case.shown() }
+  all = List.filled_by(case.evidence.passages.size, id => id)
+  prove every id in 0..all.size { all[id] == id and all.has(id) }
+  all
 }
 
 // The submission that a case is about, to quote its passages from.
 pub fn case_text(state: State, viewer: Viewer, file: CaseFile) -> Text {
+  claim state.submissions.row((viewer.course(), file.assignment, file.work))
+      ?.read(viewer.reader)?.text
+    == result
+
   key = (copy viewer.course(), file.assignment, file.work)
   state.submissions.get(key)?.read(viewer.reader)?.text else panic("a case's submission is kept")
 }
 
-// Returns none if the name is hidden from the viewer.
-pub fn author_name(state: State, viewer: Viewer, assignment_id: Str, work: WorkNumber) -> Text? {
-  claim if viewer.role == :student { result is none }
-
-  if viewer.role == :student { return none }
+fn author_name(state: State, viewer: Viewer, assignment_id: Str, work: WorkNumber) -> Text {
   author = state.submissions.read((viewer.course(), assignment_id, work), stored => {
     stored.read(viewer.reader)?.student else panic("a submission belongs to its course")
   })
 
   state.name_of(viewer.course(), author else panic("a source's submission is kept"))
+}
+
+// The names of a case's sources, unless they're hidden from the viewer.
+pub fn source_names(state: State, viewer: Viewer, file: CaseFile) -> Map<WorkNumber, Text> {
+  claim if viewer.role == :student { result.is_empty() }
+
+  if viewer.role == :student { return Map() }
+  Map.of(
+    file.case.evidence.sources().keys(),
+    work => (work, author_name(state, viewer, file.assignment, work)),
+  )
 }
 
 // The names of the other students whom staff may have seen with this case. Those are the group that
@@ -183,7 +197,7 @@ pub fn related_names(state: State, viewer: Viewer, file: CaseFile) -> List<Text>
   }
 
   for work in file.late_sources {
-    others.add(author_name(state, viewer, file.assignment, work) else panic("staff see names"))
+    others.add(author_name(state, viewer, file.assignment, work))
   }
 
   others.keys()

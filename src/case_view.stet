@@ -53,7 +53,24 @@ pub data CaseView is Json {
 }
 
 pub fn of(state: State, viewer: Viewer, id: Str, file: CaseFile, now: Moment) -> CaseView {
+  // The passages that the viewer may see are quoted from the submission that the case is about.
+  spec own_text = access.case_text(state, viewer, file)
+  claim result.passages.map(view => view.id) == access.visible_passages(viewer, file.case)
+  claim every view in result.passages {
+    view.quotes(file.case.evidence, own_text, words.split(own_text))
+  }
+
+  // Every upheld finding is on one of those, and the ruling counts just those findings' words.
+  claim every upheld in file.case.upheld() { result.passages.any(view => view.id == upheld) }
+  claim if result.ruling is some(ruling) {
+    ruling.findings == file.case.findings()
+      and ruling.copied_words == file.case.copied_words()
+      and ruling.appeal_due == file.case.appeal_due()
+  }
+
   case = file.case
+  text = access.case_text(state, viewer, file)
+  names = access.source_names(state, viewer, file)
   screening = Screening {
     passages_left_out: case.evidence.left_out,
     dismissed_because: case.dismissal?.reason,
@@ -65,7 +82,7 @@ pub fn of(state: State, viewer: Viewer, id: Str, file: CaseFile, now: Moment) ->
     assignment: file.assignment,
     student: state.name_of(viewer.course(), case.student),
     stage: case.stage(now),
-    passages: passage_views(state, viewer, file),
+    passages: passage_views(file, access.visible_passages(viewer, case), text, names),
     notice: case.notice.map(sent => NoticeView {
       passages: sent.passages,
       message: sent.message,
@@ -90,23 +107,51 @@ fn ruling_of(case: Case) -> Ruling? {
   }
 }
 
-fn passage_views(state: State, viewer: Viewer, file: CaseFile) -> List<PassageView> {
-  text = access.case_text(state, viewer, file)
+// Whether this shows a passage in its student's own bytes, with all of its words and no other, and
+// gives as its `words` the number that a finding on it counts.
+spec fn PassageView.quotes(self, found: Evidence, text: Str, all_words: [Word]) -> Bool {
+  passage = found.passages.get(@id) else return false
+  first = all_words.get(passage.start) else return false
+  last = all_words.get(passage.end - 1) else return false
+  all_words.size == found.is_supplied.size
+    and @text.size == last.end - first.start
+    and appears_at(text, @text, first.start)
+    and (every at, word in all_words {
+      (first.start < word.end and word.start < last.end) == (passage.start <= at < passage.end)
+    })
+    and @words == found.counted_before([@id], all_words.size)
+}
+
+// A source who isn't in `names` gets an alias.
+fn passage_views(
+  file: CaseFile,
+  ids: [Int],
+  text: Str,
+  names: Map<WorkNumber, Text>,
+) -> List<PassageView> {
+  claim result.map(view => view.id) == ids
+  claim every view in result { view.quotes(file.case.evidence, text, words.split(text)) }
+
   all_words = words.split(text)
   found = file.case.evidence
+
+  // A change to how words are split would otherwise quote the wrong ones from an older case.
+  if all_words.size != found.is_supplied.size {
+    panic("a submission has the words that were scanned")
+  }
+
   var aliases = Map<WorkNumber, Text>()
-  access.visible_passages(viewer, file.case).map(id => {
+  ids.map(id => {
     passage = found.passages[id]
     PassageView {
       id,
       text: quote(text, all_words[passage.start..passage.end]),
       supplied: supplied_parts(found, id).map(((start, end)) => quote(text, all_words[start..end])),
-      words: found.words_in(id),
+      words: found.words_in_all([id]),
       stands: found.stands(id),
       found_in: passage.found_in,
       sources: passage.sources.map(work => Source {
-        student: access.author_name(state, viewer, file.assignment, work)
-          else aliases.get_or_insert(work, "Student {aliases.size + 1}"),
+        student: names.get(work) else aliases.get_or_insert(work, "Student {aliases.size + 1}"),
         handed_in: if work < file.work { :before } else { :after },
       }),
     }

@@ -29,6 +29,8 @@ fn kind_of(c: Char) -> CharKind {
 }
 
 fn word_at(text: Str, start: Size, end: Size) -> Word {
+  claim result.start == start and result.end == end
+
   var spelling = ""
   for c in text[start..end].chars {
     if kind_of(c) is not :joiner { spelling.push_char(c) }
@@ -43,10 +45,25 @@ fn word_at(text: Str, start: Size, end: Size) -> Word {
   Word { start, end, key }
 }
 
+// Whether each word is some of the text's bytes, and comes after those before it.
+pub spec fn are_in_order(found: [Word], size: Int) -> Bool {
+  every j in 0..found.size {
+    found[j].start < found[j].end <= size and every i in 0..j { found[i].end <= found[j].start }
+  }
+}
+
 pub fn split(text: Str) -> List<Word> {
+  claim are_in_order(result, text.size)
+
   var found = List<Word>()
   var start: Size? = none, end: Size = 0  // the word that's being read
-  for (at, c) in unicode.char_indices(text) {
+  var done: Size = 0
+  for c in text.chars {
+    invariant done + _rest.size == text.size and are_in_order(found, start else done)
+    invariant if start is some(from) { from < end <= done }
+
+    at = done
+    done += c.utf8_size()
     kind = kind_of(c)
     if kind is :gap | :whole_word and start.take() is some(from) {
       found.push(word_at(text, from, end))
@@ -55,9 +72,9 @@ pub fn split(text: Str) -> List<Word> {
     match kind {
       :letter => {
         start = start else at
-        end = at + c.utf8_size()
+        end = done
       }
-      :whole_word => found.push(word_at(text, at, at + c.utf8_size()))
+      :whole_word => found.push(word_at(text, at, done))
       :joiner | :gap => {}
     }
   }
