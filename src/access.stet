@@ -82,6 +82,16 @@ pub fn read_material(viewer: Viewer, stored: Private<Material>) -> Material? {
 }
 
 pub fn material_texts(state: State, viewer: Viewer, assignment_id: Str) -> List<Text> {
+  // None of the assignment's materials is left out.
+  claim if succeeds {
+    every id: Text {
+      if state.materials.row((viewer.course(), assignment_id, id))?.read(viewer.reader)
+          is some(material) {
+        result.has(material.text)
+      }
+    }
+  }
+
   stored = state.materials.all().under((viewer.course(), assignment_id)).values()
   stored.map(each => error.found(read_material(viewer, each)).text)
 }
@@ -99,6 +109,31 @@ pub fn read_submission(viewer: Viewer, stored: Private<Submission>) -> read Subm
 
   work = try stored.read(viewer.reader)
   if may(viewer.role, :see_all_work) or work.student == viewer.id { work } else { none }
+}
+
+pub spec fn stored_work(
+  state: State,
+  viewer: Viewer,
+  assignment_id: Text,
+  number: Int,
+) -> Submission? {
+  (try state.submissions.row((viewer.reader.owner, assignment_id, try WorkNumber.of(number)))).read(
+    viewer.reader
+  )
+}
+
+// One of an assignment's submissions, for a scan.
+pub fn work_to_scan(
+  state: State,
+  viewer: Viewer,
+  assignment_id: Text,
+  number: WorkNumber,
+) -> Submission {
+  claim result == stored_work(state, viewer, assignment_id, number)
+
+  stored = state.submissions.get((viewer.course(), assignment_id, number))
+    else panic("submissions are numbered from 0")
+  read_submission(viewer, stored) else panic("an instructor reads all work")
 }
 
 // ## Cases
@@ -153,9 +188,7 @@ pub fn visible_passages(viewer: Viewer, case: Case) -> List<Int> {
 
 // The submission that a case is about, to quote its passages from.
 pub fn case_text(state: State, viewer: Viewer, file: CaseFile) -> Text {
-  claim state.submissions.row((viewer.course(), file.assignment, file.work))
-      ?.read(viewer.reader)?.text
-    == result
+  claim result == stored_work(state, viewer, file.assignment, file.work)?.text
 
   key = (copy viewer.course(), file.assignment, file.work)
   state.submissions.get(key)?.read(viewer.reader)?.text else panic("a case's submission is kept")

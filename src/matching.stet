@@ -41,8 +41,7 @@ pub type Scan {
   claim every work in @works { @vocabulary.spells(work.own, work.own_spelling()) }
 
 pub fn Scan.new(materials: [Text], shortest_match: MatchSize) -> Scan {
-  claim result.materials == materials and result.shortest_match == shortest_match
-  claim result.works.is_empty()
+  claim result.is_for(materials, shortest_match) and result.size() == 0
 
   var vocabulary = Vocabulary()
   phrases = Phrases.of(materials, edit vocabulary)
@@ -51,10 +50,8 @@ pub fn Scan.new(materials: [Text], shortest_match: MatchSize) -> Scan {
 
 // Adds the next submission that was handed in.
 pub fn Scan.add(edit self, text: Str, team: Int?) {
-  claim @works.size == old @works.size + 1 and (old @works).is_prefix_of(@works)
-  claim @works.last() is some(added) and added.spelling == words.keys_of(text)
-  claim @works.last()?.authors
-    == if team is some(number) { Authors.team(number) } else { :alone(WorkNumber(old @works.size)) }
+  claim @size() == (old self).size() + 1 and @has_work(@size() - 1, text, team)
+  claim (old @works).is_prefix_of(@works)
   claim @materials == old @materials and @shortest_match == old @shortest_match
 
   all_words = @vocabulary.read(text)
@@ -124,10 +121,9 @@ pub fn Scan.suspects(self) -> List<Suspect> {
 // Taking out more words can bring others together into new matches, so this scan's own passages and
 // groups can't simply replace the earlier ones.
 pub fn Scan.revise(self, earlier: [Suspect]) -> List<Suspect> {
-  claim every was in earlier {
-    any suspect in result { suspect.work == was.work }
-  }
-
+  require every i in 1..earlier.size { earlier[i - 1].work < earlier[i].work }
+  claim result.size == earlier.size
+    and every i in 0..earlier.size { result[i].work == earlier[i].work }
   claim every suspect in result {
     if suspect.work < @works.size { @leaves_counting(suspect.work, suspect.evidence) }
   }
@@ -135,6 +131,8 @@ pub fn Scan.revise(self, earlier: [Suspect]) -> List<Suspect> {
   runs = index_runs(@works, @shortest_match)
   var links = UnionFind(), left = Map.of(earlier, suspect => (suspect.work, suspect))
   for number, work in @works {
+    invariant left.size == earlier.size
+      and every i, entry in left.entry_list() { entry.key == earlier[i].work }
     invariant every key, suspect in left {
       suspect.work == key and if key < number { @leaves_counting(key, suspect.evidence) }
     }
@@ -318,6 +316,20 @@ fn longest(passages: [Passage], is_supplied: [Bool]) -> List<Passage> {
 }
 
 // ## What the claims mean by a match
+
+pub spec fn Scan.size(self) -> Int { @works.size }
+
+pub spec fn Scan.is_for(self, materials: [Text], shortest_match: Int) -> Bool {
+  @materials == materials and @shortest_match == shortest_match
+}
+
+// Whether the submission with this number is that text, by someone in that team or in none.
+pub spec fn Scan.has_work(self, number: Int, text: Str, team: Int?) -> Bool {
+  @works.get(number) is some(work) and work.spelling == words.keys_of(text) and match work.authors {
+    :team(theirs) => team == theirs
+    :alone(only) => team is none and only == number
+  }
+}
 
 // The positions of the words that aren't marked, in order.
 spec fn unmarked(marks: [Bool]) -> [Int] {

@@ -12,6 +12,8 @@ import ./matching { Suspect }
 import ./paging { Listing, Wanted }
 import ./scans { Basis }
 import ./state { database, Material, State, Title }
+import ./supplied
+import ./words
 
 pub fn add_routes(edit router: http.Router<Text>) {
   router.with(scans.whole_assignment, group => {
@@ -85,19 +87,70 @@ data FairScan { basis: Basis, changed: List<Suspect> }
 
 // Runs the fair scan, which is the scan as it would have been with this material and all the rest.
 // Returns none if the assignment hasn't been scanned.
-fn scan_again(state: State, viewer: Viewer, id: Str, material: Text) -> FairScan? {
+fn scan_again(state: State, viewer: Viewer, id: Text, material: Text) -> FairScan? {
+  // Each case is either among the changed ones, or already counts none of the supplied words.
+  claim if succeeds and result is some(found) {
+    every was in access.suspects(state, viewer, id) {
+      found.changed.any(left => left.work == was.work)
+        or counts_nothing_supplied(
+          state,
+          viewer,
+          id,
+          was,
+          access.material_texts(state, viewer, id) + [material],
+        )
+    }
+  }
+
+  claim if succeeds and result is some(found) {
+    every left in found.changed {
+      counts_nothing_supplied(
+        state,
+        viewer,
+        id,
+        left,
+        access.material_texts(state, viewer, id) + [material],
+      )
+    }
+  }
+
   if access.assignment(state, viewer, id, :set_work).phase != :scanned { return none }
   earlier = access.suspects(state, viewer, id)
   var changed = List<Suspect>()
   if not earlier.is_empty() {
     materials = access.material_texts(state, viewer, id) + [material]
     (fair, _) = scans.read_work(state, viewer, id, materials)
-    for at, left in take fair.revise(earlier) {
+    revised = fair.revise(earlier)
+    prove every left in revised { counts_nothing_supplied(state, viewer, id, left, materials) }
+    spec all = revised
+    for at, left in take revised {
+      invariant every each in changed { all.has(each) }
+      invariant every i in 0..at { all[i] == earlier[i] or changed.has(all[i]) }
+
       if left != earlier[at] { changed.push(left) }
     }
   }
 
   FairScan { basis: scans.basis_of(state, viewer, id), changed }
+}
+
+// Submissions are numbered from 0, so any case's number is under their count.
+spec fn counts_nothing_supplied(
+  state: State,
+  viewer: Viewer,
+  id: Text,
+  left: Suspect,
+  materials: [Text],
+) -> Bool {
+  if left.work < state.submissions.count_under((viewer.course(), id)) {
+    access.stored_work(state, viewer, id, left.work) is some(work)
+      and every passage in left.evidence.passages {
+        every at in passage.start..passage.end {
+          not (left.evidence.may_count(at)
+            and supplied.is_supplied_by(materials, words.keys_of(work.text), at))
+        }
+      }
+  }
 }
 
 fn list(

@@ -6,6 +6,9 @@ import server/http { Request, Response, SignedIn }
 import server/private_rows { Private }
 import server/verbs { Verbs }
 import ./access { Viewer }
+import ./evidence { WorkNumber }
+import ./supplied
+import ./words
 import ./hearing { Case, Stage }
 import ./matching { Scan }
 import ./state { Assignment, CaseFile, database, State, Teams }
@@ -41,17 +44,51 @@ fn ready_to_scan(state: State, viewer: Viewer, id: Str) -> Assignment {
   }
 }
 
-// Returns a scan of all of an assignment's work, and the student who handed in each piece.
-pub fn read_work(state: State, viewer: Viewer, id: Str, materials: [Text]) -> (Scan, List<Text>) {
-  policy = access.assignment(state, viewer, id, :set_work).policy
+// Says which team each student is in.
+fn team_numbers(teams: Teams) -> Map<Text, Int> {
+  claim every member, number in result {
+    teams.members.get(number) is some(team) and team.has(member)
+  }
+
+  claim every team in teams.members {
+    every member in team { result.has(member) }
+  }
+
   var team_of = Map<Text, Int>()
-  for number, team in access.teams(state, viewer, id).members {
+  for number, team in teams.members {
     for member in team { team_of[member] = number }
   }
 
+  team_of
+}
+
+// Returns a scan of all of an assignment's work, and the student who handed in each piece.
+pub fn read_work(state: State, viewer: Viewer, id: Text, materials: [Text]) -> (Scan, List<Text>) {
+  claim if succeeds {
+    result.0.is_for(
+      materials,
+      access.assignment(state, viewer, id, :set_work).policy.shortest_match,
+    )
+      and result.0.size() == result.1.size == state.submissions.count_under((viewer.course(), id))
+      and has_stored_work(
+        result.0,
+        result.1,
+        state,
+        viewer,
+        id,
+        team_numbers(access.teams(state, viewer, id)),
+      )
+  }
+
+  policy = access.assignment(state, viewer, id, :set_work).policy
+  team_of = team_numbers(access.teams(state, viewer, id))
   var comparison = Scan(materials, policy.shortest_match), students = List<Text>()
-  for row in state.submissions.all().under((viewer.course(), id)) {
-    work = access.read_submission(viewer, row.value()) else panic("an instructor reads all work")
+  for number in 0..state.submissions.count_under((viewer.course(), id)) {
+    invariant comparison.is_for(materials, policy.shortest_match)
+      and comparison.size() == students.size == number
+    invariant has_stored_work(comparison, students, state, viewer, id, team_of)
+
+    work = access.work_to_scan(state, viewer, id, WorkNumber(number))
     comparison.add(work.text, team_of.get(work.student))
     students.push(work.student)
   }
@@ -59,7 +96,37 @@ pub fn read_work(state: State, viewer: Viewer, id: Str, materials: [Text]) -> (S
   (comparison, students)
 }
 
-fn find_cases(state: State, viewer: Viewer, id: Str) -> List<CaseFile> {
+// Whether each piece of work in a scan is the stored submission with its number, in its team.
+spec fn has_stored_work(
+  comparison: Scan,
+  students: [Text],
+  state: State,
+  viewer: Viewer,
+  id: Text,
+  team_of: Map<Text, Int>,
+) -> Bool {
+  every number, student in students {
+    access.stored_work(state, viewer, id, number) is some(work)
+      and work.student == student
+      and comparison.has_work(number, work.text, team_of.get(student))
+  }
+}
+
+fn find_cases(state: State, viewer: Viewer, id: Text) -> List<CaseFile> {
+  // A case is against the author of its submission, whose supplied words are marked in it.
+  claim if succeeds {
+    every file in result {
+      file.assignment == id
+        and access.stored_work(state, viewer, id, file.work) is some(work)
+        and file.case.student == work.student
+        and supplied.are_marks_of(
+          file.case.evidence.is_supplied,
+          words.keys_of(work.text),
+          access.material_texts(state, viewer, id),
+        )
+    }
+  }
+
   policy = ready_to_scan(state, viewer, id).policy
   (comparison, students) = read_work(state, viewer, id, access.material_texts(state, viewer, id))
   comparison.suspects().map(suspect => CaseFile {

@@ -116,16 +116,21 @@ fn Phrases.add(edit self, ids: [WordId], added: ProofOnly<List<Text>>, vocabular
   @known.add(copy ids)
 }
 
-// Whether `marks` has just those words of a submission that are in a phrase of these materials.
-pub spec fn are_marks_of(marks: [Bool], spelling: [Text], materials: [Text]) -> Bool {
+// Whether the word `at` of a submission is in a phrase of these materials.
+pub spec fn is_supplied_by(materials: [Text], spelling: [Text], at: Int) -> Bool {
   opaque
-  marks.size == spelling.size and every at in 0..marks.size {
-    marks[at] == any start in 0..=at {
-      any end in at + 1..=spelling.size {
-        any material in materials { is_phrase(spelling[start..end], material) }
-      }
+  any start in 0..=at {
+    any end in at + 1..=spelling.size {
+      any material in materials { is_phrase(spelling[start..end], material) }
     }
   }
+}
+
+// Whether `marks` has just those words.
+pub spec fn are_marks_of(marks: [Bool], spelling: [Text], materials: [Text]) -> Bool {
+  opaque
+  marks.size == spelling.size
+    and every at in 0..marks.size { marks[at] == is_supplied_by(materials, spelling, at) }
 }
 
 pub spec fn Phrases.cover(self, submission: [WordId], at: Int) -> Bool {
