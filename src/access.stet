@@ -191,7 +191,9 @@ pub fn case_text(state: State, viewer: Viewer, file: CaseFile) -> Text {
   claim result == stored_work(state, viewer, file.assignment, file.work)?.text
 
   key = (copy viewer.course(), file.assignment, file.work)
-  state.submissions.get(key)?.read(viewer.reader)?.text else panic("a case's submission is kept")
+  work = state.submissions.get(key)?.read(viewer.reader) else panic("a case's submission is kept")
+  if work.student != file.case.student { panic("a case is about its student's own work") }
+  work.text
 }
 
 fn author_name(state: State, viewer: Viewer, assignment_id: Str, work: WorkNumber) -> Text {
@@ -219,6 +221,10 @@ pub fn related_names(state: State, viewer: Viewer, file: CaseFile) -> List<Text>
   claim if viewer.role == :student { fails }
 
   if not viewer.may(:screen) { viewer.permit(:vote) }
+  group_and_late_sources(state, viewer, file)
+}
+
+fn group_and_late_sources(state: State, viewer: Viewer, file: CaseFile) -> List<Text> {
   var others = Set<Text>()
   for row in state.cases.all_with_key(
     it => it.group,

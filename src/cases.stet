@@ -69,10 +69,19 @@ fn summary(
 
 fn show(caller: SignedIn<Text>, request: Request, course: Str, id: Str) -> CaseView {
   now = Clock.now()
-  database.read(request, state => {
-    viewer = access.viewer_for(state, caller, course)
-    case_view.of(state, viewer, id, access.case_file(state, viewer, id, now), now)
-  })
+  database.read(request, state => shown_to(state, caller, course, id, now))
+}
+
+// privacy.stet proves what this and `after_step` keep from a student, so put any new logic in them.
+pub fn shown_to(
+  state: State,
+  caller: SignedIn<Text>,
+  course: Str,
+  id: Str,
+  now: Moment,
+) -> CaseView {
+  viewer = access.viewer_for(state, caller, course)
+  case_view.of(state, viewer, id, access.case_file(state, viewer, id, now), now)
 }
 
 // Takes one step of a case, saves it, and responds with the case as the caller now sees it.
@@ -86,6 +95,21 @@ fn advance(
   told: Str = "",
   step: fn(edit Case) fails Refusal,
 ) -> Response {
+  (file, view) = after_step(state, tx, course, id, action, told, step)
+  state.cases.put((course, id), Private(course, file))
+  http.json_of(200, view)
+}
+
+// Returns the file to save, and the caller's view of it.
+pub fn after_step(
+  state: State,
+  tx: Tx,
+  course: Str,
+  id: Str,
+  action: Action,
+  told: Str,
+  step: fn(edit Case) fails Refusal,
+) -> (CaseFile, CaseView) {
   viewer = access.writer_for(state, tx, course)
   viewer.permit(action)
   var file = access.case_file(state, viewer, id, tx.now)
@@ -97,8 +121,8 @@ fn advance(
     )
   }
 
-  state.cases.put((course, id), Private(course, file))
-  http.json_of(200, case_view.of(state, viewer, id, file, tx.now))
+  view = case_view.of(state, viewer, id, file, tx.now)
+  (file, view)
 }
 
 fn explain(refusal: Refusal) -> error.Error {

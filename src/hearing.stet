@@ -86,6 +86,8 @@ pub type Case {
       and if (old @ballots).size == @policy.panel_size { @ballots == old @ballots }
   }
 
+  claim every method { @student == old @student }
+
   // What the student was asked stays as it was, and no reply is slipped in after the voting starts.
   claim every method {
     if old @notice is not none { @notice == old @notice }

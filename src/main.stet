@@ -16,6 +16,7 @@ import ./assignments
 import ./cases
 import ./courses
 import ./materials
+import ./privacy
 import ./scans
 import ./state { admin_role, database }
 import ./submissions

@@ -1,4 +1,5 @@
 // These tests run the real server on a simulated network, disk and clock.
+import codec
 import json { Json }
 import random
 import tasks
@@ -508,6 +509,90 @@ test "a notice or a reason can't name another student in the group" with scenari
     expect vote(pat, bos_case, [0], [], "From ann.lee").text_at("error") == "names_a_student"
     expect vote(pat, bos_case, [0], [], "Bo Diaz copied it.").status() == 200
     expect not bo.get(bos_case).contains("ann.lee")
+  })
+}
+
+// ## Anonymity
+
+// `two_worlds` tries every id in every input, which is too slow for a scene that has cases. So
+// these compare what's sent themselves.
+
+// What Bo is sent when he reads all that he can, and tries to read or act on Ann's case.
+fn Affair.sent_to_bo(self) -> List<(Int, Text)> {
+  (course, assignment) = (@class.course, @class.assignment)
+  queries: List<Text> = [
+    "", "limit=1", "stage=notified", "stage=hearing", "stage=ruled", "stage=appeal", "stage=final",
+  ]
+  paths: List<Text> = [
+    @bos_case,
+    @anns_case,
+    "{assignment}/submissions/ann.lee",
+    "{assignment}/groups",
+  ]
+  attempts: List<Reply> = [
+    @bo.post("{@anns_case}/open", ""),
+    deny(@bo, @anns_case, [0]),
+    vote(@bo, @anns_case, [0], []),
+    appeal_against(@bo, @anns_case, [0]),
+    appeal_against(@bo, @bos_case, [0]),
+  ]
+
+  reads = (paths + queries.map(query => "{course}/cases?{query}")).map(path => @bo.get(path))
+  (reads + attempts).map(reply => (reply.status(), reply.body))
+}
+
+fn without_ids_or_times(body: Str) -> Text {
+  body.split('"')
+    .filter(
+      part => not (part.size == 32 and codec.from_hex(part) is not none)
+        and not part.starts_with("2027-")
+    )
+    .join("'")
+}
+
+// In a course of their own, `other` hands in `text` and then Bo's case reaches a hearing.
+fn sent_about(bo: TestClient, other: Str, text: Str) -> List<(Int, Text)> {
+  class = new_class("{other}.")
+  ann = class.add(other, "student")
+  expect give_role(class.admin, class.course, "bo", "student").status() == 200
+  _ = class.hand_in(ann, text)
+  _ = class.hand_in(bo, "I think that {on_light}.")
+  class.close()
+  expect class.scan().status() == 200
+  affair = Affair { class, ann, bo, anns_case: class.case_at(0), bos_case: class.case_at(1) }
+  class.bring_to_hearing(bo, affair.bos_case, [0])
+  affair.sent_to_bo().map(((status, body)) => (status, without_ids_or_times(body)))
+}
+
+test "a student can't tell who shares their passage, or what else that student wrote"
+    with scenarios {
+  with_server(() => {
+    bo = sign_up("bo")
+    about_ann = sent_about(bo, "ann.lee", "{on_light}. I like ferns.")
+    expect about_ann[0].1.contains(on_light) and about_ann[0].1.contains("Student 1")
+    expect about_ann == sent_about(bo, "zed", "Moss is best, but: {on_light.lower_ascii()}")
+  })
+}
+
+test "nothing that a student is sent changes as another's case goes on" with scenarios {
+  with_server(() => {
+    affair = new_affair(`{"shortest_match":5,"panel_size":1}`)
+    Affair { class, ann, bo, anns_case, bos_case } = affair
+    (pat, pia) = (class.add("pat", "panelist"), class.add("pia", "panelist"))
+    class.bring_to_hearing(bo, bos_case, [0])
+    at_first = affair.sent_to_bo()
+    for step in 0..6 {
+      taken = match step {
+        0 => class.notify(anns_case, [0])
+        1 => ann.post("{anns_case}/open", "")
+        2 => deny(ann, anns_case, [0])
+        3 => vote(pat, anns_case, [0], [])
+        4 => appeal_against(ann, anns_case, [0])
+        else => vote(pia, anns_case, [], [0])
+      }
+
+      expect taken.status() == 200 and affair.sent_to_bo() == at_first
+    }
   })
 }
 
