@@ -166,6 +166,12 @@ pub fn Viewer.only_cases_of(self) -> Text? {
 }
 
 pub fn case_file(state: State, viewer: Viewer, id: Str, now: Moment) -> CaseFile {
+  // Nobody sees a case, or takes a step of it, as it was before late material.
+  claim if succeeds {
+    state.cases.row((viewer.course(), id))?.read(viewer.reader) is some(stored)
+      and identical(result, state.up_to_date(stored, viewer.reader))
+  }
+
   stored = error.found(state.cases.get((viewer.course(), id)))
   error.found(read_case(state, viewer, stored, now))
 }

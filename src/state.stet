@@ -135,6 +135,10 @@ pub fn State.work_of(self, course: Str, assignment: Str, student: Str) -> Privat
 
 // Returns a stored case's file with its revision applied, if it has one.
 pub fn State.up_to_date(self, take file: CaseFile, reader: Reader) -> CaseFile {
+  claim result.case.evidence
+    == (@revisions.row((reader.owner, file.assignment, file.work))?.read(reader)?.evidence
+      else file.case.evidence)
+
   stored = @revisions.get((reader.owner, file.assignment, file.work)) else return file
   revision = stored.read(reader) else panic("a revision belongs to its course")
   file.case.discount(revision.evidence)
@@ -145,6 +149,10 @@ pub fn State.up_to_date(self, take file: CaseFile, reader: Reader) -> CaseFile {
 pub fn State.case_about(self, key: WorkKey, reader: Reader) -> CaseFile? {
   (_, stored) = try @cases.find(it => it.work, key)
   @up_to_date(try stored.read(reader), reader)
+}
+
+fn State.phase_of(self, course: Str, assignment: Str) -> Phase? {
+  @assignments.get((course, assignment))?.read(private_rows.read_as(course))?.phase
 }
 
 fn State.acts_as(self, course: Str, member: Str, role: Role) -> Bool {
@@ -161,11 +169,13 @@ pub State is saved_state.Stored {
     is_admin = tx.role >= admin_role
     by_admin = courses.all_changes(before.courses, (_, _, _) => is_admin)
       and seats.all_changes(before.seats, (_, _, _) => is_admin)
-    tx.guard_rule("only an administrator sets up a course", by_admin)
+    kept_by_admin = tx.keeps_rule("only an administrator sets up a course", by_admin)
+    proved require kept_by_admin
 
     same_role =
       seats.all_changes(before.seats, (_, was, now) => was is none or was?.role == now?.role)
-    tx.guard_rule("a person keeps one role in a course for good", same_role)
+    kept_same_role = tx.keeps_rule("a person keeps one role in a course for good", same_role)
+    proved require kept_same_role
 
     by_instructor = assignments.all_changes(
       before.assignments,
@@ -179,22 +189,55 @@ pub State is saved_state.Stored {
         before.teams,
         ((course, _), _, _) => before.acts_as(course, tx.user_id, :instructor),
       )
-    tx.guard_rule("only a course's instructor sets its work", by_instructor)
+    kept_by_instructor = tx.keeps_rule("only a course's instructor sets its work", by_instructor)
+    proved require kept_by_instructor
 
-    tx.guard_rule(
-      "supplied material is never taken back",
-      materials.all_old_rows(before.materials, _ => false),
-    )
+    // A fair scan has to have the same work, teams and shortest match as the first.
+    moves_on = assignments.all_changes(before.assignments, ((course, _), was, now) => {
+      reader = private_rows.read_as(course)
+      assignment = now?.read(reader) else return false
+      earlier = was?.read(reader) else return true
+      assignment.policy == earlier.policy and Int(assignment.phase) >= Int(earlier.phase)
+    })
+
+    kept_moves_on =
+      tx.keeps_rule("an assignment keeps its policy, and never goes back a phase", moves_on)
+    proved require kept_moves_on
+
+    before_scan = teams.all_changes(before.teams, ((course, id), _, _) => {
+      before.phase_of(course, id) is some(:open | :closed)
+    })
+
+    kept_before_scan = tx.keeps_rule("teams don't change after the scan", before_scan)
+    proved require kept_before_scan
+
+    only_added = materials.all_old_rows(before.materials, _ => false)
+    kept_only_added = tx.keeps_rule("supplied material is never taken back", only_added)
+    proved require kept_only_added
 
     handed_in_once = submissions.all_changes(before.submissions, ((course, id, _), was, now) => {
       reader = private_rows.read_as(course)
       was is none
         and now?.read(reader)?.student == tx.user_id
         and before.acts_as(course, tx.user_id, :student)
-        and before.assignments.get((course, id))?.read(reader)?.phase == :open
+        and before.phase_of(course, id) == :open
     })
 
-    tx.guard_rule("a student hands in their own work in time, and it never changes", handed_in_once)
+    kept_handed_in_once = tx.keeps_rule(
+      "a student hands in their own work in time, and it never changes",
+      handed_in_once,
+    )
+    proved require kept_handed_in_once
+
+    // The next three rules are checked on every change, but aren't proved.
+    begins_blank = cases.all_changes(before.cases, ((course, _), was, now) => {
+      if was is not none { return true }
+      file = now?.read(private_rows.read_as(course)) else return false
+      before.phase_of(course, file.assignment) == :closed
+        and file.case == Case(file.case.student, file.case.policy, file.case.evidence)
+    })
+
+    tx.guard_rule("a case begins at the scan, with nothing on its record", begins_blank)
 
     by_right_person = cases.all_changes(before.cases, ((course, _), was, now) => {
       reader = private_rows.read_as(course)
@@ -229,7 +272,8 @@ pub State is saved_state.Stored {
     // Otherwise, enough long replies and ballots would make the change too large to save.
     leaves_records = materials.all_changes(before.materials, (_, _, _) => false)
       or cases.all_changes(before.cases, (_, _, _) => false)
-    tx.guard_rule("adding material rewrites no case's record", leaves_records)
+    kept_leaves_records = tx.keeps_rule("adding material rewrites no case's record", leaves_records)
+    proved require kept_leaves_records
   }
 }
 

@@ -30,7 +30,7 @@ fn botany() -> State {
   }
 
   state.materials.insert(("botany", "essay", "question"), material())
-  for (id, phase) in [("essay", Phase.open), ("quiz", Phase.closed)] {
+  for (id, phase) in [("essay", Phase.open), ("quiz", Phase.closed), ("exam", Phase.scanned)] {
     assignment = Assignment { title: id, policy: Policy {}, phase }
     state.assignments.insert(("botany", id), Private("botany", assignment))
   }
@@ -81,6 +81,23 @@ test "only a course's instructor sets its work" {
   expect not is_allowed(who, state => state.teams.put(("zoology", "essay"), teams))
 }
 
+fn may_set_quiz(policy: Policy, phase: Phase) -> Bool {
+  quiz = Private("botany", Assignment { title: "quiz", policy, phase })
+  is_allowed("instructor", state => state.assignments.put(("botany", "quiz"), quiz))
+}
+
+test "an assignment keeps its policy, and never goes back a phase" {
+  expect may_set_quiz(Policy {}, :scanned) and not may_set_quiz(Policy {}, :open)
+  expect not may_set_quiz(Policy { shortest_match: 5 }, :closed)
+  expect not is_allowed("instructor", state => state.assignments.remove(("botany", "quiz")))
+}
+
+test "teams don't change after the scan" {
+  teams = Private("botany", Teams { members: [] })
+  expect is_allowed("instructor", state => state.teams.put(("botany", "quiz"), teams))
+  expect not is_allowed("instructor", state => state.teams.put(("botany", "exam"), teams))
+}
+
 test "supplied material is never taken back" {
   expect not is_allowed(
     "instructor",
@@ -100,10 +117,22 @@ test "a student hands in their own work in time, and it never changes" {
   expect not may_hand_in("student", "student", ("botany", "essay", 0))
 }
 
+fn may_begin(who: Str, assignment: Text, take case: Case) -> Bool {
+  file = Private("botany", CaseFile { assignment, work: 0, group: 0, case })
+  is_allowed(who, state => state.cases.insert(("botany", "1"), file))
+}
+
 test "only an instructor's scan begins a case" {
   who = each(Role.all).name
-  expect is_allowed(who, state => state.cases.insert(("botany", "1"), filed(new_case())))
-    == (who == "instructor")
+  expect may_begin(who, "quiz", new_case()) == (who == "instructor")
+  for assignment in ["essay", "exam", "missing"] {
+    expect not may_begin(who, assignment, new_case())
+  }
+}
+
+test "a case begins with nothing on its record" {
+  expect not may_begin("instructor", "quiz", notified_case())
+  expect not may_begin("instructor", "quiz", with_ballot(answered_case(), "pia"))
 }
 
 // Returns the people whom the rules let change a case from `was` to `now`.
@@ -240,8 +269,9 @@ test "a step keeps what late material left of a case" {
 
 test "adding material rewrites no case's record" {
   expect not is_allowed("instructor", state => {
-    state.materials.insert(("botany", "essay", "late"), material())
-    state.cases.insert(("botany", "1"), filed(new_case()))
+    state.materials.insert(("botany", "quiz", "late"), material())
+    file = CaseFile { assignment: "quiz", work: 0, group: 0, case: new_case() }
+    state.cases.insert(("botany", "1"), Private("botany", file))
   })
 }
 
