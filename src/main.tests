@@ -955,5 +955,49 @@ test "each route keeps courses apart" with scenarios {
 
 test "no sequence of requests breaks a rule" (seed: request_search.Seed) with scenarios {
   set_time_limit(5m)
-  request_search.run(with_server, seed, set_up_customer)
+
+  // The next test's search gets these to save.
+  request_search.run(with_server, seed, set_up_customer, except: [
+    "POST /courses/:course/cases/:id/notice",
+    "POST /courses/:course/cases/:id/reply",
+    "POST /courses/:course/cases/:id/ballots",
+    "POST /courses/:course/cases/:id/appeal",
+  ])
+}
+
+// The search can't follow a new case's id, so it seldom takes one far. This leaves a case waiting
+// for each step: a notice, a reply, a ballot, an appeal and an appeal's ballot.
+fn set_up_hearings(name: Str) -> Customer {
+  class = new_class(name, `{"shortest_match":5,"panel_size":1}`)
+  students = List.filled_by(4, n => class.add("{name}student{n}", "student"))
+  (pat, pia) = (class.add("{name}pat", "panelist"), class.add("{name}pia", "panelist"))
+  for n, student in students { _ = class.hand_in(student, "{on_light}. {n}. {on_roots}") }
+  _ = class.hand_in(class.add("{name}zed", "student"), on_light)
+  class.close()
+  expect class.scan().status() == 200
+  for n, student in students {
+    case = class.case_at(n)
+    expect class.notify(case, [0, 1]).status() == 200
+    expect student.post("{case}/open", "").status() == 200
+    if n >= 1 { expect deny(student, case, [0, 1]).status() == 200 }
+    if n >= 2 { expect vote(pat, case, [0, 1], []).status() == 200 }
+    if n >= 3 { expect appeal_against(student, case, [0, 1]).status() == 200 }
+  }
+
+  expect class.supply("Deep soil").status() == 204
+  others: List<TestClient> = [class.instructor, class.screener, pat, pia]
+  Customer { people: others + students }
+}
+
+test "no sequence of requests breaks a rule in a hearing" (seed: request_search.Seed)
+    with scenarios {
+  set_time_limit(5m)
+
+  // The last test's search gets these to save.
+  request_search.run(with_server, seed, set_up_hearings, except: [
+    "POST /courses",
+    "PUT /courses/:course/people/:name",
+    "DELETE /courses/:course/people/:name",
+    "PUT /courses/:course/assignments/:id/teams",
+  ])
 }
