@@ -8,6 +8,7 @@ import server/request_search
 import server/scenarios { Reply, TestClient, anonymous, as_user, day, kill, start, wait }
 import server/two_worlds
 import ./plain_cases { PlainClass }
+import ./plain_hearing { PlainHearing, Step }
 
 fn with_server(scene: fn()) {
   scenarios.run(main, settings: ["ADMIN_NAME=admin", "ADMIN_PASSWORD=admin long secret"], scene)
@@ -509,6 +510,70 @@ test "a notice or a reason can't name another student in the group" with scenari
     expect vote(pat, bos_case, [0], [], "From ann.lee").text_at("error") == "names_a_student"
     expect vote(pat, bos_case, [0], [], "Bo Diaz copied it.").status() == 200
     expect not bo.get(bos_case).contains("ann.lee")
+  })
+}
+
+// Takes a step of Bo's case, and returns whether the server accepted it.
+fn Affair.accepts(self, step: Step, panel: [TestClient]) -> Bool {
+  reply = match step {
+    :notify(ids) => @class.notify(@bos_case, ids)
+    :dismiss => @class.screener.post("{@bos_case}/dismissal", `{"reason":"A stock phrase."}`)
+    :open => @bo.post("{@bos_case}/open", "")
+    :reply(ids) => deny(@bo, @bos_case, ids)
+    :vote(panelist, copied, not_copied) => vote(panel[panelist], @bos_case, copied, not_copied)
+    :appeal(ids) => appeal_against(@bo, @bos_case, ids)
+    :supply(passage) => @class.supply(if passage == 0 { on_light } else { on_roots })
+    :wait_a_day => {
+      wait(day)
+      return true
+    }
+    :crash => {
+      kill()
+      start([])
+      return true
+    }
+  }
+
+  expect reply.status() is 200 | 204 | 400 | 404 | 409
+  reply.status() < 300
+}
+
+fn Affair.expect_same_as(self, plain: PlainHearing, panelist: TestClient) {
+  seen = @class.screener.get(@bos_case)
+  expect seen.text_at("stage") == plain.stage()
+  outcomes = plain.outcomes()
+  expect seen.contains("ruling") == not outcomes.is_empty()
+  if not outcomes.is_empty() {
+    expect outcomes == List.filled_by(seen.int_at("ruling.findings.size"), at => {
+      seen.text_at("ruling.findings.{at}.outcome")
+    })
+
+    expect seen.int_at("ruling.copied_words") == plain.copied_words()
+  }
+
+  expect [@bo, panelist, @class.instructor, @ann].map(
+    reader => reader.get(@bos_case).status() == 200
+  ) == [plain.student_sees(), plain.panelists_see(), plain.instructor_sees(), false]
+}
+
+test "whatever steps are tried, a case agrees with a plain version" (seed: u64) with scenarios {
+  set_time_limit(5m)
+  with_server(() => {
+    var rng = random.new(seed)
+    var plain = PlainHearing { panel_size: 1 + 2 * rng.below(2) }
+    policy = json.object()
+      .put("shortest_match", 5)
+      .put("reply_days", plain_hearing.reply_days)
+      .put("appeal_days", plain_hearing.appeal_days)
+      .put("panel_size", plain.panel_size)
+    affair = new_affair(policy.finish())
+    panel = List.filled_by(2 * plain.panel_size + 1, n => affair.class.add("pat{n}", "panelist"))
+    for _ in 0..80 {
+      step = plain.random_step(edit rng)
+      expect affair.accepts(step, panel) == plain.allows(step)
+      if plain.allows(step) { plain.apply(step) }
+      affair.expect_same_as(plain, panel[0])
+    }
   })
 }
 
