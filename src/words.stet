@@ -84,7 +84,14 @@ pub fn split(text: Str) -> List<Word> {
 }
 
 // What's compared of a text, which is the key of each of its words.
-pub fn keys(text: Str) -> List<Text> { split(text).map(word => word.key) }
+pub fn keys(text: Str) -> List<Text> {
+  claim result == split(text).map(word => word.key)
+
+  // A scan reads millions of words, so this moves each key where `map` would copy it.
+  var found = List<Text>()
+  for word in take split(text) { found.push(take word.key) }
+  found
+}
 
 // The same, for claims. It's `keys(text)` for any text on which that call returns.
 pub spec fn keys_of(text: Str) -> [Text] {
