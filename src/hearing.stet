@@ -86,6 +86,7 @@ pub type Case {
       and if (old @ballots).size == @policy.panel_size { @ballots == old @ballots }
   }
 
+  // A case stays the same student's.
   claim every method { @student == old @student }
 
   // What the student was asked stays as it was, and no reply is slipped in after the voting starts.

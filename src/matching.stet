@@ -92,8 +92,6 @@ pub fn Scan.suspects(self) -> List<Suspect> {
   runs = index_runs(@works, @shortest_match)
   var links = UnionFind(), found = List<(WorkNumber, Evidence)>()
   for number, work in @works {
-    invariant every each in found { @is_evidence_of(each.0, each.1) }
-
     passages = @passages_of(WorkNumber(number), runs, edit links)
     if passages.is_empty() { continue }
     kept = longest(passages, work.is_supplied)
@@ -249,7 +247,6 @@ fn Scan.matches_of(self, number: WorkNumber, runs: Runs, edit links: UnionFind) 
   positions = own_positions(work.is_supplied)
   var matches = List<Passage>()
   for at, id in runs.ids[number] {
-    invariant every run in matches { @is_match(number, run) }
     invariant if matches.last() is some(last) {
       at > 0
         and at + @shortest_match - 2 < positions.size

@@ -122,11 +122,7 @@ fn scan_again(state: State, viewer: Viewer, id: Text, material: Text) -> FairSca
     (fair, _) = scans.read_work(state, viewer, id, materials)
     revised = fair.revise(earlier)
     prove every left in revised { counts_nothing_supplied(state, viewer, id, left, materials) }
-    spec all = revised
     for at, left in take revised {
-      invariant every each in changed { all.has(each) }
-      invariant every i in 0..at { all[i] == earlier[i] or changed.has(all[i]) }
-
       if left != earlier[at] { changed.push(left) }
     }
   }

@@ -84,10 +84,6 @@ pub fn read_work(state: State, viewer: Viewer, id: Text, materials: [Text]) -> (
   team_of = team_numbers(access.teams(state, viewer, id))
   var comparison = Scan(materials, policy.shortest_match), students = List<Text>()
   for number in 0..state.submissions.count_under((viewer.course(), id)) {
-    invariant comparison.is_for(materials, policy.shortest_match)
-      and comparison.size() == students.size == number
-    invariant has_stored_work(comparison, students, state, viewer, id, team_of)
-
     work = access.work_to_scan(state, viewer, id, WorkNumber(number))
     comparison.add(work.text, team_of.get(work.student))
     students.push(work.student)

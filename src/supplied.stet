@@ -93,7 +93,6 @@ fn Phrases.add_short_lines(edit self, material: Str, edit vocabulary: Vocabulary
 
   lines = material.lines()
   for done, line in lines {
-    invariant @are_in(vocabulary)
     invariant every spelling: List<Text> {
       @knows(spelling, vocabulary)
         == ((old self).knows(spelling, old vocabulary) or is_short_line_of(spelling, lines[..done]))

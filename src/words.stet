@@ -133,12 +133,6 @@ pub spec fn Vocabulary.extends(self, earlier: Vocabulary) -> Bool {
   earlier.ids.entry_list().is_prefix_of(@ids.entry_list())
 }
 
-pub proof fn ids_keep_their_words(earlier: Vocabulary, later: Vocabulary, ids: [WordId]) {
-  require later.extends(earlier) and earlier.has(ids)
-  claim later.has(ids)
-  claim every spelling: List<Text> { later.spells(ids, spelling) == earlier.spells(ids, spelling) }
-}
-
 // So comparing numbers is as good as comparing words.
 pub proof fn same_ids_are_same_words(
   vocabulary: Vocabulary,

@@ -69,6 +69,7 @@ proof fn same_run_is_shared(scan: Scan, number: Int, first: Int, source: Int) {
       other.own_spelling()[end - size..end] == work.own_spelling()[first..first + size]
     }
   } by {
+    // This is where the numbers that the index compares become words.
     words.same_ids_are_same_words(
       scan.vocabulary,
       other.own[end - size..end],
@@ -77,8 +78,6 @@ proof fn same_run_is_shared(scan: Scan, number: Int, first: Int, source: Int) {
       work.own_spelling()[first..first + size],
     )
   }
-
-  prove has_run(other.own_spelling(), work.own_spelling()[first..first + size])
 }
 
 proof fn rests_on_matches(scan: Scan, number: Int, matches: [Passage], left: Evidence) {
@@ -106,7 +105,5 @@ proof fn rests_on_matches(scan: Scan, number: Int, matches: [Passage], left: Evi
 
   prove every run in matches {
     every at in run.start..run.end { scan.is_matched(number, at) }
-  } by {
-    prove scan.shares_word(number, at, run.sources[0])
   }
 }

@@ -9,8 +9,6 @@ pub proof fn stay_those_of(
 ) {
   require phrases.are_of(materials, earlier) and later.extends(earlier)
   claim phrases.are_of(materials, later)
-
-  outlast_new_words(phrases, earlier, later)
 }
 
 proof fn outlast_new_words(phrases: Phrases, earlier: Vocabulary, later: Vocabulary) {
@@ -18,14 +16,6 @@ proof fn outlast_new_words(phrases: Phrases, earlier: Vocabulary, later: Vocabul
   claim phrases.are_in(later)
   claim every spelling: List<Text> {
     phrases.knows(spelling, later) == phrases.knows(spelling, earlier)
-  }
-
-  prove every ids in phrases.known {
-    later.has(ids) and every spelling: List<Text> {
-      later.spells(ids, spelling) == earlier.spells(ids, spelling)
-    }
-  } by {
-    words.ids_keep_their_words(earlier, later, ids)
   }
 }
 
