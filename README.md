@@ -121,37 +121,74 @@ An assignment's materials are taken one at a time, and one that waits four minut
 or explanation up to 4,000 bytes. An assignment has up to 2,000 submissions and 200 materials, and a
 team up to 50 students. A case keeps its 100 longest passages, and tells the screener how many it
 left out. A passage lists its 10 earliest sources. Scanning 2,000 submissions of the largest size
-took 11 to 24 seconds, late material took about as long, and the server used up to 3.3 GB of memory.
+took 11 to 28 seconds, late material took about as long, and the server used up to 3.3 GB of memory.
+A case with the longest reply and ballots keeps 6 MB more in memory.
 
 ## What's proved, and what's tested
 
-**Proved**
+The proofs take the server library's store on trust, and say nothing of a request that panics. They
+use the program's own splitting of a text into words, and its rule for when two words are the same.
+The words are proved to be in order and apart, and the rest of that is only tested.
+
+**Proved about supplied text and matches**
+- A scan reads all of an assignment's stored materials and submissions. A case is against the author
+  of its submission, and a word in it is marked as supplied exactly if it's in four words in a row
+  from a material, or in a whole shorter line of one.
+- All of a passage lies in matches, and each of its sources shares one of them. A match is
+  `shortest_match` unsupplied words in a row that the source has too, among its own unsupplied words.
+  Finding every match, keeping the longest passages, listing all the earliest sources, `found_in`
+  and saving what the matcher found are only tested.
+- A source is never in the student's team. A student who's in a team is scanned as a member of one
+  that lists them. That nobody is in two is only tested.
+- After the fair scan, a word that still counts isn't supplied by any material, old or new, and is in
+  one of that scan's matches. Every source shares a match that covers such a word. Given the matches,
+  no other word stops counting. Saving the result for every case is only tested, and once it's saved,
+  a case is proved to be shown and taken on with it.
+- Given the fair scan's links, two cases stay together exactly if they were together and are linked.
+  Finding the links is only tested.
+- Late material never adds a finding, or raises `copied_words`.
+
+**Proved about findings and appeals**
 - Every finding is about a passage in a notice that the student opened, and the voting began only
-  after they had replied or their time was up. The student and the panel are given the ids of exactly
-  the notice's passages. Quoting the right text for each is only tested.
+  after they had replied or their time was up. The student and the panel are then given exactly the
+  notice's passages.
+- A passage's `text` is from the case's own submission, and has all of that passage's words and no
+  others. Its `words` is the number that a finding on it counts. Its `supplied` parts are only tested.
 - A finding is upheld exactly when its passage stands, most of a full panel voted that it was copied,
   and no appeal panel's majority disagreed. An appeal's ballot never adds a finding, and nobody
   votes twice on a case, even across the two panels.
 - A ruling's `copied_words` counts each word of the upheld passages once, and none that's marked as
-  supplied or unmatched. Every appearance of a supplied phrase gets marked. Collecting the phrases
-  from the material is only tested.
-- Each passage or match that the matcher finds has a source, and all of its sources are outside the
-  team that the matcher was given. Looking up the teams is only tested.
-- Late material never adds a finding, or raises `copied_words`.
-- Given the fair scan's matches, a word goes on counting exactly if one covers it and it isn't
-  supplied, and every source comes from a match that covers a word that counts in the passage. Given
-  its links, two cases stay together exactly if they were together and are linked. Finding those
-  matches and links, listing all the earliest sources, `found_in`, and saving the result to every
-  case are only tested.
-- The access checks give a student no case or submission but their own, and no source's name. That
-  the routes go through those checks is only tested.
+  supplied or unmatched.
+- An appeal is taken exactly if it's the first, lists one or more upheld findings once each, and
+  comes before `appeal_due`. That's `appeal_days` after the deciding ballot, and never moves. Until
+  then, a case with an upheld finding and no appeal is `ruled`. An appeal's panel votes only on what
+  was appealed.
 
-**Checked on every change.** Each step of a case is taken by the right person, and only adds to its
-record. A word that has stopped counting never counts again, no passage is added or moved, and a case
-only moves to a group that's led by one it was already with. Submissions, materials and roles never
-change. A case's passages don't overlap.
+**Proved about anonymity**
+- What a student is sent when they ask for a case or try a step of one, including a refusal, stays
+  the same whatever becomes of another student's stored name, submission, case or reply. That's with
+  the student's own case as it is. It does tell them which of their words were matched, by how many
+  others and in what order, and what staff wrote to them. Timing isn't covered. That those routes send
+  just what the proved functions return, and that the other routes give nothing away, is only tested.
+- The access checks give a student no case or submission but their own, and no source's name.
 
-**Only tested.** Splitting words, finding and grouping matches and the fair scan (each against a
-word-by-word version), refusing names in free text, the appeal's deadline, what staff may see, keeping
-courses apart, simultaneous requests, and recovery from a crash. test/run.py takes the largest case
-through the built server, and slow/largest_class.py the largest assignment.
+**Proved for every route.** Only an administrator sets up a course, and a role never changes. Only its
+instructor sets its work. An assignment keeps its policy and never goes back a phase, and its teams
+don't change after the scan. A student hands in their own work while it's open. Submissions and
+materials never change. Adding material rewrites no case's record, so the length of replies and
+ballots adds nothing to what it has to save.
+
+**Checked on every change.** A case begins at the scan, with nothing on its record. Each step is taken
+by the right person, and only adds to the record. Opening, a reply, a ballot and an appeal have the
+server's time. A word that has stopped counting never counts again, no passage is added or moved, and
+a case only moves to a group that's led by one it was already with. A case's passages don't overlap.
+
+**Checked whenever a case is shown.** Its submission is its student's, and has as many words as were
+scanned.
+
+**Only tested,** besides what's named above: refusing names in free text, what staff may see, keeping
+courses apart, simultaneous requests, and recovery from a crash. The scan, the fair scan and a case's
+steps are each compared with a plain version. Two searches send generated requests, and between them
+save every step of a case. test/run.py takes the largest case through the built server, and
+slow/largest_class.py the largest assignment. slow/longest_records.py adds late material to 120 cases
+with the longest replies and ballots.
