@@ -142,8 +142,8 @@ The words are proved to be in order and apart, and the rest of that is only test
   that lists them. That nobody is in two is only tested.
 - After the fair scan, a word that still counts isn't supplied by any material, old or new, and is in
   one of that scan's matches. Every source shares a match that covers such a word. Given the matches,
-  no other word stops counting. Saving the result for every case is only tested, and once it's saved,
-  a case is proved to be shown and taken on with it.
+  no other word stops counting. Listing the cases and saving the result for each are only tested.
+  Once it's saved, a case is proved to be read with it.
 - Given the fair scan's links, two cases stay together exactly if they were together and are linked.
   Finding the links is only tested.
 - Late material never adds a finding, or raises `copied_words`.
@@ -154,6 +154,8 @@ The words are proved to be in order and apart, and the rest of that is only test
   notice's passages.
 - A passage's `text` is from the case's own submission, and has all of that passage's words and no
   others. Its `words` is the number that a finding on it counts. Its `supplied` parts are only tested.
+- A ruling has a finding on each passage in the notice. A passage stands exactly if `shortest_match`
+  or more of its words count.
 - A finding is upheld exactly when its passage stands, most of a full panel voted that it was copied,
   and no appeal panel's majority disagreed. An appeal's ballot never adds a finding, and nobody
   votes twice on a case, even across the two panels.

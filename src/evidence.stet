@@ -135,6 +135,18 @@ pub fn Evidence.stands(self, id: Int) -> Bool {
   0 <= id < @passages.size and @words_in(id) >= @shortest_match
 }
 
+// The claims about findings go by `stands`, so this says what it means without `words_in`.
+pub proof fn stands_on_words_that_count(evidence: Evidence, id: Int) {
+  require 0 <= id < evidence.passages.size
+  claim evidence.stands(id)
+    == (evidence.counted_before([id], evidence.is_supplied.size) >= evidence.shortest_match)
+
+  passage = evidence.passages[id]
+  skips(evidence, [id], 0, passage.start)
+  adds_own_words(evidence, [id], passage.start, passage.end)
+  skips(evidence, [id], passage.end, evidence.is_supplied.size)
+}
+
 pub fn Evidence.standing(self) -> List<Int> {
   List.filled_by(@passages.size, id => id).filter(id => @stands(id))
 }

@@ -239,6 +239,11 @@ pub fn Case.answer(edit self, take reply: Reply) {
 // Adds a ballot to the hearing or to the appeal, whichever is under way. The ballot that fills the
 // panel makes its ruling.
 pub fn Case.vote(edit self, take ballot: Ballot) {
+  // A ballot that's accepted is counted.
+  claim if succeeds {
+    @ballots.last() == ballot or @appeal_ballots.last() == ballot
+  }
+
   // An appeal's ballot never adds a finding.
   claim if (old @ballots).size >= @policy.panel_size {
     every id: Int {
@@ -332,6 +337,8 @@ pub data Finding is Json {
 
 // One for each passage in the notice. There are none until the panel has ruled.
 pub fn Case.findings(self) -> List<Finding> {
+  claim result.map(finding => finding.passage)
+    == if @ballots.size == @policy.panel_size { @shown() } else { [] }
   claim every finding in result { @had_chance_to_answer(finding.passage) }
   claim every finding in result {
     (finding.outcome == :upheld) == @holds_against(finding.passage)
