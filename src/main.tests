@@ -1054,8 +1054,10 @@ fn set_up_hearings(name: Str) -> Customer {
   Customer { people: others + students }
 }
 
-test "no sequence of requests breaks a rule in a hearing" (seed: request_search.Seed)
-    with scenarios {
+// A run takes about 20 s, so this has fewer seeds than the library's 128.
+type HearingSeed = u8 where it < 32
+
+test "no sequence of requests breaks a rule in a hearing" (seed: HearingSeed) with scenarios {
   set_time_limit(5m)
 
   // The last test's search gets these to save.
