@@ -13,3 +13,51 @@ test "a name is found with an ending stuck to it, and if it has no letters" {
   expect has_any("김철수가 먼저 냈습니다.", ["김철수"])
   expect has_any("It's what __ wrote.", ["__"])
 }
+
+// An account's name, and a way that staff might write it.
+const spellings: List<(Text, Text)> = [
+  ("ann.lee", "Ann Lee"),
+  ("obrien", "O'Brien"),
+  ("o.brien", "O\u{2019}Brien"),
+  ("d'arcy.o.neil", "D'Arcy O'Neil"),
+  ("jos\u{e9}", "JOSE\u{301}"),
+  ("alexandra", "Alex\u{ad}andra"),
+  ("s03", "S03"),
+  ("иван", "Иван"),
+  ("李明", "李明"),
+  ("김철수", "김철수"),
+  ("สมชาย", "สมชาย"),
+  ("^_^", "^_^"),
+]
+
+// What a sentence may have just before a name, and just after it.
+const lead_ins: List<Text> = [
+  "",
+  "See ",
+  "(",
+  "'",
+  "le texte d'",
+  "x\u{200b}",
+  "和",
+  "ユーザー",
+  "ของ",
+]
+
+const endings: List<Text> = ["", ".", "'s", "\u{2019}s", "\u{2bc}s", "'nin", "的", "가", "เขียน"]
+
+test "a name is found wherever a reader would see it" {
+  for (name, written) in spellings {
+    others = spellings.map(((other, _)) => other).filter(other => not other.ends_with("brien"))
+    for lead_in in lead_ins {
+      for ending in endings {
+        text = "{lead_in}{written}{ending}"
+        expect has_any(text, [name]) and has_any(text, others + [name])
+        expect not has_any(text, others.filter(other => other != name))
+      }
+    }
+  }
+}
+
+test "a name isn't found inside a word, or across two" {
+  expect not has_any(each("Joanna's", "annals", "Ann a", "an\u{ad}nals", "anna\u{301}"), ["anna"])
+}
