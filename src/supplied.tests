@@ -27,3 +27,8 @@ test "a short line is supplied wherever it appears whole" {
 test "nothing is supplied if there's no material" {
   expect marks([], "a b c d") == "...." and marks([""], "a") == "." and marks(["a"], "") == ""
 }
+
+test "a template's headings are supplied if its lines end with a carriage return alone" {
+  expect marks(["Aim\rOur method\rResults\rError sources\r"], "Aim: none. Our method: none")
+    == "S.SS."
+}
