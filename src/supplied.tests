@@ -1,3 +1,5 @@
+import random
+
 // Draws a submission with an S for each supplied word, and a dot for each of the others.
 fn marks(materials: [Text], submission: Str) -> Text {
   var vocabulary = Vocabulary()
@@ -31,4 +33,23 @@ test "nothing is supplied if there's no material" {
 test "a template's headings are supplied if its lines end with a carriage return alone" {
   expect marks(["Aim\rOur method\rResults\rError sources\r"], "Aim: none. Our method: none")
     == "S.SS."
+}
+
+// These are all of Unicode's line breaks. Word's soft one is U+000B, and a PDF's page ends in
+// U+000C.
+test "what's supplied is the same however the material's lines end" (seed: u64) {
+  var rng = random.new(seed)
+  lines = List.filled_by(5, _ => random_line(edit rng, 6))
+  submission = random_line(edit rng, 30)
+  for ending in ["\r\n", "\r", "\u{b}", "\u{c}", "\u{85}", "\u{2028}", "\u{2029}"] {
+    expect marks([lines.join(ending)], submission) == marks([lines.join("\n")], submission)
+  }
+
+  for space in ["\t", "\u{a0}"] {
+    expect marks([lines.join(space)], submission) == marks([lines.join(" ")], submission)
+  }
+}
+
+fn random_line(edit rng: random.Rng, most_words: Size) -> Text {
+  List.filled_by(rng.below(most_words + 1), _ => "w{rng.below(4)}").join(" ")
 }
