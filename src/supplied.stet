@@ -1,6 +1,7 @@
 // Recognizes the instructor's own text in a submission.
 part proofs/supplied
 
+import unicode
 import ./words { keys_of, Vocabulary, WordId }
 
 // This many words in a row from the material are supplied text. It's less than the shortest match
@@ -16,9 +17,14 @@ pub spec fn is_phrase(spelling: [Text], material: Str) -> Bool {
   is_run_of(spelling, material) or is_short_line_of(spelling, lines_of(material))
 }
 
+// `Str.lines` only knows LF, and text from a word processor or a PDF has other breaks too.
+fn split_lines(text: Str) -> List<Str> {
+  unicode.split_where(text, c => c is '\n'..='\r' | '\u{85}' | '\u{2028}' | '\u{2029}')
+}
+
 // Any text that code can hold meets the condition.
 spec fn lines_of(text: Str) -> [Str] {
-  if text.size <= Size.max_items() { text.lines() } else { [] }
+  if text.size <= Size.max_items() { split_lines(text) } else { [] }
 }
 
 spec fn is_run_of(spelling: [Text], text: Str) -> Bool {
@@ -91,7 +97,7 @@ fn Phrases.add_short_lines(edit self, material: Str, edit vocabulary: Vocabulary
         or is_short_line_of(spelling, lines_of(material)))
   }
 
-  lines = material.lines()
+  lines = split_lines(material)
   for done, line in lines {
     invariant every spelling: List<Text> {
       @knows(spelling, vocabulary)
