@@ -31,3 +31,22 @@ test "a vocabulary gives matching words the same id" {
   expect vocabulary.read("a b A") == [0, 1, 0]
   expect vocabulary.read("c, B") == [2, 1]
 }
+
+fn every_char() -> List<Char> {
+  List
+    .filled_by(0x110000, code => Char.of(u32(code)))
+    .filter_map(c => c)
+    .filter(c => unicode.category(c) is not :unassigned | :private_use)
+}
+
+// Saved cases depend on this, and a newer Unicode could change it with no edit here.
+test "words start and end where they did, next to any character" {
+  var digest: u64 = 0
+  for c in every_char() {
+    for word in split("{c} a{c}b 光{c}{c}") {
+      digest = digest *% 1_000_003 +% u64(word.start * 32 + word.end)
+    }
+  }
+
+  expect digest == 14_733_017_528_398_508_732
+}
