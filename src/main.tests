@@ -261,6 +261,25 @@ test "a scan discounts material and teamwork, and groups the rest" with scenario
   })
 }
 
+test "a question is supplied, though pasting it changed how its characters are encoded"
+    with scenarios {
+  with_server(() => {
+    (question, pasted) = each(
+      ("なぜでどうぞ", "なせ\u{3099}て\u{3099}と\u{3099}うそ\u{3099}"),
+      ("请用自己的文字说明光合作用", "请\u{2f64}\u{2f83}\u{2f30}的\u{2f42}字说明光合作\u{2f64}"),
+      ("How do CO₂ and H₂O make sugar?", "How do CO2 and H2O make sugar?"),
+    )
+    class = new_class()
+    for name in ["ann", "bo"] {
+      _ = class.hand_in(class.add(name, "student"), "{pasted} I can't say.")
+    }
+
+    class.close()
+    expect class.supply(question).status() == 204
+    expect class.scan().int_at("cases") == 0
+  })
+}
+
 // A closed assignment in which Ann and Bo handed in the same words.
 fn class_with_twins() -> Class {
   class = new_class()
