@@ -50,3 +50,20 @@ test "words start and end where they did, next to any character" {
 
   expect digest == 14_733_017_528_398_508_732
 }
+
+fn in_sentences(c: Char) -> Text { "{c} a{c}b 光{c} か{c} ｶ{c}" }
+
+test "a text has the same words whether or not its marks are composed" {
+  for c in every_char() {
+    text = in_sentences(c)
+    expect keys(unicode.nfd(text)) == keys(text) and keys(unicode.nfc(text)) == keys(text)
+  }
+}
+
+test "a radical, a subscript digit, or a wide or narrow form reads as the usual character" {
+  for c in every_char() {
+    if c is '\u{2e80}'..='\u{2fdf}' | '₀'..='₉' | '\u{ff00}'..='\u{ffef}' {
+      expect keys(in_sentences(c)) == keys(unicode.nfkc(in_sentences(c)))
+    }
+  }
+}
