@@ -7,6 +7,7 @@ import ./evidence { WorkNumber }
 import ./hearing { Case }
 import ./matching { Suspect }
 import ./state { Assignment, CaseFile, Material, Revision, Role, State, Submission, Teams, WorkKey }
+import ./words { Splitting }
 
 // Who is asking. The fields are private, so that handlers can't test a role or read a row
 // themselves.
@@ -75,6 +76,12 @@ pub fn assignment(state: State, viewer: Viewer, id: Str, action: Action) -> Assi
   viewer.permit(action)
   stored = error.found(state.assignments.get((viewer.course(), id)))
   error.found(read_assignment(viewer, stored))
+}
+
+// The assignment has to exist.
+pub fn splitting(state: State, viewer: Viewer, assignment_id: Str) -> Splitting {
+  state.assignments.get((viewer.course(), assignment_id))?.read(viewer.reader)?.splitting()
+    else panic("an assignment is never removed")
 }
 
 pub fn read_material(viewer: Viewer, stored: Private<Material>) -> Material? {

@@ -20,7 +20,7 @@ pub fn add_routes(edit router: http.Router<Text>) {
 
 // A submission or a piece of material, as it's sent.
 pub type Document = Text
-  where it.size <= 100_000 and 1 <= words.split(it).size <= 10_000,
+  where it.size <= 100_000 and 1 <= words.latest.split(it).size <= 10_000,
     "must have 1 to 10,000 words, in at most 100,000 bytes"
 
 data NewAssignment is Json { title: Title, policy: Policy = Policy {} }

@@ -4,7 +4,7 @@ import ./access { Viewer }
 import ./evidence { Evidence, WorkNumber }
 import ./hearing { Appeal, Case, Finding, Reply, Stage }
 import ./state { CaseFile, State }
-import ./words { Word }
+import ./words { Splitting, Word }
 
 // Whether the other work was handed in before or after the student's.
 pub type Order = before | after
@@ -57,7 +57,11 @@ pub fn of(state: State, viewer: Viewer, id: Str, file: CaseFile, now: Moment) ->
   spec own_text = access.case_text(state, viewer, file)
   claim result.passages.map(view => view.id) == access.visible_passages(viewer, file.case)
   claim every view in result.passages {
-    view.quotes(file.case.evidence, own_text, words.split(own_text))
+    view.quotes(
+      file.case.evidence,
+      own_text,
+      access.splitting(state, viewer, file.assignment).split(own_text),
+    )
   }
 
   // Every upheld finding is on one of those, and the ruling counts just those findings' words.
@@ -70,6 +74,7 @@ pub fn of(state: State, viewer: Viewer, id: Str, file: CaseFile, now: Moment) ->
 
   case = file.case
   text = access.case_text(state, viewer, file)
+  splitting = access.splitting(state, viewer, file.assignment)
   names = access.source_names(state, viewer, file)
   screening = Screening {
     passages_left_out: case.evidence.left_out,
@@ -82,7 +87,7 @@ pub fn of(state: State, viewer: Viewer, id: Str, file: CaseFile, now: Moment) ->
     assignment: file.assignment,
     student: state.name_of(viewer.course(), case.student),
     stage: case.stage(now),
-    passages: passage_views(file, access.visible_passages(viewer, case), text, names),
+    passages: passage_views(file, access.visible_passages(viewer, case), text, splitting, names),
     notice: case.notice.map(sent => NoticeView {
       passages: sent.passages,
       message: sent.message,
@@ -127,12 +132,13 @@ fn passage_views(
   file: CaseFile,
   ids: [Int],
   text: Str,
+  splitting: Splitting,
   names: Map<WorkNumber, Text>,
 ) -> List<PassageView> {
   claim result.map(view => view.id) == ids
-  claim every view in result { view.quotes(file.case.evidence, text, words.split(text)) }
+  claim every view in result { view.quotes(file.case.evidence, text, splitting.split(text)) }
 
-  all_words = words.split(text)
+  all_words = splitting.split(text)
   found = file.case.evidence
 
   // A change to how words are split would otherwise quote the wrong ones from an older case.

@@ -7,7 +7,7 @@ part proofs/matching
 import graph { UnionFind }
 import ./evidence { Evidence, MatchSize, max_sources, Passage, WorkNumber }
 import ./supplied { Phrases }
-import ./words { Vocabulary, WordId }
+import ./words { Splitting, Vocabulary, WordId }
 
 // This keeps a scan's results small.
 pub const max_passages = 100
@@ -34,16 +34,16 @@ pub type Scan {
 
   // A word is marked as supplied exactly if it's in a phrase of the materials.
   claim every work in @works {
-    supplied.are_marks_of(work.is_supplied, work.spelling, @materials)
+    supplied.are_marks_of(work.is_supplied, work.spelling, @materials, @vocabulary.splitting)
   }
 
   // The numbers that are compared stand for the words that weren't supplied.
   claim every work in @works { @vocabulary.spells(work.own, work.own_spelling()) }
 
-pub fn Scan.new(materials: [Text], shortest_match: MatchSize) -> Scan {
-  claim result.is_for(materials, shortest_match) and result.size() == 0
+pub fn Scan.new(materials: [Text], shortest_match: MatchSize, splitting: Splitting) -> Scan {
+  claim result.is_for(materials, shortest_match, splitting) and result.size() == 0
 
-  var vocabulary = Vocabulary()
+  var vocabulary = Vocabulary(splitting)
   phrases = Phrases.of(materials, edit vocabulary)
   Scan { shortest_match, vocabulary, phrases, materials: proof_only(materials) }
 }
@@ -53,10 +53,11 @@ pub fn Scan.add(edit self, text: Str, team: Int?) {
   claim @size() == (old self).size() + 1 and @has_work(@size() - 1, text, team)
   claim (old @works).is_prefix_of(@works)
   claim @materials == old @materials and @shortest_match == old @shortest_match
+  claim @vocabulary.splitting == old @vocabulary.splitting
 
   all_words = @vocabulary.read(text)
   is_supplied = @phrases.mark(all_words)
-  spec spelling = words.keys_of(text)
+  spec spelling = @vocabulary.splitting.keys_of(text)
   proof supplied.stay_those_of(@phrases, @materials, old @vocabulary, @vocabulary)
   proof supplied.marks_follow_materials(
     @phrases, @materials, @vocabulary, all_words, spelling, is_supplied,
@@ -316,16 +317,25 @@ fn longest(passages: [Passage], is_supplied: [Bool]) -> List<Passage> {
 
 pub spec fn Scan.size(self) -> Int { @works.size }
 
-pub spec fn Scan.is_for(self, materials: [Text], shortest_match: Int) -> Bool {
-  @materials == materials and @shortest_match == shortest_match
+pub spec fn Scan.is_for(
+  self,
+  materials: [Text],
+  shortest_match: Int,
+  splitting: Splitting,
+) -> Bool {
+  @materials == materials
+    and @shortest_match == shortest_match
+    and @vocabulary.splitting == splitting
 }
 
 // Whether the submission with this number is that text, by someone in that team or in none.
 pub spec fn Scan.has_work(self, number: Int, text: Str, team: Int?) -> Bool {
-  @works.get(number) is some(work) and work.spelling == words.keys_of(text) and match work.authors {
-    :team(theirs) => team == theirs
-    :alone(only) => team is none and only == number
-  }
+  @works.get(number) is some(work)
+    and work.spelling == @vocabulary.splitting.keys_of(text)
+    and match work.authors {
+      :team(theirs) => team == theirs
+      :alone(only) => team is none and only == number
+    }
 }
 
 // The positions of the words that aren't marked, in order.

@@ -2,7 +2,7 @@ import random
 
 // Scans texts whose shortest match is five words. `teams` is by submission, and may stop short.
 fn scan(texts: [Text], materials: [Text] = [], teams: [Int?] = []) -> List<Suspect> {
-  var started = Scan(materials, 5)
+  var started = Scan(materials, 5, words.latest)
   for at, text in texts {
     started.add(text, if at < teams.size { teams[at] } else { none })
   }
@@ -69,7 +69,7 @@ test "only the hundred longest passages are kept" {
 // ## Late material
 
 fn revised(texts: [Text], late: [Text]) -> List<Suspect> {
-  var fair = Scan(late, 5)
+  var fair = Scan(late, 5, words.latest)
   for text in texts { fair.add(text, none) }
   fair.revise(scan(texts))
 }

@@ -13,7 +13,7 @@ import ./paging { Listing, Wanted }
 import ./scans { Basis }
 import ./state { database, Material, State, Title }
 import ./supplied
-import ./words
+import ./words { Splitting }
 
 pub fn add_routes(edit router: http.Router<Text>) {
   router.with(scans.whole_assignment, group => {
@@ -98,6 +98,7 @@ fn scan_again(state: State, viewer: Viewer, id: Text, material: Text) -> FairSca
           id,
           was,
           access.material_texts(state, viewer, id) + [material],
+          access.splitting(state, viewer, id),
         )
     }
   }
@@ -110,6 +111,7 @@ fn scan_again(state: State, viewer: Viewer, id: Text, material: Text) -> FairSca
         id,
         left,
         access.material_texts(state, viewer, id) + [material],
+        access.splitting(state, viewer, id),
       )
     }
   }
@@ -121,7 +123,17 @@ fn scan_again(state: State, viewer: Viewer, id: Text, material: Text) -> FairSca
     materials = access.material_texts(state, viewer, id) + [material]
     (fair, _) = scans.read_work(state, viewer, id, materials)
     revised = fair.revise(earlier)
-    prove every left in revised { counts_nothing_supplied(state, viewer, id, left, materials) }
+    prove every left in revised {
+      counts_nothing_supplied(
+        state,
+        viewer,
+        id,
+        left,
+        materials,
+        access.splitting(state, viewer, id),
+      )
+    }
+
     for at, left in take revised {
       if left != earlier[at] { changed.push(left) }
     }
@@ -137,13 +149,14 @@ spec fn counts_nothing_supplied(
   id: Text,
   left: Suspect,
   materials: [Text],
+  splitting: Splitting,
 ) -> Bool {
   if left.work < state.submissions.count_under((viewer.course(), id)) {
     access.stored_work(state, viewer, id, left.work) is some(work)
       and every passage in left.evidence.passages {
         every at in passage.start..passage.end {
           not (left.evidence.may_count(at)
-            and supplied.is_supplied_by(materials, words.keys_of(work.text), at))
+            and supplied.is_supplied_by(materials, splitting.keys_of(work.text), at, splitting))
         }
       }
   }

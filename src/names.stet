@@ -47,7 +47,7 @@ const seam = "\u{1f}"
 fn pieces_of(text: Str) -> List<Piece> {
   marked = with_seams(text)
   var pieces = List<Piece>(), done = 0
-  for word in take words.split(marked) {
+  for word in take words.latest.split(marked) {
     is_attached = marked[done..word.start] == seam
     done = word.end
     pieces.push(Piece { key: take word.key, is_attached })
@@ -59,13 +59,14 @@ fn pieces_of(text: Str) -> List<Piece> {
 fn with_seams(text: Str) -> Text {
   var marked = "", has_ended = false
   for c in unicode.nfc(text).chars {
-    if c is '\'' | '\u{2019}' | '\u{2bc}' or unicode.is_default_ignorable(c) {
+    kind = words.latest.kind_of(c)
+    if kind is :joiner {
       has_ended = true
       continue
     }
 
     // An accent stays with its letter.
-    if unicode.category(c) is not :nonspacing_mark | :spacing_mark {
+    if kind is not :mark {
       if has_ended or may_touch_a_name(c) { marked.add(seam) }
       has_ended = may_touch_a_name(c)
     }

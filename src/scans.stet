@@ -8,7 +8,6 @@ import server/verbs { Verbs }
 import ./access { Viewer }
 import ./evidence { WorkNumber }
 import ./supplied
-import ./words
 import ./hearing { Case, Stage }
 import ./matching { Scan }
 import ./state { Assignment, CaseFile, database, State, Teams }
@@ -68,6 +67,7 @@ pub fn read_work(state: State, viewer: Viewer, id: Text, materials: [Text]) -> (
     result.0.is_for(
       materials,
       access.assignment(state, viewer, id, :set_work).policy.shortest_match,
+      access.splitting(state, viewer, id),
     )
       and result.0.size() == result.1.size == state.submissions.count_under((viewer.course(), id))
       and has_stored_work(
@@ -82,7 +82,8 @@ pub fn read_work(state: State, viewer: Viewer, id: Text, materials: [Text]) -> (
 
   policy = access.assignment(state, viewer, id, :set_work).policy
   team_of = team_numbers(access.teams(state, viewer, id))
-  var comparison = Scan(materials, policy.shortest_match), students = List<Text>()
+  var comparison = Scan(materials, policy.shortest_match, access.splitting(state, viewer, id))
+  var students = List<Text>()
   for number in 0..state.submissions.count_under((viewer.course(), id)) {
     work = access.work_to_scan(state, viewer, id, WorkNumber(number))
     comparison.add(work.text, team_of.get(work.student))
@@ -117,8 +118,9 @@ fn find_cases(state: State, viewer: Viewer, id: Text) -> List<CaseFile> {
         and file.case.student == work.student
         and supplied.are_marks_of(
           file.case.evidence.is_supplied,
-          words.keys_of(work.text),
+          access.splitting(state, viewer, id).keys_of(work.text),
           access.material_texts(state, viewer, id),
+          access.splitting(state, viewer, id),
         )
     }
   }
@@ -151,6 +153,7 @@ fn scan(caller: SignedIn<Text>, request: Request, course: Str, id: Str) -> Respo
     state.assignments.put((course, id), Private(course, Assignment {
       ..assignment,
       phase: :scanned,
+      scanned_with: assignment.splitting(),
     }))
 
     // Ids in sequence would tell a student where their case falls among the others.

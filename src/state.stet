@@ -6,6 +6,7 @@ import server/store
 import ./evidence { Evidence, WorkNumber }
 import ./hearing { Ballot, Case }
 import ./policy { Policy }
+import ./words { Splitting }
 
 // The role that server/members gives the provider's administrators.
 pub const admin_role = 1
@@ -35,7 +36,17 @@ pub SeatIndexes is store.Indexes<(Text, Text), Seat> {
 
 pub type Phase = open | closed | scanned
 
-pub data Assignment { title: Title, policy: Policy, phase: Phase = :open }
+pub data Assignment {
+  title: Title,
+  policy: Policy,
+  phase: Phase = :open,
+  scanned_with: Splitting = :first,
+}
+
+// How its submissions and materials are split into words.
+pub fn Assignment.splitting(self) -> Splitting {
+  if @phase == :scanned { @scanned_with } else { words.latest }
+}
 
 // Text that the instructor gave the students, such as the question or a template.
 pub data Material { title: Title, text: Text }
@@ -192,12 +203,14 @@ pub State is saved_state.Stored {
     kept_by_instructor = tx.keeps_rule("only a course's instructor sets its work", by_instructor)
     proved require kept_by_instructor
 
-    // A fair scan has to have the same work, teams and shortest match as the first.
+    // A fair scan has to have the same work, words, teams and shortest match as the first.
     moves_on = assignments.all_changes(before.assignments, ((course, _), was, now) => {
       reader = private_rows.read_as(course)
       assignment = now?.read(reader) else return false
       earlier = was?.read(reader) else return true
-      assignment.policy == earlier.policy and Int(assignment.phase) >= Int(earlier.phase)
+      assignment.policy == earlier.policy
+        and assignment.splitting() == earlier.splitting()
+        and Int(assignment.phase) >= Int(earlier.phase)
     })
 
     kept_moves_on =

@@ -81,8 +81,8 @@ test "only a course's instructor sets its work" {
   expect not is_allowed(who, state => state.teams.put(("zoology", "essay"), teams))
 }
 
-fn may_set_quiz(policy: Policy, phase: Phase) -> Bool {
-  quiz = Private("botany", Assignment { title: "quiz", policy, phase })
+fn may_set_quiz(policy: Policy, phase: Phase, scanned_with: Splitting = words.latest) -> Bool {
+  quiz = Private("botany", Assignment { title: "quiz", policy, phase, scanned_with })
   is_allowed("instructor", state => state.assignments.put(("botany", "quiz"), quiz))
 }
 
@@ -91,6 +91,8 @@ test "an assignment keeps its policy, and never goes back a phase" {
   expect not may_set_quiz(Policy { shortest_match: 5 }, :closed)
   expect not is_allowed("instructor", state => state.assignments.remove(("botany", "quiz")))
 }
+
+test "a scan records how it split words" { expect not may_set_quiz(Policy {}, :scanned, :first) }
 
 test "teams don't change after the scan" {
   teams = Private("botany", Teams { members: [] })

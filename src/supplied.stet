@@ -2,7 +2,7 @@
 part proofs/supplied
 
 import unicode
-import ./words { keys_of, Vocabulary, WordId }
+import ./words { Splitting, Vocabulary, WordId }
 
 // This many words in a row from the material are supplied text. It's less than the shortest match
 // that an assignment can ask for, so that part of a quotation can't make up most of a match.
@@ -13,8 +13,9 @@ const phrase_size = 4
 pub type Phrases { known: Set<List<WordId>> = Set() }
 
 // Whether words with these keys are a phrase of this material. This is README.md's rule.
-pub spec fn is_phrase(spelling: [Text], material: Str) -> Bool {
-  is_run_of(spelling, material) or is_short_line_of(spelling, lines_of(material))
+pub spec fn is_phrase(spelling: [Text], material: Str, splitting: Splitting) -> Bool {
+  is_run_of(spelling, material, splitting)
+    or is_short_line_of(spelling, lines_of(material), splitting)
 }
 
 // `Str.lines` only knows LF, and text from a word processor or a PDF has other breaks too.
@@ -27,12 +28,12 @@ spec fn lines_of(text: Str) -> [Str] {
   if text.size <= Size.max_items() { split_lines(text) } else { [] }
 }
 
-spec fn is_run_of(spelling: [Text], text: Str) -> Bool {
-  any end in 4..=keys_of(text).size { keys_of(text)[end - 4..end] == spelling }
+spec fn is_run_of(spelling: [Text], text: Str, splitting: Splitting) -> Bool {
+  any end in 4..=splitting.keys_of(text).size { splitting.keys_of(text)[end - 4..end] == spelling }
 }
 
-spec fn is_short_line_of(spelling: [Text], lines: [Str]) -> Bool {
-  0 < spelling.size < 4 and any line in lines { keys_of(line) == spelling }
+spec fn is_short_line_of(spelling: [Text], lines: [Str], splitting: Splitting) -> Bool {
+  0 < spelling.size < 4 and any line in lines { splitting.keys_of(line) == spelling }
 }
 
 spec fn Phrases.knows(self, spelling: [Text], vocabulary: Vocabulary) -> Bool {
@@ -47,12 +48,13 @@ spec fn Phrases.are_in(self, vocabulary: Vocabulary) -> Bool {
 pub spec fn Phrases.are_of(self, materials: [Text], vocabulary: Vocabulary) -> Bool {
   opaque
   @are_in(vocabulary) and every spelling: List<Text> {
-    @knows(spelling, vocabulary) == any material in materials { is_phrase(spelling, material) }
+    @knows(spelling, vocabulary)
+      == any material in materials { is_phrase(spelling, material, vocabulary.splitting) }
   }
 }
 
 pub fn Phrases.of(materials: [Text], edit vocabulary: Vocabulary) -> Phrases {
-  claim result.are_of(materials, vocabulary)
+  claim result.are_of(materials, vocabulary) and vocabulary.splitting == old vocabulary.splitting
 
   var phrases = Phrases {}
   for done, material in materials {
@@ -70,12 +72,13 @@ fn Phrases.add_runs(edit self, material: Str, edit vocabulary: Vocabulary) {
   claim @are_in(vocabulary)
   claim every spelling: List<Text> {
     @knows(spelling, vocabulary)
-      == ((old self).knows(spelling, old vocabulary) or is_run_of(spelling, material))
+      == ((old self).knows(spelling, old vocabulary)
+        or is_run_of(spelling, material, vocabulary.splitting))
   }
 
   ids = vocabulary.read(material)
   proof outlast_new_words(self, old vocabulary, vocabulary)
-  spec all = keys_of(material)
+  spec all = vocabulary.splitting.keys_of(material)
   for end in phrase_size..ids.size + 1 {
     invariant @are_in(vocabulary)
     invariant every spelling: List<Text> {
@@ -94,20 +97,23 @@ fn Phrases.add_short_lines(edit self, material: Str, edit vocabulary: Vocabulary
   claim every spelling: List<Text> {
     @knows(spelling, vocabulary)
       == ((old self).knows(spelling, old vocabulary)
-        or is_short_line_of(spelling, lines_of(material)))
+        or is_short_line_of(spelling, lines_of(material), vocabulary.splitting))
   }
 
   lines = split_lines(material)
   for done, line in lines {
     invariant every spelling: List<Text> {
       @knows(spelling, vocabulary)
-        == ((old self).knows(spelling, old vocabulary) or is_short_line_of(spelling, lines[..done]))
+        == ((old self).knows(spelling, old vocabulary)
+          or is_short_line_of(spelling, lines[..done], vocabulary.splitting))
     }
 
     spec earlier = vocabulary
     ids = vocabulary.read(line)
     proof outlast_new_words(self, earlier, vocabulary)
-    if 0 < ids.size < phrase_size { @add(ids, proof_only(keys_of(line)), vocabulary) }
+    if 0 < ids.size < phrase_size {
+      @add(ids, proof_only(vocabulary.splitting.keys_of(line)), vocabulary)
+    }
   }
 }
 
@@ -122,20 +128,31 @@ fn Phrases.add(edit self, ids: [WordId], added: ProofOnly<List<Text>>, vocabular
 }
 
 // Whether the word `at` of a submission is in a phrase of these materials.
-pub spec fn is_supplied_by(materials: [Text], spelling: [Text], at: Int) -> Bool {
+pub spec fn is_supplied_by(
+  materials: [Text],
+  spelling: [Text],
+  at: Int,
+  splitting: Splitting,
+) -> Bool {
   opaque
   any start in 0..=at {
     any end in at + 1..=spelling.size {
-      any material in materials { is_phrase(spelling[start..end], material) }
+      any material in materials { is_phrase(spelling[start..end], material, splitting) }
     }
   }
 }
 
 // Whether `marks` has just those words.
-pub spec fn are_marks_of(marks: [Bool], spelling: [Text], materials: [Text]) -> Bool {
+pub spec fn are_marks_of(
+  marks: [Bool],
+  spelling: [Text],
+  materials: [Text],
+  splitting: Splitting,
+) -> Bool {
   opaque
-  marks.size == spelling.size
-    and every at in 0..marks.size { marks[at] == is_supplied_by(materials, spelling, at) }
+  marks.size == spelling.size and every at in 0..marks.size {
+    marks[at] == is_supplied_by(materials, spelling, at, splitting)
+  }
 }
 
 pub spec fn Phrases.cover(self, submission: [WordId], at: Int) -> Bool {

@@ -2,7 +2,7 @@ import random
 
 // Draws a submission with an S for each supplied word, and a dot for each of the others.
 fn marks(materials: [Text], submission: Str) -> Text {
-  var vocabulary = Vocabulary()
+  var vocabulary = Vocabulary(words.latest)
   phrases = Phrases.of(materials, edit vocabulary)
   phrases.mark(vocabulary.read(submission))
     .map(is_supplied => if is_supplied { "S" } else { "." })

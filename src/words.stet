@@ -1,19 +1,30 @@
 // Splits text into the words that are compared.
-//
-// Saved cases refer to a submission's words by position, so a change to where words start and end
-// needs a migration of those cases.
 import unicode
+
+// A version of the rules for where words start and end. Saved cases refer to words by position, so
+// an assignment keeps the version that it was scanned with. To change the rules, add a version.
+pub type Splitting = first | second
+
+pub const latest = Splitting.second
 
 // A word is the bytes `start..end` of its text. Two words match if they have the same `key`.
 pub data Word { start: Size, end: Size, key: Text }
 
-type CharKind =
+pub type CharKind =
   | letter      // part of a word
   | whole_word  // a word by itself, in a script that's written without spaces
+  | mark        // part of the word before it, if there is one
   | joiner      // ignored, and doesn't end a word
   | gap
 
-fn kind_of(c: Char) -> CharKind {
+pub fn Splitting.kind_of(self, c: Char) -> CharKind {
+  match self {
+    :first => first_kind_of(c)
+    :second => second_kind_of(c)
+  }
+}
+
+fn first_kind_of(c: Char) -> CharKind {
   if c is 'a'..='z' | 'A'..='Z' | '0'..='9' { return :letter }
   if c is '\'' | '\u{2019}' { return :joiner }
   if Int(c) < 128 { return :gap }
@@ -28,12 +39,22 @@ fn kind_of(c: Char) -> CharKind {
   if unicode.is_letter(c) or unicode.is_digit(c) or is_mark { :letter } else { :gap }
 }
 
-fn word_at(text: Str, start: Size, end: Size) -> Word {
+// A character has the same kind as its other encodings, which pasting may put in its place.
+fn second_kind_of(c: Char) -> CharKind {
+  if Int(c) < 128 { return first_kind_of(c) }
+  if c is '\u{2018}' | '\u{2bc}' | '\u{ff07}' or unicode.is_default_ignorable(c) { return :joiner }
+  if unicode.category(c) is :nonspacing_mark | :spacing_mark { return :mark }
+  if c is '\u{ff9e}' | '\u{ff9f}' { return :mark }     // the narrow kana's voicing marks
+  if unicode.script(c) is :han { return :whole_word }  // including the radicals
+  if c is '₀'..='₉' { :letter } else { first_kind_of(c) }
+}
+
+fn Splitting.word_at(self, text: Str, start: Size, end: Size) -> Word {
   claim result.start == start and result.end == end
 
   var spelling = ""
   for c in text[start..end].chars {
-    if kind_of(c) is not :joiner { spelling.push_char(c) }
+    if @kind_of(c) is not :joiner { spelling.push_char(c) }
   }
 
   key = if spelling.is_ascii() {
@@ -52,11 +73,12 @@ pub spec fn are_in_order(found: [Word], size: Int) -> Bool {
   }
 }
 
-pub fn split(text: Str) -> List<Word> {
+pub fn Splitting.split(self, text: Str) -> List<Word> {
   claim are_in_order(result, text.size)
 
   var found = List<Word>()
   var start: Size? = none, end: Size = 0  // the word that's being read
+  var is_whole = false                    // whether it takes no more letters
   var done: Size = 0
   for c in text.chars {
     invariant done + _rest.size == text.size and are_in_order(found, start else done)
@@ -64,57 +86,57 @@ pub fn split(text: Str) -> List<Word> {
 
     at = done
     done += c.utf8_size()
-    kind = kind_of(c)
-    if kind is :gap | :whole_word and start.take() is some(from) {
-      found.push(word_at(text, from, end))
-    }
+    kind = @kind_of(c)
+    ends_word = kind is :gap | :whole_word or (kind is :letter and is_whole)
+    if ends_word and start.take() is some(from) { found.push(@word_at(text, from, end)) }
 
     match kind {
-      :letter => {
+      :letter | :whole_word => {
         start = start else at
         end = done
+        is_whole = kind is :whole_word
       }
-      :whole_word => found.push(word_at(text, at, done))
+      :mark => end = done
       :joiner | :gap => {}
     }
   }
 
-  if start is some(from) { found.push(word_at(text, from, end)) }
+  if start is some(from) { found.push(@word_at(text, from, end)) }
   found
 }
 
 // What's compared of a text, which is the key of each of its words.
-pub fn keys(text: Str) -> List<Text> {
-  claim result == split(text).map(word => word.key)
+pub fn Splitting.keys(self, text: Str) -> List<Text> {
+  claim result == @split(text).map(word => word.key)
 
   // A scan reads millions of words, so this moves each key where `map` would copy it.
   var found = List<Text>()
-  for word in take split(text) { found.push(take word.key) }
+  for word in take @split(text) { found.push(take word.key) }
   found
 }
 
 // The same, for claims. It's `keys(text)` for any text on which that call returns.
-pub spec fn keys_of(text: Str) -> [Text] {
-  if text.size <= Size.max_items() and known_keys(text) is some(found) { found } else { [] }
+pub spec fn Splitting.keys_of(self, text: Str) -> [Text] {
+  if text.size <= Size.max_items() and @known_keys(text) is some(found) { found } else { [] }
 }
 
-fn known_keys(text: Str) -> List<Text>? { keys(text) }
+fn Splitting.known_keys(self, text: Str) -> List<Text>? { @keys(text) }
 
 pub type WordId = u32
 
 // Numbers each different word, so that runs of words are cheap to compare.
-pub type Vocabulary { ids: Map<Text, WordId> = Map() }
+pub type Vocabulary { pub readonly splitting: Splitting, ids: Map<Text, WordId> = Map() }
   // No two words have the same number.
   claim every at, entry in @ids.entry_list() { entry.value == at }
 
-pub fn Vocabulary.new() -> Vocabulary { Vocabulary {} }
+pub fn Vocabulary.new(splitting: Splitting) -> Vocabulary { Vocabulary { splitting } }
 
 pub fn Vocabulary.read(edit self, text: Str) -> List<WordId> {
-  claim @spells(result, keys_of(text)) and @has(result)
+  claim @spells(result, @splitting.keys_of(text)) and @has(result)
   claim @extends(old self)
 
   var ids = List<WordId>()
-  for key in keys(text) { ids.push(@ids.get_or_insert(key, WordId(@ids.size))) }
+  for key in @splitting.keys(text) { ids.push(@ids.get_or_insert(key, WordId(@ids.size))) }
   ids
 }
 
@@ -130,7 +152,7 @@ pub spec fn Vocabulary.has(self, ids: [WordId]) -> Bool {
 
 // Whether every word has kept the number that it had.
 pub spec fn Vocabulary.extends(self, earlier: Vocabulary) -> Bool {
-  earlier.ids.entry_list().is_prefix_of(@ids.entry_list())
+  @splitting == earlier.splitting and earlier.ids.entry_list().is_prefix_of(@ids.entry_list())
 }
 
 // So comparing numbers is as good as comparing words.

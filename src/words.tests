@@ -1,3 +1,5 @@
+fn keys(text: Str) -> List<Text> { latest.keys(text) }
+
 test "case, punctuation and spacing are ignored" {
   expect keys("  The CAT,\n sat -- on 2 mats.") == ["the", "cat", "sat", "on", "2", "mats"]
   expect keys("").is_empty() and keys(" ... '' ").is_empty()
@@ -5,6 +7,7 @@ test "case, punctuation and spacing are ignored" {
 
 test "an apostrophe or an invisible character doesn't split a word" {
   expect keys("don't don\u{2019}t 'dont'") == ["dont", "dont", "dont"]
+  expect keys("don\u{2018}t don\u{2bc}t") == ["dont", "dont"]
   expect keys("pho\u{200b}to\u{ad}synthesis") == ["photosynthesis"]
 }
 
@@ -19,7 +22,7 @@ test "each Chinese or Japanese character is a word" {
 
 test "words are in order, and each reads the same by itself" (text: Text) {
   var done = 0
-  for word in split(text) {
+  for word in latest.split(text) {
     expect done <= word.start < word.end <= text.size
     expect keys(text[word.start..word.end]) == [word.key]
     done = word.end
@@ -27,7 +30,7 @@ test "words are in order, and each reads the same by itself" (text: Text) {
 }
 
 test "a vocabulary gives matching words the same id" {
-  var vocabulary = Vocabulary()
+  var vocabulary = Vocabulary(latest)
   expect vocabulary.read("a b A") == [0, 1, 0]
   expect vocabulary.read("c, B") == [2, 1]
 }
@@ -41,14 +44,18 @@ fn every_char() -> List<Char> {
 
 // Saved cases depend on this, and a newer Unicode could change it with no edit here.
 test "words start and end where they did, next to any character" {
+  splitting = each(Splitting.all)
   var digest: u64 = 0
   for c in every_char() {
-    for word in split("{c} a{c}b 光{c}{c}") {
+    for word in splitting.split("{c} a{c}b 光{c}{c}") {
       digest = digest *% 1_000_003 +% u64(word.start * 32 + word.end)
     }
   }
 
-  expect digest == 14_733_017_528_398_508_732
+  expect digest == match splitting {
+    :first => 14_733_017_528_398_508_732
+    :second => 5_321_413_330_627_994_380
+  }
 }
 
 fn in_sentences(c: Char) -> Text { "{c} a{c}b 光{c} か{c} ｶ{c}" }

@@ -29,12 +29,13 @@ pub proof fn marks_follow_materials(
 ) {
   require phrases.are_of(materials, vocabulary) and vocabulary.spells(ids, spelling)
   require marks.size == ids.size and every at in 0..ids.size { marks[at] == phrases.cover(ids, at) }
-  claim are_marks_of(marks, spelling, materials)
+  claim are_marks_of(marks, spelling, materials, vocabulary.splitting)
 
   prove every start in 0..=ids.size {
     every end in start..=ids.size {
-      phrases.known.has(ids[start..end])
-        == any material in materials { is_phrase(spelling[start..end], material) }
+      phrases.known.has(ids[start..end]) == any material in materials {
+        is_phrase(spelling[start..end], material, vocabulary.splitting)
+      }
     }
   } by {
     prove vocabulary.spells(ids[start..end], spelling[start..end])
