@@ -5,7 +5,9 @@ import random
 import tasks
 import server/access_test { Customer }
 import server/request_search
-import server/scenarios { Reply, TestClient, anonymous, as_user, day, kill, start, wait }
+import server/scenarios {
+  Reply, TestClient, anonymous, as_user, count_writes_containing, day, kill, start, wait,
+}
 import server/two_worlds
 import ./plain_cases { PlainClass }
 import ./plain_hearing { PlainHearing, Step }
@@ -401,6 +403,17 @@ test "a student opens the notice, and sees only the chosen passages of their own
     expect deny(bo, bos_case, [0, 1]).text_at("error") == "wrong_passages"
     expect deny(bo, bos_case, [1]).text_at("stage") == "hearing"
     expect class.screener.get(bos_case).text_at("reply.answers.0.explanation") == "I wrote it."
+  })
+}
+
+test "opening a notice again saves nothing" with scenarios {
+  with_server(() => {
+    Affair { class, bo, bos_case, .. } = new_affair()
+    class.bring_to_hearing(bo, bos_case, [0])
+    copies = count_writes_containing("I wrote it.")
+    client = if each(false, true) { bo.with_header("idempotency-key", "again") } else { bo }
+    expect client.post("{bos_case}/open", "").body == bo.get(bos_case).body
+    expect count_writes_containing("I wrote it.") == copies > 0
   })
 }
 
