@@ -600,10 +600,18 @@ test "whatever steps are tried, a case agrees with a plain version" (seed: u64) 
       .put("panel_size", plain.panel_size)
     affair = new_affair(policy.finish())
     panel = List.filled_by(2 * plain.panel_size + 1, n => affair.class.add("pat{n}", "panelist"))
+    id = affair.class.screener.get(affair.bos_case).text_at("id")
     for _ in 0..80 {
       step = plain.random_step(edit rng)
+      (was, writes) = (plain, count_writes_containing(id))
       expect affair.accepts(step, panel) == plain.allows(step)
       if plain.allows(step) { plain.apply(step) }
+
+      // Otherwise, repeating a request could fill the disk.
+      if plain == was and step is not :crash | :wait_a_day | :supply(_) {
+        expect count_writes_containing(id) == writes > 0
+      }
+
       affair.expect_same_as(plain, panel[0])
     }
   })
