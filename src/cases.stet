@@ -177,8 +177,16 @@ fn dismiss(
 
 // ## The student's reply
 
-// This is a write, since it records that the student was shown the passages.
+// The first call records that the student was shown the passages. Later ones only read, since each
+// write saves the whole case, and may store its response too.
 fn open(caller: SignedIn<Text>, request: Request, course: Str, id: Str) -> Response {
+  now = Clock.now()
+  view = database.read(request, state => {
+    access.viewer_for(state, caller, course).permit(:defend)
+    shown_to(state, caller, course, id, now)
+  })
+
+  if view.opened_at is not none { return http.json_of(200, view) }
   database.write(request, caller, (state, tx) => {
     advance(edit state, tx, course, id, :defend, case => case.open(tx.now))
   })
