@@ -79,7 +79,8 @@ def main():
         call(course.screener, "POST", f"{case}/notice", {"passages": ids, "message": statement})
         sources = call(student, "POST", f"{case}/open")["passages"][99]["sources"]
         assert [source["student"] for source in sources] == [f"Student {n}" for n in range(1, 11)]
-        answers = [{"passage": id, "stance": "deny", "explanation": statement} for id in ids]
+        russian = "самостоятельно " * 137
+        answers = [{"passage": id, "stance": "deny", "explanation": russian} for id in ids]
         call(student, "POST", f"{case}/reply", {"answers": answers})
         vote(panelists[:7], lambda _: "copied")
 
