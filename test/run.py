@@ -6,6 +6,7 @@ slow/largest_class.py uses these helpers too.
 import http.client
 import json
 import os
+import re
 import subprocess
 
 PASSWORD = "a long secret for tests"
@@ -19,12 +20,12 @@ def start():
     return server
 
 
-def call(token, method, path, body=None, address="127.0.0.1"):
+def call(token, method, path, body=None, address="127.0.0.1", encode=json.dumps):
     connection = http.client.HTTPConnection("127.0.0.1", PORT, 300, (address, 0))
     headers = {"Content-Type": "application/json"}
     if token:
         headers["Authorization"] = f"Bearer {token}"
-    connection.request(method, path, None if body is None else json.dumps(body), headers)
+    connection.request(method, path, None if body is None else encode(body), headers)
     response = connection.getresponse()
     text = response.read()
     connection.close()
@@ -53,6 +54,38 @@ class Course:
 def essay(student):
     """10,000 words in nearly 100,000 bytes, of which every hundredth is the student's own."""
     return " ".join(f"own{student:06}" if at % 100 == 99 else f"word{at:05}" for at in range(10_000))
+
+
+def longest_json(value):
+    """Escapes every character of every string, so that each byte of ASCII takes six."""
+    def escape(string):
+        return '"' + "".join(f"\\u{ord(c):04x}" for c in string[1]) + '"'
+
+    return re.sub('"([^"]*)"', escape, json.dumps(value, indent=4))
+
+
+def send_longest_bodies(course, students, panelist):
+    """Each route that takes text has to accept the most that README.md allows, however it's encoded."""
+    def post(token, path, body=None):
+        return call(token, "POST", path, body, encode=longest_json)
+
+    assignment, ids, statement = course.set_assignment(panel_size=1), list(range(100)), "x" * 4_000
+    post(course.instructor, f"{assignment}/materials", {"title": "x" * 200, "text": "x" * 100_000})
+    for n, student in enumerate(students):
+        post(student, f"{assignment}/submissions", {"text": essay(n)})
+    post(course.instructor, f"{assignment}/close")
+    post(course.instructor, f"{assignment}/scan")
+    (group,) = call(course.screener, "GET", f"{assignment}/groups")["groups"]
+    heard, dismissed = (f"{course.path}/cases/{case['id']}" for case in group["cases"])
+
+    post(course.screener, f"{dismissed}/dismissal", {"reason": statement})
+    post(course.screener, f"{heard}/notice", {"passages": ids, "message": statement})
+    post(students[0], f"{heard}/open")
+    answers = [{"passage": id, "stance": "no_comment", "explanation": statement} for id in ids]
+    post(students[0], f"{heard}/reply", {"answers": answers})
+    votes = [{"passage": id, "verdict": "copied", "reason": statement} for id in ids]
+    post(panelist, f"{heard}/ballots", {"votes": votes})
+    assert post(students[0], f"{heard}/appeal", {"passages": ids, "grounds": statement})["stage"] == "appeal"
 
 
 def main():
@@ -94,6 +127,8 @@ def main():
         call(course.instructor, "POST", f"{assignment}/materials", {"title": "Late", "text": "word00000"})
         ended = call(course.instructor, "GET", case)
         assert (ended["stage"], ended["ruling"]["copied_words"]) == ("final", 989)
+
+        send_longest_bodies(course, students[:2], panelists[0])
 
         server.terminate()
         assert server.wait(10) == 0, "the server didn't stop cleanly"
