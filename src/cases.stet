@@ -20,9 +20,13 @@ pub fn add_routes(edit router: http.Router<Text>) {
   router.write("POST /courses/:course/cases/:id/notice", notify)
   router.write("POST /courses/:course/cases/:id/dismissal", dismiss)
   router.write("POST /courses/:course/cases/:id/open", open)
-  router.write("POST /courses/:course/cases/:id/reply", answer)
-  router.write("POST /courses/:course/cases/:id/ballots", vote)
   router.write("POST /courses/:course/cases/:id/appeal", appeal)
+
+  // These have a statement for each of 100 passages, which is 2.4 MB if every byte is escaped.
+  router.with(http.Options { max_body: 3 << 20 }, group => {
+    group.write("POST /courses/:course/cases/:id/reply", answer)
+    group.write("POST /courses/:course/cases/:id/ballots", vote)
+  })
 }
 
 data WantedCases is http.Query { stage: Stage? = none, from: Text = "", limit: PageSize = 50 }

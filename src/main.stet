@@ -48,7 +48,7 @@ fn main() {
   host = settings.host("HOST") else "127.0.0.1"
   port = settings.port("PORT") else 8080
 
-  // The largest body is a document whose every byte is escaped.
+  // This is enough for a document whose every byte is escaped.
   http_config = http.Config { max_body: 1 << 20, staff_role: admin_role }
 
   // Check the settings first, since opening the data may upgrade it, and that can't be undone.
