@@ -1064,6 +1064,7 @@ test "no sequence of requests breaks a rule" (seed: request_search.Seed) with sc
   // The next test's search gets these to save.
   request_search.run(with_server, seed, set_up_customer, except: [
     "POST /courses/:course/cases/:id/notice",
+    "POST /courses/:course/cases/:id/open",
     "POST /courses/:course/cases/:id/reply",
     "POST /courses/:course/cases/:id/ballots",
     "POST /courses/:course/cases/:id/appeal",
@@ -1071,15 +1072,17 @@ test "no sequence of requests breaks a rule" (seed: request_search.Seed) with sc
 }
 
 // The search can't follow a new case's id, so it seldom takes one far. This leaves a case waiting
-// for each step: a notice, a reply, a ballot, an appeal and an appeal's ballot.
+// for each step: a notice, opening it, a reply, a ballot, an appeal and an appeal's ballot.
 fn set_up_hearings(name: Str) -> Customer {
   class = new_class(name, `{"shortest_match":5,"panel_size":1}`)
   students = List.filled_by(4, n => class.add("{name}student{n}", "student"))
   (pat, pia) = (class.add("{name}pat", "panelist"), class.add("{name}pia", "panelist"))
   for n, student in students { _ = class.hand_in(student, "{on_light}. {n}. {on_roots}") }
-  _ = class.hand_in(class.add("{name}zed", "student"), on_light)
+  (yan, zed) = (class.add("{name}yan", "student"), class.add("{name}zed", "student"))
+  for student in [yan, zed] { _ = class.hand_in(student, on_light) }
   class.close()
-  expect class.scan().status() == 200
+  expect class.scan().status() == 200 and class.notify(class.case_at(4), [0]).status() == 200
+  _ = yan.get("{class.course}/cases")
   for n, student in students {
     case = class.case_at(n)
     expect class.notify(case, [0, 1]).status() == 200
@@ -1090,7 +1093,7 @@ fn set_up_hearings(name: Str) -> Customer {
   }
 
   expect class.supply("Deep soil").status() == 204
-  others: List<TestClient> = [class.instructor, class.screener, pat, pia]
+  others: List<TestClient> = [class.instructor, class.screener, pat, pia, yan]
   Customer { people: others + students }
 }
 
