@@ -130,6 +130,22 @@ test "someone who has left can come back, but not in another role" with scenario
   })
 }
 
+test "removing Weiß doesn't remove Weiss" with scenarios {
+  with_server(() => {
+    class = new_class()
+    (weiss, _) = (class.add("weiss", "student"), sign_up("weiß"))
+    expect class.admin.delete("{class.course}/people/wei%C3%9F").status() == 404
+    expect class.hand_in(weiss, on_light).status() == 201
+  })
+}
+
+test "nobody can sign up by an email address, which could never be enrolled" with scenarios {
+  with_server(() => {
+    refused = anonymous().post("/join", `{"name":"ann@example.com","password":"ann long secret"}`)
+    expect refused.status() == 400 and refused.text_at("error") == "name_is_address"
+  })
+}
+
 // ## Assignments
 
 test "an instructor sets an assignment, which only their course sees" with scenarios {
