@@ -146,6 +146,60 @@ test "nobody can sign up by an email address, which could never be enrolled" wit
   })
 }
 
+// Names that one way of comparing takes for the same, and another doesn't.
+const close_names: List<Text> = [
+  "weiss",
+  "WEISS",
+  "weiß",
+  "wei\u{17f}s",
+  "jos\u{e9}",
+  "jose\u{301}",
+  "jose",
+  "fin",
+  "\u{fb01}n",
+  "kim",
+  "\u{212a}im",
+  "\u{ff4b}im",
+  "ipek",
+  "İpek",
+  "i\u{307}pek",
+  "σας",
+  "σασ",
+  "a b",
+  "a%20b",
+  "@ann",
+  "ann@",
+  "ann@example.com",
+]
+
+test "whoever can sign up can be enrolled, and their name means them on every route"
+    with scenarios {
+  with_server(() => {
+    class = new_class()
+    _ = class.add("mate", "student")
+    var joined = 0
+    for name in close_names {
+      login = json.object().put("name", name).put("password", "a long secret").finish()
+      signed_up = anonymous().post("/join", login)
+      if signed_up.status() is 400 | 409 { continue }
+      joined += 1
+
+      (student, in_path) = (as_user("student{joined}").with_login(signed_up), name.percent_encode())
+      expect give_role(class.admin, class.course, in_path, "student").status() == 200
+      expect class.hand_in(student, "By {name}").status() == 201
+      expect class.screener.get("{class.assignment}/submissions/{in_path}").text_at("text")
+        == "By {name}"
+      expect class.set_teams([[name, "mate"]]).status() == 204
+      expect class.screener.get("{class.assignment}/teams").text_at("teams.0.0")
+        == signed_up.text_at("name")
+      expect class.admin.delete("{class.course}/people/{in_path}").status() == 204
+      expect class.hand_in(student, "More").status() == 403
+    }
+
+    expect joined == 17
+  })
+}
+
 // ## Assignments
 
 test "an instructor sets an assignment, which only their course sees" with scenarios {
