@@ -2,6 +2,7 @@
 import error
 import json { Json }
 import server/http { Created, Reply, Request, Response, SignedIn }
+import server/members { Members }
 import server/private_rows { Private }
 import server/verbs { Verbs }
 import ./access
@@ -84,15 +85,15 @@ fn set_teams(
       fail error.conflict("the assignment has been scanned", code: "scanned")
     }
 
-    state.teams.put((course, id), Private(course, look_up(state, course, new)))
+    state.teams.put((course, id), Private(course, look_up(state, tx.members, course, new)))
     http.empty(204)
   })
 }
 
-fn look_up(state: State, course: Str, named: NamedTeams) -> Teams {
+fn look_up(state: State, accounts: Members, course: Str, named: NamedTeams) -> Teams {
   var placed = Set<Text>()
   members = named.teams.map(names => names.map(name => {
-    found = state.seat_named(course, name)
+    found = state.seat_named(accounts, course, name)
     (member, seat) = found else fail not_a_student()
     if seat.role != :student { fail not_a_student() }
     if not placed.add(member) {

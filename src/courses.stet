@@ -84,7 +84,7 @@ fn enroll(
 
 fn remove(admin: Staff<Text>, request: Request, course: Str, name: Str) -> Response {
   database.write(request, admin, (state, tx) => {
-    (member, seat) = error.found(state.seat_named(course, name))
+    (member, seat) = error.found(state.seat_named(tx.members, course, name))
     state.seats.put((course, member), Seat { ..seat, is_active: false })
     tx.withhold_stored_responses(member)
     http.empty(204)

@@ -1,5 +1,5 @@
 // The stored data, and the rules that every change to it has to follow.
-import unicode
+import server/members { Members }
 import server/private_rows { Private, Reader }
 import server/saved_state { Tx }
 import server/store
@@ -24,13 +24,12 @@ pub data Seat { name: Text, role: Role, is_active: Bool = true }
 // A student who has left can still defend themselves.
 pub fn Seat.has_access(self) -> Bool { @is_active or @role == :student }
 
-pub data SeatIndexes { member: store.Index<Text>, name: store.Index<(Text, Text)> }
+pub data SeatIndexes { member: store.Index<Text> }
 
 pub SeatIndexes is store.Indexes<(Text, Text), Seat> {
-  fn add_keys(edit self, key: (Text, Text), seat: Seat) {
-    (course, member) = key
+  fn add_keys(edit self, key: (Text, Text), _seat: Seat) {
+    (_, member) = key
     @member.add(member)
-    @name.add_unique((course, unicode.name_key(seat.name)))
   }
 }
 
@@ -130,9 +129,9 @@ pub State is store.Tables
 pub const database = saved_state.Database<State>.new()
 
 // Returns the member id and the seat of the person in `course` who has this account name.
-pub fn State.seat_named(self, course: Str, name: Str) -> (Text, Seat)? {
-  ((_, member), seat) = try @seats.find(it => it.name, (course, unicode.name_key(name)))
-  (member, seat)
+pub fn State.seat_named(self, accounts: Members, course: Str, name: Str) -> (Text, Seat)? {
+  member = try accounts.by_name(name)
+  (member.id, try @seats.get((course, member.id)))
 }
 
 pub fn State.name_of(self, course: Str, member: Str) -> Text {

@@ -78,9 +78,10 @@ fn show(
   id: Str,
   name: Str,
 ) -> SubmissionView {
+  accounts = database.members()
   database.read(request, state => {
     viewer = access.viewer_for(state, caller, course)
-    (student, seat) = error.found(state.seat_named(course, name))
+    (student, seat) = error.found(state.seat_named(accounts, course, name))
     stored = error.found(state.work_of(course, id, student))
     work = error.found(access.read_submission(viewer, stored))
     SubmissionView { student: seat.name, handed_in_at: work.handed_in_at, text: work.text }
