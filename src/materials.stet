@@ -4,7 +4,6 @@ import error
 import json { Json }
 import server/http { Request, Response, SignedIn }
 import server/private_rows { Private }
-import server/slots
 import server/verbs { Verbs }
 import ./access { Viewer }
 import ./assignments { Document }
@@ -25,9 +24,6 @@ pub fn add_routes(edit router: http.Router<Text>) {
 
 const max_materials = 200
 
-// This leaves an upload enough of its request's time for the largest scan.
-const longest_wait = 4m
-
 data NewMaterial is Json { title: Title, text: Document }
 data MaterialView is Json { title: Text, text: Text }
 
@@ -39,14 +35,7 @@ fn add(
   id: Str,
   new: NewMaterial,
 ) -> Response {
-  // Only the instructor may join the queue.
-  database.read(request, state => {
-    _ = access.assignment(state, access.viewer_for(state, caller, course), id, :set_work)
-  })
-
-  slots.run_when_free("materials of {id}", () => 1, longest_wait, () => {
-    add_in_turn(caller, request, course, id, new)
-  }) else fail scans.changed_meanwhile()
+  scans.in_turn(caller, request, course, id, () => add_in_turn(caller, request, course, id, new))
 }
 
 // As in a scan, the search comes before the change, which checks that its answer is still right.

@@ -4,6 +4,7 @@ import error
 import json { Json }
 import server/http { Request, Response, SignedIn }
 import server/private_rows { Private }
+import server/slots
 import server/verbs { Verbs }
 import ./access { Viewer }
 import ./evidence { WorkNumber }
@@ -21,6 +22,25 @@ pub fn add_routes(edit router: http.Router<Text>) {
   })
 
   router.read("GET /courses/:course/assignments/:id/groups", list_groups)
+}
+
+// This leaves a request enough of its time for the largest scan.
+const longest_wait = 4m
+
+// Calls `work` once no other request is scanning this assignment or adding material to it.
+pub fn in_turn(
+  caller: SignedIn<Text>,
+  request: Request,
+  course: Str,
+  id: Str,
+  work: fn() -> Response fails error.Error,
+) -> Response {
+  // Only the instructor may join the queue.
+  database.read(request, state => {
+    _ = access.assignment(state, access.viewer_for(state, caller, course), id, :set_work)
+  })
+
+  slots.run_when_free("scans of {id}", () => 1, longest_wait, work) else fail changed_meanwhile()
 }
 
 // What a scan depends on that can still change after the assignment has closed. Material is never
