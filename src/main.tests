@@ -794,10 +794,10 @@ test "material that's added after a ruling is taken out of every case" with scen
 test "material that's accepted during a scan is never missed" with scenarios {
   with_server(() => {
     class = class_with_twins()
-    (_, added) =
+    (scanned, added) =
       simulate(only: [], () => tasks.all(() => class.scan(), () => class.supply(on_light)))
     live = class.screener.get("{class.course}/cases?stage=screening").int_at("items.size")
-    expect live == if added.status() == 204 { 0 } else { 2 }
+    expect scanned.status() == 200 and added.status() == 204 and live == 0
   })
 }
 

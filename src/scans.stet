@@ -157,9 +157,13 @@ fn find_cases(state: State, viewer: Viewer, id: Text) -> List<CaseFile> {
 
 data Scanned is Json { cases: Int, groups: Int }
 
+fn scan(caller: SignedIn<Text>, request: Request, course: Str, id: Str) -> Response {
+  in_turn(caller, request, course, id, () => scan_in_turn(caller, request, course, id))
+}
+
 // The search is too long for a change, which would hold up every other writer. So it runs first,
 // and the change checks that its answer is still right.
-fn scan(caller: SignedIn<Text>, request: Request, course: Str, id: Str) -> Response {
+fn scan_in_turn(caller: SignedIn<Text>, request: Request, course: Str, id: Str) -> Response {
   (basis, files) = database.read(request, state => {
     viewer = access.viewer_for(state, caller, course)
     found = find_cases(state, viewer, id)
