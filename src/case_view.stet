@@ -72,6 +72,8 @@ pub fn of(state: State, viewer: Viewer, id: Str, file: CaseFile, now: Moment) ->
       and ruling.appeal_due == file.case.appeal_due()
   }
 
+  claim result.reply_due == file.case.reply_due()
+
   case = file.case
   text = access.case_text(state, viewer, file)
   splitting = access.splitting(state, viewer, file.assignment)
@@ -172,8 +174,19 @@ fn quote(text: Str, stretch: [Word]) -> Text {
 
 // The stretches of supplied words in a passage, each as a start and an end.
 fn supplied_parts(found: Evidence, id: Int) -> List<(Int, Int)> {
+  claim every at: Int {
+    result.any(part => part.0 <= at < part.1)
+      == (found.passages[id].start <= at < found.passages[id].end and found.is_supplied[at])
+  }
+
   var parts = List<(Int, Int)>()
   for at in found.passages[id].start..found.passages[id].end {
+    invariant every part in parts { part.0 < part.1 <= at }
+    invariant every word: Int {
+      parts.any(part => part.0 <= word < part.1)
+        == (found.passages[id].start <= word < at and found.is_supplied[word])
+    }
+
     if not found.is_supplied[at] { continue }
     if edit parts.last() is some(part) and part.1 == at {
       part.1 = at + 1

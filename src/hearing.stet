@@ -86,6 +86,11 @@ pub type Case {
       and if (old @ballots).size == @policy.panel_size { @ballots == old @ballots }
   }
 
+  // Nothing moves the deadline to reply, once opening the notice has set it.
+  claim every method {
+    if old @opened_at is not none { @opened_at == old @opened_at }
+  }
+
   // A case stays the same student's.
   claim every method { @student == old @student }
 
@@ -151,7 +156,14 @@ pub fn Case.at_issue(self) -> List<Int> {
   notice.passages.filter(id => @evidence.stands(id))
 }
 
-pub fn Case.reply_due(self) -> Moment? { (try @opened_at) + 24h * @policy.reply_days }
+pub fn Case.reply_due(self) -> Moment? {
+  // Nobody votes without a reply before the deadline that the student is told.
+  claim if @reply is none and @ballots.first() is some(first) {
+    result is some(due) and due <= first.cast_at
+  }
+
+  (try @opened_at) + 24h * @policy.reply_days
+}
 
 pub fn Case.ruled_at(self) -> Moment? {
   if @is_full(@ballots) { @ballots.last()?.cast_at } else { none }
@@ -199,6 +211,8 @@ pub fn Case.dismiss(edit self, take dismissal: Dismissal) {
 pub fn Case.discount(edit self, take left: Evidence) {
   require left.only_discounts(@evidence)
 
+  claim @evidence == left
+
   // It never adds a finding, or a word to the findings.
   claim every id: Int {
     if @holds_against(id) { (old self).holds_against(id) }
@@ -217,12 +231,25 @@ pub fn Case.open(edit self, now: Moment) {
   if @opened_at is none { @opened_at = now }
 }
 
+spec fn Case.may_reply(self) -> Bool {
+  @reply is none and @dismissal is none and @ballots.is_empty() and @opened_at is not none
+}
+
 // The reply has to cover every passage, since it ends the student's chance to answer. A late
 // one is still taken, until a panelist has voted without it.
 pub fn Case.answer(edit self, take reply: Reply) {
   claim if succeeds {
     every id in (old self).at_issue() { reply.answers.any(each => each.passage == id) }
   }
+
+  // A student who has opened the notice can reply until a panelist has voted.
+  spec ids = (old reply).answers.map(each => each.passage)
+  claim succeeds
+    == ((old self).may_reply()
+      and not ids.is_empty()
+      and Set.of(ids).size == ids.size
+      and every id: Int { ids.has(id) == (old self).at_issue().has(id) })
+  claim if succeeds { @reply == reply } else { self == old self }
 
   stage = @stage(reply.sent_at)
   if stage is not :awaiting_reply | :hearing or @reply is not none or not @ballots.is_empty() {
