@@ -1,7 +1,23 @@
 # Notes
 
 ## Open questions about the spec
-None. The owner has settled these:
+1. **Should a team that's recorded late be discounted, as late material is?** Today it can't be added
+   after the scan, and a screener can't dismiss a case after its first ballot. From then on only the
+   panels can keep rule 4, and nothing can once the case is final.
+2. **Should an assignment take more than 200 materials?** The next is refused even after the scan, so
+   its text goes on counting, against rule 1. Late material could have an allowance of its own.
+3. **Should an administrator be able to reset a password?** A student who loses theirs after opening a
+   notice can't reply or appeal, and the deadlines run on. A reset would let staff act as a student.
+4. **Should the instructor and the panel see the sources' names?** They do, even of a student whose own
+   case was dismissed. They could get "Student 1" instead.
+5. **Should staff be able to override a refused name?** A student whose account is called "the" or "-"
+   stops them from writing that to anyone else in the group. A first name alone is never caught.
+6. **Should matching cover more scripts and look-alikes?** Thai, Lao, Khmer and Burmese are only split
+   at spaces, so copying in them is mostly missed. Letters that only look alike don't match, such as a
+   Cyrillic "е" or a simplified Chinese radical from a PDF. That can hide copying, or hide that a pasted
+   question was supplied until the instructor uploads it as it was pasted.
+
+The owner has settled these:
 - No panel rules until the student has opened the notice, so a student can stall a case by ignoring it.
 - Supplied text is four words in a row from the material, or a whole shorter line of it.
 - No mail is sent. The time to appeal runs from the ruling, whether or not the student has read it.
@@ -28,7 +44,8 @@ None. The owner has settled these:
 - A panelist may sit on several cases in one group, and hear one student's appeal after ruling on
   another's case.
 - A student who has left a course can still open, answer and appeal their cases, and read their work.
-- A team that wasn't recorded before the scan can't be added. A screener dismisses those cases.
 - Cases that got late material under an older release go by the fair scan once their assignment next
   gets some, whatever its text.
+- An assignment that was scanned with the first rules for words keeps them. There, a question that was
+  pasted with radicals, subscripts or separate voicing marks has to be uploaded in that form too.
 - An account can't be renamed or deleted, and its password can't be changed or reset.

@@ -41,9 +41,12 @@ call $bo GET $case | jq .ruling
 ## How matching works
 
 - Words are compared without case, punctuation or invisible characters. Each Chinese or Japanese
-  character is a word.
+  character is a word. An accent or a voicing mark may be composed or apart, and a wide or narrow
+  form, a Kangxi radical or a subscript digit is the usual character. An assignment keeps the rules
+  for splitting words that it was scanned with.
 - A word is **supplied** if it's among four in a row from the instructor's material, or in a shorter
-  line of the material that appears whole. Supplied words are taken out before matching.
+  line of the material that appears whole. Any of Unicode's line breaks ends a line. Supplied words
+  are taken out before matching.
 - A **match** is `shortest_match` of the remaining words in a row, which someone outside the
   student's team also has in the same assignment. Overlapping matches join into one **passage**.
 - Each submission with a passage gets a **case**, whoever handed in first. Cases that are linked by
@@ -68,7 +71,7 @@ the scan as it would have been with all the material so far.
 |-|-|
 | `screening` | A screener sends one notice, of the passages that deserve an answer. |
 | `notified` | The student opens it, which starts their `reply_days`. They see those passages in their own words, and the others as "Student 1" and so on. |
-| `awaiting_reply` | The student replies once, to every passage. A late reply is taken until the first ballot. |
+| `awaiting_reply` | The student replies once, to just those that still stand. A late reply is taken until the first ballot. |
 | `hearing` | The first `panel_size` panelists to vote are the panel. Their majority decides each passage. |
 | `ruled` | The student has `appeal_days` to appeal any of the findings that were upheld. |
 | `appeal` | As many panelists again, none of them from the first panel, uphold or overturn each. |
@@ -85,9 +88,9 @@ catch a first name or a description, so staff still have to take care.
 ## Routes
 
 Bodies are JSON. `POST /join` and `POST /login` take a `name` and a `password`, and return a bearer
-`token`, which `POST /logout` ends. An error is `{"error": code, "message": words}`. A list has
-`items` and `next`, and takes `?from=NEXT&limit=50`. Below, C is `/courses/ID`, A is
-`C/assignments/ID` and K is `C/cases/ID`.
+`token`, which `POST /logout` ends. A name can't be an email address. An error is
+`{"error": code, "message": words}`. A list has `items` and `next`, and takes `?from=NEXT&limit=50`.
+Below, C is `/courses/ID`, A is `C/assignments/ID` and K is `C/cases/ID`.
 
 | Route | Who | Body |
 |-|-|-|
@@ -114,21 +117,22 @@ Bodies are JSON. `POST /join` and `POST /login` take a `name` and a `password`, 
 
 A `policy` has `shortest_match` (5 to 50, by default 8), `reply_days` and `appeal_days` (1 to 365, by
 default 14) and `panel_size` (1, 3, 5 or 7, by default 3). A person has one role in a course, for
-good. If a scan and a change to its material or teams overlap, one may get 409 `try_again`.
-An assignment's materials are taken one at a time, and one that waits four minutes gets that too.
+good. If a scan and a change to its teams overlap, the scan may get 409 `try_again`. An assignment's
+scans and materials are taken one at a time, and one that waits four minutes gets that too.
 
 **Limits.** A submission or a material has up to 10,000 words in 100,000 bytes, and a message, reason
 or explanation up to 4,000 bytes. An assignment has up to 2,000 submissions and 200 materials, and a
 team up to 50 students. A case keeps its 100 longest passages, and tells the screener how many it
 left out. A passage lists its 10 earliest sources. Scanning 2,000 submissions of the largest size
 took 11 to 28 seconds, late material took about as long, and the server used up to 3.3 GB of memory.
-A case with the longest reply and ballots keeps 6 MB more in memory.
+Different assignments may be scanned at once, and each needs its own. A case with the longest reply and
+ballots keeps 6 MB more in memory.
 
 ## What's proved, and what's tested
 
 The proofs take the server library's store on trust, and say nothing of a request that panics. They
-use the program's own splitting of a text into words, and its rule for when two words are the same.
-The words are proved to be in order and apart, and the rest of that is only tested.
+use the program's own splitting of a text into words and lines, and its rule for when two words are
+the same. The words are proved to be in order and apart, and the rest of that is only tested.
 
 **Proved about supplied text and matches**
 - A scan reads all of an assignment's stored materials and submissions. A case is against the author
@@ -153,7 +157,11 @@ The words are proved to be in order and apart, and the rest of that is only test
   after they had replied or their time was up. The student and the panel are then given exactly the
   notice's passages.
 - A passage's `text` is from the case's own submission, and has all of that passage's words and no
-  others. Its `words` is the number that a finding on it counts. Its `supplied` parts are only tested.
+  others. Its `words` is the number that a finding on it counts. The stretches that are picked for
+  `supplied` have just its supplied words. Quoting them is only tested.
+- A reply is taken exactly if it's the first, the notice has been opened, the case has no ballot or
+  dismissal, and it answers once each of the notice's passages that stand, of which there has to be
+  one. `reply_due` never moves, and without a reply, voting doesn't begin before it.
 - A ruling has a finding on each passage in the notice. A passage stands exactly if `shortest_match`
   or more of its words count.
 - A finding is upheld exactly when its passage stands, most of a full panel voted that it was copied,
@@ -176,9 +184,10 @@ The words are proved to be in order and apart, and the rest of that is only test
 
 **Proved for every route.** Only an administrator sets up a course, and a role never changes. Only its
 instructor sets its work. An assignment keeps its policy and never goes back a phase, and its teams
-don't change after the scan. A student hands in their own work while it's open. Submissions and
-materials never change. Adding material rewrites no case's record, so the length of replies and
-ballots adds nothing to what it has to save.
+and the version of its rules for words don't change after the scan. A student hands in their own work
+while it's open. Submissions and materials never change. Adding material rewrites no case's record, so
+the length of replies and ballots adds nothing to what it has to save. Every scan goes through the
+function that makes it wait its turn. The waiting is only tested.
 
 **Checked on every change.** A case begins at the scan, with nothing on its record. Each step is taken
 by the right person, and only adds to the record. Opening, a reply, a ballot and an appeal have the
@@ -189,8 +198,10 @@ a case only moves to a group that's led by one it was already with. A case's pas
 scanned.
 
 **Only tested,** besides what's named above: refusing names in free text, what staff may see, keeping
-courses apart, simultaneous requests, and recovery from a crash. The scan, the fair scan and a case's
-steps are each compared with a plain version. Two searches send generated requests, and between them
-save every step of a case. test/run.py takes the largest case through the built server, and
-slow/largest_class.py the largest assignment. slow/longest_records.py adds late material to 120 cases
-with the longest replies and ballots.
+courses apart, finding an account by its name, that a repeated step saves nothing, simultaneous
+requests, and recovery from a crash. The scan, the fair scan and a case's steps are each compared with
+a plain version. Two searches send generated requests, and between them save every step of a case.
+test/run.py takes the largest case and the longest bodies through the built server, and
+slow/largest_class.py the largest assignment. test/repeated_scans.py measures one scan that's asked
+for many times. slow/longest_records.py adds late material to 120 cases with the longest replies and
+ballots.
