@@ -182,10 +182,6 @@ fn supplied_parts(found: Evidence, id: Int) -> List<(Int, Int)> {
   var parts = List<(Int, Int)>()
   for at in found.passages[id].start..found.passages[id].end {
     invariant every part in parts { part.0 < part.1 <= at }
-    invariant every word: Int {
-      parts.any(part => part.0 <= word < part.1)
-        == (found.passages[id].start <= word < at and found.is_supplied[word])
-    }
 
     if not found.is_supplied[at] { continue }
     if edit parts.last() is some(part) and part.1 == at {

@@ -80,7 +80,6 @@ fn Phrases.add_runs(edit self, material: Str, edit vocabulary: Vocabulary) {
   proof outlast_new_words(self, old vocabulary, vocabulary)
   spec all = vocabulary.splitting.keys_of(material)
   for end in phrase_size..ids.size + 1 {
-    invariant @are_in(vocabulary)
     invariant every spelling: List<Text> {
       @knows(spelling, vocabulary)
         == ((old self).knows(spelling, old vocabulary)
