@@ -1033,6 +1033,119 @@ test "whatever fails during late material, it reaches every case or none" with s
   })
 }
 
+// ## Late teams
+
+const on_hairs = "Roots draw water from the soil through many tiny hairs."
+
+// Scans an assignment in which these students each handed in the same sentence.
+fn scan_copies(names: [Text], teams: List<List<Text>> = []) -> (Class, List<TestClient>) {
+  scan_essays(names.map(name => (name, "{on_pigment}")), teams)
+}
+
+fn Class.teams(self) -> Text { @screener.get("{@assignment}/teams").json_at("teams") }
+
+test "a team that's recorded after a ruling sets its finding aside" with scenarios {
+  with_server(() => {
+    (class, students) = scan_copies(["ann", "bo"])
+    (bo, bos_case) = (students[1], class.case_of("bo"))
+    expect class.uphold(bo, bos_case) == 12
+
+    expect class.set_teams([["ann", "bo"]]).status() == 204
+    revised = bo.get(bos_case)
+    expect revised.json_at("passages.0.supplied") == "[]"
+    expect revised.text_at("ruling.findings.0.outcome") == "set_aside"
+    expect revised.int_at("ruling.copied_words") == 0
+
+    if each(false, true) { expect class.set_teams([["ann", "bo"]]).status() == 204 }
+    if each(false, true) {
+      kill()
+      start([])
+    }
+
+    expect class.teams() == `[["ann","bo"]]` and bo.get(bos_case).body == revised.body
+    expect class.group_lines() == ["ann void 0", "bo void 0"]
+    expect class.tallies("bo") == [(0, 1, [])]
+  })
+}
+
+test "a finding keeps the words that someone outside a late team has too" with scenarios {
+  with_server(() => {
+    both = "{on_pigment} {on_hairs}"
+    (class, students) = scan_essays([("ann", both), ("bo", both), ("cy", on_hairs)])
+    (bo, bos_case) = (students[1], class.case_of("bo"))
+    expect class.uphold(bo, bos_case) == 22
+    appeal_due = bo.get(bos_case).text_at("ruling.appeal_due")
+
+    wait(day)
+    expect class.set_teams([["ann", "bo"]]).status() == 204
+    revised = bo.get(bos_case)
+    expect "{revised.text_at("passages.0.text")}." == both
+    expect revised.text_at("ruling.findings.0.outcome") == "upheld"
+    expect revised.int_at("ruling.copied_words") == 10
+    expect revised.text_at("ruling.appeal_due") == appeal_due
+    expect class.tallies("bo") == [(10, 3, ["cy"])]
+    expect class.tallies("cy") == [(10, 3, ["ann", "bo"])]
+    expect class.group_lines() == ["ann screening 10, bo ruled 10, cy screening 10"]
+  })
+}
+
+test "after the scan, a team can grow but can't be split" with scenarios {
+  with_server(() => {
+    (class, _) = scan_copies(["ann", "bo", "cy", "dee"], [["ann", "bo"]])
+    refusals: List<(List<List<Text>>, Int, Text)> = [
+      ([], 409, "splits_team"),
+      ([["ann", "cy"]], 409, "splits_team"),
+      ([["ann", "bo"], ["bo", "cy"]], 400, "listed_twice"),
+      ([["ann", "cy"], ["cy", "dee"]], 400, "listed_twice"),
+      ([["ann", "sam"]], 400, "not_a_student"),
+    ]
+    for (teams, status, code) in refusals {
+      refused = class.set_teams(teams)
+      expect refused.status() == status and refused.text_at("error") == code
+      expect class.teams() == `[["ann","bo"]]` and class.tallies("ann") == [(12, 4, ["cy", "dee"])]
+    }
+
+    expect class.set_teams([["cy", "bo", "ann"]]).status() == 204
+    for name in ["ann", "bo", "cy"] { expect class.tallies(name) == [(12, 4, ["dee"])] }
+    expect class.tallies("dee") == [(12, 4, ["ann", "bo", "cy"])]
+  })
+}
+
+test "a late team makes room for a source that wasn't among the earliest ten" with scenarios {
+  with_server(() => {
+    names = List.filled_by(12, n => "s{(n + 1).zero_pad(2)}")
+    (class, _) = scan_copies(names)
+    expect class.tallies("s01") == [(12, 12, copy names[1..11])]
+    expect class.set_teams([copy names[..11]]).status() == 204
+    expect class.tallies("s01") == [(12, 12, ["s12"])]
+  })
+}
+
+// Ann and Bo share their answer with each other, and the question with Cy too.
+fn class_with_question() -> Class {
+  answer = "{leaves_question} {on_pigment}"
+  scan_essays([("ann", answer), ("bo", answer), ("cy", leaves_question)]).0
+}
+
+test "a late team and late material both count, in either order" with scenarios {
+  with_server(() => {
+    class = class_with_question()
+    if each(false, true) {
+      expect class.set_teams([["ann", "bo"]]).status() == 204
+      expect class.tallies("ann") == [(13, 3, ["cy"])]
+      expect class.supply(leaves_question).status() == 204
+    } else {
+      expect class.supply(leaves_question).status() == 204
+      expect class.tallies("ann") == [(12, 2, ["bo"])]
+      expect class.set_teams([["ann", "bo"]]).status() == 204
+    }
+
+    expect class.group_lines() == ["ann void 0", "bo void 0", "cy void 0"]
+  })
+}
+
+// ## A plain version of late changes
+
 // The student who wrote each of the plain version's essays.
 fn author(essay: Int) -> Text { "student{essay}" }
 
