@@ -1160,20 +1160,36 @@ fn Class.expect_same_as(self, plain: PlainClass) {
   }
 }
 
+// The names in each team, in any order. `teams` has the team of each essay's author.
+fn named_teams(teams: [Int?], edit rng: random.Rng) -> List<List<Text>> {
+  var essays = List.filled_by(teams.size, at => at), members = Map<Int, List<Text>>()
+  rng.shuffle(edit essays)
+  for at in essays {
+    if teams[at] is some(team) { members.get_or_insert(team, []).push(author(at)) }
+  }
+
+  members.values().filter(team => team.size > 1)
+}
+
+// A closed assignment that has the plain version's essays and teams.
+fn class_like(plain: PlainClass, edit rng: random.Rng) -> Class {
+  class = new_class()
+  for at, essay in plain.essays {
+    expect class.hand_in(class.add(author(at), "student"), essay.words.join(" ")).status() == 201
+  }
+
+  teams = named_teams(plain.essays.map(essay => essay.team), edit rng)
+  if not teams.is_empty() { expect class.set_teams(teams).status() == 204 }
+  class.close()
+  class
+}
+
 test "whenever material is added, the cases agree with a plain version" (seed: u64) with scenarios {
   set_time_limit(5m)
   with_server(() => {
     var rng = random.new(seed), headings = copy plain_cases.headings
     var plain = PlainClass { essays: plain_cases.random_essays(edit rng, 6), supplied: [] }
-    class = new_class()
-    var team = List<Text>()
-    for at, essay in plain.essays {
-      expect class.hand_in(class.add(author(at), "student"), essay.words.join(" ")).status() == 201
-      if essay.team is not none { team.push(author(at)) }
-    }
-
-    if team.size > 1 { expect class.set_teams([team]).status() == 204 }
-    class.close()
+    class = class_like(plain, edit rng)
     rng.shuffle(edit headings)
     scanned_before = rng.below(2)
     for at, heading in headings {
@@ -1185,6 +1201,31 @@ test "whenever material is added, the cases agree with a plain version" (seed: u
 
       expect class.supply(heading).status() == 204
       plain.supply(heading)
+      class.expect_same_as(plain)
+    }
+  })
+}
+
+test "whatever teams are tried after the scan, the cases agree with a plain version" (seed: u64)
+    with scenarios {
+  set_time_limit(5m)
+  with_server(() => {
+    var rng = random.new(seed)
+    var plain = PlainClass { essays: plain_cases.random_essays(edit rng, 6), supplied: [] }
+    class = class_like(plain, edit rng)
+    expect class.scan().status() == 200
+    plain.scan()
+    for _ in 0..6 {
+      if rng.below(4) == 0 {
+        heading = plain_cases.headings[rng.below(3)]
+        expect class.supply(heading).status() == 204
+        plain.supply(heading)
+      } else {
+        teams = plain.random_teams(edit rng)
+        reply = class.set_teams(named_teams(teams, edit rng))
+        expect reply.status() == if plain.set_late_teams(teams) { 204 } else { 409 }
+      }
+
       class.expect_same_as(plain)
     }
   })

@@ -1,5 +1,5 @@
-// A slow, plain version of what a scan and late material do to an assignment's cases. It's written
-// from README.md's words, and shares no code with the server.
+// A slow, plain version of what a scan, late material and late teams do to an assignment's cases.
+// It's written from README.md's words, and shares no code with the server.
 import random
 
 pub const shortest_match = 5
@@ -33,7 +33,7 @@ fn PlainClass.spelling(self, essay: Int, run: [Int]) -> Text {
   run.map(at => @essays[essay].words[at]).join(" ")
 }
 
-// An essay's matches, with all the material so far.
+// An essay's matches, with all the material and the teams so far.
 fn PlainClass.matches(self, mine: Int) -> List<Match> {
   spellings = @everyone().map(essay => @runs(essay).map(run => @spelling(essay, run)))
   team = @essays[mine].team
@@ -80,6 +80,24 @@ pub fn PlainClass.scan(edit self) {
 
 pub fn PlainClass.supply(edit self, heading: Str) {
   @supplied.push(heading)
+  @go_by_fair_scan()
+}
+
+// `teams` has the team of each essay's author. Returns false if they're refused, after the scan.
+pub fn PlainClass.set_late_teams(edit self, teams: [Int?]) -> Bool {
+  for one, essay in @essays {
+    for other in 0..one {
+      were_together = essay.team is not none and essay.team == @essays[other].team
+      if were_together and (teams[one] is none or teams[one] != teams[other]) { return false }
+    }
+  }
+
+  for at, team in teams { @essays[at].team = team }
+  @go_by_fair_scan()
+  true
+}
+
+fn PlainClass.go_by_fair_scan(edit self) {
   @cases = @cases.map(case => {
     matched = @matches(case.essay).flat_map(each => each.positions)
     linked = @linked_to(case.essay)
@@ -132,4 +150,20 @@ pub fn random_essays(edit rng: random.Rng, count: Size) -> List<Essay> {
 
     Essay { words, team: if rng.below(4) == 0 { some(0) } else { none } }
   })
+}
+
+// Returns the class's teams with two students' teams joined, or with one student moved or left out.
+pub fn PlainClass.random_teams(self, edit rng: random.Rng) -> List<Int?> {
+  var teams = @essays.map(essay => essay.team)
+  (one, other) = (rng.below(teams.size), rng.below(teams.size))
+  (from, to) = (teams[one], teams[other] else rng.below(3))
+  match rng.below(4) {
+    0 => teams[one] = none
+    1 => teams[one] = to
+    else => for at in 0..teams.size {
+      if at == one or at == other or (from is not none and teams[at] == from) { teams[at] = to }
+    }
+  }
+
+  teams
 }
