@@ -29,7 +29,7 @@ claim never uses private_rows.read_as except [
 ]
 
 // A scan or a fair scan may take gigabytes, so none runs without waiting for its turn.
-claim before scans.read_work(_, _, _, _) inside scans.in_turn { true }
+claim before scans.read_work(_, _, _, _, _) inside scans.in_turn { true }
 
 fn add_routes(edit router: http.Router<Text>) {
   accounts.add_routes(edit router)

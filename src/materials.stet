@@ -7,12 +7,10 @@ import server/private_rows { Private }
 import server/verbs { Verbs }
 import ./access { Viewer }
 import ./assignments { Document }
-import ./matching { Suspect }
+import ./fair_scan { FairScan }
 import ./paging { Listing, Wanted }
-import ./scans { Basis }
+import ./scans
 import ./state { database, Material, State, Title }
-import ./supplied
-import ./words { Splitting }
 
 pub fn add_routes(edit router: http.Router<Text>) {
   router.with(scans.whole_assignment, group => {
@@ -46,109 +44,40 @@ fn add_in_turn(
   id: Str,
   new: NewMaterial,
 ) -> Response {
-  fair_scan = database.read(request, state => {
+  found = database.read(request, state => {
     scan_again(state, access.viewer_for(state, caller, course), id, new.text)
   })
 
   database.write(request, caller, (state, tx) => {
     viewer = access.writer_for(state, tx, course)
     is_scanned = access.assignment(state, viewer, id, :set_work).phase == :scanned
-    if is_scanned and fair_scan?.basis != scans.basis_of(state, viewer, id) {
-      fail scans.changed_meanwhile()
-    }
-
     if state.materials.count_under((course, id)) >= max_materials {
       fail error.conflict("an assignment has at most {max_materials} materials", code: "full")
     }
 
+    if is_scanned { fair_scan.save(edit state, viewer, id, found) }
     material = Material { title: new.title, text: new.text }
     state.materials.insert((course, id, tx.new_id()), Private(course, material))
-    if fair_scan is some(found) {
-      for left in found.changed { access.revise_case(edit state, viewer, id, left) }
-    }
-
     http.empty(204)
   })
 }
 
-// `changed` is what's left of each case that the new material makes a difference to.
-data FairScan { basis: Basis, changed: List<Suspect> }
-
-// Runs the fair scan, which is the scan as it would have been with this material and all the rest.
-// Returns none if the assignment hasn't been scanned.
+// Runs the fair scan with this material and all the rest. Returns none if the assignment hasn't
+// been scanned.
 fn scan_again(state: State, viewer: Viewer, id: Text, material: Text) -> FairScan? {
-  // Each case is either among the changed ones, or already counts none of the supplied words.
   claim if succeeds and result is some(found) {
-    every was in access.suspects(state, viewer, id) {
-      found.changed.any(left => left.work == was.work)
-        or counts_nothing_supplied(
-          state,
-          viewer,
-          id,
-          was,
-          access.material_texts(state, viewer, id) + [material],
-          access.splitting(state, viewer, id),
-        )
-    }
-  }
-
-  claim if succeeds and result is some(found) {
-    every left in found.changed {
-      counts_nothing_supplied(
-        state,
-        viewer,
-        id,
-        left,
-        access.material_texts(state, viewer, id) + [material],
-        access.splitting(state, viewer, id),
-      )
-    }
+    found.discounts(
+      access.suspects(state, viewer, id),
+      state,
+      viewer,
+      id,
+      access.material_texts(state, viewer, id) + [material],
+    )
   }
 
   if access.assignment(state, viewer, id, :set_work).phase != :scanned { return none }
-  earlier = access.suspects(state, viewer, id)
-  var changed = List<Suspect>()
-  if not earlier.is_empty() {
-    materials = access.material_texts(state, viewer, id) + [material]
-    (fair, _) = scans.read_work(state, viewer, id, materials)
-    revised = fair.revise(earlier)
-    prove every left in revised {
-      counts_nothing_supplied(
-        state,
-        viewer,
-        id,
-        left,
-        materials,
-        access.splitting(state, viewer, id),
-      )
-    }
-
-    for at, left in take revised {
-      if left != earlier[at] { changed.push(left) }
-    }
-  }
-
-  FairScan { basis: scans.basis_of(state, viewer, id), changed }
-}
-
-// Submissions are numbered from 0, so any case's number is under their count.
-spec fn counts_nothing_supplied(
-  state: State,
-  viewer: Viewer,
-  id: Text,
-  left: Suspect,
-  materials: [Text],
-  splitting: Splitting,
-) -> Bool {
-  if left.work < state.submissions.count_under((viewer.course(), id)) {
-    access.stored_work(state, viewer, id, left.work) is some(work)
-      and every passage in left.evidence.passages {
-        every at in passage.start..passage.end {
-          not (left.evidence.may_count(at)
-            and supplied.is_supplied_by(materials, splitting.keys_of(work.text), at, splitting))
-        }
-      }
-  }
+  materials = access.material_texts(state, viewer, id) + [material]
+  fair_scan.run(state, viewer, id, materials, access.teams(state, viewer, id))
 }
 
 fn list(

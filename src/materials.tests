@@ -2,6 +2,7 @@ import server/saved_state
 import ./case_view
 import ./evidence { WorkNumber }
 import ./hearing { Case }
+import ./matching
 import ./policy { Policy }
 import ./state { Assignment, CaseFile, Seat, Submission }
 

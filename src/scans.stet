@@ -82,7 +82,13 @@ fn team_numbers(teams: Teams) -> Map<Text, Int> {
 }
 
 // Returns a scan of all of an assignment's work, and the student who handed in each piece.
-pub fn read_work(state: State, viewer: Viewer, id: Text, materials: [Text]) -> (Scan, List<Text>) {
+pub fn read_work(
+  state: State,
+  viewer: Viewer,
+  id: Text,
+  materials: [Text],
+  teams: Teams,
+) -> (Scan, List<Text>) {
   claim if succeeds {
     result.0.is_for(
       materials,
@@ -90,18 +96,11 @@ pub fn read_work(state: State, viewer: Viewer, id: Text, materials: [Text]) -> (
       access.splitting(state, viewer, id),
     )
       and result.0.size() == result.1.size == state.submissions.count_under((viewer.course(), id))
-      and has_stored_work(
-        result.0,
-        result.1,
-        state,
-        viewer,
-        id,
-        team_numbers(access.teams(state, viewer, id)),
-      )
+      and has_stored_work(result.0, result.1, state, viewer, id, team_numbers(teams))
   }
 
   policy = access.assignment(state, viewer, id, :set_work).policy
-  team_of = team_numbers(access.teams(state, viewer, id))
+  team_of = team_numbers(teams)
   var comparison = Scan(materials, policy.shortest_match, access.splitting(state, viewer, id))
   var students = List<Text>()
   for number in 0..state.submissions.count_under((viewer.course(), id)) {
@@ -146,7 +145,8 @@ fn find_cases(state: State, viewer: Viewer, id: Text) -> List<CaseFile> {
   }
 
   policy = ready_to_scan(state, viewer, id).policy
-  (comparison, students) = read_work(state, viewer, id, access.material_texts(state, viewer, id))
+  (materials, teams) = (access.material_texts(state, viewer, id), access.teams(state, viewer, id))
+  (comparison, students) = read_work(state, viewer, id, materials, teams)
   comparison.suspects().map(suspect => CaseFile {
     assignment: id,
     work: suspect.work,
