@@ -1,18 +1,15 @@
 # Notes
 
 ## Open questions about the spec
-1. **Should a team that's recorded late be discounted, as late material is?** Today it can't be added
-   after the scan, and a screener can't dismiss a case after its first ballot. From then on only the
-   panels can keep rule 4, and nothing can once the case is final.
-2. **Should an assignment take more than 200 materials?** The next is refused even after the scan, so
+1. **Should an assignment take more than 200 materials?** The next is refused even after the scan, so
    its text goes on counting, against rule 1. Late material could have an allowance of its own.
-3. **Should an administrator be able to reset a password?** A student who loses theirs after opening a
+2. **Should an administrator be able to reset a password?** A student who loses theirs after opening a
    notice can't reply or appeal, and the deadlines run on. A reset would let staff act as a student.
-4. **Should the instructor and the panel see the sources' names?** They do, even of a student whose own
+3. **Should the instructor and the panel see the sources' names?** They do, even of a student whose own
    case was dismissed. They could get "Student 1" instead.
-5. **Should staff be able to override a refused name?** A student whose account is called "the" or "-"
+4. **Should staff be able to override a refused name?** A student whose account is called "the" or "-"
    stops them from writing that to anyone else in the group. A first name alone is never caught.
-6. **Should matching cover more scripts and look-alikes?** Thai, Lao, Khmer and Burmese are only split
+5. **Should matching cover more scripts and look-alikes?** Thai, Lao, Khmer and Burmese are only split
    at spaces, so copying in them is mostly missed. Letters that only look alike don't match, such as a
    Cyrillic "е" or a simplified Chinese radical from a PDF. That can hide copying, or hide that a pasted
    question was supplied until the instructor uploads it as it was pasted.
@@ -27,13 +24,14 @@ The owner has settled these:
 1. Text that my instructor supplied never counts against me, even if it's uploaded after my case began.
 2. A finding against me cites only passages that I was shown and had a chance to answer.
 3. No word of mine is counted twice, however many matches overlap it.
-4. Working with my permitted team is never held against me.
+4. Working with my permitted team is never held against me, even if the team is recorded after my case
+   began.
 5. No other student learns my name, my work or my reply from a case.
 6. A score never convicts me. Only a majority of a panel can, in my own case, passage by passage.
 7. Appealing can't make things worse for me, and nobody who ruled on my case hears the appeal.
 8. No word counts against me, and nobody is given as my source or grouped with me, only because we
    both used the instructor's text, whenever it was uploaded.
-9. Late material never adds to the words or the findings against me.
+9. Neither late material nor a late team ever adds to the words or the findings against me.
 
 ## Other rules
 - A role can't be corrected, even if it was given by mistake. The person needs another account.
@@ -45,7 +43,7 @@ The owner has settled these:
   another's case.
 - A student who has left a course can still open, answer and appeal their cases, and read their work.
 - Cases that got late material under an older release go by the fair scan once their assignment next
-  gets some, whatever its text.
+  gets some, whatever its text, or a late team that brings someone new together.
 - An assignment that was scanned with the first rules for words keeps them. There, a question that was
   pasted with radicals, subscripts or separate voicing marks has to be uploaded in that form too.
 - An account can't be renamed or deleted, and its password can't be changed or reset.

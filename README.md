@@ -52,12 +52,14 @@ call $bo GET $case | jq .ruling
 - Each submission with a passage gets a **case**, whoever handed in first. Cases that are linked by
   matches, directly or through others, are a **group**.
 
-Material can be added at any time. After the scan, every case then goes by the **fair scan**, which is
-the scan as it would have been with all the material so far.
+Material can be added at any time, and the teams can be replaced. After the scan, teams can only be
+added, grow or join, so one that's recorded by mistake can't be taken back. A list that parts two
+teammates gets 409 `splits_team`. After late material or a late team, every case goes by the **fair
+scan**, which is the scan as it would have been with all the material and the teams so far.
 
 - A word of a passage keeps counting only if it's in a match of the fair scan, and one that has
   stopped never counts again. A passage that's left with fewer than `shortest_match` no longer
-  `stands`, and its finding is set aside.
+  `stands`, and its finding is set aside. Text that's shared with a teammate isn't `supplied`.
 - A passage's sources and `found_in` come from the fair scan's matches that cover a word that counts
   in it. With no such word it has no sources, and `found_in` is 1. Taking out more words can bring
   others together, so a source may be new, and have no case.
@@ -77,7 +79,7 @@ the scan as it would have been with all the material so far.
 | `appeal` | As many panelists again, none of them from the first panel, uphold or overturn each. |
 | `final` | The instructor can see the case, if a finding is still upheld. |
 | `dismissed` | Nothing. A screener can dismiss a case until the first ballot. |
-| `void` | Nothing. After later material, no passage at issue stands. |
+| `void` | Nothing. After late material or a late team, no passage at issue stands. |
 
 A finding is `upheld`, `cleared`, `overturned` or `set_aside`. Screeners see every case, a student
 sees their own once it has a notice, and panelists see those that have reached a hearing. A notice's
@@ -101,7 +103,7 @@ Below, C is `/courses/ID`, A is `C/assignments/ID` and K is `C/cases/ID`.
 | `POST C/assignments` | instructor | `title`, and optionally `policy` |
 | `GET C/assignments` | everyone in the course | |
 | `POST A/materials` | instructor | `title`, `text` |
-| `PUT A/teams` | instructor, until the scan | `teams`: lists of names, which replace the old ones |
+| `PUT A/teams` | instructor | `teams`: lists of names, which replace the old ones |
 | `POST A/submissions` | student, once | `text` |
 | `GET A/materials`, `A/teams`, `A/submissions` | instructor, screener | |
 | `GET A/submissions/NAME` | those, and its author | |
@@ -117,8 +119,8 @@ Below, C is `/courses/ID`, A is `C/assignments/ID` and K is `C/cases/ID`.
 
 A `policy` has `shortest_match` (5 to 50, by default 8), `reply_days` and `appeal_days` (1 to 365, by
 default 14) and `panel_size` (1, 3, 5 or 7, by default 3). A person has one role in a course, for
-good. If a scan and a change to its teams overlap, the scan may get 409 `try_again`. An assignment's
-scans and materials are taken one at a time, and one that waits four minutes gets that too.
+good. An assignment's scans, materials and teams are taken one at a time, and one that waits four
+minutes gets 409 `try_again`.
 
 **Limits.** A submission or a material has up to 10,000 words in 100,000 bytes, and a message, reason
 or explanation up to 4,000 bytes. An assignment has up to 2,000 submissions and 200 materials, and a
@@ -150,7 +152,7 @@ the same. The words are proved to be in order and apart, and the rest of that is
   Once it's saved, a case is proved to be read with it.
 - Given the fair scan's links, two cases stay together exactly if they were together and are linked.
   Finding the links is only tested.
-- Late material never adds a finding, or raises `copied_words`.
+- A fair scan never adds a finding, or raises `copied_words`.
 
 **Proved about findings and appeals**
 - Every finding is about a passage in a notice that the student opened, and the voting began only
@@ -183,11 +185,11 @@ the same. The words are proved to be in order and apart, and the rest of that is
 - The access checks give a student no case or submission but their own, and no source's name.
 
 **Proved for every route.** Only an administrator sets up a course, and a role never changes. Only its
-instructor sets its work. An assignment keeps its policy and never goes back a phase, and its teams
-and the version of its rules for words don't change after the scan. A student hands in their own work
-while it's open. Submissions and materials never change. Adding material rewrites no case's record, so
-the length of replies and ballots adds nothing to what it has to save. Every scan goes through the
-function that makes it wait its turn. The waiting is only tested.
+instructor sets its work. An assignment keeps its policy and never goes back a phase. After the scan,
+the version of its rules for words doesn't change, and no team is split. A student hands in their own
+work while it's open. Submissions and materials never change. Adding material or a team rewrites no
+case's record, so the length of replies and ballots adds nothing to what it has to save. Every scan
+goes through the function that makes it wait its turn. The waiting is only tested.
 
 **Checked on every change.** A case begins at the scan, with nothing on its record. Each step is taken
 by the right person, and only adds to the record. Opening, a reply, a ballot and an appeal have the

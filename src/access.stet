@@ -173,7 +173,7 @@ pub fn Viewer.only_cases_of(self) -> Text? {
 }
 
 pub fn case_file(state: State, viewer: Viewer, id: Str, now: Moment) -> CaseFile {
-  // Nobody sees a case, or takes a step of it, as it was before late material.
+  // Nobody sees a case, or takes a step of it, as it was before the last fair scan.
   claim if succeeds {
     state.cases.row((viewer.course(), id))?.read(viewer.reader) is some(stored)
       and identical(result, state.up_to_date(stored, viewer.reader))
@@ -229,7 +229,7 @@ pub fn source_names(state: State, viewer: Viewer, file: CaseFile) -> Map<WorkNum
 }
 
 // The names of the other students whom staff may have seen with this case. Those are the group that
-// the scan gave it, even if that has split since, and the sources that later material gave it.
+// the scan gave it, even if that has split since, and the sources that a fair scan gave it.
 pub fn related_names(state: State, viewer: Viewer, file: CaseFile) -> List<Text> {
   claim if viewer.role == :student { fails }
 
@@ -255,7 +255,7 @@ fn group_and_late_sources(state: State, viewer: Viewer, file: CaseFile) -> List<
   others.keys()
 }
 
-// ## Late material
+// ## The fair scan
 
 // What an assignment's cases rest on, in the order that the work was handed in. It's for the fair
 // scan, and isn't shown to the instructor.

@@ -5,9 +5,11 @@ import server/http { Created, Reply, Request, Response, SignedIn }
 import server/members { Members }
 import server/private_rows { Private }
 import server/verbs { Verbs }
-import ./access
+import ./access { Viewer }
+import ./fair_scan { FairScan }
 import ./paging { Listing, Wanted }
 import ./policy { Policy }
+import ./scans
 import ./state { Assignment, database, Phase, State, Teams, Title }
 import ./words
 
@@ -15,7 +17,10 @@ pub fn add_routes(edit router: http.Router<Text>) {
   router.write("POST /courses/:course/assignments", create)
   router.read("GET /courses/:course/assignments", list)
   router.write("POST /courses/:course/assignments/:id/close", close)
-  router.write("PUT /courses/:course/assignments/:id/teams", set_teams)
+  router.with(scans.whole_assignment, group => {
+    group.write("PUT /courses/:course/assignments/:id/teams", set_teams)
+  })
+
   router.read("GET /courses/:course/assignments/:id/teams", show_teams)
 }
 
@@ -72,6 +77,7 @@ fn close(caller: SignedIn<Text>, request: Request, course: Str, id: Str) -> Resp
 type TeamNames = List<Text> where 2 <= it.size <= 50, "must have 2 to 50 students"
 data NamedTeams is Json { teams: List<TeamNames> }
 
+// Teams can be recorded at any time, since a forgotten one still mustn't count against anyone.
 fn set_teams(
   caller: SignedIn<Text>,
   request: Request,
@@ -79,15 +85,53 @@ fn set_teams(
   id: Str,
   new: NamedTeams,
 ) -> Response {
+  scans.in_turn(
+    caller,
+    request,
+    course,
+    id,
+    () => set_teams_in_turn(caller, request, course, id, new),
+  )
+}
+
+// As in a scan, the search comes before the change, which checks that its answer is still right.
+fn set_teams_in_turn(
+  caller: SignedIn<Text>,
+  request: Request,
+  course: Str,
+  id: Str,
+  new: NamedTeams,
+) -> Response {
+  accounts = database.members()
+  (teams, found) = database.read(request, state => {
+    listed = look_up(state, accounts, course, new)
+    fair = scan_again(state, access.viewer_for(state, caller, course), id, listed)
+    (listed, fair)
+  })
+
   database.write(request, caller, (state, tx) => {
     viewer = access.writer_for(state, tx, course)
     if access.assignment(state, viewer, id, :set_work).phase == :scanned {
-      fail error.conflict("the assignment has been scanned", code: "scanned")
+      earlier = access.teams(state, viewer, id)
+      if not teams.keep_together(earlier) {
+        fail error.conflict("a team can't be split after the scan", code: "splits_team")
+      }
+
+      if not earlier.keep_together(teams) { fair_scan.save(edit state, viewer, id, found) }
     }
 
-    state.teams.put((course, id), Private(course, look_up(state, tx.members, course, new)))
+    state.teams.put((course, id), Private(course, teams))
     http.empty(204)
   })
+}
+
+// Runs the fair scan with these teams. Returns none if the assignment hasn't been scanned, or if
+// they split a team or bring nobody new together.
+fn scan_again(state: State, viewer: Viewer, id: Text, teams: Teams) -> FairScan? {
+  if access.assignment(state, viewer, id, :set_work).phase != :scanned { return none }
+  earlier = access.teams(state, viewer, id)
+  if not teams.keep_together(earlier) or earlier.keep_together(teams) { return none }
+  fair_scan.run(state, viewer, id, access.material_texts(state, viewer, id), teams)
 }
 
 fn look_up(state: State, accounts: Members, course: Str, named: NamedTeams) -> Teams {

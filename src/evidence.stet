@@ -32,7 +32,7 @@ pub fn Passage.add_sources(edit self, run: Passage) {
 // `is_supplied` has an item for each word of the submission. A passage's id is its position in
 // `passages`, and `left_out` counts the shorter ones that there wasn't room for.
 //
-// `is_excused` is none until later material leaves a passage's word outside every match. It then
+// `is_excused` is none until a fair scan leaves a passage's word outside every match. It then
 // marks all such words, along with the supplied ones.
 pub data Evidence {
   shortest_match: MatchSize,
@@ -129,8 +129,8 @@ proof fn adds_own_words(evidence: Evidence, ids: [Int], start: Int, end: Int) {
   if start < end { adds_own_words(evidence, ids, start, end - 1) }
 }
 
-// Whether there's such a passage, and it's still a match. It stops being one if material that's
-// added later leaves too few of its words counting.
+// Whether there's such a passage, and it's still a match. It stops being one if late material or
+// a late team leaves too few of its words counting.
 pub fn Evidence.stands(self, id: Int) -> Bool {
   0 <= id < @passages.size and @words_in(id) >= @shortest_match
 }
@@ -158,11 +158,11 @@ pub fn Evidence.sources(self) -> Set<WorkNumber> {
   all
 }
 
-// ## Late material
+// ## The fair scan
 
 // Returns what's left of this evidence after the fair scan, which is the scan as it would have been
-// with all the material so far. `matches` are the runs of this submission that it matches, in
-// order.
+// with all the material and the teams so far. `matches` are the runs of this submission that it
+// matches, in order.
 pub fn Evidence.discounted(take self, also_supplied: [Bool], matches: [Passage]) -> Evidence {
   require also_supplied.size == @is_supplied.size
   claim every at in 0..also_supplied.size {

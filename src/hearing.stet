@@ -118,7 +118,7 @@ pub type Stage =
   | appeal
   | final
   | dismissed
-  | void  // After later material, no passage at issue stands.
+  | void  // After a fair scan, no passage at issue stands.
 
 pub Stage is Json
 
@@ -207,7 +207,7 @@ pub fn Case.dismiss(edit self, take dismissal: Dismissal) {
   @dismissal = dismissal
 }
 
-// Takes account of material that was added after the scan, whatever stage the case has reached.
+// Takes account of late material or a late team, whatever stage the case has reached.
 pub fn Case.discount(edit self, take left: Evidence) {
   require left.only_discounts(@evidence)
 
@@ -351,7 +351,7 @@ pub fn Case.copied_words(self) -> Int {
   @evidence.words_in_all(@upheld())
 }
 
-// A passage is `set_aside` if it no longer stands, after material that was added later.
+// A passage is `set_aside` if it no longer stands, after late material or a late team.
 pub type Outcome = upheld | cleared | overturned | set_aside
 
 // The reasons are those of each panel's majority.

@@ -57,7 +57,7 @@ fn main() {
   // Check the settings first, since opening the data may upgrade it, and that can't be undone.
   http_config.validate(host)
 
-  // Material that's added late revises all of an assignment's cases in one change. That's their
+  // Late material or a late team revises all of an assignment's cases in one change. That's their
   // evidence alone, which is under 100 MB.
   with saved_state.Store = database.open(saved_state.Options { max_change_bytes: 512 << 20 }) {
     members.add_admin_from_env("ADMIN_NAME", "ADMIN_PASSWORD", database, admin_role)

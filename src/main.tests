@@ -329,7 +329,7 @@ test "a scan discounts material and teamwork, and groups the rest" with scenario
 
     class.close()
     expect class.scan().text_at("error") == "scanned"
-    expect class.set_teams([]).text_at("error") == "scanned"
+    expect class.set_teams([]).text_at("error") == "splits_team"
   })
 }
 
@@ -363,14 +363,16 @@ fn class_with_twins() -> Class {
 test "a team that's accepted during a scan is never missed" with scenarios {
   with_server(() => {
     class = class_with_twins()
-    (_, _, team) = simulate(only: [], () => {
+    (first, second, team) = simulate(only: [], () => {
       tasks.all(() => class.scan(), () => class.scan(), () => class.set_teams([["ann", "bo"]]))
     })
 
-    if team.status() == 204 {
-      expect class.groups().int_at("groups.size") == 0
+    expect team.status() == 204 and first.status() + second.status() == 200 + 409
+    scanned = if first.status() == 200 { first } else { second }
+    if scanned.int_at("cases") == 0 {
+      expect class.group_lines().is_empty()
     } else {
-      expect class.groups().int_at("groups.0.cases.size") == 2
+      expect class.group_lines() == ["ann void 0", "bo void 0"]
     }
   })
 }
@@ -1089,6 +1091,30 @@ test "a finding keeps the words that someone outside a late team has too" with s
   })
 }
 
+test "a late team voids a case at any stage" with scenarios {
+  with_server(() => {
+    affair = new_affair(`{"shortest_match":5,"panel_size":1}`)
+    panel = List.filled_by(2, n => affair.class.add("pat{n}", "panelist"))
+    steps: List<Step> = [
+      :notify([0, 1]),
+      :open,
+      :reply([0, 1]),
+      :vote(0, [0, 1], []),
+      :appeal([0]),
+      :vote(1, [0], []),
+    ]
+    var plain = PlainHearing { panel_size: 1 }
+    for step in steps.first_items(each(0..7)) {
+      expect affair.accepts(step, panel)
+      plain.apply(step)
+    }
+
+    expect affair.class.set_teams([["ann.lee", "bo.diaz"]]).status() == 204
+    plain.standing = []
+    affair.expect_same_as(plain, panel[0])
+  })
+}
+
 test "after the scan, a team can grow but can't be split" with scenarios {
   with_server(() => {
     (class, _) = scan_copies(["ann", "bo", "cy", "dee"], [["ann", "bo"]])
@@ -1141,6 +1167,59 @@ test "a late team and late material both count, in either order" with scenarios 
     }
 
     expect class.group_lines() == ["ann void 0", "bo void 0", "cy void 0"]
+  })
+}
+
+test "a late team, late material and a notice that arrive together are all kept" with scenarios {
+  with_server(() => {
+    class = class_with_question()
+    bos_case = class.case_of("bo")
+    (team, material, notice) = simulate(
+      only: [],
+      () => tasks.all(
+        () => class.set_teams([["ann", "bo"]]),
+        () => class.supply(leaves_question),
+        () => class.notify(bos_case, [0]),
+      ),
+    )
+
+    expect team.status() == 204 and material.status() == 204
+    expect class.group_lines() == ["ann void 0", "bo void 0", "cy void 0"]
+    expect class.screener.get(bos_case).contains("Please explain.") == (notice.status() == 200)
+  })
+}
+
+test "of two late teams that arrive together, neither undoes the other" with scenarios {
+  with_server(() => {
+    (class, _) =
+      scan_essays([("ann", on_pigment), ("bo", on_pigment), ("cy", on_hairs), ("dee", on_hairs)])
+    (first, second) = simulate(only: [], () => {
+      tasks.all(() => class.set_teams([["ann", "bo"]]), () => class.set_teams([["cy", "dee"]]))
+    })
+
+    if first.status() == 204 {
+      expect second.text_at("error") == "splits_team" and class.teams() == `[["ann","bo"]]`
+      expect class.group_lines() == ["ann void 0", "bo void 0", "cy screening 10, dee screening 10"]
+    } else {
+      expect first.text_at("error") == "splits_team" and second.status() == 204
+      expect class.teams() == `[["cy","dee"]]`
+      expect class.group_lines() == ["ann screening 12, bo screening 12", "cy void 0", "dee void 0"]
+    }
+  })
+}
+
+test "whatever fails during a late team, it reaches every case or none" with scenarios {
+  with_server(() => {
+    (class, _) = scan_copies(["ann", "bo"])
+    recorded = simulate(() => class.set_teams([["ann", "bo"]]))
+    is_saved = class.teams() != "[]"
+    if recorded.end is :status(204) { expect is_saved }
+    if not is_saved {
+      expect class.group_lines() == ["ann screening 12, bo screening 12"]
+      expect class.set_teams([["ann", "bo"]]).status() == 204
+    }
+
+    expect class.group_lines() == ["ann void 0", "bo void 0"]
   })
 }
 

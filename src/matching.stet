@@ -114,8 +114,8 @@ pub fn Scan.suspects(self) -> List<Suspect> {
   found.map(((work, evidence)) => Suspect { work, group: WorkNumber(groups[work]), evidence })
 }
 
-// Returns what's left of the suspects of an earlier scan, which had the same submissions and teams
-// but less material. They're in the order that the work was handed in.
+// Returns what's left of the suspects of an earlier scan, which had the same submissions but less
+// material or smaller teams. They're in the order that the work was handed in.
 //
 // Taking out more words can bring others together into new matches, so this scan's own passages and
 // groups can't simply replace the earlier ones.

@@ -27,7 +27,8 @@ pub fn add_routes(edit router: http.Router<Text>) {
 // This leaves a request enough of its time for the largest scan.
 const longest_wait = 4m
 
-// Calls `work` once no other request is scanning this assignment or adding material to it.
+// Calls `work` once no other request is scanning this assignment, or changing its material or
+// teams.
 pub fn in_turn(
   caller: SignedIn<Text>,
   request: Request,
@@ -63,24 +64,6 @@ fn ready_to_scan(state: State, viewer: Viewer, id: Str) -> Assignment {
   }
 }
 
-// Says which team each student is in.
-fn team_numbers(teams: Teams) -> Map<Text, Int> {
-  claim every member, number in result {
-    teams.members.get(number) is some(team) and team.has(member)
-  }
-
-  claim every team in teams.members {
-    every member in team { result.has(member) }
-  }
-
-  var team_of = Map<Text, Int>()
-  for number, team in teams.members {
-    for member in team { team_of[member] = number }
-  }
-
-  team_of
-}
-
 // Returns a scan of all of an assignment's work, and the student who handed in each piece.
 pub fn read_work(
   state: State,
@@ -96,11 +79,11 @@ pub fn read_work(
       access.splitting(state, viewer, id),
     )
       and result.0.size() == result.1.size == state.submissions.count_under((viewer.course(), id))
-      and has_stored_work(result.0, result.1, state, viewer, id, team_numbers(teams))
+      and has_stored_work(result.0, result.1, state, viewer, id, teams.numbers())
   }
 
   policy = access.assignment(state, viewer, id, :set_work).policy
-  team_of = team_numbers(teams)
+  team_of = teams.numbers()
   var comparison = Scan(materials, policy.shortest_match, access.splitting(state, viewer, id))
   var students = List<Text>()
   for number in 0..state.submissions.count_under((viewer.course(), id)) {

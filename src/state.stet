@@ -53,6 +53,30 @@ pub data Material { title: Title, text: Text }
 // The member ids of each team that may work together. Nobody is in two.
 pub data Teams { members: List<List<Text>> }
 
+// Says which team each student is in.
+pub fn Teams.numbers(self) -> Map<Text, Int> {
+  claim every member, number in result { @members.get(number) is some(team) and team.has(member) }
+
+  claim every team in @members {
+    every member in team { result.has(member) }
+  }
+
+  var team_of = Map<Text, Int>()
+  for number, team in @members {
+    for member in team { team_of[member] = number }
+  }
+
+  team_of
+}
+
+// Whether every two students who were in a team of `earlier` are in the same one of these.
+pub fn Teams.keep_together(self, earlier: Teams) -> Bool {
+  team_of = @numbers()
+  earlier.members.all(team => {
+    team.all(member => team_of.has(member) and team_of.get(member) == team_of.get(team[0]))
+  })
+}
+
 pub data Submission { student: Text, handed_in_at: Moment, text: Text }
 
 pub type WorkKey = (Text, Text, WorkNumber)
@@ -67,13 +91,13 @@ pub SubmissionIndexes is store.Indexes<WorkKey, Private<Submission>> {
 }
 
 // A case and the submission that it's about. Cases that the scan found related have the same
-// `group`, which never changes. If later material splits that, `subgroup` is the part that a case
+// `group`, which never changes. If a fair scan splits that, `subgroup` is the part that a case
 // has moved to. Each is the number of its earliest work.
 //
-// `late_sources` lists the work that later material has ever added to the case's sources. That may
+// `late_sources` lists the work that a fair scan has ever added to the case's sources. That may
 // be outside the group, and have no case of its own.
 //
-// A stored file is as of the case's last step. `State.up_to_date` applies any material since then.
+// A stored file is as of the case's last step. `State.up_to_date` applies any fair scan since then.
 pub data CaseFile {
   assignment: Text,
   work: WorkNumber,
@@ -85,8 +109,8 @@ pub data CaseFile {
 
 pub fn CaseFile.current_group(self) -> WorkNumber { @subgroup else @group }
 
-// The parts of a case's file that late material changes, as the latest left them. They have a row
-// of their own because one upload revises every case at once, and a case's reply and ballots may
+// The parts of a case's file that a fair scan changes, as the latest left them. They have a row
+// of their own because one request revises every case at once, and a case's reply and ballots may
 // take 6 MB.
 pub data Revision { evidence: Evidence, subgroup: WorkNumber?, late_sources: List<WorkNumber> }
 
@@ -202,7 +226,7 @@ pub State is saved_state.Stored {
     kept_by_instructor = tx.keeps_rule("only a course's instructor sets its work", by_instructor)
     proved require kept_by_instructor
 
-    // A fair scan has to have the same work, words, teams and shortest match as the first.
+    // A fair scan has to have the same work, words and shortest match as the first.
     moves_on = assignments.all_changes(before.assignments, ((course, _), was, now) => {
       reader = private_rows.read_as(course)
       assignment = now?.read(reader) else return false
@@ -216,12 +240,17 @@ pub State is saved_state.Stored {
       tx.keeps_rule("an assignment keeps its policy, and never goes back a phase", moves_on)
     proved require kept_moves_on
 
-    before_scan = teams.all_changes(before.teams, ((course, id), _, _) => {
-      before.phase_of(course, id) is some(:open | :closed)
+    only_grow = teams.all_changes(before.teams, ((course, id), was, now) => {
+      phase = before.phase_of(course, id) else return false
+      if phase != :scanned { return true }
+      reader = private_rows.read_as(course)
+      later = now?.read(reader) else return false
+      earlier = was?.read(reader) else return true
+      later.keep_together(earlier)
     })
 
-    kept_before_scan = tx.keeps_rule("teams don't change after the scan", before_scan)
-    proved require kept_before_scan
+    kept_only_grow = tx.keeps_rule("no team is split after the scan", only_grow)
+    proved require kept_only_grow
 
     only_added = materials.all_old_rows(before.materials, _ => false)
     kept_only_added = tx.keeps_rule("supplied material is never taken back", only_added)
@@ -282,9 +311,11 @@ pub State is saved_state.Stored {
     )
 
     // Otherwise, enough long replies and ballots would make the change too large to save.
-    leaves_records = materials.all_changes(before.materials, (_, _, _) => false)
+    leaves_records = (materials.all_changes(before.materials, (_, _, _) => false)
+        and teams.all_changes(before.teams, (_, _, _) => false))
       or cases.all_changes(before.cases, (_, _, _) => false)
-    kept_leaves_records = tx.keeps_rule("adding material rewrites no case's record", leaves_records)
+    kept_leaves_records =
+      tx.keeps_rule("material or a team rewrites no case's record", leaves_records)
     proved require kept_leaves_records
   }
 }

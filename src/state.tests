@@ -94,10 +94,32 @@ test "an assignment keeps its policy, and never goes back a phase" {
 
 test "a scan records how it split words" { expect not may_set_quiz(Policy {}, :scanned, :first) }
 
-test "teams don't change after the scan" {
-  teams = Private("botany", Teams { members: [] })
-  expect is_allowed("instructor", state => state.teams.put(("botany", "quiz"), teams))
-  expect not is_allowed("instructor", state => state.teams.put(("botany", "exam"), teams))
+// Ann and Bo were one team, and Cy and Dee another. None removes the row.
+fn may_set_teams(assignment: Text, members: List<List<Text>>?) -> Bool {
+  key: (Text, Text) = ("botany", assignment)
+  var before = botany()
+  before.teams.insert(key, Private("botany", Teams { members: [["ann", "bo"], ["cy", "dee"]] }))
+  later = members else return is_allowed("instructor", state => state.teams.remove(key), before)
+  is_allowed(
+    "instructor",
+    state => state.teams.put(key, Private("botany", Teams { members: later })),
+    before,
+  )
+}
+
+test "no team is split after the scan" {
+  expect may_set_teams("exam", [["dee", "cy"], ["ed", "flo"], ["bo", "gus", "ann"]])
+  expect may_set_teams("exam", [["ann", "cy", "bo", "dee"]])
+  splits: List<List<List<Text>>?> = [
+    none,
+    [],
+    [["ann", "bo"]],
+    [["ann", "cy"], ["bo", "dee"]],
+    [["ann", "bo", "cy"], ["dee", "ed"]],
+  ]
+  for members in splits {
+    expect may_set_teams("quiz", members) and not may_set_teams("exam", members)
+  }
 }
 
 test "supplied material is never taken back" {
@@ -269,9 +291,15 @@ test "a step keeps what late material left of a case" {
   expect not is_allowed("screener", state => state.cases.put(("botany", "1"), stale), before)
 }
 
-test "adding material rewrites no case's record" {
+test "material or a team rewrites no case's record" {
+  is_team = each(false, true)
   expect not is_allowed("instructor", state => {
-    state.materials.insert(("botany", "quiz", "late"), material())
+    if is_team {
+      state.teams.insert(("botany", "quiz"), Private("botany", Teams { members: [] }))
+    } else {
+      state.materials.insert(("botany", "quiz", "late"), material())
+    }
+
     file = CaseFile { assignment: "quiz", work: 0, group: 0, case: new_case() }
     state.cases.insert(("botany", "1"), Private("botany", file))
   })
