@@ -128,6 +128,10 @@ fn set_teams_in_turn(
 // Runs the fair scan with these teams. Returns none if the assignment hasn't been scanned, or if
 // they split a team or bring nobody new together.
 fn scan_again(state: State, viewer: Viewer, id: Text, teams: Teams) -> FairScan? {
+  claim if succeeds and result is some(found) {
+    found.spares_teams(access.suspects(state, viewer, id), state, viewer, id, teams)
+  }
+
   if access.assignment(state, viewer, id, :set_work).phase != :scanned { return none }
   earlier = access.teams(state, viewer, id)
   if not teams.keep_together(earlier) or earlier.keep_together(teams) { return none }

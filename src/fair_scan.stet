@@ -16,12 +16,37 @@ pub fn run(state: State, viewer: Viewer, id: Text, materials: [Text], teams: Tea
     result.discounts(access.suspects(state, viewer, id), state, viewer, id, materials)
   }
 
+  claim if succeeds {
+    result.spares_teams(access.suspects(state, viewer, id), state, viewer, id, teams)
+  }
+
   earlier = access.suspects(state, viewer, id)
   var changed = List<Suspect>()
   if not earlier.is_empty() {
-    (fair, _) = scans.read_work(state, viewer, id, materials, teams)
-    revised = fair.revise(earlier)
-    prove every left in revised {
+    for at, left in take revise(state, viewer, id, materials, teams, earlier) {
+      if left != earlier[at] { changed.push(left) }
+    }
+  }
+
+  FairScan { basis: scans.basis_of(state, viewer, id), changed }
+}
+
+// Returns what's left of each of the `earlier` suspects.
+fn revise(
+  state: State,
+  viewer: Viewer,
+  id: Text,
+  materials: [Text],
+  teams: Teams,
+  earlier: [Suspect],
+) -> List<Suspect> {
+  claim if succeeds {
+    result.size == earlier.size
+      and every at in 0..earlier.size { result[at].work == earlier[at].work }
+  }
+
+  claim if succeeds {
+    every left in result {
       counts_nothing_supplied(
         state,
         viewer,
@@ -31,13 +56,38 @@ pub fn run(state: State, viewer: Viewer, id: Text, materials: [Text], teams: Tea
         access.splitting(state, viewer, id),
       )
     }
+  }
 
-    for at, left in take revised {
-      if left != earlier[at] { changed.push(left) }
+  claim if succeeds {
+    every left in result { cites_no_teammate(state, viewer, id, left, teams) }
+  }
+
+  (fair, students) = scans.read_work(state, viewer, id, materials, teams)
+  revised = fair.revise(earlier)
+
+  // A source's team has another number, and teammates have the same one.
+  spec team_of = teams.numbers()
+  prove every left in revised {
+    if left.work < fair.size() {
+      every passage in left.evidence.passages {
+        every source in passage.sources {
+          source < students.size
+            and (team_of.get(students[source]) is none
+              or team_of.get(students[source]) != team_of.get(students[left.work]))
+        }
+      }
     }
   }
 
-  FairScan { basis: scans.basis_of(state, viewer, id), changed }
+  prove every one in students {
+    every other in students {
+      if teams.has_nobody_in_two() and teams.are_mates(one, other) {
+        team_of.has(one) and team_of.get(one) == team_of.get(other)
+      }
+    }
+  }
+
+  revised
 }
 
 // Revises the cases. Call it in the change that saves the new material or teams, before it does.
@@ -82,6 +132,42 @@ spec fn counts_nothing_supplied(
         every at in passage.start..passage.end {
           not (left.evidence.may_count(at)
             and supplied.is_supplied_by(materials, splitting.keys_of(work.text), at, splitting))
+        }
+      }
+  }
+}
+
+// Whether every case is left with no teammate among its sources, whether or not it's changed.
+pub spec fn FairScan.spares_teams(
+  self,
+  earlier: [Suspect],
+  state: State,
+  viewer: Viewer,
+  id: Text,
+  teams: Teams,
+) -> Bool {
+  (every left in @changed { cites_no_teammate(state, viewer, id, left, teams) })
+    and every was in earlier {
+      @changed.any(left => left.work == was.work)
+        or cites_no_teammate(state, viewer, id, was, teams)
+    }
+}
+
+spec fn cites_no_teammate(
+  state: State,
+  viewer: Viewer,
+  id: Text,
+  left: Suspect,
+  teams: Teams,
+) -> Bool {
+  opaque
+  if teams.has_nobody_in_two()
+      and left.work < state.submissions.count_under((viewer.course(), id)) {
+    access.stored_work(state, viewer, id, left.work) is some(work)
+      and every passage in left.evidence.passages {
+        every source in passage.sources {
+          access.stored_work(state, viewer, id, source) is some(other)
+            and not teams.are_mates(work.student, other.student)
         }
       }
   }

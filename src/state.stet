@@ -53,6 +53,26 @@ pub data Material { title: Title, text: Text }
 // The member ids of each team that may work together. Nobody is in two.
 pub data Teams { members: List<List<Text>> }
 
+pub spec fn Teams.are_mates(self, one: Text, other: Text) -> Bool {
+  any team in @members { team.has(one) and team.has(other) }
+}
+
+pub spec fn Teams.has_nobody_in_two(self) -> Bool {
+  every i, team in @members {
+    every j, other in @members {
+      every member in team { i == j or not other.has(member) }
+    }
+  }
+}
+
+spec fn Teams.has_all_mates_of(self, earlier: Teams) -> Bool {
+  every team in earlier.members {
+    every one in team {
+      every other in team { @are_mates(one, other) }
+    }
+  }
+}
+
 // Says which team each student is in.
 pub fn Teams.numbers(self) -> Map<Text, Int> {
   claim every member, number in result { @members.get(number) is some(team) and team.has(member) }
@@ -71,6 +91,9 @@ pub fn Teams.numbers(self) -> Map<Text, Int> {
 
 // Whether every two students who were in a team of `earlier` are in the same one of these.
 pub fn Teams.keep_together(self, earlier: Teams) -> Bool {
+  claim if result { @has_all_mates_of(earlier) }
+  claim if @has_nobody_in_two() and @has_all_mates_of(earlier) { result }
+
   team_of = @numbers()
   earlier.members.all(team => {
     team.all(member => team_of.has(member) and team_of.get(member) == team_of.get(team[0]))
