@@ -1035,6 +1035,29 @@ test "whatever fails during late material, it reaches every case or none" with s
   })
 }
 
+// Adds the materials "Slide 1" and so on, for each of `from..=to`.
+fn Class.supply_slides(self, from: Int, to: Int) {
+  for n in from..=to { expect @supply("Slide {n}").status() == 204 }
+}
+
+test "an assignment that was full takes 200 more materials after the scan" with scenarios {
+  set_time_limit(2m)
+  with_server(() => {
+    class = new_class(policy: `{"panel_size":1}`)
+    class.supply_slides(1, 200)
+    for name in ["ann", "bo"] { _ = class.hand_in(class.add(name, "student"), on_pigment) }
+    class.close()
+    expect class.supply(on_pigment).text_at("error") == "full"
+    expect class.scan().int_at("cases") == 2
+
+    expect class.supply(on_pigment).status() == 204
+    expect class.group_lines() == ["ann void 0", "bo void 0"]
+    class.supply_slides(202, 400)
+    refused = class.supply("Slide 401")
+    expect refused.status() == 409 and refused.text_at("error") == "full"
+  })
+}
+
 // ## Late teams
 
 const on_hairs = "Roots draw water from the soil through many tiny hairs."
