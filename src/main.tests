@@ -1058,6 +1058,27 @@ test "an assignment that was full takes 200 more materials after the scan" with 
   })
 }
 
+test "however many materials came before the scan, each is discounted up to the 400th"
+    with scenarios {
+  set_time_limit(2m)
+  with_server(() => {
+    early = each(0, 1, 199, 200)
+    class = new_class()
+    class.supply_slides(1, early)
+    slides = List.filled_by(401, n => "Slide {n + 1}").join(". ")
+    for name in ["ann", "bo"] {
+      _ = class.hand_in(class.add(name, "student"), "{on_light}. {slides}")
+    }
+
+    class.close()
+    expect class.scan().status() == 200
+    for n in early + 1..=401 {
+      expect class.supply("Slide {n}").status() == if n <= 400 { 204 } else { 409 }
+      expect class.groups().int_at("groups.0.cases.1.shared_words") == 7 + 2 * (401 - min(n, 400))
+    }
+  })
+}
+
 // ## Late teams
 
 const on_hairs = "Roots draw water from the soil through many tiny hairs."
