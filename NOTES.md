@@ -1,15 +1,13 @@
 # Notes
 
 ## Open questions about the spec
-1. **Should an assignment take more than 200 materials?** The next is refused even after the scan, so
-   its text goes on counting, against rule 1. Late material could have an allowance of its own.
-2. **Should an administrator be able to reset a password?** A student who loses theirs after opening a
+1. **Should an administrator be able to reset a password?** A student who loses theirs after opening a
    notice can't reply or appeal, and the deadlines run on. A reset would let staff act as a student.
-3. **Should the instructor and the panel see the sources' names?** They do, even of a student whose own
+2. **Should the instructor and the panel see the sources' names?** They do, even of a student whose own
    case was dismissed. They could get "Student 1" instead.
-4. **Should staff be able to override a refused name?** A student whose account is called "the" or "-"
+3. **Should staff be able to override a refused name?** A student whose account is called "the" or "-"
    stops them from writing that to anyone else in the group. A first name alone is never caught.
-5. **Should matching cover more scripts and look-alikes?** Thai, Lao, Khmer and Burmese are only split
+4. **Should matching cover more scripts and look-alikes?** Thai, Lao, Khmer and Burmese are only split
    at spaces, so copying in them is mostly missed. Letters that only look alike don't match, such as a
    Cyrillic "е" or a simplified Chinese radical from a PDF. That can hide copying, or hide that a pasted
    question was supplied until the instructor uploads it as it was pasted.
@@ -19,6 +17,7 @@ The owner has settled these:
 - Supplied text is four words in a row from the material, or a whole shorter line of it.
 - No mail is sent. The time to appeal runs from the ruling, whether or not the student has read it.
 - A finding carries no penalty.
+- A scanned assignment takes 400 materials in all, so rule 1 doesn't reach a 401st.
 
 ## Rules that must always hold
 1. Text that my instructor supplied never counts against me, even if it's uploaded after my case began.

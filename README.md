@@ -123,9 +123,10 @@ good. An assignment's scans, materials and teams are taken one at a time, and on
 minutes gets 409 `try_again`.
 
 **Limits.** A submission or a material has up to 10,000 words in 100,000 bytes, and a message, reason
-or explanation up to 4,000 bytes. An assignment has up to 2,000 submissions and 200 materials, and a
-team up to 50 students. A case keeps its 100 longest passages, and tells the screener how many it
-left out. A passage lists its 10 earliest sources. Scanning 2,000 submissions of the largest size
+or explanation up to 4,000 bytes. An assignment has up to 2,000 submissions. It takes up to 200
+materials until the scan, and up to 400 in all after it. A team has up to 50 students. A case keeps
+its 100 longest passages, and tells the screener how many it left out. A passage lists its 10 earliest
+sources. Scanning 2,000 submissions of the largest size
 took 11 to 28 seconds, late material took about as long, and the server used up to 3.3 GB of memory.
 Different assignments may be scanned at once, and each needs its own. A case with the longest reply and
 ballots keeps 6 MB more in memory.

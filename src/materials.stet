@@ -20,7 +20,9 @@ pub fn add_routes(edit router: http.Router<Text>) {
   router.read("GET /courses/:course/assignments/:id/materials", list)
 }
 
-const max_materials = 200
+// The first is lower, so that there's always room for what was forgotten.
+const max_before_scan = 200
+const max_in_all = 400
 
 data NewMaterial is Json { title: Title, text: Document }
 data MaterialView is Json { title: Text, text: Text }
@@ -51,8 +53,9 @@ fn add_in_turn(
   database.write(request, caller, (state, tx) => {
     viewer = access.writer_for(state, tx, course)
     is_scanned = access.assignment(state, viewer, id, :set_work).phase == :scanned
-    if state.materials.count_under((course, id)) >= max_materials {
-      fail error.conflict("an assignment has at most {max_materials} materials", code: "full")
+    most = if is_scanned { max_in_all } else { max_before_scan }
+    if state.materials.count_under((course, id)) >= most {
+      fail error.conflict("an assignment has at most {most} materials", code: "full")
     }
 
     if is_scanned { fair_scan.save(edit state, viewer, id, found) }
