@@ -352,6 +352,31 @@ test "a question is supplied, though pasting it changed how its characters are e
   })
 }
 
+fn disguised(text: Str) -> Text { text.replace("e", "\u{435}").replace("o", "\u{3bf}") }
+
+test "look-alike letters don't hide copying, and are quoted as they were typed" with scenarios {
+  with_server(() => {
+    (class, _) = scan_essays([("ann", on_pigment), ("bo", disguised(on_pigment))])
+    expect class.group_lines() == ["ann screening 12, bo screening 12"]
+    expect class.tallies("ann") == [(12, 2, ["bo"])] and class.tallies("bo") == [(12, 2, ["ann"])]
+    quoted = class.screener.get(class.case_of("bo")).text_at("passages.0.text")
+    expect "{quoted}." == disguised(on_pigment)
+  })
+}
+
+test "a question is supplied, though it's pasted with look-alike letters" with scenarios {
+  with_server(() => {
+    class = new_class(policy: `{"panel_size":1}`)
+    expect class.supply(on_pigment).status() == 204
+    for name in ["ann", "bo"] {
+      _ = class.hand_in(class.add(name, "student"), disguised(on_pigment))
+    }
+
+    class.close()
+    expect class.scan().int_at("cases") == 0
+  })
+}
+
 // A closed assignment in which Ann and Bo handed in the same words.
 fn class_with_twins() -> Class {
   class = new_class()
