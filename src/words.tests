@@ -1,3 +1,5 @@
+import random
+
 fn keys(text: Str) -> List<Text> { latest.keys(text) }
 
 test "case, punctuation and spacing are ignored" {
@@ -71,6 +73,34 @@ test "a radical, a subscript digit, or a wide or narrow form reads as the usual 
   for c in every_char() {
     if c is '\u{2e80}'..='\u{2fdf}' | '₀'..='₉' | '\u{ff00}'..='\u{ffef}' {
       expect keys(in_sentences(c)) == keys(unicode.nfkc(in_sentences(c)))
+    }
+  }
+}
+
+// The letters that README.md lists, in both cases, and the Latin ones that they stand for.
+const look_alikes = "\u{430}\u{435}\u{43e}\u{440}\u{441}\u{443}\u{445}\u{456}\u{458}\u{455}\u{3bf}"
+  + "\u{410}\u{415}\u{41e}\u{420}\u{421}\u{423}\u{425}\u{406}\u{408}\u{405}\u{39f}"
+
+const originals = "aeopcyxijsoAEOPCYXIJSO"
+
+test "a text has the same words whichever letters are swapped for look-alikes" (seed: u64) {
+  var rng = random.new(seed), typed = "", swapped = ""
+  (latin, others) = (originals.char_list(), look_alikes.char_list())
+  between: List<Text> = ["", "", "", " ", "'", "b", "ß", "ж", "光", "\u{301}", "\u{308}", "\u{30c}"]
+  for _ in 0..30 {
+    (at, after) = (rng.below(latin.size), between[rng.below(between.size)])
+    typed.add("{latin[at]}{after}")
+    swapped.add("{if rng.below(2) == 0 { others[at] } else { latin[at] }}{after}")
+  }
+
+  expect keys(swapped) == keys(typed) and keys(unicode.nfc(swapped)) == keys(typed)
+}
+
+test "no other letter is taken for a Latin one" {
+  for c in every_char() {
+    earlier = Splitting.second.keys("{c}")
+    if not unicode.nfd(earlier.join("")).chars.any(part => look_alikes.contains("{part}")) {
+      expect keys("{c}").map(key => unicode.nfc(key)) == earlier.map(key => unicode.nfc(key))
     }
   }
 }
