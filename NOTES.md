@@ -7,16 +7,13 @@
    case was dismissed. They could get "Student 1" instead.
 3. **Should staff be able to override a refused name?** A student whose account is called "the" or "-"
    stops them from writing that to anyone else in the group. A first name alone is never caught.
-4. **Should matching cover more scripts and look-alikes?** Thai, Lao, Khmer and Burmese are only split
-   at spaces, so copying in them is mostly missed. Letters that only look alike don't match, such as a
-   Cyrillic "е" or a simplified Chinese radical from a PDF. That can hide copying, or hide that a pasted
-   question was supplied until the instructor uploads it as it was pasted.
 
 The owner has settled these:
 - No panel rules until the student has opened the notice, so a student can stall a case by ignoring it.
 - Supplied text is four words in a row from the material, or a whole shorter line of it.
 - No mail is sent. The time to appeal runs from the ruling, whether or not the student has read it.
 - A finding carries no penalty.
+- Matching covers no more look-alikes or scripts than README.md lists.
 - A scanned assignment takes 400 materials in all, so rule 1 doesn't reach a 401st.
 
 ## Rules that must always hold
@@ -44,5 +41,7 @@ The owner has settled these:
 - Cases that got late material under an older release go by the fair scan once their assignment next
   gets some, whatever its text, or a late team that brings someone new together.
 - An assignment that was scanned with the first rules for words keeps them. There, a question that was
-  pasted with radicals, subscripts or separate voicing marks has to be uploaded in that form too.
+  pasted with radicals, subscripts or separate voicing marks has to be uploaded in that form too. So does
+  one with look-alike letters, if it was scanned with the first rules or the second.
+- A refused name is looked for in its own letters, and not in their look-alikes.
 - An account can't be renamed or deleted, and its password can't be changed or reset.

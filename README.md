@@ -43,7 +43,11 @@ call $bo GET $case | jq .ruling
 - Words are compared without case, punctuation or invisible characters. Each Chinese or Japanese
   character is a word. An accent or a voicing mark may be composed or apart, and a wide or narrow
   form, a Kangxi radical or a subscript digit is the usual character. An assignment keeps the rules
-  for splitting words that it was scanned with.
+  for words that it was scanned with.
+- The Cyrillic а е о р с у х і ј ѕ are the Latin a e o p c y x i j s, and the Greek ο is o, in either
+  case and with any accent. Passages are still quoted as they were typed. Other look-alikes don't
+  match. Thai, Lao, Khmer and Burmese are only split at spaces and punctuation, so copying in them is
+  mostly missed.
 - A word is **supplied** if it's among four in a row from the instructor's material, or in a shorter
   line of the material that appears whole. Any of Unicode's line breaks ends a line. Supplied words
   are taken out before matching.

@@ -165,6 +165,8 @@ const close_names: List<Text> = [
   "i\u{307}pek",
   "σας",
   "σασ",
+  "coco",
+  "\u{441}\u{43e}\u{441}\u{43e}",
   "a b",
   "a%20b",
   "@ann",
@@ -196,7 +198,7 @@ test "whoever can sign up can be enrolled, and their name means them on every ro
       expect class.hand_in(student, "More").status() == 403
     }
 
-    expect joined == 17
+    expect joined == 19
   })
 }
 

@@ -5,15 +5,16 @@ import ./hearing { Case }
 import ./matching
 import ./policy { Policy }
 import ./state { Assignment, CaseFile, Seat, Submission }
+import ./words { Splitting }
 
 // The first splitting has nine words here, and the second has seven.
 const formula = "CO₂ and H₂O make C₆H₁₂ in leaves"
 
-// What a release from before the second splitting saved, when two students handed in that text.
-fn scanned_long_ago() -> State {
-  var state = State {}, scan = matching.Scan([], 5, :first)
+// What an older release saved, when two students handed in that text.
+fn scanned_long_ago(scanned_with: Splitting) -> State {
+  var state = State {}, scan = matching.Scan([], 5, scanned_with)
   policy = Policy { shortest_match: 5 }
-  assignment = Assignment { title: "Essay", policy, phase: :scanned }
+  assignment = Assignment { title: "Essay", policy, phase: :scanned, scanned_with }
   state.assignments.insert(("botany", "essay"), Private("botany", assignment))
   state.seats.insert(("botany", "ivy"), Seat { name: "ivy", role: :instructor })
   state.seats.insert(("botany", "sam"), Seat { name: "sam", role: :screener })
@@ -44,12 +45,22 @@ fn bos_passages(state: State) -> List<(Text, Int)> {
   view.passages.map(passage => (passage.text, passage.words))
 }
 
+fn supply_late(edit state: State, material: Text) {
+  ivy = viewer_named(state, "ivy")
+  fair_scan.save(edit state, ivy, "essay", scan_again(state, ivy, "essay", material))
+}
+
 test "an older case is shown and revised by the words that its scan had" {
-  var state = scanned_long_ago()
+  var state = scanned_long_ago(:first)
   expect bos_passages(state) == [(formula, 9)]
 
-  ivy = viewer_named(state, "ivy")
-  fair = scan_again(state, ivy, "essay", "H₂O") else panic("it was scanned")
-  for left in fair.changed { access.revise_case(edit state, ivy, "essay", left) }
+  supply_late(edit state, "H₂O")
   expect bos_passages(state) == [(formula, 7)]
+}
+
+test "look-alike letters match only in an assignment that was scanned with them" {
+  (splitting, words_left) = each((Splitting.first, 9), (Splitting.second, 7), (Splitting.third, 6))
+  var state = scanned_long_ago(splitting)
+  supply_late(edit state, "l\u{435}\u{430}v\u{435}\u{455}")
+  expect bos_passages(state) == [(formula, words_left)]
 }

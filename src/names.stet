@@ -1,6 +1,9 @@
 // Notices when something that's written to a student names another.
 import unicode
-import ./words
+import ./words { Splitting }
+
+// Later versions take look-alike letters for Latin ones, which would confuse two accounts' names.
+const splitting = Splitting.second
 
 // Whether one of these account names is in the text, whole. So "bo.diaz" is found in "Bo Diaz's
 // essay", but not in "Bo's essay" or in "Jimbo Diaz".
@@ -47,7 +50,7 @@ const seam = "\u{1f}"
 fn pieces_of(text: Str) -> List<Piece> {
   marked = with_seams(text)
   var pieces = List<Piece>(), done = 0
-  for word in take words.latest.split(marked) {
+  for word in take splitting.split(marked) {
     is_attached = marked[done..word.start] == seam
     done = word.end
     pieces.push(Piece { key: take word.key, is_attached })
@@ -59,7 +62,7 @@ fn pieces_of(text: Str) -> List<Piece> {
 fn with_seams(text: Str) -> Text {
   var marked = "", has_ended = false
   for c in unicode.nfc(text).chars {
-    kind = words.latest.kind_of(c)
+    kind = splitting.kind_of(c)
     if kind is :joiner {
       has_ended = true
       continue

@@ -61,3 +61,9 @@ test "a name is found wherever a reader would see it" {
 test "a name isn't found inside a word, or across two" {
   expect not has_any(each("Joanna's", "annals", "Ann a", "an\u{ad}nals", "anna\u{301}"), ["anna"])
 }
+
+test "a name isn't taken for another that only looks like it" {
+  (latin, cyrillic) = ("coco", "\u{441}\u{43e}\u{441}\u{43e}")
+  expect has_any("Dear {cyrillic}", [cyrillic])
+  expect not has_any("Dear {latin}", [cyrillic]) and not has_any("Dear {cyrillic}", [latin])
+}

@@ -1,11 +1,12 @@
 // Splits text into the words that are compared.
 import unicode
 
-// A version of the rules for where words start and end. Saved cases refer to words by position, so
-// an assignment keeps the version that it was scanned with. To change the rules, add a version.
-pub type Splitting = first | second
+// A version of the rules for where words start and end, and which are the same. Saved cases refer
+// to words by position, so an assignment keeps the version that it was scanned with. To change the
+// rules, add a version.
+pub type Splitting = first | second | third
 
-pub const latest = Splitting.second
+pub const latest = Splitting.third
 
 // A word is the bytes `start..end` of its text. Two words match if they have the same `key`.
 pub data Word { start: Size, end: Size, key: Text }
@@ -20,7 +21,7 @@ pub type CharKind =
 pub fn Splitting.kind_of(self, c: Char) -> CharKind {
   match self {
     :first => first_kind_of(c)
-    :second => second_kind_of(c)
+    :second | :third => second_kind_of(c)
   }
 }
 
@@ -60,10 +61,37 @@ fn Splitting.word_at(self, text: Str, start: Size, end: Size) -> Word {
   key = if spelling.is_ascii() {
     spelling.lower_ascii()
   } else {
-    unicode.fold_full(unicode.nfkc(spelling))
+    folded = unicode.fold_full(unicode.nfkc(spelling))
+    match self {
+      :first | :second => folded
+      :third => without_look_alikes(folded)
+    }
   }
 
   Word { start, end, key }
+}
+
+// Accents are taken off and put back, so that a look-alike reads the same with one.
+fn without_look_alikes(folded: Str) -> Text {
+  var plain = ""
+  for c in unicode.nfd(folded).chars { plain.push_char(latin_twin(c) else c) }
+  unicode.nfc(plain)
+}
+
+// The last is Greek, and the others are Cyrillic.
+table latin_twin(lowercase: Char) -> Char? {
+  '\u{430}' => 'a'
+  '\u{435}' => 'e'
+  '\u{43e}' => 'o'
+  '\u{440}' => 'p'
+  '\u{441}' => 'c'
+  '\u{443}' => 'y'
+  '\u{445}' => 'x'
+  '\u{456}' => 'i'
+  '\u{458}' => 'j'
+  '\u{455}' => 's'
+  '\u{3bf}' => 'o'
+  else      => none
 }
 
 // Whether each word is some of the text's bytes, and comes after those before it.

@@ -56,7 +56,7 @@ test "words start and end where they did, next to any character" {
 
   expect digest == match splitting {
     :first => 14_733_017_528_398_508_732
-    :second => 5_321_413_330_627_994_380
+    :second | :third => 5_321_413_330_627_994_380
   }
 }
 
