@@ -644,6 +644,24 @@ test "a notice or a reason can't name another student in the group" with scenari
   })
 }
 
+// Expects a refusal for naming a student, and returns its message.
+fn naming_message(refused: Reply) -> Text {
+  expect refused.status() == 400 and refused.text_at("error") == "names_a_student"
+  refused.text_at("message")
+}
+
+test "a refusal says that Don's name is in don't" with scenarios {
+  with_server(() => {
+    (class, students) = scan_copies(["bo", "don"])
+    (bo, bos_case, pat) = (students[0], class.case_of("bo"), class.add("pat", "panelist"))
+    expect naming_message(class.notify(bos_case, [0], "We don't assume guilt.")).contains("don")
+    expect class.notify(bos_case, [0], "We assume no guilt.").status() == 200
+    expect bo.post("{bos_case}/open", "").status() == 200
+      and deny(bo, bos_case, [0]).status() == 200
+    expect naming_message(vote(pat, bos_case, [0], [], "I don't believe it.")).contains("don")
+  })
+}
+
 // Takes a step of Bo's case, and returns whether the server accepted it.
 fn Affair.accepts(self, step: Step, panel: [TestClient]) -> Bool {
   reply = match step {
