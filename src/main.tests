@@ -662,6 +662,46 @@ test "a refusal says that Don's name is in don't" with scenarios {
   })
 }
 
+// An account's name, and a sentence that has it.
+const namings: List<(Text, Text)> = [
+  ("ann.lee", "It's ANN LEE's essay."),
+  ("obrien", "Ask O'Brien."),
+  ("Zed", "zed had it first."),
+  ("jos\u{e9}", "See Jose\u{301}."),
+  ("김철수", "김철수가 먼저 냈습니다."),
+  ("__", "It's what __ wrote."),
+]
+
+test "every refusal gives the account's name that was written, and no other" with scenarios {
+  with_server(() => {
+    others = namings.map(((name, _)) => name)
+    (class, students) = scan_copies(others + ["bo"])
+    (bo, bos_case) = (students[others.size], class.case_of("bo"))
+    panel = List.filled_by(2, n => class.add("pat{n}", "panelist"))
+    for step in 0..3 {
+      for (name, text) in namings {
+        message = naming_message(
+          if step == 0 {
+            class.notify(bos_case, [0], text)
+          } else {
+            vote(panel[step - 1], bos_case, [0], [], text)
+          }
+        )
+        expect others.filter(other => message.contains(other)) == [name]
+
+        // A student can't use it to guess who's in their group.
+        expect vote(bo, bos_case, [0], [], text).body == vote(bo, bos_case, [0], []).body
+      }
+
+      if step == 0 { class.bring_to_hearing(bo, bos_case, [0]) }
+      if step == 1 {
+        expect vote(panel[0], bos_case, [0], []).status() == 200
+        expect appeal_against(bo, bos_case, [0]).status() == 200
+      }
+    }
+  })
+}
+
 // Takes a step of Bo's case, and returns whether the server accepted it.
 fn Affair.accepts(self, step: Step, panel: [TestClient]) -> Bool {
   reply = match step {
