@@ -5,14 +5,13 @@
    notice can't reply or appeal, and the deadlines run on. A reset would let staff act as a student.
 2. **Should the instructor and the panel see the sources' names?** They do, even of a student whose own
    case was dismissed. They could get "Student 1" instead.
-3. **Should staff be able to override a refused name?** A student whose account is called "the" or "-"
-   stops them from writing that to anyone else in the group. A first name alone is never caught.
 
 The owner has settled these:
 - No panel rules until the student has opened the notice, so a student can stall a case by ignoring it.
 - Supplied text is four words in a row from the material, or a whole shorter line of it.
 - No mail is sent. The time to appeal runs from the ruling, whether or not the student has read it.
 - A finding carries no penalty.
+- Staff can't override a refused name, even if it's an ordinary word such as "don" or "the".
 - Matching covers no more look-alikes or scripts than README.md lists.
 - A scanned assignment takes 400 materials in all, so rule 1 doesn't reach a 401st.
 

@@ -88,8 +88,9 @@ scan**, which is the scan as it would have been with all the material and the te
 A finding is `upheld`, `cleared`, `overturned` or `set_aside`. Screeners see every case, a student
 sees their own once it has a notice, and panelists see those that have reached a hearing. A notice's
 message or a vote's reason is refused if it has the whole account name of another student in the
-group, even one that has since split, or of anyone who has been one of the case's sources. That can't
-catch a first name or a description, so staff still have to take care.
+group, even one that has since split, or of anyone who has been one of the case's sources. The `message`
+of that `names_a_student` error has a name that was found. It can't catch a first name or a
+description, so staff still have to take care.
 
 ## Routes
 

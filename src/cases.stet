@@ -15,6 +15,10 @@ import ./paging { Listing, PageSize }
 import ./state { CaseFile, database, State }
 
 pub fn add_routes(edit router: http.Router<Text>) {
+  router.with_errors(with_the_name, group => add_case_routes(edit group))
+}
+
+fn add_case_routes(edit router: http.Router<Text>) {
   router.read("GET /courses/:course/cases", list)
   router.read("GET /courses/:course/cases/:id", show)
   router.write("POST /courses/:course/cases/:id/notice", notify)
@@ -118,15 +122,29 @@ pub fn after_step(
   viewer.permit(action)
   var file = access.case_file(state, viewer, id, tx.now)
   step(edit file.case) catch refusal { fail explain(refusal) }
-  if not told.is_empty() and names.has_any(told, access.related_names(state, viewer, file)) {
-    fail error.bad_request(
-      "the student will read this, and it names another",
-      code: "names_a_student",
-    )
+  if not told.is_empty()
+      and names.find_any(told, access.related_names(state, viewer, file)) is some(name) {
+    fail names_a_student(name)
   }
 
   view = case_view.of(state, viewer, id, file, tx.now)
   (file, view)
+}
+
+// An error's own message is logged, so the name goes beside it until `with_the_name` responds.
+fn names_a_student(name: Text) -> error.Error {
+  refusal =
+    error.bad_request("the student will read this, and it names another", code: "names_a_student")
+  error.with_sentence(refusal, `the student will read this, and it names another: {name}`, [
+    ("name", name),
+  ])
+}
+
+fn with_the_name(_request: Request, failure: error.Error) -> Response {
+  if failure.client_code() != "names_a_student" { fail failure }
+  (sentence, values) = failure.sentence() else panic("`names_a_student` gives it one")
+  message = sentence.replace(`{name}`, values[0].1)
+  http.json(400, json.object().put("error", failure.client_code()).put("message", message).finish())
 }
 
 fn explain(refusal: Refusal) -> error.Error {

@@ -5,35 +5,40 @@ import ./words { Splitting }
 // Later versions take look-alike letters for Latin ones, which would confuse two accounts' names.
 const splitting = Splitting.second
 
-// Whether one of these account names is in the text, whole. So "bo.diaz" is found in "Bo Diaz's
+// Returns one of these account names that's in the text, whole. So "bo.diaz" is found in "Bo Diaz's
 // essay", but not in "Bo's essay" or in "Jimbo Diaz".
-pub fn has_any(text: Str, names: [Text]) -> Bool {
-  var spellings = List<Text>()
+pub fn find_any(text: Str, names: [Text]) -> Text? {
+  var by_spelling = Map<Text, Text>()
   for name in names {
     spelling = spelling_of(pieces_of(name))
     if not spelling.is_empty() {
-      spellings.push(spelling)
+      by_spelling[spelling] = name
     } else if text.contains(name) {
-      return true
+      return name
     }
   }
 
-  spellings.sort()
-  pieces = pieces_of(text)
-  any start in 0..pieces.size { completes_any(spellings, "", pieces[start..]) }
+  (spellings, pieces) = (by_spelling.keys().sorted(), pieces_of(text))
+  for start in 0..pieces.size {
+    if completion(spellings, "", pieces[start..]) is some(found) {
+      return by_spelling.get(found) else panic("each spelling is a name's")
+    }
+  }
+
+  none
 }
 
-// Whether `begun` and then one or more of the first pieces make one of these sorted spellings. A
+// Returns one of these sorted spellings that's `begun` and then one or more of the first pieces. A
 // group may have thousands of names, so they're all searched at once.
-fn completes_any(spellings: [Text], begun: Str, pieces: [Piece]) -> Bool {
+fn completion(spellings: [Text], begun: Str, pieces: [Piece]) -> Text? {
   spelled = begun + pieces[0].key
-  nearest = spellings.get(spellings.partition_point(each => each < spelled)) else return false
-  if nearest == spelled { return true }
-  if not nearest.starts_with(spelled) or pieces.size == 1 { return false }
+  nearest = try spellings.get(spellings.partition_point(each => each < spelled))
+  if nearest == spelled { return spelled }
+  if not nearest.starts_with(spelled) or pieces.size == 1 { return none }
 
   // allow(may-not-terminate): each call spells more of an account's name, which is short
-  completes_any(spellings, "{spelled} ", pieces[1..])
-    or (pieces[1].is_attached and completes_any(spellings, spelled, pieces[1..]))
+  if completion(spellings, "{spelled} ", pieces[1..]) is some(found) { return found }
+  if pieces[1].is_attached { completion(spellings, spelled, pieces[1..]) } else { none }
 }
 
 // A word, or a part of one at which a name may begin or end. "O'Brien's" has three, and the last

@@ -1,3 +1,5 @@
+fn has_any(text: Str, names: [Text]) -> Bool { find_any(text, names) is not none }
+
 test "a name is found however it's punctuated or capitalized" {
   text = each("bo.diaz", "See BO DIAZ.", "Bo Diaz's essay", "Bo\nDiaz\u{2019}s", "as O'Brien says")
   expect has_any(text, ["obrien", "bo.diaz"])
@@ -51,7 +53,7 @@ test "a name is found wherever a reader would see it" {
     for lead_in in lead_ins {
       for ending in endings {
         text = "{lead_in}{written}{ending}"
-        expect has_any(text, [name]) and has_any(text, others + [name])
+        expect find_any(text, [name]) == name and find_any(text, others + [name]) == name
         expect not has_any(text, others.filter(other => other != name))
       }
     }
