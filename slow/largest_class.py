@@ -22,6 +22,11 @@ def shared_in_pairs(student):
     return nothing_shared(student // 2)
 
 
+def look_alikes_in_pairs(student):
+    """Every word has a Cyrillic letter, so none is read by the quick way for ASCII."""
+    return " ".join(f"{student // 2:03x}\u0441{at:04}" for at in range(10_000))
+
+
 def timed(label, *request):
     began = time.monotonic()
     reply = call(*request)
@@ -35,8 +40,8 @@ def try_assignment(course, panelist, students, write, expected):
     for n in range(198):
         material = {"title": "Reading", "text": nothing_shared(STUDENTS + n)}
         call(course.instructor, "POST", f"{assignment}/materials", material)
-    teams = [[f"student{n}" for n in range(first, STUDENTS, 40)] for first in range(40)]
-    timed("teams", course.instructor, "PUT", f"{assignment}/teams", {"teams": teams})
+    halves = [[f"student{n}" for n in range(first, STUDENTS, 80)] for first in range(80)]
+    timed("teams", course.instructor, "PUT", f"{assignment}/teams", {"teams": halves})
     for n, student in enumerate(students):
         call(student, "POST", f"{assignment}/submissions", {"text": write(n)})
     call(course.instructor, "POST", f"{assignment}/close")
@@ -56,6 +61,15 @@ def try_assignment(course, panelist, students, write, expected):
         call(student, "POST", f"{case}/reply", {"answers": answers})
         votes = [{"passage": id, "verdict": "copied", "reason": statement} for id in ids]
         timed("ballot", panelist, "POST", f"{case}/ballots", {"votes": votes})
+
+    # These are the largest teams, and each joins two of the earlier ones.
+    teams = [halves[first] + halves[first + 1] for first in range(2, 78, 2)]
+    teams += [halves[0] + halves[78], halves[1] + halves[79]]
+    timed("late teams", course.instructor, "PUT", f"{assignment}/teams", {"teams": teams})
+    timed("the same teams", course.instructor, "PUT", f"{assignment}/teams", {"teams": teams})
+    groups = timed("groups", course.screener, "GET", f"{assignment}/groups")["groups"]
+    void = [case for group in groups for case in group["cases"] if case["stage"] == "void"]
+    assert len(void) == (1_900 if expected["groups"] > 1 else 0)
 
     # The first takes a word from each of a case's passages, and the second nearly all that's left.
     for text, share in [("\n".join(write(0).split()[::100]), "a little"), (write(0), "the rest")]:
@@ -85,6 +99,7 @@ def main():
         try_assignment(course, panelist, students, nothing_shared, {"cases": 0, "groups": 0})
         pairs = {"cases": STUDENTS, "groups": STUDENTS // 2}
         try_assignment(course, panelist, students, shared_in_pairs, pairs)
+        try_assignment(course, panelist, students, look_alikes_in_pairs, pairs)
     finally:
         server.kill()
 

@@ -1,7 +1,8 @@
 #!/usr/bin/env python3
-"""Adds late material to an assignment whose cases all have the longest reply and ballots.
+"""Adds a late team, and materials up to the 400th, to an assignment with the longest records.
 
-Each record is about 6 MB, so together they're more than one change may save.
+Every case has the longest reply and ballots. Each is about 6 MB, so together they're more than one
+change may save.
 
 Run it in an empty folder, with the built server in $PROGRAM and a free port in $PORT.
 """
@@ -48,6 +49,12 @@ def main():
         students = [course.enroll(f"student{n}", "student") for n in range(STUDENTS)]
         for n, student in enumerate(students):
             call(student, "POST", f"{assignment}/submissions", {"text": essay(n)})
+
+        def add_slides(numbers):
+            for n in numbers:
+                call(course.instructor, "POST", f"{assignment}/materials", {"title": "Slide", "text": f"Slide {n}"})
+
+        add_slides(range(200))
         call(course.instructor, "POST", f"{assignment}/close")
         call(course.instructor, "POST", f"{assignment}/scan")
         (group,) = call(course.screener, "GET", f"{assignment}/groups")["groups"]
@@ -64,6 +71,15 @@ def main():
                 assert call(student, "GET", case)["ruling"]["copied_words"] == count
 
         expect_copied_words(9_900)
+
+        # Each passage's sources change, but someone outside the team still has all of it.
+        teams = [[f"student{n}" for n in range(first, min(first + 50, STUDENTS))] for first in (0, 50, 100)]
+        timed("late teams", course.instructor, "PUT", f"{assignment}/teams", {"teams": teams})
+        expect_copied_words(9_900)
+        sources = call(course.screener, "GET", cases[0])["passages"][0]["sources"]
+        assert [source["student"] for source in sources] == [f"student{n}" for n in range(50, 60)]
+
+        add_slides(range(200, 398))
         for text, left in [("word00000", 9_899), (essay(0), 0)]:
             late = {"title": "Late", "text": text}
             timed("late material", course.instructor, "POST", f"{assignment}/materials", late)

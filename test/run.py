@@ -128,6 +128,10 @@ def main():
         ended = call(course.instructor, "GET", case)
         assert (ended["stage"], ended["ruling"]["copied_words"]) == ("final", 989)
 
+        call(course.instructor, "PUT", f"{assignment}/teams", {"teams": [[f"student{n}" for n in range(12)]]})
+        ended = call(student, "GET", case)
+        assert (ended["stage"], ended["ruling"]["copied_words"]) == ("void", 0)
+
         send_longest_bodies(course, students[:2], panelists[0])
 
         server.terminate()
