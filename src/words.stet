@@ -73,10 +73,15 @@ fn Splitting.word_at(self, text: Str, start: Size, end: Size) -> Word {
 
 // Accents are taken off and put back, so that a look-alike reads the same with one.
 fn without_look_alikes(folded: Str) -> Text {
+  // Without this, Korean takes over twice as long to read.
+  if not folded.chars.any(c => is_greek_or_cyrillic(c)) { return unicode.nfc(folded) }
+
   var plain = ""
   for c in unicode.nfd(folded).chars { plain.push_char(latin_twin(c) else c) }
   unicode.nfc(plain)
 }
+
+fn is_greek_or_cyrillic(c: Char) -> Bool { c is '\u{370}'..='\u{4ff}' | '\u{1f00}'..='\u{1fff}' }
 
 // The last is Greek, and the others are Cyrillic.
 table latin_twin(lowercase: Char) -> Char? {

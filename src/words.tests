@@ -96,10 +96,15 @@ test "a text has the same words whichever letters are swapped for look-alikes" (
   expect keys(swapped) == keys(typed) and keys(unicode.nfc(swapped)) == keys(typed)
 }
 
-test "no other letter is taken for a Latin one" {
+fn has_look_alike(found: [Text]) -> Bool {
+  unicode.nfd(found.join("")).chars.any(part => look_alikes.contains("{part}"))
+}
+
+test "no look-alike is left in any character, and no other letter is taken for a Latin one" {
   for c in every_char() {
+    expect not has_look_alike(keys("{c}"))
     earlier = Splitting.second.keys("{c}")
-    if not unicode.nfd(earlier.join("")).chars.any(part => look_alikes.contains("{part}")) {
+    if not has_look_alike(earlier) {
       expect keys("{c}").map(key => unicode.nfc(key)) == earlier.map(key => unicode.nfc(key))
     }
   }
