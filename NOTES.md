@@ -1,16 +1,21 @@
 # Notes
 
 ## Open questions about the spec
-1. **Should an administrator be able to reset a password?** A student who loses theirs after opening a
-   notice can't reply or appeal, and the deadlines run on. A reset would let staff act as a student.
-2. **Should the instructor and the panel see the sources' names?** They do, even of a student whose own
-   case was dismissed. They could get "Student 1" instead.
+1. **Should a refused name be found in look-alike letters too?** It isn't, because accounts are told
+   apart as before. So staff can write "coco" to a student whose source is the Cyrillic "сосо".
+2. **Should there be a way to take back a late team?** One that's recorded by mistake sets findings
+   aside for good, since a team can't be split and a word that has stopped counting never counts again.
 
 The owner has settled these:
 - No panel rules until the student has opened the notice, so a student can stall a case by ignoring it.
 - Supplied text is four words in a row from the material, or a whole shorter line of it.
 - No mail is sent. The time to appeal runs from the ruling, whether or not the student has read it.
 - A finding carries no penalty.
+- No password is reset, even if a student's deadlines are running.
+- The instructor and the panel see the sources' names.
+- Three rules may stay checked or tested: each step is taken by the right person, a case begins blank,
+  and nobody is in two teams.
+- Different assignments may be scanned at once.
 - Staff can't override a refused name, even if it's an ordinary word such as "don" or "the".
 - Matching covers no more look-alikes or scripts than README.md lists.
 - A scanned assignment takes 400 materials in all, so rule 1 doesn't reach a 401st.
@@ -40,7 +45,6 @@ The owner has settled these:
 - Cases that got late material under an older release go by the fair scan once their assignment next
   gets some, whatever its text, or a late team that brings someone new together.
 - An assignment that was scanned with the first rules for words keeps them. There, a question that was
-  pasted with radicals, subscripts or separate voicing marks has to be uploaded in that form too. So does
-  one with look-alike letters, if it was scanned with the first rules or the second.
-- A refused name is looked for in its own letters, and not in their look-alikes.
-- An account can't be renamed or deleted, and its password can't be changed or reset.
+  pasted with radicals, subscripts or separate voicing marks has to be uploaded in that form too. So
+  does one with look-alike letters, if it was scanned with the first rules or the second.
+- An account can't be renamed or deleted, and its password can't be changed.

@@ -88,8 +88,8 @@ scan**, which is the scan as it would have been with all the material and the te
 A finding is `upheld`, `cleared`, `overturned` or `set_aside`. Screeners see every case, a student
 sees their own once it has a notice, and panelists see those that have reached a hearing. A notice's
 message or a vote's reason is refused if it has the whole account name of another student in the
-group, even one that has since split, or of anyone who has been one of the case's sources. The `message`
-of that `names_a_student` error has a name that was found. It can't catch a first name or a
+group, even one that has since split, or of anyone who has been one of the case's sources. The
+`message` of that `names_a_student` error has a name that was found. It can't catch a first name or a
 description, so staff still have to take care.
 
 ## Routes
@@ -131,10 +131,10 @@ minutes gets 409 `try_again`.
 or explanation up to 4,000 bytes. An assignment has up to 2,000 submissions. It takes up to 200
 materials until the scan, and up to 400 in all after it. A team has up to 50 students. A case keeps
 its 100 longest passages, and tells the screener how many it left out. A passage lists its 10 earliest
-sources. Scanning 2,000 submissions of the largest size
-took 11 to 28 seconds, late material took about as long, and the server used up to 3.3 GB of memory.
-Different assignments may be scanned at once, and each needs its own. A case with the longest reply and
-ballots keeps 6 MB more in memory.
+sources. Scanning 2,000 submissions of the largest size took 18 to 45 seconds with nearly 400 of the
+largest materials, late material or a late team took about as long, and the server used up to 3.8 GB
+of memory. Different assignments may be scanned at once, and each needs its own. A case with the
+longest reply and ballots keeps 6 MB more in memory.
 
 ## What's proved, and what's tested
 
@@ -212,6 +212,6 @@ courses apart, finding an account by its name, that a repeated step saves nothin
 requests, and recovery from a crash. The scan, the fair scan and a case's steps are each compared with
 a plain version. Two searches send generated requests, and between them save every step of a case.
 test/run.py takes the largest case and the longest bodies through the built server, and
-slow/largest_class.py the largest assignment. test/repeated_scans.py measures one scan that's asked
-for many times. slow/longest_records.py adds late material to 120 cases with the longest replies and
-ballots.
+slow/largest_class.py the largest assignment, with 200 materials. test/repeated_scans.py measures one
+scan that's asked for many times. slow/longest_records.py adds a late team and the 400th material to
+120 cases with the longest replies and ballots.
