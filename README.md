@@ -151,9 +151,9 @@ the same. The words are proved to be in order and apart, and the rest of that is
   Finding every match, keeping the longest passages, listing all the earliest sources, `found_in`
   and saving what the matcher found are only tested.
 - A source is never in the student's team. A student who's in a team is scanned as a member of one
-  that lists them. That nobody is in two is only tested. Given that, the fair scan for a late team
-  leaves no case with a teammate as a source, and teams count as split exactly if two students who
-  were together no longer are. That each late team gets a fair scan is only tested.
+  that lists them. That nobody is in two is only tested. Given that, a fair scan leaves no case with
+  a teammate as a source, and teams count as split exactly if two students who were together no
+  longer are. That each late team gets a fair scan is only tested.
 - After the fair scan, a word that still counts isn't supplied by any material, old or new, and is in
   one of that scan's matches. Every source shares a match that covers such a word. Given the matches,
   no other word stops counting. Listing the cases and saving the result for each are only tested.

@@ -132,6 +132,16 @@ fn scan_again(state: State, viewer: Viewer, id: Text, teams: Teams) -> FairScan?
     found.spares_teams(access.suspects(state, viewer, id), state, viewer, id, teams)
   }
 
+  claim if succeeds and result is some(found) {
+    found.discounts(
+      access.suspects(state, viewer, id),
+      state,
+      viewer,
+      id,
+      access.material_texts(state, viewer, id),
+    )
+  }
+
   if access.assignment(state, viewer, id, :set_work).phase != :scanned { return none }
   earlier = access.teams(state, viewer, id)
   if not teams.keep_together(earlier) or earlier.keep_together(teams) { return none }

@@ -78,6 +78,16 @@ fn scan_again(state: State, viewer: Viewer, id: Text, material: Text) -> FairSca
     )
   }
 
+  claim if succeeds and result is some(found) {
+    found.spares_teams(
+      access.suspects(state, viewer, id),
+      state,
+      viewer,
+      id,
+      access.teams(state, viewer, id),
+    )
+  }
+
   if access.assignment(state, viewer, id, :set_work).phase != :scanned { return none }
   materials = access.material_texts(state, viewer, id) + [material]
   fair_scan.run(state, viewer, id, materials, access.teams(state, viewer, id))

@@ -127,6 +127,9 @@ fn find_cases(state: State, viewer: Viewer, id: Text) -> List<CaseFile> {
     }
   }
 
+  // It goes by the teams that are stored.
+  claim before read_work(_, _, _, _, given) { given == access.teams(state, viewer, id) }
+
   policy = ready_to_scan(state, viewer, id).policy
   (materials, teams) = (access.material_texts(state, viewer, id), access.teams(state, viewer, id))
   (comparison, students) = read_work(state, viewer, id, materials, teams)
