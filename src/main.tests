@@ -1266,6 +1266,16 @@ test "after the scan, a team can grow but can't be split" with scenarios {
   })
 }
 
+test "a student who has left the course can stay in a team, or join a late one" with scenarios {
+  with_server(() => {
+    (class, _) = scan_copies(["ann", "bo", "cy"], [["ann", "bo"]])
+    expect class.admin.delete("{class.course}/people/{each("bo", "cy")}").status() == 204
+    expect class.set_teams([["ann", "cy"]]).text_at("error") == "splits_team"
+    expect class.set_teams([["ann", "bo", "cy"]]).status() == 204
+    expect class.group_lines() == ["ann void 0", "bo void 0", "cy void 0"]
+  })
+}
+
 test "a late team makes room for a source that wasn't among the earliest ten" with scenarios {
   with_server(() => {
     names = List.filled_by(12, n => "s{(n + 1).zero_pad(2)}")
