@@ -131,7 +131,7 @@ minutes gets 409 `try_again`.
 or explanation up to 4,000 bytes. An assignment has up to 2,000 submissions. It takes up to 200
 materials until the scan, and up to 400 in all after it. A team has up to 50 students. A case keeps
 its 100 longest passages, and tells the screener how many it left out. A passage lists its 10 earliest
-sources. Scanning 2,000 submissions of the largest size took 18 to 45 seconds with nearly 400 of the
+sources. Scanning 2,000 submissions of the largest size took 13 to 45 seconds with nearly 400 of the
 largest materials, late material or a late team took about as long, and the server used up to 3.8 GB
 of memory. Different assignments may be scanned at once, and each needs its own. A case with the
 longest reply and ballots keeps 6 MB more in memory.
