@@ -1,10 +1,11 @@
 # Notes
 
 ## Open questions about the spec
-1. **Should a refused name be found in look-alike letters too?** It isn't, because accounts are told
-   apart as before. So staff can write "coco" to a student whose source is the Cyrillic "сосо".
-2. **Should there be a way to take back a late team?** One that's recorded by mistake sets findings
-   aside for good, since a team can't be split and a word that has stopped counting never counts again.
+1. **Should an earlier source's course be refused in a notice or a ballot, as its name is?** It isn't.
+   The server never shows a student the course, but staff could write its title or its id to them.
+2. **Should someone who's staff in one course and a student in another see earlier sources' names?**
+   They do, since only their role in the case's course counts. So a panelist may see a former
+   classmate's name, or rule on a case whose source is their own earlier work.
 
 The owner has settled these:
 - No panel rules until the student has opened the notice, so a student can stall a case by ignoring it.
@@ -19,6 +20,8 @@ The owner has settled these:
 - Staff can't override a refused name, even if it's an ordinary word such as "don" or "the".
 - Matching covers no more look-alikes or scripts than README.md lists.
 - A scanned assignment takes 400 materials in all, so rule 1 doesn't reach a 401st.
+- Refused names aren't sought in look-alike letters.
+- A late team can't be taken back.
 
 ## Rules that must always hold
 1. Text that my instructor supplied never counts against me, even if it's uploaded after my case began.
@@ -32,6 +35,11 @@ The owner has settled these:
 8. No word counts against me, and nobody is given as my source or grouped with me, only because we
    both used the instructor's text, whenever it was uploaded.
 9. Neither late material nor a late team ever adds to the words or the findings against me.
+10. An earlier submission is never my source if it's mine, or if its author is my teammate now or was
+    for that work.
+11. Text that was supplied for a listed assignment never counts against me, whenever it was uploaded.
+12. A later assignment never starts or changes a case about my earlier work, and no other student
+    learns my name or my course from a case.
 
 ## Other rules
 - A role can't be corrected, even if it was given by mistake. The person needs another account.
@@ -47,4 +55,8 @@ The owner has settled these:
 - An assignment that was scanned with the first rules for words keeps them. There, a question that was
   pasted with radicals, subscripts or separate voicing marks has to be uploaded in that form too. So
   does one with look-alike letters, if it was scanned with the first rules or the second.
+- A list of earlier assignments that has several faults gets the first of 404, `not_scanned`,
+  `scanned`, `listed_twice` and `full`.
+- A list takes one of an earlier assignment's four places as soon as it's accepted, and keeps it for
+  good once its own assignment is scanned.
 - An account can't be renamed or deleted, and its password can't be changed.
