@@ -6,7 +6,9 @@ import server/saved_state { Tx }
 import ./evidence { WorkNumber }
 import ./hearing { Case }
 import ./matching { Suspect }
-import ./state { Assignment, CaseFile, Material, Revision, Role, State, Submission, Teams, WorkKey }
+import ./state {
+  Assignment, AssignmentKey, CaseFile, Material, Revision, Role, State, Submission, Teams, WorkKey,
+}
 import ./words { Splitting }
 
 // Who is asking. The fields are private, so that handlers can't test a role or read a row
@@ -76,6 +78,17 @@ pub fn assignment(state: State, viewer: Viewer, id: Str, action: Action) -> Assi
   viewer.permit(action)
   stored = error.found(state.assignments.get((viewer.course(), id)))
   error.found(read_assignment(viewer, stored))
+}
+
+// To anyone but its instructor, it's as if the assignment didn't exist.
+pub fn taught_assignment(state: State, viewer: Viewer, id: Str) -> Assignment {
+  if not viewer.may(:set_work) { fail error.not_found() }
+  assignment(state, viewer, id, :set_work)
+}
+
+pub fn earlier_list(state: State, viewer: Viewer, id: Str) -> List<AssignmentKey> {
+  _ = assignment(state, viewer, id, :see_set_up)
+  state.listed_by(id, viewer.reader)
 }
 
 // The assignment has to exist.

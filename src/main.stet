@@ -15,6 +15,7 @@ import ./accounts
 import ./assignments
 import ./cases
 import ./courses
+import ./earlier
 import ./materials
 import ./privacy
 import ./scans
@@ -37,6 +38,7 @@ fn add_routes(edit router: http.Router<Text>) {
   assignments.add_routes(edit router)
   submissions.add_routes(edit router)
   materials.add_routes(edit router)
+  earlier.add_routes(edit router)
   scans.add_routes(edit router)
   cases.add_routes(edit router)
   router.health("/healthz", () => true)

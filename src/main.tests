@@ -1362,6 +1362,138 @@ test "whatever fails during a late team, it reaches every case or none" with sce
   })
 }
 
+// ## Earlier assignments
+
+// Ivy teaches Spring and Autumn, which have a screener each. Every student is in both.
+data School { spring: Class, autumn: Class, students: Map<Text, TestClient> }
+
+fn new_school(names: [Text]) -> School {
+  spring = new_class(policy: `{"panel_size":1}`)
+  (admin, course) = (spring.admin, new_course(spring.admin, "Autumn"))
+  expect give_role(admin, course, "ivy", "instructor").status() == 200
+  autumn = Class { ..spring, course, screener: enroll(admin, course, "sue", "screener") }.another()
+  students = Map.of(names, name => (name, spring.add(name, "student")))
+  for name in names {
+    expect give_role(admin, course, name, "student").status() == 200
+  }
+
+  School { spring, autumn, students }
+}
+
+// The same course, with a new assignment.
+fn Class.another(self) -> Class {
+  created = @instructor.post("{@course}/assignments", `{"title":"More","policy":{"panel_size":1}}`)
+  Class { ..self, assignment: "{@course}/assignments/{created.text_at("id")}" }
+}
+
+data ListEntry is Json { course: Text, assignment: Text }
+
+fn Class.entry(self) -> ListEntry {
+  ListEntry {
+    course: @course.trim_prefix("/courses/"),
+    assignment: @assignment.trim_prefix("{@course}/assignments/"),
+  }
+}
+
+fn list_of(classes: [Class]) -> Text {
+  json.object().put("assignments", classes.map(class => class.entry())).finish()
+}
+
+fn Class.set_list(self, classes: [Class]) -> Reply {
+  @instructor.put("{@assignment}/earlier", list_of(classes))
+}
+
+fn Class.list(self) -> Text { @screener.get("{@assignment}/earlier").body }
+
+// Each student hands in their essay, in this order, and the assignment closes.
+fn School.collect(self, class: Class, essays: [(Text, Text)]) {
+  for (name, text) in essays {
+    student = @students.get(name) else panic("the school has no such student")
+    expect class.hand_in(student, text).status() == 201
+  }
+
+  class.close()
+}
+
+// The same, and then it's scanned with this list.
+fn School.scan(self, class: Class, essays: [(Text, Text)], listed: [Class] = []) {
+  @collect(class, essays)
+  expect class.set_list(listed).status() == 204 and class.scan().status() == 200
+}
+
+fn refusal_in(reply: Reply) -> Text { "{reply.status()} {reply.text_at("error")}" }
+
+test "a list of earlier assignments starts empty, keeps its order and is replaced" with scenarios {
+  with_server(() => {
+    school = new_school([])
+    (e, f, a) = (school.spring, school.autumn.another(), school.autumn)
+    for class in [e, f] { school.scan(class, []) }
+    expect a.list() == `{"assignments":[]}`
+    lists: List<List<Class>> = [[f, e], [e, f], [f], []]
+    for listed in lists {
+      expect a.set_list(listed).status() == 204 and a.list() == list_of(listed)
+      expect a.instructor.get("{a.assignment}/earlier").body == list_of(listed)
+    }
+  })
+}
+
+test "a list that's refused changes nothing" with scenarios {
+  with_server(() => {
+    school = new_school([])
+    (e, a, other) = (school.spring, school.autumn, new_class("other."))
+    five = [e] + List.filled_by(4, _ => e.another())
+    for class in five + [other] { school.scan(class, []) }
+    expect a.set_list(five[..4]).status() == 204 and a.set_list([e]).status() == 204
+
+    unknown = a.set_list([Class { ..e, assignment: "missing" }])
+    expect unknown.status() == 404 and a.set_list([e, other]).body == unknown.body
+    expect give_role(a.admin, other.course, "ivy", "screener").status() == 200
+    long = "x".repeat(40_000)
+    for hidden in [
+      other,
+      other.another(),
+      Class { ..e, course: long },
+      Class { ..e, assignment: long },
+    ] {
+      refused = a.set_list([hidden])
+      expect refused.status() == 404 and refused.body == unknown.body
+    }
+
+    expect refusal_in(a.set_list([a])) == "409 not_scanned"
+    expect refusal_in(a.set_list([e, e])) == "400 listed_twice"
+    expect refusal_in(a.set_list(five)) == "409 full"
+    expect a.screener.put("{a.assignment}/earlier", list_of([])).status() == 403
+    for role in ["student", "panelist"] {
+      expect a.add(role, role).get("{a.assignment}/earlier").status() == 403
+    }
+
+    expect a.admin.delete("{e.course}/people/ivy").status() == 204
+    expect a.set_list([e]).body == unknown.body
+    a.close()
+    expect a.scan().status() == 200 and refusal_in(a.set_list([])) == "409 scanned"
+    expect a.list() == list_of([e])
+  })
+}
+
+test "an assignment is on at most four lists" with scenarios {
+  with_server(() => {
+    school = new_school([])
+    (e, fifth) = (school.spring, school.autumn)
+    school.scan(e, [])
+    four = List.filled_by(4, _ => fifth.another())
+    for class in four { expect class.set_list([e]).status() == 204 }
+    expect refusal_in(fifth.set_list([e])) == "409 full" and fifth.list() == list_of([])
+    expect four[0].set_list([e]).status() == 204
+    expect four[1].set_list([]).status() == 204
+
+    statuses = simulate(only: [], () => {
+      tasks.map_index(2, n => (if n == 0 { fifth } else { four[1] }).set_list([e]).status())
+    })
+
+    expect statuses.sorted() == [204, 409]
+  })
+}
+
 // ## A plain version of late changes
 
 // The student who wrote each of the plain version's essays.
@@ -1478,7 +1610,9 @@ fn set_up_customer(name: Str) -> Customer {
   }
 
   _ = class.screener.get("{class.assignment}/submissions/{name}ann")
-  quiz = scanned_copy(class, name, students)
+  (quiz, unanswered) = (scanned_copy(class, name, students), class.another())
+  unanswered.close()
+  expect unanswered.scan().status() == 200 and class.set_list([quiz, unanswered]).status() == 204
   (pat, pia) = (class.add("{name}pat", "panelist"), class.add("{name}pia", "panelist"))
   case = quiz.case_at(0)
   quiz.bring_to_hearing(students[0], case, [0, 1])

@@ -60,8 +60,12 @@ fn ready_to_scan(state: State, viewer: Viewer, id: Str) -> Assignment {
   match assignment.phase {
     :open => fail error.conflict("close the assignment first", code: "not_closed")
     :closed => assignment
-    :scanned => fail error.conflict("the assignment has been scanned", code: "scanned")
+    :scanned => fail already_scanned()
   }
+}
+
+pub fn already_scanned() -> error.Error {
+  error.conflict("the assignment has been scanned", code: "scanned")
 }
 
 // Returns a scan of all of an assignment's work, and the student who handed in each piece.

@@ -47,6 +47,20 @@ pub fn Assignment.splitting(self) -> Splitting {
   if @phase == :scanned { @scanned_with } else { words.latest }
 }
 
+// A course's id and an assignment's.
+pub type AssignmentKey = (Text, Text)
+
+// The earlier assignments whose submissions an assignment's are compared with.
+pub data EarlierList { assignments: List<AssignmentKey> }
+
+pub data EarlierListIndexes { listed: store.Index<AssignmentKey> }
+
+pub EarlierListIndexes is store.Indexes<AssignmentKey, Private<EarlierList>> {
+  fn add_keys(edit self, _key: AssignmentKey, stored: Private<EarlierList>) {
+    for key in stored.read_for_index(@listed).assignments { @listed.add(key) }
+  }
+}
+
 // Text that the instructor gave the students, such as the question or a template.
 pub data Material { title: Title, text: Text }
 
@@ -162,6 +176,8 @@ pub type State {
   pub assignments: store.Table<(Text, Text), Private<Assignment>> = store.Table(),
   pub materials: store.Table<(Text, Text, Text), Private<Material>> = store.Table(),
   pub teams: store.Table<(Text, Text), Private<Teams>> = store.Table(),
+  pub earlier_lists: store.Table<AssignmentKey, Private<EarlierList>, store.InMemory, EarlierListIndexes> =
+    store.Table(),
   pub submissions: store.Table<WorkKey, Private<Submission>, store.InMemory, SubmissionIndexes> =
     store.Table(),
   // By course and id.
@@ -188,6 +204,17 @@ pub fn State.name_of(self, course: Str, member: Str) -> Text {
 pub fn State.work_of(self, course: Str, assignment: Str, student: Str) -> Private<Submission>? {
   (_, stored) = try @submissions.find(it => it.student, (course, assignment, student))
   stored
+}
+
+// The earlier assignments that this one of the reader's course lists, in order.
+pub fn State.listed_by(self, assignment: Str, reader: Reader) -> List<AssignmentKey> {
+  stored = @earlier_lists.get((reader.owner, assignment)) else return []
+  stored.read(reader)?.assignments else panic("a list belongs to its course")
+}
+
+// The assignments that list this one.
+pub fn State.listers_of(self, key: AssignmentKey) -> List<AssignmentKey> {
+  @earlier_lists.all_with_key(it => it.listed, key).keys()
 }
 
 // Returns a stored case's file with its revision applied, if it has one.
@@ -221,7 +248,17 @@ pub State is saved_state.Stored {
 
   fn rules(before: State, after: State, edit tx: Tx) {
     // A new table won't compile until it's listed here.
-    State { courses, seats, assignments, materials, teams, submissions, cases, revisions } = after
+    State {
+      courses,
+      seats,
+      assignments,
+      materials,
+      teams,
+      earlier_lists,
+      submissions,
+      cases,
+      revisions,
+    } = after
 
     is_admin = tx.role >= admin_role
     by_admin = courses.all_changes(before.courses, (_, _, _) => is_admin)
@@ -244,6 +281,10 @@ pub State is saved_state.Stored {
       )
       and teams.all_changes(
         before.teams,
+        ((course, _), _, _) => before.acts_as(course, tx.user_id, :instructor),
+      )
+      and earlier_lists.all_changes(
+        before.earlier_lists,
         ((course, _), _, _) => before.acts_as(course, tx.user_id, :instructor),
       )
     kept_by_instructor = tx.keeps_rule("only a course's instructor sets its work", by_instructor)
@@ -274,6 +315,19 @@ pub State is saved_state.Stored {
 
     kept_only_grow = tx.keeps_rule("no team is split after the scan", only_grow)
     proved require kept_only_grow
+
+    lists_own_work = earlier_lists.all_changes(before.earlier_lists, ((course, id), _, now) => {
+      list = now?.read(private_rows.read_as(course)) else return false
+      before.phase_of(course, id) is some(:open | :closed) and list.assignments.all(key => {
+        before.acts_as(key.0, tx.user_id, :instructor) and before.phase_of(key.0, key.1) == :scanned
+      })
+    })
+
+    kept_lists_own_work = tx.keeps_rule(
+      "an instructor lists scanned assignments that they teach, until the scan",
+      lists_own_work,
+    )
+    proved require kept_lists_own_work
 
     only_added = materials.all_old_rows(before.materials, _ => false)
     kept_only_added = tx.keeps_rule("supplied material is never taken back", only_added)

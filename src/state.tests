@@ -122,6 +122,43 @@ test "no team is split after the scan" {
   }
 }
 
+fn listing(course: Str, key: AssignmentKey) -> Private<EarlierList> {
+  Private(course, EarlierList { assignments: [key] })
+}
+
+// Adds a course that Zoe teaches, with two scanned assignments.
+fn with_zoology(take state: State) -> State {
+  state.seats.insert(("zoology", "zoe"), Seat { name: "zoe", role: :instructor })
+  for id in ["exam", "resit"] {
+    assignment = Assignment { title: id, policy: Policy {}, phase: :scanned }
+    state.assignments.insert(("zoology", id), Private("zoology", assignment))
+  }
+
+  state
+}
+
+fn may_list(who: Str, lister: Text, key: AssignmentKey) -> Bool {
+  list = listing("botany", key)
+  is_allowed(
+    who,
+    state => state.earlier_lists.put(("botany", lister), list),
+    with_zoology(botany()),
+  )
+}
+
+test "an instructor lists scanned assignments that they teach, until the scan" {
+  who = each(Role.all).name
+  expect may_list(who, "quiz", ("botany", "exam")) == (who == "instructor")
+  expect not may_list(who, "quiz", ("botany", "essay"))
+  expect not may_list(who, "exam", ("botany", "exam"))
+  expect not may_list(who, "quiz", ("zoology", "exam"))
+  expect not may_list("zoe", "quiz", ("zoology", "exam"))
+
+  var before = botany()
+  before.earlier_lists.insert(("botany", "exam"), listing("botany", ("zoology", "exam")))
+  expect not is_allowed(who, state => state.earlier_lists.remove(("botany", "exam")), before)
+}
+
 test "supplied material is never taken back" {
   expect not is_allowed(
     "instructor",
