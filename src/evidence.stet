@@ -3,11 +3,13 @@
 // The fewest words in a row, leaving out supplied ones, that make a match.
 pub type MatchSize = Int where 5 <= it <= 50
 
-// A submission's place in the order that its assignment's were handed in, from 0.
+// A submission's place in the order that its assignment's were handed in, from 0. In a scan and its
+// sources, the numbers go on through the earlier assignments that it lists, in the list's order.
 pub type WorkNumber = u32
 
 // The words `start..end` of a submission, which other students' work has too.
-// - `sources` are the earliest of those other submissions, in order.
+// - `sources` are the earliest of those other submissions, in order, with earlier assignments'
+//   first.
 // - `found_in` is the most submissions that have any one of its runs, including this one. A high
 //   number suggests a stock phrase.
 pub data Passage { start: Size, end: Size, sources: List<WorkNumber>, found_in: Size }
@@ -17,13 +19,13 @@ pub data Passage { start: Size, end: Size, sources: List<WorkNumber>, found_in: 
 pub const max_sources = 10
 
 // Takes in the sources of a match that this passage has words of.
-pub fn Passage.add_sources(edit self, run: Passage) {
+pub fn Passage.add_sources(edit self, run: Passage, first_earlier: WorkNumber) {
   claim every source in @sources { (old @sources).has(source) or run.sources.has(source) }
 
   @found_in = max(@found_in, run.found_in)
   if @sources != run.sources {
     @sources.extend(run.sources)
-    @sources.sort()
+    @sources.sort_by(source => (source < first_earlier, source))
     @sources.dedup()
     @sources.truncate(max_sources)
   }
@@ -34,12 +36,15 @@ pub fn Passage.add_sources(edit self, run: Passage) {
 //
 // `is_excused` is none until a fair scan leaves a passage's word outside every match. It then
 // marks all such words, along with the supplied ones.
+//
+// Sources from `first_earlier` on are of earlier assignments. Older releases had no such source.
 pub data Evidence {
   shortest_match: MatchSize,
   is_supplied: List<Bool>,
   passages: List<Passage>,
   left_out: Size = 0,
   is_excused: List<Bool>? = none,
+  first_earlier: WorkNumber = WorkNumber.max_value(),
 }
   where are_apart(passages, is_supplied.size)
     and if is_excused is some(marks) { includes(marks, is_supplied) }
@@ -199,7 +204,7 @@ pub fn Evidence.discounted(take self, also_supplied: [Bool], matches: [Passage])
   Evidence {
     ..self,
     is_supplied,
-    passages: @passages.map(passage => passage.sourced_from(matches, is_excused)),
+    passages: @passages.map(passage => passage.sourced_from(matches, is_excused, @first_earlier)),
     is_excused: if is_excused == is_supplied { none } else { is_excused },
   }
 }
@@ -220,7 +225,12 @@ fn covered(stretches: [Passage], word_count: Size) -> List<Bool> {
 }
 
 // Returns the passage with the sources of just those matches that cover a word that counts in it.
-fn Passage.sourced_from(self, matches: [Passage], is_excused: [Bool]) -> Passage {
+fn Passage.sourced_from(
+  self,
+  matches: [Passage],
+  is_excused: [Bool],
+  first_earlier: WorkNumber,
+) -> Passage {
   claim result.start == @start and result.end == @end
   claim every source in result.sources {
     any run in matches {
@@ -234,7 +244,7 @@ fn Passage.sourced_from(self, matches: [Passage], is_excused: [Bool]) -> Passage
     run = matches[position]
     if run.start >= @end { break }
     (start, end) = (max(run.start, @start), min(run.end, @end))
-    if start < end and is_excused[start..end].has(false) { sourced.add_sources(run) }
+    if start < end and is_excused[start..end].has(false) { sourced.add_sources(run, first_earlier) }
   }
 
   sourced
@@ -242,8 +252,8 @@ fn Passage.sourced_from(self, matches: [Passage], is_excused: [Bool]) -> Passage
 
 // Whether this has the same passages as `was`, and every word that was discounted there still is.
 pub fn Evidence.only_discounts(self, was: Evidence) -> Bool {
-  (@shortest_match, @passages.size, @left_out)
-      == (was.shortest_match, was.passages.size, was.left_out)
+  (@shortest_match, @passages.size, @left_out, @first_earlier)
+      == (was.shortest_match, was.passages.size, was.left_out, was.first_earlier)
     and every id, passage in @passages {
       passage.start == was.passages[id].start and passage.end == was.passages[id].end
     }

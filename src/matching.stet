@@ -2,6 +2,9 @@
 //
 // Supplied words are taken out first. A *run* is then `shortest_match` of the remaining words in a
 // row, and a passage is a stretch of overlapping runs that someone outside the team has too.
+//
+// The submissions of earlier assignments come after the assignment's own, from `first_earlier` on.
+// They can be sources, but are never suspects.
 part proofs/matching
 
 import graph { UnionFind }
@@ -12,12 +15,22 @@ import ./words { Splitting, Vocabulary, WordId }
 // This keeps a scan's results small.
 pub const max_passages = 100
 
-// Whose work a submission is. Those with the same authors are never matched with each other.
-pub type Authors = team(Int) | alone(WorkNumber)
+// Who handed in a submission, and for which of a scan's assignments. The one that's being scanned
+// is 0, and those that it lists follow. `teams` has the person's team in each of them.
+pub data Author { person: Int, assignment: Size = 0, teams: List<Int?> }
+
+// Whether `source`'s work is never a source for this author's.
+fn Author.may_share(self, source: Author) -> Bool {
+  @person == source.person or @is_mate_in(0, source) or @is_mate_in(source.assignment, source)
+}
+
+fn Author.is_mate_in(self, assignment: Size, other: Author) -> Bool {
+  @teams[assignment] is some(team) and other.teams[assignment] == team
+}
 
 // `own` is the words that weren't supplied, and `spelling` has the keys of all of them.
 data Work {
-  authors: Authors,
+  author: Author,
   is_supplied: List<Bool>,
   own: List<WordId>,
   spelling: ProofOnly<List<Text>>,
@@ -25,6 +38,7 @@ data Work {
 
 pub type Scan {
   shortest_match: MatchSize,
+  pub readonly first_earlier: WorkNumber,
   vocabulary: Vocabulary,
   phrases: Phrases,
   works: List<Work> = [],
@@ -40,17 +54,23 @@ pub type Scan {
   // The numbers that are compared stand for the words that weren't supplied.
   claim every work in @works { @vocabulary.spells(work.own, work.own_spelling()) }
 
-pub fn Scan.new(materials: [Text], shortest_match: MatchSize, splitting: Splitting) -> Scan {
+pub fn Scan.new(
+  materials: [Text],
+  shortest_match: MatchSize,
+  splitting: Splitting,
+  first_earlier: WorkNumber,
+) -> Scan {
   claim result.is_for(materials, shortest_match, splitting) and result.size() == 0
+  claim result.first_earlier == first_earlier
 
   var vocabulary = Vocabulary(splitting)
   phrases = Phrases.of(materials, edit vocabulary)
-  Scan { shortest_match, vocabulary, phrases, materials: proof_only(materials) }
+  Scan { shortest_match, first_earlier, vocabulary, phrases, materials: proof_only(materials) }
 }
 
 // Adds the next submission that was handed in.
-pub fn Scan.add(edit self, text: Str, team: Int?) {
-  claim @size() == (old self).size() + 1 and @has_work(@size() - 1, text, team)
+pub fn Scan.add(edit self, text: Str, take author: Author) {
+  claim @size() == (old self).size() + 1 and @has_work(@size() - 1, text, author)
   claim (old @works).is_prefix_of(@works)
   claim @materials == old @materials and @shortest_match == old @shortest_match
   claim @vocabulary.splitting == old @vocabulary.splitting
@@ -63,13 +83,7 @@ pub fn Scan.add(edit self, text: Str, team: Int?) {
     @phrases, @materials, @vocabulary, all_words, spelling, is_supplied,
   )
   own = own_positions(is_supplied).map(at => all_words[at])
-  authors: Authors = if team is some(number) {
-    :team(number)
-  } else {
-    :alone(WorkNumber(@works.size))
-  }
-
-  @works.push(Work { authors, is_supplied, own, spelling: proof_only(spelling) })
+  @works.push(Work { author, is_supplied, own, spelling: proof_only(spelling) })
 }
 
 fn own_positions(is_supplied: [Bool]) -> List<Size> {
@@ -89,11 +103,12 @@ pub data Suspect { work: WorkNumber, group: WorkNumber, evidence: Evidence }
 
 pub fn Scan.suspects(self) -> List<Suspect> {
   claim every suspect in result { @is_evidence_of(suspect.work, suspect.evidence) }
+  claim every suspect in result { suspect.work < @first_earlier }
 
-  runs = index_runs(@works, @shortest_match)
-  var links = UnionFind(), found = List<(WorkNumber, Evidence)>()
-  for number, work in @works {
-    passages = @passages_of(WorkNumber(number), runs, edit links)
+  runs = index_runs(@works, @shortest_match, @first_earlier)
+  var found = List<(WorkNumber, Evidence)>()
+  for number, work in @works[..@first_earlier] {
+    passages = @passages_of(WorkNumber(number), runs)
     if passages.is_empty() { continue }
     kept = longest(passages, work.is_supplied)
     left_out = passages.size - kept.size
@@ -105,12 +120,13 @@ pub fn Scan.suspects(self) -> List<Suspect> {
           is_supplied: work.is_supplied,
           passages: kept,
           left_out,
+          first_earlier: @first_earlier,
         },
       )
     )
   }
 
-  groups = links.labels(@works.size)
+  groups = @link(runs)
   found.map(((work, evidence)) => Suspect { work, group: WorkNumber(groups[work]), evidence })
 }
 
@@ -124,27 +140,27 @@ pub fn Scan.revise(self, earlier: [Suspect]) -> List<Suspect> {
   claim result.size == earlier.size
     and every i in 0..earlier.size { result[i].work == earlier[i].work }
   claim every suspect in result {
-    if suspect.work < @works.size { @leaves_counting(suspect.work, suspect.evidence) }
+    if suspect.work < @first_earlier { @leaves_counting(suspect.work, suspect.evidence) }
   }
 
-  runs = index_runs(@works, @shortest_match)
-  var links = UnionFind(), left = Map.of(earlier, suspect => (suspect.work, suspect))
-  for number, work in @works {
+  runs = index_runs(@works, @shortest_match, @first_earlier)
+  var left = Map.of(earlier, suspect => (suspect.work, suspect))
+  for number, work in @works[..@first_earlier] {
     invariant left.size == earlier.size
       and every i, entry in left.entry_list() { entry.key == earlier[i].work }
     invariant every key, suspect in left {
       suspect.work == key and if key < number { @leaves_counting(key, suspect.evidence) }
     }
 
-    // Work that has no case may still link two that have.
-    matches = @matches_of(WorkNumber(number), runs, edit links)
     if edit left.get(WorkNumber(number)) is some(suspect) {
+      matches = @matches_of(WorkNumber(number), runs)
       suspect.evidence = suspect.evidence.discounted(work.is_supplied, matches)
       proof rests_on_matches(self, number, matches, suspect.evidence)
     }
   }
 
-  split_groups(left.values(), links.labels(@works.size))
+  // Work that has no case may still link two that have.
+  split_groups(left.values(), @link(runs))
 }
 
 // Each new group is named after its earliest work. `labels` has the same number for all the work
@@ -179,10 +195,11 @@ fn split_groups(suspects: [Suspect], labels: [Size]) -> List<Suspect> {
 type RunId = u32
 
 // `ids` has each submission's runs in order, where equal runs have the same id. `holders` lists the
-// submissions that have a run, in order, if there's more than one.
+// submissions that have a run, in order, if there's more than one. An earlier submission has no
+// ids, and is only a holder of the runs that one of the assignment's own has.
 data Runs { ids: List<List<RunId>>, holders: Map<RunId, List<WorkNumber>> }
 
-fn index_runs(works: [Work], size: MatchSize) -> Runs {
+fn index_runs(works: [Work], size: MatchSize, first_earlier: WorkNumber) -> Runs {
   claim result.are_of(works, size)
 
   var runs = Runs { ids: [], holders: Map() }, first_holders = Map<[WordId], WorkNumber>()
@@ -193,11 +210,14 @@ fn index_runs(works: [Work], size: MatchSize) -> Runs {
     var ids = List<RunId>()
     for end in size..work.own.size + 1 {
       invariant runs.ids.size == at and runs.follow(works, size, first_holders)
-      invariant ids.size == end - size and are_ids_of(ids, work.own, size, first_holders)
+      invariant ids.size == if number < first_earlier { end - size } else { 0 }
+      invariant are_ids_of(ids, work.own, size, first_holders)
 
-      prove holds_run(works, number, work.own[end - size..end])
-      id = RunId(first_holders.position_or_insert(work.own[end - size..end], number))
-      ids.push(id)
+      run = work.own[end - size..end]
+      if number >= first_earlier and not first_holders.has(run) { continue }
+      prove holds_run(works, number, run)
+      id = RunId(first_holders.position_or_insert(run, number))
+      if number < first_earlier { ids.push(id) }
       first = first_holders.value_at(id)
       if first == number { continue }
       edit holders = runs.holders.get_or_insert_by(id, () => [first])
@@ -210,16 +230,16 @@ fn index_runs(works: [Work], size: MatchSize) -> Runs {
   runs
 }
 
-// Returns a submission's passages in order, and links it to the work that they're shared with.
-fn Scan.passages_of(self, number: WorkNumber, runs: Runs, edit links: UnionFind) -> List<Passage> {
+// Returns a submission's passages in order.
+fn Scan.passages_of(self, number: WorkNumber, runs: Runs) -> List<Passage> {
   proved require runs.are_of(@works, @shortest_match)
   claim every passage in result { @bears_out(number, passage) }
 
-  // Sharing with a teammate never makes a passage.
-  claim every passage in result { @has_outside_sources(passage, @works[number].authors) }
+  // Sharing with a teammate, or with one's own earlier work, never makes a passage.
+  claim every passage in result { @has_outside_sources(passage, @works[number].author) }
 
   var passages = List<Passage>()
-  matches = @matches_of(number, runs, edit links)
+  matches = @matches_of(number, runs)
   spec all = matches
   for done, run in take matches {
     invariant every passage in passages { @bears_out(number, passage) }
@@ -227,18 +247,18 @@ fn Scan.passages_of(self, number: WorkNumber, runs: Runs, edit links: UnionFind)
       done > 0 and last.start <= all[done - 1].start and last.end == all[done - 1].end
     }
 
-    invariant every passage in passages { @has_outside_sources(passage, @works[number].authors) }
+    invariant every passage in passages { @has_outside_sources(passage, @works[number].author) }
 
-    add_run(edit passages, run)
+    add_run(edit passages, run, @first_earlier)
   }
 
   passages
 }
 
 // The same, but with each run that matches as a passage by itself, so they may overlap.
-fn Scan.matches_of(self, number: WorkNumber, runs: Runs, edit links: UnionFind) -> List<Passage> {
+fn Scan.matches_of(self, number: WorkNumber, runs: Runs) -> List<Passage> {
   proved require runs.are_of(@works, @shortest_match)
-  claim every run in result { @has_outside_sources(run, @works[number].authors) }
+  claim every run in result { @has_outside_sources(run, @works[number].author) }
   claim every run in result { @is_match(number, run) }
   claim every i in 1..result.size {
     result[i - 1].start < result[i].start and result[i - 1].end < result[i].end
@@ -256,10 +276,8 @@ fn Scan.matches_of(self, number: WorkNumber, runs: Runs, edit links: UnionFind) 
     }
 
     holders = runs.holders.get(id) else continue
-    sources = @earliest_outsiders(holders, work.authors)
-
-    // One link is enough, since each holder of this run makes its own.
-    _ = links.union(number, sources.first() else continue)
+    sources = @earliest_outsiders(holders, work.author)
+    if sources.is_empty() { continue }
     (start, end) = (positions[at], positions[at + @shortest_match - 1] + 1)
     prove every source in sources {
       every word in start..end { @shares_word(number, word, source) }
@@ -273,32 +291,71 @@ fn Scan.matches_of(self, number: WorkNumber, runs: Runs, edit links: UnionFind) 
   matches
 }
 
-spec fn Scan.has_outside_sources(self, passage: Passage, authors: Authors) -> Bool {
+spec fn Scan.has_outside_sources(self, passage: Passage, author: Author) -> Bool {
   not passage.sources.is_empty() and every source in passage.sources {
-    @works.get(source) is some(other) and other.authors != authors
+    @works.get(source) is some(other) and are_apart(author, other.author)
   }
 }
 
-fn Scan.earliest_outsiders(self, holders: [WorkNumber], authors: Authors) -> List<WorkNumber> {
+// Splits a run's holders into the assignment's own submissions and the earlier ones.
+fn Scan.own_and_earlier(self, holders: [WorkNumber]) -> ([WorkNumber], [WorkNumber]) {
+  count = holders.partition_point(holder => holder < @first_earlier)
+  (holders[..count], holders[count..])
+}
+
+fn Scan.earliest_outsiders(self, holders: [WorkNumber], author: Author) -> List<WorkNumber> {
   claim every source in result { holders.has(source) }
   claim every source in result {
-    @works.get(source) is some(other) and other.authors != authors
+    @works.get(source) is some(other) and are_apart(author, other.author)
   }
 
+  (own, earlier) = @own_and_earlier(holders)
   var outsiders = List<WorkNumber>()
-  for holder in holders {
-    if @works[holder].authors != authors { outsiders.push(holder) }
-    if outsiders.size == max_sources { break }
+  for some_holders in [earlier, own] {
+    for holder in some_holders {
+      if not author.may_share(@works[holder].author) { outsiders.push(holder) }
+      if outsiders.size == max_sources { return outsiders }
+    }
   }
 
   outsiders
 }
 
+// Returns the first submission that each is linked to by matches, directly or through others.
+fn Scan.link(self, runs: Runs) -> List<Size> {
+  var links = UnionFind()
+  for _, holders in runs.holders {
+    (own, earlier) = @own_and_earlier(holders)
+
+    // A link from each to one outside its team joins them all, unless they're all one team.
+    var are_joined = false
+    for work in own {
+      source = own.first_where(other => @is_source_for(work, other)) else break
+      _ = links.union(work, source)
+      are_joined = true
+    }
+
+    for source in earlier {
+      for work in own {
+        if not @is_source_for(work, source) { continue }
+        _ = links.union(work, source)
+        if are_joined { break }
+      }
+    }
+  }
+
+  links.labels(@works.size)
+}
+
+fn Scan.is_source_for(self, work: WorkNumber, holder: WorkNumber) -> Bool {
+  not @works[work].author.may_share(@works[holder].author)
+}
+
 // A run that overlaps the last passage becomes part of it, so no word is in two passages.
-fn add_run(edit passages: List<Passage>, take run: Passage) {
+fn add_run(edit passages: List<Passage>, take run: Passage, first_earlier: WorkNumber) {
   if edit passages.last() is some(last) and run.start < last.end {
     last.end = run.end
-    last.add_sources(run)
+    last.add_sources(run, first_earlier)
   } else {
     passages.push(run)
   }
@@ -328,14 +385,20 @@ pub spec fn Scan.is_for(
     and @vocabulary.splitting == splitting
 }
 
-// Whether the submission with this number is that text, by someone in that team or in none.
-pub spec fn Scan.has_work(self, number: Int, text: Str, team: Int?) -> Bool {
+// Whether the submission with this number is that text, by that author.
+pub spec fn Scan.has_work(self, number: Int, text: Str, author: Author) -> Bool {
   @works.get(number) is some(work)
     and work.spelling == @vocabulary.splitting.keys_of(text)
-    and match work.authors {
-      :team(theirs) => team == theirs
-      :alone(only) => team is none and only == number
+    and work.author == author
+}
+
+// Whether they're two people, who aren't teammates now and weren't for the source's work.
+pub spec fn are_apart(author: Author, source: Author) -> Bool {
+  author.person != source.person and every at, team in author.teams {
+    if (at == 0 or at == source.assignment) and team is not none {
+      source.teams.get(at) != some(team)
     }
+  }
 }
 
 // The positions of the words that aren't marked, in order.
@@ -357,13 +420,13 @@ spec fn has_run<T: Exact + Equal>(items: [T], run: [T]) -> Bool {
 }
 
 // Whether the word `at` of one submission is in a match with `source`. That's `shortest_match`
-// unsupplied words in a row, which the source has too, and the source is outside the team.
+// unsupplied words in a row, which the source has too, and their authors are apart.
 spec fn Scan.shares_word(self, number: Int, at: Int, source: Int) -> Bool {
   opaque
   work = @works.get(number) else return false
   other = @works.get(source) else return false
   positions = unmarked(work.is_supplied)
-  other.authors != work.authors and any first in 0..=positions.size - @shortest_match {
+  are_apart(work.author, other.author) and any first in 0..=positions.size - @shortest_match {
     positions[first] <= at <= positions[first + @shortest_match - 1]
       and has_run(other.own_spelling(), work.own_spelling()[first..first + @shortest_match])
   }

@@ -2,9 +2,12 @@ import random
 
 // Scans texts whose shortest match is five words. `teams` is by submission, and may stop short.
 fn scan(texts: [Text], materials: [Text] = [], teams: [Int?] = []) -> List<Suspect> {
-  var started = Scan(materials, 5, words.latest)
+  var started = Scan(materials, 5, words.latest, WorkNumber(texts.size))
   for at, text in texts {
-    started.add(text, if at < teams.size { teams[at] } else { none })
+    started.add(text, Author {
+      person: at,
+      teams: [if at < teams.size { teams[at] } else { none }],
+    })
   }
 
   started.suspects()
@@ -69,8 +72,8 @@ test "only the hundred longest passages are kept" {
 // ## Late material
 
 fn revised(texts: [Text], late: [Text]) -> List<Suspect> {
-  var fair = Scan(late, 5, words.latest)
-  for text in texts { fair.add(text, none) }
+  var fair = Scan(late, 5, words.latest, WorkNumber(texts.size))
+  for person, text in texts { fair.add(text, Author { person, teams: [none] }) }
   fair.revise(scan(texts))
 }
 
@@ -92,6 +95,48 @@ test "a word goes on counting in a match that the fair scan would have no room f
   left = revised([pieces.join(" x "), pieces.join(" y ")], ["Aim"])[0]
   expect left.evidence.passages.size == 100 and left.evidence.left_out == 1
   expect left.evidence.words_in(0) == 5 and left.evidence.passages[0].sources == [1]
+}
+
+// ## Earlier work
+
+// Each submission is a person's number and a text. Nobody is in a team.
+fn scan_against(own: [(Int, Text)], earlier: [(Int, Text)]) -> List<Suspect> {
+  var started = Scan([], 5, words.latest, WorkNumber(own.size))
+  for assignment, works in [own, earlier] {
+    for (person, text) in works {
+      started.add(text, Author { person, assignment, teams: [none, none] })
+    }
+  }
+
+  started.suspects()
+}
+
+test "earlier work is a source for anyone but its author, and is never a suspect" {
+  expect scan_against([(0, "a b c d e")], [(0, "a b c d e")]).is_empty()
+  expect scan_against([], [(0, "a b c d e"), (1, "a b c d e")]).is_empty()
+  found = scan_against([(0, "a b c d e")], [(0, "a b c d e"), (1, "a b c d e")])
+  expect found.map(suspect => suspect.evidence.passages)
+    == [[Passage { start: 0, end: 5, sources: [2], found_in: 3 }]]
+}
+
+test "earlier work comes first among ten sources, whichever run of the passage it has" {
+  own = List.filled_by(5, n => (n, if n == 0 { "a b c d e f" } else { "a b c d e {n}" }))
+  found = scan_against(own, List.filled_by(8, n => (n + 5, "{n} b c d e f")))
+  expect found[0].evidence.passages[0].sources == [5, 6, 7, 8, 9, 10, 11, 12, 1, 2]
+}
+
+test "earlier work links cases even if it isn't among their ten sources" {
+  earlier =
+    List.filled_by(11, n => (n + 2, if n == 10 { "a b c d e v w x y z" } else { "a b c d e {n}" }))
+  found = scan_against([(0, "a b c d e"), (1, "v w x y z")], earlier)
+  expect found.map(suspect => suspect.group) == [0, 0] and not found[0].evidence.sources().has(12)
+}
+
+test "two students are linked, though the first source of each is the other's earlier work" {
+  both: List<(Int, Text)> = [(0, "a b c d e"), (1, "a b c d e")]
+  found = scan_against(both, both)
+  expect found.map(suspect => suspect.evidence.passages[0].sources) == [[3, 1], [2, 0]]
+  expect found.map(suspect => suspect.group) == [0, 0]
 }
 
 // ## A plain version

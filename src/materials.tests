@@ -12,7 +12,7 @@ const formula = "CO₂ and H₂O make C₆H₁₂ in leaves"
 
 // What an older release saved, when two students handed in that text.
 fn scanned_long_ago(scanned_with: Splitting) -> State {
-  var state = State {}, scan = matching.Scan([], 5, scanned_with)
+  var state = State {}, scan = matching.Scan([], 5, scanned_with, 2)
   policy = Policy { shortest_match: 5 }
   assignment = Assignment { title: "Essay", policy, phase: :scanned, scanned_with }
   state.assignments.insert(("botany", "essay"), Private("botany", assignment))
@@ -23,7 +23,7 @@ fn scanned_long_ago(scanned_with: Splitting) -> State {
     work = Submission { student, handed_in_at: Moment.epoch(), text: formula }
     state.seats.insert(("botany", student), Seat { name: student, role: :student })
     state.submissions.insert(("botany", "essay", WorkNumber(at)), Private("botany", work))
-    scan.add(formula, none)
+    scan.add(formula, matching.Author { person: at, teams: [none] })
   }
 
   for found in scan.suspects() {

@@ -10,7 +10,7 @@ import ./access { Viewer }
 import ./evidence { WorkNumber }
 import ./supplied
 import ./hearing { Case, Stage }
-import ./matching { Scan }
+import ./matching { Author, Scan }
 import ./state { Assignment, CaseFile, database, State, Teams }
 
 // Enough for the largest assignment.
@@ -88,11 +88,13 @@ pub fn read_work(
 
   policy = access.assignment(state, viewer, id, :set_work).policy
   team_of = teams.numbers()
-  var comparison = Scan(materials, policy.shortest_match, access.splitting(state, viewer, id))
+  count = state.submissions.count_under((viewer.course(), id))
+  var comparison =
+    Scan(materials, policy.shortest_match, access.splitting(state, viewer, id), WorkNumber(count))
   var students = List<Text>()
-  for number in 0..state.submissions.count_under((viewer.course(), id)) {
+  for number in 0..count {
     work = access.work_to_scan(state, viewer, id, WorkNumber(number))
-    comparison.add(work.text, team_of.get(work.student))
+    comparison.add(work.text, Author { person: number, teams: [team_of.get(work.student)] })
     students.push(work.student)
   }
 
@@ -111,7 +113,10 @@ spec fn has_stored_work(
   every number, student in students {
     access.stored_work(state, viewer, id, number) is some(work)
       and work.student == student
-      and comparison.has_work(number, work.text, team_of.get(student))
+      and comparison.has_work(number, work.text, Author {
+        person: number,
+        teams: [team_of.get(student)],
+      })
   }
 }
 
