@@ -1,4 +1,6 @@
 // Who may do what in a course. Handlers look inside rows only through these functions.
+part scope
+
 import error
 import server/http
 import server/private_rows { Private, Reader }
@@ -101,25 +103,14 @@ pub fn read_material(viewer: Viewer, stored: Private<Material>) -> Material? {
   if may(viewer.role, :see_set_up) { stored.read(viewer.reader) } else { none }
 }
 
-pub fn material_texts(state: State, viewer: Viewer, assignment_id: Str) -> List<Text> {
-  // None of the assignment's materials is left out.
-  claim if succeeds {
-    every id: Text {
-      if state.materials.row((viewer.course(), assignment_id, id))?.read(viewer.reader)
-          is some(material) {
-        result.has(material.text)
-      }
-    }
-  }
-
-  stored = state.materials.all().under((viewer.course(), assignment_id)).values()
-  stored.map(each => error.found(read_material(viewer, each)).text)
-}
-
 pub fn teams(state: State, viewer: Viewer, assignment_id: Str) -> Teams {
   viewer.permit(:see_set_up)
-  stored = state.teams.get((viewer.course(), assignment_id)) else return Teams { members: [] }
-  error.found(stored.read(viewer.reader))
+  stored_teams(state, viewer.reader, assignment_id)
+}
+
+fn stored_teams(state: State, reader: Reader, assignment_id: Str) -> Teams {
+  stored = state.teams.get((reader.owner, assignment_id)) else return Teams { members: [] }
+  stored.read(reader) else panic("teams belong to their course")
 }
 
 // ## Submissions
@@ -140,20 +131,6 @@ pub spec fn stored_work(
   (try state.submissions.row((viewer.reader.owner, assignment_id, try WorkNumber.of(number)))).read(
     viewer.reader
   )
-}
-
-// One of an assignment's submissions, for a scan.
-pub fn work_to_scan(
-  state: State,
-  viewer: Viewer,
-  assignment_id: Text,
-  number: WorkNumber,
-) -> Submission {
-  claim result == stored_work(state, viewer, assignment_id, number)
-
-  stored = state.submissions.get((viewer.course(), assignment_id, number))
-    else panic("submissions are numbered from 0")
-  read_submission(viewer, stored) else panic("an instructor reads all work")
 }
 
 // ## Cases
@@ -266,40 +243,4 @@ fn group_and_late_sources(state: State, viewer: Viewer, file: CaseFile) -> List<
   }
 
   others.keys()
-}
-
-// ## The fair scan
-
-// What an assignment's cases rest on, in the order that the work was handed in. It's for the fair
-// scan, and isn't shown to the instructor.
-pub fn suspects(state: State, viewer: Viewer, assignment_id: Str) -> List<Suspect> {
-  viewer.permit(:set_work)
-  var found = List<Suspect>()
-  for row in state.cases.all_by(it => it.work).under((viewer.course(), assignment_id)) {
-    stored = row.value().read(viewer.reader) else panic("a case belongs to its course")
-    file = state.up_to_date(stored, viewer.reader)
-    found.push(Suspect {
-      work: file.work,
-      group: file.current_group(),
-      evidence: file.case.evidence,
-    })
-  }
-
-  found
-}
-
-// Saves what the fair scan left of one of those.
-pub fn revise_case(edit state: State, viewer: Viewer, assignment_id: Str, left: Suspect) {
-  viewer.permit(:set_work)
-  key: WorkKey = (viewer.course(), assignment_id, left.work)
-  file = state.case_about(key, viewer.reader) else panic("a case is never removed")
-  var known = file.case.evidence.sources()
-  known.extend(file.late_sources)
-  revision = Revision {
-    evidence: left.evidence,
-    subgroup: if left.group == file.current_group() { file.subgroup } else { left.group },
-    late_sources: file.late_sources + left.evidence.sources().difference(known).keys(),
-  }
-
-  state.revisions.put(key, Private(viewer.course(), revision))
 }

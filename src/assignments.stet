@@ -5,12 +5,12 @@ import server/http { Created, Reply, Request, Response, SignedIn }
 import server/members { Members }
 import server/private_rows { Private }
 import server/verbs { Verbs }
-import ./access { Viewer }
+import ./access { Scope, Viewer }
 import ./fair_scan { FairScan }
 import ./paging { Listing, Wanted }
 import ./policy { Policy }
 import ./scans
-import ./state { Assignment, database, Phase, State, Teams, Title }
+import ./state { Assignment, AssignmentKey, database, Phase, State, Teams, Title }
 import ./words
 
 pub fn add_routes(edit router: http.Router<Text>) {
@@ -117,7 +117,9 @@ fn set_teams_in_turn(
         fail error.conflict("a team can't be split after the scan", code: "splits_team")
       }
 
-      if not earlier.keep_together(teams) { fair_scan.save(edit state, viewer, id, found) }
+      if not earlier.keep_together(teams) {
+        fair_scan.save(edit state, access.scope_for(state, viewer, id), found)
+      }
     }
 
     state.teams.put((course, id), Private(course, teams))
@@ -128,24 +130,19 @@ fn set_teams_in_turn(
 // Runs the fair scan with these teams. Returns none if the assignment hasn't been scanned, or if
 // they split a team or bring nobody new together.
 fn scan_again(state: State, viewer: Viewer, id: Text, teams: Teams) -> FairScan? {
-  claim if succeeds and result is some(found) {
-    found.spares_teams(access.suspects(state, viewer, id), state, viewer, id, teams)
-  }
-
-  claim if succeeds and result is some(found) {
-    found.discounts(
-      access.suspects(state, viewer, id),
-      state,
-      viewer,
-      id,
-      access.material_texts(state, viewer, id),
-    )
-  }
-
   if access.assignment(state, viewer, id, :set_work).phase != :scanned { return none }
   earlier = access.teams(state, viewer, id)
   if not teams.keep_together(earlier) or earlier.keep_together(teams) { return none }
-  fair_scan.run(state, viewer, id, access.material_texts(state, viewer, id), teams)
+  scan_with(state, access.scope_for(state, viewer, id), (viewer.course(), id), teams)
+}
+
+// Runs a fair scan in which one of the scope's assignments has these teams.
+fn scan_with(state: State, scope: Scope, key: AssignmentKey, teams: Teams) -> FairScan {
+  spec suspects = scope.suspects(state)
+  claim result.spares_teams(suspects, state, scope, scope.teams_with(state, key, teams))
+  claim result.discounts(suspects, state, scope, scope.material_texts(state))
+
+  fair_scan.run(state, scope, scope.material_texts(state), scope.teams_with(state, key, teams))
 }
 
 fn look_up(state: State, accounts: Members, course: Str, named: NamedTeams) -> Teams {

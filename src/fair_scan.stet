@@ -1,101 +1,53 @@
 // The fair scan, which is the scan as it would have been with all the material and the teams so
 // far.
-import ./access { Viewer }
+import ./access { Scope }
 import ./matching { Suspect }
 import ./scans { Basis }
 import ./state { State, Teams }
 import ./supplied
-import ./words { Splitting }
 
 // `changed` is what's left of each case that it makes a difference to.
 pub data FairScan { basis: Basis, changed: List<Suspect> }
 
-// `materials` and `teams` are all of the assignment's, as they're about to be saved.
-pub fn run(state: State, viewer: Viewer, id: Text, materials: [Text], teams: Teams) -> FairScan {
-  claim if succeeds {
-    result.discounts(access.suspects(state, viewer, id), state, viewer, id, materials)
-  }
+// `materials` and `teams` are all of the scope's, as they're about to be saved.
+pub fn run(state: State, scope: Scope, materials: [Text], teams: [Teams]) -> FairScan {
+  claim result.discounts(scope.suspects(state), state, scope, materials)
+  claim result.spares_teams(scope.suspects(state), state, scope, teams)
 
-  claim if succeeds {
-    result.spares_teams(access.suspects(state, viewer, id), state, viewer, id, teams)
-  }
-
-  earlier = access.suspects(state, viewer, id)
+  earlier = scope.suspects(state)
   var changed = List<Suspect>()
   if not earlier.is_empty() {
-    for at, left in take revise(state, viewer, id, materials, teams, earlier) {
+    for at, left in take revise(state, scope, materials, teams, earlier) {
       if left != earlier[at] { changed.push(left) }
     }
   }
 
-  FairScan { basis: scans.basis_of(state, viewer, id), changed }
+  FairScan { basis: scans.basis_of(state, scope), changed }
 }
 
 // Returns what's left of each of the `earlier` suspects.
 fn revise(
   state: State,
-  viewer: Viewer,
-  id: Text,
+  scope: Scope,
   materials: [Text],
-  teams: Teams,
+  teams: [Teams],
   earlier: [Suspect],
 ) -> List<Suspect> {
-  claim if succeeds {
-    result.size == earlier.size
-      and every at in 0..earlier.size { result[at].work == earlier[at].work }
-  }
+  claim result.size == earlier.size
+    and every at in 0..earlier.size { result[at].work == earlier[at].work }
+  claim every left in result { counts_nothing_supplied(state, scope, left, materials) }
+  claim every left in result { cites_no_teammate(state, scope, left, teams) }
 
-  claim if succeeds {
-    every left in result {
-      counts_nothing_supplied(
-        state,
-        viewer,
-        id,
-        left,
-        materials,
-        access.splitting(state, viewer, id),
-      )
-    }
-  }
-
-  claim if succeeds {
-    every left in result { cites_no_teammate(state, viewer, id, left, teams) }
-  }
-
-  (fair, students) = scans.read_work(state, viewer, id, materials, teams)
-  revised = fair.revise(earlier)
-
-  // A source's team has another number, and teammates have the same one.
-  spec team_of = teams.numbers()
-  prove every left in revised {
-    if left.work < fair.size() {
-      every passage in left.evidence.passages {
-        every source in passage.sources {
-          source < students.size
-            and (team_of.get(students[source]) is none
-              or team_of.get(students[source]) != team_of.get(students[left.work]))
-        }
-      }
-    }
-  }
-
-  prove every one in students {
-    every other in students {
-      if teams.has_nobody_in_two() and teams.are_mates(one, other) {
-        team_of.has(one) and team_of.get(one) == team_of.get(other)
-      }
-    }
-  }
-
-  revised
+  (fair, _) = scans.read_work(state, scope, materials, teams)
+  fair.revise(earlier)
 }
 
 // Revises the cases. Call it in the change that saves the new material or teams, before it does.
 // Fails if no fair scan was run, or if the assignment has changed since.
-pub fn save(edit state: State, viewer: Viewer, id: Str, found: FairScan?) {
+pub fn save(edit state: State, scope: Scope, found: FairScan?) {
   fair = found else fail scans.changed_meanwhile()
-  if fair.basis != scans.basis_of(state, viewer, id) { fail scans.changed_meanwhile() }
-  for left in fair.changed { access.revise_case(edit state, viewer, id, left) }
+  if fair.basis != scans.basis_of(state, scope) { fail scans.changed_meanwhile() }
+  for left in fair.changed { scope.revise_case(edit state, left) }
 }
 
 // Whether every case is left counting none of the supplied words, whether or not it's changed.
@@ -103,37 +55,31 @@ pub spec fn FairScan.discounts(
   self,
   earlier: [Suspect],
   state: State,
-  viewer: Viewer,
-  id: Text,
+  scope: Scope,
   materials: [Text],
 ) -> Bool {
-  splitting = access.splitting(state, viewer, id)
-  (every left in @changed {
-    counts_nothing_supplied(state, viewer, id, left, materials, splitting)
-  })
+  (every left in @changed { counts_nothing_supplied(state, scope, left, materials) })
     and every was in earlier {
       @changed.any(left => left.work == was.work)
-        or counts_nothing_supplied(state, viewer, id, was, materials, splitting)
+        or counts_nothing_supplied(state, scope, was, materials)
     }
 }
 
 // Submissions are numbered from 0, so any case's number is under their count.
 spec fn counts_nothing_supplied(
   state: State,
-  viewer: Viewer,
-  id: Text,
+  scope: Scope,
   left: Suspect,
   materials: [Text],
-  splitting: Splitting,
 ) -> Bool {
-  if left.work < state.submissions.count_under((viewer.course(), id)) {
-    access.stored_work(state, viewer, id, left.work) is some(work)
-      and every passage in left.evidence.passages {
-        every at in passage.start..passage.end {
-          not (left.evidence.may_count(at)
-            and supplied.is_supplied_by(materials, splitting.keys_of(work.text), at, splitting))
-        }
+  splitting = scope.assignment.splitting()
+  if left.work < scope.own_count {
+    scope.stored_work(state, left.work) is some(work) and every passage in left.evidence.passages {
+      every at in passage.start..passage.end {
+        not (left.evidence.may_count(at)
+          and supplied.is_supplied_by(materials, splitting.keys_of(work.text), at, splitting))
       }
+    }
   }
 }
 
@@ -142,33 +88,29 @@ pub spec fn FairScan.spares_teams(
   self,
   earlier: [Suspect],
   state: State,
-  viewer: Viewer,
-  id: Text,
-  teams: Teams,
+  scope: Scope,
+  teams: [Teams],
 ) -> Bool {
-  (every left in @changed { cites_no_teammate(state, viewer, id, left, teams) })
+  (every left in @changed { cites_no_teammate(state, scope, left, teams) })
     and every was in earlier {
-      @changed.any(left => left.work == was.work)
-        or cites_no_teammate(state, viewer, id, was, teams)
+      @changed.any(left => left.work == was.work) or cites_no_teammate(state, scope, was, teams)
     }
 }
 
-spec fn cites_no_teammate(
-  state: State,
-  viewer: Viewer,
-  id: Text,
-  left: Suspect,
-  teams: Teams,
-) -> Bool {
+// Whether each source is by someone else, who isn't a teammate now and wasn't for that work.
+spec fn cites_no_teammate(state: State, scope: Scope, left: Suspect, teams: [Teams]) -> Bool {
   opaque
-  if teams.has_nobody_in_two()
-      and left.work < state.submissions.count_under((viewer.course(), id)) {
-    access.stored_work(state, viewer, id, left.work) is some(work)
-      and every passage in left.evidence.passages {
-        every source in passage.sources {
-          access.stored_work(state, viewer, id, source) is some(other)
-            and not teams.are_mates(work.student, other.student)
-        }
+  if (every each in teams { each.has_nobody_in_two() }) and left.work < scope.own_count {
+    scope.stored_work(state, left.work) is some(work) and every passage in left.evidence.passages {
+      every source in passage.sources {
+        scope.stored_work(state, source) is some(other)
+          and other.student != work.student
+          and every at, each in teams {
+            if at == 0 or at == scope.assignment_of(source) {
+              not each.are_mates(work.student, other.student)
+            }
+          }
       }
+    }
   }
 }

@@ -22,15 +22,17 @@ import ./scans
 import ./state { admin_role, database }
 import ./submissions
 
-// A course's rows can only be read for someone who has a seat in it, or to check a change.
+// A course's rows can only be read for someone who has a seat in it, for a scan or its sources,
+// or to check a change.
 claim never uses private_rows.read_as except [
   access.viewer_for,
   access.writer_for,
+  access.scope_of,
   state.State.rules,
 ]
 
 // A scan or a fair scan may take gigabytes, so none runs without waiting for its turn.
-claim before scans.read_work(_, _, _, _, _) inside scans.in_turn { true }
+claim before scans.read_work(_, _, _, _) inside scans.in_turn { true }
 
 fn add_routes(edit router: http.Router<Text>) {
   accounts.add_routes(edit router)

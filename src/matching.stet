@@ -392,6 +392,8 @@ pub spec fn Scan.has_work(self, number: Int, text: Str, author: Author) -> Bool 
     and work.author == author
 }
 
+pub spec fn Scan.author_of(self, number: Int) -> Author? { @works.get(number)?.author }
+
 // Whether they're two people, who aren't teammates now and weren't for the source's work.
 pub spec fn are_apart(author: Author, source: Author) -> Bool {
   author.person != source.person and every at, team in author.teams {

@@ -5,7 +5,7 @@ import json { Json }
 import server/http { Request, Response, SignedIn }
 import server/private_rows { Private }
 import server/verbs { Verbs }
-import ./access { Viewer }
+import ./access { Scope, Viewer }
 import ./assignments { Document }
 import ./fair_scan { FairScan }
 import ./paging { Listing, Wanted }
@@ -58,39 +58,29 @@ fn add_in_turn(
       fail error.conflict("an assignment has at most {most} materials", code: "full")
     }
 
-    if is_scanned { fair_scan.save(edit state, viewer, id, found) }
+    if is_scanned {
+      fair_scan.save(edit state, access.scope_for(state, viewer, id), found)
+    }
+
     material = Material { title: new.title, text: new.text }
     state.materials.insert((course, id, tx.new_id()), Private(course, material))
     http.empty(204)
   })
 }
 
-// Runs the fair scan with this material and all the rest. Returns none if the assignment hasn't
-// been scanned.
+// Returns none if the assignment hasn't been scanned.
 fn scan_again(state: State, viewer: Viewer, id: Text, material: Text) -> FairScan? {
-  claim if succeeds and result is some(found) {
-    found.discounts(
-      access.suspects(state, viewer, id),
-      state,
-      viewer,
-      id,
-      access.material_texts(state, viewer, id) + [material],
-    )
-  }
-
-  claim if succeeds and result is some(found) {
-    found.spares_teams(
-      access.suspects(state, viewer, id),
-      state,
-      viewer,
-      id,
-      access.teams(state, viewer, id),
-    )
-  }
-
   if access.assignment(state, viewer, id, :set_work).phase != :scanned { return none }
-  materials = access.material_texts(state, viewer, id) + [material]
-  fair_scan.run(state, viewer, id, materials, access.teams(state, viewer, id))
+  scan_with(state, access.scope_for(state, viewer, id), material)
+}
+
+// Runs a fair scan with this material and all the rest.
+fn scan_with(state: State, scope: Scope, material: Text) -> FairScan {
+  spec suspects = scope.suspects(state)
+  claim result.discounts(suspects, state, scope, scope.material_texts(state) + [material])
+  claim result.spares_teams(suspects, state, scope, scope.teams(state))
+
+  fair_scan.run(state, scope, scope.material_texts(state) + [material], scope.teams(state))
 }
 
 fn list(

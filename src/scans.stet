@@ -6,12 +6,11 @@ import server/http { Request, Response, SignedIn }
 import server/private_rows { Private }
 import server/slots
 import server/verbs { Verbs }
-import ./access { Viewer }
-import ./evidence { WorkNumber }
+import ./access { Scope, Viewer }
 import ./supplied
 import ./hearing { Case, Stage }
 import ./matching { Author, Scan }
-import ./state { Assignment, CaseFile, database, State, Teams }
+import ./state { Assignment, AssignmentKey, CaseFile, database, State, Teams }
 
 // Enough for the largest assignment.
 pub const whole_assignment = http.Options { time_limit: 5m, cpu: 60s, memory: 4 << 30 }
@@ -46,12 +45,13 @@ pub fn in_turn(
 
 // What a scan depends on that can still change after the assignment has closed. Material is never
 // edited or removed, so its count is enough.
-pub data Basis { material_count: Int, teams: Teams }
+pub data Basis { keys: List<AssignmentKey>, material_counts: List<Int>, teams: List<Teams> }
 
-pub fn basis_of(state: State, viewer: Viewer, id: Str) -> Basis {
+pub fn basis_of(state: State, scope: Scope) -> Basis {
   Basis {
-    material_count: state.materials.count_under((viewer.course(), id)),
-    teams: access.teams(state, viewer, id),
+    keys: scope.keys(),
+    material_counts: scope.keys().map(key => state.materials.count_under(key)),
+    teams: scope.teams(state),
   }
 }
 
@@ -68,55 +68,56 @@ pub fn already_scanned() -> error.Error {
   error.conflict("the assignment has been scanned", code: "scanned")
 }
 
-// Returns a scan of all of an assignment's work, and the student who handed in each piece.
+// Returns a scan of all of a scope's work, and the student who handed in each piece.
 pub fn read_work(
   state: State,
-  viewer: Viewer,
-  id: Text,
+  scope: Scope,
   materials: [Text],
-  teams: Teams,
+  teams: [Teams],
 ) -> (Scan, List<Text>) {
-  claim if succeeds {
-    result.0.is_for(
-      materials,
-      access.assignment(state, viewer, id, :set_work).policy.shortest_match,
-      access.splitting(state, viewer, id),
-    )
-      and result.0.size() == result.1.size == state.submissions.count_under((viewer.course(), id))
-      and has_stored_work(result.0, result.1, state, viewer, id, teams.numbers())
-  }
+  claim result.0.is_for(
+    materials,
+    scope.assignment.policy.shortest_match,
+    scope.assignment.splitting(),
+  )
+  claim result.0.size() == result.1.size == scope.size()
+    and result.0.first_earlier == scope.own_count
+  claim has_stored_work(result.0, result.1, state, scope, teams.map(each => each.numbers()))
 
-  policy = access.assignment(state, viewer, id, :set_work).policy
-  team_of = teams.numbers()
-  count = state.submissions.count_under((viewer.course(), id))
-  var comparison =
-    Scan(materials, policy.shortest_match, access.splitting(state, viewer, id), WorkNumber(count))
-  var students = List<Text>()
-  for number in 0..count {
-    work = access.work_to_scan(state, viewer, id, WorkNumber(number))
-    comparison.add(work.text, Author { person: number, teams: [team_of.get(work.student)] })
+  (policy, splitting) = (scope.assignment.policy, scope.assignment.splitting())
+  team_numbers = teams.map(each => each.numbers())
+  var comparison = Scan(materials, policy.shortest_match, splitting, scope.own_count)
+  var students = List<Text>(), first_work_of = Map<Text, Int>()
+  for number in 0..scope.size() {
+    work = scope.work(state, number)
+    comparison.add(work.text, Author {
+      person: first_work_of.get_or_insert(work.student, number),
+      assignment: scope.assignment_of(number),
+      teams: team_numbers.map(team_of => team_of.get(work.student)),
+    })
+
     students.push(work.student)
   }
 
   (comparison, students)
 }
 
-// Whether each piece of work in a scan is the stored submission with its number, in its team.
+// Whether each piece of work in a scan is the stored submission with its number, in its teams.
 spec fn has_stored_work(
   comparison: Scan,
   students: [Text],
   state: State,
-  viewer: Viewer,
-  id: Text,
-  team_of: Map<Text, Int>,
+  scope: Scope,
+  team_numbers: [Map<Text, Int>],
 ) -> Bool {
   every number, student in students {
-    access.stored_work(state, viewer, id, number) is some(work)
+    scope.stored_work(state, number) is some(work)
       and work.student == student
-      and comparison.has_work(number, work.text, Author {
-        person: number,
-        teams: [team_of.get(student)],
-      })
+      and comparison.author_of(number) is some(author)
+      and comparison.has_work(number, work.text, author)
+      and students.find(student) == author.person
+      and author.assignment == scope.assignment_of(number)
+      and author.teams == team_numbers.map(team_of => team_of.get(student))
   }
 }
 
@@ -130,18 +131,20 @@ fn find_cases(state: State, viewer: Viewer, id: Text) -> List<CaseFile> {
         and supplied.are_marks_of(
           file.case.evidence.is_supplied,
           access.splitting(state, viewer, id).keys_of(work.text),
-          access.material_texts(state, viewer, id),
+          access.scope_for(state, viewer, id).material_texts(state),
           access.splitting(state, viewer, id),
         )
     }
   }
 
   // It goes by the teams that are stored.
-  claim before read_work(_, _, _, _, given) { given == access.teams(state, viewer, id) }
+  claim before read_work(_, _, _, given) {
+    given == access.scope_for(state, viewer, id).teams(state)
+  }
 
   policy = ready_to_scan(state, viewer, id).policy
-  (materials, teams) = (access.material_texts(state, viewer, id), access.teams(state, viewer, id))
-  (comparison, students) = read_work(state, viewer, id, materials, teams)
+  scope = access.scope_for(state, viewer, id)
+  (comparison, students) = read_work(state, scope, scope.material_texts(state), scope.teams(state))
   comparison.suspects().map(suspect => CaseFile {
     assignment: id,
     work: suspect.work,
@@ -162,13 +165,13 @@ fn scan_in_turn(caller: SignedIn<Text>, request: Request, course: Str, id: Str) 
   (basis, files) = database.read(request, state => {
     viewer = access.viewer_for(state, caller, course)
     found = find_cases(state, viewer, id)
-    (basis_of(state, viewer, id), found)
+    (basis_of(state, access.scope_for(state, viewer, id)), found)
   })
 
   database.write(request, caller, (state, tx) => {
     viewer = access.writer_for(state, tx, course)
     assignment = ready_to_scan(state, viewer, id)
-    if basis_of(state, viewer, id) != basis { fail changed_meanwhile() }
+    if basis_of(state, access.scope_for(state, viewer, id)) != basis { fail changed_meanwhile() }
     state.assignments.put((course, id), Private(course, Assignment {
       ..assignment,
       phase: :scanned,

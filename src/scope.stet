@@ -1,0 +1,135 @@
+// What a scan may read and revise. This is the only code that reaches another course's rows.
+part of access
+
+// One of the assignments that a scan reads.
+data Compared { reader: Reader, id: Text }
+
+// A submission, by its assignment's position in a scope and its number there.
+data Place { assignment: Size, work: WorkNumber }
+
+// The right to scan an assignment. `compared` begins with that one, and `places` has the
+// submissions of them all, by their numbers in the scan. The first `own_count` are its own.
+pub check Scope {
+  pub readonly assignment: Assignment,
+  pub readonly own_count: WorkNumber,
+  compared: List<Compared>,
+  places: List<Place>,
+}
+
+fn scope_of(state: State, course: Str, id: Str) -> Scope {
+  reader = private_rows.read_as(course)
+  compared: List<Compared> = [Compared { reader, id }]
+  var places = List<Place>()
+  for at, each in compared {
+    for work in 0..state.submissions.count_under((each.reader.owner, each.id)) {
+      places.push(Place { assignment: at, work: WorkNumber(work) })
+    }
+  }
+
+  Scope {
+    assignment: state.assignments.get((course, id))?.read(reader)
+      else panic("an assignment is never removed"),
+    own_count: WorkNumber(state.submissions.count_under((course, id))),
+    compared,
+    places,
+  }
+}
+
+pub fn scope_for(state: State, viewer: Viewer, id: Str) -> Scope {
+  _ = assignment(state, viewer, id, :set_work)
+  scope_of(state, viewer.course(), id)
+}
+
+pub fn Scope.keys(self) -> List<AssignmentKey> {
+  @compared.map(each => (each.reader.owner, each.id))
+}
+
+// How many submissions it has.
+pub fn Scope.size(self) -> Size { @places.size }
+
+// The position in `keys` of a submission's assignment.
+pub fn Scope.assignment_of(self, number: Int) -> Size { @places[number].assignment }
+
+pub fn Scope.material_texts(self, state: State) -> List<Text> {
+  // None of any assignment's materials is left out.
+  claim every each in @compared {
+    every id: Text {
+      if state.materials.row((each.reader.owner, each.id, id))?.read(each.reader)
+          is some(material) {
+        result.has(material.text)
+      }
+    }
+  }
+
+  @compared.flat_map(each => {
+    stored = state.materials.all().under((each.reader.owner, each.id)).values()
+    stored.map(row => row.read(each.reader)?.text else panic("material belongs to its course"))
+  })
+}
+
+// Each assignment's teams, in the order of `keys`.
+pub fn Scope.teams(self, state: State) -> List<Teams> {
+  @compared.map(each => stored_teams(state, each.reader, each.id))
+}
+
+// The same, as they'll be once one assignment's are replaced.
+pub fn Scope.teams_with(self, state: State, key: AssignmentKey, new: Teams) -> List<Teams> {
+  @compared.map(each => {
+    if (each.reader.owner, each.id) == key {
+      new
+    } else {
+      stored_teams(state, each.reader, each.id)
+    }
+  })
+}
+
+pub spec fn Scope.stored_work(self, state: State, number: Int) -> Submission? {
+  place = try @places.get(number)
+  each = try @compared.get(place.assignment)
+  (try state.submissions.row((each.reader.owner, each.id, place.work))).read(each.reader)
+}
+
+pub fn Scope.work(self, state: State, number: Int) -> Submission {
+  claim result == @stored_work(state, number)
+
+  place = @places[number]
+  each = @compared[place.assignment]
+  state.submissions.get((each.reader.owner, each.id, place.work))?.read(each.reader)
+    else panic("submissions are numbered from 0")
+}
+
+// ## The fair scan
+
+// What the assignment's cases rest on, in the order that the work was handed in. It's for the fair
+// scan, and isn't shown to the instructor.
+pub fn Scope.suspects(self, state: State) -> List<Suspect> {
+  own = @compared[0]
+  var found = List<Suspect>()
+  for row in state.cases.all_by(it => it.work).under((own.reader.owner, own.id)) {
+    stored = row.value().read(own.reader) else panic("a case belongs to its course")
+    file = state.up_to_date(stored, own.reader)
+    found.push(Suspect {
+      work: file.work,
+      group: file.current_group(),
+      evidence: file.case.evidence,
+    })
+  }
+
+  found
+}
+
+// Saves what the fair scan left of one of those.
+pub fn Scope.revise_case(self, edit state: State, left: Suspect) {
+  own = @compared[0]
+  key: WorkKey = (own.reader.owner, own.id, left.work)
+  file = state.case_about(key, own.reader) else panic("a case is never removed")
+  var known = file.case.evidence.sources()
+  known.extend(file.late_sources)
+  revision = Revision {
+    evidence: left.evidence,
+    subgroup: if left.group == file.current_group() { file.subgroup } else { left.group },
+    late_sources: file.late_sources + left.evidence.sources().difference(known).keys(),
+  }
+
+  state.revisions.put(key, Private(own.reader.owner, revision))
+}
