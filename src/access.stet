@@ -199,23 +199,13 @@ pub fn case_text(state: State, viewer: Viewer, file: CaseFile) -> Text {
   work.text
 }
 
-fn author_name(state: State, viewer: Viewer, assignment_id: Str, work: WorkNumber) -> Text {
-  author = state.submissions.read((viewer.course(), assignment_id, work), stored => {
-    stored.read(viewer.reader)?.student else panic("a submission belongs to its course")
-  })
-
-  state.name_of(viewer.course(), author else panic("a source's submission is kept"))
-}
-
-// The names of a case's sources, unless they're hidden from the viewer.
-pub fn source_names(state: State, viewer: Viewer, file: CaseFile) -> Map<WorkNumber, Text> {
+// Whose work each of a case's sources is, unless that's hidden from the viewer.
+pub fn source_origins(state: State, viewer: Viewer, file: CaseFile) -> Map<WorkNumber, Origin> {
   claim if viewer.role == :student { result.is_empty() }
 
   if viewer.role == :student { return Map() }
-  Map.of(
-    file.case.evidence.sources().keys(),
-    work => (work, author_name(state, viewer, file.assignment, work)),
-  )
+  scope = scope_of(state, viewer.course(), file.assignment)
+  Map.of(file.case.evidence.sources().keys(), work => (work, scope.origin(state, work)))
 }
 
 // The names of the other students whom staff may have seen with this case. Those are the group that
@@ -238,9 +228,8 @@ fn group_and_late_sources(state: State, viewer: Viewer, file: CaseFile) -> List<
     if student != file.case.student { _ = others.add(state.name_of(viewer.course(), student)) }
   }
 
-  for work in file.late_sources {
-    others.add(author_name(state, viewer, file.assignment, work))
-  }
+  scope = scope_of(state, viewer.course(), file.assignment)
+  for work in file.late_sources { others.add(scope.origin(state, work).name) }
 
   others.keys()
 }

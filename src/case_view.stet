@@ -1,16 +1,17 @@
 // A case as it's sent to someone. access.stet decides which passages and names go in it.
 import json { Json }
-import ./access { Viewer }
+import ./access { Origin, Viewer }
 import ./evidence { Evidence, WorkNumber }
 import ./hearing { Appeal, Case, Finding, Reply, Stage }
 import ./state { CaseFile, State }
 import ./words { Splitting, Word }
 
-// Whether the other work was handed in before or after the student's.
-pub type Order = before | after
+// Whether the other work was handed in before or after the student's, or for an earlier assignment.
+pub type Order = before | after | earlier
 
-// A student sees each other student as "Student 1" and so on, in the order that they first appear.
-pub data Source { student: Text, handed_in: Order }
+// A student sees each other submission as "Student 1" and so on, in the order that they first
+// appear. Only staff get a `course` and an `assignment`, and only for an earlier one.
+pub data Source { student: Text, handed_in: Order, course: Text? = none, assignment: Text? = none }
 
 // `text` is always from the student's own submission, so it gives away nobody else's work.
 // `supplied` has the parts of it that are the instructor's, and `words` counts those of the rest
@@ -77,7 +78,7 @@ pub fn of(state: State, viewer: Viewer, id: Str, file: CaseFile, now: Moment) ->
   case = file.case
   text = access.case_text(state, viewer, file)
   splitting = access.splitting(state, viewer, file.assignment)
-  names = access.source_names(state, viewer, file)
+  origins = access.source_origins(state, viewer, file)
   screening = Screening {
     passages_left_out: case.evidence.left_out,
     dismissed_because: case.dismissal?.reason,
@@ -89,7 +90,7 @@ pub fn of(state: State, viewer: Viewer, id: Str, file: CaseFile, now: Moment) ->
     assignment: file.assignment,
     student: state.name_of(viewer.course(), case.student),
     stage: case.stage(now),
-    passages: passage_views(file, access.visible_passages(viewer, case), text, splitting, names),
+    passages: passage_views(file, access.visible_passages(viewer, case), text, splitting, origins),
     notice: case.notice.map(sent => NoticeView {
       passages: sent.passages,
       message: sent.message,
@@ -129,13 +130,13 @@ spec fn PassageView.quotes(self, found: Evidence, text: Str, all_words: [Word]) 
     and @words == found.counted_before([@id], all_words.size)
 }
 
-// A source who isn't in `names` gets an alias.
+// A source that isn't in `origins` gets an alias.
 fn passage_views(
   file: CaseFile,
   ids: [Int],
   text: Str,
   splitting: Splitting,
-  names: Map<WorkNumber, Text>,
+  origins: Map<WorkNumber, Origin>,
 ) -> List<PassageView> {
   claim result.map(view => view.id) == ids
   claim every view in result { view.quotes(file.case.evidence, text, splitting.split(text)) }
@@ -158,12 +159,30 @@ fn passage_views(
       words: found.words_in_all([id]),
       stands: found.stands(id),
       found_in: passage.found_in,
-      sources: passage.sources.map(work => Source {
-        student: names.get(work) else aliases.get_or_insert(work, "Student {aliases.size + 1}"),
-        handed_in: if work < file.work { :before } else { :after },
-      }),
+      sources: passage.sources.map(work => source_view(file, work, origins, edit aliases)),
     }
   })
+}
+
+fn source_view(
+  file: CaseFile,
+  work: WorkNumber,
+  origins: Map<WorkNumber, Origin>,
+  edit aliases: Map<WorkNumber, Text>,
+) -> Source {
+  is_earlier = work >= file.case.evidence.first_earlier
+  handed_in: Order = if is_earlier { :earlier } else if work < file.work { :before } else { :after }
+  origin = origins.get(work) else return Source {
+    student: aliases.get_or_insert(work, "Student {aliases.size + 1}"),
+    handed_in,
+  }
+
+  named = Source { student: origin.name, handed_in }
+  if is_earlier {
+    Source { ..named, course: origin.course, assignment: origin.assignment }
+  } else {
+    named
+  }
 }
 
 fn quote(text: Str, stretch: [Word]) -> Text {

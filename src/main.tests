@@ -1380,6 +1380,10 @@ fn new_school(names: [Text]) -> School {
   School { spring, autumn, students }
 }
 
+fn School.student(self, name: Str) -> TestClient {
+  @students.get(name) else panic("the school has no such student")
+}
+
 // The same course, with a new assignment.
 fn Class.another(self) -> Class {
   created = @instructor.post("{@course}/assignments", `{"title":"More","policy":{"panel_size":1}}`)
@@ -1407,11 +1411,7 @@ fn Class.list(self) -> Text { @screener.get("{@assignment}/earlier").body }
 
 // Each student hands in their essay, in this order, and the assignment closes.
 fn School.collect(self, class: Class, essays: [(Text, Text)]) {
-  for (name, text) in essays {
-    student = @students.get(name) else panic("the school has no such student")
-    expect class.hand_in(student, text).status() == 201
-  }
-
+  for (name, text) in essays { expect class.hand_in(@student(name), text).status() == 201 }
   class.close()
 }
 
@@ -1491,6 +1491,138 @@ test "an assignment is on at most four lists" with scenarios {
     })
 
     expect statuses.sorted() == [204, 409]
+  })
+}
+
+// An earlier source as staff are sent it.
+fn Class.source_json(self, name: Str) -> Text {
+  json.object()
+    .put("student", name)
+    .put("handed_in", "earlier")
+    .put("course", @entry().course)
+    .put("assignment", @entry().assignment)
+    .finish()
+}
+
+test "earlier work is a source, whose author and course only staff see" with scenarios {
+  with_server(() => {
+    school = new_school(["eve", "ann", "bo"])
+    (e, a, ann) = (school.spring, school.autumn, school.student("ann"))
+    school.scan(e, [("eve", on_pigment)])
+    school.collect(a, [("ann", on_pigment), ("bo", on_hairs)])
+    expect a.set_list([e]).status() == 204
+    if each(false, true) {
+      expect a.admin.delete("{e.course}/people/ivy").status() == 204
+    }
+
+    expect a.scan().body == `{"cases":1,"groups":1}`
+    anns_case = a.case_of("ann")
+    expect a.uphold(ann, anns_case) == 12
+    if each(false, true) {
+      kill()
+      start([])
+    }
+
+    expect a.tallies("ann") == [(12, 2, ["eve"])] and a.list() == list_of([e])
+    for staff in [a.screener, log_in("pat")] {
+      expect staff.get(anns_case).json_at("passages.0.sources") == "[{e.source_json("eve")}]"
+    }
+
+    seen = ann.get(anns_case)
+    expect seen.json_at("passages.0.sources") == `[{"student":"Student 1","handed_in":"earlier"}]`
+    expect seen.text_at("ruling.findings.0.outcome") == "upheld"
+    for hidden in ["eve", e.entry().course, e.entry().assignment] {
+      expect not seen.contains(hidden)
+    }
+
+    expect e.group_lines().is_empty()
+    expect a.screener.get("{e.assignment}/submissions/eve").status() == 404
+    expect a.screener.get("{a.assignment}/submissions/eve").status() == 404
+  })
+}
+
+// Eve and Fay share a sentence. Ann and Cy copy other parts of Eve's work, and Bo part of Fay's.
+fn school_with_two_groups() -> School {
+  school = new_school(["eve", "fay", "ann", "bo", "cy"])
+  school.scan(school.spring, [
+    ("eve", "{on_pigment} {on_hairs}"),
+    ("fay", "{on_hairs} {leaves_question}"),
+  ])
+  essays: List<(Text, Text)> = [
+    ("ann", on_pigment),
+    ("bo", leaves_question),
+    ("cy", "light and reflects the rest. Roots draw water"),
+  ]
+  school.scan(school.autumn, essays, [school.spring])
+  school
+}
+
+test "an earlier submission links cases, but a match between two links nothing" with scenarios {
+  with_server(() => {
+    School { spring: e, autumn: a, .. } = school_with_two_groups()
+    expect a.group_lines() == ["ann screening 12, cy screening 8", "bo screening 13"]
+    expect a.tallies("ann") == [(12, 2, ["eve"])] and a.tallies("cy") == [(8, 2, ["eve"])]
+    expect a.tallies("bo") == [(13, 2, ["fay"])]
+    expect e.group_lines() == ["eve screening 10, fay screening 10"]
+    expect e.tallies("eve") == [(10, 2, ["fay"])] and e.tallies("fay") == [(10, 2, ["eve"])]
+  })
+}
+
+test "my own work and my teammates' aren't my sources, but teams don't chain" with scenarios {
+  with_server(() => {
+    school = new_school(["ann", "eve", "bo"])
+    (e, a) = (school.spring, school.autumn)
+    expect e.set_teams([["ann", "eve"]]).status() == 204
+      and a.set_teams([["ann", "bo"]]).status() == 204
+    school.scan(e, [("ann", on_pigment), ("eve", on_pigment)])
+    school.scan(a, [("ann", on_pigment), ("bo", on_pigment)], [e])
+    expect a.group_lines() == ["bo screening 12"] and a.tallies("bo") == [(12, 4, ["eve"])]
+  })
+}
+
+test "an earlier team excuses only the work of its own assignment" with scenarios {
+  with_server(() => {
+    school = new_school(["ann", "eve"])
+    (e, f, a) = (school.spring, school.spring.another(), school.autumn)
+    expect e.set_teams([["ann", "eve"]]).status() == 204
+    for class in [e, f] { school.scan(class, [("eve", on_pigment)]) }
+    school.scan(a, [("ann", on_pigment), ("eve", on_pigment)], [e, f])
+    expect a.screener.get(a.case_of("ann")).json_at("passages.0.sources")
+      == `[F,{"student":"eve","handed_in":"after"}]`.replace("F", f.source_json("eve"))
+    expect a.tallies("eve") == [(12, 4, ["ann"])]
+  })
+}
+
+test "a listed assignment's material is supplied in all the work" with scenarios {
+  with_server(() => {
+    school = new_school(["eve", "ann", "bo", "cy"])
+    (e, a, answer) = (school.spring, school.autumn, "{leaves_question} {on_pigment}")
+    expect e.supply(leaves_question).status() == 204
+    school.scan(e, [("eve", answer)])
+    school.scan(a, [("ann", answer), ("bo", leaves_question), ("cy", leaves_question)], [e])
+    expect a.group_lines() == ["ann screening 12"] and a.tallies("ann") == [(12, 2, ["eve"])]
+    expect "{a.screener.get(a.case_of("ann")).text_at("passages.0.text")}." == on_pigment
+  })
+}
+
+test "a listed assignment's own list isn't followed, and each submission has its own alias"
+    with scenarios {
+  with_server(() => {
+    school = new_school(["eve", "gil", "fay", "ann"])
+    (e, f, a, b) = (school.spring, school.spring.another(), school.autumn, school.autumn.another())
+    school.scan(e, [("eve", on_pigment), ("gil", on_hairs)])
+    school.scan(f, [("fay", on_pigment), ("eve", on_pigment)], [e])
+    school.scan(a, [("ann", "{on_pigment} {on_hairs}")], [f])
+    expect a.tallies("ann") == [(12, 3, ["fay", "eve"])]
+
+    school.scan(b, [("ann", "{on_pigment} {on_hairs}")], [f, e])
+    expect b.tallies("ann") == [(12, 4, ["fay", "eve", "eve"]), (10, 2, ["gil"])]
+    expect b.notify(b.case_of("ann"), [0, 1]).json_at("passages.0.sources")
+      == "[{f.source_json("fay")},{f.source_json("eve")},{e.source_json("eve")}]"
+    opened = school.student("ann").post("{b.case_of("ann")}/open", "")
+    for n, at in ["0.sources.0", "0.sources.1", "0.sources.2", "1.sources.0"] {
+      expect opened.text_at("passages.{at}.student") == "Student {n + 1}"
+    }
   })
 }
 

@@ -7,8 +7,8 @@ data Compared { reader: Reader, id: Text }
 // A submission, by its assignment's position in a scope and its number there.
 data Place { assignment: Size, work: WorkNumber }
 
-// The right to scan an assignment. `compared` begins with that one, and `places` has the
-// submissions of them all, by their numbers in the scan. The first `own_count` are its own.
+// The right to scan an assignment. `compared` is that one and then those it lists, and `places` has
+// the submissions of them all, by their numbers in the scan. The first `own_count` are its own.
 pub check Scope {
   pub readonly assignment: Assignment,
   pub readonly own_count: WorkNumber,
@@ -18,7 +18,8 @@ pub check Scope {
 
 fn scope_of(state: State, course: Str, id: Str) -> Scope {
   reader = private_rows.read_as(course)
-  compared: List<Compared> = [Compared { reader, id }]
+  compared = [Compared { reader, id }] + state.listed_by(id, reader)
+    .map(key => Compared { reader: private_rows.read_as(key.0), id: key.1 })
   var places = List<Place>()
   for at, each in compared {
     for work in 0..state.submissions.count_under((each.reader.owner, each.id)) {
@@ -96,6 +97,20 @@ pub fn Scope.work(self, state: State, number: Int) -> Submission {
   each = @compared[place.assignment]
   state.submissions.get((each.reader.owner, each.id, place.work))?.read(each.reader)
     else panic("submissions are numbered from 0")
+}
+
+// Who handed in a submission, and for which assignment.
+pub data Origin { student: Text, name: Text, course: Text, assignment: Text }
+
+fn Scope.origin(self, state: State, number: WorkNumber) -> Origin {
+  place = @places[number]
+  each = @compared[place.assignment]
+  course = each.reader.owner
+  student = state.submissions.read((course, each.id, place.work), stored => {
+    stored.read(each.reader)?.student else panic("a submission belongs to its course")
+  }) else panic("a source's submission is kept")
+
+  Origin { student, name: state.name_of(course, student), course, assignment: each.id }
 }
 
 // ## The fair scan
