@@ -209,27 +209,34 @@ pub fn source_origins(state: State, viewer: Viewer, file: CaseFile) -> Map<WorkN
 }
 
 // The names of the other students whom staff may have seen with this case. Those are the group that
-// the scan gave it, even if that has split since, and the sources that a fair scan gave it.
+// the scan gave it, even if that has split since, the earlier sources that the scan gave that
+// group, and the sources that a fair scan gave the case.
 pub fn related_names(state: State, viewer: Viewer, file: CaseFile) -> List<Text> {
   claim if viewer.role == :student { fails }
 
   if not viewer.may(:screen) { viewer.permit(:vote) }
-  group_and_late_sources(state, viewer, file)
+  group_and_sources(state, viewer, file)
 }
 
-fn group_and_late_sources(state: State, viewer: Viewer, file: CaseFile) -> List<Text> {
-  var others = Set<Text>()
+fn group_and_sources(state: State, viewer: Viewer, file: CaseFile) -> List<Text> {
+  var others = Set<Text>(), sources = Set.of(file.late_sources)
   for row in state.cases.all_with_key(
     it => it.group,
     (viewer.course(), file.assignment, file.group),
   ) {
-    student =
-      row.value().read(viewer.reader)?.case.student else panic("a case belongs to its course")
+    stored = row.value()
+    related = stored.read(viewer.reader) else panic("a case belongs to its course")
+    student = related.case.student
     if student != file.case.student { _ = others.add(state.name_of(viewer.course(), student)) }
+    sources.extend(related.earlier_sources)
   }
 
+  // The student's own earlier work may be a source for someone else in the group.
   scope = scope_of(state, viewer.course(), file.assignment)
-  for work in file.late_sources { others.add(scope.origin(state, work).name) }
+  for work in sources {
+    origin = scope.origin(state, work)
+    if origin.student != file.case.student { _ = others.add(origin.name) }
+  }
 
   others.keys()
 }

@@ -1517,6 +1517,7 @@ test "earlier work is a source, whose author and course only staff see" with sce
 
     expect a.scan().body == `{"cases":1,"groups":1}`
     anns_case = a.case_of("ann")
+    expect naming_message(a.notify(anns_case, [0], "Ask eve.")).contains("eve")
     expect a.uphold(ann, anns_case) == 12
     if each(false, true) {
       kill()
@@ -1623,6 +1624,27 @@ test "a listed assignment's own list isn't followed, and each submission has its
     for n, at in ["0.sources.0", "0.sources.1", "0.sources.2", "1.sources.0"] {
       expect opened.text_at("passages.{at}.student") == "Student {n + 1}"
     }
+  })
+}
+
+test "an earlier source can't be named throughout its case's group" with scenarios {
+  with_server(() => {
+    school = new_school(["eve", "fay", "ann", "bo", "cy"])
+    (e, a) = (school.spring, school.autumn)
+    school.scan(e, [("eve", on_pigment), ("bo", on_pigment), ("fay", leaves_question)])
+    school.scan(
+      a,
+      [("ann", "{on_pigment} {on_hairs}"), ("bo", on_hairs), ("cy", leaves_question)],
+      [e],
+    )
+    expect a.tallies("ann")[0].2 == ["eve", "bo"] and a.tallies("bo") == [(10, 2, ["ann"])]
+
+    (bos_case, pat) = (a.case_of("bo"), a.add("pat", "panelist"))
+    expect naming_message(a.notify(bos_case, [0], "Ask Eve.")).contains("eve")
+    a.bring_to_hearing(school.student("bo"), bos_case, [0])
+    expect naming_message(vote(pat, bos_case, [0], [], "It's Eve's.")).contains("eve")
+    expect vote(pat, bos_case, [0], [], "Bo copied it, but not from Fay.").status() == 200
+    expect a.notify(a.case_of("cy"), [0], "It isn't Eve's or Bo's.").status() == 200
   })
 }
 

@@ -150,6 +150,7 @@ fn find_cases(state: State, viewer: Viewer, id: Text) -> List<CaseFile> {
     work: suspect.work,
     group: suspect.group,
     case: Case(students[suspect.work], policy, suspect.evidence),
+    earlier_sources: suspect.evidence.sources().keys().filter(work => work >= scope.own_count),
   })
 }
 

@@ -132,7 +132,8 @@ pub SubmissionIndexes is store.Indexes<WorkKey, Private<Submission>> {
 // has moved to. Each is the number of its earliest work.
 //
 // `late_sources` lists the work that a fair scan has ever added to the case's sources. That may
-// be outside the group, and have no case of its own.
+// be outside the group, and have no case of its own. `earlier_sources` lists the work of earlier
+// assignments that the scan gave as its sources, whatever a fair scan has left of them.
 //
 // A stored file is as of the case's last step. `State.up_to_date` applies any fair scan since then.
 pub data CaseFile {
@@ -142,6 +143,7 @@ pub data CaseFile {
   case: Case,
   subgroup: WorkNumber? = none,
   late_sources: List<WorkNumber> = [],
+  earlier_sources: List<WorkNumber> = [],
 }
 
 pub fn CaseFile.current_group(self) -> WorkNumber { @subgroup else @group }
@@ -365,6 +367,7 @@ pub State is saved_state.Stored {
       seat = before.seats.get((course, tx.user_id)) else return false
       (earlier.assignment, earlier.work, earlier.group) == (file.assignment, file.work, file.group)
         and (earlier.subgroup, earlier.late_sources) == (file.subgroup, file.late_sources)
+        and earlier.earlier_sources == file.earlier_sources
         and is_own_step(earlier.case, file.case, seat, tx)
     })
 

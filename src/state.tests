@@ -365,6 +365,17 @@ test "a late source is never forgotten" {
   }
 }
 
+test "the scan's earlier sources are never forgotten" {
+  file = CaseFile { assignment: "essay", work: 0, group: 0, case: new_case(), earlier_sources: [5] }
+  var before = botany()
+  before.cases.insert(("botany", "1"), Private("botany", file))
+  expect not is_allowed(
+    "screener",
+    state => state.cases.put(("botany", "1"), filed(notified_case())),
+    before,
+  )
+}
+
 // Work 0 to 2 were one group, from which 2 has split. Work 3 is another.
 fn may_regroup(who: Str, work: WorkNumber, subgroup: WorkNumber?) -> Bool {
   files = List.filled_by(4, at => CaseFile {
