@@ -117,9 +117,7 @@ fn set_teams_in_turn(
         fail error.conflict("a team can't be split after the scan", code: "splits_team")
       }
 
-      if not earlier.keep_together(teams) {
-        fair_scan.save(edit state, access.scope_for(state, viewer, id), found)
-      }
+      if not earlier.keep_together(teams) { fair_scan.save(edit state, viewer, id, found) }
     }
 
     state.teams.put((course, id), Private(course, teams))
@@ -127,13 +125,13 @@ fn set_teams_in_turn(
   })
 }
 
-// Runs the fair scan with these teams. Returns none if the assignment hasn't been scanned, or if
-// they split a team or bring nobody new together.
-fn scan_again(state: State, viewer: Viewer, id: Text, teams: Teams) -> FairScan? {
-  if access.assignment(state, viewer, id, :set_work).phase != :scanned { return none }
+// Runs each fair scan that these teams call for. There are none until the assignment is scanned, or
+// if they split a team or bring nobody new together.
+fn scan_again(state: State, viewer: Viewer, id: Text, teams: Teams) -> List<FairScan> {
   earlier = access.teams(state, viewer, id)
-  if not teams.keep_together(earlier) or earlier.keep_together(teams) { return none }
-  scan_with(state, access.scope_for(state, viewer, id), (viewer.course(), id), teams)
+  if not teams.keep_together(earlier) or earlier.keep_together(teams) { return [] }
+  scopes = access.scopes_to_revise(state, viewer, id)
+  scopes.map(scope => scan_with(state, scope, (viewer.course(), id), teams))
 }
 
 // Runs a fair scan in which one of the scope's assignments has these teams.

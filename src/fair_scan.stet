@@ -1,6 +1,6 @@
 // The fair scan, which is the scan as it would have been with all the material and the teams so
 // far.
-import ./access { Scope }
+import ./access { Scope, Viewer }
 import ./matching { Suspect }
 import ./scans { Basis }
 import ./state { State, Teams }
@@ -42,12 +42,18 @@ fn revise(
   fair.revise(earlier)
 }
 
-// Revises the cases. Call it in the change that saves the new material or teams, before it does.
-// Fails if no fair scan was run, or if the assignment has changed since.
-pub fn save(edit state: State, scope: Scope, found: FairScan?) {
-  fair = found else fail scans.changed_meanwhile()
-  if fair.basis != scans.basis_of(state, scope) { fail scans.changed_meanwhile() }
-  for left in fair.changed { scope.revise_case(edit state, left) }
+// Revises the cases that late material or a late team for this assignment reaches. Call it in the
+// change that saves that, before it does. Fails unless each of `access.scopes_to_revise` had its
+// fair scan, and hasn't changed since.
+pub fn save(edit state: State, viewer: Viewer, id: Str, found: [FairScan]) {
+  scopes = access.scopes_to_revise(state, viewer, id)
+  if found.map(fair => fair.basis) != scopes.map(scope => scans.basis_of(state, scope)) {
+    fail scans.changed_meanwhile()
+  }
+
+  for at, scope in scopes {
+    for left in found[at].changed { scope.revise_case(edit state, left) }
+  }
 }
 
 // Whether every case is left counting none of the supplied words, whether or not it's changed.

@@ -1648,6 +1648,108 @@ test "an earlier source can't be named throughout its case's group" with scenari
   })
 }
 
+// ## Late changes to earlier assignments
+
+// Ann hands in Eve's earlier question and answer, and Bo just the question.
+fn school_with_question() -> School {
+  (school, answer) = (new_school(["eve", "ann", "bo"]), "{leaves_question} {on_pigment}")
+  school.scan(school.spring, [("eve", answer)])
+  school.scan(school.autumn, [("ann", answer), ("bo", leaves_question)], [school.spring])
+  school
+}
+
+test "late material reaches a later course that the caller doesn't teach" with scenarios {
+  with_server(() => {
+    school = school_with_question()
+    (a, ann) = (school.autumn, school.student("ann"))
+    expect a.uphold(ann, a.case_of("ann")) == 25
+
+    ida = school.spring.add("ida", "instructor")
+    added = Class { ..school.spring, instructor: ida }.supply(leaves_question)
+    expect added.status() == 204 and added.body == ""
+    revised = ann.get(a.case_of("ann"))
+    expect revised.text_at("ruling.findings.0.outcome") == "upheld"
+    expect revised.int_at("ruling.copied_words") == 12 and a.tallies("ann") == [(12, 2, ["eve"])]
+    expect a.group_lines() == ["ann ruled 12", "bo void 0"]
+    for path in [a.case_of("ann"), "{a.assignment}/earlier"] {
+      expect ida.get(path).status() == 404
+    }
+  })
+}
+
+test "a late team reaches later cases, and late material never reaches earlier ones"
+    with scenarios {
+  with_server(() => {
+    school = new_school(["ann", "eve"])
+    (e, a, ann) = (school.spring, school.autumn, school.student("ann"))
+    school.scan(e, [("ann", on_pigment), ("eve", on_pigment)])
+    earlier_case = e.screener.get(e.case_of("eve")).body
+    school.scan(a, [("ann", on_pigment)], [e])
+    expect a.tallies("ann") == [(12, 3, ["eve"])] and a.uphold(ann, a.case_of("ann")) == 12
+
+    change = each("earlier team", "later team", "later material")
+    if change == "earlier team" {
+      expect e.set_teams([["ann", "eve"]]).status() == 204
+      expect e.group_lines() == ["ann void 0", "eve void 0"]
+    } else {
+      reply = if change == "later team" {
+        a.set_teams([["ann", "eve"]])
+      } else {
+        a.supply(on_pigment)
+      }
+
+      expect reply.status() == 204 and e.group_lines() == ["ann screening 12, eve screening 12"]
+      expect e.screener.get(e.case_of("eve")).body == earlier_case
+    }
+
+    expect a.group_lines() == ["ann void 0"]
+    expect ann.get(a.case_of("ann")).text_at("ruling.findings.0.outcome") == "set_aside"
+  })
+}
+
+test "whoever has been an earlier source can't be named, whatever a fair scan leaves"
+    with scenarios {
+  with_server(() => {
+    names = List.filled_by(11, n => "s{(n + 1).zero_pad(2)}")
+    school = new_school(names + ["ann", "bo"])
+    (e, a) = (school.spring, school.autumn)
+    school.scan(e, names.map(name => (name, "{on_pigment}")))
+    school.scan(a, [("ann", "{on_pigment} {on_hairs}"), ("bo", on_hairs)], [e])
+    expect e.set_teams([["ann", "s01"]]).status() == 204
+    expect a.tallies("ann")[0] == (12, 12, copy names[1..])
+
+    // A step saves the case as the fair scan left it.
+    (anns_case, pat) = (a.case_of("ann"), a.add("pat", "panelist"))
+    a.bring_to_hearing(school.student("ann"), anns_case, [0])
+    for name in ["s01", "s11"] {
+      expect naming_message(vote(pat, anns_case, [0], [], "Ask {name}.")).contains(name)
+    }
+
+    expect naming_message(a.notify(a.case_of("bo"), [0], "Ask s01.")).contains("s01")
+    expect a.notify(a.case_of("bo"), [0], "The scan didn't list s11.").status() == 200
+  })
+}
+
+test "whatever fails during a late change, it reaches both assignments or neither" with scenarios {
+  set_time_limit(2m)
+  with_server(() => {
+    school = new_school(["ann", "eve"])
+    (e, a, is_team) = (school.spring, school.autumn, each(false, true))
+    school.scan(e, [("ann", on_pigment), ("eve", on_pigment)])
+    school.scan(a, [("ann", on_pigment)], [e])
+    reply =
+      simulate(() => if is_team { e.set_teams([["ann", "eve"]]) } else { e.supply(on_pigment) })
+    is_saved = e.teams() != "[]" or e.screener.get("{e.assignment}/materials").contains(on_pigment)
+    if reply.end is :status(204) { expect is_saved }
+    if is_saved {
+      expect e.group_lines() + a.group_lines() == ["ann void 0", "eve void 0", "ann void 0"]
+    } else {
+      expect e.group_lines() == ["ann screening 12, eve screening 12"]
+      expect a.group_lines() == ["ann screening 12"]
+    }
+  })
+}
+
 // ## A plain version of late changes
 
 // The student who wrote each of the plain version's essays.

@@ -58,20 +58,16 @@ fn add_in_turn(
       fail error.conflict("an assignment has at most {most} materials", code: "full")
     }
 
-    if is_scanned {
-      fair_scan.save(edit state, access.scope_for(state, viewer, id), found)
-    }
-
+    if is_scanned { fair_scan.save(edit state, viewer, id, found) }
     material = Material { title: new.title, text: new.text }
     state.materials.insert((course, id, tx.new_id()), Private(course, material))
     http.empty(204)
   })
 }
 
-// Returns none if the assignment hasn't been scanned.
-fn scan_again(state: State, viewer: Viewer, id: Text, material: Text) -> FairScan? {
-  if access.assignment(state, viewer, id, :set_work).phase != :scanned { return none }
-  scan_with(state, access.scope_for(state, viewer, id), material)
+// Runs each fair scan that this material calls for. There are none until the assignment is scanned.
+fn scan_again(state: State, viewer: Viewer, id: Text, material: Text) -> List<FairScan> {
+  access.scopes_to_revise(state, viewer, id).map(scope => scan_with(state, scope, material))
 }
 
 // Runs a fair scan with this material and all the rest.

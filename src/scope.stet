@@ -41,6 +41,14 @@ pub fn scope_for(state: State, viewer: Viewer, id: Str) -> Scope {
   scope_of(state, viewer.course(), id)
 }
 
+// The scopes that get a fair scan when this assignment gets late material or a late team. Those are
+// its own, and that of each scanned assignment that lists it, whoever teaches that.
+pub fn scopes_to_revise(state: State, viewer: Viewer, id: Str) -> List<Scope> {
+  own = scope_for(state, viewer, id)
+  listers = state.listers_of((viewer.course(), id)).map(key => scope_of(state, key.0, key.1))
+  ([own] + listers).filter(scope => scope.assignment.phase == :scanned)
+}
+
 pub fn Scope.keys(self) -> List<AssignmentKey> {
   @compared.map(each => (each.reader.owner, each.id))
 }

@@ -374,11 +374,12 @@ pub State is saved_state.Stored {
     tx.guard_rule("each step of a case is taken by the right person", by_right_person)
 
     only_takes_away = revisions.all_changes(before.revisions, (key, _, now) => {
-      (course, _, _) = key
+      (course, id, _) = key
       reader = private_rows.read_as(course)
       revision = now?.read(reader) else return false
       earlier = before.case_about(key, reader) else return false
-      before.acts_as(course, tx.user_id, :instructor)
+      (before.acts_as(course, tx.user_id, :instructor)
+          or changes_material_or_teams(before, after, before.listed_by(id, reader)))
         and revision.evidence.only_discounts(earlier.case.evidence)
         and (earlier.subgroup == revision.subgroup
           or only_splits(before, earlier, revision.subgroup else earlier.group, reader))
@@ -424,6 +425,12 @@ fn is_own_step(was: Case, now: Case, seat: Seat, tx: Tx) -> Bool {
       now.dismissal,
       ending => is_screener and ending.screener == tx.user_id,
     )
+}
+
+// Whether a change gives any of these assignments material or other teams.
+fn changes_material_or_teams(before: State, after: State, keys: [AssignmentKey]) -> Bool {
+  not after.materials.all_changes(before.materials, (key, _, _) => not keys.has((key.0, key.1)))
+    or not after.teams.all_changes(before.teams, (key, _, _) => not keys.has(key))
 }
 
 // Whether a case's new group is led by a case that it was already grouped with.

@@ -317,6 +317,24 @@ test "only an instructor discounts words, and they never count again" {
   expect who_may_revise(botany(), found).is_empty()
 }
 
+test "another course's instructor revises a case only by material or teams for what it lists" {
+  found = new_case().evidence
+  var before = with_zoology(course_with(found, false))
+  before.earlier_lists.insert(("botany", "essay"), listing("botany", ("zoology", "exam")))
+  (id, added) = (each("exam", "resit"), each("material", "teams", "nothing"))
+  may = is_allowed("zoe", state => {
+    state.revisions.put(first_work, revised_to(found.discounted(found.is_supplied, [])))
+    if added == "material" {
+      late = Material { title: "Late", text: "Why?" }
+      state.materials.insert(("zoology", id, "late"), Private("zoology", late))
+    } else if added == "teams" {
+      state.teams.insert(("zoology", id), Private("zoology", Teams { members: [["ann", "bo"]] }))
+    }
+  }, before)
+
+  expect may == (id == "exam" and added != "nothing")
+}
+
 test "a step keeps what late material left of a case" {
   found = new_case().evidence
   left = found.discounted(List.filled_by(8, at => at == 3), found.passages)
