@@ -9,7 +9,10 @@ import ./scans
 import ./state { AssignmentKey, database, EarlierList, State }
 
 pub fn add_routes(edit router: http.Router<Text>) {
-  router.write("PUT /courses/:course/assignments/:id/earlier", set_list)
+  router.with(scans.whole_assignment, group => {
+    group.write("PUT /courses/:course/assignments/:id/earlier", set_list)
+  })
+
   router.read("GET /courses/:course/assignments/:id/earlier", show_list)
 }
 
@@ -29,10 +32,18 @@ fn set_list(
   new: Entries,
 ) -> Response {
   listed = new.assignments.map(entry => (entry.course, entry.assignment))
-  database.write(request, caller, (state, tx) => {
-    check_list(state, (course, id), listed, each => access.writer_for(state, tx, each))
-    state.earlier_lists.put((course, id), Private(course, EarlierList { assignments: listed }))
-    http.empty(204)
+
+  // Only a list that may be set joins the queues of the assignments on it.
+  database.read(request, state => {
+    check_list(state, (course, id), listed, each => access.viewer_for(state, caller, each))
+  })
+
+  scans.between_changes(listed.map(key => key.1) + [id], () => {
+    database.write(request, caller, (state, tx) => {
+      check_list(state, (course, id), listed, each => access.writer_for(state, tx, each))
+      state.earlier_lists.put((course, id), Private(course, EarlierList { assignments: listed }))
+      http.empty(204)
+    })
   })
 }
 

@@ -1750,6 +1750,57 @@ test "whatever fails during a late change, it reaches both assignments or neithe
   })
 }
 
+test "late changes to an assignment and to two that it lists are all taken together"
+    with scenarios {
+  with_server(() => {
+    school = new_school(["ann", "eve", "fay"])
+    (e, f, a) = (school.spring, school.spring.another(), school.autumn)
+    school.scan(e, [("eve", "{on_pigment} Also: {leaves_question}")])
+    school.scan(f, [("fay", "{on_hairs} Then: {on_pigment}")], [e])
+    school.scan(a, [("ann", "{on_pigment} {on_hairs} {leaves_question}")], [f, e])
+    replies = simulate(only: [], () => tasks.map_index(3, n => match n {
+      0 => e.supply(on_pigment)
+      1 => f.set_teams([["ann", "fay"]])
+      else => a.supply(leaves_question)
+    }))
+
+    expect replies.map(reply => reply.status()) == [204, 204, 204]
+    expect a.group_lines() == ["ann void 0"] and f.group_lines() == ["fay void 0"]
+  })
+}
+
+test "late material is never missed by a list and a scan that arrive with it" with scenarios {
+  with_server(() => {
+    school = new_school(["ann", "eve"])
+    (e, a, answer) = (school.spring, school.autumn, "{leaves_question} {on_pigment}")
+    school.scan(e, [("eve", answer)])
+    school.collect(a, [("ann", answer)])
+    if each(false, true) { expect a.set_list([e]).status() == 204 }
+    (added, (listed, scanned)) = simulate(only: [], () => {
+      tasks.all(() => e.supply(leaves_question), () => (a.set_list([e]), a.scan()))
+    })
+
+    expect added.status() == 204 and listed.status() == 204 and scanned.status() == 200
+    expect a.tallies("ann") == [(12, 2, ["eve"])]
+  })
+}
+
+test "a list that arrives with the scan is either scanned or refused" with scenarios {
+  with_server(() => {
+    school = new_school(["ann", "eve"])
+    (e, a) = (school.spring, school.autumn)
+    school.scan(e, [("eve", on_pigment)])
+    school.collect(a, [("ann", on_pigment)])
+    (listed, scanned) = simulate(only: [], () => tasks.all(() => a.set_list([e]), () => a.scan()))
+    if listed.status() == 204 {
+      expect scanned.int_at("cases") == 1 and a.list() == list_of([e])
+    } else {
+      expect refusal_in(listed) == "409 scanned"
+      expect scanned.int_at("cases") == 0 and a.list() == list_of([])
+    }
+  })
+}
+
 // ## A plain version of late changes
 
 // The student who wrote each of the plain version's essays.

@@ -26,8 +26,11 @@ pub fn add_routes(edit router: http.Router<Text>) {
 // This leaves a request enough of its time for the largest scan.
 const longest_wait = 4m
 
-// Calls `work` once no other request is scanning this assignment, or changing its material or
-// teams.
+// Calls `work` once no other request is changing this assignment or listing it, or is scanning it
+// or one that lists it.
+//
+// Every request takes its slots for changes before those for scans, and each kind in the order of
+// the ids. So no two requests can be waiting for each other.
 pub fn in_turn(
   caller: SignedIn<Text>,
   request: Request,
@@ -40,7 +43,30 @@ pub fn in_turn(
     _ = access.assignment(state, access.viewer_for(state, caller, course), id, :set_work)
   })
 
-  slots.run_when_free("scans of {id}", () => 1, longest_wait, work) else fail changed_meanwhile()
+  deadline = Clock.monotonic() + longest_wait
+  with_slots(:changes, [id], deadline, () => {
+    listers = database.read(request, state => state.listers_of((course, id)))
+    with_slots(:scans, (listers.map(key => key.1) + [id]).sorted(), deadline, work)
+  })
+}
+
+// Calls `work` once no other request is changing or listing any of these assignments.
+pub fn between_changes(ids: [Text], work: fn() -> Response fails error.Error) -> Response {
+  with_slots(:changes, ids.sorted(), Clock.monotonic() + longest_wait, work)
+}
+
+type SlotKind = changes | scans
+
+fn with_slots(
+  kind: SlotKind,
+  ids: [Text],
+  deadline: MonotonicTime,
+  work: fn() -> Response fails error.Error,
+) -> Response {
+  id = ids.first() else return work()
+  slots.run_when_free("{kind} of {id}", () => 1, deadline - Clock.monotonic(), () => {
+    with_slots(kind, ids[1..], deadline, work)
+  }) else fail changed_meanwhile()
 }
 
 // What a scan depends on that can still change after the assignment has closed. Material is never
