@@ -1385,8 +1385,9 @@ fn School.student(self, name: Str) -> TestClient {
 }
 
 // The same course, with a new assignment.
-fn Class.another(self) -> Class {
-  created = @instructor.post("{@course}/assignments", `{"title":"More","policy":{"panel_size":1}}`)
+fn Class.another(self, policy: Str = `{"panel_size":1}`) -> Class {
+  body = `{"title":"More","policy":POLICY}`.replace("POLICY", policy)
+  created = @instructor.post("{@course}/assignments", body)
   Class { ..self, assignment: "{@course}/assignments/{created.text_at("id")}" }
 }
 
@@ -1863,6 +1864,19 @@ test "whenever material is added, the cases agree with a plain version" (seed: u
   })
 }
 
+// Tries the same late material or late teams on the assignment and on its plain version.
+fn Class.change_like(self, edit plain: PlainClass, edit rng: random.Rng) {
+  if rng.below(4) == 0 {
+    heading = plain_cases.headings[rng.below(3)]
+    expect @supply(heading).status() == 204
+    plain.supply(heading)
+  } else {
+    teams = plain.random_teams(edit rng)
+    reply = @set_teams(named_teams(teams, edit rng))
+    expect reply.status() == if plain.set_late_teams(teams) { 204 } else { 409 }
+  }
+}
+
 test "whatever teams are tried after the scan, the cases agree with a plain version" (seed: u64)
     with scenarios {
   set_time_limit(5m)
@@ -1873,17 +1887,62 @@ test "whatever teams are tried after the scan, the cases agree with a plain vers
     expect class.scan().status() == 200
     plain.scan()
     for _ in 0..6 {
-      if rng.below(4) == 0 {
-        heading = plain_cases.headings[rng.below(3)]
-        expect class.supply(heading).status() == 204
-        plain.supply(heading)
+      class.change_like(edit plain, edit rng)
+      class.expect_same_as(plain)
+    }
+  })
+}
+
+// Gives the assignment the plain version's essays and teams, and scans them both.
+fn School.scan_like(
+  self,
+  class: Class,
+  edit plain: PlainClass,
+  listed: [Class],
+  edit rng: random.Rng,
+) {
+  expect class.set_teams(named_teams(plain.essays.map(essay => essay.team), edit rng)).status()
+    == 204
+  essays = List.filled_by(plain.essays.size, at => (author(at), plain.essays[at].words.join(" ")))
+  @scan(class, essays.filter(((_, text)) => not text.is_empty()), listed)
+  plain.scan()
+}
+
+test "whatever changes in an assignment or those it lists, the cases agree with a plain version" (
+  seed: u64,
+) with scenarios {
+  set_time_limit(5m)
+  with_server(() => {
+    var rng = random.new(seed)
+    var essays = plain_cases.random_essays(edit rng, 15)
+    for edit essay in essays {
+      if rng.below(3) == 0 { essay.words.clear() }
+    }
+
+    school = new_school(List.filled_by(5, at => author(at)))
+    policy = json.object().put("shortest_match", plain_cases.shortest_match).finish()
+    listed = [school.spring, school.autumn].map(class => class.another(policy))
+    later = school.autumn.another(policy)
+    var plain = PlainClass { essays: essays.split_off(10), supplied: [] }
+    for class in listed {
+      var earlier = PlainClass { essays: essays.split_off(essays.size - 5), supplied: [] }
+      school.scan_like(class, edit earlier, [], edit rng)
+      plain.listed.push(earlier)
+    }
+
+    school.scan_like(later, edit plain, listed, edit rng)
+    later.expect_same_as(plain)
+    for _ in 0..6 {
+      changed = rng.below(3)
+      if listed.get(changed) is some(class) {
+        class.change_like(edit plain.listed[changed], edit rng)
+        plain.go_by_fair_scan()
       } else {
-        teams = plain.random_teams(edit rng)
-        reply = class.set_teams(named_teams(teams, edit rng))
-        expect reply.status() == if plain.set_late_teams(teams) { 204 } else { 409 }
+        later.change_like(edit plain, edit rng)
       }
 
-      class.expect_same_as(plain)
+      later.expect_same_as(plain)
+      for at, class in listed { class.expect_same_as(plain.listed[at]) }
     }
   })
 }

@@ -7,61 +7,101 @@ pub const shortest_match = 5
 // Each of these is a whole material. The students' other words are a, b and c.
 pub const headings: List<Text> = ["aim", "method", "result"]
 
+// A student who hands in nothing has no words, but may be in a team.
 pub data Essay { words: List<Text>, team: Int? }
+
+// A student's essay for the listed assignment at this position, or else for the class's own.
+data Work { listed: Int? = none, student: Int }
 
 // A run of one essay's words, by position. `holders` are all the essays that have it, and
 // `outsiders` are those of them that make it a match.
-data Match { positions: List<Int>, holders: List<Int>, outsiders: List<Int> }
+data Match { positions: List<Int>, holders: List<Work>, outsiders: List<Work> }
 
 // `counting` has the positions of each passage's words that count. `group` lists the essays whose
 // cases are grouped with this one, including itself.
 pub data PlainCase { essay: Int, counting: List<List<Int>>, group: List<Int> }
 
-pub data PlainClass { essays: List<Essay>, supplied: List<Text>, cases: List<PlainCase> = [] }
+// A student's essay has the same position in every class. `listed` are the earlier assignments.
+pub data PlainClass {
+  essays: List<Essay>,
+  supplied: List<Text>,
+  listed: List<PlainClass> = [],
+  cases: List<PlainCase> = [],
+}
 
-fn PlainClass.everyone(self) -> List<Int> { List.filled_by(@essays.size, at => at) }
+// In the order that sources are given.
+fn PlainClass.all_work(self) -> List<Work> {
+  var all = List<Work>()
+  for listed, class in @listed {
+    for student in 0..class.essays.size { all.push(Work { listed, student }) }
+  }
 
-fn PlainClass.runs(self, essay: Int) -> List<List<Int>> {
-  words = @essays[essay].words
-  own = List.filled_by(words.size, at => at).filter(at => not @supplied.has(words[at]))
+  all + List.filled_by(@essays.size, student => Work { student })
+}
+
+fn PlainClass.words(self, work: Work) -> [Text] {
+  if work.listed is some(at) { return @listed[at].essays[work.student].words }
+  @essays[work.student].words
+}
+
+fn PlainClass.runs(self, work: Work) -> List<List<Int>> {
+  (words, supplied) = (@words(work), @supplied + @listed.flat_map(class => class.supplied))
+  own = List.filled_by(words.size, at => at).filter(at => not supplied.has(words[at]))
   var runs = List<List<Int>>()
   for end in shortest_match..=own.size { runs.push(copy own[end - shortest_match..end]) }
   runs
 }
 
-fn PlainClass.spelling(self, essay: Int, run: [Int]) -> Text {
-  run.map(at => @essays[essay].words[at]).join(" ")
+fn PlainClass.spelling(self, work: Work, run: [Int]) -> Text {
+  run.map(at => @words(work)[at]).join(" ")
+}
+
+fn PlainClass.are_mates(self, one: Int, other: Int) -> Bool {
+  @essays[one].team is not none and @essays[one].team == @essays[other].team
+}
+
+fn PlainClass.is_excused(self, mine: Int, work: Work) -> Bool {
+  work.student == mine
+    or @are_mates(mine, work.student)
+    or (work.listed is some(at) and @listed[at].are_mates(mine, work.student))
 }
 
 // An essay's matches, with all the material and the teams so far.
 fn PlainClass.matches(self, mine: Int) -> List<Match> {
-  spellings = @everyone().map(essay => @runs(essay).map(run => @spelling(essay, run)))
-  team = @essays[mine].team
-  all_runs = @runs(mine).map(positions => {
-    holders = @everyone().filter(essay => spellings[essay].has(@spelling(mine, positions)))
-    outsiders =
-      holders.filter(essay => essay != mine and (team is none or @essays[essay].team != team))
-    Match { positions, holders, outsiders }
+  own = Work { student: mine }
+  spellings = @all_work().map(work => (work, @runs(work).map(run => @spelling(work, run))))
+  all_runs = @runs(own).map(positions => {
+    spelling = @spelling(own, positions)
+    holders =
+      spellings.filter_map(((work, all)) => if all.has(spelling) { some(work) } else { none })
+    Match { positions, holders, outsiders: holders.filter(work => not @is_excused(mine, work)) }
   })
 
   all_runs.filter(run => not run.outsiders.is_empty())
 }
 
-// The essays that matches link to this one, directly or through others.
-fn PlainClass.linked_to(self, mine: Int) -> List<Int> {
-  var linked: List<Int> = [mine], done = 0
-  while done < linked.size {
-    for other in @matches(linked[done]).flat_map(each => each.outsiders) {
-      _ = linked.push_unique(other)
+// For each essay, those that matches link it to, directly or through others.
+fn PlainClass.links(self) -> List<List<Int>> {
+  touched = List.filled_by(@essays.size, student => {
+    @matches(student).flat_map(each => each.outsiders) + [Work { student }]
+  })
+
+  List.filled_by(@essays.size, mine => {
+    var linked: List<Int> = [mine], done = 0
+    while done < linked.size {
+      for other, theirs in touched {
+        if touched[linked[done]].any(work => theirs.has(work)) { _ = linked.push_unique(other) }
+      }
+
+      done += 1
     }
 
-    done += 1
-  }
-
-  linked.sorted()
+    linked.sorted()
+  })
 }
 
 pub fn PlainClass.scan(edit self) {
+  links = @links()
   for essay in 0..@essays.size {
     var counting = List<List<Int>>()
     for each in @matches(essay) {
@@ -73,7 +113,7 @@ pub fn PlainClass.scan(edit self) {
     }
 
     if not counting.is_empty() {
-      @cases.push(PlainCase { essay, counting, group: @linked_to(essay) })
+      @cases.push(PlainCase { essay, counting, group: links[essay] })
     }
   }
 }
@@ -97,24 +137,26 @@ pub fn PlainClass.set_late_teams(edit self, teams: [Int?]) -> Bool {
   true
 }
 
-fn PlainClass.go_by_fair_scan(edit self) {
+// Call this too after a late change to a listed assignment.
+pub fn PlainClass.go_by_fair_scan(edit self) {
+  links = @links()
   @cases = @cases.map(case => {
     matched = @matches(case.essay).flat_map(each => each.positions)
-    linked = @linked_to(case.essay)
     PlainCase {
       essay: case.essay,
       counting: case.counting.map(passage => passage.filter(at => matched.has(at))),
-      group: case.group.filter(other => linked.has(other)),
+      group: case.group.filter(other => links[case.essay].has(other)),
     }
   })
 }
 
-// Each of a case's passages as its `words`, its `found_in` and its sources.
+// Each of a case's passages as its `words`, its `found_in` and its sources' students.
 pub fn PlainClass.tallies(self, case: PlainCase) -> List<(Int, Int, List<Int>)> {
   case.counting.map(passage => {
     covering = @matches(case.essay).filter(each => each.positions.any(at => passage.has(at)))
-    sources = @everyone().filter(other => covering.any(each => each.outsiders.has(other)))
-    (passage.size, covering.map(each => each.holders.size).max() else 1, sources)
+    sources = @all_work().filter(other => covering.any(each => each.outsiders.has(other)))
+    students = sources.first_items(10).map(work => work.student)
+    (passage.size, covering.map(each => each.holders.size).max() else 1, students)
   })
 }
 
