@@ -12,8 +12,9 @@ import ./hearing { Case, Stage }
 import ./matching { Author, Scan }
 import ./state { Assignment, AssignmentKey, CaseFile, database, State, Teams }
 
-// Enough for the largest assignment.
-pub const whole_assignment = http.Options { time_limit: 5m, cpu: 60s, memory: 4 << 30 }
+// Enough for a late change that gives five of the largest assignments a fair scan, one after
+// another, each with the largest list.
+pub const whole_assignment = http.Options { time_limit: 1h, cpu: 60s, memory: 16 << 30 }
 
 pub fn add_routes(edit router: http.Router<Text>) {
   router.with(whole_assignment, group => {
@@ -23,7 +24,7 @@ pub fn add_routes(edit router: http.Router<Text>) {
   router.read("GET /courses/:course/assignments/:id/groups", list_groups)
 }
 
-// This leaves a request enough of its time for the largest scan.
+// This leaves a request enough of its time for the largest scans.
 const longest_wait = 4m
 
 // Calls `work` once no other request is changing this assignment or listing it, or is scanning it
@@ -64,6 +65,8 @@ fn with_slots(
   work: fn() -> Response fails error.Error,
 ) -> Response {
   id = ids.first() else return work()
+
+  // allow(may-not-terminate): each call has one id fewer, and there are at most five
   slots.run_when_free("{kind} of {id}", () => 1, deadline - Clock.monotonic(), () => {
     with_slots(kind, ids[1..], deadline, work)
   }) else fail changed_meanwhile()

@@ -1,7 +1,7 @@
 #!/usr/bin/env python3
 """Takes the largest case through the built server, which is in $PROGRAM, and kills it on the way.
 
-slow/largest_class.py uses these helpers too.
+The other scripts use these helpers too.
 """
 import http.client
 import json
@@ -20,8 +20,8 @@ def start():
     return server
 
 
-def call(token, method, path, body=None, address="127.0.0.1", encode=json.dumps):
-    connection = http.client.HTTPConnection("127.0.0.1", PORT, 300, (address, 0))
+def call(token, method, path, body=None, address="127.0.0.1", encode=json.dumps, timeout=300):
+    connection = http.client.HTTPConnection("127.0.0.1", PORT, timeout, (address, 0))
     headers = {"Content-Type": "application/json"}
     if token:
         headers["Authorization"] = f"Bearer {token}"
