@@ -36,10 +36,19 @@ fn revise(
   claim result.size == earlier.size
     and every at in 0..earlier.size { result[at].work == earlier[at].work }
   claim every left in result { counts_nothing_supplied(state, scope, left, materials) }
-  claim every left in result { cites_no_teammate(state, scope, left, teams) }
+  claim every left in result {
+    scans.cites_no_teammate(state, scope, left.work, left.evidence, teams)
+  }
 
-  (fair, _) = scans.read_work(state, scope, materials, teams)
-  fair.revise(earlier)
+  (fair, students) = scans.read_work(state, scope, materials, teams)
+  revised = fair.revise(earlier)
+  prove every left in revised {
+    scans.cites_no_teammate(state, scope, left.work, left.evidence, teams)
+  } by {
+    scans.sources_are_no_teammates(fair, students, state, scope, teams, left.work, left.evidence)
+  }
+
+  revised
 }
 
 // Revises the cases that late material or a late team for this assignment reaches. Call it in the
@@ -97,26 +106,11 @@ pub spec fn FairScan.spares_teams(
   scope: Scope,
   teams: [Teams],
 ) -> Bool {
-  (every left in @changed { cites_no_teammate(state, scope, left, teams) })
+  (every left in @changed {
+    scans.cites_no_teammate(state, scope, left.work, left.evidence, teams)
+  })
     and every was in earlier {
-      @changed.any(left => left.work == was.work) or cites_no_teammate(state, scope, was, teams)
+      @changed.any(left => left.work == was.work)
+        or scans.cites_no_teammate(state, scope, was.work, was.evidence, teams)
     }
-}
-
-// Whether each source is by someone else, who isn't a teammate now and wasn't for that work.
-spec fn cites_no_teammate(state: State, scope: Scope, left: Suspect, teams: [Teams]) -> Bool {
-  opaque
-  if (every each in teams { each.has_nobody_in_two() }) and left.work < scope.own_count {
-    scope.stored_work(state, left.work) is some(work) and every passage in left.evidence.passages {
-      every source in passage.sources {
-        scope.stored_work(state, source) is some(other)
-          and other.student != work.student
-          and every at, each in teams {
-            if at == 0 or at == scope.assignment_of(source) {
-              not each.are_mates(work.student, other.student)
-            }
-          }
-      }
-    }
-  }
 }

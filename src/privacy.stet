@@ -1,5 +1,6 @@
 // Proves that what a student is sent about a case, including a refusal, doesn't depend on another
-// student's name, case or submission. Nothing calls this code.
+// student's name, case or submission, in any course, or on which earlier assignments were listed.
+// Nothing calls this code.
 //
 // It doesn't cover the other routes, such as the list of cases, which are only tested.
 // Nor does it cover how long a reply takes, or what a new scan would find.
@@ -12,7 +13,7 @@ import ./case_view { CaseView }
 import ./cases
 import ./evidence { WorkNumber }
 import ./hearing { Appeal, Ballot, Case, Dismissal, Notice, Reply }
-import ./state { CaseFile, Revision, Seat, State, Submission }
+import ./state { CaseFile, EarlierList, Revision, Seat, State, Submission }
 
 // A row of a course that's someone else's. Comparing the state before and after one is written
 // covers adding, replacing and removing it.
@@ -21,6 +22,7 @@ pub type Secret =
   | case(id: Text, file: CaseFile)
   | submission(assignment: Text, work: WorkNumber, submission: Submission)
   | revision(assignment: Text, work: WorkNumber, revision: Revision)
+  | earlier_list(assignment: Text, list: EarlierList)
 
 // Writes the secret, and returns true, unless it or the row that it replaces is the student's own.
 fn plant(edit state: State, course: Text, student: Text, secret: Secret) -> Bool {
@@ -45,6 +47,8 @@ fn plant(edit state: State, course: Text, student: Text, secret: Secret) -> Bool
       if stored.read(reader)?.case.student == student { return false }
       state.revisions.put((course, assignment, work), Private(course, revision))
     }
+    :earlier_list(assignment, list) =>
+      state.earlier_lists.put((course, assignment), Private(course, list))
   }
 
   true
@@ -74,13 +78,14 @@ pub fn secret_changes_no_view(
   course: Text,
   id: Text,
   now: Moment,
+  secret_course: Text,
   secret: Secret,
 ) -> ProofOnly<Bool> fails nothing {
   claim result
 
   if not is_student(state, course, caller.id) { return proof_only(true) }
   before = view_outcome(state, caller, course, id, now)
-  if not plant(edit state, course, caller.id, secret) { return proof_only(true) }
+  if not plant(edit state, secret_course, caller.id, secret) { return proof_only(true) }
   after = view_outcome(state, caller, course, id, now)
   proof_only(identical(before, after))
 }
@@ -137,13 +142,14 @@ pub fn secret_changes_no_step(
   action: Action,
   told: Text,
   step: Step,
+  secret_course: Text,
   secret: Secret,
 ) -> ProofOnly<Bool> fails nothing {
   claim result
 
   if not is_student(state, course, tx.user_id) { return proof_only(true) }
   before = step_outcome(state, tx, course, id, action, told, step)
-  if not plant(edit state, course, tx.user_id, secret) { return proof_only(true) }
+  if not plant(edit state, secret_course, tx.user_id, secret) { return proof_only(true) }
   after = step_outcome(state, tx, course, id, action, told, step)
   proof_only(identical(before, after))
 }

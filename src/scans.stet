@@ -1,4 +1,6 @@
 // The routes that scan a closed assignment, and show its cases in groups.
+part proofs/scans
+
 import codec
 import error
 import json { Json }
@@ -7,6 +9,7 @@ import server/private_rows { Private }
 import server/slots
 import server/verbs { Verbs }
 import ./access { Scope, Viewer }
+import ./evidence { Evidence }
 import ./supplied
 import ./hearing { Case, Stage }
 import ./matching { Author, Scan }
@@ -111,20 +114,26 @@ pub fn read_work(
   )
   claim result.0.size() == result.1.size == scope.size()
     and result.0.first_earlier == scope.own_count
-  claim has_stored_work(result.0, result.1, state, scope, teams.map(each => each.numbers()))
+  claim has_stored_work(result.0, result.1, state, scope, teams)
 
   (policy, splitting) = (scope.assignment.policy, scope.assignment.splitting())
   team_numbers = teams.map(each => each.numbers())
   var comparison = Scan(materials, policy.shortest_match, splitting, scope.own_count)
   var students = List<Text>(), first_work_of = Map<Text, Int>()
   for number in 0..scope.size() {
+    invariant comparison.size() == students.size == number
+    invariant every student: Text { first_work_of.get(student) == students.find(student) }
+    invariant has_stored_work(comparison, students, state, scope, teams)
+
     work = scope.work(state, number)
-    comparison.add(work.text, Author {
+    author = Author {
       person: first_work_of.get_or_insert(work.student, number),
       assignment: scope.assignment_of(number),
       teams: team_numbers.map(team_of => team_of.get(work.student)),
-    })
+    }
 
+    prove are_teams_of(work.student, author.teams, teams)
+    comparison.add(work.text, author)
     students.push(work.student)
   }
 
@@ -137,7 +146,7 @@ spec fn has_stored_work(
   students: [Text],
   state: State,
   scope: Scope,
-  team_numbers: [Map<Text, Int>],
+  teams: [Teams],
 ) -> Bool {
   every number, student in students {
     scope.stored_work(state, number) is some(work)
@@ -146,7 +155,42 @@ spec fn has_stored_work(
       and comparison.has_work(number, work.text, author)
       and students.find(student) == author.person
       and author.assignment == scope.assignment_of(number)
-      and author.teams == team_numbers.map(team_of => team_of.get(student))
+      and are_teams_of(student, author.teams, teams)
+  }
+}
+
+// Whether, for each assignment, this is a team that lists the student, or none if no team does.
+spec fn are_teams_of(student: Text, numbers: [Int?], teams: [Teams]) -> Bool {
+  numbers.size == teams.size and every at, each in teams {
+    if numbers[at] is some(number) {
+      each.members.get(number) is some(team) and team.has(student)
+    } else {
+      every team in each.members { not team.has(student) }
+    }
+  }
+}
+
+// Whether each source is by someone else, who isn't a teammate now and wasn't for that work.
+pub spec fn cites_no_teammate(
+  state: State,
+  scope: Scope,
+  number: Int,
+  found: Evidence,
+  teams: [Teams],
+) -> Bool {
+  opaque
+  if (every each in teams { each.has_nobody_in_two() }) and number < scope.own_count {
+    scope.stored_work(state, number) is some(work) and every passage in found.passages {
+      every source in passage.sources {
+        scope.stored_work(state, source) is some(other)
+          and other.student != work.student
+          and every at, each in teams {
+            if at == 0 or at == scope.assignment_of(source) {
+              not each.are_mates(work.student, other.student)
+            }
+          }
+      }
+    }
   }
 }
 
@@ -166,15 +210,31 @@ fn find_cases(state: State, viewer: Viewer, id: Text) -> List<CaseFile> {
     }
   }
 
-  // It goes by the teams that are stored.
+  // It goes by the teams that are stored, and no source is the student's or a teammate's.
+  claim if succeeds {
+    every file in result {
+      given = access.scope_for(state, viewer, id)
+      file.work < given.own_count
+        and cites_no_teammate(state, given, file.work, file.case.evidence, given.teams(state))
+    }
+  }
+
   claim before read_work(_, _, _, given) {
     given == access.scope_for(state, viewer, id).teams(state)
   }
 
   policy = ready_to_scan(state, viewer, id).policy
   scope = access.scope_for(state, viewer, id)
-  (comparison, students) = read_work(state, scope, scope.material_texts(state), scope.teams(state))
-  comparison.suspects().map(suspect => CaseFile {
+  teams = scope.teams(state)
+  (comparison, students) = read_work(state, scope, scope.material_texts(state), teams)
+  suspects = comparison.suspects()
+  prove every each in suspects {
+    cites_no_teammate(state, scope, each.work, each.evidence, teams)
+  } by {
+    sources_are_no_teammates(comparison, students, state, scope, teams, each.work, each.evidence)
+  }
+
+  suspects.map(suspect => CaseFile {
     assignment: id,
     work: suspect.work,
     group: suspect.group,

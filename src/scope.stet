@@ -17,14 +17,24 @@ pub check Scope {
 }
 
 fn scope_of(state: State, course: Str, id: Str) -> Scope {
+  claim result.is_of(state, course, id) and result.has_all_work(state)
+
   reader = private_rows.read_as(course)
   compared = [Compared { reader, id }] + state.listed_by(id, reader)
     .map(key => Compared { reader: private_rows.read_as(key.0), id: key.1 })
   var places = List<Place>()
   for at, each in compared {
-    for work in 0..state.submissions.count_under((each.reader.owner, each.id)) {
-      places.push(Place { assignment: at, work: WorkNumber(work) })
+    invariant every done in 0..at { has_places(places, done, compared[done].work_count(state)) }
+    invariant if at == 0 {
+      places.is_empty()
+    } else {
+      begins_with_own(places, compared[0].work_count(state))
     }
+
+    places += List.filled_by(each.work_count(state), work => Place {
+      assignment: at,
+      work: WorkNumber(work),
+    })
   }
 
   Scope {
@@ -36,7 +46,40 @@ fn scope_of(state: State, course: Str, id: Str) -> Scope {
   }
 }
 
+fn Compared.work_count(self, state: State) -> Int {
+  state.submissions.count_under((@reader.owner, @id))
+}
+
+// Whether it's this assignment and just those on its stored list, and begins with its own work.
+pub spec fn Scope.is_of(self, state: State, course: Str, id: Str) -> Bool {
+  own = @compared.first() else return false
+  own.reader.owner == course
+    and own.id == id
+    and @keys()[1..] == state.listed_by(id, own.reader)
+    and state.assignments.row((course, id))?.read(own.reader) == @assignment
+    and @own_count == own.work_count(state)
+    and begins_with_own(@places, @own_count)
+}
+
+spec fn begins_with_own(places: [Place], count: Int) -> Bool {
+  every number in 0..count {
+    places.get(number) is some(place) and place.assignment == 0 and place.work == number
+  }
+}
+
+spec fn Scope.has_all_work(self, state: State) -> Bool {
+  every at, each in @compared { has_places(@places, at, each.work_count(state)) }
+}
+
+spec fn has_places(places: [Place], assignment: Int, count: Int) -> Bool {
+  every work in 0..count {
+    any place in places { place.assignment == assignment and place.work == work }
+  }
+}
+
 pub fn scope_for(state: State, viewer: Viewer, id: Str) -> Scope {
+  claim if succeeds { result.is_of(state, viewer.course(), id) }
+
   _ = assignment(state, viewer, id, :set_work)
   scope_of(state, viewer.course(), id)
 }
@@ -61,19 +104,31 @@ pub fn Scope.assignment_of(self, number: Int) -> Size { @places[number].assignme
 
 pub fn Scope.material_texts(self, state: State) -> List<Text> {
   // None of any assignment's materials is left out.
-  claim every each in @compared {
-    every id: Text {
-      if state.materials.row((each.reader.owner, each.id, id))?.read(each.reader)
-          is some(material) {
-        result.has(material.text)
-      }
-    }
+  claim every each in @compared { each.has_no_material_but(result, state) }
+
+  var texts = List<Text>()
+  for done, each in @compared {
+    invariant every earlier in @compared[..done] { earlier.has_no_material_but(texts, state) }
+
+    texts += each.material_texts(state)
   }
 
-  @compared.flat_map(each => {
-    stored = state.materials.all().under((each.reader.owner, each.id)).values()
-    stored.map(row => row.read(each.reader)?.text else panic("material belongs to its course"))
-  })
+  texts
+}
+
+fn Compared.material_texts(self, state: State) -> List<Text> {
+  claim @has_no_material_but(result, state)
+
+  stored = state.materials.all().under((@reader.owner, @id)).values()
+  stored.map(row => row.read(@reader)?.text else panic("material belongs to its course"))
+}
+
+spec fn Compared.has_no_material_but(self, texts: [Text], state: State) -> Bool {
+  every id: Text {
+    if state.materials.row((@reader.owner, @id, id))?.read(@reader) is some(material) {
+      texts.has(material.text)
+    }
+  }
 }
 
 // Each assignment's teams, in the order of `keys`.
