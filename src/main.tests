@@ -1595,6 +1595,16 @@ test "an earlier team excuses only the work of its own assignment" with scenario
   })
 }
 
+test "earlier work is matched by the later assignment's policy" with scenarios {
+  with_server(() => {
+    school = new_school(["eve", "ann"])
+    (e, a) = (school.spring.another(`{"shortest_match":50}`), school.autumn)
+    school.scan(e, [("eve", on_pigment)])
+    school.scan(a, [("ann", on_pigment)], [e])
+    expect e.supply("Their pigment").status() == 204 and a.group_lines() == ["ann screening 10"]
+  })
+}
+
 test "a listed assignment's material is supplied in all the work" with scenarios {
   with_server(() => {
     school = new_school(["eve", "ann", "bo", "cy"])
