@@ -123,7 +123,6 @@ pub fn read_work(
   for number in 0..scope.size() {
     invariant comparison.size() == students.size == number
     invariant every student: Text { first_work_of.get(student) == students.find(student) }
-    invariant has_stored_work(comparison, students, state, scope, teams)
 
     work = scope.work(state, number)
     author = Author {

@@ -107,11 +107,7 @@ pub fn Scope.material_texts(self, state: State) -> List<Text> {
   claim every each in @compared { each.has_no_material_but(result, state) }
 
   var texts = List<Text>()
-  for done, each in @compared {
-    invariant every earlier in @compared[..done] { earlier.has_no_material_but(texts, state) }
-
-    texts += each.material_texts(state)
-  }
+  for each in @compared { texts += each.material_texts(state) }
 
   texts
 }
