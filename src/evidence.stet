@@ -25,8 +25,9 @@ pub fn Passage.add_sources(edit self, run: Passage, first_earlier: WorkNumber) {
   @found_in = max(@found_in, run.found_in)
   if @sources != run.sources {
     @sources.extend(run.sources)
-    @sources.sort_by(source => (source < first_earlier, source))
+    @sources.sort()
     @sources.dedup()
+    @sources.rotate_left(@sources.partition_point(source => source < first_earlier))
     @sources.truncate(max_sources)
   }
 }

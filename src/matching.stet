@@ -21,7 +21,9 @@ pub data Author { person: Int, assignment: Size = 0, teams: List<Int?> }
 
 // Whether `source`'s work is never a source for this author's.
 fn Author.may_share(self, source: Author) -> Bool {
-  @person == source.person or @is_mate_in(0, source) or @is_mate_in(source.assignment, source)
+  @person == source.person
+    or @is_mate_in(0, source)
+    or (source.assignment > 0 and @is_mate_in(source.assignment, source))
 }
 
 fn Author.is_mate_in(self, assignment: Size, other: Author) -> Bool {
@@ -214,9 +216,13 @@ fn index_runs(works: [Work], size: MatchSize, first_earlier: WorkNumber) -> Runs
       invariant are_ids_of(ids, work.own, size, first_holders)
 
       run = work.own[end - size..end]
-      if number >= first_earlier and not first_holders.has(run) { continue }
       prove holds_run(works, number, run)
-      id = RunId(first_holders.position_or_insert(run, number))
+      id = if number < first_earlier {
+        RunId(first_holders.position_or_insert(run, number))
+      } else {
+        RunId(first_holders.position(run) else continue)
+      }
+
       if number < first_earlier { ids.push(id) }
       first = first_holders.value_at(id)
       if first == number { continue }
@@ -299,6 +305,7 @@ spec fn Scan.has_outside_sources(self, passage: Passage, author: Author) -> Bool
 
 // Splits a run's holders into the assignment's own submissions and the earlier ones.
 fn Scan.own_and_earlier(self, holders: [WorkNumber]) -> ([WorkNumber], [WorkNumber]) {
+  if holders[holders.size - 1] < @first_earlier { return (holders, []) }
   count = holders.partition_point(holder => holder < @first_earlier)
   (holders[..count], holders[count..])
 }
@@ -311,6 +318,7 @@ fn Scan.earliest_outsiders(self, holders: [WorkNumber], author: Author) -> List<
 
   (own, earlier) = @own_and_earlier(holders)
   var outsiders = List<WorkNumber>()
+  outsiders.reserve(min(holders.size, max_sources))
   for some_holders in [earlier, own] {
     for holder in some_holders {
       if not author.may_share(@works[holder].author) { outsiders.push(holder) }
@@ -327,12 +335,10 @@ fn Scan.link(self, runs: Runs) -> List<Size> {
   for _, holders in runs.holders {
     (own, earlier) = @own_and_earlier(holders)
 
-    // A link from each to one outside its team joins them all, unless they're all one team.
-    var are_joined = false
-    for work in own {
-      source = own.first_where(other => @is_source_for(work, other)) else break
-      _ = links.union(work, source)
-      are_joined = true
+    // Unless they're all one team, each matches the first, or someone who does.
+    are_joined = own.any(other => @is_source_for(own[0], other))
+    if are_joined {
+      for work in own[1..] { _ = links.union(own[0], work) }
     }
 
     for source in earlier {
