@@ -134,6 +134,16 @@ pub fn Scope.teams(self, state: State) -> List<Teams> {
 
 // The same, as they'll be once one assignment's are replaced.
 pub fn Scope.teams_with(self, state: State, key: AssignmentKey, new: Teams) -> List<Teams> {
+  claim result.size == @compared.size and every at, each in @compared {
+    if (each.reader.owner, each.id) == key {
+      result[at] == new
+    } else if state.teams.row((each.reader.owner, each.id))?.read(each.reader) is some(stored) {
+      result[at] == stored
+    } else {
+      result[at].members.is_empty()
+    }
+  }
+
   @compared.map(each => {
     if (each.reader.owner, each.id) == key {
       new
