@@ -87,6 +87,16 @@ pub fn scope_for(state: State, viewer: Viewer, id: Str) -> Scope {
 // The scopes that get a fair scan when this assignment gets late material or a late team. Those are
 // its own, and that of each scanned assignment that lists it, whoever teaches that.
 pub fn scopes_to_revise(state: State, viewer: Viewer, id: Str) -> List<Scope> {
+  spec keys = state.listers_of((viewer.course(), id))
+
+  // So nothing is revised just because a later assignment lists it.
+  claim if succeeds {
+    every scope in result {
+      scope.is_of(state, viewer.course(), id)
+        or any key in keys { scope.is_of(state, key.0, key.1) }
+    }
+  }
+
   own = scope_for(state, viewer, id)
   listers = state.listers_of((viewer.course(), id)).map(key => scope_of(state, key.0, key.1))
   ([own] + listers).filter(scope => scope.assignment.phase == :scanned)
