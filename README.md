@@ -52,7 +52,8 @@ call $bo GET $case | jq .ruling
   line of the material that appears whole. Any of Unicode's line breaks ends a line. Supplied words
   are taken out before matching.
 - A **match** is `shortest_match` of the remaining words in a row, which someone outside the
-  student's team also has in the same assignment. Overlapping matches join into one **passage**.
+  student's team also has in the same assignment, or in an earlier one that it lists. Overlapping
+  matches join into one **passage**.
 - Each submission with a passage gets a **case**, whoever handed in first. Cases that are linked by
   matches, directly or through others, are a **group**.
 
@@ -71,6 +72,35 @@ scan**, which is the scan as it would have been with all the material and the te
 - No case or passage is added. Passages keep their ids and their text, and notices, replies,
   ballots, appeals and deadlines stay as they are.
 
+## Earlier assignments
+
+Until the scan, an instructor can list scanned assignments from any course that they now teach. The
+list stands if they later leave. The scan compares each submission with those of the listed
+assignments too, by its own policy and rules for words, and doesn't follow their lists.
+
+- Only the assignment's own submissions get cases. Nothing in a listed one changes, and nobody gains
+  access to it.
+- The material of the assignment and of all that it lists is supplied, in all the work that's
+  compared.
+- An earlier submission is never a source for its own author, or for the author's teammate in this
+  assignment or in that one. It still counts in `found_in`. Teams don't chain, and an earlier team
+  excuses no other assignment's work.
+- Cases that match the same earlier submission are linked, even on different passages. A match
+  between two earlier submissions links nothing.
+- Earlier submissions come first among a passage's sources, in the list's order and then as handed
+  in. Their `handed_in` is `earlier`. Staff get the author's name, and the `course` and `assignment`
+  ids. The student gets only an alias, a different one for each submission.
+- Late material or a late team on a listed assignment also gives a fair scan to each scanned one that
+  lists it, whoever teaches that. All of those cases are revised together, before the 204.
+
+| A list is refused with | If, in this order |
+|-|-|
+| 404 | One of them isn't in a course that the caller now teaches |
+| 409 `not_scanned` | One of them isn't scanned |
+| 409 `scanned` | The assignment itself is |
+| 400 `listed_twice` | One is repeated |
+| 409 `full` | It has more than four, or over 2,000 submissions in all, or one would be on more than four lists |
+
 ## A case's stages
 
 | Stage | What happens next |
@@ -88,7 +118,8 @@ scan**, which is the scan as it would have been with all the material and the te
 A finding is `upheld`, `cleared`, `overturned` or `set_aside`. Screeners see every case, a student
 sees their own once it has a notice, and panelists see those that have reached a hearing. A notice's
 message or a vote's reason is refused if it has the whole account name of another student in the
-group, even one that has since split, or of anyone who has been one of the case's sources. The
+group, even one that has since split, of anyone who has been one of the case's sources, or of an
+earlier source that the scan gave any case in that group. The student's own name is allowed. The
 `message` of that `names_a_student` error has a name that was found. It can't catch a first name or a
 description, so staff still have to take care.
 
@@ -109,8 +140,9 @@ Below, C is `/courses/ID`, A is `C/assignments/ID` and K is `C/cases/ID`.
 | `GET C/assignments` | everyone in the course | |
 | `POST A/materials` | instructor | `title`, `text` |
 | `PUT A/teams` | instructor | `teams`: lists of names, which replace the old ones |
+| `PUT A/earlier` | instructor, until the scan | `assignments`: each a `course` and an `assignment` id, which replace the old ones |
 | `POST A/submissions` | student, once | `text` |
-| `GET A/materials`, `A/teams`, `A/submissions` | instructor, screener | |
+| `GET A/materials`, `A/teams`, `A/earlier`, `A/submissions` | instructor, screener | |
 | `GET A/submissions/NAME` | those, and its author | |
 | `POST A/close`, and then `POST A/scan` | instructor, once | |
 | `GET A/groups` | screener | |
@@ -124,8 +156,9 @@ Below, C is `/courses/ID`, A is `C/assignments/ID` and K is `C/cases/ID`.
 
 A `policy` has `shortest_match` (5 to 50, by default 8), `reply_days` and `appeal_days` (1 to 365, by
 default 14) and `panel_size` (1, 3, 5 or 7, by default 3). A person has one role in a course, for
-good. An assignment's scans, materials and teams are taken one at a time, and one that waits four
-minutes gets 409 `try_again`.
+good. An assignment's scans, materials, teams and lists are taken one at a time. Its late material and
+teams also take turns with any list that names it, and with the scans, materials and teams of the
+assignments that list it. A request that waits four minutes gets 409 `try_again`, and changes nothing.
 
 **Limits.** A submission or a material has up to 10,000 words in 100,000 bytes, and a message, reason
 or explanation up to 4,000 bytes. An assignment has up to 2,000 submissions. It takes up to 200
@@ -136,6 +169,11 @@ largest materials, late material or a late team took about as long, and the serv
 of memory. Different assignments may be scanned at once, and each needs its own. A case with the
 longest reply and ballots keeps 6 MB more in memory.
 
+With the largest list, which makes 4,000 such submissions, and 1,600 to 1,800 of the largest
+materials in all, a scan took 32 to 72 seconds. A late change that gave five such assignments a fair
+scan took 3 to 5.5 minutes, so a client or a proxy has to wait that long, and a request that's
+queued behind it may get `try_again`. The server used up to 8.7 GB, including its stored data.
+
 ## What's proved, and what's tested
 
 The proofs take the server library's store on trust, and say nothing of a request that panics. They
@@ -143,17 +181,19 @@ use the program's own splitting of a text into words and lines, and its rule for
 the same. The words are proved to be in order and apart, and the rest of that is only tested.
 
 **Proved about supplied text and matches**
-- A scan reads all of an assignment's stored materials and submissions. A case is against the author
-  of its submission, and a word in it is marked as supplied exactly if it's in four words in a row
-  from a material, or in a whole shorter line of one.
+- A scan reads all the stored materials and submissions of its assignment and of those on its list.
+  A case is against the author of one of the assignment's own submissions, and a word in it is
+  marked as supplied exactly if it's in four words in a row from a material, or in a whole shorter
+  line of one.
 - All of a passage lies in matches, and each of its sources shares one of them. A match is
   `shortest_match` unsupplied words in a row that the source has too, among its own unsupplied words.
-  Finding every match, keeping the longest passages, listing all the earliest sources, `found_in`
-  and saving what the matcher found are only tested.
-- A source is never in the student's team. A student who's in a team is scanned as a member of one
-  that lists them. That nobody is in two is only tested. Given that, a fair scan leaves no case with
-  a teammate as a source, and teams count as split exactly if two students who were together no
-  longer are. That each late team gets a fair scan is only tested.
+  Finding every match, keeping the longest passages, listing all the earliest sources, their order,
+  `found_in` and saving what the matcher found are only tested.
+- After a scan or a fair scan, no source is the student's own work, or by their teammate in this
+  assignment or in the source's. That's given that nobody is in two of an assignment's teams, which
+  is only tested. Given that too, teams count as split exactly if two students who were together no
+  longer are. That each late team or material gets its fair scans, in its own assignment and in
+  those that list it, is only tested.
 - After the fair scan, a word that still counts isn't supplied by any material, old or new, and is in
   one of that scan's matches. Every source shares a match that covers such a word. Given the matches,
   no other word stops counting. Listing the cases and saving the result for each are only tested.
@@ -186,32 +226,40 @@ the same. The words are proved to be in order and apart, and the rest of that is
 
 **Proved about anonymity**
 - What a student is sent when they ask for a case or try a step of one, including a refusal, stays
-  the same whatever becomes of another student's stored name, submission, case or reply. That's with
-  the student's own case as it is. It does tell them which of their words were matched, by how many
-  others and in what order, and what staff wrote to them. Timing isn't covered. That those routes send
-  just what the proved functions return, and that the other routes give nothing away, is only tested.
-- The access checks give a student no case or submission but their own, and no source's name.
+  the same whatever becomes of another student's stored name, submission, case or reply in any
+  course, and whichever earlier assignments are listed. That's with the student's own case as it is.
+  It does tell them which of their words were matched, by how many others, in what order and whether
+  in an earlier assignment, and what staff wrote to them. Timing isn't covered. That those routes
+  send just what the proved functions return, and that the other routes give nothing away, is only
+  tested.
+- The access checks give a student no case or submission but their own, and no source's name or
+  course.
 
-**Proved for every route.** Only an administrator sets up a course, and a role never changes. Only its
-instructor sets its work. An assignment keeps its policy and never goes back a phase. After the scan,
-the version of its rules for words doesn't change, and no team is split. A student hands in their own
-work while it's open. Submissions and materials never change. Adding material or a team rewrites no
-case's record, so the length of replies and ballots adds nothing to what it has to save. Every scan
-goes through the function that makes it wait its turn. The waiting is only tested.
+**Proved for every route.** Only an administrator sets up a course, and a role never changes. Only
+its instructor sets its work. An assignment keeps its policy and never goes back a phase. After the
+scan, the version of its rules for words doesn't change, and no team is split. Its list of earlier
+assignments is set only before the scan, and has only scanned ones that the caller teaches. A student
+hands in their own work while it's open. Submissions and materials never change. Adding material or a
+team rewrites no case's record, so the length of replies and ballots adds nothing to what it has to
+save. Every scan goes through the function that makes it wait its turn. The waiting is only tested.
 
 **Checked on every change.** A case begins at the scan, with nothing on its record. Each step is taken
 by the right person, and only adds to the record. Opening, a reply, a ballot and an appeal have the
 server's time. A word that has stopped counting never counts again, no passage is added or moved, and
 a case only moves to a group that's led by one it was already with. A case's passages don't overlap.
+A case is only revised by an instructor of its course, or along with material or teams for an
+assignment that its own lists.
 
 **Checked whenever a case is shown.** Its submission is its student's, and has as many words as were
 scanned.
 
 **Only tested,** besides what's named above: refusing names in free text, what staff may see, keeping
-courses apart, finding an account by its name, that a repeated step saves nothing, simultaneous
-requests, and recovery from a crash. The scan, the fair scan and a case's steps are each compared with
-a plain version. Two searches send generated requests, and between them save every step of a case.
-test/run.py takes the largest case and the longest bodies through the built server, and
-slow/largest_class.py the largest assignment, with 200 materials. test/repeated_scans.py measures one
-scan that's asked for many times. slow/longest_records.py adds a late team and the 400th material to
-120 cases with the longest replies and ballots.
+courses apart, that a later assignment's material and teams revise no earlier case, finding an
+account by its name, that a repeated step saves nothing, simultaneous requests, and recovery from a
+crash. The scan, the fair scan and a case's steps are each compared with a plain version. Two
+searches send generated requests, and between them save every step of a case. test/run.py takes the
+largest case and the longest bodies through the built server, and slow/largest_class.py the largest
+assignment, with 200 materials. test/repeated_scans.py measures one scan that's asked for many times.
+slow/longest_records.py adds a late team and the 400th material to 120 cases with the longest replies
+and ballots. slow/largest_lists.py takes late material and a late team through five of the largest
+assignments at once, each with the largest list.
