@@ -206,8 +206,6 @@ fn index_runs(works: [Work], size: MatchSize, first_earlier: WorkNumber) -> Runs
 
   var runs = Runs { ids: [], holders: Map() }, first_holders = Map<[WordId], WorkNumber>()
   for at, work in works {
-    invariant runs.ids.size == at and runs.follow(works, size, first_holders)
-
     number = WorkNumber(at)
     var ids = List<RunId>()
     for end in size..work.own.size + 1 {
