@@ -1,11 +1,11 @@
 # Notes
 
 ## Open questions about the spec
-1. **Should an earlier source's course be refused in a notice or a ballot, as its name is?** It isn't.
-   The server never shows a student the course, but staff could write its title or its id to them.
-2. **Should someone who's staff in one course and a student in another see earlier sources' names?**
-   They do, since only their role in the case's course counts. So a panelist may see a former
-   classmate's name, or rule on a case whose source is their own earlier work.
+1. **Should adding to a notice that the student has opened send the case back to `notified`?** It does,
+   since by rule 2 they have to be shown the new passages and have a chance to answer. They open the
+   notice again, get all of `reply_days` again, and reply to what they haven't yet answered. So an
+   addition delays the hearing, and a student can stall the case by ignoring it. The other way to
+   keep rule 2 is to refuse additions once the notice has been opened.
 
 The owner has settled these:
 - No panel rules until the student has opened the notice, so a student can stall a case by ignoring it.
@@ -22,6 +22,8 @@ The owner has settled these:
 - A scanned assignment takes 400 materials in all, so rule 1 doesn't reach a 401st.
 - Refused names aren't sought in look-alike letters.
 - A late team can't be taken back.
+- An earlier source's course isn't refused in a notice or a ballot. Staff have to leave it out.
+- Only a person's role in the case's own course decides what they may see and do there.
 
 ## Rules that must always hold
 1. Text that my instructor supplied never counts against me, even if it's uploaded after my case began.
@@ -40,11 +42,15 @@ The owner has settled these:
 11. Text that was supplied for a listed assignment never counts against me, whenever it was uploaded.
 12. A later assignment never starts or changes a case about my earlier work, and no other student
     learns my name or my course from a case.
+13. Nothing is ever taken out of my notice, and only a screener adds to it.
+14. Once a panelist has voted on my case, its notice never changes.
 
 ## Other rules
 - A role can't be corrected, even if it was given by mistake. The person needs another account.
 - A student isn't told of a case that's dismissed before a notice is sent, and is never told why one
   was dismissed.
+- A notice that's added to keeps its `sent_at`, and the case doesn't record who added to it, or when.
+- A student has to open a notice that was added to, even if the added passages no longer stand.
 - A ballot stands even if its panelist later leaves the course.
 - A student is told the reasons of a panel's majority, but not who sat on it.
 - A panelist may sit on several cases in one group, and hear one student's appeal after ruling on
