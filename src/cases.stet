@@ -22,6 +22,7 @@ fn add_case_routes(edit router: http.Router<Text>) {
   router.read("GET /courses/:course/cases", list)
   router.read("GET /courses/:course/cases/:id", show)
   router.write("POST /courses/:course/cases/:id/notice", notify)
+  router.write("POST /courses/:course/cases/:id/notice/passages", add_passages)
   router.write("POST /courses/:course/cases/:id/dismissal", dismiss)
   router.write("POST /courses/:course/cases/:id/open", open)
   router.write("POST /courses/:course/cases/:id/appeal", appeal)
@@ -179,6 +180,20 @@ fn notify(
     }
 
     advance(edit state, tx, course, id, :screen, new.message, case => case.notify(notice))
+  })
+}
+
+data NewPassages is Json { passages: List<Int> }
+
+fn add_passages(
+  caller: SignedIn<Text>,
+  request: Request,
+  course: Str,
+  id: Str,
+  new: NewPassages,
+) -> Response {
+  database.write(request, caller, (state, tx) => {
+    advance(edit state, tx, course, id, :screen, case => case.add_passages(new.passages, tx.now))
   })
 }
 

@@ -94,12 +94,21 @@ pub type Case {
   // A case stays the same student's.
   claim every method { @student == old @student }
 
-  // What the student was asked stays as it was, and no reply is slipped in after the voting starts.
+  // Nothing is taken out of a notice, and only its passages change.
   claim every method {
-    if old @notice is not none { @notice == old @notice }
+    if old @notice is some(was) {
+      @notice is some(notice)
+        and notice == Notice { ..was, passages: notice.passages }
+        and every id in was.passages { notice.passages.has(id) }
+    }
   }
+
+  // No passage or reply is slipped in after the voting starts.
   claim every method {
     if not (old @ballots).is_empty() { @reply == old @reply }
+  }
+  claim every method {
+    if not (old @ballots).is_empty() and old @notice is not none { @notice == old @notice }
   }
 
 pub Case is store.Row
@@ -189,12 +198,20 @@ fn is_each_of(ids: [Int], wanted: [Int]) -> Bool {
 
 // ## Screening
 
-// A case has one notice, so nothing can be added after the student has seen it.
 pub fn Case.notify(edit self, take notice: Notice) {
   stage = @stage(notice.sent_at)
   if stage != :screening { fail Refusal.wrong_stage(stage) }
   if not is_choice_from(notice.passages, @evidence.standing()) { fail Refusal.wrong_passages }
   @notice = notice
+}
+
+pub fn Case.add_passages(edit self, ids: [Int], now: Moment) {
+  stage = @stage(now)
+  if stage != :notified { fail Refusal.wrong_stage(stage) }
+  notice = @notice else panic("a case at that stage has a notice")
+  left_out = @evidence.standing().filter(id => not notice.passages.has(id))
+  if not is_choice_from(ids, left_out) { fail Refusal.wrong_passages }
+  @notice = Notice { ..notice, passages: (notice.passages + ids).sorted() }
 }
 
 // Once a panelist has voted, the case is the panel's to decide.

@@ -1362,6 +1362,148 @@ test "whatever fails during a late team, it reaches every case or none" with sce
   })
 }
 
+// ## Adding to a notice
+
+// Each case has three passages, of 12, 13 and 10 words.
+fn affair_of_three(panel_size: Int = 1) -> Affair {
+  class = new_class(policy: json.object().put("panel_size", panel_size).finish())
+  (ann, bo) = (class.add("ann", "student"), class.add("bo", "student"))
+  _ = class.hand_in(ann, "{on_pigment} One. {leaves_question} Two. {on_hairs}")
+  _ = class.hand_in(bo, "{on_pigment} Three. {leaves_question} Four. {on_hairs}")
+  class.close()
+  expect class.scan().status() == 200
+  Affair { class, ann, bo, anns_case: class.case_at(0), bos_case: class.case_at(1) }
+}
+
+fn add_to(screener: TestClient, case: Str, passages: List<Int>) -> Reply {
+  screener.post("{case}/notice/passages", json.object().put("passages", passages).finish())
+}
+
+fn passages_in(seen: Reply) -> List<Int> {
+  List.filled_by(seen.int_at("passages.size"), at => seen.int_at("passages.{at}.id"))
+}
+
+test "an added passage is answered, ruled on and appealed like any other" with scenarios {
+  with_server(() => {
+    Affair { class, ann, anns_case, .. } = affair_of_three()
+    _ = class.notify(anns_case, [2], "Explain.")
+    added = add_to(class.screener, anns_case, [0])
+    expect added.status() == 200 and added.text_at("stage") == "notified"
+    expect added.json_at("notice.passages") == "[0,2]"
+    expect added.text_at("notice.message") == "Explain."
+
+    expect passages_in(ann.post("{anns_case}/open", "")) == [0, 2]
+    expect refusal_in(deny(ann, anns_case, [2])) == "400 wrong_passages"
+    expect deny(ann, anns_case, [0, 2]).status() == 200
+    (pat, pia) = (class.add("pat", "panelist"), class.add("pia", "panelist"))
+    expect vote(pat, anns_case, [0, 2], []).int_at("ruling.copied_words") == 22
+    expect appeal_against(ann, anns_case, [0]).status() == 200
+    expect vote(pia, anns_case, [], [0]).int_at("ruling.copied_words") == 10
+  })
+}
+
+test "any screener adds to a notice, more than once, and a restart keeps it" with scenarios {
+  with_server(() => {
+    Affair { class, anns_case, bos_case, .. } = affair_of_three()
+    _ = class.notify(anns_case, [1])
+    expect add_to(class.add("sue", "screener"), anns_case, [2]).status() == 200
+    expect add_to(class.screener, anns_case, [0]).status() == 200
+    kill()
+    start([])
+    expect class.screener.get(anns_case).json_at("notice.passages") == "[0,1,2]"
+    expect refusal_in(class.notify(anns_case, [0])) == "409 wrong_stage"
+    expect class.screener.get(bos_case).text_at("stage") == "screening"
+  })
+}
+
+test "adding the wrong passages, or as the wrong person, changes nothing" with scenarios {
+  with_server(() => {
+    Affair { class, ann, bo, anns_case, .. } = affair_of_three()
+    sent = class.notify(anns_case, [0])
+    wrong: List<List<Int>> = [[], [0, 1], [1, 1], [1, 3], [-1]]
+    for ids in wrong {
+      expect refusal_in(add_to(class.screener, anns_case, ids)) == "400 wrong_passages"
+    }
+
+    for other in [ann, bo, class.instructor, class.add("pat", "panelist")] {
+      expect add_to(other, anns_case, [1]).status() == 403
+    }
+
+    sue = class.add("sue", "screener")
+    expect class.admin.delete("{class.course}/people/sue").status() == 204
+    for outsider in [sue, class.admin] { expect add_to(outsider, anns_case, [1]).status() == 404 }
+    expect add_to(anonymous(), anns_case, [1]).status() == 401
+    expect class.screener.get(anns_case).body == sent.body
+  })
+}
+
+test "only a passage that stands is added, and it keeps the case alive" with scenarios {
+  with_server(() => {
+    Affair { class, ann, anns_case, .. } = affair_of_three()
+    _ = class.notify(anns_case, [0])
+    expect class.supply(leaves_question).status() == 204
+    expect refusal_in(add_to(class.screener, anns_case, [1])) == "400 wrong_passages"
+    expect add_to(class.screener, anns_case, [2]).status() == 200
+    expect class.supply(on_pigment).status() == 204
+    expect ann.get(anns_case).text_at("stage") == "notified"
+    _ = ann.post("{anns_case}/open", "")
+    expect deny(ann, anns_case, [2]).status() == 200
+
+    expect class.set_teams([["ann", "bo"]]).status() == 204
+    expect ann.get(anns_case).text_at("stage") == "void"
+  })
+}
+
+test "an addition doesn't bring back a void case" with scenarios {
+  with_server(() => {
+    Affair { class, anns_case, .. } = affair_of_three()
+    _ = class.notify(anns_case, [0])
+    expect class.supply(on_pigment).status() == 204
+    expect refusal_in(add_to(class.screener, anns_case, [2])) == "409 wrong_stage"
+    expect class.screener.get(anns_case).text_at("stage") == "void"
+  })
+}
+
+test "nothing is added before a notice, or after a dismissal" with scenarios {
+  with_server(() => {
+    Affair { class, anns_case, .. } = affair_of_three()
+    expect refusal_in(add_to(class.screener, anns_case, [0])) == "409 wrong_stage"
+    expect refusal_in(add_to(class.screener, anns_case, [])) == "409 wrong_stage"
+    _ = class.notify(anns_case, [0])
+    _ = class.screener.post("{anns_case}/dismissal", `{"reason":"She was first."}`)
+    expect refusal_in(add_to(class.screener, anns_case, [1])) == "409 wrong_stage"
+  })
+}
+
+test "nothing is added after the first ballot" with scenarios {
+  with_server(() => {
+    Affair { class, ann, anns_case, .. } = affair_of_three(panel_size: 3)
+    class.bring_to_hearing(ann, anns_case, [0])
+    expect vote(class.add("pat", "panelist"), anns_case, [0], []).status() == 200
+    expect refusal_in(add_to(class.screener, anns_case, [1])) == "409 wrong_stage"
+    expect vote(class.add("pia", "panelist"), anns_case, [0], []).status() == 200
+  })
+}
+
+test "of additions that arrive together, none is lost or made twice" with scenarios {
+  with_server(() => {
+    Affair { class, anns_case, .. } = affair_of_three()
+    sue = class.add("sue", "screener")
+    _ = class.notify(anns_case, [1])
+    (first, same, other) = simulate(
+      only: [],
+      () => tasks.all(
+        () => add_to(class.screener, anns_case, [2]),
+        () => add_to(sue, anns_case, [2]),
+        () => add_to(sue, anns_case, [0]),
+      ),
+    )
+
+    expect [first.status(), same.status()].sorted() == [200, 400] and other.status() == 200
+    expect sue.get(anns_case).json_at("notice.passages") == "[0,1,2]"
+  })
+}
+
 // ## Earlier assignments
 
 // Ivy teaches Spring and Autumn, which have a screener each. Every student is in both.
@@ -1991,6 +2133,8 @@ fn set_up_customer(name: Str) -> Customer {
   expect unanswered.scan().status() == 200 and class.set_list([quiz, unanswered]).status() == 204
   (pat, pia) = (class.add("{name}pat", "panelist"), class.add("{name}pia", "panelist"))
   case = quiz.case_at(0)
+  _ = quiz.notify(quiz.case_at(1), [0])
+  expect add_to(quiz.screener, quiz.case_at(1), [1]).status() == 200
   quiz.bring_to_hearing(students[0], case, [0, 1])
   _ = vote(pat, case, [0, 1], [])
   _ = appeal_against(students[0], case, [0, 1])
@@ -2016,6 +2160,7 @@ test "no sequence of requests breaks a rule" (seed: request_search.Seed) with sc
   // The next test's search gets these to save.
   request_search.run(with_server, seed, set_up_customer, except: [
     "POST /courses/:course/cases/:id/notice",
+    "POST /courses/:course/cases/:id/notice/passages",
     "POST /courses/:course/cases/:id/open",
     "POST /courses/:course/cases/:id/reply",
     "POST /courses/:course/cases/:id/ballots",
@@ -2024,7 +2169,7 @@ test "no sequence of requests breaks a rule" (seed: request_search.Seed) with sc
 }
 
 // The search can't follow a new case's id, so it seldom takes one far. This leaves a case waiting
-// for each step: a notice, opening it, a reply, a ballot, an appeal and an appeal's ballot.
+// for each step: a notice, an addition, opening it, a reply, a ballot, an appeal and its ballot.
 fn set_up_hearings(name: Str) -> Customer {
   class = new_class(name, `{"shortest_match":5,"panel_size":1}`)
   students = List.filled_by(4, n => class.add("{name}student{n}", "student"))
@@ -2032,12 +2177,16 @@ fn set_up_hearings(name: Str) -> Customer {
   for n, student in students { _ = class.hand_in(student, "{on_light}. {n}. {on_roots}") }
   (yan, zed) = (class.add("{name}yan", "student"), class.add("{name}zed", "student"))
   for student in [yan, zed] { _ = class.hand_in(student, on_light) }
+  xia = class.add("{name}xia", "student")
+  _ = class.hand_in(xia, "{on_light}. Also. {on_roots}")
   class.close()
   expect class.scan().status() == 200 and class.notify(class.case_at(4), [0]).status() == 200
   _ = yan.get("{class.course}/cases")
+  expect class.notify(class.case_at(6), [0]).status() == 200
   for n, student in students {
     case = class.case_at(n)
-    expect class.notify(case, [0, 1]).status() == 200
+    expect class.notify(case, [0]).status() == 200
+    expect add_to(class.screener, case, [1]).status() == 200
     expect student.post("{case}/open", "").status() == 200
     if n >= 1 { expect deny(student, case, [0, 1]).status() == 200 }
     if n >= 2 { expect vote(pat, case, [0, 1], []).status() == 200 }

@@ -96,6 +96,7 @@ pub type Step =
   | answer(Reply)
   | appeal(Appeal)
   | notify(Notice)
+  | add_passages(List<Int>)
   | dismiss(Dismissal)
   | vote(Ballot)
 
@@ -105,6 +106,7 @@ fn Step.apply(self, edit case: Case, now: Moment) {
     :answer(reply) => case.answer(reply)
     :appeal(appeal) => case.lodge(appeal)
     :notify(notice) => case.notify(notice)
+    :add_passages(ids) => case.add_passages(ids, now)
     :dismiss(dismissal) => case.dismiss(dismissal)
     :vote(ballot) => case.vote(ballot)
   }

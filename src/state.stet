@@ -4,7 +4,7 @@ import server/private_rows { Private, Reader }
 import server/saved_state { Tx }
 import server/store
 import ./evidence { Evidence, WorkNumber }
-import ./hearing { Ballot, Case }
+import ./hearing { Ballot, Case, Notice }
 import ./policy { Policy }
 import ./words { Splitting }
 
@@ -406,6 +406,7 @@ fn is_own_step(was: Case, now: Case, seat: Seat, tx: Tx) -> Bool {
   is_screener = seat.is_active and seat.role == :screener
   is_panelist = seat.is_active and seat.role == :panelist
   is_student = tx.user_id == was.student
+  is_addition = is_screener and adds_to_notice(was, now)
   (was.student, was.policy) == (now.student, now.policy)
     and was.evidence == now.evidence
     and is_kept_or_added(was.opened_at, now.opened_at, at => is_student and at == tx.now)
@@ -415,16 +416,28 @@ fn is_own_step(was: Case, now: Case, seat: Seat, tx: Tx) -> Bool {
       or (is_panelist and adds_own_ballot(was.ballots, now.ballots, tx)))
     and (was.appeal_ballots == now.appeal_ballots
       or (is_panelist and adds_own_ballot(was.appeal_ballots, now.appeal_ballots, tx)))
-    and is_kept_or_added(
-      was.notice,
-      now.notice,
-      notice => is_screener and notice.screener == tx.user_id,
-    )
+    and (is_addition
+      or is_kept_or_added(
+        was.notice,
+        now.notice,
+        notice => is_screener and notice.screener == tx.user_id,
+      ))
     and is_kept_or_added(
       was.dismissal,
       now.dismissal,
       ending => is_screener and ending.screener == tx.user_id,
     )
+}
+
+// Whether a notice gains passages and loses nothing, before any ballot, and is left to be opened.
+fn adds_to_notice(was: Case, now: Case) -> Bool {
+  earlier = was.notice else return false
+  later = now.notice else return false
+  later == Notice { ..earlier, passages: later.passages }
+    and earlier.passages.all(id => later.passages.has(id))
+    and later.passages.size > earlier.passages.size
+    and was.ballots.is_empty()
+    and now.opened_at is none
 }
 
 // Whether a change gives any of these assignments material or other teams.

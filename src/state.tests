@@ -1,5 +1,5 @@
 import ./evidence { Evidence, Passage }
-import ./hearing { Answer, Appeal, Dismissal, Notice, Reply, Statement, Vote }
+import ./hearing { Answer, Appeal, Dismissal, Reply, Statement, Vote }
 
 // These tests break each rule in `State.rules` on purpose. The routes never do, so nothing else
 // would notice if a rule were weakened or removed.
@@ -267,6 +267,25 @@ test "a panelist adds only their own ballot, and only the student appeals" {
   expect who_may_change(ruled, appealed) == ["student"]
   expect who_may_change(appealed, with_ballot(appealed, "panelist")) == ["panelist"]
   expect who_may_change(appealed, with_ballot(appealed, "student")).is_empty()
+}
+
+// A case that has three passages, and a notice of these.
+fn case_about(take ids: List<Int>, message: Statement = "Why?") -> Case {
+  passages =
+    List.filled_by(3, id => Passage { start: id * 8, end: id * 8 + 8, sources: [1], found_in: 2 })
+  var case =
+    case_with(Evidence { shortest_match: 8, is_supplied: List.filled(24, false), passages })
+  case.notify(Notice { passages: ids, message, screener: "sue", sent_at: Moment.epoch() })
+  case
+}
+
+test "only a screener adds to a notice, and nobody takes anything out" {
+  expect who_may_change(case_about([1]), case_about([0, 1])) == ["screener"]
+  for other in [case_about([0]), case_about([0, 2]), case_about([0, 1], "Another message")] {
+    expect who_may_change(case_about([1]), other).is_empty()
+  }
+
+  expect who_may_change(case_about([0, 1]), case_about([1])).is_empty()
 }
 
 fn case_with(take evidence: Evidence) -> Case { Case("student", new_case().policy, evidence) }
