@@ -180,7 +180,11 @@ pub fn visible_passages(viewer: Viewer, case: Case) -> List<Int> {
     result == notice.passages
   }
 
-  claim if viewer.role != :screener and case.opened_at is none { result.is_empty() }
+  // Until the student opens the notice, they see no more than when they last did.
+  claim if viewer.role != :screener and case.opened_at is none {
+    result == (case.earlier_rounds.last()?.shown else [])
+  }
+
   claim every id in case.upheld() { result.has(id) }
 
   if viewer.role != :screener { return case.shown() }

@@ -214,8 +214,8 @@ fn dismiss(
 
 // ## The student's reply
 
-// The first call records that the student was shown the passages. Later ones only read, since each
-// write saves the whole case, and may store its response too.
+// The first call after a notice or an addition records that the student was shown the passages.
+// Later ones only read, since each write saves the whole case, and may store its response too.
 fn open(caller: SignedIn<Text>, request: Request, course: Str, id: Str) -> Response {
   now = Clock.now()
   view = database.read(request, state => {

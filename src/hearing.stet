@@ -1,5 +1,5 @@
 // One student's case, from screening to the end of an appeal. A case only changes by the methods
-// here, which add to its record and never rewrite it. They don't check roles, which access.stet
+// here, which add to its record and lose nothing from it. They don't check roles, which access.stet
 // does.
 import json { Json }
 import server/store
@@ -20,6 +20,9 @@ pub data Answer is Json { passage: Int, stance: Stance, explanation: Statement? 
 // A reply or a ballot may have 400 KB of text, so copies of a case share it.
 pub data Reply is Json { answers: Frozen<List<Answer>>, sent_at: Moment }
 
+// How far the student had got when a screener added to a notice that they had opened.
+pub data Round { shown: List<Int>, opened_at: Moment, replied_at: Moment? }
+
 pub type Verdict = copied | not_copied
 
 pub data Vote is Json { passage: Int, verdict: Verdict, reason: Statement }
@@ -32,12 +35,14 @@ pub type Case {
   pub readonly policy: Policy,
   pub readonly evidence: Evidence,
   pub readonly notice: Notice? = none,
-  pub readonly opened_at: Moment? = none,  // when the student was first shown the notice
-  pub readonly reply: Reply? = none,
+  // when the student was first shown the notice as it now is
+  pub readonly opened_at: Moment? = none,
+  pub readonly reply: Reply? = none,  // all of the student's answers, with the time of the latest
   pub readonly ballots: List<Ballot> = [],
   pub readonly appeal: Appeal? = none,
   pub readonly appeal_ballots: List<Ballot> = [],
   pub readonly dismissal: Dismissal? = none,
+  pub readonly earlier_rounds: List<Round> = [],
 }
   // Nobody votes on a passage that the student wasn't shown.
   claim every ballot in @ballots {
@@ -46,10 +51,11 @@ pub type Case {
     }
   }
 
-  // Nobody votes until the student has replied, or has had all of their time to.
+  // Nobody votes until the student has answered every passage, or has had all of their time to.
   claim if @ballots.first() is some(first) {
     @opened_at is some(opened)
-      and (@reply is not none or first.cast_at >= opened + 24h * @policy.reply_days)
+      and (answers_all(@reply, @notice, @evidence)
+        or first.cast_at >= opened + 24h * @policy.reply_days)
   }
 
   // Each panelist votes once, so nobody hears an appeal against their own ruling.
@@ -86,9 +92,19 @@ pub type Case {
       and if (old @ballots).size == @policy.panel_size { @ballots == old @ballots }
   }
 
-  // Nothing moves the deadline to reply, once opening the notice has set it.
+  // Only an addition to the notice moves the deadline to reply, and the time then starts afresh.
   claim every method {
-    if old @opened_at is not none { @opened_at == old @opened_at }
+    if old @opened_at is not none {
+      @opened_at
+        == if old @notice is none or @notice == old @notice { old @opened_at } else { none }
+    }
+  }
+
+  // No answer is lost or changed.
+  claim every method {
+    if old @reply is some(was) {
+      @reply is some(reply) and reply.answers.first_items(was.answers.size) == was.answers[..]
+    }
   }
 
   // A case stays the same student's.
@@ -143,9 +159,13 @@ pub fn Case.stage(self, now: Moment) -> Stage {
     return if @evidence.standing().is_empty() { :void } else { :screening }
   }
 
-  if @at_issue().is_empty() { return :void }
+  at_issue = @at_issue()
+  if at_issue.is_empty() { return :void }
   due = @reply_due() else return :notified
-  if @reply is none and @ballots.is_empty() and now < due { return :awaiting_reply }
+  if @ballots.is_empty() and now < due and not at_issue.all(id => @has_answered(id)) {
+    return :awaiting_reply
+  }
+
   appeal_due = @appeal_due() else return :hearing
   if @appeal is not none {
     return if @is_full(@appeal_ballots) or @contested().is_empty() { :final } else { :appeal }
@@ -156,7 +176,11 @@ pub fn Case.stage(self, now: Moment) -> Stage {
 
 // The passages that the student has been shown.
 pub fn Case.shown(self) -> List<Int> {
-  if @opened_at is not none and @notice is some(notice) { notice.passages } else { [] }
+  if @opened_at is not none and @notice is some(notice) {
+    notice.passages
+  } else {
+    @earlier_rounds.last()?.shown else []
+  }
 }
 
 // The passages in the notice that are still matches.
@@ -166,8 +190,8 @@ pub fn Case.at_issue(self) -> List<Int> {
 }
 
 pub fn Case.reply_due(self) -> Moment? {
-  // Nobody votes without a reply before the deadline that the student is told.
-  claim if @reply is none and @ballots.first() is some(first) {
+  // Nobody votes without a full reply before the deadline that the student is told.
+  claim if not answers_all(@reply, @notice, @evidence) and @ballots.first() is some(first) {
     result is some(due) and due <= first.cast_at
   }
 
@@ -205,12 +229,22 @@ pub fn Case.notify(edit self, take notice: Notice) {
   @notice = notice
 }
 
+// A student who has opened the notice has to open it again, which starts their time afresh.
+// Otherwise a panel could rule on a passage that they were never shown, or had no chance to answer.
 pub fn Case.add_passages(edit self, ids: [Int], now: Moment) {
   stage = @stage(now)
-  if stage != :notified { fail Refusal.wrong_stage(stage) }
+  if stage is not :notified | :awaiting_reply | :hearing or not @ballots.is_empty() {
+    fail Refusal.wrong_stage(stage)
+  }
+
   notice = @notice else panic("a case at that stage has a notice")
   left_out = @evidence.standing().filter(id => not notice.passages.has(id))
   if not is_choice_from(ids, left_out) { fail Refusal.wrong_passages }
+  if @opened_at is some(opened_at) {
+    @earlier_rounds.push(Round { shown: notice.passages, opened_at, replied_at: @reply?.sent_at })
+    @opened_at = none
+  }
+
   @notice = Notice { ..notice, passages: (notice.passages + ids).sorted() }
 }
 
@@ -242,21 +276,43 @@ pub fn Case.discount(edit self, take left: Evidence) {
 
 // ## The student's reply
 
-// Starts the time to reply. Opening the notice again changes nothing.
+// Starts the time to reply. Opening the same passages again changes nothing.
 pub fn Case.open(edit self, now: Moment) {
   if @notice is none { fail Refusal.wrong_stage(@stage(now)) }
   if @opened_at is none { @opened_at = now }
 }
 
-spec fn Case.may_reply(self) -> Bool {
-  @reply is none and @dismissal is none and @ballots.is_empty() and @opened_at is not none
+fn Case.has_answered(self, id: Int) -> Bool {
+  @reply is some(reply) and reply.answers.any(answer => answer.passage == id)
 }
 
-// The reply has to cover every passage, since it ends the student's chance to answer. A late
-// one is still taken, until a panelist has voted without it.
+fn Case.unanswered(self) -> List<Int> {
+  claim every id: Int {
+    result.has(id) == (@at_issue().has(id) and not is_answered(@reply, id))
+  }
+
+  @at_issue().filter(id => not @has_answered(id))
+}
+
+spec fn is_answered(reply: Reply?, id: Int) -> Bool {
+  reply is some(sent) and any answer in sent.answers { answer.passage == id }
+}
+
+spec fn answers_all(reply: Reply?, notice: Notice?, evidence: Evidence) -> Bool {
+  reply is not none
+    and notice is some(sent)
+    and every id in sent.passages { is_answered(reply, id) or not evidence.stands(id) }
+}
+
+spec fn Case.may_reply(self) -> Bool {
+  @dismissal is none and @ballots.is_empty() and @opened_at is not none
+}
+
+// A reply has to cover every passage that has no answer yet, since it ends the student's chance to
+// give one. A late one is still taken, until a panelist has voted without it.
 pub fn Case.answer(edit self, take reply: Reply) {
   claim if succeeds {
-    every id in (old self).at_issue() { reply.answers.any(each => each.passage == id) }
+    every id in (old self).at_issue() { is_answered(@reply, id) }
   }
 
   // A student who has opened the notice can reply until a panelist has voted.
@@ -265,17 +321,31 @@ pub fn Case.answer(edit self, take reply: Reply) {
     == ((old self).may_reply()
       and not ids.is_empty()
       and Set.of(ids).size == ids.size
-      and every id: Int { ids.has(id) == (old self).at_issue().has(id) })
-  claim if succeeds { @reply == reply } else { self == old self }
+      and every id: Int {
+        ids.has(id) == ((old self).at_issue().has(id) and not is_answered(old @reply, id))
+      })
+
+  claim if fails { self == old self }
+  claim if succeeds and old @reply is none { @reply == reply }
+  claim if succeeds and old @reply is some(was) {
+    @reply is some(both)
+      and both.answers[..] == was.answers[..] + reply.answers[..]
+      and both.sent_at == reply.sent_at
+  }
 
   stage = @stage(reply.sent_at)
-  if stage is not :awaiting_reply | :hearing or @reply is not none or not @ballots.is_empty() {
+  wanted = @unanswered()
+  if stage is not :awaiting_reply | :hearing or wanted.is_empty() or not @ballots.is_empty() {
     fail Refusal.wrong_stage(stage)
   }
 
   answered = reply.answers.map(answer => answer.passage)
-  if not is_each_of(answered, @at_issue()) { fail Refusal.wrong_passages }
-  @reply = reply
+  if not is_each_of(answered, wanted) { fail Refusal.wrong_passages }
+  @reply = if @reply is some(earlier) {
+    Reply { ..reply, answers: Frozen.of(earlier.answers[..] + reply.answers[..]) }
+  } else {
+    reply
+  }
 }
 
 // ## The panel
@@ -359,7 +429,8 @@ spec fn Case.had_chance_to_answer(self, id: Int) -> Bool {
     and notice.passages.has(id)
     and @opened_at is some(opened)
     and @ballots.first() is some(first)
-    and (@reply is not none or first.cast_at >= opened + 24h * @policy.reply_days)
+    and (answers_all(@reply, @notice, @evidence)
+      or first.cast_at >= opened + 24h * @policy.reply_days)
 }
 
 pub fn Case.copied_words(self) -> Int {

@@ -192,3 +192,30 @@ test "later material reduces a finding, and then sets it aside" {
   expect case.findings()[0].outcome == :set_aside and case.copied_words() == 0
   expect case.stage(day(22)) == :final
 }
+
+test "nobody votes on an added passage until the student has opened it and had all their time" {
+  var case = opened_case()
+  if each(false, true) { case.answer(denial_of([0, 2], day(1))) }
+  case.add_passages([1], each(day(1), day(15) - 1ms, day(15), day(90)))
+  expect case.shown() == [0, 2] and case.reply_due() is none
+  expect case.vote(ballot("pat", [0, 1, 2], [], day(9_000))) fails :wrong_stage(:notified)
+  expect case.answer(denial_of([1], day(90))) fails :wrong_stage(:notified)
+
+  case.open(day(100))
+  expect case.shown() == [0, 1, 2]
+  expect case.vote(ballot("pat", [0, 1, 2], [], day(114) - 1ms)) fails :wrong_stage(:awaiting_reply)
+  case.vote(ballot("pat", [0, 1, 2], [], day(114)))
+  expect case.answer(denial_of([1], day(114))) fails :wrong_stage(:hearing)
+}
+
+test "a hearing doesn't wait for an answer to an added passage that no longer stands" {
+  var case = opened_case()
+  case.answer(denial_of([0, 2], day(2)))
+  case.add_passages([1], day(3))
+  case.supply(10, 20)
+  expect case.stage(day(4)) == :notified
+  case.open(day(4))
+  expect case.answer(denial_of([], day(4))) fails :wrong_stage(:hearing)
+  for name in ["pat", "pia", "pol"] { case.vote(ballot(name, [0], [2], day(4))) }
+  expect case.findings().map(finding => finding.outcome) == [:upheld, :set_aside, :cleared]
+}

@@ -1485,6 +1485,65 @@ test "nothing is added after the first ballot" with scenarios {
   })
 }
 
+test "a student who has replied is shown an added passage, and answers just that" with scenarios {
+  with_server(() => {
+    Affair { class, ann, anns_case, .. } = affair_of_three()
+    pat = class.add("pat", "panelist")
+    class.bring_to_hearing(ann, anns_case, [2])
+    first_reply = ann.get(anns_case).json_at("reply")
+    expect add_to(class.screener, anns_case, [0]).text_at("stage") == "notified"
+    kill()
+    start([])
+    unopened = ann.get(anns_case)
+    expect passages_in(unopened) == [2] and unopened.json_at("reply") == first_reply
+    expect not unopened.contains("reply_due") and not unopened.contains("pigment")
+    expect vote(pat, anns_case, [0, 2], []).status() == 404
+
+    opened = ann.post("{anns_case}/open", "")
+    expect opened.text_at("stage") == "awaiting_reply" and passages_in(opened) == [0, 2]
+    expect vote(pat, anns_case, [0, 2], []).status() == 404
+    expect refusal_in(deny(ann, anns_case, [0, 2])) == "400 wrong_passages"
+    expect deny(ann, anns_case, [0]).text_at("stage") == "hearing"
+    expect refusal_in(deny(ann, anns_case, [0])) == "409 wrong_stage"
+
+    ruled = vote(pat, anns_case, [0, 2], [])
+    expect ruled.int_at("ruling.copied_words") == 22
+    expect [0, 1].map(at => ruled.int_at("reply.answers.{at}.passage")) == [2, 0]
+  })
+}
+
+test "of an addition and a first ballot that arrive together, just one is taken" with scenarios {
+  with_server(() => {
+    Affair { class, ann, anns_case, .. } = affair_of_three(panel_size: 3)
+    pat = class.add("pat", "panelist")
+    class.bring_to_hearing(ann, anns_case, [0])
+    (added, voted) = simulate(only: [], () => {
+      tasks.all(() => add_to(class.screener, anns_case, [1]), () => vote(pat, anns_case, [0], []))
+    })
+
+    passages = ann.get(anns_case).json_at("notice.passages")
+    expect (added.status(), voted.status(), passages) is (200, 404, "[0,1]") | (409, 200, "[0]")
+  })
+}
+
+test "an addition that arrives with the opening counts as opened only if it was shown"
+    with scenarios {
+  with_server(() => {
+    Affair { class, ann, anns_case, .. } = affair_of_three()
+    _ = class.notify(anns_case, [0])
+    (added, opened) = simulate(only: [], () => {
+      tasks.all(
+        () => add_to(class.screener, anns_case, [1]),
+        () => ann.post("{anns_case}/open", ""),
+      )
+    })
+
+    expect added.status() == 200
+    expect ann.get(anns_case).text_at("stage")
+      == if passages_in(opened) == [0, 1] { "awaiting_reply" } else { "notified" }
+  })
+}
+
 test "of additions that arrive together, none is lost or made twice" with scenarios {
   with_server(() => {
     Affair { class, anns_case, .. } = affair_of_three()

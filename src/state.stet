@@ -4,7 +4,7 @@ import server/private_rows { Private, Reader }
 import server/saved_state { Tx }
 import server/store
 import ./evidence { Evidence, WorkNumber }
-import ./hearing { Ballot, Case, Notice }
+import ./hearing { Ballot, Case, Notice, Reply, Round }
 import ./policy { Policy }
 import ./words { Splitting }
 
@@ -409,8 +409,10 @@ fn is_own_step(was: Case, now: Case, seat: Seat, tx: Tx) -> Bool {
   is_addition = is_screener and adds_to_notice(was, now)
   (was.student, was.policy) == (now.student, now.policy)
     and was.evidence == now.evidence
-    and is_kept_or_added(was.opened_at, now.opened_at, at => is_student and at == tx.now)
-    and is_kept_or_added(was.reply, now.reply, reply => is_student and reply.sent_at == tx.now)
+    and (is_addition or was.earlier_rounds == now.earlier_rounds)
+    and (is_addition
+      or is_kept_or_added(was.opened_at, now.opened_at, at => is_student and at == tx.now))
+    and (was.reply == now.reply or (is_student and adds_answers(was.reply, now.reply, tx)))
     and is_kept_or_added(was.appeal, now.appeal, appeal => is_student and appeal.sent_at == tx.now)
     and (was.ballots == now.ballots
       or (is_panelist and adds_own_ballot(was.ballots, now.ballots, tx)))
@@ -430,14 +432,29 @@ fn is_own_step(was: Case, now: Case, seat: Seat, tx: Tx) -> Bool {
 }
 
 // Whether a notice gains passages and loses nothing, before any ballot, and is left to be opened.
+// If it had been opened, that's kept as a round.
 fn adds_to_notice(was: Case, now: Case) -> Bool {
   earlier = was.notice else return false
   later = now.notice else return false
+  var rounds = copy was.earlier_rounds
+  if was.opened_at is some(opened_at) {
+    rounds.push(Round { shown: earlier.passages, opened_at, replied_at: was.reply?.sent_at })
+  }
+
   later == Notice { ..earlier, passages: later.passages }
     and earlier.passages.all(id => later.passages.has(id))
     and later.passages.size > earlier.passages.size
     and was.ballots.is_empty()
     and now.opened_at is none
+    and now.earlier_rounds == rounds
+}
+
+fn adds_answers(was: Reply?, now: Reply?, tx: Tx) -> Bool {
+  later = now else return false
+  if later.sent_at != tx.now { return false }
+  earlier = was else return true
+  later.answers.size > earlier.answers.size
+    and later.answers.first_items(earlier.answers.size) == earlier.answers[..]
 }
 
 // Whether a change gives any of these assignments material or other teams.

@@ -1,5 +1,5 @@
 import ./evidence { Evidence, Passage }
-import ./hearing { Answer, Appeal, Dismissal, Reply, Statement, Vote }
+import ./hearing { Answer, Appeal, Dismissal, Statement, Vote }
 
 // These tests break each rule in `State.rules` on purpose. The routes never do, so nothing else
 // would notice if a rule were weakened or removed.
@@ -286,6 +286,51 @@ test "only a screener adds to a notice, and nobody takes anything out" {
   }
 
   expect who_may_change(case_about([0, 1]), case_about([1])).is_empty()
+}
+
+// The student opens the notice, and answers these passages.
+fn with_answers(take case: Case, ids: [Int], at: Moment = Moment.epoch()) -> Case {
+  case.open(Moment.epoch())
+  case.answer(Reply {
+    answers: Frozen.of(ids.map(passage => Answer { passage, stance: :deny })),
+    sent_at: at,
+  })
+
+  case
+}
+
+fn with_passage(take case: Case, id: Int) -> Case {
+  case.add_passages([id], Moment.epoch())
+  case
+}
+
+test "an addition leaves the notice to be opened, and loses nothing that the student did" {
+  var opened = case_about([0]), slipped_in = case_about([0, 1])
+  opened.open(Moment.epoch())
+  slipped_in.open(Moment.epoch())
+  answered = with_answers(opened, [0])
+  for was in [opened, answered] {
+    expect who_may_change(was, with_passage(was, 1)) == ["screener"]
+  }
+
+  expect who_may_change(opened, slipped_in).is_empty()
+  expect who_may_change(opened, case_about([0, 1])).is_empty()
+  expect who_may_change(with_passage(opened, 1), case_about([0, 1])).is_empty()
+  expect who_may_change(answered, with_passage(opened, 1)).is_empty()
+  expect who_may_change(with_ballot(answered, "pia"), with_passage(answered, 1)).is_empty()
+}
+
+test "only the student adds to a reply, and their earlier answers stay" {
+  added = with_passage(with_answers(case_about([0]), [0]), 1)
+  expect who_may_change(added, with_answers(added, [1])) == ["student"]
+  expect who_may_change(added, with_answers(added, [1], Moment.epoch() - 1h)).is_empty()
+
+  rewritten = with_answers(case_about([0, 1]), [1, 0])
+  expect not adds_answers(
+    added.reply,
+    rewritten.reply,
+    saved_state.fake_tx("student", Moment.epoch(), 0),
+  )
 }
 
 fn case_with(take evidence: Evidence) -> Case { Case("student", new_case().policy, evidence) }
