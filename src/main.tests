@@ -706,6 +706,7 @@ test "every refusal gives the account's name that was written, and no other" wit
 fn Affair.accepts(self, step: Step, panel: [TestClient]) -> Bool {
   reply = match step {
     :notify(ids) => @class.notify(@bos_case, ids)
+    :add(ids) => add_to(@class.screener, @bos_case, ids)
     :dismiss => @class.screener.post("{@bos_case}/dismissal", `{"reason":"A stock phrase."}`)
     :open => @bo.post("{@bos_case}/open", "")
     :reply(ids) => deny(@bo, @bos_case, ids)
@@ -740,6 +741,13 @@ fn Affair.expect_same_as(self, plain: PlainHearing, panelist: TestClient) {
     expect seen.int_at("ruling.copied_words") == plain.copied_words()
   }
 
+  if plain.student_sees() {
+    own = @bo.get(@bos_case)
+    expect own.json_at("notice.passages") == json.encode(plain.notice)
+    expect passages_in(own) == plain.shown
+    for at, id in plain.answered { expect own.int_at("reply.answers.{at}.passage") == id }
+  }
+
   expect [@bo, panelist, @class.instructor, @ann].map(
     reader => reader.get(@bos_case).status() == 200
   ) == [plain.student_sees(), plain.panelists_see(), plain.instructor_sees(), false]
@@ -769,6 +777,35 @@ test "whatever steps are tried, a case agrees with a plain version" (seed: u64) 
         expect count_writes_containing(id) == writes > 0
       }
 
+      affair.expect_same_as(plain, panel[0])
+    }
+  })
+}
+
+test "wherever an addition comes among the steps, a case agrees with a plain version"
+    with scenarios {
+  with_server(() => {
+    affair = new_affair(`{"shortest_match":5,"reply_days":2,"appeal_days":1,"panel_size":1}`)
+    panel = [affair.class.add("pat", "panelist")]
+    var steps: List<Step> = [
+      :notify([1]),
+      :open,
+      if each(false, true) { :reply([1]) } else { :wait_a_day },
+      :wait_a_day,
+      :vote(0, [1], []),
+      :vote(0, [0, 1], []),
+      :open,
+      :wait_a_day,
+      :vote(0, [0, 1], []),
+      :reply([0]),
+      :wait_a_day,
+      :vote(0, [0, 1], []),
+    ]
+    steps.insert(each(0..6), :add([0]))
+    var plain = PlainHearing { panel_size: 1 }
+    for step in steps {
+      expect affair.accepts(step, panel) == plain.allows(step)
+      if plain.allows(step) { plain.apply(step) }
       affair.expect_same_as(plain, panel[0])
     }
   })

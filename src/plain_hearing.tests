@@ -10,6 +10,7 @@ const passage_words = [7, 8]
 
 pub type Step =
   | notify(List<Int>)
+  | add(List<Int>)
   | dismiss
   | open
   | reply(List<Int>)
@@ -28,7 +29,8 @@ pub data PlainHearing {
   standing: List<Int> = [0, 1],
   notice: List<Int> = [],
   opened_on: Int? = none,
-  has_replied: Bool = false,
+  shown: List<Int> = [],
+  answered: List<Int> = [],
   is_dismissed: Bool = false,
   appealed: List<Int> = [],
   ballots: List<PlainBallot> = [],  // the first panel's, and then the appeal's
@@ -36,6 +38,10 @@ pub data PlainHearing {
 
 fn PlainHearing.still_standing(self, ids: [Int]) -> List<Int> {
   ids.filter(id => @standing.has(id))
+}
+
+fn PlainHearing.unanswered(self) -> List<Int> {
+  @still_standing(@notice).filter(id => not @answered.has(id))
 }
 
 // What the first panel or the second decided, once it's full.
@@ -67,7 +73,7 @@ pub fn PlainHearing.stage(self) -> Text {
 
   if @still_standing(@notice).is_empty() { return "void" }
   opened_on = @opened_on else return "notified"
-  if not @has_replied and @today < opened_on + reply_days { return "awaiting_reply" }
+  if not @unanswered().is_empty() and @today < opened_on + reply_days { return "awaiting_reply" }
   if @ballots.size < @panel_size { return "hearing" }
   if @appealed.is_empty() {
     is_in_time = @today < @ballots[@panel_size - 1].day + appeal_days
@@ -98,12 +104,16 @@ pub fn PlainHearing.allows(self, step: Step) -> Bool {
   stage = @stage()
   match step {
     :notify(ids) => stage == "screening" and is_some_of(ids, @standing)
+    :add(ids) => stage is "notified" | "awaiting_reply" | "hearing"
+      and @ballots.is_empty()
+      and is_some_of(ids, @standing)
+      and ids.all(id => not @notice.has(id))
     :dismiss => @ballots.is_empty() and stage is not "dismissed" | "void"
     :open => @student_sees()
     :reply(ids) => stage is "awaiting_reply" | "hearing"
-      and not @has_replied
       and @ballots.is_empty()
-      and ids == @put_to_vote()
+      and not ids.is_empty()
+      and ids == @unanswered()
     :vote(panelist, copied, not_copied) => stage is "hearing" | "appeal"
       and @ballots.all(ballot => ballot.panelist != panelist)
       and (copied + not_copied).sorted() == @put_to_vote()
@@ -115,9 +125,16 @@ pub fn PlainHearing.allows(self, step: Step) -> Bool {
 pub fn PlainHearing.apply(edit self, step: Step) {
   match step {
     :notify(ids) => @notice = ids
+    :add(ids) => {
+      @notice = (@notice + ids).sorted()
+      @opened_on = none
+    }
     :dismiss => @is_dismissed = true
-    :open => @opened_on = @opened_on else @today
-    :reply(_) => @has_replied = true
+    :open => {
+      @opened_on = @opened_on else @today
+      @shown = @notice
+    }
+    :reply(ids) => @answered += ids
     :vote(panelist, copied, _) => @ballots.push(PlainBallot { panelist, copied, day: @today })
     :appeal(ids) => @appealed = ids
     :supply(passage) => @standing.retain(id => id != passage)
@@ -133,10 +150,10 @@ pub fn PlainHearing.random_step(self, edit rng: random.Rng) -> Step {
   drawn = choices[rng.below(choices.size)]
   ids = if rng.below(3) == 0 { drawn } else { @put_to_vote() }
   is_copied = [rng.below(3) > 0, rng.below(3) > 0]
-  match rng.below(100) {
+  match rng.below(116) {
     0..=11 => :notify(drawn)
     12..=21 => :open
-    22..=29 => :reply(ids)
+    22..=29 => :reply(if rng.below(2) == 0 { ids } else { @unanswered() })
     30..=67 => :vote(
       rng.below(2 * @panel_size + 1),
       ids.filter(id => is_copied[id]),
@@ -146,6 +163,7 @@ pub fn PlainHearing.random_step(self, edit rng: random.Rng) -> Step {
     86..=94 => :wait_a_day
     95 | 96 => :supply(rng.below(2))
     97 | 98 => :crash
-    else => :dismiss
+    99 => :dismiss
+    else => :add(drawn)
   }
 }
