@@ -149,7 +149,7 @@ fn passage_views(
     panic("a submission has the words that were scanned")
   }
 
-  var aliases = Map<WorkNumber, Text>()
+  var aliases = earlier_aliases(file.case)
   ids.map(id => {
     passage = found.passages[id]
     PassageView {
@@ -164,6 +164,20 @@ fn passage_views(
   })
 }
 
+fn alias_of(work: WorkNumber, edit aliases: Map<WorkNumber, Text>) -> Text {
+  aliases.get_or_insert(work, "Student {aliases.size + 1}")
+}
+
+// A reply may speak of "Student 1", so an added passage mustn't renumber those already shown.
+fn earlier_aliases(case: Case) -> Map<WorkNumber, Text> {
+  var aliases = Map<WorkNumber, Text>()
+  for id in case.earlier_rounds.flat_map(round => round.shown) {
+    for work in case.evidence.passages[id].sources { _ = alias_of(work, edit aliases) }
+  }
+
+  aliases
+}
+
 fn source_view(
   file: CaseFile,
   work: WorkNumber,
@@ -172,10 +186,7 @@ fn source_view(
 ) -> Source {
   is_earlier = work >= file.case.evidence.first_earlier
   handed_in: Order = if is_earlier { :earlier } else if work < file.work { :before } else { :after }
-  origin = origins.get(work) else return Source {
-    student: aliases.get_or_insert(work, "Student {aliases.size + 1}"),
-    handed_in,
-  }
+  origin = origins.get(work) else return Source { student: alias_of(work, edit aliases), handed_in }
 
   named = Source { student: origin.name, handed_in }
   if is_earlier {

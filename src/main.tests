@@ -1549,6 +1549,20 @@ test "a student who has replied is shown an added passage, and answers just that
   })
 }
 
+test "an addition doesn't change the aliases that the student has seen" with scenarios {
+  with_server(() => {
+    (class, students) =
+      scan_essays([("ann", "{on_pigment} One. {on_hairs}"), ("bo", on_pigment), ("cy", on_hairs)])
+    (ann, anns_case, had_opened) = (students[0], class.case_of("ann"), each(false, true))
+    _ = class.notify(anns_case, [1])
+    if had_opened { _ = ann.post("{anns_case}/open", "") }
+    _ = add_to(class.screener, anns_case, [0])
+    opened = ann.post("{anns_case}/open", "")
+    expect [0, 1].map(at => opened.text_at("passages.{at}.sources.0.student")).join(", ")
+      == if had_opened { "Student 2, Student 1" } else { "Student 1, Student 2" }
+  })
+}
+
 test "of an addition and a first ballot that arrive together, just one is taken" with scenarios {
   with_server(() => {
     Affair { class, ann, anns_case, .. } = affair_of_three(panel_size: 3)
