@@ -154,7 +154,11 @@ pub proof fn stands_on_words_that_count(evidence: Evidence, id: Int) {
 }
 
 pub fn Evidence.standing(self) -> List<Int> {
-  List.filled_by(@passages.size, id => id).filter(id => @stands(id))
+  claim every id: Int { result.has(id) == @stands(id) }
+
+  all = List.filled_by(@passages.size, id => id)
+  prove every id in 0..all.size { all[id] == id and all.has(id) }
+  all.filter(id => @stands(id))
 }
 
 // The sources of all of its passages.

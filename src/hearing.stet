@@ -92,12 +92,14 @@ pub type Case {
       and if (old @ballots).size == @policy.panel_size { @ballots == old @ballots }
   }
 
-  // Only an addition to the notice moves the deadline to reply, and the time then starts afresh.
+  // Nothing moves the deadline to reply while the notice stays as it was opened.
   claim every method {
-    if old @opened_at is not none {
-      @opened_at
-        == if old @notice is none or @notice == old @notice { old @opened_at } else { none }
-    }
+    if old @opened_at is not none and @notice == old @notice { @opened_at == old @opened_at }
+  }
+
+  // A notice that has changed never counts as opened, so nobody can vote on it unseen.
+  claim every method {
+    if old @notice is not none and @notice != old @notice { @opened_at is none }
   }
 
   // No answer is lost or changed.
@@ -229,9 +231,36 @@ pub fn Case.notify(edit self, take notice: Notice) {
   @notice = notice
 }
 
+spec fn Case.is_in_notice(self, id: Int) -> Bool {
+  @notice is some(notice) and notice.passages.has(id)
+}
+
+spec fn Case.takes_passages(self) -> Bool {
+  not @at_issue().is_empty() and @dismissal is none and @ballots.is_empty()
+}
+
 // A student who has opened the notice has to open it again, which starts their time afresh.
 // Otherwise a panel could rule on a passage that they were never shown, or had no chance to answer.
 pub fn Case.add_passages(edit self, ids: [Int], now: Moment) {
+  // Until the first ballot, a live case takes any passages that stand and were left out, once each.
+  claim succeeds
+    == ((old self).takes_passages()
+      and not ids.is_empty()
+      and Set.of(ids).size == ids.size
+      and every id in ids {
+        (old @evidence).stands(id) and not (old self).is_in_notice(id)
+      })
+
+  claim if fails { self == old self }
+  claim if succeeds {
+    every id: Int {
+      @is_in_notice(id) == ((old self).is_in_notice(id) or ids.has(id))
+    }
+  }
+
+  // The student keeps what they had been shown, and has been shown no more.
+  claim @shown() == (old self).shown()
+
   stage = @stage(now)
   if stage is not :notified | :awaiting_reply | :hearing or not @ballots.is_empty() {
     fail Refusal.wrong_stage(stage)
