@@ -88,6 +88,29 @@ def send_longest_bodies(course, students, panelist):
     assert post(students[0], f"{heard}/appeal", {"passages": ids, "grounds": statement})["stage"] == "appeal"
 
 
+def add_one_at_a_time(course, students, panelist):
+    """The most rounds that a case can have: each passage is added, opened and answered by itself."""
+    assignment, statement = course.set_assignment(panel_size=1), "x" * 4_000
+    for n, student in enumerate(students):
+        call(student, "POST", f"{assignment}/submissions", {"text": essay(n)})
+    call(course.instructor, "POST", f"{assignment}/close")
+    call(course.instructor, "POST", f"{assignment}/scan")
+    first = call(course.screener, "GET", f"{assignment}/groups")["groups"][0]["cases"][0]
+    case = f"{course.path}/cases/{first['id']}"
+
+    call(course.screener, "POST", f"{case}/notice", {"passages": [99], "message": statement})
+    for id in reversed(range(100)):
+        if id < 99:
+            call(course.screener, "POST", f"{case}/notice/passages", {"passages": [id]})
+        assert call(students[0], "POST", f"{case}/open")["notice"]["passages"] == list(range(id, 100))
+        answers = [{"passage": id, "stance": "deny", "explanation": statement}]
+        call(students[0], "POST", f"{case}/reply", {"answers": answers})
+
+    votes = [{"passage": id, "verdict": "copied", "reason": statement} for id in range(100)]
+    ruled = call(panelist, "POST", f"{case}/ballots", {"votes": votes})
+    assert (len(ruled["reply"]["answers"]), ruled["ruling"]["copied_words"]) == (100, 9_900)
+
+
 def main():
     server = start()
     try:
@@ -133,6 +156,7 @@ def main():
         assert (ended["stage"], ended["ruling"]["copied_words"]) == ("void", 0)
 
         send_longest_bodies(course, students[:2], panelists[0])
+        add_one_at_a_time(course, students, panelists[0])
 
         server.terminate()
         assert server.wait(10) == 0, "the server didn't stop cleanly"
