@@ -164,7 +164,7 @@ pub fn Case.stage(self, now: Moment) -> Stage {
   at_issue = @at_issue()
   if at_issue.is_empty() { return :void }
   due = @reply_due() else return :notified
-  if @ballots.is_empty() and now < due and not at_issue.all(id => @has_answered(id)) {
+  if @ballots.is_empty() and now < due and not @unanswered(at_issue).is_empty() {
     return :awaiting_reply
   }
 
@@ -311,16 +311,15 @@ pub fn Case.open(edit self, now: Moment) {
   if @opened_at is none { @opened_at = now }
 }
 
-fn Case.has_answered(self, id: Int) -> Bool {
-  @reply is some(reply) and reply.answers.any(answer => answer.passage == id)
-}
-
-fn Case.unanswered(self) -> List<Int> {
+// Those of these passages that the student hasn't answered.
+fn Case.unanswered(self, ids: [Int]) -> List<Int> {
   claim every id: Int {
-    result.has(id) == (@at_issue().has(id) and not is_answered(@reply, id))
+    result.has(id) == (ids.has(id) and not is_answered(@reply, id))
   }
 
-  @at_issue().filter(id => not @has_answered(id))
+  reply = @reply else return copy ids
+  answered = Set.of(reply.answers.map(answer => answer.passage))
+  ids.filter(id => not answered.has(id))
 }
 
 spec fn is_answered(reply: Reply?, id: Int) -> Bool {
@@ -363,7 +362,7 @@ pub fn Case.answer(edit self, take reply: Reply) {
   }
 
   stage = @stage(reply.sent_at)
-  wanted = @unanswered()
+  wanted = @unanswered(@at_issue())
   if stage is not :awaiting_reply | :hearing or wanted.is_empty() or not @ballots.is_empty() {
     fail Refusal.wrong_stage(stage)
   }
