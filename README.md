@@ -107,7 +107,7 @@ assignments too, by its own policy and rules for words, and doesn't follow their
 |-|-|
 | `screening` | A screener sends one notice, of the passages that deserve an answer. |
 | `notified` | The student opens it, which starts their `reply_days`. They see those passages in their own words, and the others as "Student 1" and so on. |
-| `awaiting_reply` | The student replies once, to just those that still stand. A late reply is taken until the first ballot. |
+| `awaiting_reply` | The student replies to just those that still stand and that they haven't answered. A late reply is taken until the first ballot. |
 | `hearing` | The first `panel_size` panelists to vote are the panel. Their majority decides each passage. |
 | `ruled` | The student has `appeal_days` to appeal any of the findings that were upheld. |
 | `appeal` | As many panelists again, none of them from the first panel, uphold or overturn each. |
@@ -116,12 +116,30 @@ assignments too, by its own policy and rules for words, and doesn't follow their
 | `void` | Nothing. After late material or a late team, no passage at issue stands. |
 
 A finding is `upheld`, `cleared`, `overturned` or `set_aside`. Screeners see every case, a student
-sees their own once it has a notice, and panelists see those that have reached a hearing. A notice's
+sees their own once it has a notice, and panelists see those at or past a hearing. A notice's
 message or a vote's reason is refused if it has the whole account name of another student in the
 group, even one that has since split, of anyone who has been one of the case's sources, or of an
 earlier source that the scan gave any case in that group. The student's own name is allowed. The
 `message` of that `names_a_student` error has a name that was found. It can't catch a first name or a
-description, so staff still have to take care.
+description, so staff still have to take care. **Staff must leave an earlier source's course out of
+a notice or a ballot.** Neither its title nor its id is refused, and the student would read it.
+
+### Adding to a notice
+
+Until the first ballot, any screener can add passages to the notice, as often as they need to. It
+keeps its message, and lists the old and the new in ascending order. The case is then `notified`,
+**even if the student had opened it or replied,** so that they have a chance to answer each passage:
+
+- They have to open it again. Until then it has no `opened_at` or `reply_due`, and they see only the
+  passages that they were shown before. Opening it starts all of `reply_days` afresh. The sources
+  that they had seen keep their aliases.
+- Their earlier answers stay, and can't be changed. They reply to the rest, and `reply` then has all
+  the answers in the order that they were given, with the latest `sent_at`.
+- Panelists can't see the case until it's back at `hearing`.
+
+A case that has no notice, is dismissed or void, or has a ballot gets 409 `wrong_stage`. Otherwise an
+empty list gets 400 `wrong_passages`, and so does a passage that's repeated, unknown, already in the
+notice or no longer standing.
 
 ## Routes
 
@@ -148,6 +166,7 @@ Below, C is `/courses/ID`, A is `C/assignments/ID` and K is `C/cases/ID`.
 | `GET A/groups` | screener | |
 | `GET C/cases`, optionally with `?stage=`, and `GET K` | as above | |
 | `POST K/notice` | screener | `passages`, `message` |
+| `POST K/notice/passages` | screener | `passages` |
 | `POST K/dismissal` | screener | `reason` |
 | `POST K/open` | the student | |
 | `POST K/reply` | the student | `answers`: each a `passage`, a `stance` (`admit`, `deny` or `no_comment`) and an optional `explanation` |
@@ -203,15 +222,20 @@ the same. The words are proved to be in order and apart, and the rest of that is
 - A fair scan never adds a finding, or raises `copied_words`.
 
 **Proved about findings and appeals**
-- Every finding is about a passage in a notice that the student opened, and the voting began only
-  after they had replied or their time was up. The student and the panel are then given exactly the
-  notice's passages.
+- Every finding is about a passage in a notice that the student opened after its last addition, and
+  the voting began only after they had answered each passage that stands or their time from that
+  opening was up. The student and the panel are then given exactly the notice's passages.
+- A notice loses no passage and keeps its message, and never changes after the first ballot. An
+  addition is taken exactly if the case has a notice, isn't void, has no ballot or dismissal, and it
+  lists once each one or more passages that stand and were left out. It adds just those, and a refusal
+  changes nothing. Their order is only tested.
 - A passage's `text` is from the case's own submission, and has all of that passage's words and no
   others. Its `words` is the number that a finding on it counts. The stretches that are picked for
   `supplied` have just its supplied words. Quoting them is only tested.
-- A reply is taken exactly if it's the first, the notice has been opened, the case has no ballot or
-  dismissal, and it answers once each of the notice's passages that stand, of which there has to be
-  one. `reply_due` never moves, and without a reply, voting doesn't begin before it.
+- A reply is taken exactly if the notice has been opened as it now is, the case has no ballot or
+  dismissal, and it answers once each of the notice's passages that stand and have no answer, of which
+  there has to be one. No answer is lost or changed. Only an addition to the notice moves `reply_due`,
+  and while such a passage has no answer, voting doesn't begin before it.
 - A ruling has a finding on each passage in the notice. A passage stands exactly if `shortest_match`
   or more of its words count.
 - A finding is upheld exactly when its passage stands, most of a full panel voted that it was copied,
@@ -243,23 +267,26 @@ hands in their own work while it's open. Submissions and materials never change.
 team rewrites no case's record, so the length of replies and ballots adds nothing to what it has to
 save. Every scan goes through the function that makes it wait its turn. The waiting is only tested.
 
-**Checked on every change.** A case begins at the scan, with nothing on its record. Each step is taken
-by the right person, and only adds to the record. Opening, a reply, a ballot and an appeal have the
-server's time. A word that has stopped counting never counts again, no passage is added or moved, and
-a case only moves to a group that's led by one it was already with. A case's passages don't overlap.
-A case is only revised by an instructor of its course, or along with material or teams for an
-assignment that its own lists.
+**Checked on every change.** A case begins at the scan, with nothing on its record. Each step is
+taken by the right person, so only a screener adds to a notice. No step loses anything from the
+record, which keeps the times of an earlier opening and reply. Opening, a reply, a ballot and an
+appeal have the server's time. A word that has stopped counting never counts again, no passage is
+added or moved, and a case only moves to a group that's led by one it was already with. A case's
+passages don't overlap. A case is only revised by an instructor of its course, or along with
+material or teams for an assignment that its own lists.
 
 **Checked whenever a case is shown.** Its submission is its student's, and has as many words as were
 scanned.
 
 **Only tested,** besides what's named above: refusing names in free text, what staff may see, keeping
 courses apart, that a later assignment's material and teams revise no earlier case, finding an
-account by its name, that a repeated step saves nothing, simultaneous requests, and recovery from a
-crash. The scan, the fair scan and a case's steps are each compared with a plain version. Two
-searches send generated requests, and between them save every step of a case. test/run.py takes the
-largest case and the longest bodies through the built server, and slow/largest_class.py the largest
-assignment, with 200 materials. test/repeated_scans.py measures one scan that's asked for many times.
-slow/longest_records.py adds a late team and the 400th material to 120 cases with the longest replies
-and ballots. slow/largest_lists.py takes late material and a late team through five of the largest
-assignments at once, each with the largest list.
+account by its name, that a repeated step saves nothing, that an addition keeps the aliases,
+simultaneous requests, and recovery from a crash.
+
+The scan, the fair scan and a case's steps are each compared with a plain version. Two searches send
+generated requests, and between them save every step of a case. test/run.py takes the largest case,
+the most additions and the longest bodies through the built server, and slow/largest_class.py the
+largest assignment, with 200 materials. test/repeated_scans.py measures one scan that's asked for
+many times. slow/longest_records.py adds a late team and the 400th material to 120 cases with the
+longest replies and ballots. slow/largest_lists.py takes late material and a late team through five
+of the largest assignments at once, each with the largest list.
