@@ -195,85 +195,104 @@ queued behind it may get `try_again`. The server used up to 8.7 GB, including it
 
 ## What's proved, and what's tested
 
-The proofs take the server library's store on trust, and say nothing of a request that panics. They
-use the program's own splitting of a text into words and lines, and its rule for when two words are
-the same. The words are proved to be in order and apart, and the rest of that is only tested.
+The proofs take the server library's store on trust, and say nothing of a request that panics. Three
+things that many of the rules below rest on are only tested:
+
+- **Words.** How a text is split into words and lines, and when two words are the same. It's proved
+  only that the words are in order and don't overlap.
+- **Routes.** The rules about scans and cases are proved of the functions that decide them. It's only
+  tested that each route lets the right person through, and saves and sends that function's answer.
+- **Policy.** A case's deadlines and panel size follow the case's own copy of the policy. It's only
+  tested that this is its assignment's.
 
 **Proved about supplied text and matches**
-- A scan reads all the stored materials and submissions of its assignment and of those on its list.
-  A case is against the author of one of the assignment's own submissions, and a word in it is
-  marked as supplied exactly if it's in four words in a row from a material, or in a whole shorter
-  line of one.
-- All of a passage lies in matches, and each of its sources shares one of them. A match is
-  `shortest_match` unsupplied words in a row that the source has too, among its own unsupplied words.
-  Finding every match, keeping the longest passages, listing all the earliest sources, their order,
-  `found_in` and saving what the matcher found are only tested.
-- After a scan or a fair scan, no source is the student's own work, or by their teammate in this
-  assignment or in the source's. That's given that nobody is in two of an assignment's teams, which
-  is only tested. Given that too, teams count as split exactly if two students who were together no
-  longer are. That each late team or material gets its fair scans, in its own assignment and in
-  those that list it, is only tested.
-- After the fair scan, a word that still counts isn't supplied by any material, old or new, and is in
-  one of that scan's matches. Every source shares a match that covers such a word. Given the matches,
-  no other word stops counting. Listing the cases and saving the result for each are only tested.
-  Once it's saved, a case is proved to be read with it.
-- Given the fair scan's links, two cases stay together exactly if they were together and are linked.
-  Finding the links is only tested.
+- A scan reads all the materials and submissions of its assignment, and of those on its list. It's
+  only tested that it reads no other material.
+- A case is against the author of one of the assignment's own submissions.
+- A word is marked as supplied exactly if it's among four in a row from a material that the scan read,
+  or in a whole shorter line of one.
+- All of a passage lies in matches, and each of its sources shares one of them. Finding every match,
+  keeping the longest passages, `found_in`, and listing the earliest sources in order and under the
+  right names are only tested.
+- No source is the student's own work, or by their teammate in this assignment or in the source's.
+  That's proved for the teams that a scan or a fair scan is given. It's only tested that it's always
+  given the recorded teams, and that nobody is in two of an assignment's teams.
+
+**Proved about late material and late teams**
 - A fair scan never adds a finding, or raises `copied_words`.
+- A word that counted goes on counting exactly if it's in a match that the fair scan found, and no
+  material supplies it, old or new. Each source shares a match that covers such a word.
+- Two cases stay together exactly if they were together and the fair scan links them. Finding the
+  links is only tested.
+- Late teams count as a split exactly if two students who were together no longer are, given that
+  nobody is in two teams.
+- Once a fair scan is saved, a case is shown and takes its steps with the passages that it left. It's
+  only tested that each late change gets its fair scans, and that they reach every case, both in its
+  own assignment and in those that list it.
+
+**Proved about notices and replies**
+- A notice loses no passage and keeps its message, and never changes after the first ballot.
+- An addition is taken exactly if the case has a notice and isn't void, dismissed or voted on, and the
+  addition lists one or more standing passages that were left out, once each. It adds just those, and
+  a refusal changes nothing. Their order is only tested.
+- Once the student has opened the notice, they and the panel are given exactly its passages.
+- A passage's `text` is from the student's own submission, and has all of that passage's words and no
+  others. Its `words` is the number that a finding on it counts. The right words are picked for
+  `supplied`, but quoting them is only tested.
+- A reply is taken exactly if the student has opened the notice since its last addition, the case
+  isn't dismissed or voted on, and the reply answers each standing passage of the notice that has no
+  answer yet, once each. There has to be at least one. No answer is lost or changed.
+- Nobody votes before `reply_due`, unless the student has answered each standing passage of the
+  notice. Only an addition moves `reply_due`.
 
 **Proved about findings and appeals**
-- Every finding is about a passage in a notice that the student opened after its last addition, and
-  the voting began only after they had answered each passage that stands or their time from that
-  opening was up. The student and the panel are then given exactly the notice's passages.
-- A notice loses no passage and keeps its message, and never changes after the first ballot. An
-  addition is taken exactly if the case has a notice, isn't void, has no ballot or dismissal, and it
-  lists once each one or more passages that stand and were left out. It adds just those, and a refusal
-  changes nothing. Their order is only tested.
-- A passage's `text` is from the case's own submission, and has all of that passage's words and no
-  others. Its `words` is the number that a finding on it counts. The stretches that are picked for
-  `supplied` have just its supplied words. Quoting them is only tested.
-- A reply is taken exactly if the notice has been opened as it now is, the case has no ballot or
-  dismissal, and it answers once each of the notice's passages that stand and have no answer, of which
-  there has to be one. No answer is lost or changed. Only an addition to the notice moves `reply_due`,
-  and while such a passage has no answer, voting doesn't begin before it.
-- A ruling has a finding on each passage in the notice. A passage stands exactly if `shortest_match`
-  or more of its words count.
-- A finding is upheld exactly when its passage stands, most of a full panel voted that it was copied,
-  and no appeal panel's majority disagreed. An appeal's ballot never adds a finding, and nobody
-  votes twice on a case, even across the two panels.
-- A ruling's `copied_words` counts each word of the upheld passages once, and none that's marked as
-  supplied or unmatched.
+- A ruling has a finding on each passage of the notice, and on no other. The student had opened the
+  notice since its last addition.
+- A passage stands exactly if `shortest_match` or more of its words count.
+- A finding is upheld exactly if its passage stands, most of a full panel voted that it was copied,
+  and no appeal panel's majority disagreed.
+- `copied_words` counts each word of the upheld passages once, and none that's marked as supplied or
+  as no longer matching.
 - An appeal is taken exactly if it's the first, lists one or more upheld findings once each, and
   comes before `appeal_due`. That's `appeal_days` after the deciding ballot, and never moves. Until
-  then, a case with an upheld finding and no appeal is `ruled`. An appeal's panel votes only on what
-  was appealed.
+  then, a case with an upheld finding and no appeal is `ruled`.
+- An appeal's panel votes only on what was appealed, and never adds a finding. No account votes twice
+  on a case, even across the two panels.
+- A ballot that's taken is counted. It's only tested that a proper ballot is taken, and so that an
+  appeal can be heard.
 
 **Proved about anonymity**
-- What a student is sent when they ask for a case or try a step of one, including a refusal, stays
-  the same whatever becomes of another student's stored name, submission, case or reply in any
-  course, and whichever earlier assignments are listed. That's with the student's own case as it is.
-  It does tell them which of their words were matched, by how many others, in what order and whether
-  in an earlier assignment, and what staff wrote to them. Timing isn't covered. That those routes
-  send just what the proved functions return, and that the other routes give nothing away, is only
-  tested.
 - The access checks give a student no case or submission but their own, and no source's name or
   course.
+- When a student asks for a case or tries a step of one, the answer or refusal doesn't depend on
+  another student's stored name, submission, case or reply, in any course. Nor does it depend on which
+  earlier assignments are listed.
+- Their own case does tell them which of their words were matched, by how many others, in what order
+  and whether in an earlier assignment. It also has whatever staff wrote to them. It's only tested
+  that the other routes give nothing away, and how long an answer takes isn't covered.
 
-**Proved for every route.** Only an administrator sets up a course, and a role never changes. Only
-its instructor sets its work. An assignment keeps its policy and never goes back a phase. After the
-scan, the version of its rules for words doesn't change, and no team is split. Its list of earlier
-assignments is set only before the scan, and has only scanned ones that the caller teaches. A student
-hands in their own work while it's open. Submissions and materials never change. Adding material or a
-team rewrites no case's record, so the length of replies and ballots adds nothing to what it has to
-save. Every scan goes through the function that makes it wait its turn. The waiting is only tested.
+**Proved for every route**
+- Only an administrator sets up a course, and a role never changes. Only a course's instructor sets
+  its work.
+- An assignment keeps its policy, and never goes back a phase. After the scan, it keeps its version of
+  the rules for words, and no team is split.
+- A list of earlier assignments is set only before the scan, and has only scanned ones that the caller
+  teaches.
+- A student hands in their own work, while the assignment is open. Submissions and materials never
+  change.
+- Adding material or a team rewrites no case's record, so long replies and ballots can't make that
+  change too large to save.
+- Every scan goes through the function that makes it wait its turn. The waiting is only tested.
 
-**Checked on every change.** A case begins at the scan, with nothing on its record. Each step is
-taken by the right person, so only a screener adds to a notice. No step loses anything from the
-record, which keeps the times of an earlier opening and reply. Opening, a reply, a ballot and an
-appeal have the server's time. A word that has stopped counting never counts again, no passage is
-added or moved, and a case only moves to a group that's led by one it was already with. A case's
-passages don't overlap. A case is only revised by an instructor of its course, or along with
-material or teams for an assignment that its own lists.
+**Checked on every change**
+- A case begins at the scan, with nothing on its record. Its passages don't overlap.
+- Each step is taken by the right person, so only a screener adds to a notice.
+- No step loses anything from the record, which keeps the times of an earlier opening and reply. An
+  opening, a reply, a ballot and an appeal have the server's time.
+- A word that has stopped counting never counts again, and no passage is added or moved. A case only
+  moves to a group that's led by one it was already with.
+- Only an instructor of a case's course can revise it, unless the change adds material or teams to an
+  assignment that the case's assignment lists.
 
 **Checked whenever a case is shown.** Its submission is its student's, and has as many words as were
 scanned.
