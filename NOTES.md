@@ -1,11 +1,7 @@
 # Notes
 
 ## Open questions about the spec
-1. **Should adding to a notice that the student has opened send the case back to `notified`?** It does,
-   since by rule 2 they have to be shown the new passages and have a chance to answer. They open the
-   notice again, get all of `reply_days` again, and reply to what they haven't yet answered. So an
-   addition delays the hearing, and a student can stall the case by ignoring it. The other way to
-   keep rule 2 is to refuse additions once the notice has been opened.
+None.
 
 The owner has settled these:
 - No panel rules until the student has opened the notice, so a student can stall a case by ignoring it.
@@ -24,6 +20,9 @@ The owner has settled these:
 - A late team can't be taken back.
 - An earlier source's course isn't refused in a notice or a ballot. Staff have to leave it out.
 - Only a person's role in the case's own course decides what they may see and do there.
+- An addition to an opened notice sends the case back to `notified`, so it delays the hearing.
+- The gaps in REVIEWS.md stay as built, apart from a template's blanks, aliases, and what an
+  instructor sees of a finding that's set aside.
 
 ## Rules that must always hold
 1. Text that my instructor supplied never counts against me, even if it's uploaded after my case began.
