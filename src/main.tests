@@ -379,6 +379,42 @@ test "a question is supplied, though it's pasted with look-alike letters" with s
   })
 }
 
+const template = "The aim was ___ and we used ___ to measure the ___ of the ___ in each ___ ."
+
+const filled_in =
+  "The aim was growth and we used rulers to measure the height of the plants in each pot."
+
+// Ann and Bo each hand in this text.
+fn both_hand_in(text: Text) -> List<(Text, Text)> { [("ann", text), ("bo", text)] }
+
+test "a template's words are supplied, between blanks of three underscores" with scenarios {
+  with_server(() => {
+    (class, _) = scan_essays(both_hand_in(filled_in), material: template)
+    expect class.group_lines().is_empty()
+  })
+}
+
+test "a passage that begins in a template counts only the students' words" with scenarios {
+  with_server(() => {
+    answer = "{filled_in} {on_pigment}"
+    (class, _) = scan_essays(both_hand_in(answer), material: template)
+    for (name, other) in [("ann", "bo"), ("bo", "ann")] {
+      expect class.tallies(name) == [(17, 2, [other])]
+      seen = class.screener.get(class.case_of(name))
+      expect "The aim was {seen.text_at("passages.0.text")}." == answer
+      expect seen.json_at("passages.0.supplied")
+        == `["and we used","to measure the","of the","in each"]`
+    }
+  })
+}
+
+test "two underscores aren't a blank" with scenarios {
+  with_server(() => {
+    (class, _) = scan_essays(both_hand_in(filled_in), material: template.replace("___", "__"))
+    expect class.group_lines() == ["ann screening 18, bo screening 18"]
+  })
+}
+
 // A closed assignment in which Ann and Bo handed in the same words.
 fn class_with_twins() -> Class {
   class = new_class()
@@ -928,9 +964,14 @@ test "material that's accepted during a scan is never missed" with scenarios {
 const leaves_question = "Explain in your own words why the leaves of most plants are green."
 const on_pigment = "Their pigment soaks up red and blue light and reflects the rest."
 
-// Each student hands in their essay, in this order, and the work is scanned with no material.
-fn scan_essays(essays: [(Text, Text)], teams: List<List<Text>> = []) -> (Class, List<TestClient>) {
+// Each student hands in their essay, in this order, and the work is scanned.
+fn scan_essays(
+  essays: [(Text, Text)],
+  teams: List<List<Text>> = [],
+  material: Text? = none,
+) -> (Class, List<TestClient>) {
   class = new_class(policy: `{"shortest_match":8,"panel_size":1}`)
+  if material is some(text) { expect class.supply(text).status() == 204 }
   students = essays.map(((name, _)) => class.add(name, "student"))
   for at, (_, text) in essays { expect class.hand_in(students[at], text).status() == 201 }
   expect class.set_teams(teams).status() == 204
@@ -1044,6 +1085,22 @@ test "a finding keeps just the words that match without a late question" with sc
     expect revised.int_at("passages.0.supplied.size") == 1
     expect "{revised.text_at("passages.0.supplied.0")}." == leaves_question
     expect class.group_lines() == ["ann void 0", "bo screening 12, cy ruled 12"]
+  })
+}
+
+test "a late template sets a finding aside, before the instructor could see it" with scenarios {
+  with_server(() => {
+    (class, students) = scan_essays(both_hand_in(filled_in))
+    (ann, anns_case) = (students[0], class.case_of("ann"))
+    expect class.uphold(ann, anns_case) == 18 and ann.get(anns_case).text_at("stage") == "ruled"
+
+    expect class.supply(template).status() == 204
+    revised = ann.get(anns_case)
+    expect revised.text_at("stage") == "void" and revised.int_at("ruling.copied_words") == 0
+    expect revised.text_at("ruling.findings.0.outcome") == "set_aside"
+    expect class.instructor.get(anns_case).status() == 404
+    wait(day * 14)
+    expect class.instructor.get(anns_case).status() == 404
   })
 }
 
