@@ -41,15 +41,42 @@ test "what's supplied is the same however the material's lines end" (seed: u64) 
   var rng = random.new(seed)
   lines = List.filled_by(5, _ => random_line(edit rng, 6))
   submission = random_line(edit rng, 30)
-  for ending in ["\r\n", "\r", "\u{b}", "\u{c}", "\u{85}", "\u{2028}", "\u{2029}"] {
+  breaks: List<Text> = ["\r\n", "\r", "\u{b}", "\u{c}", "\u{85}", "\u{2028}", "\u{2029}"]
+  for ending in breaks + [random_blank(edit rng)] {
     expect marks([lines.join(ending)], submission) == marks([lines.join("\n")], submission)
   }
 
-  for space in ["\t", "\u{a0}"] {
+  for space in ["\t", "\u{a0}", "_", "__", "__ __", "....", "----", "[ ]", "＿＿＿"] {
     expect marks([lines.join(space)], submission) == marks([lines.join(" ")], submission)
   }
 }
 
 fn random_line(edit rng: random.Rng, most_words: Size) -> Text {
   List.filled_by(rng.below(most_words + 1), _ => "w{rng.below(4)}").join(" ")
+}
+
+fn random_blank(edit rng: random.Rng) -> Text { "_".repeat(3 + rng.below(6)) }
+
+test "however a template is filled in, its words are supplied and the student's aren't" (
+  seed: u64,
+) {
+  var rng = random.new(seed), template = "", submission = "", expected = ""
+  for at in 0..30 {
+    match rng.below(8) {
+      0 | 1 => {
+        (space, count) = (" ".repeat(rng.below(2)), rng.below(4))
+        template.add("{space}{random_blank(edit rng)}{space}")
+        submission.add(" mine".repeat(count))
+        expected.add(".".repeat(count))
+      }
+      2 => template.add("\n")
+      else => {
+        template.add(if template.ends_with("_") { "w{at}" } else { " w{at}" })
+        submission.add(" w{at}")
+        expected.add("S")
+      }
+    }
+  }
+
+  expect marks([template], submission) == expected
 }
