@@ -49,8 +49,9 @@ call $bo GET $case | jq .ruling
   match. Thai, Lao, Khmer and Burmese are only split at spaces and punctuation, so copying in them is
   mostly missed.
 - A word is **supplied** if it's among four in a row from the instructor's material, or in a shorter
-  line of the material that appears whole. Any of Unicode's line breaks ends a line. Supplied words
-  are taken out before matching.
+  line of the material that appears whole. Any of Unicode's line breaks ends a line, and so does a
+  blank of three or more underscores (U+005F) in a row. No other kind of blank does, such as dots,
+  dashes or wide underscores. Supplied words are taken out before matching.
 - A **match** is `shortest_match` of the remaining words in a row, which someone outside the
   student's team also has in the same assignment, or in an earlier one that it lists. Overlapping
   matches join into one **passage**.

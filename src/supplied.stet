@@ -18,9 +18,12 @@ pub spec fn is_phrase(spelling: [Text], material: Str, splitting: Splitting) -> 
     or is_short_line_of(spelling, lines_of(material), splitting)
 }
 
-// `Str.lines` only knows LF, and text from a word processor or a PDF has other breaks too.
+// `Str.lines` only knows LF, and text from a word processor or a PDF has other breaks too. A
+// template's blank also ends a line, since a student's own words will take its place.
 fn split_lines(text: Str) -> List<Str> {
-  unicode.split_where(text, c => c is '\n'..='\r' | '\u{85}' | '\u{2028}' | '\u{2029}')
+  unicode
+    .split_where(text, c => c is '\n'..='\r' | '\u{85}' | '\u{2028}' | '\u{2029}')
+    .flat_map(line => line.split_text("___"))
 }
 
 // Any text that code can hold meets the condition.

@@ -46,7 +46,7 @@ test "what's supplied is the same however the material's lines end" (seed: u64) 
     expect marks([lines.join(ending)], submission) == marks([lines.join("\n")], submission)
   }
 
-  for space in ["\t", "\u{a0}", "_", "__", "__ __", "....", "----", "[ ]", "＿＿＿"] {
+  for space in ["\t", "\u{a0}", "_ ", "__ ", "__ __ ", "....", "----", "[ ]", "＿＿＿"] {
     expect marks([lines.join(space)], submission) == marks([lines.join(" ")], submission)
   }
 }
