@@ -379,6 +379,33 @@ test "a question is supplied, though it's pasted with look-alike letters" with s
   })
 }
 
+const in_capitals =
+  "BİTKİLERİN IŞIK ENERJİSİNİ NASIL KULLANDIĞINI KENDİ CÜMLELERİNİZLE KISACA AÇIKLAYINIZ."
+
+const in_ordinary_case =
+  "Bitkilerin ışık enerjisini nasıl kullandığını kendi cümlelerinizle kısaca açıklayınız."
+
+test "a Turkish question is supplied, whoever writes it in capitals" with scenarios {
+  with_server(() => {
+    capitals = in_capitals.replace("İ", each("İ", "I\u{307}"))
+    (material, essay) = each((capitals, in_ordinary_case), (in_ordinary_case, capitals))
+    (class, _) = scan_essays(both_hand_in(essay), material: material)
+    expect class.group_lines().is_empty()
+  })
+}
+
+test "Turkish capitals don't hide copying, and are quoted as they were typed" with scenarios {
+  with_server(() => {
+    capitals = in_capitals.replace("İ", each("İ", "I\u{307}"))
+    essays: List<(Text, Text)> = [("ann", in_ordinary_case), ("bo", capitals)]
+    (class, _) = scan_essays(essays)
+    expect class.group_lines() == ["ann screening 9, bo screening 9"]
+    for (name, text) in essays {
+      expect "{class.screener.get(class.case_of(name)).text_at("passages.0.text")}." == text
+    }
+  })
+}
+
 const template = "The aim was ___ and we used ___ to measure the ___ of the ___ in each ___ ."
 
 const filled_in =
