@@ -77,6 +77,40 @@ test "a radical, a subscript digit, or a wide or narrow form reads as the usual 
   }
 }
 
+test "a letter reads the same in each of its cases" {
+  for c in every_char().filter(c => unicode.is_letter(c)) {
+    for other in [unicode.upper_char(c), unicode.lower_char(c), unicode.title_char(c)] {
+      expect keys("{other} a{other}b") == keys("{c} a{c}b")
+    }
+  }
+}
+
+test "a text has the same words whichever way each i is written" (seed: u64) {
+  var rng = random.new(seed), plain = "", swapped = ""
+  forms: List<Text> = ["i", "I", "ı", "İ", "I\u{307}", "i\u{307}", "\u{456}", "\u{406}\u{307}"]
+  between: List<Text> = [
+    "",
+    "",
+    " ",
+    "'",
+    "ş",
+    "ż",
+    "ǰ",
+    "ж",
+    "光",
+    "\u{301}",
+    "\u{323}",
+    "\u{328}",
+  ]
+  for _ in 0..30 {
+    after = between[rng.below(between.size)]
+    plain.add("i{after}")
+    swapped.add("{forms[rng.below(forms.size)]}{after}")
+  }
+
+  expect keys(swapped) == keys(plain) and keys(unicode.nfc(swapped)) == keys(plain)
+}
+
 // The letters that README.md lists, in both cases, and the Latin ones that they stand for.
 const look_alikes = "\u{430}\u{435}\u{43e}\u{440}\u{441}\u{443}\u{445}\u{456}\u{458}\u{455}\u{3bf}"
   + "\u{410}\u{415}\u{41e}\u{420}\u{421}\u{423}\u{425}\u{406}\u{408}\u{405}\u{39f}"
