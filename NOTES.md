@@ -59,7 +59,8 @@ The owner has settled these:
   gets some, whatever its text, or a late team that brings someone new together.
 - An assignment that was scanned with the first rules for words keeps them. There, a question that was
   pasted with radicals, subscripts or separate voicing marks has to be uploaded in that form too. So
-  does one with look-alike letters, if it was scanned with the first rules or the second.
+  does one with look-alike letters, if it was scanned with the first rules or the second, and one with
+  Turkish capitals, if it was scanned with any of the first three.
 - An assignment that was scanned before blanks ended a line gets that rule at its next fair scan.
 - A list of earlier assignments that has several faults gets the first of 404, `not_scanned`,
   `scanned`, `listed_twice` and `full`.

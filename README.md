@@ -44,6 +44,7 @@ call $bo GET $case | jq .ruling
   character is a word. An accent or a voicing mark may be composed or apart, and a wide or narrow
   form, a Kangxi radical or a subscript digit is the usual character. An assignment keeps the rules
   for words that it was scanned with.
+- I, i, İ (U+0130) and ı (U+0131) are one letter, whether İ's dot is composed or apart.
 - The Cyrillic а е о р с у х і ј ѕ are the Latin a e o p c y x i j s, and the Greek ο is o, in either
   case and with any accent. Passages are still quoted as they were typed. Other look-alikes don't
   match. Thai, Lao, Khmer and Burmese are only split at spaces and punctuation, so copying in them is

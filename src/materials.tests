@@ -64,3 +64,11 @@ test "look-alike letters match only in an assignment that was scanned with them"
   supply_late(edit state, "l\u{435}\u{430}v\u{435}\u{455}")
   expect bos_passages(state) == [(formula, words_left)]
 }
+
+test "the Turkish i's are one letter only in an assignment that was scanned with them" {
+  splitting = each(Splitting.all)
+  var state = scanned_long_ago(splitting)
+  words_before = bos_passages(state)[0].1
+  supply_late(edit state, "İN")
+  expect words_before - bos_passages(state)[0].1 == if splitting == :fourth { 1 } else { 0 }
+}

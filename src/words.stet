@@ -4,9 +4,9 @@ import unicode
 // A version of the rules for where words start and end, and which are the same. Saved cases refer
 // to words by position, so an assignment keeps the version that it was scanned with. To change the
 // rules, add a version.
-pub type Splitting = first | second | third
+pub type Splitting = first | second | third | fourth
 
-pub const latest = Splitting.third
+pub const latest = Splitting.fourth
 
 // A word is the bytes `start..end` of its text. Two words match if they have the same `key`.
 pub data Word { start: Size, end: Size, key: Text }
@@ -21,7 +21,7 @@ pub type CharKind =
 pub fn Splitting.kind_of(self, c: Char) -> CharKind {
   match self {
     :first => first_kind_of(c)
-    :second | :third => second_kind_of(c)
+    :second | :third | :fourth => second_kind_of(c)
   }
 }
 
@@ -65,6 +65,7 @@ fn Splitting.word_at(self, text: Str, start: Size, end: Size) -> Word {
     match self {
       :first | :second => folded
       :third => without_look_alikes(folded)
+      :fourth => with_one_i(without_look_alikes(folded))
     }
   }
 
@@ -98,6 +99,25 @@ table latin_twin(lowercase: Char) -> Char? {
   '\u{3bf}' => 'o'
   else      => none
 }
+
+// Turkish pairs İ with i and I with ı, and other languages pair I with i, so all four are read as
+// i. `key` has to be folded and composed, which leaves İ as an i, its other accents and a dot.
+fn with_one_i(take key: Text) -> Text {
+  if not key.chars.any(c => c == dotless_i or c == dot_above) { return key }
+
+  var plain = "", is_on_i = false
+  for c in unicode.nfd(key).chars {
+    if second_kind_of(c) is not :mark { is_on_i = c == 'i' or c == dotless_i }
+    if not (is_on_i and c == dot_above) {
+      plain.push_char(if c == dotless_i { 'i' } else { c })
+    }
+  }
+
+  unicode.nfc(plain)
+}
+
+const dotless_i: Char = '\u{131}'
+const dot_above: Char = '\u{307}'
 
 // Whether each word is some of the text's bytes, and comes after those before it.
 pub spec fn are_in_order(found: [Word], size: Int) -> Bool {

@@ -56,7 +56,7 @@ test "words start and end where they did, next to any character" {
 
   expect digest == match splitting {
     :first => 14_733_017_528_398_508_732
-    :second | :third => 5_321_413_330_627_994_380
+    :second | :third | :fourth => 5_321_413_330_627_994_380
   }
 }
 
@@ -138,8 +138,14 @@ test "no look-alike is left in any character, and no other letter is taken for a
   for c in every_char() {
     expect not has_look_alike(keys("{c}"))
     earlier = Splitting.second.keys("{c}")
-    if not has_look_alike(earlier) {
+    if c is 'İ' | 'ı' | '\u{1d6a4}' {  // The last is mathematics' form of ı.
+      expect keys("{c}") == ["i"]
+    } else if not has_look_alike(earlier) {
       expect keys("{c}").map(key => unicode.nfc(key)) == earlier.map(key => unicode.nfc(key))
     }
   }
+}
+
+test "any other letter keeps its dot, and an i keeps its other accents" {
+  expect keys("iż ıċ İ\u{323} ı\u{301}") == ["iż", "iċ", "\u{1ecb}", "\u{ed}"]
 }
