@@ -725,6 +725,30 @@ test "a refusal says that Don's name is in don't" with scenarios {
   })
 }
 
+test "a Turkish name is refused with its capital" with scenarios {
+  with_server(() => {
+    (name, capitalized, in_full) = each(("ipek", "İpek", "İPEK"), ("ırmak", "Irmak", "IRMAK"))
+    (class, students) = scan_copies(["ann", name])
+    (ann, anns_case, pat) = (students[0], class.case_of("ann"), class.add("pat", "panelist"))
+    for text in ["{capitalized} ile aynı.", "{capitalized}'in metni."] {
+      expect naming_message(class.notify(anns_case, [0], text)).contains(name)
+    }
+
+    expect class.notify(anns_case, [0], "{capitalized}li kumaş.").status() == 200
+    expect ann.post("{anns_case}/open", "").status() == 200
+    expect deny(ann, anns_case, [0]).status() == 200
+    expect naming_message(vote(pat, anns_case, [0], [], "{in_full} ile aynı.")).contains(name)
+  })
+}
+
+test "a Turkish name that could be the student's or another's is refused" with scenarios {
+  with_server(() => {
+    (class, _) = scan_copies(["irmak", "ırmak"])
+    (own, other) = each(("irmak", "ırmak"), ("ırmak", "irmak"))
+    expect naming_message(class.notify(class.case_of(own), [0], "Dear {own}")).contains(other)
+  })
+}
+
 // An account's name, and a sentence that has it.
 const namings: List<(Text, Text)> = [
   ("ann.lee", "It's ANN LEE's essay."),
