@@ -1,3 +1,5 @@
+import random
+
 fn has_any(text: Str, names: [Text]) -> Bool { find_any(text, names) is not none }
 
 test "a name is found however it's punctuated or capitalized" {
@@ -68,4 +70,30 @@ test "a name isn't taken for another that only looks like it" {
   (latin, cyrillic) = ("coco", "\u{441}\u{43e}\u{441}\u{43e}")
   expect has_any("Dear {cyrillic}", [cyrillic])
   expect not has_any("Dear {latin}", [cyrillic]) and not has_any("Dear {cyrillic}", [latin])
+}
+
+// Each row has the ways to write one letter, in either case and in any language.
+const letters: List<List<Text>> = [
+  ["i", "I", "ı", "İ", "I\u{307}"],
+  ["í", "Í", "ı\u{301}", "İ\u{301}"],
+  ["ş", "Ş", "S\u{327}"],
+  ["ż", "Ż", "z\u{307}"],
+  ["z", "Z"],
+  ["ǰ", "J\u{30c}"],
+  ["σ", "ς", "Σ"],
+]
+
+fn spelled(rows: [Int], edit rng: random.Rng) -> Text {
+  rows.map(row => letters[row][rng.below(letters[row].size)]).join("")
+}
+
+test "a name is found exactly if it has the same letters, however each is written" (seed: u64) {
+  var rng = random.new(seed)
+  rows = List.filled_by(1 + rng.below(5), _ => rng.below(letters.size))
+  name = spelled(rows, edit rng)
+  expect find_any("See {spelled(rows, edit rng)}{endings[rng.below(endings.size)]}", [name]) == name
+
+  var other = copy rows
+  other[rng.below(rows.size)] = rng.below(letters.size)
+  expect has_any("See {spelled(other, edit rng)}.", [name]) == (other == rows)
 }
