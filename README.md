@@ -121,10 +121,12 @@ A finding is `upheld`, `cleared`, `overturned` or `set_aside`. Screeners see eve
 sees their own once it has a notice, and panelists see those at or past a hearing. A notice's
 message or a vote's reason is refused if it has the whole account name of another student in the
 group, even one that has since split, of anyone who has been one of the case's sources, or of an
-earlier source that the scan gave any case in that group. The student's own name is allowed. The
-`message` of that `names_a_student` error has a name that was found. It can't catch a first name or a
-description, so staff still have to take care. **Staff must leave an earlier source's course out of
-a notice or a ballot.** Neither its title nor its id is refused, and the student would read it.
+earlier source that the scan gave any case in that group. I, i, İ and ı are one letter here too,
+in old cases and new, though accounts may differ by them. The student's own name is allowed, unless it could
+be read as another's. The `message` of that `names_a_student` error has a name that was found. It
+can't catch a first name or a description, so staff still have to take care. **Staff must leave an
+earlier source's course out of a notice or a ballot.** Neither its title nor its id is refused, and
+the student would read it.
 
 ### Adding to a notice
 

@@ -55,10 +55,10 @@ const seam = "\u{1f}"
 fn pieces_of(text: Str) -> List<Piece> {
   marked = with_seams(text)
   var pieces = List<Piece>(), done = 0
-  for word in take splitting.split(marked) {
+  for word in splitting.split(marked) {
     is_attached = marked[done..word.start] == seam
     done = word.end
-    pieces.push(Piece { key: take word.key, is_attached })
+    pieces.push(Piece { key: words.with_one_i(unicode.nfc(word.key)), is_attached })
   }
 
   pieces

@@ -102,7 +102,7 @@ table latin_twin(lowercase: Char) -> Char? {
 
 // Turkish pairs İ with i and I with ı, and other languages pair I with i, so all four are read as
 // i. `key` has to be folded and composed, which leaves İ as an i, its other accents and a dot.
-fn with_one_i(take key: Text) -> Text {
+pub fn with_one_i(take key: Text) -> Text {
   if not key.chars.any(c => c == dotless_i or c == dot_above) { return key }
 
   var plain = "", is_on_i = false
