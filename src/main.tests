@@ -2172,6 +2172,60 @@ test "a list that arrives with the scan is either scanned or refused" with scena
   })
 }
 
+// ## What an instructor goes on seeing
+
+// A case's stage, its findings' outcomes and its copied words.
+fn ruling_line(seen: Reply) -> Text {
+  outcomes = List.filled_by(seen.int_at("ruling.findings.size"), at => {
+    seen.text_at("ruling.findings.{at}.outcome")
+  })
+
+  "{seen.text_at("stage")} {outcomes.join(" ")} {seen.int_at("ruling.copied_words")}"
+}
+
+test "an instructor sees that a final finding was set aside" with scenarios {
+  with_server(() => {
+    (class, students) =
+      scan_essays([("ann", "{on_pigment} One. {on_hairs}"), ("bo", "{on_pigment} Two. {on_hairs}")])
+    (ann, anns_case, ivy) = (students[0], class.case_of("ann"), class.instructor)
+    class.bring_to_hearing(ann, anns_case, [0, 1])
+    expect vote(class.add("pat", "panelist"), anns_case, [0, 1], []).status() == 200
+    expect appeal_against(ann, anns_case, [0, 1]).status() == 200
+    expect vote(class.add("pia", "panelist"), anns_case, [0], [1]).status() == 200
+    expect ruling_line(ivy.get(anns_case)) == "final upheld overturned 12"
+
+    expect class.supply(on_pigment).status() == 204
+    expect ivy.get(anns_case).status() == 200
+    expect ruling_line(ivy.get(anns_case)) == "final set_aside overturned 0"
+
+    expect class.set_teams([["ann", "bo"]]).status() == 204
+    kill()
+    start([])
+    expect ruling_line(ivy.get(anns_case)) == "void set_aside set_aside 0"
+    listed = ivy.get("{class.course}/cases?stage=void")
+    expect listed.int_at("items.size") == 1 and listed.text_at("items.0.student") == "ann"
+    expect ivy.get(class.case_of("bo")).status() == 404
+  })
+}
+
+test "an instructor who never looked sees what another course's material set aside" with scenarios {
+  with_server(() => {
+    school = new_school(["bo", "ann"])
+    (e, a) = (school.spring, school.autumn)
+    school.scan(e, [("bo", on_pigment)])
+    school.scan(a, [("ann", on_pigment)], [e])
+    anns_case = a.case_of("ann")
+    expect a.uphold(school.student("ann"), anns_case) == 12
+    wait(day * 14)
+
+    ida = e.add("ida", "instructor")
+    expect Class { ..e, instructor: ida }.supply(on_pigment).status() == 204
+    seen = a.instructor.get(anns_case)
+    expect seen.status() == 200 and ruling_line(seen) == "void set_aside 0"
+    expect ida.get(anns_case).status() == 404
+  })
+}
+
 // ## A plain version of late changes
 
 // The student who wrote each of the plain version's essays.
