@@ -837,7 +837,9 @@ fn Affair.expect_same_as(self, plain: PlainHearing, panelist: TestClient) {
 
   expect [@bo, panelist, @class.instructor, @ann].map(
     reader => reader.get(@bos_case).status() == 200
-  ) == [plain.student_sees(), plain.panelists_see(), plain.instructor_sees(), false]
+  ) == [plain.student_sees(), plain.panelists_see(), plain.instructor_sees, false]
+  listed = @class.instructor.get("{@class.course}/cases?stage={plain.stage()}")
+  expect listed.int_at("items.size") == if plain.instructor_sees { 1 } else { 0 }
 }
 
 test "whatever steps are tried, a case agrees with a plain version" (seed: u64) with scenarios {
@@ -890,6 +892,34 @@ test "wherever an addition comes among the steps, a case agrees with a plain ver
     ]
     steps.insert(each(0..6), :add([0]))
     var plain = PlainHearing { panel_size: 1 }
+    for step in steps {
+      expect affair.accepts(step, panel) == plain.allows(step)
+      if plain.allows(step) { plain.apply(step) }
+      affair.expect_same_as(plain, panel[0])
+    }
+  })
+}
+
+test "wherever late material comes among the steps, a case agrees with a plain version"
+    with scenarios {
+  set_time_limit(2m)
+  with_server(() => {
+    affair = new_affair(`{"shortest_match":5,"reply_days":2,"appeal_days":1,"panel_size":1}`)
+    panel = List.filled_by(2, n => affair.class.add("pat{n}", "panelist"))
+    var plain = PlainHearing { panel_size: 1 }
+    endings: List<List<Step>> = [
+      [:vote(0, [0, 1], []), :wait_a_day, :crash],
+      [:vote(0, [0], [1]), :wait_a_day, :open],
+      [:vote(0, [], [0, 1]), :wait_a_day, :crash],
+      [:vote(0, [0, 1], []), :appeal([0]), :vote(1, [0], [])],
+      [:vote(0, [0, 1], []), :appeal([0, 1]), :vote(1, [], [0, 1])],
+    ]
+    var steps: List<Step> = [:notify([0, 1]), :open, :reply([0, 1])]
+    steps += endings[each(0..5)]
+    (at, are_together, passage) = (each(4..7), each(false, true), each(0, 1))
+    steps.insert(at, :supply(passage))
+    steps.insert(if are_together { at + 1 } else { steps.size }, :supply(1 - passage))
+    steps.push(:wait_a_day)
     for step in steps {
       expect affair.accepts(step, panel) == plain.allows(step)
       if plain.allows(step) { plain.apply(step) }

@@ -34,6 +34,7 @@ pub data PlainHearing {
   is_dismissed: Bool = false,
   appealed: List<Int> = [],
   ballots: List<PlainBallot> = [],  // the first panel's, and then the appeal's
+  instructor_sees: Bool = false,
 }
 
 fn PlainHearing.still_standing(self, ids: [Int]) -> List<Int> {
@@ -90,8 +91,6 @@ pub fn PlainHearing.panelists_see(self) -> Bool {
   @stage() is "hearing" | "ruled" | "appeal" | "final"
 }
 
-pub fn PlainHearing.instructor_sees(self) -> Bool { @stage() == "final" and @copied_words() > 0 }
-
 fn PlainHearing.put_to_vote(self) -> List<Int> {
   @still_standing(if @stage() == "appeal" { @appealed } else { @notice })
 }
@@ -141,6 +140,8 @@ pub fn PlainHearing.apply(edit self, step: Step) {
     :wait_a_day => @today += 1
     :crash => {}
   }
+
+  if @stage() == "final" and @copied_words() > 0 { @instructor_sees = true }
 }
 
 // Any step may come at any time. Those that end a case early are rare, and the passages are usually
