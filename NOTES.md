@@ -43,6 +43,8 @@ The owner has settled these:
     learns my name or my course from a case.
 13. Nothing is ever taken out of my notice, and only a screener adds to it.
 14. Once a panelist has voted on my case, its notice never changes.
+15. An instructor who could see a finding against me can also see that it was set aside. No other case
+    of mine is shown to them.
 
 ## Other rules
 - A role can't be corrected, even if it was given by mistake. The person needs another account.
@@ -57,6 +59,7 @@ The owner has settled these:
 - A student who has left a course can still open, answer and appeal their cases, and read their work.
 - Cases that got late material under an older release go by the fair scan once their assignment next
   gets some, whatever its text, or a late team that brings someone new together.
+- A case that left its instructors' view under an older release stays hidden from them.
 - An assignment that was scanned with the first rules for words keeps them. There, a question that was
   pasted with radicals, subscripts or separate voicing marks has to be uploaded in that form too. So
   does one with look-alike letters, if it was scanned with the first rules or the second, and one with

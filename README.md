@@ -113,12 +113,16 @@ assignments too, by its own policy and rules for words, and doesn't follow their
 | `hearing` | The first `panel_size` panelists to vote are the panel. Their majority decides each passage. |
 | `ruled` | The student has `appeal_days` to appeal any of the findings that were upheld. |
 | `appeal` | As many panelists again, none of them from the first panel, uphold or overturn each. |
-| `final` | The instructor can see the case, if a finding is still upheld. |
+| `final` | The instructors can see the case from then on, if a finding is still upheld. |
 | `dismissed` | Nothing. A screener can dismiss a case until the first ballot. |
 | `void` | Nothing. After late material or a late team, no passage at issue stands. |
 
 A finding is `upheld`, `cleared`, `overturned` or `set_aside`. Screeners see every case, a student
-sees their own once it has a notice, and panelists see those at or past a hearing. A notice's
+sees their own once it has a notice, and panelists see those at or past a hearing. Once a
+course's instructors can see a case, whether or not they've looked, it stays in their view and their
+lists, with its present stage and findings. So they can see that a finding was set aside.
+
+A notice's
 message or a vote's reason is refused if it has the whole account name of another student in the
 group, even one that has since split, of anyone who has been one of the case's sources, or of an
 earlier source that the scan gave any case in that group. I, i, İ and ı are one letter here too,

@@ -149,7 +149,7 @@ pub fn read_case(
     :screener => true
     :student => file.case.student == viewer.id and file.case.notice is not none
     :panelist => file.case.stage(now) is :hearing | :ruled | :appeal | :final
-    :instructor => file.case.stage(now) == :final and not file.case.upheld().is_empty()
+    :instructor => file.is_reported(now)
   }
 
   if may_see { file } else { none }

@@ -117,7 +117,7 @@ fn set_teams_in_turn(
         fail error.conflict("a team can't be split after the scan", code: "splits_team")
       }
 
-      if not earlier.keep_together(teams) { fair_scan.save(edit state, viewer, id, found) }
+      if not earlier.keep_together(teams) { fair_scan.save(edit state, viewer, id, found, tx.now) }
     }
 
     state.teams.put((course, id), Private(course, teams))

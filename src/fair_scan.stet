@@ -54,14 +54,14 @@ fn revise(
 // Revises the cases that late material or a late team for this assignment reaches. Call it in the
 // change that saves that, before it does. Fails unless each of `access.scopes_to_revise` had its
 // fair scan, and hasn't changed since.
-pub fn save(edit state: State, viewer: Viewer, id: Str, found: [FairScan]) {
+pub fn save(edit state: State, viewer: Viewer, id: Str, found: [FairScan], now: Moment) {
   scopes = access.scopes_to_revise(state, viewer, id)
   if found.map(fair => fair.basis) != scopes.map(scope => scans.basis_of(state, scope)) {
     fail scans.changed_meanwhile()
   }
 
   for at, scope in scopes {
-    for left in found[at].changed { scope.revise_case(edit state, left) }
+    for left in found[at].changed { scope.revise_case(edit state, left, now) }
   }
 }
 

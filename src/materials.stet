@@ -58,7 +58,7 @@ fn add_in_turn(
       fail error.conflict("an assignment has at most {most} materials", code: "full")
     }
 
-    if is_scanned { fair_scan.save(edit state, viewer, id, found) }
+    if is_scanned { fair_scan.save(edit state, viewer, id, found, tx.now) }
     material = Material { title: new.title, text: new.text }
     state.materials.insert((course, id, tx.new_id()), Private(course, material))
     http.empty(204)

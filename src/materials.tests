@@ -47,7 +47,13 @@ fn bos_passages(state: State) -> List<(Text, Int)> {
 
 fn supply_late(edit state: State, material: Text) {
   ivy = viewer_named(state, "ivy")
-  fair_scan.save(edit state, ivy, "essay", scan_again(state, ivy, "essay", material))
+  fair_scan.save(
+    edit state,
+    ivy,
+    "essay",
+    scan_again(state, ivy, "essay", material),
+    Moment.epoch(),
+  )
 }
 
 test "an older case is shown and revised by the words that its scan had" {

@@ -213,7 +213,7 @@ pub fn Scope.suspects(self, state: State) -> List<Suspect> {
 }
 
 // Saves what the fair scan left of one of those.
-pub fn Scope.revise_case(self, edit state: State, left: Suspect) {
+pub fn Scope.revise_case(self, edit state: State, left: Suspect, now: Moment) {
   own = @compared[0]
   key: WorkKey = (own.reader.owner, own.id, left.work)
   file = state.case_about(key, own.reader) else panic("a case is never removed")
@@ -223,6 +223,7 @@ pub fn Scope.revise_case(self, edit state: State, left: Suspect) {
     evidence: left.evidence,
     subgroup: if left.group == file.current_group() { file.subgroup } else { left.group },
     late_sources: file.late_sources + left.evidence.sources().difference(known).keys(),
+    was_reported: file.is_reported(now),
   }
 
   state.revisions.put(key, Private(own.reader.owner, revision))

@@ -135,6 +135,8 @@ pub SubmissionIndexes is store.Indexes<WorkKey, Private<Submission>> {
 // be outside the group, and have no case of its own. `earlier_sources` lists the work of earlier
 // assignments that the scan gave as its sources, whatever a fair scan has left of them.
 //
+// `was_reported` says that the instructors could see the case before some fair scan changed it.
+//
 // A stored file is as of the case's last step. `State.up_to_date` applies any fair scan since then.
 pub data CaseFile {
   assignment: Text,
@@ -144,14 +146,26 @@ pub data CaseFile {
   subgroup: WorkNumber? = none,
   late_sources: List<WorkNumber> = [],
   earlier_sources: List<WorkNumber> = [],
+  was_reported: Bool = false,
 }
 
 pub fn CaseFile.current_group(self) -> WorkNumber { @subgroup else @group }
 
+// Whether the course's instructors can see the case. They may have acted on a final finding, so
+// they also get to see what becomes of it.
+pub fn CaseFile.is_reported(self, now: Moment) -> Bool {
+  @was_reported or (@case.stage(now) == :final and not @case.upheld().is_empty())
+}
+
 // The parts of a case's file that a fair scan changes, as the latest left them. They have a row
 // of their own because one request revises every case at once, and a case's reply and ballots may
 // take 6 MB.
-pub data Revision { evidence: Evidence, subgroup: WorkNumber?, late_sources: List<WorkNumber> }
+pub data Revision {
+  evidence: Evidence,
+  subgroup: WorkNumber?,
+  late_sources: List<WorkNumber>,
+  was_reported: Bool = false,
+}
 
 pub data CaseIndexes {
   work: store.Index<WorkKey>,
@@ -228,7 +242,12 @@ pub fn State.up_to_date(self, take file: CaseFile, reader: Reader) -> CaseFile {
   stored = @revisions.get((reader.owner, file.assignment, file.work)) else return file
   revision = stored.read(reader) else panic("a revision belongs to its course")
   file.case.discount(revision.evidence)
-  CaseFile { ..file, subgroup: revision.subgroup, late_sources: revision.late_sources }
+  CaseFile {
+    ..file,
+    subgroup: revision.subgroup,
+    late_sources: revision.late_sources,
+    was_reported: revision.was_reported,
+  }
 }
 
 // Returns the case about this submission, up to date.
@@ -355,6 +374,7 @@ pub State is saved_state.Stored {
       file = now?.read(private_rows.read_as(course)) else return false
       before.phase_of(course, file.assignment) == :closed
         and file.case == Case(file.case.student, file.case.policy, file.case.evidence)
+        and not file.was_reported
     })
 
     tx.guard_rule("a case begins at the scan, with nothing on its record", begins_blank)
@@ -368,6 +388,7 @@ pub State is saved_state.Stored {
       (earlier.assignment, earlier.work, earlier.group) == (file.assignment, file.work, file.group)
         and (earlier.subgroup, earlier.late_sources) == (file.subgroup, file.late_sources)
         and earlier.earlier_sources == file.earlier_sources
+        and earlier.was_reported == file.was_reported
         and is_own_step(earlier.case, file.case, seat, tx)
     })
 
@@ -384,10 +405,11 @@ pub State is saved_state.Stored {
         and (earlier.subgroup == revision.subgroup
           or only_splits(before, earlier, revision.subgroup else earlier.group, reader))
         and revision.late_sources.first_items(earlier.late_sources.size) == earlier.late_sources
+        and revision.was_reported == earlier.is_reported(tx.now)
     })
 
     tx.guard_rule(
-      "an instructor's revision only discounts words and splits groups",
+      "an instructor's revision only discounts words and splits groups, and hides nothing",
       only_takes_away,
     )
 

@@ -458,6 +458,31 @@ test "the scan's earlier sources are never forgotten" {
   )
 }
 
+test "a revision records whether the instructors could see the case, and nothing else does" {
+  var case = with_ballot(answered_case(), "pia")
+  is_final = each(false, true)
+  if is_final {
+    case.lodge(Appeal { passages: [0], grounds: "It's mine.", sent_at: Moment.epoch() })
+    case = with_ballot(case, "pol")
+  }
+
+  file = CaseFile { assignment: "essay", work: 0, group: 0, case, was_reported: each(false, true) }
+  var before = botany()
+  before.cases.insert(("botany", "1"), Private("botany", file))
+  (evidence, was_reported) =
+    (case.evidence.discounted(case.evidence.is_supplied, []), each(false, true))
+  revision =
+    Private("botany", Revision { evidence, subgroup: none, late_sources: [], was_reported })
+  expect is_allowed("instructor", state => state.revisions.put(first_work, revision), before)
+    == (was_reported == (is_final or file.was_reported))
+
+  flipped = Private("botany", CaseFile { ..file, was_reported: not file.was_reported })
+  expect not is_allowed("screener", state => state.cases.put(("botany", "1"), flipped), before)
+  begun = Private("botany", CaseFile { ..file, assignment: "quiz", case: new_case() })
+  expect is_allowed("instructor", state => state.cases.insert(("botany", "1"), begun))
+    == not file.was_reported
+}
+
 // Work 0 to 2 were one group, from which 2 has split. Work 3 is another.
 fn may_regroup(who: Str, work: WorkNumber, subgroup: WorkNumber?) -> Bool {
   files = List.filled_by(4, at => CaseFile {
