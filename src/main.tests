@@ -2253,6 +2253,72 @@ test "an instructor who never looked sees what another course's material set asi
     seen = a.instructor.get(anns_case)
     expect seen.status() == 200 and ruling_line(seen) == "void set_aside 0"
     expect ida.get(anns_case).status() == 404
+    expect seen.json_at("aliases")
+      == `[{"alias":"Student 1","student":"bo","course":"COURSE","assignment":"ID"}]`
+        .replace("COURSE", e.entry().course)
+        .replace("ID", e.entry().assignment)
+  })
+}
+
+// ## Aliases
+
+// What each passage's sources are called.
+fn sources_in(seen: Reply) -> List<List<Text>> {
+  List.filled_by(seen.int_at("passages.size"), at => {
+    List.filled_by(seen.int_at("passages.{at}.sources.size"), n => {
+      seen.text_at("passages.{at}.sources.{n}.student")
+    })
+  })
+}
+
+data ListedAlias is Json { alias: Text, student: Text }
+
+// The `aliases` that staff get, if these students are "Student 1" and so on.
+fn aliases_for(names: [Text]) -> Text {
+  json.encode(List.filled_by(names.size, at => ListedAlias {
+    alias: "Student {at + 1}",
+    student: names[at],
+  }))
+}
+
+test "an alias isn't given to another source after a late team" with scenarios {
+  with_server(() => {
+    (class, students) =
+      scan_essays([("cy", on_pigment), ("bo", on_hairs), ("ann", "{on_pigment} One. {on_hairs}")])
+    (ann, anns_case) = (students[2], class.case_of("ann"))
+    sent = class.notify(anns_case, [1])
+    expect sources_in(ann.post("{anns_case}/open", "")) == [["Student 1"]]
+    expect deny(ann, anns_case, [1]).status() == 200
+    added = add_to(class.screener, anns_case, [0])
+    expect ann.post("{anns_case}/open", "").status() == 200
+    expect deny(ann, anns_case, [0]).status() == 200
+
+    expect class.set_teams([["ann", "bo"]]).status() == 204
+    kill()
+    start([])
+    seen = ann.get(anns_case)
+    expect sources_in(seen) == [["Student 2"], []] and not seen.contains("aliases")
+    expect sent.json_at("aliases") == "[]"
+    expect added.json_at("aliases") == `[{"alias":"Student 1","student":"bo"}]`
+    expect class.add("pat", "panelist").get(anns_case).json_at("aliases")
+      == aliases_for(["bo", "cy"])
+  })
+}
+
+test "a late source gets the next alias, and only an opened case has any" with scenarios {
+  with_server(() => {
+    names = List.filled_by(12, n => "s{(n + 1).zero_pad(2)}")
+    (class, students) = scan_copies(names)
+    (first, second) = (class.case_of("s01"), class.case_of("s02"))
+    for case in [first, second] { expect class.notify(case, [0]).status() == 200 }
+    expect sources_in(students[0].post("{first}/open", ""))
+      == [List.filled_by(10, n => "Student {n + 1}")]
+
+    expect class.set_teams([copy names[..11]]).status() == 204
+    expect sources_in(students[0].get(first)) == [["Student 11"]]
+    expect class.screener.get(first).json_at("aliases") == aliases_for(names[1..])
+    expect sources_in(students[1].post("{second}/open", "")) == [["Student 1"]]
+    expect class.screener.get(second).json_at("aliases") == aliases_for(["s12"])
   })
 }
 
