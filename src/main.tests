@@ -2322,6 +2322,50 @@ test "a late source gets the next alias, and only an opened case has any" with s
   })
 }
 
+// Ann has four sentences, and each of 24 others has most of them. So a late team can bring new
+// sources into several passages at once.
+test "whatever happens to a case, its aliases are its sources in the order they were shown" (
+  seed: u64,
+) with scenarios {
+  set_time_limit(5m)
+  with_server(() => {
+    var rng = random.new(seed)
+    sentences: List<Text> = [on_pigment, on_hairs, leaves_question, on_roots]
+    others = List.filled_by(24, n => "s{n}")
+    (class, students) = scan_essays(
+      [("ann", sentences.join(" ann "))] + others.map(name => {
+        (name, "{name} " + sentences.filter(_ => rng.below(5) > 1).join(" {name} "))
+      })
+    )
+
+    (ann, anns_case) = (students[0], class.case_of("ann"))
+    expect class.notify(anns_case, [rng.below(4)]).status() == 200
+    var team: List<Text> = ["ann"], shown = List<Text>()
+    for _ in 0..24 {
+      match rng.below(16) {
+        0..=4 => _ = add_to(class.screener, anns_case, [rng.below(4)])
+        5..=9 => expect ann.post("{anns_case}/open", "").status() == 200
+        10 => expect class.supply(sentences[rng.below(4)]).status() == 204
+        else => {
+          for _ in 0..2 { _ = team.push_unique(others[rng.below(others.size)]) }
+          expect class.set_teams([team]).status() == 204
+        }
+      }
+
+      (own, staff) = (ann.get(anns_case), class.screener.get(anns_case))
+      sources = passages_in(own).map(id => sources_in(staff)[id])
+      for name in sources.flat_map(names => names) { _ = shown.push_unique(name) }
+      expect sources_in(own) == sources.map(names => {
+        names.map(name => "Student {(shown.find(name) else panic("it was just added")) + 1}")
+      })
+
+      expect not own.contains("aliases")
+    }
+
+    expect class.screener.get(anns_case).json_at("aliases") == aliases_for(shown)
+  })
+}
+
 // ## A plain version of late changes
 
 // The student who wrote each of the plain version's essays.
