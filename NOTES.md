@@ -45,6 +45,7 @@ The owner has settled these:
 14. Once a panelist has voted on my case, its notice never changes.
 15. An instructor who could see a finding against me can also see that it was set aside. No other case
     of mine is shown to them.
+16. An alias in my case always means the same submission, and only staff are told whose.
 
 ## Other rules
 - A role can't be corrected, even if it was given by mistake. The person needs another account.
@@ -60,6 +61,8 @@ The owner has settled these:
 - Cases that got late material under an older release go by the fair scan once their assignment next
   gets some, whatever its text, or a late team that brings someone new together.
 - A case that left its instructors' view under an older release stays hidden from them.
+- A case that an older release saved starts from the aliases that it showed at the upgrade, so a reply
+  from before an older late change may have meant someone else.
 - An assignment that was scanned with the first rules for words keeps them. There, a question that was
   pasted with radicals, subscripts or separate voicing marks has to be uploaded in that form too. So
   does one with look-alike letters, if it was scanned with the first rules or the second, and one with

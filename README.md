@@ -139,8 +139,7 @@ keeps its message, and lists the old and the new in ascending order. The case is
 **even if the student had opened it or replied,** so that they have a chance to answer each passage:
 
 - They have to open it again. Until then it has no `opened_at` or `reply_due`, and they see only the
-  passages that they were shown before. Opening it starts all of `reply_days` afresh. The sources
-  that they had seen keep their aliases.
+  passages that they were shown before. Opening it starts all of `reply_days` afresh.
 - Their earlier answers stay, and can't be changed. They reply to the rest, and `reply` then has all
   the answers in the order that they were given, with the latest `sent_at`.
 - Panelists can't see the case until it's back at `hearing`.
@@ -148,6 +147,17 @@ keeps its message, and lists the old and the new in ascending order. The case is
 A case that has no notice, is dismissed or void, or has a ballot gets 409 `wrong_stage`. Otherwise an
 empty list gets 400 `wrong_passages`, and so does a passage that's repeated, unknown, already in the
 notice or no longer standing.
+
+### Aliases
+
+A source gets its alias, such as "Student 1", when it first comes into the student's view of the case,
+by an opening or by late material or a late team. It takes the next unused number, in the order of the
+passages and their sources. It keeps that alias in that case for good, even if it stops being a source,
+and no other gets it.
+
+Staff who can see a case also get its `aliases`, which lists all that have been given, in order of
+number. Each has the `alias` and the `student`, and an earlier submission's also has its `course` and
+`assignment`. It's empty until the first opening. A student never gets it.
 
 ## Routes
 

@@ -203,13 +203,15 @@ pub fn case_text(state: State, viewer: Viewer, file: CaseFile) -> Text {
   work.text
 }
 
-// Whose work each of a case's sources is, unless that's hidden from the viewer.
-pub fn source_origins(state: State, viewer: Viewer, file: CaseFile) -> Map<WorkNumber, Origin> {
-  claim if viewer.role == :student { result.is_empty() }
+// Whose work each of a case's sources and aliases is, or none if that's hidden from the viewer.
+pub fn source_origins(state: State, viewer: Viewer, file: CaseFile) -> Map<WorkNumber, Origin>? {
+  claim (result is none) == (viewer.role == :student)
 
-  if viewer.role == :student { return Map() }
+  if viewer.role == :student { return none }
   scope = scope_of(state, viewer.course(), file.assignment)
-  Map.of(file.case.evidence.sources().keys(), work => (work, scope.origin(state, work)))
+  var works = file.case.evidence.sources()
+  works.extend(file.kept_aliases)
+  Map.of(works.keys(), work => (work, scope.origin(state, work)))
 }
 
 // The names of the other students whom staff may have seen with this case. Those are the group that

@@ -9,9 +9,12 @@ import ./words { Splitting, Word }
 // Whether the other work was handed in before or after the student's, or for an earlier assignment.
 pub type Order = before | after | earlier
 
-// A student sees each other submission as "Student 1" and so on, in the order that they first
-// appear. Only staff get a `course` and an `assignment`, and only for an earlier one.
+// A student sees each other submission by its alias, which is "Student 1" and so on. Only staff get
+// a `course` and an `assignment`, and only for an earlier one.
 pub data Source { student: Text, handed_in: Order, course: Text? = none, assignment: Text? = none }
+
+// Tells staff whose submission an alias stands for.
+pub data Alias { alias: Text, student: Text, course: Text? = none, assignment: Text? = none }
 
 // `text` is always from the student's own submission, so it gives away nobody else's work.
 // `supplied` has the parts of it that are the instructor's, and `words` counts those of the rest
@@ -43,6 +46,7 @@ pub data CaseView is Json {
   student: Text,
   stage: Stage,
   passages: List<PassageView>,
+  aliases: List<Alias>?,
   notice: NoticeView?,
   opened_at: Moment?,
   reply_due: Moment?,
@@ -79,6 +83,7 @@ pub fn of(state: State, viewer: Viewer, id: Str, file: CaseFile, now: Moment) ->
   text = access.case_text(state, viewer, file)
   splitting = access.splitting(state, viewer, file.assignment)
   origins = access.source_origins(state, viewer, file)
+  aliases = aliases_in(file)
   screening = Screening {
     passages_left_out: case.evidence.left_out,
     dismissed_because: case.dismissal?.reason,
@@ -90,7 +95,17 @@ pub fn of(state: State, viewer: Viewer, id: Str, file: CaseFile, now: Moment) ->
     assignment: file.assignment,
     student: state.name_of(viewer.course(), case.student),
     stage: case.stage(now),
-    passages: passage_views(file, access.visible_passages(viewer, case), text, splitting, origins),
+    passages: passage_views(
+      file,
+      access.visible_passages(viewer, case),
+      text,
+      splitting,
+      origins,
+      aliases,
+    ),
+    aliases: origins.map(
+      known => aliases.map((work, alias) => alias_view(file, work, alias, known))
+    ),
     notice: case.notice.map(sent => NoticeView {
       passages: sent.passages,
       message: sent.message,
@@ -130,13 +145,14 @@ spec fn PassageView.quotes(self, found: Evidence, text: Str, all_words: [Word]) 
     and @words == found.counted_before([@id], all_words.size)
 }
 
-// A source that isn't in `origins` gets an alias.
+// Without `origins`, each source goes by its alias.
 fn passage_views(
   file: CaseFile,
   ids: [Int],
   text: Str,
   splitting: Splitting,
-  origins: Map<WorkNumber, Origin>,
+  origins: Map<WorkNumber, Origin>?,
+  aliases: Map<WorkNumber, Text>,
 ) -> List<PassageView> {
   claim result.map(view => view.id) == ids
   claim every view in result { view.quotes(file.case.evidence, text, splitting.split(text)) }
@@ -149,7 +165,6 @@ fn passage_views(
     panic("a submission has the words that were scanned")
   }
 
-  var aliases = earlier_aliases(file.case)
   ids.map(id => {
     passage = found.passages[id]
     PassageView {
@@ -159,40 +174,55 @@ fn passage_views(
       words: found.words_in_all([id]),
       stands: found.stands(id),
       found_in: passage.found_in,
-      sources: passage.sources.map(work => source_view(file, work, origins, edit aliases)),
+      sources: passage.sources.map(work => source_view(file, work, origins, aliases)),
     }
   })
 }
 
-fn alias_of(work: WorkNumber, edit aliases: Map<WorkNumber, Text>) -> Text {
-  aliases.get_or_insert(work, "Student {aliases.size + 1}")
-}
-
-// A reply may speak of "Student 1", so an added passage mustn't renumber those already shown.
-fn earlier_aliases(case: Case) -> Map<WorkNumber, Text> {
+fn aliases_in(file: CaseFile) -> Map<WorkNumber, Text> {
   var aliases = Map<WorkNumber, Text>()
-  for id in case.earlier_rounds.flat_map(round => round.shown) {
-    for work in case.evidence.passages[id].sources { _ = alias_of(work, edit aliases) }
-  }
-
+  for at, work in file.aliased() { aliases[work] = "Student {at + 1}" }
   aliases
 }
 
 fn source_view(
   file: CaseFile,
   work: WorkNumber,
-  origins: Map<WorkNumber, Origin>,
-  edit aliases: Map<WorkNumber, Text>,
+  origins: Map<WorkNumber, Origin>?,
+  aliases: Map<WorkNumber, Text>,
 ) -> Source {
-  is_earlier = work >= file.case.evidence.first_earlier
-  handed_in: Order = if is_earlier { :earlier } else if work < file.work { :before } else { :after }
-  origin = origins.get(work) else return Source { student: alias_of(work, edit aliases), handed_in }
+  if origins is some(known) { return named_source(file, work, known) }
+  alias = aliases.get(work) else panic("each source that the student is shown has an alias")
+  Source { student: alias, handed_in: order_of(file, work) }
+}
 
-  named = Source { student: origin.name, handed_in }
-  if is_earlier {
+fn alias_view(
+  file: CaseFile,
+  work: WorkNumber,
+  alias: Str,
+  origins: Map<WorkNumber, Origin>,
+) -> Alias {
+  Source { student, course, assignment, .. } = named_source(file, work, origins)
+  Alias { alias, student, course, assignment }
+}
+
+fn named_source(file: CaseFile, work: WorkNumber, origins: Map<WorkNumber, Origin>) -> Source {
+  origin = origins.get(work) else panic("each source and alias has an origin")
+  named = Source { student: origin.name, handed_in: order_of(file, work) }
+  if named.handed_in == :earlier {
     Source { ..named, course: origin.course, assignment: origin.assignment }
   } else {
     named
+  }
+}
+
+fn order_of(file: CaseFile, work: WorkNumber) -> Order {
+  if work >= file.case.evidence.first_earlier {
+    :earlier
+  } else if work < file.work {
+    :before
+  } else {
+    :after
   }
 }
 

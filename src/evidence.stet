@@ -168,6 +168,18 @@ pub fn Evidence.sources(self) -> Set<WorkNumber> {
   all
 }
 
+// Returns `known`, and then any other sources of these passages as they first appear.
+pub fn Evidence.sources_after(self, known: [WorkNumber], ids: [Int]) -> List<WorkNumber> {
+  var all = copy known, seen = Set.of(known)
+  for id in ids {
+    for source in @passages[id].sources {
+      if seen.add(source) { all.push(source) }
+    }
+  }
+
+  all
+}
+
 // ## The fair scan
 
 // Returns what's left of this evidence after the fair scan, which is the scan as it would have been

@@ -224,6 +224,7 @@ pub fn Scope.revise_case(self, edit state: State, left: Suspect, now: Moment) {
     subgroup: if left.group == file.current_group() { file.subgroup } else { left.group },
     late_sources: file.late_sources + left.evidence.sources().difference(known).keys(),
     was_reported: file.is_reported(now),
+    kept_aliases: left.evidence.sources_after(file.aliased(), file.case.shown()),
   }
 
   state.revisions.put(key, Private(own.reader.owner, revision))

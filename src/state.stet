@@ -136,6 +136,7 @@ pub SubmissionIndexes is store.Indexes<WorkKey, Private<Submission>> {
 // assignments that the scan gave as its sources, whatever a fair scan has left of them.
 //
 // `was_reported` says that the instructors could see the case before some fair scan changed it.
+// `kept_aliases` is what `aliased` returned just after the latest one did.
 //
 // A stored file is as of the case's last step. `State.up_to_date` applies any fair scan since then.
 pub data CaseFile {
@@ -147,6 +148,7 @@ pub data CaseFile {
   late_sources: List<WorkNumber> = [],
   earlier_sources: List<WorkNumber> = [],
   was_reported: Bool = false,
+  kept_aliases: List<WorkNumber> = [],
 }
 
 pub fn CaseFile.current_group(self) -> WorkNumber { @subgroup else @group }
@@ -157,6 +159,13 @@ pub fn CaseFile.is_reported(self, now: Moment) -> Bool {
   @was_reported or (@case.stage(now) == :final and not @case.upheld().is_empty())
 }
 
+// The work that the student knows as "Student 1" and so on, whether or not it's still a source.
+// Only a fair scan changes the sources, so the aliases given since the last one follow from the
+// case's record.
+pub fn CaseFile.aliased(self) -> List<WorkNumber> {
+  @case.evidence.sources_after(@kept_aliases, @case.shown_in_turn())
+}
+
 // The parts of a case's file that a fair scan changes, as the latest left them. They have a row
 // of their own because one request revises every case at once, and a case's reply and ballots may
 // take 6 MB.
@@ -165,6 +174,7 @@ pub data Revision {
   subgroup: WorkNumber?,
   late_sources: List<WorkNumber>,
   was_reported: Bool = false,
+  kept_aliases: List<WorkNumber> = [],
 }
 
 pub data CaseIndexes {
@@ -247,6 +257,7 @@ pub fn State.up_to_date(self, take file: CaseFile, reader: Reader) -> CaseFile {
     subgroup: revision.subgroup,
     late_sources: revision.late_sources,
     was_reported: revision.was_reported,
+    kept_aliases: revision.kept_aliases,
   }
 }
 
@@ -375,6 +386,7 @@ pub State is saved_state.Stored {
       before.phase_of(course, file.assignment) == :closed
         and file.case == Case(file.case.student, file.case.policy, file.case.evidence)
         and not file.was_reported
+        and file.kept_aliases.is_empty()
     })
 
     tx.guard_rule("a case begins at the scan, with nothing on its record", begins_blank)
@@ -388,7 +400,8 @@ pub State is saved_state.Stored {
       (earlier.assignment, earlier.work, earlier.group) == (file.assignment, file.work, file.group)
         and (earlier.subgroup, earlier.late_sources) == (file.subgroup, file.late_sources)
         and earlier.earlier_sources == file.earlier_sources
-        and earlier.was_reported == file.was_reported
+        and (earlier.was_reported, earlier.kept_aliases) == (file.was_reported, file.kept_aliases)
+        and begins_with(file.aliased(), earlier.aliased())
         and is_own_step(earlier.case, file.case, seat, tx)
     })
 
@@ -404,12 +417,13 @@ pub State is saved_state.Stored {
         and revision.evidence.only_discounts(earlier.case.evidence)
         and (earlier.subgroup == revision.subgroup
           or only_splits(before, earlier, revision.subgroup else earlier.group, reader))
-        and revision.late_sources.first_items(earlier.late_sources.size) == earlier.late_sources
+        and begins_with(revision.late_sources, earlier.late_sources)
+        and begins_with(revision.kept_aliases, earlier.aliased())
         and revision.was_reported == earlier.is_reported(tx.now)
     })
 
     tx.guard_rule(
-      "an instructor's revision only discounts words and splits groups, and hides nothing",
+      "an instructor's revision only discounts words and splits groups, and forgets nothing",
       only_takes_away,
     )
 
@@ -489,6 +503,10 @@ fn changes_material_or_teams(before: State, after: State, keys: [AssignmentKey])
 fn only_splits(before: State, was: CaseFile, leader: WorkNumber, reader: Reader) -> Bool {
   before.case_about((reader.owner, was.assignment, leader), reader)?.current_group()
     == was.current_group()
+}
+
+fn begins_with(all: [WorkNumber], first: [WorkNumber]) -> Bool {
+  all.first_items(first.size) == first
 }
 
 fn adds_own_ballot(was: [Ballot], now: [Ballot], tx: Tx) -> Bool {

@@ -471,8 +471,14 @@ test "a revision records whether the instructors could see the case, and nothing
   before.cases.insert(("botany", "1"), Private("botany", file))
   (evidence, was_reported) =
     (case.evidence.discounted(case.evidence.is_supplied, []), each(false, true))
-  revision =
-    Private("botany", Revision { evidence, subgroup: none, late_sources: [], was_reported })
+  revision = Private("botany", Revision {
+    evidence,
+    subgroup: none,
+    late_sources: [],
+    was_reported,
+    kept_aliases: [1],
+  })
+
   expect is_allowed("instructor", state => state.revisions.put(first_work, revision), before)
     == (was_reported == (is_final or file.was_reported))
 
@@ -481,6 +487,53 @@ test "a revision records whether the instructors could see the case, and nothing
   begun = Private("botany", CaseFile { ..file, assignment: "quiz", case: new_case() })
   expect is_allowed("instructor", state => state.cases.insert(("botany", "1"), begun))
     == not file.was_reported
+}
+
+test "no alias is forgotten or renumbered" {
+  file = CaseFile { assignment: "essay", work: 0, group: 0, case: opened_case(), kept_aliases: [5] }
+  var before = botany()
+  before.cases.insert(("botany", "1"), Private("botany", file))
+  expect file.aliased() == [5, 1]
+  lists: List<List<WorkNumber>> = [[5, 1], [5, 1, 2], [5, 2, 1], [1, 5], [1], []]
+  for at, kept_aliases in lists {
+    revision = Revision {
+      evidence: file.case.evidence,
+      subgroup: none,
+      late_sources: [],
+      kept_aliases,
+    }
+
+    expect is_allowed(
+      "instructor",
+      state => state.revisions.put(first_work, Private("botany", revision)),
+      before,
+    ) == (at < 2)
+    changed = Private("botany", CaseFile { ..file, kept_aliases })
+    expect not is_allowed("student", state => state.cases.put(("botany", "1"), changed), before)
+  }
+
+  begun = Private("botany", CaseFile { ..file, assignment: "quiz", case: new_case() })
+  expect not is_allowed("instructor", state => state.cases.insert(("botany", "1"), begun))
+}
+
+test "a case that an older release saved starts from the aliases that it showed" {
+  passages = List.filled_by(3, id => Passage {
+    start: id * 8,
+    end: id * 8 + 8,
+    sources: [WorkNumber(id + 1), 9],
+    found_in: 3,
+  })
+
+  found = Evidence { shortest_match: 8, is_supplied: List.filled(24, false), passages }
+  var case = case_with(found), state = botany()
+  case.notify(Notice { passages: [2], message: "Why?", screener: "sue", sent_at: Moment.epoch() })
+  case = with_passage(with_answers(with_passage(with_answers(case, [2]), 0), [0]), 1)
+  state.cases.insert(("botany", "1"), filed(case))
+  reader = private_rows.read_as("botany")
+  expect state.case_about(first_work, reader)?.aliased() == [3, 9, 1]
+
+  state.revisions.insert(first_work, revised_to(found.discounted(found.is_supplied, passages[..2])))
+  expect state.case_about(first_work, reader)?.aliased() == [1, 9]
 }
 
 // Work 0 to 2 were one group, from which 2 has split. Work 3 is another.
