@@ -62,7 +62,7 @@ fn main() {
   http_config.validate(host)
 
   // Late material or a late team revises the cases of up to five assignments in one change. That's
-  // their evidence alone, which is under 100 MB for each assignment.
+  // their evidence and aliases alone, which is under 100 MB for each assignment.
   with saved_state.Store = database.open(saved_state.Options { max_change_bytes: 512 << 20 }) {
     members.add_admin_from_env("ADMIN_NAME", "ADMIN_PASSWORD", database, admin_role)
     cores.each(config.core_count(port), _ => {

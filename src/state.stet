@@ -159,6 +159,12 @@ pub fn CaseFile.is_reported(self, now: Moment) -> Bool {
   @was_reported or (@case.stage(now) == :final and not @case.upheld().is_empty())
 }
 
+// So a fair scan that asks whether they can see a case now learns whether they ever could.
+pub proof fn time_hides_no_case(file: CaseFile, earlier: Moment, later: Moment) {
+  require earlier <= later
+  claim if file.is_reported(earlier) { file.is_reported(later) }
+}
+
 // The work that the student knows as "Student 1" and so on, whether or not it's still a source.
 // Only a fair scan changes the sources, so the aliases given since the last one follow from the
 // case's record.
