@@ -1,7 +1,11 @@
 # Notes
 
 ## Open questions about the spec
-None.
+1. **What if `appeal_due` passes while a late change is being saved?** The change goes by the moment
+   that its save began, so a case that it clears then counts as never seen by the instructors. One who
+   looked between the deadline and the end of that save, which takes seconds at most, would see the
+   finding and then lose the case, against rule 15. Closing that gap means either making instructors'
+   reads wait for writes, or showing them some cases that they never could see.
 
 The owner has settled these:
 - No panel rules until the student has opened the notice, so a student can stall a case by ignoring it.

@@ -281,13 +281,19 @@ things that many of the rules below rest on are only tested:
 
 **Proved about anonymity**
 - The access checks give a student no case or submission but their own, and no source's name or
-  course.
+  course. It's only tested that they get no `aliases`.
 - When a student asks for a case or tries a step of one, the answer or refusal doesn't depend on
   another student's stored name, submission, case or reply, in any course. Nor does it depend on which
   earlier assignments are listed.
 - Their own case does tell them which of their words were matched, by how many others, in what order
   and whether in an earlier assignment. It also has whatever staff wrote to them. It's only tested
   that the other routes give nothing away, and how long an answer takes isn't covered.
+
+**Proved about aliases and what an instructor sees**
+- When a list of aliases is extended for some passages, those in it keep their numbers, and each new
+  source of those passages gets one unused number. It's only tested which passages it's extended for,
+  and in what order, and that each alias is shown for the right source.
+- The passing of time never takes a case out of the instructors' view.
 
 **Proved for every route**
 - Only an administrator sets up a course, and a role never changes. Only a course's instructor sets
@@ -309,6 +315,9 @@ things that many of the rules below rest on are only tested:
   opening, a reply, a ballot and an appeal have the server's time.
 - A word that has stopped counting never counts again, and no passage is added or moved. A case only
   moves to a group that's led by one it was already with.
+- No step or fair scan drops or renumbers an alias.
+- A fair scan that changes a case records whether its instructors could see it until then. Nothing
+  else sets that, and nothing clears it.
 - Only an instructor of a case's course can revise it, unless the change adds material or teams to an
   assignment that the case's assignment lists.
 
@@ -317,8 +326,8 @@ scanned.
 
 **Only tested,** besides what's named above: refusing names in free text, what staff may see, keeping
 courses apart, that a later assignment's material and teams revise no earlier case, finding an
-account by its name, that a repeated step saves nothing, that an addition keeps the aliases,
-simultaneous requests, and recovery from a crash.
+account by its name, that a repeated step saves nothing, simultaneous requests, and recovery from a
+crash.
 
 The scan, the fair scan and a case's steps are each compared with a plain version. Two searches send
 generated requests, and between them save every step of a case. test/run.py takes the largest case,
@@ -326,4 +335,5 @@ the most additions and the longest bodies through the built server, and slow/lar
 largest assignment, with 200 materials. test/repeated_scans.py measures one scan that's asked for
 many times. slow/longest_records.py adds a late team and the 400th material to 120 cases with the
 longest replies and ballots. slow/largest_lists.py takes late material and a late team through five
-of the largest assignments at once, each with the largest list.
+of the largest assignments at once, each with the largest list. slow/most_aliases.py takes them
+through 10,000 final cases, each with hundreds of aliases.
