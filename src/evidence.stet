@@ -181,11 +181,6 @@ pub fn Evidence.sources_after(self, known: [WorkNumber], ids: [Int]) -> List<Wor
 
   var all = copy known, seen = Set.of(known)
   for done, id in ids {
-    invariant every work: WorkNumber { seen.has(work) == all.has(work) }
-    invariant every work: WorkNumber {
-      seen.has(work) == (known.has(work) or @cites(ids[..done], work))
-    }
-
     sources = @passages[id].sources
     for at, source in sources {
       invariant every work: WorkNumber { seen.has(work) == all.has(work) }
