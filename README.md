@@ -118,19 +118,18 @@ assignments too, by its own policy and rules for words, and doesn't follow their
 | `void` | Nothing. After late material or a late team, no passage at issue stands. |
 
 A finding is `upheld`, `cleared`, `overturned` or `set_aside`. Screeners see every case, a student
-sees their own once it has a notice, and panelists see those at or past a hearing. Once a
-course's instructors can see a case, whether or not they've looked, it stays in their view and their
-lists, with its present stage and findings. So they can see that a finding was set aside.
+sees their own once it has a notice, and panelists see those at or past a hearing. Once a course's
+instructors can see a case, whether or not they've looked, it stays in their view and their lists,
+with its present stage and findings. So they can see that a finding was set aside.
 
-A notice's
-message or a vote's reason is refused if it has the whole account name of another student in the
-group, even one that has since split, of anyone who has been one of the case's sources, or of an
-earlier source that the scan gave any case in that group. I, i, İ and ı are one letter here too,
-in old cases and new, though accounts may differ by them. The student's own name is allowed, unless it could
-be read as another's. The `message` of that `names_a_student` error has a name that was found. It
-can't catch a first name or a description, so staff still have to take care. **Staff must leave an
-earlier source's course out of a notice or a ballot.** Neither its title nor its id is refused, and
-the student would read it.
+A notice's message or a vote's reason is refused if it has the whole account name of another student
+in the group, even one that has since split, of anyone who has been one of the case's sources, or of
+an earlier source that the scan gave any case in that group. I, i, İ and ı are one letter here too,
+in old cases and new, though accounts may differ by them. The student's own name is allowed, unless
+it could be read as another's. The `message` of that `names_a_student` error has a name that was
+found. It can't catch a first name or a description, so staff still have to take care. **Staff must
+leave an earlier source's course out of a notice or a ballot.** Neither its title nor its id is
+refused, and the student would read it.
 
 ### Adding to a notice
 
@@ -150,10 +149,10 @@ notice or no longer standing.
 
 ### Aliases
 
-A source gets its alias, such as "Student 1", when it first comes into the student's view of the case,
-by an opening or by late material or a late team. It takes the next unused number, in the order of the
-passages and their sources. It keeps that alias in that case for good, even if it stops being a source,
-and no other gets it.
+A source gets its alias, such as "Student 1", when it first comes into the student's view of the
+case, by an opening or by late material or a late team. It takes the next unused number, in the
+order of the passages and their sources. It keeps that alias in that case for good, even if it stops
+being a source, and no other gets it.
 
 Staff who can see a case also get its `aliases`, which lists all that have been given, in order of
 number. Each has the `alias` and the `student`, and an earlier submission's also has its `course` and
@@ -335,5 +334,5 @@ the most additions and the longest bodies through the built server, and slow/lar
 largest assignment, with 200 materials. test/repeated_scans.py measures one scan that's asked for
 many times. slow/longest_records.py adds a late team and the 400th material to 120 cases with the
 longest replies and ballots. slow/largest_lists.py takes late material and a late team through five
-of the largest assignments at once, each with the largest list. slow/most_aliases.py takes them
+of the largest assignments at once, each with the largest list. slow/most_aliases.py takes both
 through 10,000 final cases, each with hundreds of aliases.
