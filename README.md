@@ -206,8 +206,8 @@ of memory. Different assignments may be scanned at once, and each needs its own.
 longest reply and ballots keeps 6 MB more in memory.
 
 With the largest list, which makes 4,000 such submissions, and 1,600 to 1,800 of the largest
-materials in all, a scan took 32 to 72 seconds. A late change that gave five such assignments a fair
-scan took 3 to 5.5 minutes, so a client or a proxy has to wait that long, and a request that's
+materials in all, a scan took 32 to 96 seconds. A late change that gave five such assignments a fair
+scan took 3 to 7 minutes, so a client or a proxy has to wait that long, and a request that's
 queued behind it may get `try_again`. The server used up to 8.7 GB, including its stored data.
 
 ## What's proved, and what's tested
