@@ -11,83 +11,17 @@ import server/scenarios {
 import server/two_worlds
 import ./plain_cases { PlainClass }
 import ./plain_hearing { PlainHearing, Step }
+import ./scenes/helpers {
+  Affair, Class, School, add_to, affair_of_three, anns_line, appeal_against, around_question,
+  bos_line, both_hand_in, class_with_twins, deny, enroll, filled_in, give_role, leaves_question,
+  list_of, log_in, naming_message, new_affair, new_class, new_course, new_school, on_hairs,
+  on_light, on_pigment, on_roots, passages_in, refusal_in, ruling_line, scan_copies, scan_essays,
+  sign_up, sources_in, template, vote,
+}
 
 fn with_server(scene: fn()) {
   scenarios.run(main, settings: ["ADMIN_NAME=admin", "ADMIN_PASSWORD=admin long secret"], scene)
 }
-
-fn sign_up(name: Str) -> TestClient {
-  as_user(name)
-    .with_login(anonymous().post("/join", "name={name}&password={name}+long+secret", :form))
-}
-
-fn log_in(name: Str) -> TestClient {
-  as_user(name)
-    .with_login(anonymous().post("/login", "name={name}&password={name}+long+secret", :form))
-}
-
-// Creates a course, and returns its path.
-fn new_course(admin: TestClient, title: Str) -> Text {
-  id = admin.post("/courses", json.object().put("title", title).finish()).text_at("id")
-  "/courses/{id}"
-}
-
-fn give_role(admin: TestClient, course: Str, name: Str, role: Str) -> Reply {
-  admin.put("{course}/people/{name}", json.object().put("role", role).finish())
-}
-
-fn enroll(admin: TestClient, course: Str, name: Str, role: Str) -> TestClient {
-  person = sign_up(name)
-  expect give_role(admin, course, name, role).status() == 200
-  person
-}
-
-// A course with an instructor, a screener and one assignment. `course` and `assignment` are paths.
-data Class {
-  admin: TestClient,
-  course: Text,
-  assignment: Text,
-  instructor: TestClient,
-  screener: TestClient,
-}
-
-// Each person's name begins with `prefix`.
-fn new_class(prefix: Str = "", policy: Str = `{"shortest_match":5}`) -> Class {
-  admin = log_in("admin")
-  course = new_course(admin, "{prefix} botany")
-  instructor = enroll(admin, course, "{prefix}ivy", "instructor")
-  body =
-    `{"title":"TITLE","policy":POLICY}`.replace("TITLE", "{prefix} essay").replace("POLICY", policy)
-  id = instructor.post("{course}/assignments", body).text_at("id")
-  screener = enroll(admin, course, "{prefix}sam", "screener")
-  Class { admin, course, assignment: "{course}/assignments/{id}", instructor, screener }
-}
-
-fn Class.add(self, name: Str, role: Str) -> TestClient { enroll(@admin, @course, name, role) }
-
-fn Class.supply(self, text: Str) -> Reply {
-  body = json.object().put("title", "Handout").put("text", text).finish()
-  @instructor.post("{@assignment}/materials", body)
-}
-
-fn Class.set_teams(self, teams: List<List<Text>>) -> Reply {
-  @instructor.put("{@assignment}/teams", json.object().put("teams", teams).finish())
-}
-
-fn Class.hand_in(self, student: TestClient, text: Str) -> Reply {
-  student.post("{@assignment}/submissions", json.object().put("text", text).finish())
-}
-
-fn Class.close(self) {
-  expect @instructor.post("{@assignment}/close", "").status() == 200
-}
-
-fn Class.scan(self) -> Reply { @instructor.post("{@assignment}/scan", "") }
-
-fn Class.groups(self) -> Reply { @screener.get("{@assignment}/groups") }
-
-const on_light = "Leaves catch the light with green pigment"
-const on_roots = "Roots draw water up from the deep soil"
 
 // ## Courses
 
@@ -406,14 +340,6 @@ test "Turkish capitals don't hide copying, and are quoted as they were typed" wi
   })
 }
 
-const template = "The aim was ___ and we used ___ to measure the ___ of the ___ in each ___ ."
-
-const filled_in =
-  "The aim was growth and we used rulers to measure the height of the plants in each pot."
-
-// Ann and Bo each hand in this text.
-fn both_hand_in(text: Text) -> List<(Text, Text)> { [("ann", text), ("bo", text)] }
-
 test "a template's words are supplied, between blanks of three underscores" with scenarios {
   with_server(() => {
     (class, _) = scan_essays(both_hand_in(filled_in), material: template)
@@ -440,14 +366,6 @@ test "two underscores aren't a blank" with scenarios {
     (class, _) = scan_essays(both_hand_in(filled_in), material: template.replace("___", "__"))
     expect class.group_lines() == ["ann screening 18, bo screening 18"]
   })
-}
-
-// A closed assignment in which Ann and Bo handed in the same words.
-fn class_with_twins() -> Class {
-  class = new_class()
-  for name in ["ann", "bo"] { _ = class.hand_in(class.add(name, "student"), on_light) }
-  class.close()
-  class
 }
 
 test "a team that's accepted during a scan is never missed" with scenarios {
@@ -478,29 +396,6 @@ test "whatever fails during a scan, trying again leaves each student one case" w
 }
 
 // ## Screening
-
-// Ann, and then Bo, handed in work that shares two passages. The cases are paths.
-data Affair { class: Class, ann: TestClient, bo: TestClient, anns_case: Text, bos_case: Text }
-
-fn Class.case_at(self, position: Int) -> Text {
-  "{@course}/cases/{@groups().text_at("groups.0.cases.{position}.id")}"
-}
-
-fn new_affair(policy: Str = `{"shortest_match":5}`) -> Affair {
-  class = new_class(policy: policy)
-  (ann, bo) = (class.add("ann.lee", "student"), class.add("bo.diaz", "student"))
-  _ = class.supply("Second part")
-  _ = class.hand_in(ann, "By Ann Lee. {on_light}. Privately, I like ferns. {on_roots}.")
-  _ = class.hand_in(bo, "LEAVES catch the light (second part) with green pigment; also: {on_roots}")
-  class.close()
-  expect class.scan().status() == 200
-  Affair { class, ann, bo, anns_case: class.case_at(0), bos_case: class.case_at(1) }
-}
-
-fn Class.notify(self, case: Str, passages: List<Int>, message: Str = "Please explain.") -> Reply {
-  body = json.object().put("passages", passages).put("message", message).finish()
-  @screener.post("{case}/notice", body)
-}
 
 test "a screener sees every passage, and chooses which to ask about" with scenarios {
   with_server(() => {
@@ -536,13 +431,6 @@ test "nobody but a screener learns of a case that's being screened" with scenari
 }
 
 // ## The student's reply
-
-fn deny(student: TestClient, case: Str, passages: [Int]) -> Reply {
-  answers = passages.map(
-    id => `{"passage":ID,"stance":"deny","explanation":"I wrote it."}`.replace("ID", "{id}")
-  )
-  student.post("{case}/reply", `{"answers":[ALL]}`.replace("ALL", answers.join(",")))
-}
 
 test "a student opens the notice, and sees only the chosen passages of their own work"
     with scenarios {
@@ -592,37 +480,6 @@ test "a student who has left the course can still reply, but can't hand in" with
 }
 
 // ## The panel and the appeal
-
-fn vote(
-  panelist: TestClient,
-  case: Str,
-  copied: [Int],
-  not_copied: [Int],
-  reason: Str = "I read both.",
-) -> Reply {
-  verdicts = copied.map(id => (id, "copied")) + not_copied.map(id => (id, "not_copied"))
-  votes = verdicts.map(
-    ((id, verdict)) => json.object()
-      .put("passage", id)
-      .put("verdict", verdict)
-      .put("reason", reason)
-      .finish()
-  )
-  panelist.post("{case}/ballots", `{"votes":[ALL]}`.replace("ALL", votes.join(",")))
-}
-
-fn appeal_against(student: TestClient, case: Str, passages: List<Int>) -> Reply {
-  student.post(
-    "{case}/appeal",
-    json.object().put("passages", passages).put("grounds", "It's mine.").finish(),
-  )
-}
-
-fn Class.bring_to_hearing(self, student: TestClient, case: Str, passages: List<Int>) {
-  expect @notify(case, passages).status() == 200
-  expect student.post("{case}/open", "").status() == 200
-  expect deny(student, case, passages).status() == 200
-}
 
 test "a panel rules on each student separately, and another hears the appeal" with scenarios {
   with_server(() => {
@@ -705,12 +562,6 @@ test "a notice or a reason can't name another student in the group" with scenari
     expect vote(pat, bos_case, [0], [], "Bo Diaz copied it.").status() == 200
     expect not bo.get(bos_case).contains("ann.lee")
   })
-}
-
-// Expects a refusal for naming a student, and returns its message.
-fn naming_message(refused: Reply) -> Text {
-  expect refused.status() == 400 and refused.text_at("error") == "names_a_student"
-  refused.text_at("message")
 }
 
 test "a refusal says that Don's name is in don't" with scenarios {
@@ -1042,64 +893,6 @@ test "material that's accepted during a scan is never missed" with scenarios {
   })
 }
 
-const leaves_question = "Explain in your own words why the leaves of most plants are green."
-const on_pigment = "Their pigment soaks up red and blue light and reflects the rest."
-
-// Each student hands in their essay, in this order, and the work is scanned.
-fn scan_essays(
-  essays: [(Text, Text)],
-  teams: List<List<Text>> = [],
-  material: Text? = none,
-) -> (Class, List<TestClient>) {
-  class = new_class(policy: `{"shortest_match":8,"panel_size":1}`)
-  if material is some(text) { expect class.supply(text).status() == 204 }
-  students = essays.map(((name, _)) => class.add(name, "student"))
-  for at, (_, text) in essays { expect class.hand_in(students[at], text).status() == 201 }
-  expect class.set_teams(teams).status() == 204
-  class.close()
-  expect class.scan().status() == 200
-  (class, students)
-}
-
-data ListedCase is Json { id: Text, student: Text, stage: Text, shared_words: Int }
-
-fn Class.listed_groups(self) -> List<List<ListedCase>> {
-  found = @groups()
-  List.filled_by(found.int_at("groups.size"), at => {
-    json.decode<List<ListedCase>>(found.json_at("groups.{at}.cases"))
-  })
-}
-
-// A line for each group, with each case's student, stage and shared words.
-fn Class.group_lines(self) -> List<Text> {
-  @listed_groups().map(group => {
-    group.map(case => "{case.student} {case.stage} {case.shared_words}").join(", ")
-  })
-}
-
-fn Class.case_of(self, name: Str) -> Text {
-  listed = @listed_groups().flat_map(group => group).filter(case => case.student == name)
-  "{@course}/cases/{listed[0].id}"
-}
-
-// Each of a student's passages as its `words`, its `found_in` and its sources.
-fn Class.tallies(self, name: Str) -> List<(Int, Int, List<Text>)> {
-  seen = @screener.get(@case_of(name))
-  List.filled_by(seen.int_at("passages.size"), id => {
-    sources = List.filled_by(seen.int_at("passages.{id}.sources.size"), at => {
-      seen.text_at("passages.{id}.sources.{at}.student")
-    })
-
-    (seen.int_at("passages.{id}.words"), seen.int_at("passages.{id}.found_in"), sources)
-  })
-}
-
-// Has a panel uphold the student's first passage, and returns the words that it finds copied.
-fn Class.uphold(self, student: TestClient, case: Str) -> Int {
-  @bring_to_hearing(student, case, [0])
-  vote(@add("pat", "panelist"), case, [0], []).int_at("ruling.copied_words")
-}
-
 test "those who share only a late question are neither sources nor in the group" with scenarios {
   with_server(() => {
     others = List.filled_by(12, n => "s{(n + 1).zero_pad(2)}")
@@ -1185,8 +978,6 @@ test "a late template sets a finding aside, before the instructor could see it" 
   })
 }
 
-const around_question = "Plants look green outdoors. {leaves_question} Pigment reflects that light."
-
 test "a match may run across a late question" with scenarios {
   with_server(() => {
     (class, _) = scan_essays([("ann", around_question), ("bo", around_question)])
@@ -1210,10 +1001,6 @@ test "a teammate's match doesn't keep a passage standing after a late question" 
     expect class.group_lines() == ["ann void 0", "bo void 0", "cy void 0", "dee void 0"]
   })
 }
-
-// Two lines of a template that set apart work which is otherwise the same.
-const anns_line = "Show all your working."
-const bos_line = "Give one example please."
 
 fn around_line(line: Str) -> Text {
   "Plants look green outdoors. {leaves_question} {line} Pigment reflects that light."
@@ -1340,15 +1127,6 @@ test "however many materials came before the scan, each is discounted up to the 
 }
 
 // ## Late teams
-
-const on_hairs = "Roots draw water from the soil through many tiny hairs."
-
-// Scans an assignment in which these students each handed in the same sentence.
-fn scan_copies(names: [Text], teams: List<List<Text>> = []) -> (Class, List<TestClient>) {
-  scan_essays(names.map(name => (name, "{on_pigment}")), teams)
-}
-
-fn Class.teams(self) -> Text { @screener.get("{@assignment}/teams").json_at("teams") }
 
 test "a team that's recorded after a ruling sets its finding aside" with scenarios {
   with_server(() => {
@@ -1538,25 +1316,6 @@ test "whatever fails during a late team, it reaches every case or none" with sce
 }
 
 // ## Adding to a notice
-
-// Each case has three passages, of 12, 13 and 10 words.
-fn affair_of_three(panel_size: Int = 1) -> Affair {
-  class = new_class(policy: json.object().put("panel_size", panel_size).finish())
-  (ann, bo) = (class.add("ann", "student"), class.add("bo", "student"))
-  _ = class.hand_in(ann, "{on_pigment} One. {leaves_question} Two. {on_hairs}")
-  _ = class.hand_in(bo, "{on_pigment} Three. {leaves_question} Four. {on_hairs}")
-  class.close()
-  expect class.scan().status() == 200
-  Affair { class, ann, bo, anns_case: class.case_at(0), bos_case: class.case_at(1) }
-}
-
-fn add_to(screener: TestClient, case: Str, passages: List<Int>) -> Reply {
-  screener.post("{case}/notice/passages", json.object().put("passages", passages).finish())
-}
-
-fn passages_in(seen: Reply) -> List<Int> {
-  List.filled_by(seen.int_at("passages.size"), at => seen.int_at("passages.{at}.id"))
-}
 
 test "an added passage is answered, ruled on and appealed like any other" with scenarios {
   with_server(() => {
@@ -1753,66 +1512,6 @@ test "of additions that arrive together, none is lost or made twice" with scenar
 }
 
 // ## Earlier assignments
-
-// Ivy teaches Spring and Autumn, which have a screener each. Every student is in both.
-data School { spring: Class, autumn: Class, students: Map<Text, TestClient> }
-
-fn new_school(names: [Text]) -> School {
-  spring = new_class(policy: `{"panel_size":1}`)
-  (admin, course) = (spring.admin, new_course(spring.admin, "Autumn"))
-  expect give_role(admin, course, "ivy", "instructor").status() == 200
-  autumn = Class { ..spring, course, screener: enroll(admin, course, "sue", "screener") }.another()
-  students = Map.of(names, name => (name, spring.add(name, "student")))
-  for name in names {
-    expect give_role(admin, course, name, "student").status() == 200
-  }
-
-  School { spring, autumn, students }
-}
-
-fn School.student(self, name: Str) -> TestClient {
-  @students.get(name) else panic("the school has no such student")
-}
-
-// The same course, with a new assignment.
-fn Class.another(self, policy: Str = `{"panel_size":1}`) -> Class {
-  body = `{"title":"More","policy":POLICY}`.replace("POLICY", policy)
-  created = @instructor.post("{@course}/assignments", body)
-  Class { ..self, assignment: "{@course}/assignments/{created.text_at("id")}" }
-}
-
-data ListEntry is Json { course: Text, assignment: Text }
-
-fn Class.entry(self) -> ListEntry {
-  ListEntry {
-    course: @course.trim_prefix("/courses/"),
-    assignment: @assignment.trim_prefix("{@course}/assignments/"),
-  }
-}
-
-fn list_of(classes: [Class]) -> Text {
-  json.object().put("assignments", classes.map(class => class.entry())).finish()
-}
-
-fn Class.set_list(self, classes: [Class]) -> Reply {
-  @instructor.put("{@assignment}/earlier", list_of(classes))
-}
-
-fn Class.list(self) -> Text { @screener.get("{@assignment}/earlier").body }
-
-// Each student hands in their essay, in this order, and the assignment closes.
-fn School.collect(self, class: Class, essays: [(Text, Text)]) {
-  for (name, text) in essays { expect class.hand_in(@student(name), text).status() == 201 }
-  class.close()
-}
-
-// The same, and then it's scanned with this list.
-fn School.scan(self, class: Class, essays: [(Text, Text)], listed: [Class] = []) {
-  @collect(class, essays)
-  expect class.set_list(listed).status() == 204 and class.scan().status() == 200
-}
-
-fn refusal_in(reply: Reply) -> Text { "{reply.status()} {reply.text_at("error")}" }
 
 test "a list of earlier assignments starts empty, keeps its order and is replaced" with scenarios {
   with_server(() => {
@@ -2204,15 +1903,6 @@ test "a list that arrives with the scan is either scanned or refused" with scena
 
 // ## What an instructor goes on seeing
 
-// A case's stage, its findings' outcomes and its copied words.
-fn ruling_line(seen: Reply) -> Text {
-  outcomes = List.filled_by(seen.int_at("ruling.findings.size"), at => {
-    seen.text_at("ruling.findings.{at}.outcome")
-  })
-
-  "{seen.text_at("stage")} {outcomes.join(" ")} {seen.int_at("ruling.copied_words")}"
-}
-
 test "an instructor sees that a final finding was set aside" with scenarios {
   with_server(() => {
     (class, students) =
@@ -2261,15 +1951,6 @@ test "an instructor who never looked sees what another course's material set asi
 }
 
 // ## Aliases
-
-// What each passage's sources are called.
-fn sources_in(seen: Reply) -> List<List<Text>> {
-  List.filled_by(seen.int_at("passages.size"), at => {
-    List.filled_by(seen.int_at("passages.{at}.sources.size"), n => {
-      seen.text_at("passages.{at}.sources.{n}.student")
-    })
-  })
-}
 
 data ListedAlias is Json { alias: Text, student: Text }
 
