@@ -12,11 +12,11 @@ import server/two_worlds
 import ./plain_cases { PlainClass }
 import ./plain_hearing { PlainHearing, Step }
 import ./scenes/helpers {
-  Affair, Class, School, add_to, affair_of_three, anns_line, appeal_against, around_question,
-  bos_line, both_hand_in, class_with_twins, deny, enroll, filled_in, give_role, leaves_question,
-  list_of, log_in, naming_message, new_affair, new_class, new_course, new_school, on_hairs,
-  on_light, on_pigment, on_roots, passages_in, refusal_in, ruling_line, scan_copies, scan_essays,
-  sign_up, sources_in, template, vote,
+  Class, Pair, add_to, anns_line, appeal_against, around_question, bos_line, closed_class, copies,
+  deny, enroll, filled_in, give_role, leaves_question, list_of, log_in, naming_message, new_class,
+  new_course, on_light, on_pigment, on_roots, on_seeds, pair_with_three_passages,
+  pair_with_two_passages, passages_in, refusal_in, ruling_line, scanned_class, short_matches,
+  short_matches_panel_of_three, sign_up, sources_in, template, two_courses, vote,
 }
 
 fn with_server(scene: fn()) {
@@ -233,7 +233,6 @@ test "another student can't tell that Ann has handed in" with scenarios {
 
 test "a scan discounts material and teamwork, and groups the rest" with scenarios {
   with_server(() => {
-    class = new_class()
     (question, teamwork) = ("Say how a plant feeds itself", "We grew our beans in two jars")
     essays: List<(Text, Text)> = [
       ("ann", "{question}. {on_light}."),
@@ -244,12 +243,9 @@ test "a scan discounts material and teamwork, and groups the rest" with scenario
       ("flo", "one two three four five"),
       ("gus", "One, two, three, four, five."),
     ]
-    for (name, text) in essays {
-      expect class.hand_in(class.add(name, "student"), text).status() == 201
-    }
-
+    class = new_class(essays.map(((name, _)) => name), short_matches)
     expect class.scan().text_at("error") == "not_closed"
-    class.close()
+    class.collect(essays)
     expect class.supply(question).status() == 204
       and class.set_teams([["bo", "cy"]]).status() == 204
     expect class.scan().body == `{"cases":5,"groups":2}`
@@ -277,12 +273,7 @@ test "a question is supplied, though pasting it changed how its characters are e
       ("请用自己的文字说明光合作用", "请\u{2f64}\u{2f83}\u{2f30}的\u{2f42}字说明光合作\u{2f64}"),
       ("How do CO₂ and H₂O make sugar?", "How do CO2 and H2O make sugar?"),
     )
-    class = new_class()
-    for name in ["ann", "bo"] {
-      _ = class.hand_in(class.add(name, "student"), "{pasted} I can't say.")
-    }
-
-    class.close()
+    class = closed_class(copies("{pasted} I can't say."), short_matches)
     expect class.supply(question).status() == 204
     expect class.scan().int_at("cases") == 0
   })
@@ -292,7 +283,7 @@ fn disguised(text: Str) -> Text { text.replace("e", "\u{435}").replace("o", "\u{
 
 test "look-alike letters don't hide copying, and are quoted as they were typed" with scenarios {
   with_server(() => {
-    (class, _) = scan_essays([("ann", on_pigment), ("bo", disguised(on_pigment))])
+    class = scanned_class([("ann", on_pigment), ("bo", disguised(on_pigment))])
     expect class.group_lines() == ["ann screening 12, bo screening 12"]
     expect class.tallies("ann") == [(12, 2, ["bo"])] and class.tallies("bo") == [(12, 2, ["ann"])]
     quoted = class.screener.get(class.case_of("bo")).text_at("passages.0.text")
@@ -302,13 +293,8 @@ test "look-alike letters don't hide copying, and are quoted as they were typed" 
 
 test "a question is supplied, though it's pasted with look-alike letters" with scenarios {
   with_server(() => {
-    class = new_class(policy: `{"panel_size":1}`)
+    class = closed_class(copies(disguised(on_pigment)))
     expect class.supply(on_pigment).status() == 204
-    for name in ["ann", "bo"] {
-      _ = class.hand_in(class.add(name, "student"), disguised(on_pigment))
-    }
-
-    class.close()
     expect class.scan().int_at("cases") == 0
   })
 }
@@ -323,7 +309,7 @@ test "a Turkish question is supplied, whoever writes it in capitals" with scenar
   with_server(() => {
     capitals = in_capitals.replace("İ", each("İ", "I\u{307}"))
     (material, essay) = each((capitals, in_ordinary_case), (in_ordinary_case, capitals))
-    (class, _) = scan_essays(both_hand_in(essay), material: material)
+    class = scanned_class(copies(essay), material: material)
     expect class.group_lines().is_empty()
   })
 }
@@ -332,7 +318,7 @@ test "Turkish capitals don't hide copying, and are quoted as they were typed" wi
   with_server(() => {
     capitals = in_capitals.replace("İ", each("İ", "I\u{307}"))
     essays: List<(Text, Text)> = [("ann", in_ordinary_case), ("bo", capitals)]
-    (class, _) = scan_essays(essays)
+    class = scanned_class(essays)
     expect class.group_lines() == ["ann screening 9, bo screening 9"]
     for (name, text) in essays {
       expect "{class.screener.get(class.case_of(name)).text_at("passages.0.text")}." == text
@@ -342,7 +328,7 @@ test "Turkish capitals don't hide copying, and are quoted as they were typed" wi
 
 test "a template's words are supplied, between blanks of three underscores" with scenarios {
   with_server(() => {
-    (class, _) = scan_essays(both_hand_in(filled_in), material: template)
+    class = scanned_class(copies(filled_in), material: template)
     expect class.group_lines().is_empty()
   })
 }
@@ -350,7 +336,7 @@ test "a template's words are supplied, between blanks of three underscores" with
 test "a passage that begins in a template counts only the students' words" with scenarios {
   with_server(() => {
     answer = "{filled_in} {on_pigment}"
-    (class, _) = scan_essays(both_hand_in(answer), material: template)
+    class = scanned_class(copies(answer), material: template)
     for (name, other) in [("ann", "bo"), ("bo", "ann")] {
       expect class.tallies(name) == [(17, 2, [other])]
       seen = class.screener.get(class.case_of(name))
@@ -363,14 +349,14 @@ test "a passage that begins in a template counts only the students' words" with 
 
 test "two underscores aren't a blank" with scenarios {
   with_server(() => {
-    (class, _) = scan_essays(both_hand_in(filled_in), material: template.replace("___", "__"))
+    class = scanned_class(copies(filled_in), material: template.replace("___", "__"))
     expect class.group_lines() == ["ann screening 18, bo screening 18"]
   })
 }
 
 test "a team that's accepted during a scan is never missed" with scenarios {
   with_server(() => {
-    class = class_with_twins()
+    class = closed_class(copies(on_light), short_matches)
     (first, second, team) = simulate(only: [], () => {
       tasks.all(() => class.scan(), () => class.scan(), () => class.set_teams([["ann", "bo"]]))
     })
@@ -387,7 +373,7 @@ test "a team that's accepted during a scan is never missed" with scenarios {
 
 test "whatever fails during a scan, trying again leaves each student one case" with scenarios {
   with_server(() => {
-    class = class_with_twins()
+    class = closed_class(copies(on_light), short_matches)
     first = simulate(() => class.scan())
     second = class.scan()
     if first.end is :status(200) { expect second.status() == 409 }
@@ -399,7 +385,7 @@ test "whatever fails during a scan, trying again leaves each student one case" w
 
 test "a screener sees every passage, and chooses which to ask about" with scenarios {
   with_server(() => {
-    Affair { class, bos_case, anns_case, .. } = new_affair()
+    Pair { class, bos_case, anns_case, .. } = pair_with_two_passages()
     seen = class.screener.get(bos_case)
     expect seen.text_at("stage") == "screening" and seen.int_at("passages.size") == 2
     expect seen.text_at("passages.0.text")
@@ -411,7 +397,7 @@ test "a screener sees every passage, and chooses which to ask about" with scenar
     expect class.notify(bos_case, [2]).text_at("error") == "wrong_passages"
     expect class.notify(bos_case, [1]).json_at("notice.passages") == "[1]"
     expect class.notify(bos_case, [0]).text_at("error") == "wrong_stage"
-    dismissed = class.screener.post("{anns_case}/dismissal", `{"reason":"She was first."}`)
+    dismissed = class.dismiss(anns_case, "She was first.")
     expect dismissed.text_at("screening.dismissed_because") == "She was first."
 
     listed = class.screener.get("{class.course}/cases?stage=notified")
@@ -421,7 +407,7 @@ test "a screener sees every passage, and chooses which to ask about" with scenar
 
 test "nobody but a screener learns of a case that's being screened" with scenarios {
   with_server(() => {
-    Affair { class, bo, bos_case, .. } = new_affair()
+    Pair { class, bo, bos_case, .. } = pair_with_two_passages()
     for other in [bo, class.instructor, class.add("pat", "panelist")] {
       expect other.get(bos_case).status() == 404
       expect other.get("{class.course}/cases").int_at("items.size") == 0
@@ -435,7 +421,7 @@ test "nobody but a screener learns of a case that's being screened" with scenari
 test "a student opens the notice, and sees only the chosen passages of their own work"
     with scenarios {
   with_server(() => {
-    Affair { class, ann, bo, bos_case, .. } = new_affair()
+    Pair { class, ann, bo, bos_case, .. } = pair_with_two_passages()
     _ = class.notify(bos_case, [1])
     expect bo.get("{class.course}/cases").text_at("items.0.stage") == "notified"
     expect bo.get(bos_case).int_at("passages.size") == 0
@@ -458,18 +444,18 @@ test "a student opens the notice, and sees only the chosen passages of their own
 
 test "opening a notice again saves nothing" with scenarios {
   with_server(() => {
-    Affair { class, bo, bos_case, .. } = new_affair()
+    Pair { class, bo, bos_case, .. } = pair_with_two_passages()
     class.bring_to_hearing(bo, bos_case, [0])
-    copies = count_writes_containing("I wrote it.")
+    writes = count_writes_containing("I wrote it.")
     client = if each(false, true) { bo.with_header("idempotency-key", "again") } else { bo }
     expect client.post("{bos_case}/open", "").body == bo.get(bos_case).body
-    expect count_writes_containing("I wrote it.") == copies > 0
+    expect count_writes_containing("I wrote it.") == writes > 0
   })
 }
 
 test "a student who has left the course can still reply, but can't hand in" with scenarios {
   with_server(() => {
-    Affair { class, bo, bos_case, .. } = new_affair()
+    Pair { class, bo, bos_case, .. } = pair_with_two_passages()
     _ = class.notify(bos_case, [0])
     expect class.admin.delete("{class.course}/people/bo.diaz").status() == 204
     expect bo.get("/courses").int_at("items.size") == 1
@@ -483,7 +469,7 @@ test "a student who has left the course can still reply, but can't hand in" with
 
 test "a panel rules on each student separately, and another hears the appeal" with scenarios {
   with_server(() => {
-    Affair { class, ann, bo, anns_case, bos_case } = new_affair()
+    Pair { class, ann, bo, anns_case, bos_case } = pair_with_two_passages()
     panel = List.filled_by(6, n => class.add("pat{n}", "panelist"))
     class.bring_to_hearing(ann, anns_case, [0, 1])
     class.bring_to_hearing(bo, bos_case, [0, 1])
@@ -521,7 +507,7 @@ test "a panel rules on each student separately, and another hears the appeal" wi
 test "a silent student is judged only after opening the notice, on what it showed" with scenarios {
   with_server(() => {
     policy = `{"shortest_match":5,"reply_days":2,"appeal_days":1,"panel_size":1}`
-    Affair { class, bo, bos_case, .. } = new_affair(policy)
+    Pair { class, bo, bos_case, .. } = pair_with_two_passages(policy)
     pat = class.add("pat", "panelist")
     _ = class.notify(bos_case, [1])
     wait(day * 3)
@@ -541,7 +527,7 @@ test "a silent student is judged only after opening the notice, on what it showe
 
 test "when five panelists vote at once, exactly three make the panel" with scenarios {
   with_server(() => {
-    Affair { class, bo, bos_case, .. } = new_affair()
+    Pair { class, bo, bos_case, .. } = pair_with_two_passages()
     panel = List.filled_by(5, n => class.add("pat{n}", "panelist"))
     class.bring_to_hearing(bo, bos_case, [0])
     statuses =
@@ -553,7 +539,7 @@ test "when five panelists vote at once, exactly three make the panel" with scena
 
 test "a notice or a reason can't name another student in the group" with scenarios {
   with_server(() => {
-    Affair { class, bo, bos_case, .. } = new_affair(`{"shortest_match":5,"panel_size":1}`)
+    Pair { class, bo, bos_case, .. } = pair_with_two_passages(short_matches)
     pat = class.add("pat", "panelist")
     expect class.notify(bos_case, [0], "This is Ann Lee's.").text_at("error") == "names_a_student"
     expect bo.get(bos_case).status() == 404
@@ -566,8 +552,8 @@ test "a notice or a reason can't name another student in the group" with scenari
 
 test "a refusal says that Don's name is in don't" with scenarios {
   with_server(() => {
-    (class, students) = scan_copies(["bo", "don"])
-    (bo, bos_case, pat) = (students[0], class.case_of("bo"), class.add("pat", "panelist"))
+    class = scanned_class(copies(on_pigment, ["bo", "don"]))
+    (bo, bos_case, pat) = (class.student("bo"), class.case_of("bo"), class.add("pat", "panelist"))
     expect naming_message(class.notify(bos_case, [0], "We don't assume guilt.")).contains("don")
     expect class.notify(bos_case, [0], "We assume no guilt.").status() == 200
     expect bo.post("{bos_case}/open", "").status() == 200
@@ -579,8 +565,9 @@ test "a refusal says that Don's name is in don't" with scenarios {
 test "a Turkish name is refused with its capital" with scenarios {
   with_server(() => {
     (name, capitalized, in_full) = each(("ipek", "İpek", "İPEK"), ("ırmak", "Irmak", "IRMAK"))
-    (class, students) = scan_copies(["ann", name])
-    (ann, anns_case, pat) = (students[0], class.case_of("ann"), class.add("pat", "panelist"))
+    class = scanned_class(copies(on_pigment, ["ann", name]))
+    (ann, anns_case, pat) =
+      (class.student("ann"), class.case_of("ann"), class.add("pat", "panelist"))
     for text in ["{capitalized} ile aynı.", "{capitalized}'in metni."] {
       expect naming_message(class.notify(anns_case, [0], text)).contains(name)
     }
@@ -594,7 +581,7 @@ test "a Turkish name is refused with its capital" with scenarios {
 
 test "a Turkish name that could be the student's or another's is refused" with scenarios {
   with_server(() => {
-    (class, _) = scan_copies(["irmak", "ırmak"])
+    class = scanned_class(copies(on_pigment, ["irmak", "ırmak"]))
     (own, other) = each(("irmak", "ırmak"), ("ırmak", "irmak"))
     expect naming_message(class.notify(class.case_of(own), [0], "Dear {own}")).contains(other)
   })
@@ -613,8 +600,8 @@ const namings: List<(Text, Text)> = [
 test "every refusal gives the account's name that was written, and no other" with scenarios {
   with_server(() => {
     others = namings.map(((name, _)) => name)
-    (class, students) = scan_copies(others + ["bo"])
-    (bo, bos_case) = (students[others.size], class.case_of("bo"))
+    class = scanned_class(copies(on_pigment, others + ["bo"]))
+    (bo, bos_case) = (class.student("bo"), class.case_of("bo"))
     panel = List.filled_by(2, n => class.add("pat{n}", "panelist"))
     for step in 0..3 {
       for (name, text) in namings {
@@ -641,11 +628,11 @@ test "every refusal gives the account's name that was written, and no other" wit
 }
 
 // Takes a step of Bo's case, and returns whether the server accepted it.
-fn Affair.accepts(self, step: Step, panel: [TestClient]) -> Bool {
+fn Pair.accepts(self, step: Step, panel: [TestClient]) -> Bool {
   reply = match step {
     :notify(ids) => @class.notify(@bos_case, ids)
     :add(ids) => add_to(@class.screener, @bos_case, ids)
-    :dismiss => @class.screener.post("{@bos_case}/dismissal", `{"reason":"A stock phrase."}`)
+    :dismiss => @class.dismiss(@bos_case)
     :open => @bo.post("{@bos_case}/open", "")
     :reply(ids) => deny(@bo, @bos_case, ids)
     :vote(panelist, copied, not_copied) => vote(panel[panelist], @bos_case, copied, not_copied)
@@ -666,7 +653,7 @@ fn Affair.accepts(self, step: Step, panel: [TestClient]) -> Bool {
   reply.status() < 300
 }
 
-fn Affair.expect_same_as(self, plain: PlainHearing, panelist: TestClient) {
+fn Pair.expect_same_as(self, plain: PlainHearing, panelist: TestClient) {
   seen = @class.screener.get(@bos_case)
   expect seen.text_at("stage") == plain.stage()
   outcomes = plain.outcomes()
@@ -703,13 +690,13 @@ test "whatever steps are tried, a case agrees with a plain version" (seed: u64) 
       .put("reply_days", plain_hearing.reply_days)
       .put("appeal_days", plain_hearing.appeal_days)
       .put("panel_size", plain.panel_size)
-    affair = new_affair(policy.finish())
-    panel = List.filled_by(2 * plain.panel_size + 1, n => affair.class.add("pat{n}", "panelist"))
-    id = affair.class.screener.get(affair.bos_case).text_at("id")
+    pair = pair_with_two_passages(policy.finish())
+    panel = List.filled_by(2 * plain.panel_size + 1, n => pair.class.add("pat{n}", "panelist"))
+    id = pair.class.screener.get(pair.bos_case).text_at("id")
     for _ in 0..80 {
       step = plain.random_step(edit rng)
       (was, writes) = (plain, count_writes_containing(id))
-      expect affair.accepts(step, panel) == plain.allows(step)
+      expect pair.accepts(step, panel) == plain.allows(step)
       if plain.allows(step) { plain.apply(step) }
 
       // Otherwise, repeating a request could fill the disk.
@@ -717,7 +704,7 @@ test "whatever steps are tried, a case agrees with a plain version" (seed: u64) 
         expect count_writes_containing(id) == writes > 0
       }
 
-      affair.expect_same_as(plain, panel[0])
+      pair.expect_same_as(plain, panel[0])
     }
   })
 }
@@ -725,8 +712,9 @@ test "whatever steps are tried, a case agrees with a plain version" (seed: u64) 
 test "wherever an addition comes among the steps, a case agrees with a plain version"
     with scenarios {
   with_server(() => {
-    affair = new_affair(`{"shortest_match":5,"reply_days":2,"appeal_days":1,"panel_size":1}`)
-    panel = [affair.class.add("pat", "panelist")]
+    pair =
+      pair_with_two_passages(`{"shortest_match":5,"reply_days":2,"appeal_days":1,"panel_size":1}`)
+    panel = [pair.class.add("pat", "panelist")]
     var steps: List<Step> = [
       :notify([1]),
       :open,
@@ -744,9 +732,9 @@ test "wherever an addition comes among the steps, a case agrees with a plain ver
     steps.insert(each(0..6), :add([0]))
     var plain = PlainHearing { panel_size: 1 }
     for step in steps {
-      expect affair.accepts(step, panel) == plain.allows(step)
+      expect pair.accepts(step, panel) == plain.allows(step)
       if plain.allows(step) { plain.apply(step) }
-      affair.expect_same_as(plain, panel[0])
+      pair.expect_same_as(plain, panel[0])
     }
   })
 }
@@ -755,8 +743,9 @@ test "wherever late material comes among the steps, a case agrees with a plain v
     with scenarios {
   set_time_limit(2m)
   with_server(() => {
-    affair = new_affair(`{"shortest_match":5,"reply_days":2,"appeal_days":1,"panel_size":1}`)
-    panel = List.filled_by(2, n => affair.class.add("pat{n}", "panelist"))
+    pair =
+      pair_with_two_passages(`{"shortest_match":5,"reply_days":2,"appeal_days":1,"panel_size":1}`)
+    panel = List.filled_by(2, n => pair.class.add("pat{n}", "panelist"))
     var plain = PlainHearing { panel_size: 1 }
     endings: List<List<Step>> = [
       [:vote(0, [0, 1], []), :wait_a_day, :crash],
@@ -772,9 +761,9 @@ test "wherever late material comes among the steps, a case agrees with a plain v
     steps.insert(if are_together { at + 1 } else { steps.size }, :supply(1 - passage))
     steps.push(:wait_a_day)
     for step in steps {
-      expect affair.accepts(step, panel) == plain.allows(step)
+      expect pair.accepts(step, panel) == plain.allows(step)
       if plain.allows(step) { plain.apply(step) }
-      affair.expect_same_as(plain, panel[0])
+      pair.expect_same_as(plain, panel[0])
     }
   })
 }
@@ -785,7 +774,7 @@ test "wherever late material comes among the steps, a case agrees with a plain v
 // these compare what's sent themselves.
 
 // What Bo is sent when he reads all that he can, and tries to read or act on Ann's case.
-fn Affair.sent_to_bo(self) -> List<(Int, Text)> {
+fn Pair.sent_to_bo(self) -> List<(Int, Text)> {
   (course, assignment) = (@class.course, @class.assignment)
   queries: List<Text> = [
     "", "limit=1", "stage=notified", "stage=hearing", "stage=ruled", "stage=appeal", "stage=final",
@@ -818,17 +807,14 @@ fn without_ids_or_times(body: Str) -> Text {
 }
 
 // In a course of their own, `other` hands in `text` and then Bo's case reaches a hearing.
-fn sent_about(bo: TestClient, other: Str, text: Str) -> List<(Int, Text)> {
-  class = new_class("{other}.")
-  ann = class.add(other, "student")
+fn sent_about(bo: TestClient, other: Text, text: Text) -> List<(Int, Text)> {
+  var class = new_class([other], short_matches_panel_of_three, "{other}.")
   expect give_role(class.admin, class.course, "bo", "student").status() == 200
-  _ = class.hand_in(ann, text)
-  _ = class.hand_in(bo, "I think that {on_light}.")
-  class.close()
-  expect class.scan().status() == 200
-  affair = Affair { class, ann, bo, anns_case: class.case_at(0), bos_case: class.case_at(1) }
-  class.bring_to_hearing(bo, affair.bos_case, [0])
-  affair.sent_to_bo().map(((status, body)) => (status, without_ids_or_times(body)))
+  class.students["bo"] = bo
+  class.collect_and_scan([(other, text), ("bo", "I think that {on_light}.")])
+  pair = class.pair()
+  class.bring_to_hearing(bo, pair.bos_case, [0])
+  pair.sent_to_bo().map(((status, body)) => (status, without_ids_or_times(body)))
 }
 
 test "a student can't tell who shares their passage, or what else that student wrote"
@@ -843,11 +829,11 @@ test "a student can't tell who shares their passage, or what else that student w
 
 test "nothing that a student is sent changes as another's case goes on" with scenarios {
   with_server(() => {
-    affair = new_affair(`{"shortest_match":5,"panel_size":1}`)
-    Affair { class, ann, bo, anns_case, bos_case } = affair
+    pair = pair_with_two_passages(short_matches)
+    Pair { class, ann, bo, anns_case, bos_case } = pair
     (pat, pia) = (class.add("pat", "panelist"), class.add("pia", "panelist"))
     class.bring_to_hearing(bo, bos_case, [0])
-    at_first = affair.sent_to_bo()
+    at_first = pair.sent_to_bo()
     for step in 0..6 {
       taken = match step {
         0 => class.notify(anns_case, [0])
@@ -858,7 +844,7 @@ test "nothing that a student is sent changes as another's case goes on" with sce
         else => vote(pia, anns_case, [], [0])
       }
 
-      expect taken.status() == 200 and affair.sent_to_bo() == at_first
+      expect taken.status() == 200 and pair.sent_to_bo() == at_first
     }
   })
 }
@@ -867,8 +853,7 @@ test "nothing that a student is sent changes as another's case goes on" with sce
 
 test "material that's added after a ruling is taken out of every case" with scenarios {
   with_server(() => {
-    Affair { class, bo, anns_case, bos_case, .. } =
-      new_affair(`{"shortest_match":5,"panel_size":1}`)
+    Pair { class, bo, anns_case, bos_case, .. } = pair_with_two_passages(short_matches)
     class.bring_to_hearing(bo, bos_case, [0, 1])
     expect vote(class.add("pat", "panelist"), bos_case, [0, 1], []).int_at("ruling.copied_words")
       == 15
@@ -885,7 +870,7 @@ test "material that's added after a ruling is taken out of every case" with scen
 
 test "material that's accepted during a scan is never missed" with scenarios {
   with_server(() => {
-    class = class_with_twins()
+    class = closed_class(copies(on_light), short_matches)
     (scanned, added) =
       simulate(only: [], () => tasks.all(() => class.scan(), () => class.supply(on_light)))
     live = class.screener.get("{class.course}/cases?stage=screening").int_at("items.size")
@@ -897,8 +882,7 @@ test "those who share only a late question are neither sources nor in the group"
   with_server(() => {
     others = List.filled_by(12, n => "s{(n + 1).zero_pad(2)}")
     answer = "{leaves_question} {on_pigment}"
-    pair: List<(Text, Text)> = [("ann", answer), ("bo", answer)]
-    (class, students) = scan_essays(others.map(name => (name, "{leaves_question} {name}")) + pair)
+    class = scanned_class(others.map(name => (name, "{leaves_question} {name}")) + copies(answer))
     expect class.supply(leaves_question).status() == 204
     if each(false, true) {
       kill()
@@ -917,19 +901,19 @@ test "those who share only a late question are neither sources nor in the group"
 
     expect class.notify(bos_case, [0], "Ask s03.").text_at("error") == "names_a_student"
     expect class.notify(bos_case, [0]).status() == 200
-    expect students[13].post("{bos_case}/open", "").json_at("passages.0.sources")
+    expect class.student("bo").post("{bos_case}/open", "").json_at("passages.0.sources")
       == `[{"student":"Student 1","handed_in":"before"}]`
   })
 }
 
 test "a finding is set aside if only a late question made its words a match" with scenarios {
   with_server(() => {
-    (class, students) = scan_essays([
+    class = scanned_class([
       ("ann", "I will answer this one. {leaves_question} Chlorophyll is why."),
       ("bo", "Here goes. {leaves_question} It is because they reflect green light."),
       ("cy", "I will answer this one. {leaves_question} It is because of a pigment."),
     ])
-    (cy, cys_case) = (students[2], class.case_of("cy"))
+    (cy, cys_case) = (class.student("cy"), class.case_of("cy"))
     expect class.uphold(cy, cys_case) == 21
 
     expect class.supply(leaves_question).status() == 204
@@ -943,12 +927,12 @@ test "a finding is set aside if only a late question made its words a match" wit
 
 test "a finding keeps just the words that match without a late question" with scenarios {
   with_server(() => {
-    (class, students) = scan_essays([
+    class = scanned_class([
       ("ann", "I will answer this one. {leaves_question} Chlorophyll is why."),
       ("bo", "Here goes. {leaves_question} {on_pigment}"),
       ("cy", "I will answer this one. {leaves_question} {on_pigment}"),
     ])
-    (cy, cys_case) = (students[2], class.case_of("cy"))
+    (cy, cys_case) = (class.student("cy"), class.case_of("cy"))
     expect class.uphold(cy, cys_case) == 30
 
     expect class.supply(leaves_question).status() == 204
@@ -964,8 +948,8 @@ test "a finding keeps just the words that match without a late question" with sc
 
 test "a late template sets a finding aside, before the instructor could see it" with scenarios {
   with_server(() => {
-    (class, students) = scan_essays(both_hand_in(filled_in))
-    (ann, anns_case) = (students[0], class.case_of("ann"))
+    class = scanned_class(copies(filled_in))
+    (ann, anns_case) = (class.student("ann"), class.case_of("ann"))
     expect class.uphold(ann, anns_case) == 18 and ann.get(anns_case).text_at("stage") == "ruled"
 
     expect class.supply(template).status() == 204
@@ -980,7 +964,7 @@ test "a late template sets a finding aside, before the instructor could see it" 
 
 test "a match may run across a late question" with scenarios {
   with_server(() => {
-    (class, _) = scan_essays([("ann", around_question), ("bo", around_question)])
+    class = scanned_class(copies(around_question))
     expect class.supply(leaves_question).status() == 204
     expect class.tallies("ann") == [(8, 2, ["bo"])] and class.tallies("bo") == [(8, 2, ["ann"])]
     expect class.group_lines() == ["ann screening 8, bo screening 8"]
@@ -995,7 +979,7 @@ test "a teammate's match doesn't keep a passage standing after a late question" 
       ("cy", "Plants look green outdoors. {leaves_question}"),
       ("dee", "{leaves_question} Pigment reflects that light."),
     ]
-    (class, _) = scan_essays(essays, [["ann", "bo"]])
+    class = scanned_class(essays, teams: [["ann", "bo"]])
     expect class.supply(leaves_question).status() == 204
     for (name, _) in essays { expect class.tallies(name) == [(0, 1, [])] }
     expect class.group_lines() == ["ann void 0", "bo void 0", "cy void 0", "dee void 0"]
@@ -1008,7 +992,7 @@ fn around_line(line: Str) -> Text {
 
 test "more material never brings back a word or joins groups" with scenarios {
   with_server(() => {
-    (class, _) = scan_essays([("ann", around_line(anns_line)), ("bo", around_line(bos_line))])
+    class = scanned_class([("ann", around_line(anns_line)), ("bo", around_line(bos_line))])
     expect class.tallies("ann") == [(17, 2, ["bo"])] and class.tallies("bo") == [(17, 2, ["ann"])]
     materials: List<Text> = [leaves_question, "{anns_line}\n{bos_line}"]
     for material in materials {
@@ -1021,7 +1005,7 @@ test "more material never brings back a word or joins groups" with scenarios {
 
 test "someone whom late material makes a source can't be named from then on" with scenarios {
   with_server(() => {
-    (class, students) = scan_essays([
+    class = scanned_class([
       ("ann", "{around_question} {on_pigment}"),
       ("bo", "{around_question} {on_pigment}"),
       ("cy", "Plants look green outdoors. {anns_line} Pigment reflects that light."),
@@ -1033,7 +1017,7 @@ test "someone whom late material makes a source can't be named from then on" wit
     expect class.group_lines() == ["ann screening 20, bo screening 20"]
     expect class.notify(bos_case, [0], "Cy has this too.").text_at("error") == "names_a_student"
 
-    class.bring_to_hearing(students[1], bos_case, [0])
+    class.bring_to_hearing(class.student("bo"), bos_case, [0])
     expect class.supply("Plants look green outdoors.").status() == 204
     expect class.tallies("bo") == [(16, 2, ["ann"])]
     expect vote(pat, bos_case, [0], [], "Cy had it too.").text_at("error") == "names_a_student"
@@ -1044,7 +1028,7 @@ test "someone whom late material makes a source can't be named from then on" wit
 test "late materials that arrive together are all taken, and none is missed" with scenarios {
   with_server(() => {
     // Either material alone leaves Cy a match, and a group with the other student.
-    (class, students) = scan_essays([
+    class = scanned_class([
       ("ann", "{on_light}. {anns_line}"),
       ("bo", "{on_roots}. {bos_line}"),
       ("cy", "{on_light}. {anns_line} Then: {on_roots}. {bos_line}"),
@@ -1062,14 +1046,13 @@ test "late materials that arrive together are all taken, and none is missed" wit
     expect first.status() == 204 and second.status() == 204
     expect class.tallies("cy") == [(0, 1, []), (0, 1, [])]
     expect class.group_lines() == ["ann void 0", "bo void 0", "cy void 0"]
-    expect (students[2].get(cys_case).status() == 200) == (notice.status() == 200)
+    expect (class.student("cy").get(cys_case).status() == 200) == (notice.status() == 200)
   })
 }
 
 test "whatever fails during late material, it reaches every case or none" with scenarios {
   with_server(() => {
-    class = class_with_twins()
-    expect class.scan().status() == 200
+    class = scanned_class(copies(on_light), short_matches)
     added = simulate(() => class.supply(on_light))
     is_saved = class.screener.get("{class.assignment}/materials").int_at("items.size") == 1
     if added.end is :status(204) { expect is_saved }
@@ -1090,10 +1073,9 @@ fn Class.supply_slides(self, from: Int, to: Int) {
 test "an assignment that was full takes 200 more materials after the scan" with scenarios {
   set_time_limit(2m)
   with_server(() => {
-    class = new_class(policy: `{"panel_size":1}`)
+    class = new_class(["ann", "bo"])
     class.supply_slides(1, 200)
-    for name in ["ann", "bo"] { _ = class.hand_in(class.add(name, "student"), on_pigment) }
-    class.close()
+    class.collect(copies(on_pigment))
     expect class.supply(on_pigment).text_at("error") == "full"
     expect class.scan().int_at("cases") == 2
 
@@ -1110,14 +1092,10 @@ test "however many materials came before the scan, each is discounted up to the 
   set_time_limit(2m)
   with_server(() => {
     early = each(0, 1, 199, 200)
-    class = new_class()
+    class = new_class(["ann", "bo"], short_matches)
     class.supply_slides(1, early)
     slides = List.filled_by(401, n => "Slide {n + 1}").join(". ")
-    for name in ["ann", "bo"] {
-      _ = class.hand_in(class.add(name, "student"), "{on_light}. {slides}")
-    }
-
-    class.close()
+    class.collect(copies("{on_light}. {slides}"))
     expect class.scan().status() == 200
     for n in early + 1..=401 {
       expect class.supply("Slide {n}").status() == if n <= 400 { 204 } else { 409 }
@@ -1130,10 +1108,11 @@ test "however many materials came before the scan, each is discounted up to the 
 
 test "a team that's recorded after a ruling sets its finding aside" with scenarios {
   with_server(() => {
-    (class, students) = scan_copies(["ann", "bo"])
-    (bo, bos_case) = (students[1], class.case_of("bo"))
+    class = scanned_class(copies(on_pigment))
+    (bo, bos_case) = (class.student("bo"), class.case_of("bo"))
     expect class.uphold(bo, bos_case) == 12
 
+    if each(false, true) { expect class.set_teams([]).status() == 204 }
     expect class.set_teams([["ann", "bo"]]).status() == 204
     revised = bo.get(bos_case)
     expect revised.json_at("passages.0.supplied") == "[]"
@@ -1154,9 +1133,9 @@ test "a team that's recorded after a ruling sets its finding aside" with scenari
 
 test "a finding keeps the words that someone outside a late team has too" with scenarios {
   with_server(() => {
-    both = "{on_pigment} {on_hairs}"
-    (class, students) = scan_essays([("ann", both), ("bo", both), ("cy", on_hairs)])
-    (bo, bos_case) = (students[1], class.case_of("bo"))
+    both = "{on_pigment} {on_seeds}"
+    class = scanned_class([("ann", both), ("bo", both), ("cy", on_seeds)])
+    (bo, bos_case) = (class.student("bo"), class.case_of("bo"))
     expect class.uphold(bo, bos_case) == 22
     appeal_due = bo.get(bos_case).text_at("ruling.appeal_due")
 
@@ -1175,8 +1154,8 @@ test "a finding keeps the words that someone outside a late team has too" with s
 
 test "a late team voids a case at any stage" with scenarios {
   with_server(() => {
-    affair = new_affair(`{"shortest_match":5,"panel_size":1}`)
-    panel = List.filled_by(2, n => affair.class.add("pat{n}", "panelist"))
+    pair = pair_with_two_passages(short_matches)
+    panel = List.filled_by(2, n => pair.class.add("pat{n}", "panelist"))
     steps: List<Step> = [
       :notify([0, 1]),
       :open,
@@ -1187,19 +1166,19 @@ test "a late team voids a case at any stage" with scenarios {
     ]
     var plain = PlainHearing { panel_size: 1 }
     for step in steps.first_items(each(0..7)) {
-      expect affair.accepts(step, panel)
+      expect pair.accepts(step, panel)
       plain.apply(step)
     }
 
-    expect affair.class.set_teams([["ann.lee", "bo.diaz"]]).status() == 204
+    expect pair.class.set_teams([["ann.lee", "bo.diaz"]]).status() == 204
     plain.standing = []
-    affair.expect_same_as(plain, panel[0])
+    pair.expect_same_as(plain, panel[0])
   })
 }
 
 test "after the scan, a team can grow but can't be split" with scenarios {
   with_server(() => {
-    (class, _) = scan_copies(["ann", "bo", "cy", "dee"], [["ann", "bo"]])
+    class = scanned_class(copies(on_pigment, ["ann", "bo", "cy", "dee"]), teams: [["ann", "bo"]])
     refusals: List<(List<List<Text>>, Int, Text)> = [
       ([], 409, "splits_team"),
       ([["ann", "cy"]], 409, "splits_team"),
@@ -1221,7 +1200,7 @@ test "after the scan, a team can grow but can't be split" with scenarios {
 
 test "a student who has left the course can stay in a team, or join a late one" with scenarios {
   with_server(() => {
-    (class, _) = scan_copies(["ann", "bo", "cy"], [["ann", "bo"]])
+    class = scanned_class(copies(on_pigment, ["ann", "bo", "cy"]), teams: [["ann", "bo"]])
     expect class.admin.delete("{class.course}/people/{each("bo", "cy")}").status() == 204
     expect class.set_teams([["ann", "cy"]]).text_at("error") == "splits_team"
     expect class.set_teams([["ann", "bo", "cy"]]).status() == 204
@@ -1232,7 +1211,7 @@ test "a student who has left the course can stay in a team, or join a late one" 
 test "a late team makes room for a source that wasn't among the earliest ten" with scenarios {
   with_server(() => {
     names = List.filled_by(12, n => "s{(n + 1).zero_pad(2)}")
-    (class, _) = scan_copies(names)
+    class = scanned_class(copies(on_pigment, names))
     expect class.tallies("s01") == [(12, 12, copy names[1..11])]
     expect class.set_teams([copy names[..11]]).status() == 204
     expect class.tallies("s01") == [(12, 12, ["s12"])]
@@ -1242,7 +1221,7 @@ test "a late team makes room for a source that wasn't among the earliest ten" wi
 // Ann and Bo share their answer with each other, and the question with Cy too.
 fn class_with_question() -> Class {
   answer = "{leaves_question} {on_pigment}"
-  scan_essays([("ann", answer), ("bo", answer), ("cy", leaves_question)]).0
+  scanned_class([("ann", answer), ("bo", answer), ("cy", leaves_question)])
 }
 
 test "a late team and late material both count, in either order" with scenarios {
@@ -1283,8 +1262,8 @@ test "a late team, late material and a notice that arrive together are all kept"
 
 test "of two late teams that arrive together, neither undoes the other" with scenarios {
   with_server(() => {
-    (class, _) =
-      scan_essays([("ann", on_pigment), ("bo", on_pigment), ("cy", on_hairs), ("dee", on_hairs)])
+    class =
+      scanned_class([("ann", on_pigment), ("bo", on_pigment), ("cy", on_seeds), ("dee", on_seeds)])
     (first, second) = simulate(only: [], () => {
       tasks.all(() => class.set_teams([["ann", "bo"]]), () => class.set_teams([["cy", "dee"]]))
     })
@@ -1302,7 +1281,7 @@ test "of two late teams that arrive together, neither undoes the other" with sce
 
 test "whatever fails during a late team, it reaches every case or none" with scenarios {
   with_server(() => {
-    (class, _) = scan_copies(["ann", "bo"])
+    class = scanned_class(copies(on_pigment))
     recorded = simulate(() => class.set_teams([["ann", "bo"]]))
     is_saved = class.teams() != "[]"
     if recorded.end is :status(204) { expect is_saved }
@@ -1319,7 +1298,7 @@ test "whatever fails during a late team, it reaches every case or none" with sce
 
 test "an added passage is answered, ruled on and appealed like any other" with scenarios {
   with_server(() => {
-    Affair { class, ann, anns_case, .. } = affair_of_three()
+    Pair { class, ann, anns_case, .. } = pair_with_three_passages()
     _ = class.notify(anns_case, [2], "Explain.")
     added = add_to(class.screener, anns_case, [0])
     expect added.status() == 200 and added.text_at("stage") == "notified"
@@ -1338,7 +1317,7 @@ test "an added passage is answered, ruled on and appealed like any other" with s
 
 test "any screener adds to a notice, more than once, and a restart keeps it" with scenarios {
   with_server(() => {
-    Affair { class, anns_case, bos_case, .. } = affair_of_three()
+    Pair { class, anns_case, bos_case, .. } = pair_with_three_passages()
     _ = class.notify(anns_case, [1])
     expect add_to(class.add("sue", "screener"), anns_case, [2]).status() == 200
     expect add_to(class.screener, anns_case, [0]).status() == 200
@@ -1352,7 +1331,7 @@ test "any screener adds to a notice, more than once, and a restart keeps it" wit
 
 test "adding the wrong passages, or as the wrong person, changes nothing" with scenarios {
   with_server(() => {
-    Affair { class, ann, bo, anns_case, .. } = affair_of_three()
+    Pair { class, ann, bo, anns_case, .. } = pair_with_three_passages()
     sent = class.notify(anns_case, [0])
     wrong: List<List<Int>> = [[], [0, 1], [1, 1], [1, 3], [-1]]
     for ids in wrong {
@@ -1373,7 +1352,7 @@ test "adding the wrong passages, or as the wrong person, changes nothing" with s
 
 test "only a passage that stands is added, and it keeps the case alive" with scenarios {
   with_server(() => {
-    Affair { class, ann, anns_case, .. } = affair_of_three()
+    Pair { class, ann, anns_case, .. } = pair_with_three_passages()
     _ = class.notify(anns_case, [0])
     expect class.supply(leaves_question).status() == 204
     expect refusal_in(add_to(class.screener, anns_case, [1])) == "400 wrong_passages"
@@ -1390,7 +1369,7 @@ test "only a passage that stands is added, and it keeps the case alive" with sce
 
 test "an addition doesn't bring back a void case" with scenarios {
   with_server(() => {
-    Affair { class, anns_case, .. } = affair_of_three()
+    Pair { class, anns_case, .. } = pair_with_three_passages()
     _ = class.notify(anns_case, [0])
     expect class.supply(on_pigment).status() == 204
     expect refusal_in(add_to(class.screener, anns_case, [2])) == "409 wrong_stage"
@@ -1400,18 +1379,18 @@ test "an addition doesn't bring back a void case" with scenarios {
 
 test "nothing is added before a notice, or after a dismissal" with scenarios {
   with_server(() => {
-    Affair { class, anns_case, .. } = affair_of_three()
+    Pair { class, anns_case, .. } = pair_with_three_passages()
     expect refusal_in(add_to(class.screener, anns_case, [0])) == "409 wrong_stage"
     expect refusal_in(add_to(class.screener, anns_case, [])) == "409 wrong_stage"
     _ = class.notify(anns_case, [0])
-    _ = class.screener.post("{anns_case}/dismissal", `{"reason":"She was first."}`)
+    _ = class.dismiss(anns_case, "She was first.")
     expect refusal_in(add_to(class.screener, anns_case, [1])) == "409 wrong_stage"
   })
 }
 
 test "nothing is added after the first ballot" with scenarios {
   with_server(() => {
-    Affair { class, ann, anns_case, .. } = affair_of_three(panel_size: 3)
+    Pair { class, ann, anns_case, .. } = pair_with_three_passages(`{"panel_size":3}`)
     class.bring_to_hearing(ann, anns_case, [0])
     expect vote(class.add("pat", "panelist"), anns_case, [0], []).status() == 200
     expect refusal_in(add_to(class.screener, anns_case, [1])) == "409 wrong_stage"
@@ -1421,7 +1400,7 @@ test "nothing is added after the first ballot" with scenarios {
 
 test "a student who has replied is shown an added passage, and answers just that" with scenarios {
   with_server(() => {
-    Affair { class, ann, anns_case, .. } = affair_of_three()
+    Pair { class, ann, anns_case, .. } = pair_with_three_passages()
     pat = class.add("pat", "panelist")
     class.bring_to_hearing(ann, anns_case, [2])
     first_reply = ann.get(anns_case).json_at("reply")
@@ -1448,9 +1427,9 @@ test "a student who has replied is shown an added passage, and answers just that
 
 test "an addition doesn't change the aliases that the student has seen" with scenarios {
   with_server(() => {
-    (class, students) =
-      scan_essays([("ann", "{on_pigment} One. {on_hairs}"), ("bo", on_pigment), ("cy", on_hairs)])
-    (ann, anns_case, had_opened) = (students[0], class.case_of("ann"), each(false, true))
+    class =
+      scanned_class([("ann", "{on_pigment} One. {on_seeds}"), ("bo", on_pigment), ("cy", on_seeds)])
+    (ann, anns_case, had_opened) = (class.student("ann"), class.case_of("ann"), each(false, true))
     _ = class.notify(anns_case, [1])
     if had_opened { _ = ann.post("{anns_case}/open", "") }
     _ = add_to(class.screener, anns_case, [0])
@@ -1462,7 +1441,7 @@ test "an addition doesn't change the aliases that the student has seen" with sce
 
 test "of an addition and a first ballot that arrive together, just one is taken" with scenarios {
   with_server(() => {
-    Affair { class, ann, anns_case, .. } = affair_of_three(panel_size: 3)
+    Pair { class, ann, anns_case, .. } = pair_with_three_passages(`{"panel_size":3}`)
     pat = class.add("pat", "panelist")
     class.bring_to_hearing(ann, anns_case, [0])
     (added, voted) = simulate(only: [], () => {
@@ -1477,7 +1456,7 @@ test "of an addition and a first ballot that arrive together, just one is taken"
 test "an addition that arrives with the opening counts as opened only if it was shown"
     with scenarios {
   with_server(() => {
-    Affair { class, ann, anns_case, .. } = affair_of_three()
+    Pair { class, ann, anns_case, .. } = pair_with_three_passages()
     _ = class.notify(anns_case, [0])
     (added, opened) = simulate(only: [], () => {
       tasks.all(
@@ -1494,7 +1473,7 @@ test "an addition that arrives with the opening counts as opened only if it was 
 
 test "of additions that arrive together, none is lost or made twice" with scenarios {
   with_server(() => {
-    Affair { class, anns_case, .. } = affair_of_three()
+    Pair { class, anns_case, .. } = pair_with_three_passages()
     sue = class.add("sue", "screener")
     _ = class.notify(anns_case, [1])
     (first, same, other) = simulate(
@@ -1515,9 +1494,9 @@ test "of additions that arrive together, none is lost or made twice" with scenar
 
 test "a list of earlier assignments starts empty, keeps its order and is replaced" with scenarios {
   with_server(() => {
-    school = new_school([])
-    (e, f, a) = (school.spring, school.autumn.another(), school.autumn)
-    for class in [e, f] { school.scan(class, []) }
+    (e, a) = two_courses([])
+    f = a.another()
+    for class in [e, f] { class.collect_and_scan([]) }
     expect a.list() == `{"assignments":[]}`
     lists: List<List<Class>> = [[f, e], [e, f], [f], []]
     for listed in lists {
@@ -1529,10 +1508,10 @@ test "a list of earlier assignments starts empty, keeps its order and is replace
 
 test "a list that's refused changes nothing" with scenarios {
   with_server(() => {
-    school = new_school([])
-    (e, a, other) = (school.spring, school.autumn, new_class("other."))
+    (e, a) = two_courses([])
+    other = new_class(prefix: "other.")
     five = [e] + List.filled_by(4, _ => e.another())
-    for class in five + [other] { school.scan(class, []) }
+    for class in five + [other] { class.collect_and_scan([]) }
     expect a.set_list(five[..4]).status() == 204 and a.set_list([e]).status() == 204
 
     unknown = a.set_list([Class { ..e, assignment: "missing" }])
@@ -1567,9 +1546,8 @@ test "a list that's refused changes nothing" with scenarios {
 
 test "an assignment is on at most four lists" with scenarios {
   with_server(() => {
-    school = new_school([])
-    (e, fifth) = (school.spring, school.autumn)
-    school.scan(e, [])
+    (e, fifth) = two_courses([])
+    e.collect_and_scan([])
     four = List.filled_by(4, _ => fifth.another())
     for class in four { expect class.set_list([e]).status() == 204 }
     expect refusal_in(fifth.set_list([e])) == "409 full" and fifth.list() == list_of([])
@@ -1596,10 +1574,10 @@ fn Class.source_json(self, name: Str) -> Text {
 
 test "earlier work is a source, whose author and course only staff see" with scenarios {
   with_server(() => {
-    school = new_school(["eve", "ann", "bo"])
-    (e, a, ann) = (school.spring, school.autumn, school.student("ann"))
-    school.scan(e, [("eve", on_pigment)])
-    school.collect(a, [("ann", on_pigment), ("bo", on_hairs)])
+    (e, a) = two_courses(["eve", "ann", "bo"])
+    ann = a.student("ann")
+    e.collect_and_scan([("eve", on_pigment)])
+    a.collect([("ann", on_pigment), ("bo", on_seeds)])
     expect a.set_list([e]).status() == 204
     if each(false, true) {
       expect a.admin.delete("{e.course}/people/ivy").status() == 204
@@ -1632,25 +1610,20 @@ test "earlier work is a source, whose author and course only staff see" with sce
   })
 }
 
-// Eve and Fay share a sentence. Ann and Cy copy other parts of Eve's work, and Bo part of Fay's.
-fn school_with_two_groups() -> School {
-  school = new_school(["eve", "fay", "ann", "bo", "cy"])
-  school.scan(school.spring, [
-    ("eve", "{on_pigment} {on_hairs}"),
-    ("fay", "{on_hairs} {leaves_question}"),
-  ])
-  essays: List<(Text, Text)> = [
-    ("ann", on_pigment),
-    ("bo", leaves_question),
-    ("cy", "light and reflects the rest. Roots draw water"),
-  ]
-  school.scan(school.autumn, essays, [school.spring])
-  school
-}
-
 test "an earlier submission links cases, but a match between two links nothing" with scenarios {
   with_server(() => {
-    School { spring: e, autumn: a, .. } = school_with_two_groups()
+    // Eve and Fay share a sentence. Ann and Cy copy other parts of Eve's, and Bo part of Fay's.
+    (e, a) = two_courses(["eve", "fay", "ann", "bo", "cy"])
+    e.collect_and_scan([
+      ("eve", "{on_pigment} {on_seeds}"),
+      ("fay", "{on_seeds} {leaves_question}"),
+    ])
+    essays: List<(Text, Text)> = [
+      ("ann", on_pigment),
+      ("bo", leaves_question),
+      ("cy", "light and reflects the rest. Seeds wait under"),
+    ]
+    a.collect_and_scan(essays, [e])
     expect a.group_lines() == ["ann screening 12, cy screening 8", "bo screening 13"]
     expect a.tallies("ann") == [(12, 2, ["eve"])] and a.tallies("cy") == [(8, 2, ["eve"])]
     expect a.tallies("bo") == [(13, 2, ["fay"])]
@@ -1661,23 +1634,22 @@ test "an earlier submission links cases, but a match between two links nothing" 
 
 test "my own work and my teammates' aren't my sources, but teams don't chain" with scenarios {
   with_server(() => {
-    school = new_school(["ann", "eve", "bo"])
-    (e, a) = (school.spring, school.autumn)
+    (e, a) = two_courses(["ann", "eve", "bo"])
     expect e.set_teams([["ann", "eve"]]).status() == 204
       and a.set_teams([["ann", "bo"]]).status() == 204
-    school.scan(e, [("ann", on_pigment), ("eve", on_pigment)])
-    school.scan(a, [("ann", on_pigment), ("bo", on_pigment)], [e])
+    e.collect_and_scan([("ann", on_pigment), ("eve", on_pigment)])
+    a.collect_and_scan([("ann", on_pigment), ("bo", on_pigment)], [e])
     expect a.group_lines() == ["bo screening 12"] and a.tallies("bo") == [(12, 4, ["eve"])]
   })
 }
 
 test "an earlier team excuses only the work of its own assignment" with scenarios {
   with_server(() => {
-    school = new_school(["ann", "eve"])
-    (e, f, a) = (school.spring, school.spring.another(), school.autumn)
+    (e, a) = two_courses(["ann", "eve"])
+    f = e.another()
     expect e.set_teams([["ann", "eve"]]).status() == 204
-    for class in [e, f] { school.scan(class, [("eve", on_pigment)]) }
-    school.scan(a, [("ann", on_pigment), ("eve", on_pigment)], [e, f])
+    for class in [e, f] { class.collect_and_scan([("eve", on_pigment)]) }
+    a.collect_and_scan([("ann", on_pigment), ("eve", on_pigment)], [e, f])
     expect a.screener.get(a.case_of("ann")).json_at("passages.0.sources")
       == `[F,{"student":"eve","handed_in":"after"}]`.replace("F", f.source_json("eve"))
     expect a.tallies("eve") == [(12, 4, ["ann"])]
@@ -1686,21 +1658,21 @@ test "an earlier team excuses only the work of its own assignment" with scenario
 
 test "earlier work is matched by the later assignment's policy" with scenarios {
   with_server(() => {
-    school = new_school(["eve", "ann"])
-    (e, a) = (school.spring.another(`{"shortest_match":50}`), school.autumn)
-    school.scan(e, [("eve", on_pigment)])
-    school.scan(a, [("ann", on_pigment)], [e])
+    (spring, a) = two_courses(["eve", "ann"])
+    e = spring.another(`{"shortest_match":50}`)
+    e.collect_and_scan([("eve", on_pigment)])
+    a.collect_and_scan([("ann", on_pigment)], [e])
     expect e.supply("Their pigment").status() == 204 and a.group_lines() == ["ann screening 10"]
   })
 }
 
 test "a listed assignment's material is supplied in all the work" with scenarios {
   with_server(() => {
-    school = new_school(["eve", "ann", "bo", "cy"])
-    (e, a, answer) = (school.spring, school.autumn, "{leaves_question} {on_pigment}")
+    (e, a) = two_courses(["eve", "ann", "bo", "cy"])
+    answer = "{leaves_question} {on_pigment}"
     expect e.supply(leaves_question).status() == 204
-    school.scan(e, [("eve", answer)])
-    school.scan(a, [("ann", answer), ("bo", leaves_question), ("cy", leaves_question)], [e])
+    e.collect_and_scan([("eve", answer)])
+    a.collect_and_scan([("ann", answer), ("bo", leaves_question), ("cy", leaves_question)], [e])
     expect a.group_lines() == ["ann screening 12"] and a.tallies("ann") == [(12, 2, ["eve"])]
     expect "{a.screener.get(a.case_of("ann")).text_at("passages.0.text")}." == on_pigment
   })
@@ -1709,18 +1681,18 @@ test "a listed assignment's material is supplied in all the work" with scenarios
 test "a listed assignment's own list isn't followed, and each submission has its own alias"
     with scenarios {
   with_server(() => {
-    school = new_school(["eve", "gil", "fay", "ann"])
-    (e, f, a, b) = (school.spring, school.spring.another(), school.autumn, school.autumn.another())
-    school.scan(e, [("eve", on_pigment), ("gil", on_hairs)])
-    school.scan(f, [("fay", on_pigment), ("eve", on_pigment)], [e])
-    school.scan(a, [("ann", "{on_pigment} {on_hairs}")], [f])
+    (e, a) = two_courses(["eve", "gil", "fay", "ann"])
+    (f, b) = (e.another(), a.another())
+    e.collect_and_scan([("eve", on_pigment), ("gil", on_seeds)])
+    f.collect_and_scan([("fay", on_pigment), ("eve", on_pigment)], [e])
+    a.collect_and_scan([("ann", "{on_pigment} {on_seeds}")], [f])
     expect a.tallies("ann") == [(12, 3, ["fay", "eve"])]
 
-    school.scan(b, [("ann", "{on_pigment} {on_hairs}")], [f, e])
+    b.collect_and_scan([("ann", "{on_pigment} {on_seeds}")], [f, e])
     expect b.tallies("ann") == [(12, 4, ["fay", "eve", "eve"]), (10, 2, ["gil"])]
     expect b.notify(b.case_of("ann"), [0, 1]).json_at("passages.0.sources")
       == "[{f.source_json("fay")},{f.source_json("eve")},{e.source_json("eve")}]"
-    opened = school.student("ann").post("{b.case_of("ann")}/open", "")
+    opened = a.student("ann").post("{b.case_of("ann")}/open", "")
     for n, at in ["0.sources.0", "0.sources.1", "0.sources.2", "1.sources.0"] {
       expect opened.text_at("passages.{at}.student") == "Student {n + 1}"
     }
@@ -1729,19 +1701,17 @@ test "a listed assignment's own list isn't followed, and each submission has its
 
 test "an earlier source can't be named throughout its case's group" with scenarios {
   with_server(() => {
-    school = new_school(["eve", "fay", "ann", "bo", "cy"])
-    (e, a) = (school.spring, school.autumn)
-    school.scan(e, [("eve", on_pigment), ("bo", on_pigment), ("fay", leaves_question)])
-    school.scan(
-      a,
-      [("ann", "{on_pigment} {on_hairs}"), ("bo", on_hairs), ("cy", leaves_question)],
+    (e, a) = two_courses(["eve", "fay", "ann", "bo", "cy"])
+    e.collect_and_scan([("eve", on_pigment), ("bo", on_pigment), ("fay", leaves_question)])
+    a.collect_and_scan(
+      [("ann", "{on_pigment} {on_seeds}"), ("bo", on_seeds), ("cy", leaves_question)],
       [e],
     )
     expect a.tallies("ann")[0].2 == ["eve", "bo"] and a.tallies("bo") == [(10, 2, ["ann"])]
 
     (bos_case, pat) = (a.case_of("bo"), a.add("pat", "panelist"))
     expect naming_message(a.notify(bos_case, [0], "Ask Eve.")).contains("eve")
-    a.bring_to_hearing(school.student("bo"), bos_case, [0])
+    a.bring_to_hearing(a.student("bo"), bos_case, [0])
     expect naming_message(vote(pat, bos_case, [0], [], "It's Eve's.")).contains("eve")
     expect vote(pat, bos_case, [0], [], "Bo copied it, but not from Fay.").status() == 200
     expect a.notify(a.case_of("cy"), [0], "It isn't Eve's or Bo's.").status() == 200
@@ -1750,22 +1720,16 @@ test "an earlier source can't be named throughout its case's group" with scenari
 
 // ## Late changes to earlier assignments
 
-// Ann hands in Eve's earlier question and answer, and Bo just the question.
-fn school_with_question() -> School {
-  (school, answer) = (new_school(["eve", "ann", "bo"]), "{leaves_question} {on_pigment}")
-  school.scan(school.spring, [("eve", answer)])
-  school.scan(school.autumn, [("ann", answer), ("bo", leaves_question)], [school.spring])
-  school
-}
-
 test "late material reaches a later course that the caller doesn't teach" with scenarios {
   with_server(() => {
-    school = school_with_question()
-    (a, ann) = (school.autumn, school.student("ann"))
+    (e, a) = two_courses(["eve", "ann", "bo"])
+    (ann, answer) = (a.student("ann"), "{leaves_question} {on_pigment}")
+    e.collect_and_scan([("eve", answer)])
+    a.collect_and_scan([("ann", answer), ("bo", leaves_question)], [e])
     expect a.uphold(ann, a.case_of("ann")) == 25
 
-    ida = school.spring.add("ida", "instructor")
-    added = Class { ..school.spring, instructor: ida }.supply(leaves_question)
+    ida = e.add("ida", "instructor")
+    added = Class { ..e, instructor: ida }.supply(leaves_question)
     expect added.status() == 204 and added.body == ""
     revised = ann.get(a.case_of("ann"))
     expect revised.text_at("ruling.findings.0.outcome") == "upheld"
@@ -1780,11 +1744,11 @@ test "late material reaches a later course that the caller doesn't teach" with s
 test "a late team reaches later cases, and late material never reaches earlier ones"
     with scenarios {
   with_server(() => {
-    school = new_school(["ann", "eve"])
-    (e, a, ann) = (school.spring, school.autumn, school.student("ann"))
-    school.scan(e, [("ann", on_pigment), ("eve", on_pigment)])
+    (e, a) = two_courses(["ann", "eve"])
+    ann = a.student("ann")
+    e.collect_and_scan([("ann", on_pigment), ("eve", on_pigment)])
     earlier_case = e.screener.get(e.case_of("eve")).body
-    school.scan(a, [("ann", on_pigment)], [e])
+    a.collect_and_scan([("ann", on_pigment)], [e])
     expect a.tallies("ann") == [(12, 3, ["eve"])] and a.uphold(ann, a.case_of("ann")) == 12
 
     change = each("earlier team", "later team", "later material")
@@ -1811,16 +1775,15 @@ test "whoever has been an earlier source can't be named, whatever a fair scan le
     with scenarios {
   with_server(() => {
     names = List.filled_by(11, n => "s{(n + 1).zero_pad(2)}")
-    school = new_school(names + ["ann", "bo"])
-    (e, a) = (school.spring, school.autumn)
-    school.scan(e, names.map(name => (name, "{on_pigment}")))
-    school.scan(a, [("ann", "{on_pigment} {on_hairs}"), ("bo", on_hairs)], [e])
+    (e, a) = two_courses(names + ["ann", "bo"])
+    e.collect_and_scan(copies(on_pigment, names))
+    a.collect_and_scan([("ann", "{on_pigment} {on_seeds}"), ("bo", on_seeds)], [e])
     expect e.set_teams([["ann", "s01"]]).status() == 204
     expect a.tallies("ann")[0] == (12, 12, copy names[1..])
 
     // A step saves the case as the fair scan left it.
     (anns_case, pat) = (a.case_of("ann"), a.add("pat", "panelist"))
-    a.bring_to_hearing(school.student("ann"), anns_case, [0])
+    a.bring_to_hearing(a.student("ann"), anns_case, [0])
     for name in ["s01", "s11"] {
       expect naming_message(vote(pat, anns_case, [0], [], "Ask {name}.")).contains(name)
     }
@@ -1833,10 +1796,10 @@ test "whoever has been an earlier source can't be named, whatever a fair scan le
 test "whatever fails during a late change, it reaches both assignments or neither" with scenarios {
   set_time_limit(2m)
   with_server(() => {
-    school = new_school(["ann", "eve"])
-    (e, a, is_team) = (school.spring, school.autumn, each(false, true))
-    school.scan(e, [("ann", on_pigment), ("eve", on_pigment)])
-    school.scan(a, [("ann", on_pigment)], [e])
+    (e, a) = two_courses(["ann", "eve"])
+    is_team = each(false, true)
+    e.collect_and_scan([("ann", on_pigment), ("eve", on_pigment)])
+    a.collect_and_scan([("ann", on_pigment)], [e])
     reply =
       simulate(() => if is_team { e.set_teams([["ann", "eve"]]) } else { e.supply(on_pigment) })
     is_saved = e.teams() != "[]" or e.screener.get("{e.assignment}/materials").contains(on_pigment)
@@ -1853,11 +1816,11 @@ test "whatever fails during a late change, it reaches both assignments or neithe
 test "late changes to an assignment and to two that it lists are all taken together"
     with scenarios {
   with_server(() => {
-    school = new_school(["ann", "eve", "fay"])
-    (e, f, a) = (school.spring, school.spring.another(), school.autumn)
-    school.scan(e, [("eve", "{on_pigment} Also: {leaves_question}")])
-    school.scan(f, [("fay", "{on_hairs} Then: {on_pigment}")], [e])
-    school.scan(a, [("ann", "{on_pigment} {on_hairs} {leaves_question}")], [f, e])
+    (e, a) = two_courses(["ann", "eve", "fay"])
+    f = e.another()
+    e.collect_and_scan([("eve", "{on_pigment} Also: {leaves_question}")])
+    f.collect_and_scan([("fay", "{on_seeds} Then: {on_pigment}")], [e])
+    a.collect_and_scan([("ann", "{on_pigment} {on_seeds} {leaves_question}")], [f, e])
     replies = simulate(only: [], () => tasks.map_index(3, n => match n {
       0 => e.supply(on_pigment)
       1 => f.set_teams([["ann", "fay"]])
@@ -1871,10 +1834,10 @@ test "late changes to an assignment and to two that it lists are all taken toget
 
 test "late material is never missed by a list and a scan that arrive with it" with scenarios {
   with_server(() => {
-    school = new_school(["ann", "eve"])
-    (e, a, answer) = (school.spring, school.autumn, "{leaves_question} {on_pigment}")
-    school.scan(e, [("eve", answer)])
-    school.collect(a, [("ann", answer)])
+    (e, a) = two_courses(["ann", "eve"])
+    answer = "{leaves_question} {on_pigment}"
+    e.collect_and_scan([("eve", answer)])
+    a.collect([("ann", answer)])
     if each(false, true) { expect a.set_list([e]).status() == 204 }
     (added, (listed, scanned)) = simulate(only: [], () => {
       tasks.all(() => e.supply(leaves_question), () => (a.set_list([e]), a.scan()))
@@ -1887,10 +1850,9 @@ test "late material is never missed by a list and a scan that arrive with it" wi
 
 test "a list that arrives with the scan is either scanned or refused" with scenarios {
   with_server(() => {
-    school = new_school(["ann", "eve"])
-    (e, a) = (school.spring, school.autumn)
-    school.scan(e, [("eve", on_pigment)])
-    school.collect(a, [("ann", on_pigment)])
+    (e, a) = two_courses(["ann", "eve"])
+    e.collect_and_scan([("eve", on_pigment)])
+    a.collect([("ann", on_pigment)])
     (listed, scanned) = simulate(only: [], () => tasks.all(() => a.set_list([e]), () => a.scan()))
     if listed.status() == 204 {
       expect scanned.int_at("cases") == 1 and a.list() == list_of([e])
@@ -1905,9 +1867,11 @@ test "a list that arrives with the scan is either scanned or refused" with scena
 
 test "an instructor sees that a final finding was set aside" with scenarios {
   with_server(() => {
-    (class, students) =
-      scan_essays([("ann", "{on_pigment} One. {on_hairs}"), ("bo", "{on_pigment} Two. {on_hairs}")])
-    (ann, anns_case, ivy) = (students[0], class.case_of("ann"), class.instructor)
+    class = scanned_class([
+      ("ann", "{on_pigment} One. {on_seeds}"),
+      ("bo", "{on_pigment} Two. {on_seeds}"),
+    ])
+    (ann, anns_case, ivy) = (class.student("ann"), class.case_of("ann"), class.instructor)
     class.bring_to_hearing(ann, anns_case, [0, 1])
     expect vote(class.add("pat", "panelist"), anns_case, [0, 1], []).status() == 200
     expect appeal_against(ann, anns_case, [0, 1]).status() == 200
@@ -1930,12 +1894,11 @@ test "an instructor sees that a final finding was set aside" with scenarios {
 
 test "an instructor who never looked sees what another course's material set aside" with scenarios {
   with_server(() => {
-    school = new_school(["bo", "ann"])
-    (e, a) = (school.spring, school.autumn)
-    school.scan(e, [("bo", on_pigment)])
-    school.scan(a, [("ann", on_pigment)], [e])
+    (e, a) = two_courses(["bo", "ann"])
+    e.collect_and_scan([("bo", on_pigment)])
+    a.collect_and_scan([("ann", on_pigment)], [e])
     anns_case = a.case_of("ann")
-    expect a.uphold(school.student("ann"), anns_case) == 12
+    expect a.uphold(a.student("ann"), anns_case) == 12
     wait(day * 14)
 
     ida = e.add("ida", "instructor")
@@ -1964,9 +1927,9 @@ fn aliases_for(names: [Text]) -> Text {
 
 test "an alias isn't given to another source after a late team" with scenarios {
   with_server(() => {
-    (class, students) =
-      scan_essays([("cy", on_pigment), ("bo", on_hairs), ("ann", "{on_pigment} One. {on_hairs}")])
-    (ann, anns_case) = (students[2], class.case_of("ann"))
+    class =
+      scanned_class([("cy", on_pigment), ("bo", on_seeds), ("ann", "{on_pigment} One. {on_seeds}")])
+    (ann, anns_case) = (class.student("ann"), class.case_of("ann"))
     sent = class.notify(anns_case, [1])
     expect sources_in(ann.post("{anns_case}/open", "")) == [["Student 1"]]
     expect deny(ann, anns_case, [1]).status() == 200
@@ -1989,16 +1952,16 @@ test "an alias isn't given to another source after a late team" with scenarios {
 test "a late source gets the next alias, and only an opened case has any" with scenarios {
   with_server(() => {
     names = List.filled_by(12, n => "s{(n + 1).zero_pad(2)}")
-    (class, students) = scan_copies(names)
+    class = scanned_class(copies(on_pigment, names))
     (first, second) = (class.case_of("s01"), class.case_of("s02"))
     for case in [first, second] { expect class.notify(case, [0]).status() == 200 }
-    expect sources_in(students[0].post("{first}/open", ""))
+    expect sources_in(class.student("s01").post("{first}/open", ""))
       == [List.filled_by(10, n => "Student {n + 1}")]
 
     expect class.set_teams([copy names[..11]]).status() == 204
-    expect sources_in(students[0].get(first)) == [["Student 11"]]
+    expect sources_in(class.student("s01").get(first)) == [["Student 11"]]
     expect class.screener.get(first).json_at("aliases") == aliases_for(names[1..])
-    expect sources_in(students[1].post("{second}/open", "")) == [["Student 1"]]
+    expect sources_in(class.student("s02").post("{second}/open", "")) == [["Student 1"]]
     expect class.screener.get(second).json_at("aliases") == aliases_for(["s12"])
   })
 }
@@ -2011,15 +1974,15 @@ test "whatever happens to a case, its aliases are its sources in the order they 
   set_time_limit(5m)
   with_server(() => {
     var rng = random.new(seed)
-    sentences: List<Text> = [on_pigment, on_hairs, leaves_question, on_roots]
+    sentences: List<Text> = [on_pigment, on_seeds, leaves_question, on_roots]
     others = List.filled_by(24, n => "s{n}")
-    (class, students) = scan_essays(
+    class = scanned_class(
       [("ann", sentences.join(" ann "))] + others.map(name => {
         (name, "{name} " + sentences.filter(_ => rng.below(5) > 1).join(" {name} "))
       })
     )
 
-    (ann, anns_case) = (students[0], class.case_of("ann"))
+    (ann, anns_case) = (class.student("ann"), class.case_of("ann"))
     expect class.notify(anns_case, [rng.below(4)]).status() == 200
     var team: List<Text> = ["ann"], shown = List<Text>()
     for _ in 0..24 {
@@ -2052,6 +2015,10 @@ test "whatever happens to a case, its aliases are its sources in the order they 
 // The student who wrote each of the plain version's essays.
 fn author(essay: Int) -> Text { "student{essay}" }
 
+fn essays_of(plain: PlainClass) -> List<(Text, Text)> {
+  List.filled_by(plain.essays.size, at => (author(at), plain.essays[at].words.join(" ")))
+}
+
 fn Class.expect_same_as(self, plain: PlainClass) {
   listed = @listed_groups().map(group => group.map(case => (case.student, case.shared_words)))
   expect listed
@@ -2076,14 +2043,9 @@ fn named_teams(teams: [Int?], edit rng: random.Rng) -> List<List<Text>> {
 
 // A closed assignment that has the plain version's essays and teams.
 fn class_like(plain: PlainClass, edit rng: random.Rng) -> Class {
-  class = new_class()
-  for at, essay in plain.essays {
-    expect class.hand_in(class.add(author(at), "student"), essay.words.join(" ")).status() == 201
-  }
-
+  class = closed_class(essays_of(plain), short_matches)
   teams = named_teams(plain.essays.map(essay => essay.team), edit rng)
   if not teams.is_empty() { expect class.set_teams(teams).status() == 204 }
-  class.close()
   class
 }
 
@@ -2139,17 +2101,9 @@ test "whatever teams are tried after the scan, the cases agree with a plain vers
 }
 
 // Gives the assignment the plain version's essays and teams, and scans them both.
-fn School.scan_like(
-  self,
-  class: Class,
-  edit plain: PlainClass,
-  listed: [Class],
-  edit rng: random.Rng,
-) {
-  expect class.set_teams(named_teams(plain.essays.map(essay => essay.team), edit rng)).status()
-    == 204
-  essays = List.filled_by(plain.essays.size, at => (author(at), plain.essays[at].words.join(" ")))
-  @scan(class, essays.filter(((_, text)) => not text.is_empty()), listed)
+fn Class.scan_like(self, edit plain: PlainClass, listed: [Class], edit rng: random.Rng) {
+  expect @set_teams(named_teams(plain.essays.map(essay => essay.team), edit rng)).status() == 204
+  @collect_and_scan(essays_of(plain).filter(((_, text)) => not text.is_empty()), listed)
   plain.scan()
 }
 
@@ -2164,18 +2118,18 @@ test "whatever changes in an assignment or those it lists, the cases agree with 
       if rng.below(3) == 0 { essay.words.clear() }
     }
 
-    school = new_school(List.filled_by(5, at => author(at)))
+    (spring, autumn) = two_courses(List.filled_by(5, at => author(at)))
     policy = json.object().put("shortest_match", plain_cases.shortest_match).finish()
-    listed = [school.spring, school.autumn].map(class => class.another(policy))
-    later = school.autumn.another(policy)
+    listed = [spring, autumn].map(class => class.another(policy))
+    later = autumn.another(policy)
     var plain = PlainClass { essays: essays.split_off(10), supplied: [] }
     for class in listed {
       var earlier = PlainClass { essays: essays.split_off(essays.size - 5), supplied: [] }
-      school.scan_like(class, edit earlier, [], edit rng)
+      class.scan_like(edit earlier, [], edit rng)
       plain.listed.push(earlier)
     }
 
-    school.scan_like(later, edit plain, listed, edit rng)
+    later.scan_like(edit plain, listed, edit rng)
     later.expect_same_as(plain)
     for _ in 0..6 {
       changed = rng.below(3)
@@ -2194,25 +2148,11 @@ test "whatever changes in an assignment or those it lists, the cases agree with 
 
 // ## Every route
 
-// Sets the class a second assignment, in which every student has the same two passages, and scans
-// it.
-fn scanned_copy(class: Class, name: Str, students: [TestClient]) -> Class {
-  body = `{"title":"NAME quiz","policy":{"panel_size":1}}`.replace("NAME", name)
-  id = class.instructor.post("{class.course}/assignments", body).text_at("id")
-  quiz = Class { ..class, assignment: "{class.course}/assignments/{id}" }
-  for n, student in students {
-    _ = quiz.hand_in(student, "{on_light}, says {name}. {n} {n}. {on_roots}")
-  }
-
-  quiz.close()
-  expect quiz.scan().status() == 200 and quiz.groups().int_at("groups.size") == 1
-  quiz
-}
-
 // The next two tests find each route by themselves. A customer here is one course.
 fn set_up_customer(name: Str) -> Customer {
-  class = new_class(name)
-  students = ["ann", "bo", "cy", "di"].map(first => class.add("{name}{first}", "student"))
+  names = ["ann", "bo", "cy", "di"].map(first => "{name}{first}")
+  class = new_class(names, short_matches_panel_of_three, name)
+  students = class.students.values()
   spare = class.add("{name}ida", "instructor")
   _ = class.supply("{name} asks why")
   _ = class.set_teams([["{name}ann", "{name}bo"], ["{name}cy", "{name}di"]])
@@ -2221,19 +2161,24 @@ fn set_up_customer(name: Str) -> Customer {
   }
 
   _ = class.screener.get("{class.assignment}/submissions/{name}ann")
-  (quiz, unanswered) = (scanned_copy(class, name, students), class.another())
+
+  // In the quiz, every student has the same two passages.
+  quiz = class.another(title: "{name} quiz")
+  quiz.collect(List.filled_by(4, n => (names[n], "{on_light}, says {name}. {n} {n}. {on_roots}")))
+  expect quiz.scan().status() == 200 and quiz.groups().int_at("groups.size") == 1
+  unanswered = class.another()
   unanswered.close()
   expect unanswered.scan().status() == 200 and class.set_list([quiz, unanswered]).status() == 204
   (pat, pia) = (class.add("{name}pat", "panelist"), class.add("{name}pia", "panelist"))
-  case = quiz.case_at(0)
-  _ = quiz.notify(quiz.case_at(1), [0])
-  expect add_to(quiz.screener, quiz.case_at(1), [1]).status() == 200
+  case = quiz.case_of(names[0])
+  _ = quiz.notify(quiz.case_of(names[1]), [0])
+  expect add_to(quiz.screener, quiz.case_of(names[1]), [1]).status() == 200
   quiz.bring_to_hearing(students[0], case, [0, 1])
   _ = vote(pat, case, [0, 1], [])
   _ = appeal_against(students[0], case, [0, 1])
   _ = vote(pia, case, [0], [1])
   _ = quiz.screener.get("{quiz.course}/cases")
-  _ = quiz.screener.post("{quiz.case_at(3)}/dismissal", `{"reason":"A stock phrase."}`)
+  _ = quiz.dismiss(quiz.case_of(names[3]))
   Customer {
     people: [class.instructor, class.screener, pat, pia, students[0]],
     leavers: [(spare, class.admin.new_request("DELETE", "{class.course}/people/{name}ida", ""))],
@@ -2264,20 +2209,18 @@ test "no sequence of requests breaks a rule" (seed: request_search.Seed) with sc
 // The search can't follow a new case's id, so it seldom takes one far. This leaves a case waiting
 // for each step: a notice, an addition, opening it, a reply, a ballot, an appeal and its ballot.
 fn set_up_hearings(name: Str) -> Customer {
-  class = new_class(name, `{"shortest_match":5,"panel_size":1}`)
-  students = List.filled_by(4, n => class.add("{name}student{n}", "student"))
+  names = List.filled_by(4, n => "{name}student{n}")
+  (yan, zed, xia) = ("{name}yan", "{name}zed", "{name}xia")
+  class = new_class(names + [yan, zed, xia], short_matches, name)
+  students = names.map(each => class.student(each))
   (pat, pia) = (class.add("{name}pat", "panelist"), class.add("{name}pia", "panelist"))
-  for n, student in students { _ = class.hand_in(student, "{on_light}. {n}. {on_roots}") }
-  (yan, zed) = (class.add("{name}yan", "student"), class.add("{name}zed", "student"))
-  for student in [yan, zed] { _ = class.hand_in(student, on_light) }
-  xia = class.add("{name}xia", "student")
-  _ = class.hand_in(xia, "{on_light}. Also. {on_roots}")
-  class.close()
-  expect class.scan().status() == 200 and class.notify(class.case_at(4), [0]).status() == 200
-  _ = yan.get("{class.course}/cases")
-  expect class.notify(class.case_at(6), [0]).status() == 200
+  essays = List.filled_by(4, n => (names[n], "{on_light}. {n}. {on_roots}"))
+  class.collect(essays + copies(on_light, [yan, zed]) + [(xia, "{on_light}. Also. {on_roots}")])
+  expect class.scan().status() == 200 and class.notify(class.case_of(yan), [0]).status() == 200
+  _ = class.student(yan).get("{class.course}/cases")
+  expect class.notify(class.case_of(xia), [0]).status() == 200
   for n, student in students {
-    case = class.case_at(n)
+    case = class.case_of(names[n])
     expect class.notify(case, [0]).status() == 200
     expect add_to(class.screener, case, [1]).status() == 200
     expect student.post("{case}/open", "").status() == 200
@@ -2287,7 +2230,7 @@ fn set_up_hearings(name: Str) -> Customer {
   }
 
   expect class.supply("Deep soil").status() == 204
-  others: List<TestClient> = [class.instructor, class.screener, pat, pia, yan]
+  others: List<TestClient> = [class.instructor, class.screener, pat, pia, class.student(yan)]
   Customer { people: others + students }
 }
 

@@ -5,14 +5,11 @@ import server/scenarios { Reply, TestClient, anonymous, as_user }
 
 // ## Sentences
 
+// These have 7, 8, 10, 12 and 13 words, and no two share a phrase.
 pub const on_light = "Leaves catch the light with green pigment"
-
 pub const on_roots = "Roots draw water up from the deep soil"
-
-pub const on_hairs = "Roots draw water from the soil through many tiny hairs."
-
+pub const on_seeds = "Seeds wait under the snow until the warm days come."
 pub const on_pigment = "Their pigment soaks up red and blue light and reflects the rest."
-
 pub const leaves_question = "Explain in your own words why the leaves of most plants are green."
 
 pub const template = "The aim was ___ and we used ___ to measure the ___ of the ___ in each ___ ."
@@ -58,32 +55,65 @@ pub fn enroll(admin: TestClient, course: Str, name: Str, role: Str) -> TestClien
 
 // ## A class and its assignment
 
-// A course with an instructor, a screener and one assignment. `course` and `assignment` are paths.
+// Unless a scene says otherwise, a match takes eight words, and a panel is one person.
+const usual_policy = `{"panel_size":1}`
+
+// With these, a match takes five.
+pub const short_matches = `{"shortest_match":5,"panel_size":1}`
+pub const short_matches_panel_of_three = `{"shortest_match":5}`
+
+// One assignment, and the people of its course. `course` and `assignment` are paths.
 pub data Class {
   admin: TestClient,
   course: Text,
   assignment: Text,
   instructor: TestClient,
   screener: TestClient,
+  students: Map<Text, TestClient>,
 }
 
-// Each person's name begins with `prefix`.
-pub fn new_class(prefix: Str = "", policy: Str = `{"shortest_match":5}`) -> Class {
+fn new_assignment(instructor: TestClient, course: Str, title: Str, policy: Str) -> Text {
+  body = `{"title":"TITLE","policy":POLICY}`.replace("TITLE", title).replace("POLICY", policy)
+  "{course}/assignments/{instructor.post("{course}/assignments", body).text_at("id")}"
+}
+
+// A new course with these students, which Ivy teaches and Sam screens. Those two names begin with
+// `prefix`.
+pub fn new_class(students: [Text] = [], policy: Str = usual_policy, prefix: Str = "") -> Class {
   admin = log_in("admin")
   course = new_course(admin, "{prefix} botany")
   instructor = enroll(admin, course, "{prefix}ivy", "instructor")
-  body =
-    `{"title":"TITLE","policy":POLICY}`.replace("TITLE", "{prefix} essay").replace("POLICY", policy)
-  id = instructor.post("{course}/assignments", body).text_at("id")
-  screener = enroll(admin, course, "{prefix}sam", "screener")
-  Class { admin, course, assignment: "{course}/assignments/{id}", instructor, screener }
+  Class {
+    admin,
+    course,
+    assignment: new_assignment(instructor, course, "{prefix} essay", policy),
+    instructor,
+    screener: enroll(admin, course, "{prefix}sam", "screener"),
+    students: Map.of(students, name => (name, enroll(admin, course, name, "student"))),
+  }
 }
 
 // The same course, with a new assignment.
-pub fn Class.another(self, policy: Str = `{"panel_size":1}`) -> Class {
-  body = `{"title":"More","policy":POLICY}`.replace("POLICY", policy)
-  created = @instructor.post("{@course}/assignments", body)
-  Class { ..self, assignment: "{@course}/assignments/{created.text_at("id")}" }
+pub fn Class.another(self, policy: Str = usual_policy, title: Str = "More") -> Class {
+  Class { ..self, assignment: new_assignment(@instructor, @course, title, policy) }
+}
+
+// Ivy teaches two courses, which have a screener each. Every student is in both.
+pub fn two_courses(students: [Text]) -> (Class, Class) {
+  first = new_class(students)
+  (admin, course) = (first.admin, new_course(first.admin, "Autumn"))
+  expect give_role(admin, course, "ivy", "instructor").status() == 200
+  for name in students {
+    expect give_role(admin, course, name, "student").status() == 200
+  }
+
+  second = Class { ..first, course, screener: enroll(admin, course, "sue", "screener") }.another()
+  (first, second)
+}
+
+// One of the students that the class was made with.
+pub fn Class.student(self, name: Str) -> TestClient {
+  @students.get(name) else panic("the class was made with no such student")
 }
 
 pub fn Class.add(self, name: Str, role: Str) -> TestClient { enroll(@admin, @course, name, role) }
@@ -130,93 +160,76 @@ pub fn Class.scan(self) -> Reply { @instructor.post("{@assignment}/scan", "") }
 
 // ## Setting a scene
 
-// Ann and Bo each hand in this text.
-pub fn both_hand_in(text: Text) -> List<(Text, Text)> { [("ann", text), ("bo", text)] }
-
-// Each student hands in their essay, in this order, and the work is scanned.
-pub fn scan_essays(
-  essays: [(Text, Text)],
-  teams: List<List<Text>> = [],
-  material: Text? = none,
-) -> (Class, List<TestClient>) {
-  class = new_class(policy: `{"shortest_match":8,"panel_size":1}`)
-  if material is some(text) { expect class.supply(text).status() == 204 }
-  students = essays.map(((name, _)) => class.add(name, "student"))
-  for at, (_, text) in essays { expect class.hand_in(students[at], text).status() == 201 }
-  expect class.set_teams(teams).status() == 204
-  class.close()
-  expect class.scan().status() == 200
-  (class, students)
+// Each essay is a student's name and their text. They're handed in, in this order, and the
+// assignment closes.
+pub fn Class.collect(self, essays: [(Text, Text)]) {
+  for (name, text) in essays { expect @hand_in(@student(name), text).status() == 201 }
+  @close()
 }
 
-// Scans an assignment in which these students each handed in the same sentence.
-pub fn scan_copies(names: [Text], teams: List<List<Text>> = []) -> (Class, List<TestClient>) {
-  scan_essays(names.map(name => (name, "{on_pigment}")), teams)
+// The same, and then it's scanned with this list of earlier assignments.
+pub fn Class.collect_and_scan(self, essays: [(Text, Text)], listed: [Class] = []) {
+  @collect(essays)
+  expect @set_list(listed).status() == 204 and @scan().status() == 200
 }
 
-// A closed assignment in which Ann and Bo handed in the same words.
-pub fn class_with_twins() -> Class {
-  class = new_class()
-  for name in ["ann", "bo"] { _ = class.hand_in(class.add(name, "student"), on_light) }
-  class.close()
+// A new class of these essays' students, who have handed them in.
+pub fn closed_class(essays: [(Text, Text)], policy: Str = usual_policy) -> Class {
+  class = new_class(essays.map(((name, _)) => name), policy)
+  class.collect(essays)
   class
 }
 
-// Ann, and then Bo, handed in work that shares two passages. The cases are paths.
-pub data Affair { class: Class, ann: TestClient, bo: TestClient, anns_case: Text, bos_case: Text }
-
-pub fn new_affair(policy: Str = `{"shortest_match":5}`) -> Affair {
-  class = new_class(policy: policy)
-  (ann, bo) = (class.add("ann.lee", "student"), class.add("bo.diaz", "student"))
-  _ = class.supply("Second part")
-  _ = class.hand_in(ann, "By Ann Lee. {on_light}. Privately, I like ferns. {on_roots}.")
-  _ = class.hand_in(bo, "LEAVES catch the light (second part) with green pigment; also: {on_roots}")
-  class.close()
+// The same, and then it's scanned with any teams and material.
+pub fn scanned_class(
+  essays: [(Text, Text)],
+  policy: Str = usual_policy,
+  teams: List<List<Text>> = [],
+  material: Text? = none,
+) -> Class {
+  class = new_class(essays.map(((name, _)) => name), policy)
+  if material is some(text) { expect class.supply(text).status() == 204 }
+  if not teams.is_empty() { expect class.set_teams(teams).status() == 204 }
+  class.collect(essays)
   expect class.scan().status() == 200
-  Affair { class, ann, bo, anns_case: class.case_at(0), bos_case: class.case_at(1) }
+  class
 }
 
-// Each case has three passages, of 12, 13 and 10 words.
-pub fn affair_of_three(panel_size: Int = 1) -> Affair {
-  class = new_class(policy: json.object().put("panel_size", panel_size).finish())
-  (ann, bo) = (class.add("ann", "student"), class.add("bo", "student"))
-  _ = class.hand_in(ann, "{on_pigment} One. {leaves_question} Two. {on_hairs}")
-  _ = class.hand_in(bo, "{on_pigment} Three. {leaves_question} Four. {on_hairs}")
-  class.close()
-  expect class.scan().status() == 200
-  Affair { class, ann, bo, anns_case: class.case_at(0), bos_case: class.case_at(1) }
+// An essay for each of these students, all with this text.
+pub fn copies(text: Text, names: [Text] = ["ann", "bo"]) -> List<(Text, Text)> {
+  names.map(name => (name, text))
 }
 
-// Ivy teaches Spring and Autumn, which have a screener each. Every student is in both.
-pub data School { spring: Class, autumn: Class, students: Map<Text, TestClient> }
+// A scanned class of two, of whom Ann handed in first. The cases are paths.
+pub data Pair { class: Class, ann: TestClient, bo: TestClient, anns_case: Text, bos_case: Text }
 
-pub fn new_school(names: [Text]) -> School {
-  spring = new_class(policy: `{"panel_size":1}`)
-  (admin, course) = (spring.admin, new_course(spring.admin, "Autumn"))
-  expect give_role(admin, course, "ivy", "instructor").status() == 200
-  autumn = Class { ..spring, course, screener: enroll(admin, course, "sue", "screener") }.another()
-  students = Map.of(names, name => (name, spring.add(name, "student")))
-  for name in names {
-    expect give_role(admin, course, name, "student").status() == 200
+pub fn Class.pair(self) -> Pair {
+  [ann, bo] = @students.keys() else panic("a pair is two students")
+  Pair {
+    class: self,
+    ann: @student(ann),
+    bo: @student(bo),
+    anns_case: @case_of(ann),
+    bos_case: @case_of(bo),
   }
-
-  School { spring, autumn, students }
 }
 
-pub fn School.student(self, name: Str) -> TestClient {
-  @students.get(name) else panic("the school has no such student")
+// The passages have 7 and 8 words. The students' accounts are ann.lee and bo.diaz.
+pub fn pair_with_two_passages(policy: Str = short_matches_panel_of_three) -> Pair {
+  essays: List<(Text, Text)> = [
+    ("ann.lee", "By Ann Lee. {on_light}. Privately, I like ferns. {on_roots}."),
+    ("bo.diaz", "LEAVES catch the light (second part) with green pigment; also: {on_roots}"),
+  ]
+  scanned_class(essays, policy, material: "Second part").pair()
 }
 
-// Each student hands in their essay, in this order, and the assignment closes.
-pub fn School.collect(self, class: Class, essays: [(Text, Text)]) {
-  for (name, text) in essays { expect class.hand_in(@student(name), text).status() == 201 }
-  class.close()
-}
-
-// The same, and then it's scanned with this list.
-pub fn School.scan(self, class: Class, essays: [(Text, Text)], listed: [Class] = []) {
-  @collect(class, essays)
-  expect class.set_list(listed).status() == 204 and class.scan().status() == 200
+// The passages have 12, 13 and 10 words.
+pub fn pair_with_three_passages(policy: Str = usual_policy) -> Pair {
+  essays: List<(Text, Text)> = [
+    ("ann", "{on_pigment} One. {leaves_question} Two. {on_seeds}"),
+    ("bo", "{on_pigment} Three. {leaves_question} Four. {on_seeds}"),
+  ]
+  scanned_class(essays, policy).pair()
 }
 
 // ## A case's steps
@@ -229,6 +242,10 @@ pub fn Class.notify(
 ) -> Reply {
   body = json.object().put("passages", passages).put("message", message).finish()
   @screener.post("{case}/notice", body)
+}
+
+pub fn Class.dismiss(self, case: Str, reason: Str = "A stock phrase.") -> Reply {
+  @screener.post("{case}/dismissal", json.object().put("reason", reason).finish())
 }
 
 pub fn add_to(screener: TestClient, case: Str, passages: List<Int>) -> Reply {
@@ -288,7 +305,7 @@ pub data ListedCase is Json { id: Text, student: Text, stage: Text, shared_words
 pub fn Class.listed_groups(self) -> List<List<ListedCase>> {
   found = @groups()
   List.filled_by(found.int_at("groups.size"), at => {
-    json.decode<List<ListedCase>>(found.json_at("groups.{at}.cases"))
+    json.decode<List<ListedCase>>(found.json_at("groups.{at}.cases")) catch e { panic("{e}") }
   })
 }
 
@@ -299,10 +316,7 @@ pub fn Class.group_lines(self) -> List<Text> {
   })
 }
 
-pub fn Class.case_at(self, position: Int) -> Text {
-  "{@course}/cases/{@groups().text_at("groups.0.cases.{position}.id")}"
-}
-
+// The path of this student's case.
 pub fn Class.case_of(self, name: Str) -> Text {
   listed = @listed_groups().flat_map(group => group).filter(case => case.student == name)
   "{@course}/cases/{listed[0].id}"
@@ -311,12 +325,9 @@ pub fn Class.case_of(self, name: Str) -> Text {
 // Each of a student's passages as its `words`, its `found_in` and its sources.
 pub fn Class.tallies(self, name: Str) -> List<(Int, Int, List<Text>)> {
   seen = @screener.get(@case_of(name))
-  List.filled_by(seen.int_at("passages.size"), id => {
-    sources = List.filled_by(seen.int_at("passages.{id}.sources.size"), at => {
-      seen.text_at("passages.{id}.sources.{at}.student")
-    })
-
-    (seen.int_at("passages.{id}.words"), seen.int_at("passages.{id}.found_in"), sources)
+  sources = sources_in(seen)
+  List.filled_by(sources.size, id => {
+    (seen.int_at("passages.{id}.words"), seen.int_at("passages.{id}.found_in"), sources[id])
   })
 }
 
