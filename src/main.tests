@@ -1,5 +1,4 @@
 // These tests run the real server on a simulated network, disk and clock.
-import codec
 import json { Json }
 import random
 import tasks
@@ -8,377 +7,18 @@ import server/request_search
 import server/scenarios {
   Reply, TestClient, anonymous, as_user, count_writes_containing, day, kill, start, wait,
 }
-import server/two_worlds
 import ./plain_cases { PlainClass }
 import ./plain_hearing { PlainHearing, Step }
 import ./scenes/helpers {
   Class, Pair, add_to, anns_line, appeal_against, around_question, bos_line, closed_class, copies,
-  deny, enroll, filled_in, give_role, leaves_question, list_of, log_in, naming_message, new_class,
-  new_course, on_light, on_pigment, on_roots, on_seeds, pair_with_three_passages,
-  pair_with_two_passages, passages_in, refusal_in, ruling_line, scanned_class, short_matches,
-  short_matches_panel_of_three, sign_up, sources_in, template, two_courses, vote,
+  deny, filled_in, give_role, leaves_question, list_of, log_in, naming_message, new_class, on_light,
+  on_pigment, on_roots, on_seeds, pair_with_three_passages, pair_with_two_passages, passages_in,
+  refusal_in, ruling_line, scanned_class, short_matches, short_matches_panel_of_three, sources_in,
+  template, two_courses, vote,
 }
 
-fn with_server(scene: fn()) {
+pub fn with_server(scene: fn()) {
   scenarios.run(main, settings: ["ADMIN_NAME=admin", "ADMIN_PASSWORD=admin long secret"], scene)
-}
-
-// ## Courses
-
-test "only an administrator creates a course" with scenarios {
-  with_server(() => {
-    expect log_in("admin").post("/courses", `{"title":"Botany"}`).text_at("title") == "Botany"
-    expect sign_up("ann").post("/courses", `{"title":"Botany"}`).status() == 403
-    expect anonymous().post("/courses", `{"title":"Botany"}`).status() == 401
-  })
-}
-
-test "people list their own courses, and an administrator lists them all" with scenarios {
-  with_server(() => {
-    admin = log_in("admin")
-    (botany, _) = (new_course(admin, "Botany"), new_course(admin, "Zoology"))
-    listed = enroll(admin, botany, "ann", "student").get("/courses")
-    expect listed.int_at("items.size") == 1 and listed.text_at("items.0.role") == "student"
-
-    first = admin.get("/courses?limit=1")
-    expect first.text_at("items.0.title") == "Botany"
-    expect admin.get("/courses?from={first.text_at("next")}").text_at("items.0.title") == "Zoology"
-  })
-}
-
-test "someone who has left can come back, but not in another role" with scenarios {
-  with_server(() => {
-    admin = log_in("admin")
-    course = new_course(admin, "Botany")
-    sam = enroll(admin, course, "sam", "screener")
-    expect admin.delete("{course}/people/Sam").status() == 204
-    expect sam.get("/courses").int_at("items.size") == 0
-    expect admin.get("{course}/people").json_at("items.0")
-      == `{"name":"sam","role":"screener","is_active":false}`
-
-    expect give_role(admin, course, "sam", "panelist").text_at("error") == "has_another_role"
-    expect give_role(admin, course, "sam", "screener").status() == 200
-    expect sam.get("/courses").int_at("items.size") == 1
-    expect give_role(admin, course, "nobody", "student").status() == 404
-    expect give_role(admin, "/courses/missing", "sam", "student").status() == 404
-  })
-}
-
-test "removing Weiß doesn't remove Weiss" with scenarios {
-  with_server(() => {
-    class = new_class()
-    (weiss, _) = (class.add("weiss", "student"), sign_up("weiß"))
-    expect class.admin.delete("{class.course}/people/wei%C3%9F").status() == 404
-    expect class.hand_in(weiss, on_light).status() == 201
-  })
-}
-
-test "nobody can sign up by an email address, which could never be enrolled" with scenarios {
-  with_server(() => {
-    refused = anonymous().post("/join", `{"name":"ann@example.com","password":"ann long secret"}`)
-    expect refused.status() == 400 and refused.text_at("error") == "name_is_address"
-  })
-}
-
-// Names that one way of comparing takes for the same, and another doesn't.
-const close_names: List<Text> = [
-  "weiss",
-  "WEISS",
-  "weiß",
-  "wei\u{17f}s",
-  "jos\u{e9}",
-  "jose\u{301}",
-  "jose",
-  "fin",
-  "\u{fb01}n",
-  "kim",
-  "\u{212a}im",
-  "\u{ff4b}im",
-  "ipek",
-  "İpek",
-  "i\u{307}pek",
-  "σας",
-  "σασ",
-  "coco",
-  "\u{441}\u{43e}\u{441}\u{43e}",
-  "a b",
-  "a%20b",
-  "@ann",
-  "ann@",
-  "ann@example.com",
-]
-
-test "whoever can sign up can be enrolled, and their name means them on every route"
-    with scenarios {
-  with_server(() => {
-    class = new_class()
-    _ = class.add("mate", "student")
-    var joined = 0
-    for name in close_names {
-      login = json.object().put("name", name).put("password", "a long secret").finish()
-      signed_up = anonymous().post("/join", login)
-      if signed_up.status() is 400 | 409 { continue }
-      joined += 1
-
-      (student, in_path) = (as_user("student{joined}").with_login(signed_up), name.percent_encode())
-      expect give_role(class.admin, class.course, in_path, "student").status() == 200
-      expect class.hand_in(student, "By {name}").status() == 201
-      expect class.screener.get("{class.assignment}/submissions/{in_path}").text_at("text")
-        == "By {name}"
-      expect class.set_teams([[name, "mate"]]).status() == 204
-      expect class.screener.get("{class.assignment}/teams").text_at("teams.0.0")
-        == signed_up.text_at("name")
-      expect class.admin.delete("{class.course}/people/{in_path}").status() == 204
-      expect class.hand_in(student, "More").status() == 403
-    }
-
-    expect joined == 19
-  })
-}
-
-// ## Assignments
-
-test "an instructor sets an assignment, which only their course sees" with scenarios {
-  with_server(() => {
-    class = new_class(policy: `{"reply_days":7}`)
-    (ann, path) = (class.add("ann", "student"), "{class.course}/assignments")
-    expect ann.get(path).json_at("items.0.policy")
-      == `{"shortest_match":8,"reply_days":7,"appeal_days":14,"panel_size":3}`
-    expect ann.post(path, `{"title":"Mine"}`).status() == 403
-    expect sign_up("bo").get(path).status() == 404 and class.admin.get(path).status() == 404
-    for policy in [`{"panel_size":2}`, `{"reply_days":0}`, `{"shortest_match":4}`] {
-      expect class.instructor.post(path, `{"title":"T","policy":P}`.replace("P", policy)).status()
-        == 400
-    }
-  })
-}
-
-test "an assignment takes up to 200 materials of up to 10,000 words" with scenarios {
-  with_server(() => {
-    class = new_class()
-    expect class.supply("...").status() == 400 and class.supply("a ".repeat(10_001)).status() == 400
-    expect class.supply("a ".repeat(10_000)).status() == 204
-    for _ in 1..200 { expect class.supply("Why?").status() == 204 }
-    expect class.supply("Why?").text_at("error") == "full"
-    expect class.screener.get("{class.assignment}/materials").text_at("items.1.text") == "Why?"
-  })
-}
-
-test "a team is made of students, and nobody is in two" with scenarios {
-  with_server(() => {
-    class = new_class()
-    ann = class.add("ann", "student")
-    for name in ["bo", "cy"] { _ = class.add(name, "student") }
-    expect class.set_teams([["ann", "sam"]]).text_at("error") == "not_a_student"
-    expect class.set_teams([["ann", "nobody"]]).text_at("error") == "not_a_student"
-    expect class.set_teams([["ann", "bo"], ["Bo", "cy"]]).text_at("error") == "listed_twice"
-    expect class.set_teams([["ANN", "bo"]]).status() == 204
-    expect class.screener.get("{class.assignment}/teams").json_at("teams") == `[["ann","bo"]]`
-    expect ann.get("{class.assignment}/teams").status() == 403
-  })
-}
-
-// ## Submissions
-
-test "a student hands in once, until the assignment closes" with scenarios {
-  with_server(() => {
-    class = new_class()
-    (ann, bo) = (class.add("ann", "student"), class.add("bo", "student"))
-    expect class.hand_in(ann, "Leaves are green.").status() == 201
-    expect class.hand_in(ann, "Leaves are red.").text_at("error") == "already_handed_in"
-    expect class.hand_in(class.screener, "Leaves are blue.").status() == 403
-    class.close()
-    expect class.hand_in(bo, "Leaves are late.").text_at("error") == "closed"
-
-    for reader in [ann, class.instructor, class.screener] {
-      expect reader.get("{class.assignment}/submissions/ann").text_at("text") == "Leaves are green."
-    }
-
-    for other in [bo, class.add("pat", "panelist")] {
-      expect other.get("{class.assignment}/submissions/ann").status() == 404
-      expect other.get("{class.assignment}/submissions").status() == 403
-    }
-  })
-}
-
-test "students who hand in at the same time each get one submission" with scenarios {
-  with_server(() => {
-    class = new_class()
-    students = ["ann", "bo"].map(name => class.add(name, "student"))
-    statuses = simulate(only: [], () => {
-      tasks.map_index(4, i => class.hand_in(students[i % 2], "Leaves are green.").status())
-    })
-
-    expect statuses.sorted() == [201, 201, 409, 409]
-    expect class.screener.get("{class.assignment}/submissions").int_at("items.size") == 2
-  })
-}
-
-test "another student can't tell that Ann has handed in" with scenarios {
-  set_time_limit(5m)
-  two_worlds.run(with_server, worlds => {
-    class = new_class()
-    (ann, bo) = (class.add("ann", "student"), class.add("bo", "student"))
-    _ = worlds.secretly(
-      owner: ann,
-      outsiders: [bo, anonymous()],
-      () => class.hand_in(ann, "Leaves"),
-    )
-    _ = bo.put("{class.assignment}/teams", `{"teams":[["ann","bo"]]}`)
-    worlds.also_get(["{class.assignment}/submissions/ann"])
-  })
-}
-
-// ## Scans
-
-test "a scan discounts material and teamwork, and groups the rest" with scenarios {
-  with_server(() => {
-    (question, teamwork) = ("Say how a plant feeds itself", "We grew our beans in two jars")
-    essays: List<(Text, Text)> = [
-      ("ann", "{question}. {on_light}."),
-      ("bo", "{question}? {teamwork}."),
-      ("cy", "{teamwork}!"),
-      ("di", "{on_roots}, and {on_light}"),
-      ("ed", on_roots),
-      ("flo", "one two three four five"),
-      ("gus", "One, two, three, four, five."),
-    ]
-    class = new_class(essays.map(((name, _)) => name), short_matches)
-    expect class.scan().text_at("error") == "not_closed"
-    class.collect(essays)
-    expect class.supply(question).status() == 204
-      and class.set_teams([["bo", "cy"]]).status() == 204
-    expect class.scan().body == `{"cases":5,"groups":2}`
-
-    found = class.groups()
-    names = ["0.cases.0", "0.cases.1", "0.cases.2", "1.cases.0", "1.cases.1"].map(
-      at => found.text_at("groups.{at}.student")
-    )
-    expect names == ["ann", "di", "ed", "flo", "gus"]
-    expect found.int_at("groups.0.cases.0.shared_words") == 7
-    expect found.int_at("groups.0.cases.0.total_words") == 13
-    expect class.instructor.get("{class.assignment}/groups").status() == 403
-
-    class.close()
-    expect class.scan().text_at("error") == "scanned"
-    expect class.set_teams([]).text_at("error") == "splits_team"
-  })
-}
-
-test "a question is supplied, though pasting it changed how its characters are encoded"
-    with scenarios {
-  with_server(() => {
-    (question, pasted) = each(
-      ("なぜでどうぞ", "なせ\u{3099}て\u{3099}と\u{3099}うそ\u{3099}"),
-      ("请用自己的文字说明光合作用", "请\u{2f64}\u{2f83}\u{2f30}的\u{2f42}字说明光合作\u{2f64}"),
-      ("How do CO₂ and H₂O make sugar?", "How do CO2 and H2O make sugar?"),
-    )
-    class = closed_class(copies("{pasted} I can't say."), short_matches)
-    expect class.supply(question).status() == 204
-    expect class.scan().int_at("cases") == 0
-  })
-}
-
-fn disguised(text: Str) -> Text { text.replace("e", "\u{435}").replace("o", "\u{3bf}") }
-
-test "look-alike letters don't hide copying, and are quoted as they were typed" with scenarios {
-  with_server(() => {
-    class = scanned_class([("ann", on_pigment), ("bo", disguised(on_pigment))])
-    expect class.group_lines() == ["ann screening 12, bo screening 12"]
-    expect class.tallies("ann") == [(12, 2, ["bo"])] and class.tallies("bo") == [(12, 2, ["ann"])]
-    quoted = class.screener.get(class.case_of("bo")).text_at("passages.0.text")
-    expect "{quoted}." == disguised(on_pigment)
-  })
-}
-
-test "a question is supplied, though it's pasted with look-alike letters" with scenarios {
-  with_server(() => {
-    class = closed_class(copies(disguised(on_pigment)))
-    expect class.supply(on_pigment).status() == 204
-    expect class.scan().int_at("cases") == 0
-  })
-}
-
-const in_capitals =
-  "BİTKİLERİN IŞIK ENERJİSİNİ NASIL KULLANDIĞINI KENDİ CÜMLELERİNİZLE KISACA AÇIKLAYINIZ."
-
-const in_ordinary_case =
-  "Bitkilerin ışık enerjisini nasıl kullandığını kendi cümlelerinizle kısaca açıklayınız."
-
-test "a Turkish question is supplied, whoever writes it in capitals" with scenarios {
-  with_server(() => {
-    capitals = in_capitals.replace("İ", each("İ", "I\u{307}"))
-    (material, essay) = each((capitals, in_ordinary_case), (in_ordinary_case, capitals))
-    class = scanned_class(copies(essay), material: material)
-    expect class.group_lines().is_empty()
-  })
-}
-
-test "Turkish capitals don't hide copying, and are quoted as they were typed" with scenarios {
-  with_server(() => {
-    capitals = in_capitals.replace("İ", each("İ", "I\u{307}"))
-    essays: List<(Text, Text)> = [("ann", in_ordinary_case), ("bo", capitals)]
-    class = scanned_class(essays)
-    expect class.group_lines() == ["ann screening 9, bo screening 9"]
-    for (name, text) in essays {
-      expect "{class.screener.get(class.case_of(name)).text_at("passages.0.text")}." == text
-    }
-  })
-}
-
-test "a template's words are supplied, between blanks of three underscores" with scenarios {
-  with_server(() => {
-    class = scanned_class(copies(filled_in), material: template)
-    expect class.group_lines().is_empty()
-  })
-}
-
-test "a passage that begins in a template counts only the students' words" with scenarios {
-  with_server(() => {
-    answer = "{filled_in} {on_pigment}"
-    class = scanned_class(copies(answer), material: template)
-    for (name, other) in [("ann", "bo"), ("bo", "ann")] {
-      expect class.tallies(name) == [(17, 2, [other])]
-      seen = class.screener.get(class.case_of(name))
-      expect "The aim was {seen.text_at("passages.0.text")}." == answer
-      expect seen.json_at("passages.0.supplied")
-        == `["and we used","to measure the","of the","in each"]`
-    }
-  })
-}
-
-test "two underscores aren't a blank" with scenarios {
-  with_server(() => {
-    class = scanned_class(copies(filled_in), material: template.replace("___", "__"))
-    expect class.group_lines() == ["ann screening 18, bo screening 18"]
-  })
-}
-
-test "a team that's accepted during a scan is never missed" with scenarios {
-  with_server(() => {
-    class = closed_class(copies(on_light), short_matches)
-    (first, second, team) = simulate(only: [], () => {
-      tasks.all(() => class.scan(), () => class.scan(), () => class.set_teams([["ann", "bo"]]))
-    })
-
-    expect team.status() == 204 and first.status() + second.status() == 200 + 409
-    scanned = if first.status() == 200 { first } else { second }
-    if scanned.int_at("cases") == 0 {
-      expect class.group_lines().is_empty()
-    } else {
-      expect class.group_lines() == ["ann void 0", "bo void 0"]
-    }
-  })
-}
-
-test "whatever fails during a scan, trying again leaves each student one case" with scenarios {
-  with_server(() => {
-    class = closed_class(copies(on_light), short_matches)
-    first = simulate(() => class.scan())
-    second = class.scan()
-    if first.end is :status(200) { expect second.status() == 409 }
-    expect class.groups().int_at("groups.0.cases.size") == 2
-  })
 }
 
 // ## Screening
@@ -764,87 +404,6 @@ test "wherever late material comes among the steps, a case agrees with a plain v
       expect pair.accepts(step, panel) == plain.allows(step)
       if plain.allows(step) { plain.apply(step) }
       pair.expect_same_as(plain, panel[0])
-    }
-  })
-}
-
-// ## Anonymity
-
-// `two_worlds` tries every id in every input, which is too slow for a scene that has cases. So
-// these compare what's sent themselves.
-
-// What Bo is sent when he reads all that he can, and tries to read or act on Ann's case.
-fn Pair.sent_to_bo(self) -> List<(Int, Text)> {
-  (course, assignment) = (@class.course, @class.assignment)
-  queries: List<Text> = [
-    "", "limit=1", "stage=notified", "stage=hearing", "stage=ruled", "stage=appeal", "stage=final",
-  ]
-  paths: List<Text> = [
-    @bos_case,
-    @anns_case,
-    "{assignment}/submissions/ann.lee",
-    "{assignment}/groups",
-  ]
-  attempts: List<Reply> = [
-    @bo.post("{@anns_case}/open", ""),
-    deny(@bo, @anns_case, [0]),
-    vote(@bo, @anns_case, [0], []),
-    appeal_against(@bo, @anns_case, [0]),
-    appeal_against(@bo, @bos_case, [0]),
-  ]
-
-  reads = (paths + queries.map(query => "{course}/cases?{query}")).map(path => @bo.get(path))
-  (reads + attempts).map(reply => (reply.status(), reply.body))
-}
-
-fn without_ids_or_times(body: Str) -> Text {
-  body.split('"')
-    .filter(
-      part => not (part.size == 32 and codec.from_hex(part) is not none)
-        and not part.starts_with("2027-")
-    )
-    .join("'")
-}
-
-// In a course of their own, `other` hands in `text` and then Bo's case reaches a hearing.
-fn sent_about(bo: TestClient, other: Text, text: Text) -> List<(Int, Text)> {
-  var class = new_class([other], short_matches_panel_of_three, "{other}.")
-  expect give_role(class.admin, class.course, "bo", "student").status() == 200
-  class.students["bo"] = bo
-  class.collect_and_scan([(other, text), ("bo", "I think that {on_light}.")])
-  pair = class.pair()
-  class.bring_to_hearing(bo, pair.bos_case, [0])
-  pair.sent_to_bo().map(((status, body)) => (status, without_ids_or_times(body)))
-}
-
-test "a student can't tell who shares their passage, or what else that student wrote"
-    with scenarios {
-  with_server(() => {
-    bo = sign_up("bo")
-    about_ann = sent_about(bo, "ann.lee", "{on_light}. I like ferns.")
-    expect about_ann[0].1.contains(on_light) and about_ann[0].1.contains("Student 1")
-    expect about_ann == sent_about(bo, "zed", "Moss is best, but: {on_light.lower_ascii()}")
-  })
-}
-
-test "nothing that a student is sent changes as another's case goes on" with scenarios {
-  with_server(() => {
-    pair = pair_with_two_passages(short_matches)
-    Pair { class, ann, bo, anns_case, bos_case } = pair
-    (pat, pia) = (class.add("pat", "panelist"), class.add("pia", "panelist"))
-    class.bring_to_hearing(bo, bos_case, [0])
-    at_first = pair.sent_to_bo()
-    for step in 0..6 {
-      taken = match step {
-        0 => class.notify(anns_case, [0])
-        1 => ann.post("{anns_case}/open", "")
-        2 => deny(ann, anns_case, [0])
-        3 => vote(pat, anns_case, [0], [])
-        4 => appeal_against(ann, anns_case, [0])
-        else => vote(pia, anns_case, [], [0])
-      }
-
-      expect taken.status() == 200 and pair.sent_to_bo() == at_first
     }
   })
 }
