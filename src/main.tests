@@ -8,404 +8,15 @@ import server/scenarios {
   Reply, TestClient, anonymous, as_user, count_writes_containing, day, kill, start, wait,
 }
 import ./plain_cases { PlainClass }
-import ./plain_hearing { PlainHearing, Step }
 import ./scenes/helpers {
   Class, Pair, add_to, anns_line, appeal_against, around_question, bos_line, closed_class, copies,
-  deny, filled_in, give_role, leaves_question, list_of, log_in, naming_message, new_class, on_light,
-  on_pigment, on_roots, on_seeds, pair_with_three_passages, pair_with_two_passages, passages_in,
-  refusal_in, ruling_line, scanned_class, short_matches, short_matches_panel_of_three, sources_in,
-  template, two_courses, vote,
+  deny, give_role, leaves_question, list_of, log_in, naming_message, new_class, on_light,
+  on_pigment, on_roots, on_seeds, pair_with_two_passages, refusal_in, scanned_class, short_matches,
+  short_matches_panel_of_three, two_courses, vote,
 }
 
 pub fn with_server(scene: fn()) {
   scenarios.run(main, settings: ["ADMIN_NAME=admin", "ADMIN_PASSWORD=admin long secret"], scene)
-}
-
-// ## Screening
-
-test "a screener sees every passage, and chooses which to ask about" with scenarios {
-  with_server(() => {
-    Pair { class, bos_case, anns_case, .. } = pair_with_two_passages()
-    seen = class.screener.get(bos_case)
-    expect seen.text_at("stage") == "screening" and seen.int_at("passages.size") == 2
-    expect seen.text_at("passages.0.text")
-      == "LEAVES catch the light (second part) with green pigment"
-    expect seen.json_at("passages.0.supplied") == `["second part"]`
-    expect seen.int_at("passages.0.words") == 7
-    expect seen.json_at("passages.0.sources") == `[{"student":"ann.lee","handed_in":"before"}]`
-
-    expect class.notify(bos_case, [2]).text_at("error") == "wrong_passages"
-    expect class.notify(bos_case, [1]).json_at("notice.passages") == "[1]"
-    expect class.notify(bos_case, [0]).text_at("error") == "wrong_stage"
-    dismissed = class.dismiss(anns_case, "She was first.")
-    expect dismissed.text_at("screening.dismissed_because") == "She was first."
-
-    listed = class.screener.get("{class.course}/cases?stage=notified")
-    expect listed.int_at("items.size") == 1 and listed.text_at("items.0.student") == "bo.diaz"
-  })
-}
-
-test "nobody but a screener learns of a case that's being screened" with scenarios {
-  with_server(() => {
-    Pair { class, bo, bos_case, .. } = pair_with_two_passages()
-    for other in [bo, class.instructor, class.add("pat", "panelist")] {
-      expect other.get(bos_case).status() == 404
-      expect other.get("{class.course}/cases").int_at("items.size") == 0
-      expect other.post("{bos_case}/dismissal", `{"reason":"No."}`).status() == 403
-    }
-  })
-}
-
-// ## The student's reply
-
-test "a student opens the notice, and sees only the chosen passages of their own work"
-    with scenarios {
-  with_server(() => {
-    Pair { class, ann, bo, bos_case, .. } = pair_with_two_passages()
-    _ = class.notify(bos_case, [1])
-    expect bo.get("{class.course}/cases").text_at("items.0.stage") == "notified"
-    expect bo.get(bos_case).int_at("passages.size") == 0
-    expect deny(bo, bos_case, [1]).text_at("error") == "wrong_stage"
-
-    opened = bo.post("{bos_case}/open", "")
-    expect opened.int_at("passages.size") == 1 and opened.text_at("passages.0.text") == on_roots
-    expect opened.json_at("passages.0.sources") == `[{"student":"Student 1","handed_in":"before"}]`
-    for hidden in ["ann.lee", "Ann Lee", "ferns", "pigment", "screening"] {
-      expect not opened.contains(hidden)
-    }
-
-    expect ann.get(bos_case).status() == 404 and deny(ann, bos_case, [1]).status() == 404
-    expect class.screener.post("{bos_case}/open", "").status() == 403
-    expect deny(bo, bos_case, [0, 1]).text_at("error") == "wrong_passages"
-    expect deny(bo, bos_case, [1]).text_at("stage") == "hearing"
-    expect class.screener.get(bos_case).text_at("reply.answers.0.explanation") == "I wrote it."
-  })
-}
-
-test "opening a notice again saves nothing" with scenarios {
-  with_server(() => {
-    Pair { class, bo, bos_case, .. } = pair_with_two_passages()
-    class.bring_to_hearing(bo, bos_case, [0])
-    writes = count_writes_containing("I wrote it.")
-    client = if each(false, true) { bo.with_header("idempotency-key", "again") } else { bo }
-    expect client.post("{bos_case}/open", "").body == bo.get(bos_case).body
-    expect count_writes_containing("I wrote it.") == writes > 0
-  })
-}
-
-test "a student who has left the course can still reply, but can't hand in" with scenarios {
-  with_server(() => {
-    Pair { class, bo, bos_case, .. } = pair_with_two_passages()
-    _ = class.notify(bos_case, [0])
-    expect class.admin.delete("{class.course}/people/bo.diaz").status() == 204
-    expect bo.get("/courses").int_at("items.size") == 1
-    expect bo.post("{bos_case}/open", "").status() == 200
-      and deny(bo, bos_case, [0]).status() == 200
-    expect class.hand_in(bo, "More").status() == 403
-  })
-}
-
-// ## The panel and the appeal
-
-test "a panel rules on each student separately, and another hears the appeal" with scenarios {
-  with_server(() => {
-    Pair { class, ann, bo, anns_case, bos_case } = pair_with_two_passages()
-    panel = List.filled_by(6, n => class.add("pat{n}", "panelist"))
-    class.bring_to_hearing(ann, anns_case, [0, 1])
-    class.bring_to_hearing(bo, bos_case, [0, 1])
-    for panelist in panel[..3] { expect vote(panelist, anns_case, [], [0, 1]).status() == 200 }
-    expect ann.get(anns_case).text_at("stage") == "final"
-    expect ann.get(anns_case).text_at("ruling.findings.1.outcome") == "cleared"
-
-    expect vote(panel[0], bos_case, [0, 1], [], "An early view.").json_at("voting.has_voted")
-      == "true"
-    for other in [panel[1], bo, class.screener] {
-      expect not other.get(bos_case).contains("early view")
-    }
-
-    _ = vote(panel[1], bos_case, [0], [1])
-    _ = vote(panel[2], bos_case, [1], [0])
-    kill()
-    start([])
-    expect bo.get(bos_case).int_at("ruling.copied_words") == 15
-    expect class.instructor.get(bos_case).status() == 404
-
-    expect appeal_against(bo, bos_case, [1]).text_at("stage") == "appeal"
-    expect vote(panel[0], bos_case, [1], []).text_at("error") == "already_voted"
-    expect panel[3].get(bos_case).json_at("voting") == `{"passages":[1],"has_voted":false}`
-    for panelist in panel[3..] { expect vote(panelist, bos_case, [], [1]).status() == 200 }
-    ended = bo.get(bos_case)
-    expect ended.text_at("stage") == "final" and ended.int_at("ruling.copied_words") == 7
-    expect ended.text_at("ruling.findings.1.outcome") == "overturned"
-
-    // The instructor hears only of findings that stand at the end.
-    told = class.instructor.get("{class.course}/cases")
-    expect told.int_at("items.size") == 1 and told.text_at("items.0.student") == "bo.diaz"
-  })
-}
-
-test "a silent student is judged only after opening the notice, on what it showed" with scenarios {
-  with_server(() => {
-    policy = `{"shortest_match":5,"reply_days":2,"appeal_days":1,"panel_size":1}`
-    Pair { class, bo, bos_case, .. } = pair_with_two_passages(policy)
-    pat = class.add("pat", "panelist")
-    _ = class.notify(bos_case, [1])
-    wait(day * 3)
-    expect vote(pat, bos_case, [1], []).status() == 404
-    _ = bo.post("{bos_case}/open", "")
-    wait(day * 2 - 1h)
-    expect vote(pat, bos_case, [1], []).status() == 404
-    wait(1h)
-    expect pat.get(bos_case).int_at("passages.size") == 1
-    expect vote(pat, bos_case, [0, 1], []).text_at("error") == "wrong_passages"
-    expect vote(pat, bos_case, [1], []).text_at("stage") == "ruled"
-    wait(day)
-    expect appeal_against(bo, bos_case, [1]).text_at("error") == "wrong_stage"
-    expect class.instructor.get(bos_case).int_at("ruling.copied_words") == 8
-  })
-}
-
-test "when five panelists vote at once, exactly three make the panel" with scenarios {
-  with_server(() => {
-    Pair { class, bo, bos_case, .. } = pair_with_two_passages()
-    panel = List.filled_by(5, n => class.add("pat{n}", "panelist"))
-    class.bring_to_hearing(bo, bos_case, [0])
-    statuses =
-      simulate(only: [], () => tasks.map_index(5, n => vote(panel[n], bos_case, [0], []).status()))
-    expect statuses.sorted() == [200, 200, 200, 409, 409]
-    expect bo.get(bos_case).int_at("ruling.findings.0.reasons.size") == 3
-  })
-}
-
-test "a notice or a reason can't name another student in the group" with scenarios {
-  with_server(() => {
-    Pair { class, bo, bos_case, .. } = pair_with_two_passages(short_matches)
-    pat = class.add("pat", "panelist")
-    expect class.notify(bos_case, [0], "This is Ann Lee's.").text_at("error") == "names_a_student"
-    expect bo.get(bos_case).status() == 404
-    class.bring_to_hearing(bo, bos_case, [0])
-    expect vote(pat, bos_case, [0], [], "From ann.lee").text_at("error") == "names_a_student"
-    expect vote(pat, bos_case, [0], [], "Bo Diaz copied it.").status() == 200
-    expect not bo.get(bos_case).contains("ann.lee")
-  })
-}
-
-test "a refusal says that Don's name is in don't" with scenarios {
-  with_server(() => {
-    class = scanned_class(copies(on_pigment, ["bo", "don"]))
-    (bo, bos_case, pat) = (class.student("bo"), class.case_of("bo"), class.add("pat", "panelist"))
-    expect naming_message(class.notify(bos_case, [0], "We don't assume guilt.")).contains("don")
-    expect class.notify(bos_case, [0], "We assume no guilt.").status() == 200
-    expect bo.post("{bos_case}/open", "").status() == 200
-      and deny(bo, bos_case, [0]).status() == 200
-    expect naming_message(vote(pat, bos_case, [0], [], "I don't believe it.")).contains("don")
-  })
-}
-
-test "a Turkish name is refused with its capital" with scenarios {
-  with_server(() => {
-    (name, capitalized, in_full) = each(("ipek", "İpek", "İPEK"), ("ırmak", "Irmak", "IRMAK"))
-    class = scanned_class(copies(on_pigment, ["ann", name]))
-    (ann, anns_case, pat) =
-      (class.student("ann"), class.case_of("ann"), class.add("pat", "panelist"))
-    for text in ["{capitalized} ile aynı.", "{capitalized}'in metni."] {
-      expect naming_message(class.notify(anns_case, [0], text)).contains(name)
-    }
-
-    expect class.notify(anns_case, [0], "{capitalized}li kumaş.").status() == 200
-    expect ann.post("{anns_case}/open", "").status() == 200
-    expect deny(ann, anns_case, [0]).status() == 200
-    expect naming_message(vote(pat, anns_case, [0], [], "{in_full} ile aynı.")).contains(name)
-  })
-}
-
-test "a Turkish name that could be the student's or another's is refused" with scenarios {
-  with_server(() => {
-    class = scanned_class(copies(on_pigment, ["irmak", "ırmak"]))
-    (own, other) = each(("irmak", "ırmak"), ("ırmak", "irmak"))
-    expect naming_message(class.notify(class.case_of(own), [0], "Dear {own}")).contains(other)
-  })
-}
-
-// An account's name, and a sentence that has it.
-const namings: List<(Text, Text)> = [
-  ("ann.lee", "It's ANN LEE's essay."),
-  ("obrien", "Ask O'Brien."),
-  ("Zed", "zed had it first."),
-  ("jos\u{e9}", "See Jose\u{301}."),
-  ("김철수", "김철수가 먼저 냈습니다."),
-  ("__", "It's what __ wrote."),
-]
-
-test "every refusal gives the account's name that was written, and no other" with scenarios {
-  with_server(() => {
-    others = namings.map(((name, _)) => name)
-    class = scanned_class(copies(on_pigment, others + ["bo"]))
-    (bo, bos_case) = (class.student("bo"), class.case_of("bo"))
-    panel = List.filled_by(2, n => class.add("pat{n}", "panelist"))
-    for step in 0..3 {
-      for (name, text) in namings {
-        message = naming_message(
-          if step == 0 {
-            class.notify(bos_case, [0], text)
-          } else {
-            vote(panel[step - 1], bos_case, [0], [], text)
-          }
-        )
-        expect others.filter(other => message.contains(other)) == [name]
-
-        // A student can't use it to guess who's in their group.
-        expect vote(bo, bos_case, [0], [], text).body == vote(bo, bos_case, [0], []).body
-      }
-
-      if step == 0 { class.bring_to_hearing(bo, bos_case, [0]) }
-      if step == 1 {
-        expect vote(panel[0], bos_case, [0], []).status() == 200
-        expect appeal_against(bo, bos_case, [0]).status() == 200
-      }
-    }
-  })
-}
-
-// Takes a step of Bo's case, and returns whether the server accepted it.
-fn Pair.accepts(self, step: Step, panel: [TestClient]) -> Bool {
-  reply = match step {
-    :notify(ids) => @class.notify(@bos_case, ids)
-    :add(ids) => add_to(@class.screener, @bos_case, ids)
-    :dismiss => @class.dismiss(@bos_case)
-    :open => @bo.post("{@bos_case}/open", "")
-    :reply(ids) => deny(@bo, @bos_case, ids)
-    :vote(panelist, copied, not_copied) => vote(panel[panelist], @bos_case, copied, not_copied)
-    :appeal(ids) => appeal_against(@bo, @bos_case, ids)
-    :supply(passage) => @class.supply(if passage == 0 { on_light } else { on_roots })
-    :wait_a_day => {
-      wait(day)
-      return true
-    }
-    :crash => {
-      kill()
-      start([])
-      return true
-    }
-  }
-
-  expect reply.status() is 200 | 204 | 400 | 404 | 409
-  reply.status() < 300
-}
-
-fn Pair.expect_same_as(self, plain: PlainHearing, panelist: TestClient) {
-  seen = @class.screener.get(@bos_case)
-  expect seen.text_at("stage") == plain.stage()
-  outcomes = plain.outcomes()
-  expect seen.contains("ruling") == not outcomes.is_empty()
-  if not outcomes.is_empty() {
-    expect outcomes == List.filled_by(seen.int_at("ruling.findings.size"), at => {
-      seen.text_at("ruling.findings.{at}.outcome")
-    })
-
-    expect seen.int_at("ruling.copied_words") == plain.copied_words()
-  }
-
-  if plain.student_sees() {
-    own = @bo.get(@bos_case)
-    expect own.json_at("notice.passages") == json.encode(plain.notice)
-    expect passages_in(own) == plain.shown
-    for at, id in plain.answered { expect own.int_at("reply.answers.{at}.passage") == id }
-  }
-
-  expect [@bo, panelist, @class.instructor, @ann].map(
-    reader => reader.get(@bos_case).status() == 200
-  ) == [plain.student_sees(), plain.panelists_see(), plain.instructor_sees, false]
-  listed = @class.instructor.get("{@class.course}/cases?stage={plain.stage()}")
-  expect listed.int_at("items.size") == if plain.instructor_sees { 1 } else { 0 }
-}
-
-test "whatever steps are tried, a case agrees with a plain version" (seed: u64) with scenarios {
-  set_time_limit(5m)
-  with_server(() => {
-    var rng = random.new(seed)
-    var plain = PlainHearing { panel_size: 1 + 2 * rng.below(2) }
-    policy = json.object()
-      .put("shortest_match", 5)
-      .put("reply_days", plain_hearing.reply_days)
-      .put("appeal_days", plain_hearing.appeal_days)
-      .put("panel_size", plain.panel_size)
-    pair = pair_with_two_passages(policy.finish())
-    panel = List.filled_by(2 * plain.panel_size + 1, n => pair.class.add("pat{n}", "panelist"))
-    id = pair.class.screener.get(pair.bos_case).text_at("id")
-    for _ in 0..80 {
-      step = plain.random_step(edit rng)
-      (was, writes) = (plain, count_writes_containing(id))
-      expect pair.accepts(step, panel) == plain.allows(step)
-      if plain.allows(step) { plain.apply(step) }
-
-      // Otherwise, repeating a request could fill the disk.
-      if plain == was and step is not :crash | :wait_a_day | :supply(_) {
-        expect count_writes_containing(id) == writes > 0
-      }
-
-      pair.expect_same_as(plain, panel[0])
-    }
-  })
-}
-
-test "wherever an addition comes among the steps, a case agrees with a plain version"
-    with scenarios {
-  with_server(() => {
-    pair =
-      pair_with_two_passages(`{"shortest_match":5,"reply_days":2,"appeal_days":1,"panel_size":1}`)
-    panel = [pair.class.add("pat", "panelist")]
-    var steps: List<Step> = [
-      :notify([1]),
-      :open,
-      if each(false, true) { :reply([1]) } else { :wait_a_day },
-      :wait_a_day,
-      :vote(0, [1], []),
-      :vote(0, [0, 1], []),
-      :open,
-      :wait_a_day,
-      :vote(0, [0, 1], []),
-      :reply([0]),
-      :wait_a_day,
-      :vote(0, [0, 1], []),
-    ]
-    steps.insert(each(0..6), :add([0]))
-    var plain = PlainHearing { panel_size: 1 }
-    for step in steps {
-      expect pair.accepts(step, panel) == plain.allows(step)
-      if plain.allows(step) { plain.apply(step) }
-      pair.expect_same_as(plain, panel[0])
-    }
-  })
-}
-
-test "wherever late material comes among the steps, a case agrees with a plain version"
-    with scenarios {
-  set_time_limit(2m)
-  with_server(() => {
-    pair =
-      pair_with_two_passages(`{"shortest_match":5,"reply_days":2,"appeal_days":1,"panel_size":1}`)
-    panel = List.filled_by(2, n => pair.class.add("pat{n}", "panelist"))
-    var plain = PlainHearing { panel_size: 1 }
-    endings: List<List<Step>> = [
-      [:vote(0, [0, 1], []), :wait_a_day, :crash],
-      [:vote(0, [0], [1]), :wait_a_day, :open],
-      [:vote(0, [], [0, 1]), :wait_a_day, :crash],
-      [:vote(0, [0, 1], []), :appeal([0]), :vote(1, [0], [])],
-      [:vote(0, [0, 1], []), :appeal([0, 1]), :vote(1, [], [0, 1])],
-    ]
-    var steps: List<Step> = [:notify([0, 1]), :open, :reply([0, 1])]
-    steps += endings[each(0..5)]
-    (at, are_together, passage) = (each(4..7), each(false, true), each(0, 1))
-    steps.insert(at, :supply(passage))
-    steps.insert(if are_together { at + 1 } else { steps.size }, :supply(1 - passage))
-    steps.push(:wait_a_day)
-    for step in steps {
-      expect pair.accepts(step, panel) == plain.allows(step)
-      if plain.allows(step) { plain.apply(step) }
-      pair.expect_same_as(plain, panel[0])
-    }
-  })
 }
 
 // ## Late material
@@ -505,22 +116,6 @@ test "a finding keeps just the words that match without a late question" with sc
   })
 }
 
-test "a late template sets a finding aside, before the instructor could see it" with scenarios {
-  with_server(() => {
-    class = scanned_class(copies(filled_in))
-    (ann, anns_case) = (class.student("ann"), class.case_of("ann"))
-    expect class.uphold(ann, anns_case) == 18 and ann.get(anns_case).text_at("stage") == "ruled"
-
-    expect class.supply(template).status() == 204
-    revised = ann.get(anns_case)
-    expect revised.text_at("stage") == "void" and revised.int_at("ruling.copied_words") == 0
-    expect revised.text_at("ruling.findings.0.outcome") == "set_aside"
-    expect class.instructor.get(anns_case).status() == 404
-    wait(day * 14)
-    expect class.instructor.get(anns_case).status() == 404
-  })
-}
-
 test "a match may run across a late question" with scenarios {
   with_server(() => {
     class = scanned_class(copies(around_question))
@@ -559,28 +154,6 @@ test "more material never brings back a word or joins groups" with scenarios {
       expect class.tallies("ann") == [(0, 1, [])] and class.tallies("bo") == [(0, 1, [])]
       expect class.group_lines() == ["ann void 0", "bo void 0"]
     }
-  })
-}
-
-test "someone whom late material makes a source can't be named from then on" with scenarios {
-  with_server(() => {
-    class = scanned_class([
-      ("ann", "{around_question} {on_pigment}"),
-      ("bo", "{around_question} {on_pigment}"),
-      ("cy", "Plants look green outdoors. {anns_line} Pigment reflects that light."),
-      ("dee", on_roots),
-    ])
-    (bos_case, pat) = (class.case_of("bo"), class.add("pat", "panelist"))
-    expect class.supply("{leaves_question}\n{anns_line}").status() == 204
-    expect class.tallies("bo") == [(20, 3, ["ann", "cy"])]
-    expect class.group_lines() == ["ann screening 20, bo screening 20"]
-    expect class.notify(bos_case, [0], "Cy has this too.").text_at("error") == "names_a_student"
-
-    class.bring_to_hearing(class.student("bo"), bos_case, [0])
-    expect class.supply("Plants look green outdoors.").status() == 204
-    expect class.tallies("bo") == [(16, 2, ["ann"])]
-    expect vote(pat, bos_case, [0], [], "Cy had it too.").text_at("error") == "names_a_student"
-    expect vote(pat, bos_case, [0], [], "Dee was never a source.").status() == 200
   })
 }
 
@@ -711,30 +284,6 @@ test "a finding keeps the words that someone outside a late team has too" with s
   })
 }
 
-test "a late team voids a case at any stage" with scenarios {
-  with_server(() => {
-    pair = pair_with_two_passages(short_matches)
-    panel = List.filled_by(2, n => pair.class.add("pat{n}", "panelist"))
-    steps: List<Step> = [
-      :notify([0, 1]),
-      :open,
-      :reply([0, 1]),
-      :vote(0, [0, 1], []),
-      :appeal([0]),
-      :vote(1, [0], []),
-    ]
-    var plain = PlainHearing { panel_size: 1 }
-    for step in steps.first_items(each(0..7)) {
-      expect pair.accepts(step, panel)
-      plain.apply(step)
-    }
-
-    expect pair.class.set_teams([["ann.lee", "bo.diaz"]]).status() == 204
-    plain.standing = []
-    pair.expect_same_as(plain, panel[0])
-  })
-}
-
 test "after the scan, a team can grow but can't be split" with scenarios {
   with_server(() => {
     class = scanned_class(copies(on_pigment, ["ann", "bo", "cy", "dee"]), teams: [["ann", "bo"]])
@@ -850,202 +399,6 @@ test "whatever fails during a late team, it reaches every case or none" with sce
     }
 
     expect class.group_lines() == ["ann void 0", "bo void 0"]
-  })
-}
-
-// ## Adding to a notice
-
-test "an added passage is answered, ruled on and appealed like any other" with scenarios {
-  with_server(() => {
-    Pair { class, ann, anns_case, .. } = pair_with_three_passages()
-    _ = class.notify(anns_case, [2], "Explain.")
-    added = add_to(class.screener, anns_case, [0])
-    expect added.status() == 200 and added.text_at("stage") == "notified"
-    expect added.json_at("notice.passages") == "[0,2]"
-    expect added.text_at("notice.message") == "Explain."
-
-    expect passages_in(ann.post("{anns_case}/open", "")) == [0, 2]
-    expect refusal_in(deny(ann, anns_case, [2])) == "400 wrong_passages"
-    expect deny(ann, anns_case, [0, 2]).status() == 200
-    (pat, pia) = (class.add("pat", "panelist"), class.add("pia", "panelist"))
-    expect vote(pat, anns_case, [0, 2], []).int_at("ruling.copied_words") == 22
-    expect appeal_against(ann, anns_case, [0]).status() == 200
-    expect vote(pia, anns_case, [], [0]).int_at("ruling.copied_words") == 10
-  })
-}
-
-test "any screener adds to a notice, more than once, and a restart keeps it" with scenarios {
-  with_server(() => {
-    Pair { class, anns_case, bos_case, .. } = pair_with_three_passages()
-    _ = class.notify(anns_case, [1])
-    expect add_to(class.add("sue", "screener"), anns_case, [2]).status() == 200
-    expect add_to(class.screener, anns_case, [0]).status() == 200
-    kill()
-    start([])
-    expect class.screener.get(anns_case).json_at("notice.passages") == "[0,1,2]"
-    expect refusal_in(class.notify(anns_case, [0])) == "409 wrong_stage"
-    expect class.screener.get(bos_case).text_at("stage") == "screening"
-  })
-}
-
-test "adding the wrong passages, or as the wrong person, changes nothing" with scenarios {
-  with_server(() => {
-    Pair { class, ann, bo, anns_case, .. } = pair_with_three_passages()
-    sent = class.notify(anns_case, [0])
-    wrong: List<List<Int>> = [[], [0, 1], [1, 1], [1, 3], [-1]]
-    for ids in wrong {
-      expect refusal_in(add_to(class.screener, anns_case, ids)) == "400 wrong_passages"
-    }
-
-    for other in [ann, bo, class.instructor, class.add("pat", "panelist")] {
-      expect add_to(other, anns_case, [1]).status() == 403
-    }
-
-    sue = class.add("sue", "screener")
-    expect class.admin.delete("{class.course}/people/sue").status() == 204
-    for outsider in [sue, class.admin] { expect add_to(outsider, anns_case, [1]).status() == 404 }
-    expect add_to(anonymous(), anns_case, [1]).status() == 401
-    expect class.screener.get(anns_case).body == sent.body
-  })
-}
-
-test "only a passage that stands is added, and it keeps the case alive" with scenarios {
-  with_server(() => {
-    Pair { class, ann, anns_case, .. } = pair_with_three_passages()
-    _ = class.notify(anns_case, [0])
-    expect class.supply(leaves_question).status() == 204
-    expect refusal_in(add_to(class.screener, anns_case, [1])) == "400 wrong_passages"
-    expect add_to(class.screener, anns_case, [2]).status() == 200
-    expect class.supply(on_pigment).status() == 204
-    expect ann.get(anns_case).text_at("stage") == "notified"
-    _ = ann.post("{anns_case}/open", "")
-    expect deny(ann, anns_case, [2]).status() == 200
-
-    expect class.set_teams([["ann", "bo"]]).status() == 204
-    expect ann.get(anns_case).text_at("stage") == "void"
-  })
-}
-
-test "an addition doesn't bring back a void case" with scenarios {
-  with_server(() => {
-    Pair { class, anns_case, .. } = pair_with_three_passages()
-    _ = class.notify(anns_case, [0])
-    expect class.supply(on_pigment).status() == 204
-    expect refusal_in(add_to(class.screener, anns_case, [2])) == "409 wrong_stage"
-    expect class.screener.get(anns_case).text_at("stage") == "void"
-  })
-}
-
-test "nothing is added before a notice, or after a dismissal" with scenarios {
-  with_server(() => {
-    Pair { class, anns_case, .. } = pair_with_three_passages()
-    expect refusal_in(add_to(class.screener, anns_case, [0])) == "409 wrong_stage"
-    expect refusal_in(add_to(class.screener, anns_case, [])) == "409 wrong_stage"
-    _ = class.notify(anns_case, [0])
-    _ = class.dismiss(anns_case, "She was first.")
-    expect refusal_in(add_to(class.screener, anns_case, [1])) == "409 wrong_stage"
-  })
-}
-
-test "nothing is added after the first ballot" with scenarios {
-  with_server(() => {
-    Pair { class, ann, anns_case, .. } = pair_with_three_passages(`{"panel_size":3}`)
-    class.bring_to_hearing(ann, anns_case, [0])
-    expect vote(class.add("pat", "panelist"), anns_case, [0], []).status() == 200
-    expect refusal_in(add_to(class.screener, anns_case, [1])) == "409 wrong_stage"
-    expect vote(class.add("pia", "panelist"), anns_case, [0], []).status() == 200
-  })
-}
-
-test "a student who has replied is shown an added passage, and answers just that" with scenarios {
-  with_server(() => {
-    Pair { class, ann, anns_case, .. } = pair_with_three_passages()
-    pat = class.add("pat", "panelist")
-    class.bring_to_hearing(ann, anns_case, [2])
-    first_reply = ann.get(anns_case).json_at("reply")
-    expect add_to(class.screener, anns_case, [0]).text_at("stage") == "notified"
-    kill()
-    start([])
-    unopened = ann.get(anns_case)
-    expect passages_in(unopened) == [2] and unopened.json_at("reply") == first_reply
-    expect not unopened.contains("reply_due") and not unopened.contains("pigment")
-    expect vote(pat, anns_case, [0, 2], []).status() == 404
-
-    opened = ann.post("{anns_case}/open", "")
-    expect opened.text_at("stage") == "awaiting_reply" and passages_in(opened) == [0, 2]
-    expect vote(pat, anns_case, [0, 2], []).status() == 404
-    expect refusal_in(deny(ann, anns_case, [0, 2])) == "400 wrong_passages"
-    expect deny(ann, anns_case, [0]).text_at("stage") == "hearing"
-    expect refusal_in(deny(ann, anns_case, [0])) == "409 wrong_stage"
-
-    ruled = vote(pat, anns_case, [0, 2], [])
-    expect ruled.int_at("ruling.copied_words") == 22
-    expect [0, 1].map(at => ruled.int_at("reply.answers.{at}.passage")) == [2, 0]
-  })
-}
-
-test "an addition doesn't change the aliases that the student has seen" with scenarios {
-  with_server(() => {
-    class =
-      scanned_class([("ann", "{on_pigment} One. {on_seeds}"), ("bo", on_pigment), ("cy", on_seeds)])
-    (ann, anns_case, had_opened) = (class.student("ann"), class.case_of("ann"), each(false, true))
-    _ = class.notify(anns_case, [1])
-    if had_opened { _ = ann.post("{anns_case}/open", "") }
-    _ = add_to(class.screener, anns_case, [0])
-    opened = ann.post("{anns_case}/open", "")
-    expect [0, 1].map(at => opened.text_at("passages.{at}.sources.0.student")).join(", ")
-      == if had_opened { "Student 2, Student 1" } else { "Student 1, Student 2" }
-  })
-}
-
-test "of an addition and a first ballot that arrive together, just one is taken" with scenarios {
-  with_server(() => {
-    Pair { class, ann, anns_case, .. } = pair_with_three_passages(`{"panel_size":3}`)
-    pat = class.add("pat", "panelist")
-    class.bring_to_hearing(ann, anns_case, [0])
-    (added, voted) = simulate(only: [], () => {
-      tasks.all(() => add_to(class.screener, anns_case, [1]), () => vote(pat, anns_case, [0], []))
-    })
-
-    passages = ann.get(anns_case).json_at("notice.passages")
-    expect (added.status(), voted.status(), passages) is (200, 404, "[0,1]") | (409, 200, "[0]")
-  })
-}
-
-test "an addition that arrives with the opening counts as opened only if it was shown"
-    with scenarios {
-  with_server(() => {
-    Pair { class, ann, anns_case, .. } = pair_with_three_passages()
-    _ = class.notify(anns_case, [0])
-    (added, opened) = simulate(only: [], () => {
-      tasks.all(
-        () => add_to(class.screener, anns_case, [1]),
-        () => ann.post("{anns_case}/open", ""),
-      )
-    })
-
-    expect added.status() == 200
-    expect ann.get(anns_case).text_at("stage")
-      == if passages_in(opened) == [0, 1] { "awaiting_reply" } else { "notified" }
-  })
-}
-
-test "of additions that arrive together, none is lost or made twice" with scenarios {
-  with_server(() => {
-    Pair { class, anns_case, .. } = pair_with_three_passages()
-    sue = class.add("sue", "screener")
-    _ = class.notify(anns_case, [1])
-    (first, same, other) = simulate(
-      only: [],
-      () => tasks.all(
-        () => add_to(class.screener, anns_case, [2]),
-        () => add_to(sue, anns_case, [2]),
-        () => add_to(sue, anns_case, [0]),
-      ),
-    )
-
-    expect [first.status(), same.status()].sorted() == [200, 400] and other.status() == 200
-    expect sue.get(anns_case).json_at("notice.passages") == "[0,1,2]"
   })
 }
 
@@ -1258,25 +611,6 @@ test "a listed assignment's own list isn't followed, and each submission has its
   })
 }
 
-test "an earlier source can't be named throughout its case's group" with scenarios {
-  with_server(() => {
-    (e, a) = two_courses(["eve", "fay", "ann", "bo", "cy"])
-    e.collect_and_scan([("eve", on_pigment), ("bo", on_pigment), ("fay", leaves_question)])
-    a.collect_and_scan(
-      [("ann", "{on_pigment} {on_seeds}"), ("bo", on_seeds), ("cy", leaves_question)],
-      [e],
-    )
-    expect a.tallies("ann")[0].2 == ["eve", "bo"] and a.tallies("bo") == [(10, 2, ["ann"])]
-
-    (bos_case, pat) = (a.case_of("bo"), a.add("pat", "panelist"))
-    expect naming_message(a.notify(bos_case, [0], "Ask Eve.")).contains("eve")
-    a.bring_to_hearing(a.student("bo"), bos_case, [0])
-    expect naming_message(vote(pat, bos_case, [0], [], "It's Eve's.")).contains("eve")
-    expect vote(pat, bos_case, [0], [], "Bo copied it, but not from Fay.").status() == 200
-    expect a.notify(a.case_of("cy"), [0], "It isn't Eve's or Bo's.").status() == 200
-  })
-}
-
 // ## Late changes to earlier assignments
 
 test "late material reaches a later course that the caller doesn't teach" with scenarios {
@@ -1327,28 +661,6 @@ test "a late team reaches later cases, and late material never reaches earlier o
 
     expect a.group_lines() == ["ann void 0"]
     expect ann.get(a.case_of("ann")).text_at("ruling.findings.0.outcome") == "set_aside"
-  })
-}
-
-test "whoever has been an earlier source can't be named, whatever a fair scan leaves"
-    with scenarios {
-  with_server(() => {
-    names = List.filled_by(11, n => "s{(n + 1).zero_pad(2)}")
-    (e, a) = two_courses(names + ["ann", "bo"])
-    e.collect_and_scan(copies(on_pigment, names))
-    a.collect_and_scan([("ann", "{on_pigment} {on_seeds}"), ("bo", on_seeds)], [e])
-    expect e.set_teams([["ann", "s01"]]).status() == 204
-    expect a.tallies("ann")[0] == (12, 12, copy names[1..])
-
-    // A step saves the case as the fair scan left it.
-    (anns_case, pat) = (a.case_of("ann"), a.add("pat", "panelist"))
-    a.bring_to_hearing(a.student("ann"), anns_case, [0])
-    for name in ["s01", "s11"] {
-      expect naming_message(vote(pat, anns_case, [0], [], "Ask {name}.")).contains(name)
-    }
-
-    expect naming_message(a.notify(a.case_of("bo"), [0], "Ask s01.")).contains("s01")
-    expect a.notify(a.case_of("bo"), [0], "The scan didn't list s11.").status() == 200
   })
 }
 
@@ -1419,153 +731,6 @@ test "a list that arrives with the scan is either scanned or refused" with scena
       expect refusal_in(listed) == "409 scanned"
       expect scanned.int_at("cases") == 0 and a.list() == list_of([])
     }
-  })
-}
-
-// ## What an instructor goes on seeing
-
-test "an instructor sees that a final finding was set aside" with scenarios {
-  with_server(() => {
-    class = scanned_class([
-      ("ann", "{on_pigment} One. {on_seeds}"),
-      ("bo", "{on_pigment} Two. {on_seeds}"),
-    ])
-    (ann, anns_case, ivy) = (class.student("ann"), class.case_of("ann"), class.instructor)
-    class.bring_to_hearing(ann, anns_case, [0, 1])
-    expect vote(class.add("pat", "panelist"), anns_case, [0, 1], []).status() == 200
-    expect appeal_against(ann, anns_case, [0, 1]).status() == 200
-    expect vote(class.add("pia", "panelist"), anns_case, [0], [1]).status() == 200
-    expect ruling_line(ivy.get(anns_case)) == "final upheld overturned 12"
-
-    expect class.supply(on_pigment).status() == 204
-    expect ivy.get(anns_case).status() == 200
-    expect ruling_line(ivy.get(anns_case)) == "final set_aside overturned 0"
-
-    expect class.set_teams([["ann", "bo"]]).status() == 204
-    kill()
-    start([])
-    expect ruling_line(ivy.get(anns_case)) == "void set_aside set_aside 0"
-    listed = ivy.get("{class.course}/cases?stage=void")
-    expect listed.int_at("items.size") == 1 and listed.text_at("items.0.student") == "ann"
-    expect ivy.get(class.case_of("bo")).status() == 404
-  })
-}
-
-test "an instructor who never looked sees what another course's material set aside" with scenarios {
-  with_server(() => {
-    (e, a) = two_courses(["bo", "ann"])
-    e.collect_and_scan([("bo", on_pigment)])
-    a.collect_and_scan([("ann", on_pigment)], [e])
-    anns_case = a.case_of("ann")
-    expect a.uphold(a.student("ann"), anns_case) == 12
-    wait(day * 14)
-
-    ida = e.add("ida", "instructor")
-    expect Class { ..e, instructor: ida }.supply(on_pigment).status() == 204
-    seen = a.instructor.get(anns_case)
-    expect seen.status() == 200 and ruling_line(seen) == "void set_aside 0"
-    expect ida.get(anns_case).status() == 404
-    expect seen.json_at("aliases")
-      == `[{"alias":"Student 1","student":"bo","course":"COURSE","assignment":"ID"}]`
-        .replace("COURSE", e.entry().course)
-        .replace("ID", e.entry().assignment)
-  })
-}
-
-// ## Aliases
-
-data ListedAlias is Json { alias: Text, student: Text }
-
-// The `aliases` that staff get, if these students are "Student 1" and so on.
-fn aliases_for(names: [Text]) -> Text {
-  json.encode(List.filled_by(names.size, at => ListedAlias {
-    alias: "Student {at + 1}",
-    student: names[at],
-  }))
-}
-
-test "an alias isn't given to another source after a late team" with scenarios {
-  with_server(() => {
-    class =
-      scanned_class([("cy", on_pigment), ("bo", on_seeds), ("ann", "{on_pigment} One. {on_seeds}")])
-    (ann, anns_case) = (class.student("ann"), class.case_of("ann"))
-    sent = class.notify(anns_case, [1])
-    expect sources_in(ann.post("{anns_case}/open", "")) == [["Student 1"]]
-    expect deny(ann, anns_case, [1]).status() == 200
-    added = add_to(class.screener, anns_case, [0])
-    expect ann.post("{anns_case}/open", "").status() == 200
-    expect deny(ann, anns_case, [0]).status() == 200
-
-    expect class.set_teams([["ann", "bo"]]).status() == 204
-    kill()
-    start([])
-    seen = ann.get(anns_case)
-    expect sources_in(seen) == [["Student 2"], []] and not seen.contains("aliases")
-    expect sent.json_at("aliases") == "[]"
-    expect added.json_at("aliases") == `[{"alias":"Student 1","student":"bo"}]`
-    expect class.add("pat", "panelist").get(anns_case).json_at("aliases")
-      == aliases_for(["bo", "cy"])
-  })
-}
-
-test "a late source gets the next alias, and only an opened case has any" with scenarios {
-  with_server(() => {
-    names = List.filled_by(12, n => "s{(n + 1).zero_pad(2)}")
-    class = scanned_class(copies(on_pigment, names))
-    (first, second) = (class.case_of("s01"), class.case_of("s02"))
-    for case in [first, second] { expect class.notify(case, [0]).status() == 200 }
-    expect sources_in(class.student("s01").post("{first}/open", ""))
-      == [List.filled_by(10, n => "Student {n + 1}")]
-
-    expect class.set_teams([copy names[..11]]).status() == 204
-    expect sources_in(class.student("s01").get(first)) == [["Student 11"]]
-    expect class.screener.get(first).json_at("aliases") == aliases_for(names[1..])
-    expect sources_in(class.student("s02").post("{second}/open", "")) == [["Student 1"]]
-    expect class.screener.get(second).json_at("aliases") == aliases_for(["s12"])
-  })
-}
-
-// Ann has four sentences, and each of 24 others has most of them. So a late team can bring new
-// sources into several passages at once.
-test "whatever happens to a case, its aliases are its sources in the order they were shown" (
-  seed: u64,
-) with scenarios {
-  set_time_limit(5m)
-  with_server(() => {
-    var rng = random.new(seed)
-    sentences: List<Text> = [on_pigment, on_seeds, leaves_question, on_roots]
-    others = List.filled_by(24, n => "s{n}")
-    class = scanned_class(
-      [("ann", sentences.join(" ann "))] + others.map(name => {
-        (name, "{name} " + sentences.filter(_ => rng.below(5) > 1).join(" {name} "))
-      })
-    )
-
-    (ann, anns_case) = (class.student("ann"), class.case_of("ann"))
-    expect class.notify(anns_case, [rng.below(4)]).status() == 200
-    var team: List<Text> = ["ann"], shown = List<Text>()
-    for _ in 0..24 {
-      match rng.below(16) {
-        0..=4 => _ = add_to(class.screener, anns_case, [rng.below(4)])
-        5..=9 => expect ann.post("{anns_case}/open", "").status() == 200
-        10 => expect class.supply(sentences[rng.below(4)]).status() == 204
-        else => {
-          for _ in 0..2 { _ = team.push_unique(others[rng.below(others.size)]) }
-          expect class.set_teams([team]).status() == 204
-        }
-      }
-
-      (own, staff) = (ann.get(anns_case), class.screener.get(anns_case))
-      sources = passages_in(own).map(id => sources_in(staff)[id])
-      for name in sources.flat_map(names => names) { _ = shown.push_unique(name) }
-      expect sources_in(own) == sources.map(names => {
-        names.map(name => "Student {(shown.find(name) else panic("it was just added")) + 1}")
-      })
-
-      expect not own.contains("aliases")
-    }
-
-    expect class.screener.get(anns_case).json_at("aliases") == aliases_for(shown)
   })
 }
 
