@@ -1,8 +1,19 @@
 // Accounts, courses and the people in them.
 import json
-import server/scenarios { anonymous, as_user }
+import server/scenarios { anonymous, as_user, kill, start }
 import ../main { with_server }
 import ./helpers { enroll, give_role, log_in, new_class, new_course, on_light, sign_up }
+
+test "logging out ends just that token, and the health check needs none" with scenarios {
+  with_server(() => {
+    (first, second) = (sign_up("ann"), log_in("ann"))
+    expect second.post("/logout", "").status() == 204
+    kill()
+    start([])
+    expect second.get("/courses").status() == 401 and first.get("/courses").status() == 200
+    expect anonymous().get("/healthz").status() == 200
+  })
+}
 
 test "only an administrator creates a course" with scenarios {
   with_server(() => {

@@ -2,7 +2,10 @@
 import tasks
 import server/scenarios { count_writes_containing, day, kill, start, wait }
 import ../main { with_server }
-import ./helpers { Pair, appeal_against, deny, on_roots, pair_with_two_passages, vote }
+import ./helpers {
+  Pair, appeal_against, copies, deny, log_in, on_pigment, on_roots, pair_with_two_passages,
+  refusal_in, ruling_line, scanned_class, vote,
+}
 
 // ## Screening
 
@@ -36,6 +39,36 @@ test "nobody but a screener learns of a case that's being screened" with scenari
       expect other.get("{class.course}/cases").int_at("items.size") == 0
       expect other.post("{bos_case}/dismissal", `{"reason":"No."}`).status() == 403
     }
+  })
+}
+
+test "a screener lists cases a page at a time" with scenarios {
+  with_server(() => {
+    class = scanned_class(copies(on_pigment))
+    path = "{class.course}/cases"
+    first = class.screener.get("{path}?limit=1")
+    rest = class.screener.get("{path}?from={first.text_at("next")}&limit=200")
+    for page in [first, rest] { expect page.int_at("items.size") == 1 }
+    expect [first, rest].map(page => page.text_at("items.0.student")).sorted() == ["ann", "bo"]
+    expect rest.json_at("next") == "null"
+    for query in ["limit=0", "limit=201", "stage=guilty"] {
+      expect class.screener.get("{path}?{query}").status() == 400
+    }
+  })
+}
+
+test "a student hears of a dismissal only after a notice, and never why" with scenarios {
+  with_server(() => {
+    Pair { class, ann, bo, anns_case, bos_case } = scanned_class(copies(on_pigment)).pair()
+    expect class.notify(anns_case, [0]).status() == 200
+    for case in [anns_case, bos_case] {
+      expect class.dismiss(case, "A stock phrase.").status() == 200
+    }
+
+    seen = ann.get(anns_case)
+    expect seen.text_at("stage") == "dismissed" and seen.json_at("passages") == "[]"
+    expect not seen.contains("stock phrase")
+    expect bo.get(bos_case).status() == 404
   })
 }
 
@@ -157,5 +190,50 @@ test "when five panelists vote at once, exactly three make the panel" with scena
       simulate(only: [], () => tasks.map_index(5, n => vote(panel[n], bos_case, [0], []).status()))
     expect statuses.sorted() == [200, 200, 200, 409, 409]
     expect bo.get(bos_case).int_at("ruling.findings.0.reasons.size") == 3
+  })
+}
+
+test "an admission is no finding, and a panel may still clear the student" with scenarios {
+  with_server(() => {
+    Pair { class, ann, anns_case, .. } = scanned_class(copies(on_pigment)).pair()
+    _ = class.notify(anns_case, [0])
+    _ = ann.post("{anns_case}/open", "")
+    admitted = ann.post("{anns_case}/reply", `{"answers":[{"passage":0,"stance":"admit"}]}`)
+    expect admitted.text_at("stage") == "hearing" and not admitted.contains("ruling")
+
+    expect vote(class.add("pat", "panelist"), anns_case, [], [0]).status() == 200
+    expect ruling_line(ann.get(anns_case)) == "final cleared 0"
+    expect class.instructor.get(anns_case).status() == 404
+  })
+}
+
+test "a ballot stands after its panelist leaves the course" with scenarios {
+  with_server(() => {
+    Pair { class, ann, anns_case, .. } =
+      scanned_class(copies(on_pigment), `{"panel_size":3}`).pair()
+    panel = List.filled_by(3, n => class.add("pat{n}", "panelist"))
+    class.bring_to_hearing(ann, anns_case, [0])
+    expect vote(panel[0], anns_case, [0], [], "One.").status() == 200
+    expect class.admin.delete("{class.course}/people/pat0").status() == 204
+    expect vote(panel[1], anns_case, [], [0], "Two.").status() == 200
+    expect vote(panel[2], anns_case, [0], [], "Three.").status() == 200
+
+    ruled = ann.get(anns_case)
+    expect ruling_line(ruled) == "ruled upheld 12"
+    expect ruled.json_at("ruling.findings.0.reasons") == `["One.","Three."]`
+    expect panel[0].get(anns_case).status() == 404
+  })
+}
+
+test "an appeal waits for a panelist who didn't rule on the case" with scenarios {
+  with_server(() => {
+    Pair { class, ann, anns_case, .. } = scanned_class(copies(on_pigment)).pair()
+    expect class.uphold(ann, anns_case) == 12
+    expect appeal_against(ann, anns_case, [0]).status() == 200
+    expect refusal_in(vote(log_in("pat"), anns_case, [], [0])) == "409 already_voted"
+    expect ruling_line(ann.get(anns_case)) == "appeal upheld 12"
+
+    expect vote(class.add("pia", "panelist"), anns_case, [], [0]).status() == 200
+    expect ruling_line(ann.get(anns_case)) == "final overturned 0"
   })
 }

@@ -290,7 +290,7 @@ pub fn Class.bring_to_hearing(self, student: TestClient, case: Str, passages: Li
   expect deny(student, case, passages).status() == 200
 }
 
-// Has a panel uphold the student's first passage, and returns the words that it finds copied.
+// Has a new panelist, Pat, uphold the student's first passage, and returns the copied words.
 pub fn Class.uphold(self, student: TestClient, case: Str) -> Int {
   @bring_to_hearing(student, case, [0])
   vote(@add("pat", "panelist"), case, [0], []).int_at("ruling.copied_words")

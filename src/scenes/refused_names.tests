@@ -3,8 +3,8 @@ import server/scenarios
 import ../main { with_server }
 import ./helpers {
   Pair, anns_line, appeal_against, around_question, copies, deny, leaves_question, naming_message,
-  on_pigment, on_roots, on_seeds, pair_with_two_passages, scanned_class, short_matches, two_courses,
-  vote,
+  on_pigment, on_roots, on_seeds, pair_with_two_passages, refusal_in, scanned_class, short_matches,
+  two_courses, vote,
 }
 
 test "a notice or a reason can't name another student in the group" with scenarios {
@@ -29,6 +29,15 @@ test "a refusal says that Don's name is in don't" with scenarios {
     expect bo.post("{bos_case}/open", "").status() == 200
       and deny(bo, bos_case, [0]).status() == 200
     expect naming_message(vote(pat, bos_case, [0], [], "I don't believe it.")).contains("don")
+  })
+}
+
+test "a student's own name is refused only if it has another's in it" with scenarios {
+  with_server(() => {
+    class = scanned_class(copies(on_pigment, ["ann", "ann.lee"]))
+    refused = class.notify(class.case_of("ann.lee"), [0], "Dear ann.lee")
+    expect refusal_in(refused) == "400 names_a_student"
+    expect class.notify(class.case_of("ann"), [0], "Dear ann").status() == 200
   })
 }
 

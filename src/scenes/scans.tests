@@ -131,7 +131,7 @@ test "Turkish capitals don't hide copying, and are quoted as they were typed" wi
   })
 }
 
-// ## Templates with blanks
+// ## Templates and worksheets
 
 test "a template's words are supplied, between blanks of three underscores" with scenarios {
   with_server(() => {
@@ -158,5 +158,23 @@ test "two underscores aren't a blank" with scenarios {
   with_server(() => {
     class = scanned_class(copies(filled_in), material: template.replace("___", "__"))
     expect class.group_lines() == ["ann screening 18, bo screening 18"]
+  })
+}
+
+test "a worksheet's numbers join into a match, unless they're supplied too" with scenarios {
+  with_server(() => {
+    question = "Explain why leaves are green."
+    worksheet = List.filled_by(8, n => "{n + 1}. {question}").join(" ")
+    if each(false, true) {
+      expect scanned_class(copies(worksheet), material: worksheet).group_lines().is_empty()
+    } else {
+      class = scanned_class(copies(worksheet), material: question)
+      for name in ["ann", "bo"] {
+        seen = class.screener.get(class.case_of(name))
+        expect seen.int_at("passages.size") == 1
+        expect "{seen.text_at("passages.0.text")}. {question}" == worksheet
+        expect seen.int_at("passages.0.words") == 8 and seen.int_at("passages.0.supplied.size") == 7
+      }
+    }
   })
 }
