@@ -14,34 +14,34 @@ pub fn run(state: State, scope: Scope, materials: [Text], teams: [Teams]) -> Fai
   claim result.discounts(scope.suspects(state), state, scope, materials)
   claim result.spares_teams(scope.suspects(state), state, scope, teams)
 
-  earlier = scope.suspects(state)
+  old_suspects = scope.suspects(state)
   var changed = List<Suspect>()
-  if not earlier.is_empty() {
-    for at, left in take revise(state, scope, materials, teams, earlier) {
-      if left != earlier[at] { changed.push(left) }
+  if not old_suspects.is_empty() {
+    for at, left in take revise(state, scope, materials, teams, old_suspects) {
+      if left != old_suspects[at] { changed.push(left) }
     }
   }
 
   FairScan { basis: scans.basis_of(state, scope), changed }
 }
 
-// Returns what's left of each of the `earlier` suspects.
+// Returns what's left of each of the old suspects.
 fn revise(
   state: State,
   scope: Scope,
   materials: [Text],
   teams: [Teams],
-  earlier: [Suspect],
+  old_suspects: [Suspect],
 ) -> List<Suspect> {
-  claim result.size == earlier.size
-    and every at in 0..earlier.size { result[at].work == earlier[at].work }
+  claim result.size == old_suspects.size
+    and every at in 0..old_suspects.size { result[at].work == old_suspects[at].work }
   claim every left in result { counts_nothing_supplied(state, scope, left, materials) }
   claim every left in result {
     scans.cites_no_teammate(state, scope, left.work, left.evidence, teams)
   }
 
   (fair, students) = scans.read_work(state, scope, materials, teams)
-  revised = fair.revise(earlier)
+  revised = fair.revise(old_suspects)
   prove every left in revised {
     scans.cites_no_teammate(state, scope, left.work, left.evidence, teams)
   } by {
@@ -68,15 +68,15 @@ pub fn save(edit state: State, viewer: Viewer, id: Str, found: [FairScan], now: 
 // Whether every case is left counting none of the supplied words, whether or not it's changed.
 pub spec fn FairScan.discounts(
   self,
-  earlier: [Suspect],
+  old_suspects: [Suspect],
   state: State,
   scope: Scope,
   materials: [Text],
 ) -> Bool {
   (every left in @changed { counts_nothing_supplied(state, scope, left, materials) })
-    and every was in earlier {
-      @changed.any(left => left.work == was.work)
-        or counts_nothing_supplied(state, scope, was, materials)
+    and every suspect in old_suspects {
+      @changed.any(left => left.work == suspect.work)
+        or counts_nothing_supplied(state, scope, suspect, materials)
     }
 }
 
@@ -101,7 +101,7 @@ spec fn counts_nothing_supplied(
 // Whether every case is left with no teammate among its sources, whether or not it's changed.
 pub spec fn FairScan.spares_teams(
   self,
-  earlier: [Suspect],
+  old_suspects: [Suspect],
   state: State,
   scope: Scope,
   teams: [Teams],
@@ -109,8 +109,8 @@ pub spec fn FairScan.spares_teams(
   (every left in @changed {
     scans.cites_no_teammate(state, scope, left.work, left.evidence, teams)
   })
-    and every was in earlier {
-      @changed.any(left => left.work == was.work)
-        or scans.cites_no_teammate(state, scope, was.work, was.evidence, teams)
+    and every suspect in old_suspects {
+      @changed.any(left => left.work == suspect.work)
+        or scans.cites_no_teammate(state, scope, suspect.work, suspect.evidence, teams)
     }
 }

@@ -374,8 +374,8 @@ pub fn Case.answer(edit self, take reply: Reply) {
 
   answered = reply.answers.map(answer => answer.passage)
   if not is_each_of(answered, wanted) { fail Refusal.wrong_passages }
-  @reply = if @reply is some(earlier) {
-    Reply { ..reply, answers: Frozen.of(earlier.answers[..] + reply.answers[..]) }
+  @reply = if @reply is some(old_reply) {
+    Reply { ..reply, answers: Frozen.of(old_reply.answers[..] + reply.answers[..]) }
   } else {
     reply
   }

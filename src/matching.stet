@@ -132,24 +132,24 @@ pub fn Scan.suspects(self) -> List<Suspect> {
   found.map(((work, evidence)) => Suspect { work, group: WorkNumber(groups[work]), evidence })
 }
 
-// Returns what's left of the suspects of an earlier scan, which had the same submissions but less
+// Returns what's left of the suspects of a previous scan, which had the same submissions but less
 // material or smaller teams. They're in the order that the work was handed in.
 //
 // Taking out more words can bring others together into new matches, so this scan's own passages and
-// groups can't simply replace the earlier ones.
-pub fn Scan.revise(self, earlier: [Suspect]) -> List<Suspect> {
-  require every i in 1..earlier.size { earlier[i - 1].work < earlier[i].work }
-  claim result.size == earlier.size
-    and every i in 0..earlier.size { result[i].work == earlier[i].work }
+// groups can't simply replace the old ones.
+pub fn Scan.revise(self, old_suspects: [Suspect]) -> List<Suspect> {
+  require every i in 1..old_suspects.size { old_suspects[i - 1].work < old_suspects[i].work }
+  claim result.size == old_suspects.size
+    and every i in 0..old_suspects.size { result[i].work == old_suspects[i].work }
   claim every suspect in result {
     if suspect.work < @first_earlier { @leaves_counting(suspect.work, suspect.evidence) }
   }
 
   runs = index_runs(@works, @shortest_match, @first_earlier)
-  var left = Map.of(earlier, suspect => (suspect.work, suspect))
+  var left = Map.of(old_suspects, suspect => (suspect.work, suspect))
   for number, work in @works[..@first_earlier] {
-    invariant left.size == earlier.size
-      and every i, entry in left.entry_list() { entry.key == earlier[i].work }
+    invariant left.size == old_suspects.size
+      and every i, entry in left.entry_list() { entry.key == old_suspects[i].work }
     invariant every key, suspect in left {
       suspect.work == key and if key < number { @leaves_counting(key, suspect.evidence) }
     }

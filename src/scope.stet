@@ -217,15 +217,6 @@ pub fn Scope.revise_case(self, edit state: State, left: Suspect, now: Moment) {
   own = @compared[0]
   key: WorkKey = (own.reader.owner, own.id, left.work)
   file = state.case_about(key, own.reader) else panic("a case is never removed")
-  var known = file.case.evidence.sources()
-  known.extend(file.late_sources)
-  revision = Revision {
-    evidence: left.evidence,
-    subgroup: if left.group == file.current_group() { file.subgroup } else { left.group },
-    late_sources: file.late_sources + left.evidence.sources().difference(known).keys(),
-    was_reported: file.is_reported(now),
-    kept_aliases: left.evidence.sources_after(file.aliased(), file.case.shown()),
-  }
-
+  revision = file.revision_for(left.evidence, left.group, now)
   state.revisions.put(key, Private(own.reader.owner, revision))
 }

@@ -196,13 +196,13 @@ test "a case begins with nothing on its record" {
   expect not may_begin("instructor", "quiz", with_ballot(answered_case(), "pia"))
 }
 
-// Returns the people whom the rules let change a case from `was` to `now`.
-fn who_may_change(was: Case, now: Case) -> List<Text> {
+// Returns the people whom the rules let change a case in this way.
+fn who_may_change(from: Case, to: Case) -> List<Text> {
   var before = botany()
-  before.cases.insert(("botany", "1"), filed(was))
+  before.cases.insert(("botany", "1"), filed(from))
   names: List<Text> = Role.all.map(role => role.name)
   names.filter(
-    name => is_allowed(name, state => state.cases.put(("botany", "1"), filed(now)), before)
+    name => is_allowed(name, state => state.cases.put(("botany", "1"), filed(to)), before)
   )
 }
 
@@ -355,10 +355,10 @@ fn course_with(evidence: Evidence, is_in_revision: Bool) -> State {
   state
 }
 
-fn who_may_revise(before: State, now: Evidence) -> List<Text> {
+fn who_may_revise(before: State, left: Evidence) -> List<Text> {
   names: List<Text> = Role.all.map(role => role.name)
   names.filter(
-    name => is_allowed(name, state => state.revisions.put(first_work, revised_to(now)), before)
+    name => is_allowed(name, state => state.revisions.put(first_work, revised_to(left)), before)
   )
 }
 
