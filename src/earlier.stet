@@ -7,9 +7,10 @@ import server/verbs { Verbs }
 import ./access { Viewer }
 import ./scans
 import ./state { AssignmentKey, database, EarlierList, State }
+import ./turns
 
 pub fn add_routes(edit router: http.Router<Text>) {
-  router.with(scans.whole_assignment, group => {
+  router.with(turns.whole_assignment, group => {
     group.write("PUT /courses/:course/assignments/:id/earlier", set_list)
   })
 
@@ -38,7 +39,7 @@ fn set_list(
     check_list(state, (course, id), listed, each => access.viewer_for(state, caller, each))
   })
 
-  scans.between_changes(listed.map(key => key.1) + [id], () => {
+  turns.between_changes(listed.map(key => key.1) + [id], () => {
     database.write(request, caller, (state, tx) => {
       check_list(state, (course, id), listed, each => access.writer_for(state, tx, each))
       state.earlier_lists.put((course, id), Private(course, EarlierList { assignments: listed }))

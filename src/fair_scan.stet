@@ -2,9 +2,10 @@
 // far.
 import ./access { Scope, Viewer }
 import ./matching { Suspect }
-import ./scans { Basis }
+import ./scan_input { Basis, cites_no_teammate }
 import ./state { State, Teams }
 import ./supplied
+import ./turns
 
 // `changed` is what's left of each case that it makes a difference to.
 pub data FairScan { basis: Basis, changed: List<Suspect> }
@@ -22,7 +23,7 @@ pub fn run(state: State, scope: Scope, materials: [Text], teams: [Teams]) -> Fai
     }
   }
 
-  FairScan { basis: scans.basis_of(state, scope), changed }
+  FairScan { basis: scan_input.basis_of(state, scope), changed }
 }
 
 // Returns what's left of each of the old suspects.
@@ -37,15 +38,17 @@ fn revise(
     and every at in 0..old_suspects.size { result[at].work == old_suspects[at].work }
   claim every left in result { counts_nothing_supplied(state, scope, left, materials) }
   claim every left in result {
-    scans.cites_no_teammate(state, scope, left.work, left.evidence, teams)
+    cites_no_teammate(state, scope, left.work, left.evidence, teams)
   }
 
-  (fair, students) = scans.read_work(state, scope, materials, teams)
+  (fair, students) = scan_input.read_work(state, scope, materials, teams)
   revised = fair.revise(old_suspects)
   prove every left in revised {
-    scans.cites_no_teammate(state, scope, left.work, left.evidence, teams)
+    cites_no_teammate(state, scope, left.work, left.evidence, teams)
   } by {
-    scans.sources_are_no_teammates(fair, students, state, scope, teams, left.work, left.evidence)
+    scan_input.sources_are_no_teammates(
+      fair, students, state, scope, teams, left.work, left.evidence,
+    )
   }
 
   revised
@@ -56,8 +59,8 @@ fn revise(
 // fair scan, and hasn't changed since.
 pub fn save(edit state: State, viewer: Viewer, id: Str, found: [FairScan], now: Moment) {
   scopes = access.scopes_to_revise(state, viewer, id)
-  if found.map(fair => fair.basis) != scopes.map(scope => scans.basis_of(state, scope)) {
-    fail scans.changed_meanwhile()
+  if found.map(fair => fair.basis) != scopes.map(scope => scan_input.basis_of(state, scope)) {
+    fail turns.changed_meanwhile()
   }
 
   for at, scope in scopes {
@@ -107,10 +110,10 @@ pub spec fn FairScan.spares_teams(
   teams: [Teams],
 ) -> Bool {
   (every left in @changed {
-    scans.cites_no_teammate(state, scope, left.work, left.evidence, teams)
+    cites_no_teammate(state, scope, left.work, left.evidence, teams)
   })
     and every suspect in old_suspects {
       @changed.any(left => left.work == suspect.work)
-        or scans.cites_no_teammate(state, scope, suspect.work, suspect.evidence, teams)
+        or cites_no_teammate(state, scope, suspect.work, suspect.evidence, teams)
     }
 }

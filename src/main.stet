@@ -18,9 +18,12 @@ import ./courses
 import ./earlier
 import ./materials
 import ./privacy
+import ./scan_input
 import ./scans
 import ./state { admin_role, database }
 import ./submissions
+import ./teams
+import ./turns
 
 // A course's rows can only be read for someone who has a seat in it, for a scan or its sources,
 // or to check a change.
@@ -32,12 +35,13 @@ claim never uses private_rows.read_as except [
 ]
 
 // A scan or a fair scan may take gigabytes, so none runs without waiting for its turn.
-claim before scans.read_work(_, _, _, _) inside scans.in_turn { true }
+claim before scan_input.read_work(_, _, _, _) inside turns.in_turn { true }
 
 fn add_routes(edit router: http.Router<Text>) {
   accounts.add_routes(edit router)
   courses.add_routes(edit router)
   assignments.add_routes(edit router)
+  teams.add_routes(edit router)
   submissions.add_routes(edit router)
   materials.add_routes(edit router)
   earlier.add_routes(edit router)

@@ -11,9 +11,10 @@ import ./fair_scan { FairScan }
 import ./paging { Listing, Wanted }
 import ./scans
 import ./state { database, Material, State, Title }
+import ./turns
 
 pub fn add_routes(edit router: http.Router<Text>) {
-  router.with(scans.whole_assignment, group => {
+  router.with(turns.whole_assignment, group => {
     group.write("POST /courses/:course/assignments/:id/materials", add)
   })
 
@@ -35,7 +36,7 @@ fn add(
   id: Str,
   new: NewMaterial,
 ) -> Response {
-  scans.in_turn(caller, request, course, id, () => add_in_turn(caller, request, course, id, new))
+  turns.in_turn(caller, request, course, id, () => add_in_turn(caller, request, course, id, new))
 }
 
 // As in a scan, the search comes before the change, which checks that its answer is still right.

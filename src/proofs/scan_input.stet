@@ -1,5 +1,5 @@
 // The steps from the numbers that the matcher has for people and teams to the students themselves.
-part of scans
+part of scan_input
 
 pub proof fn sources_are_no_teammates(
   comparison: Scan,
