@@ -3,13 +3,10 @@ import json { Json }
 import server/http { Created, Reply, Request, Response, SignedIn }
 import server/private_rows { Private }
 import server/verbs { Verbs }
-import ./access { Scope, Viewer }
-import ./fair_scan { FairScan }
+import ./access
 import ./paging { Listing, Wanted }
 import ./policy { Policy }
-import ./scans
-import ./state { Assignment, AssignmentKey, database, Phase, State, Teams, Title }
-import ./turns
+import ./state { Assignment, database, Phase, Title }
 import ./words
 
 pub fn add_routes(edit router: http.Router<Text>) {

@@ -146,7 +146,7 @@ fn splits_no_team(before: State, after: State) -> Bool {
     reader = private_rows.read_as(course)
     new_teams = new_row?.read(reader) else return false
     old_teams = old_row?.read(reader) else return true
-    new_teams.keep_together(old_teams)
+    not new_teams.split_a_team_of(old_teams)
   })
 }
 

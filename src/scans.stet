@@ -5,12 +5,10 @@ import json { Json }
 import server/http { Request, Response, SignedIn }
 import server/private_rows { Private }
 import server/verbs { Verbs }
-import ./access { Scope, Viewer }
-import ./evidence { Evidence }
+import ./access { Viewer }
 import ./hearing { Case, Stage }
-import ./matching { Author, Scan }
 import ./scan_input
-import ./state { Assignment, AssignmentKey, CaseFile, database, State, Teams }
+import ./state { Assignment, CaseFile, database, State }
 import ./supplied
 import ./turns
 

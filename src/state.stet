@@ -106,7 +106,7 @@ pub fn Teams.numbers(self) -> Map<Text, Int> {
 }
 
 // Whether every two students who were in a team of `others` are in the same one of these.
-pub fn Teams.keep_together(self, others: Teams) -> Bool {
+fn Teams.keep_together(self, others: Teams) -> Bool {
   claim if result { @has_all_mates_of(others) }
   claim if @has_nobody_in_two() and @has_all_mates_of(others) { result }
 
@@ -115,6 +115,12 @@ pub fn Teams.keep_together(self, others: Teams) -> Bool {
     team.all(member => team_of.has(member) and team_of.get(member) == team_of.get(team[0]))
   })
 }
+
+// Whether these part two students who are together in `recorded`.
+pub fn Teams.split_a_team_of(self, recorded: Teams) -> Bool { not @keep_together(recorded) }
+
+// Whether these bring together two students who aren't together in `recorded`.
+pub fn Teams.add_teammates_to(self, recorded: Teams) -> Bool { not recorded.keep_together(self) }
 
 pub data Submission { student: Text, handed_in_at: Moment, text: Text }
 

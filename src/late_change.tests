@@ -45,15 +45,10 @@ fn bos_passages(state: State) -> List<(Text, Int)> {
   view.passages.map(passage => (passage.text, passage.words))
 }
 
-fn supply_late(edit state: State, material: Text) {
+fn supply_late(edit state: State, text: Text) {
   ivy = viewer_named(state, "ivy")
-  fair_scan.save(
-    edit state,
-    ivy,
-    "essay",
-    scan_again(state, ivy, "essay", material),
-    Moment.epoch(),
-  )
+  found = Change.material(Material { title: "Late", text }).run_fair_scans(state, ivy, "essay")
+  fair_scan.save(edit state, ivy, "essay", found, Moment.epoch())
 }
 
 test "an older case is shown and revised by the words that its scan had" {
