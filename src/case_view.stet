@@ -1,6 +1,7 @@
 // A case as it's sent to someone. access.stet decides which passages and names go in it.
 import json { Json }
 import ./access { Origin, Viewer }
+import ./aliases
 import ./evidence { Evidence, WorkNumber }
 import ./hearing { Appeal, Case, Finding, Reply, Stage }
 import ./state { CaseFile, State }
@@ -82,8 +83,7 @@ pub fn of(state: State, viewer: Viewer, id: Str, file: CaseFile, now: Moment) ->
   case = file.case
   text = access.case_text(state, viewer, file)
   splitting = access.splitting(state, viewer, file.assignment)
-  origins = access.source_origins(state, viewer, file)
-  aliases = aliases_in(file)
+  naming = naming_for(state, viewer, file)
   screening = Screening {
     passages_left_out: case.evidence.left_out,
     dismissed_because: case.dismissal?.reason,
@@ -95,17 +95,8 @@ pub fn of(state: State, viewer: Viewer, id: Str, file: CaseFile, now: Moment) ->
     assignment: file.assignment,
     student: state.name_of(viewer.course(), case.student),
     stage: case.stage(now),
-    passages: passage_views(
-      file,
-      access.visible_passages(viewer, case),
-      text,
-      splitting,
-      origins,
-      aliases,
-    ),
-    aliases: origins.map(
-      known => aliases.map((work, alias) => alias_view(file, work, alias, known))
-    ),
+    passages: passage_views(file, access.visible_passages(viewer, case), text, splitting, naming),
+    aliases: naming.alias_list(file),
     notice: case.notice.map(sent => NoticeView {
       passages: sent.passages,
       message: sent.message,
@@ -145,14 +136,12 @@ spec fn PassageView.quotes(self, found: Evidence, text: Str, all_words: [Word]) 
     and @words == found.counted_before([@id], all_words.size)
 }
 
-// Without `origins`, each source goes by its alias.
 fn passage_views(
   file: CaseFile,
   ids: [Int],
   text: Str,
   splitting: Splitting,
-  origins: Map<WorkNumber, Origin>?,
-  aliases: Map<WorkNumber, Text>,
+  naming: Naming,
 ) -> List<PassageView> {
   claim result.map(view => view.id) == ids
   claim every view in result { view.quotes(file.case.evidence, text, splitting.split(text)) }
@@ -174,56 +163,9 @@ fn passage_views(
       words: found.words_in_all([id]),
       stands: found.stands(id),
       found_in: passage.found_in,
-      sources: passage.sources.map(work => source_view(file, work, origins, aliases)),
+      sources: passage.sources.map(work => naming.source(file, work)),
     }
   })
-}
-
-fn aliases_in(file: CaseFile) -> Map<WorkNumber, Text> {
-  var aliases = Map<WorkNumber, Text>()
-  for at, work in file.aliased() { aliases[work] = "Student {at + 1}" }
-  aliases
-}
-
-fn source_view(
-  file: CaseFile,
-  work: WorkNumber,
-  origins: Map<WorkNumber, Origin>?,
-  aliases: Map<WorkNumber, Text>,
-) -> Source {
-  if origins is some(known) { return named_source(file, work, known) }
-  alias = aliases.get(work) else panic("each source that the student is shown has an alias")
-  Source { student: alias, handed_in: order_of(file, work) }
-}
-
-fn alias_view(
-  file: CaseFile,
-  work: WorkNumber,
-  alias: Str,
-  origins: Map<WorkNumber, Origin>,
-) -> Alias {
-  Source { student, course, assignment, .. } = named_source(file, work, origins)
-  Alias { alias, student, course, assignment }
-}
-
-fn named_source(file: CaseFile, work: WorkNumber, origins: Map<WorkNumber, Origin>) -> Source {
-  origin = origins.get(work) else panic("each source and alias has an origin")
-  named = Source { student: origin.name, handed_in: order_of(file, work) }
-  if named.handed_in == :earlier {
-    Source { ..named, course: origin.course, assignment: origin.assignment }
-  } else {
-    named
-  }
-}
-
-fn order_of(file: CaseFile, work: WorkNumber) -> Order {
-  if work >= file.case.evidence.first_earlier {
-    :earlier
-  } else if work < file.work {
-    :before
-  } else {
-    :after
-  }
 }
 
 fn quote(text: Str, stretch: [Word]) -> Text {
@@ -252,4 +194,52 @@ fn supplied_parts(found: Evidence, id: Int) -> List<(Int, Int)> {
   }
 
   parts
+}
+
+// ## What the sources are called
+
+// Staff know each source by its author's name, and the student by its alias.
+type Naming = by_name(Map<WorkNumber, Origin>) | by_alias(Map<WorkNumber, Text>)
+
+fn naming_for(state: State, viewer: Viewer, file: CaseFile) -> Naming {
+  origins = access.source_origins(state, viewer, file) else return :by_alias(aliases.names_in(file))
+  :by_name(origins)
+}
+
+fn Naming.source(self, file: CaseFile, work: WorkNumber) -> Source {
+  handed_in = order_of(file, work)
+  match self {
+    :by_name(origins) => {
+      origin = origins.get(work) else panic("each source has an origin")
+      Source {
+        student: origin.name,
+        handed_in,
+        course: origin.course,
+        assignment: origin.assignment,
+      }
+    }
+    :by_alias(names) => {
+      alias = names.get(work) else panic("each source that the student is shown has an alias")
+      Source { student: alias, handed_in }
+    }
+  }
+}
+
+// Returns none for the student, who is never told whose the aliases are.
+fn Naming.alias_list(self, file: CaseFile) -> List<Alias>? {
+  :by_name(origins) = self else return none
+  aliases.names_in(file).map((work, alias) => {
+    origin = origins.get(work) else panic("each alias has an origin")
+    Alias { alias, student: origin.name, course: origin.course, assignment: origin.assignment }
+  })
+}
+
+fn order_of(file: CaseFile, work: WorkNumber) -> Order {
+  if work >= file.case.evidence.first_earlier {
+    :earlier
+  } else if work < file.work {
+    :before
+  } else {
+    :after
+  }
 }

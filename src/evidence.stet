@@ -168,39 +168,6 @@ pub fn Evidence.sources(self) -> Set<WorkNumber> {
   all
 }
 
-// Returns `known`, and then any other sources of these passages as they first appear.
-pub fn Evidence.sources_after(self, known: [WorkNumber], ids: [Int]) -> List<WorkNumber> {
-  // Aliases are positions in this list, so nothing that's known moves, and nothing is there twice.
-  claim known.is_prefix_of(result)
-  claim every i in known.size..result.size {
-    every j in 0..i { result[i] != result[j] }
-  }
-
-  // It gains just the sources of those passages.
-  claim every work: WorkNumber { result.has(work) == (known.has(work) or @cites(ids, work)) }
-
-  var all = copy known, seen = Set.of(known)
-  for done, id in ids {
-    sources = @passages[id].sources
-    for at, source in sources {
-      invariant every work: WorkNumber { seen.has(work) == all.has(work) }
-      invariant every work: WorkNumber {
-        seen.has(work) == (known.has(work) or @cites(ids[..done], work) or sources[..at].has(work))
-      }
-
-      if seen.add(source) { all.push(source) }
-    }
-  }
-
-  all
-}
-
-spec fn Evidence.cites(self, ids: [Int], work: WorkNumber) -> Bool {
-  any id in ids {
-    @passages.get(id) is some(passage) and passage.sources.has(work)
-  }
-}
-
 // ## The fair scan
 
 // Returns what's left of this evidence after the fair scan, which is the scan as it would have been

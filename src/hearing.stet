@@ -185,11 +185,6 @@ pub fn Case.shown(self) -> List<Int> {
   }
 }
 
-// The same, in the order that they were first shown.
-pub fn Case.shown_in_turn(self) -> List<Int> {
-  Set.of(@earlier_rounds.flat_map(round => round.shown) + @shown()).keys()
-}
-
 // The passages in the notice that are still matches.
 pub fn Case.at_issue(self) -> List<Int> {
   notice = @notice else return []

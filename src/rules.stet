@@ -217,7 +217,7 @@ fn steps_are_by_right_person(before: State, after: State, tx: Tx) -> Bool {
 
     // A step changes only the file's `case`.
     is_own_step(old_file.case, new_file.case, seat, tx)
-      and begins_with(new_file.aliased(), old_file.aliased())
+      and begins_with(aliases.given_in(new_file), aliases.given_in(old_file))
       and new_file == CaseFile { ..old_file, case: new_file.case }
   })
 }
@@ -324,7 +324,7 @@ fn revisions_only_take_away(before: State, after: State, tx: Tx) -> Bool {
       and (subgroup == old_file.subgroup
         or only_splits(before, old_file, subgroup else old_file.group, reader))
       and begins_with(late_sources, old_file.late_sources)
-      and begins_with(kept_aliases, old_file.aliased())
+      and begins_with(kept_aliases, aliases.given_in(old_file))
       and was_reported == old_file.is_reported(tx.now)
   })
 }

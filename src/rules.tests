@@ -493,7 +493,7 @@ test "no alias is forgotten or renumbered" {
   file = CaseFile { assignment: "essay", work: 0, group: 0, case: opened_case(), kept_aliases: [5] }
   var before = botany()
   before.cases.insert(("botany", "1"), Private("botany", file))
-  expect file.aliased() == [5, 1]
+  expect aliases.given_in(file) == [5, 1]
   lists: List<List<WorkNumber>> = [[5, 1], [5, 1, 2], [5, 2, 1], [1, 5], [1], []]
   for at, kept_aliases in lists {
     revision = Revision {
@@ -530,10 +530,10 @@ test "a case that an older release saved starts from the aliases that it showed"
   case = with_passage(with_answers(with_passage(with_answers(case, [2]), 0), [0]), 1)
   state.cases.insert(("botany", "1"), filed(case))
   reader = private_rows.read_as("botany")
-  expect state.case_about(first_work, reader)?.aliased() == [3, 9, 1]
+  expect state.case_about(first_work, reader).map(aliases.given_in) == [3, 9, 1]
 
   state.revisions.insert(first_work, revised_to(found.discounted(found.is_supplied, passages[..2])))
-  expect state.case_about(first_work, reader)?.aliased() == [1, 9]
+  expect state.case_about(first_work, reader).map(aliases.given_in) == [1, 9]
 }
 
 // Work 0 to 2 were one group, from which 2 has split. Work 3 is another.

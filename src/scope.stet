@@ -178,8 +178,8 @@ pub fn Scope.work(self, state: State, number: Int) -> Submission {
     else panic("submissions are numbered from 0")
 }
 
-// Who handed in a submission, and for which assignment.
-pub data Origin { student: Text, name: Text, course: Text, assignment: Text }
+// Who handed in a submission. If that was for an earlier assignment, this also says which.
+pub data Origin { student: Text, name: Text, course: Text? = none, assignment: Text? = none }
 
 fn Scope.origin(self, state: State, number: WorkNumber) -> Origin {
   place = @places[number]
@@ -189,7 +189,9 @@ fn Scope.origin(self, state: State, number: WorkNumber) -> Origin {
     stored.read(each.reader)?.student else panic("a submission belongs to its course")
   }) else panic("a source's submission is kept")
 
-  Origin { student, name: state.name_of(course, student), course, assignment: each.id }
+  name = state.name_of(course, student)
+  if place.assignment == 0 { return Origin { student, name } }
+  Origin { student, name, course, assignment: each.id }
 }
 
 // ## The fair scan

@@ -5,6 +5,7 @@ import server/members { Members }
 import server/private_rows { Private, Reader }
 import server/saved_state { Tx }
 import server/store
+import ./aliases
 import ./evidence { Evidence, WorkNumber }
 import ./hearing { Ballot, Case, Notice, Reply, Round }
 import ./policy { Policy }
@@ -144,7 +145,7 @@ pub SubmissionIndexes is store.Indexes<WorkKey, Private<Submission>> {
 // assignments that the scan gave as its sources, whatever a fair scan has left of them.
 //
 // `was_reported` says that the instructors could see the case before some fair scan changed it.
-// `kept_aliases` is what `aliased` returned just after the latest one did.
+// `kept_aliases` is the work that had an alias just after the latest one did. See aliases.stet.
 //
 // A stored file is as of the case's last step. `State.up_to_date` applies any fair scan since then.
 pub data CaseFile {
@@ -173,13 +174,6 @@ pub proof fn time_hides_no_case(file: CaseFile, earlier: Moment, later: Moment) 
   claim if file.is_reported(earlier) { file.is_reported(later) }
 }
 
-// The work that the student knows as "Student 1" and so on, whether or not it's still a source.
-// Only a fair scan changes the sources, so the aliases given since the last one follow from the
-// case's record.
-pub fn CaseFile.aliased(self) -> List<WorkNumber> {
-  @case.evidence.sources_after(@kept_aliases, @case.shown_in_turn())
-}
-
 // The parts of a case's file that a fair scan changes, as the latest left them. They have a row
 // of their own because one request revises every case at once, and a case's reply and ballots may
 // take 6 MB.
@@ -202,7 +196,7 @@ pub fn CaseFile.revision_for(self, left: Evidence, group: WorkNumber, now: Momen
     subgroup: if group == @current_group() { @subgroup } else { group },
     late_sources: @late_sources + left.sources().difference(known).keys(),
     was_reported: @is_reported(now),
-    kept_aliases: left.sources_after(@aliased(), @case.shown()),
+    kept_aliases: aliases.after_fair_scan(self, left),
   }
 }
 
