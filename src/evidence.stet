@@ -47,7 +47,7 @@ pub data Evidence {
   is_excused: List<Bool>? = none,
   first_earlier: WorkNumber = WorkNumber.max_value(),
 }
-  where are_apart(passages, is_supplied.size)
+  where fit_without_overlap(passages, is_supplied.size)
     and if is_excused is some(marks) { includes(marks, is_supplied) }
 
 // Whether `marks` is about the same words as `others`, and marks all that it does.
@@ -55,7 +55,8 @@ fn includes(marks: [Bool], others: [Bool]) -> Bool {
   marks.size == others.size and every at in 0..marks.size { marks[at] or not others[at] }
 }
 
-fn are_apart(passages: [Passage], word_count: Size) -> Bool {
+// Whether the passages are in order, share no word, and end within the submission.
+fn fit_without_overlap(passages: [Passage], word_count: Size) -> Bool {
   every i in 0..passages.size {
     passages[i].end <= word_count and every j in 0..i { passages[j].end <= passages[i].start }
   }
@@ -67,16 +68,16 @@ fn Evidence.excused(self) -> [Bool] {
 }
 
 // How many of the words `start..end` aren't marked.
-pub fn own_words(is_marked: [Bool], start: Size, end: Size) -> Size {
-  require start <= end <= is_marked.size
+pub fn count_unmarked(marks: [Bool], start: Size, end: Size) -> Size {
+  require start <= end <= marks.size
 
-  is_marked[start..end].count(is_given => not is_given)
+  marks[start..end].count(is_marked => not is_marked)
 }
 
 pub fn Evidence.words_in(self, id: Int) -> Size {
   require 0 <= id < @passages.size
 
-  own_words(@excused(), @passages[id].start, @passages[id].end)
+  count_unmarked(@excused(), @passages[id].start, @passages[id].end)
 }
 
 // How many words count in these passages together. An id may be repeated.
@@ -91,7 +92,7 @@ pub fn Evidence.words_in_all(self, ids: [Int]) -> Int {
     spec passage = @passages[id]
     proof skips(self, ids, @gap_start(id), if ids.has(id) { passage.start } else { passage.end })
     if ids.has(id) {
-      proof adds_own_words(self, ids, passage.start, passage.end)
+      proof adds_unexcused_words(self, ids, passage.start, passage.end)
       total += @words_in(id)
     }
   }
@@ -125,14 +126,14 @@ proof fn skips(evidence: Evidence, ids: [Int], start: Int, end: Int) {
   if start < end { skips(evidence, ids, start, end - 1) }
 }
 
-proof fn adds_own_words(evidence: Evidence, ids: [Int], start: Int, end: Int) {
+proof fn adds_unexcused_words(evidence: Evidence, ids: [Int], start: Int, end: Int) {
   require 0 <= start <= end <= evidence.is_supplied.size
   require every at in start..end { evidence.counts(ids, at) == not evidence.excused()[at] }
   claim evidence.counted_before(ids, end)
     == evidence.counted_before(ids, start)
-      + evidence.excused()[start..end].count(is_given => not is_given)
+      + evidence.excused()[start..end].count(is_excused => not is_excused)
 
-  if start < end { adds_own_words(evidence, ids, start, end - 1) }
+  if start < end { adds_unexcused_words(evidence, ids, start, end - 1) }
 }
 
 // Whether there's such a passage, and it's still a match. It stops being one if late material or
@@ -149,7 +150,7 @@ pub proof fn stands_on_words_that_count(evidence: Evidence, id: Int) {
 
   passage = evidence.passages[id]
   skips(evidence, [id], 0, passage.start)
-  adds_own_words(evidence, [id], passage.start, passage.end)
+  adds_unexcused_words(evidence, [id], passage.start, passage.end)
   skips(evidence, [id], passage.end, evidence.is_supplied.size)
 }
 

@@ -39,7 +39,7 @@ test "material that makes no difference leaves the evidence as it was" {
 }
 
 test "passages may touch, but can't overlap or run past the end" {
-  expect are_apart([passage(0, 5), passage(5, 10)], 10)
-  expect not are_apart([passage(0, 6), passage(5, 10)], 10)
-  expect not are_apart([passage(0, 5), passage(5, 10)], 9)
+  expect fit_without_overlap([passage(0, 5), passage(5, 10)], 10)
+  expect not fit_without_overlap([passage(0, 6), passage(5, 10)], 10)
+  expect not fit_without_overlap([passage(0, 5), passage(5, 10)], 9)
 }

@@ -297,7 +297,7 @@ fn Scan.matches_of(self, number: WorkNumber, runs: Runs) -> List<Passage> {
 
 spec fn Scan.has_outside_sources(self, passage: Passage, author: Author) -> Bool {
   not passage.sources.is_empty() and every source in passage.sources {
-    @works.get(source) is some(other) and are_apart(author, other.author)
+    @works.get(source) is some(other) and are_outsiders(author, other.author)
   }
 }
 
@@ -311,7 +311,7 @@ fn Scan.own_and_earlier(self, holders: [WorkNumber]) -> ([WorkNumber], [WorkNumb
 fn Scan.earliest_outsiders(self, holders: [WorkNumber], author: Author) -> List<WorkNumber> {
   claim every source in result { holders.has(source) }
   claim every source in result {
-    @works.get(source) is some(other) and are_apart(author, other.author)
+    @works.get(source) is some(other) and are_outsiders(author, other.author)
   }
 
   (own, earlier) = @own_and_earlier(holders)
@@ -369,7 +369,7 @@ fn longest(passages: [Passage], is_supplied: [Bool]) -> List<Passage> {
   claim every passage in result { passages.has(passage) }
 
   passages
-    .sorted_by(passage => -evidence.own_words(is_supplied, passage.start, passage.end))
+    .sorted_by(passage => -evidence.count_unmarked(is_supplied, passage.start, passage.end))
     .first_items(max_passages)
     .sorted_by(passage => passage.start)
 }
@@ -399,7 +399,7 @@ pub spec fn Scan.has_work(self, number: Int, text: Str, author: Author) -> Bool 
 pub spec fn Scan.author_of(self, number: Int) -> Author? { @works.get(number)?.author }
 
 // Whether they're two people, who aren't teammates now and weren't for the source's work.
-pub spec fn are_apart(author: Author, source: Author) -> Bool {
+pub spec fn are_outsiders(author: Author, source: Author) -> Bool {
   author.person != source.person and every at, team in author.teams {
     if (at == 0 or at == source.assignment) and team is not none {
       source.teams.get(at) != some(team)
@@ -426,13 +426,13 @@ spec fn has_run<T: Exact + Equal>(items: [T], run: [T]) -> Bool {
 }
 
 // Whether the word `at` of one submission is in a match with `source`. That's `shortest_match`
-// unsupplied words in a row, which the source has too, and their authors are apart.
+// unsupplied words in a row, which the source has too, and whose authors are outsiders.
 spec fn Scan.shares_word(self, number: Int, at: Int, source: Int) -> Bool {
   opaque
   work = @works.get(number) else return false
   other = @works.get(source) else return false
   positions = unmarked(work.is_supplied)
-  are_apart(work.author, other.author) and any first in 0..=positions.size - @shortest_match {
+  are_outsiders(work.author, other.author) and any first in 0..=positions.size - @shortest_match {
     positions[first] <= at <= positions[first + @shortest_match - 1]
       and has_run(other.own_spelling(), work.own_spelling()[first..first + @shortest_match])
   }

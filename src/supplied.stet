@@ -166,18 +166,16 @@ pub spec fn Phrases.cover(self, submission: [WordId], at: Int) -> Bool {
 // Says, for each word of a submission, whether it's supplied text.
 pub fn Phrases.mark(self, submission: [WordId]) -> List<Bool> {
   claim result.size == submission.size
-  claim every start in 0..submission.size {
-    every end in start + 1..=min(start + 4, submission.size) {
-      if @known.has(submission[start..end]) {
-        every at in start..end { result[at] }
-      }
-    }
-  }
-
   claim every at in 0..submission.size { result[at] == @cover(submission, at) }
 
   var is_supplied = List.filled(submission.size, false)
   for start in 0..submission.size {
+    invariant every at in 0..submission.size {
+      is_supplied[at] == any first in 0..min(start, at + 1) {
+        any end in at + 1..=min(first + 4, submission.size) { @known.has(submission[first..end]) }
+      }
+    }
+
     for at in start..@phrase_end(submission, start) { is_supplied[at] = true }
   }
 

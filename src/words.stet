@@ -3,8 +3,17 @@ import unicode
 
 // A version of the rules for where words start and end, and which are the same. Saved cases refer
 // to words by position, so an assignment keeps the version that it was scanned with. To change the
-// rules, add a version.
-pub type Splitting = first | second | third | fourth
+// rules, add a version. Each has the changes of those before it.
+pub type Splitting =
+  // Ignores case, punctuation and invisible characters. A Chinese or Japanese character is a word.
+  | first
+  // Splits a text the same however it's encoded. A mark belongs to the word before it, a radical is
+  // a Chinese character, a subscript is a digit, and three more apostrophes are ignored.
+  | second
+  // Reads eleven Cyrillic and Greek look-alikes as Latin letters.
+  | third
+  // Reads I, i, İ and ı as one letter.
+  | fourth
 
 pub const latest = Splitting.fourth
 

@@ -51,7 +51,7 @@ spec fn Scan.is_match(self, number: Int, run: Passage) -> Bool {
 
 proof fn same_run_is_shared(scan: Scan, number: Int, first: Int, source: Int) {
   require 0 <= number < scan.works.size and 0 <= source < scan.works.size
-  require are_apart(scan.works[number].author, scan.works[source].author)
+  require are_outsiders(scan.works[number].author, scan.works[source].author)
   require 0 <= first <= scan.works[number].own.size - scan.shortest_match
   require has_run(
     scan.works[source].own,

@@ -15,7 +15,7 @@ pub proof fn sources_are_no_teammates(
   require if number < scope.own_count {
     comparison.author_of(number) is some(author) and every passage in found.passages {
       every source in passage.sources {
-        comparison.author_of(source) is some(other) and matching.are_apart(author, other)
+        comparison.author_of(source) is some(other) and matching.are_outsiders(author, other)
       }
     }
   }
