@@ -5,21 +5,15 @@ Run it in an empty folder, with the built server in $PROGRAM and a free port in 
 """
 import os
 import sys
-import time
-from concurrent.futures import ThreadPoolExecutor
 
 sys.path.insert(0, os.path.join(os.path.dirname(os.path.abspath(__file__)), "..", "test"))
-from run import Course, call, essay, start
+from helpers import Course, call, distinct_words, essay, start, timed
 
 STUDENTS = 2_000
 
 
-def nothing_shared(student):
-    return " ".join(f"{student:04}w{at:04}" for at in range(10_000))
-
-
 def shared_in_pairs(student):
-    return nothing_shared(student // 2)
+    return distinct_words(student // 2)
 
 
 def look_alikes_in_pairs(student):
@@ -27,24 +21,15 @@ def look_alikes_in_pairs(student):
     return " ".join(f"{student // 2:03x}\u0441{at:04}" for at in range(10_000))
 
 
-def timed(label, *request):
-    began = time.monotonic()
-    reply = call(*request)
-    print(f"  {label}: {time.monotonic() - began:.2f} s", flush=True)
-    return reply
-
-
 def try_assignment(course, panelist, students, write, expected):
     print(write.__name__)
     assignment = course.set_assignment(shortest_match=50)
     for n in range(198):
-        material = {"title": "Reading", "text": nothing_shared(STUDENTS + n)}
+        material = {"title": "Reading", "text": distinct_words(STUDENTS + n)}
         call(course.instructor, "POST", f"{assignment}/materials", material)
     halves = [[f"student{n}" for n in range(first, STUDENTS, 80)] for first in range(80)]
     timed("teams", course.instructor, "PUT", f"{assignment}/teams", {"teams": halves})
-    for n, student in enumerate(students):
-        call(student, "POST", f"{assignment}/submissions", {"text": write(n)})
-    call(course.instructor, "POST", f"{assignment}/close")
+    course.collect(assignment, students, map(write, range(len(students))))
     assert timed("scan", course.instructor, "POST", f"{assignment}/scan") == expected
 
     groups = timed("groups", course.screener, "GET", f"{assignment}/groups")["groups"]
@@ -87,16 +72,10 @@ def main():
     server = start()
     try:
         course = Course()
-
-        # One address can only sign up 600 people an hour.
-        def enroll(n):
-            return course.enroll(f"student{n}", "student", f"127.0.0.{2 + n // 200}")
-
-        with ThreadPoolExecutor(4) as pool:
-            students = list(pool.map(enroll, range(STUDENTS)))
+        students = course.enroll_students(STUDENTS)
         panelist = course.enroll("pat", "panelist")
         try_assignment(course, panelist, students, essay, {"cases": STUDENTS, "groups": 1})
-        try_assignment(course, panelist, students, nothing_shared, {"cases": 0, "groups": 0})
+        try_assignment(course, panelist, students, distinct_words, {"cases": 0, "groups": 0})
         pairs = {"cases": STUDENTS, "groups": STUDENTS // 2}
         try_assignment(course, panelist, students, shared_in_pairs, pairs)
         try_assignment(course, panelist, students, look_alikes_in_pairs, pairs)

@@ -7,17 +7,11 @@ some kinds of text, name them as arguments.
 import os
 import shutil
 import sys
-import time
-from concurrent.futures import ThreadPoolExecutor
 
 sys.path.insert(0, os.path.join(os.path.dirname(os.path.abspath(__file__)), "..", "test"))
-from run import Course, call, essay, start
+from helpers import LONG_WAIT, Course, call, distinct_words, essay, start, timed
 
 STUDENTS = 2_000
-
-
-def new_words(number):
-    return " ".join(f"{number:04x}w{at:04}" for at in range(10_000))
 
 
 def all_alike(run, student):
@@ -27,7 +21,7 @@ def all_alike(run, student):
 
 def one_copier(run, student):
     """A scan has the most different words. In each run, another student has the one shared text."""
-    return new_words(0 if student == run else run * STUDENTS + student)
+    return distinct_words(0 if student == run else run * STUDENTS + student)
 
 
 def passed_down(run, student):
@@ -35,45 +29,26 @@ def passed_down(run, student):
     return " ".join(f"{(student - run) % STUDENTS:03x}\u0441{at:04}" for at in range(10_000))
 
 
-def timed(label, *request):
-    began = time.monotonic()
-    reply = call(*request, timeout=3_600)
-    print(f"  {label}: {time.monotonic() - began:.2f} s", flush=True)
-    return reply
-
-
-def list_of(assignments):
-    parts = [path.split("/") for path in assignments]
-    return {"assignments": [{"course": each[2], "assignment": each[4]} for each in parts]}
-
-
 class School(Course):
     def __init__(self):
         super().__init__()
         self.readings = 6 * STUDENTS
-
-        # One address can only sign up 600 people an hour.
-        def enroll(n):
-            return self.enroll(f"student{n}", "student", f"127.0.0.{2 + n // 200}")
-
-        with ThreadPoolExecutor(4) as pool:
-            self.students = list(pool.map(enroll, range(STUDENTS)))
+        self.students = self.enroll_students(STUDENTS)
 
     def add_readings(self, assignment, count):
         for _ in range(count):
             self.readings += 1
-            material = {"title": "Reading", "text": new_words(self.readings)}
+            material = {"title": "Reading", "text": distinct_words(self.readings)}
             call(self.instructor, "POST", f"{assignment}/materials", material)
 
     def scanned(self, texts=(), listed=(), cases=0):
         """One with no cases gets all 400 materials. Any other would need a fair scan for each."""
         assignment = self.set_assignment(shortest_match=50)
         self.add_readings(assignment, 200)
-        for student, text in zip(self.students, texts):
-            call(student, "POST", f"{assignment}/submissions", {"text": text})
-        call(self.instructor, "PUT", f"{assignment}/earlier", list_of(listed))
-        call(self.instructor, "POST", f"{assignment}/close")
-        assert timed("scan", self.instructor, "POST", f"{assignment}/scan")["cases"] == cases
+        self.set_list(assignment, listed)
+        self.collect(assignment, self.students, texts)
+        found = timed("scan", self.instructor, "POST", f"{assignment}/scan", timeout=LONG_WAIT)
+        assert found["cases"] == cases
         if not cases:
             self.add_readings(assignment, 200)
         return assignment
@@ -107,12 +82,12 @@ def try_lists(write):
     timed("notice", school.screener, "POST", f"{later[2]}/notice", notice)
     before = first_passages()
     late = {"title": "Late", "text": write(1, 1).split()[0]}
-    timed("late material", school.instructor, "POST", f"{middle}/materials", late)
+    timed("late material", school.instructor, "POST", f"{middle}/materials", late, timeout=LONG_WAIT)
     assert [passage["words"] + 1 for passage in first_passages()] == [passage["words"] for passage in before]
 
     assert all(map(cites_student1, before))
     teams = [[f"student{n}" for n in range(at, at + 50)] for at in range(0, STUDENTS, 50)]
-    timed("late teams", school.instructor, "PUT", f"{middle}/teams", {"teams": teams})
+    timed("late teams", school.instructor, "PUT", f"{middle}/teams", {"teams": teams}, timeout=LONG_WAIT)
     assert not any(map(cites_student1, first_passages()))
 
 

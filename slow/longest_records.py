@@ -8,36 +8,13 @@ Run it in an empty folder, with the built server in $PROGRAM and a free port in 
 """
 import os
 import sys
-import time
 from concurrent.futures import ThreadPoolExecutor
 
 sys.path.insert(0, os.path.join(os.path.dirname(os.path.abspath(__file__)), "..", "test"))
-from run import Course, call, essay, start
+from helpers import Course, call, essay, restart, start, timed
 
 STUDENTS = 120
-PASSAGES = list(range(100))
 STATEMENT = "x" * 4_000
-
-
-def timed(label, *request):
-    began = time.monotonic()
-    reply = call(*request)
-    print(f"{label}: {time.monotonic() - began:.2f} s", flush=True)
-    return reply
-
-
-def hear(course, panelists, student, case):
-    """Takes a case to the end of an appeal, with every finding upheld."""
-    answers = [{"passage": id, "stance": "deny", "explanation": STATEMENT} for id in PASSAGES]
-    votes = [{"passage": id, "verdict": "copied", "reason": STATEMENT} for id in PASSAGES]
-    call(course.screener, "POST", f"{case}/notice", {"passages": PASSAGES, "message": STATEMENT})
-    call(student, "POST", f"{case}/open")
-    call(student, "POST", f"{case}/reply", {"answers": answers})
-    for panelist in panelists[:7]:
-        call(panelist, "POST", f"{case}/ballots", {"votes": votes})
-    call(student, "POST", f"{case}/appeal", {"passages": PASSAGES, "grounds": STATEMENT})
-    for panelist in panelists[7:]:
-        call(panelist, "POST", f"{case}/ballots", {"votes": votes})
 
 
 def main():
@@ -46,21 +23,18 @@ def main():
         course = Course()
         assignment = course.set_assignment(panel_size=7)
         panelists = [course.enroll(f"panelist{n}", "panelist") for n in range(14)]
-        students = [course.enroll(f"student{n}", "student") for n in range(STUDENTS)]
-        for n, student in enumerate(students):
-            call(student, "POST", f"{assignment}/submissions", {"text": essay(n)})
+        students = course.enroll_students(STUDENTS)
 
         def add_slides(numbers):
             for n in numbers:
                 call(course.instructor, "POST", f"{assignment}/materials", {"title": "Slide", "text": f"Slide {n}"})
 
         add_slides(range(200))
-        call(course.instructor, "POST", f"{assignment}/close")
+        course.collect(assignment, students, map(essay, range(STUDENTS)))
         call(course.instructor, "POST", f"{assignment}/scan")
-        (group,) = call(course.screener, "GET", f"{assignment}/groups")["groups"]
-        cases = [f"{course.path}/cases/{case['id']}" for case in group["cases"]]
+        cases = course.cases(assignment)
         with ThreadPoolExecutor(2) as pool:
-            list(pool.map(lambda party: hear(course, panelists, *party), zip(students, cases)))
+            list(pool.map(lambda party: course.hear(*party, panelists, STATEMENT), zip(students, cases)))
 
         def expect_copied_words(count):
             groups = timed("groups", course.screener, "GET", f"{assignment}/groups")["groups"]
@@ -85,9 +59,7 @@ def main():
             timed("late material", course.instructor, "POST", f"{assignment}/materials", late)
             expect_copied_words(left)
 
-        server.kill()
-        server.wait()
-        server = start()
+        server = restart(server)
         expect_copied_words(0)
     finally:
         server.kill()

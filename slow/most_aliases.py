@@ -8,11 +8,10 @@ Run it in an empty folder, with the built server in $PROGRAM and a free port in 
 import os
 import random
 import sys
-import time
 from concurrent.futures import ThreadPoolExecutor
 
 sys.path.insert(0, os.path.join(os.path.dirname(os.path.abspath(__file__)), "..", "test"))
-from run import Course, call, start
+from helpers import LONG_WAIT, Course, call, restart, start, timed
 
 STUDENTS = 2_000
 PASSAGES = list(range(100))
@@ -29,57 +28,32 @@ def essay(run, student):
     return " ".join(map(passage, PASSAGES))
 
 
-def timed(label, *request):
-    began = time.monotonic()
-    reply = call(*request, timeout=3_600)
-    print(f"{label}: {time.monotonic() - began:.2f} s", flush=True)
-    return reply
-
-
 def main():
     server = start()
     try:
         course = Course()
         panelists = [course.enroll(name, "panelist") for name in ("pat", "pia")]
-
-        # One address can only sign up 600 people an hour.
-        def enroll(n):
-            return course.enroll(f"student{n}", "student", f"127.0.0.{2 + n // 200}")
-
-        def hear(student, case):
-            answers = [{"passage": id, "stance": "deny"} for id in PASSAGES]
-            votes = [{"passage": id, "verdict": "copied", "reason": "Same."} for id in PASSAGES]
-            call(course.screener, "POST", f"{case}/notice", {"passages": PASSAGES, "message": "Why?"})
-            call(student, "POST", f"{case}/open")
-            call(student, "POST", f"{case}/reply", {"answers": answers})
-            call(panelists[0], "POST", f"{case}/ballots", {"votes": votes})
-            call(student, "POST", f"{case}/appeal", {"passages": PASSAGES, "grounds": "It's mine."})
-            call(panelists[1], "POST", f"{case}/ballots", {"votes": votes})
+        students = course.enroll_students(STUDENTS)
 
         def heard(run, listed):
             assignment = course.set_assignment(shortest_match=50, panel_size=1)
-            for n, student in enumerate(students):
-                call(student, "POST", f"{assignment}/submissions", {"text": essay(run, n)})
-            entries = [{"course": path.split("/")[2], "assignment": path.split("/")[4]} for path in listed]
-            call(course.instructor, "PUT", f"{assignment}/earlier", {"assignments": entries})
-            call(course.instructor, "POST", f"{assignment}/close")
-            timed("scan", course.instructor, "POST", f"{assignment}/scan")
-            (group,) = call(course.screener, "GET", f"{assignment}/groups")["groups"]
-            cases = [f"{course.path}/cases/{case['id']}" for case in group["cases"]]
-            list(pool.map(hear, students, cases))
+            course.set_list(assignment, listed)
+            course.collect(assignment, students, (essay(run, n) for n in range(STUDENTS)))
+            timed("scan", course.instructor, "POST", f"{assignment}/scan", timeout=LONG_WAIT)
+            cases = course.cases(assignment)
+            with ThreadPoolExecutor(4) as pool:
+                list(pool.map(lambda party: course.hear(*party, panelists, "Same."), zip(students, cases)))
             return assignment, cases[0]
 
-        with ThreadPoolExecutor(4) as pool:
-            students = list(pool.map(enroll, range(STUDENTS)))
-            first, case = heard(0, [])
-            cases = [case] + [heard(run, [first])[1] for run in range(1, 5)]
+        first, case = heard(0, [])
+        cases = [case] + [heard(run, [first])[1] for run in range(1, 5)]
 
         def views():
             return [call(course.instructor, "GET", case) for case in cases]
 
         def late(label, method, path, body):
             before = views()
-            timed(label, course.instructor, method, f"{first}/{path}", body)
+            timed(label, course.instructor, method, f"{first}/{path}", body, timeout=LONG_WAIT)
             after = views()
             for was, now in zip(before, after):
                 assert len(was["aliases"]) > 500 and now["aliases"][: len(was["aliases"])] == was["aliases"]
@@ -95,9 +69,7 @@ def main():
         void = timed("list", course.instructor, "GET", f"{course.path}/cases?stage=void")["items"]
         assert [case["student"] for case in void] == ["student0"] * 5
 
-        server.kill()
-        server.wait()
-        server = start()
+        server = restart(server)
         assert views() == after
     finally:
         server.kill()

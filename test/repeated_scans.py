@@ -3,7 +3,7 @@
 import http.client
 from concurrent.futures import ThreadPoolExecutor
 
-from run import PORT, Course, call, start
+from helpers import PORT, Course, distinct_words, start
 
 
 def cpu_ticks(server):
@@ -20,10 +20,7 @@ def scan_status(course, assignment):
 
 def cost_of_scans(server, course, students, count):
     assignment = course.set_assignment()
-    for n, student in enumerate(students):
-        text = " ".join(f"{n:04}w{at:04}" for at in range(10_000))
-        call(student, "POST", f"{assignment}/submissions", {"text": text})
-    call(course.instructor, "POST", f"{assignment}/close")
+    course.collect(assignment, students, map(distinct_words, range(len(students))))
 
     began = cpu_ticks(server)
     with ThreadPoolExecutor(count) as pool:
@@ -36,7 +33,7 @@ def main():
     server = start()
     try:
         course = Course()
-        students = [course.enroll(f"student{n}", "student") for n in range(80)]
+        students = course.enroll_students(80)
         one, many = (cost_of_scans(server, course, students, count) for count in (1, 16))
         assert many < 4 * one, f"16 requests took {many} ticks of CPU, and one took {one}"
     finally:

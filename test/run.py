@@ -1,59 +1,9 @@
 #!/usr/bin/env python3
-"""Takes the largest case through the built server, which is in $PROGRAM, and kills it on the way.
-
-The other scripts use these helpers too.
-"""
-import http.client
+"""Takes the largest case through the built server, which is in $PROGRAM, and kills it on the way."""
 import json
-import os
 import re
-import subprocess
 
-PASSWORD = "a long secret for tests"
-PORT = int(os.environ["PORT"])
-
-
-def start():
-    settings = dict(os.environ, ADMIN_NAME="admin", ADMIN_PASSWORD=PASSWORD)
-    server = subprocess.Popen([os.environ["PROGRAM"]], env=settings, stdout=subprocess.PIPE)
-    assert server.stdout.readline(), "the server didn't start"
-    return server
-
-
-def call(token, method, path, body=None, address="127.0.0.1", encode=json.dumps, timeout=300):
-    connection = http.client.HTTPConnection("127.0.0.1", PORT, timeout, (address, 0))
-    headers = {"Content-Type": "application/json"}
-    if token:
-        headers["Authorization"] = f"Bearer {token}"
-    connection.request(method, path, None if body is None else encode(body), headers)
-    response = connection.getresponse()
-    text = response.read()
-    connection.close()
-    assert response.status < 300, (method, path, response.status, text)
-    return json.loads(text) if text else None
-
-
-class Course:
-    def __init__(self):
-        self.admin = call(None, "POST", "/login", {"name": "admin", "password": PASSWORD})["token"]
-        self.path = "/courses/" + call(self.admin, "POST", "/courses", {"title": "Botany"})["id"]
-        self.instructor = self.enroll("ivy", "instructor")
-        self.screener = self.enroll("sam", "screener")
-
-    def enroll(self, name, role, address="127.0.0.1"):
-        token = call(None, "POST", "/join", {"name": name, "password": PASSWORD}, address)["token"]
-        call(self.admin, "PUT", f"{self.path}/people/{name}", {"role": role})
-        return token
-
-    def set_assignment(self, **policy):
-        body = {"title": "Essay", "policy": policy}
-        created = call(self.instructor, "POST", f"{self.path}/assignments", body)
-        return f"{self.path}/assignments/{created['id']}"
-
-
-def essay(student):
-    """10,000 words in nearly 100,000 bytes, of which every hundredth is the student's own."""
-    return " ".join(f"own{student:06}" if at % 100 == 99 else f"word{at:05}" for at in range(10_000))
+from helpers import Course, call, essay, restart, start
 
 
 def longest_json(value):
@@ -71,12 +21,9 @@ def send_longest_bodies(course, students, panelist):
 
     assignment, ids, statement = course.set_assignment(panel_size=1), list(range(100)), "x" * 4_000
     post(course.instructor, f"{assignment}/materials", {"title": "x" * 200, "text": "x" * 100_000})
-    for n, student in enumerate(students):
-        post(student, f"{assignment}/submissions", {"text": essay(n)})
-    post(course.instructor, f"{assignment}/close")
+    course.collect(assignment, students, map(essay, range(len(students))))
     post(course.instructor, f"{assignment}/scan")
-    (group,) = call(course.screener, "GET", f"{assignment}/groups")["groups"]
-    heard, dismissed = (f"{course.path}/cases/{case['id']}" for case in group["cases"])
+    heard, dismissed = course.cases(assignment)
 
     post(course.screener, f"{dismissed}/dismissal", {"reason": statement})
     post(course.screener, f"{heard}/notice", {"passages": ids, "message": statement})
@@ -91,12 +38,9 @@ def send_longest_bodies(course, students, panelist):
 def add_one_at_a_time(course, students, panelist):
     """The most rounds that a case can have: each passage is added, opened and answered by itself."""
     assignment, statement = course.set_assignment(panel_size=1), "x" * 4_000
-    for n, student in enumerate(students):
-        call(student, "POST", f"{assignment}/submissions", {"text": essay(n)})
-    call(course.instructor, "POST", f"{assignment}/close")
+    course.collect(assignment, students, map(essay, range(len(students))))
     call(course.instructor, "POST", f"{assignment}/scan")
-    first = call(course.screener, "GET", f"{assignment}/groups")["groups"][0]["cases"][0]
-    case = f"{course.path}/cases/{first['id']}"
+    case = course.cases(assignment)[0]
 
     call(course.screener, "POST", f"{case}/notice", {"passages": [99], "message": statement})
     for id in reversed(range(100)):
@@ -116,16 +60,13 @@ def main():
     try:
         course = Course()
         assignment = course.set_assignment(panel_size=7)
-        students = [course.enroll(f"student{n}", "student") for n in range(12)]
+        students = course.enroll_students(12)
         panelists = [course.enroll(f"panelist{n}", "panelist") for n in range(14)]
-        for n, student in enumerate(students):
-            call(student, "POST", f"{assignment}/submissions", {"text": essay(n)})
-        call(course.instructor, "POST", f"{assignment}/close")
+        course.collect(assignment, students, map(essay, range(len(students))))
         assert call(course.instructor, "POST", f"{assignment}/scan") == {"cases": 12, "groups": 1}
 
         student, ids, statement = students[-1], list(range(100)), "\u00e9 " * 1_333 + "x"
-        last = call(course.screener, "GET", f"{assignment}/groups")["groups"][0]["cases"][-1]
-        case = f"{course.path}/cases/{last['id']}"
+        case = course.cases(assignment)[-1]
 
         def vote(panel, verdict):
             votes = [{"passage": id, "verdict": verdict(id), "reason": statement} for id in ids]
@@ -140,9 +81,7 @@ def main():
         call(student, "POST", f"{case}/reply", {"answers": answers})
         vote(panelists[:7], lambda _: "copied")
 
-        server.kill()
-        server.wait()
-        server = start()
+        server = restart(server)
         assert call(student, "GET", case)["ruling"]["copied_words"] == 9_900
 
         call(student, "POST", f"{case}/appeal", {"passages": ids, "grounds": statement})
@@ -164,5 +103,4 @@ def main():
         server.kill()
 
 
-if __name__ == "__main__":
-    main()
+main()
