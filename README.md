@@ -1,41 +1,84 @@
 # Copied Coursework Hearings
 
-An HTTP service that finds shared passages in online coursework, and takes each case through
-screening, the student's reply, a panel and an appeal. A similarity score decides nothing.
+This is an HTTP service for a course provider that has to deal fairly with suspected copying. It
+finds the passages that students' work shares, leaving out the instructor's own text and permitted
+teamwork. It then takes each student's case through screening, the student's reply, a panel and an
+appeal. A similarity score decides nothing. A panel issues a finding on each passage, and the service
+attaches no penalty to it.
+
+## Who does what
+
+Everyone signs up for their own account. Only their role in a course decides what they may see and
+do there.
+
+- An **administrator** creates the courses, and gives each person one of the four roles below.
+- An **instructor** sets an assignment, uploads the text that the students were given, which is its
+  **material**, and records any teams. They close the assignment and scan it. They learn of a case
+  only if it ends with a finding against the student.
+- A **screener** reads what the scan found. They dismiss a case, or send the student a notice of the
+  passages that deserve an answer.
+- A **student** hands in work, answers a notice, and may appeal. Staff see whose work was matched, but
+  the student sees only aliases.
+- A **panelist** votes on whether each passage was copied, or hears an appeal against other panelists'
+  ruling.
 
 ## Running it
+
+Build the server, and start it with a name and a password for its administrator:
 
     stet build
     ADMIN_NAME=admin ADMIN_PASSWORD='a long admin secret' tmp/main
 
 It listens on 127.0.0.1:8080 and saves its data in data/. `HOST`, `PORT` and `DATA` change those.
-While it runs, this takes a case to a ruling:
+
+This example takes a case to a ruling. Run it in another terminal, with curl 7.82 or later and jq. It
+creates five accounts, so start the server with a new `DATA` folder to run it again.
 
 ```sh
-call() { curl -s "127.0.0.1:8080$3" -X "$2" -H "Authorization: Bearer $1" ${4:+--json "$4"}; }
-admin=$(curl -s 127.0.0.1:8080/login --json '{"name":"admin","password":"a long admin secret"}' | jq -r .token)
+url=127.0.0.1:8080
+# call TOKEN METHOD PATH [BODY]
+call() { curl -s "$url$3" -X "$2" -H "Authorization: Bearer $1" --json "$4"; }
+admin=$(curl -s $url/login --json '{"name":"admin","password":"a long admin secret"}' | jq -r .token)
+
+# The administrator sets up a course.
 course=/courses/$(call $admin POST /courses '{"title":"Botany"}' | jq -r .id)
 enroll() {
-  curl -s 127.0.0.1:8080/join --json "{\"name\":\"$1\",\"password\":\"a long demo secret\"}" | jq -r .token
+  curl -s $url/join --json "{\"name\":\"$1\",\"password\":\"a long demo secret\"}" | jq -r .token
   call $admin PUT $course/people/$1 "{\"role\":\"$2\"}" >/dev/null
 }
 ivy=$(enroll ivy instructor) sam=$(enroll sam screener) pat=$(enroll pat panelist)
 ann=$(enroll ann student) bo=$(enroll bo student)
 
+# Ivy sets a question. Ann and Bo hand in the same answer, and Ivy scans the work.
 essay=$course/assignments/$(call $ivy POST $course/assignments '{"title":"Leaves","policy":{"panel_size":1}}' | jq -r .id)
 call $ivy POST $essay/materials '{"title":"Question","text":"Why are leaves green?"}'
 work='{"text":"Why are leaves green? Their pigment soaks up red and blue light and reflects the rest."}'
-call $ann POST $essay/submissions "$work"
-call $bo POST $essay/submissions "$work"
-call $ivy POST $essay/close
-call $ivy POST $essay/scan
+call $ann POST $essay/submissions "$work" >/dev/null
+call $bo POST $essay/submissions "$work" >/dev/null
+call $ivy POST $essay/close >/dev/null
+call $ivy POST $essay/scan | jq -r '"The scan found \(.cases) cases in \(.groups) group."'
 
-case=$course/cases/$(call $sam GET $essay/groups | jq -r '.groups[0].cases[1].id')
-call $sam POST $case/notice '{"passages":[0],"message":"Where did this come from?"}'
-call $bo POST $case/open
-call $bo POST $case/reply '{"answers":[{"passage":0,"stance":"deny","explanation":"I wrote it."}]}'
-call $pat POST $case/ballots '{"votes":[{"passage":0,"verdict":"copied","reason":"It matches earlier work."}]}'
-call $bo GET $case | jq .ruling
+# Sam sends Bo a notice, Bo opens it and replies, and Pat rules.
+bos_case=$course/cases/$(call $sam GET $essay/groups | jq -r '.groups[].cases[] | select(.student == "bo").id')
+call $sam POST $bos_case/notice '{"passages":[0],"message":"Where did this come from?"}' |
+  jq -r '"After the notice, the stage is \(.stage)."'
+call $bo POST $bos_case/open | jq -r '.passages[] | "Bo shares this with \(.sources[0].student): \(.text)"'
+call $bo POST $bos_case/reply '{"answers":[{"passage":0,"stance":"deny","explanation":"I wrote it."}]}' |
+  jq -r '"After the reply, the stage is \(.stage)."'
+call $pat POST $bos_case/ballots '{"votes":[{"passage":0,"verdict":"copied","reason":"It matches word for word."}]}' |
+  jq -r '"After the ballot, the stage is \(.stage)."'
+call $bo GET $bos_case | jq -r '.ruling | "The finding is \(.findings[0].outcome), with \(.copied_words) copied words."'
+```
+
+It prints these lines. The question is in both essays too, but doesn't count, since Ivy supplied it.
+
+```text
+The scan found 2 cases in 1 group.
+After the notice, the stage is notified.
+Bo shares this with Student 1: Their pigment soaks up red and blue light and reflects the rest
+After the reply, the stage is hearing.
+After the ballot, the stage is ruled.
+The finding is upheld, with 12 copied words.
 ```
 
 ## How matching works
@@ -167,6 +210,7 @@ Below, C is `/courses/ID`, A is `C/assignments/ID` and K is `C/cases/ID`.
 
 | Route | Who | Body |
 |-|-|-|
+| `GET /healthz`, which gets 200 while the server is up | anyone, with no token | |
 | `POST /courses` | administrator | `title` |
 | `GET /courses` | anyone signed in, for their own | |
 | `PUT C/people/NAME` | administrator | `role`: `instructor`, `student`, `screener` or `panelist` |

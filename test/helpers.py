@@ -16,8 +16,8 @@ PORT = int(os.environ["PORT"])
 LONG_WAIT = 3_600
 
 
-def start():
-    settings = dict(os.environ, ADMIN_NAME="admin", ADMIN_PASSWORD=PASSWORD)
+def start(admin_password=PASSWORD):
+    settings = dict(os.environ, ADMIN_NAME="admin", ADMIN_PASSWORD=admin_password)
     server = subprocess.Popen([os.environ["PROGRAM"]], env=settings, stdout=subprocess.PIPE)
     assert server.stdout.readline(), "the server didn't start"
     return server
