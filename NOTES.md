@@ -25,14 +25,6 @@ These are in a student's words.
     began.
 
 ## Other rules
-- No panel rules until the student has opened the notice, so a student can stall a case by ignoring it.
-- No mail is sent. The time to appeal runs from the ruling, whether or not the student has read it.
-- A finding carries no penalty.
-- The instructor and the panel see the sources' names.
-- Staff can't override a refused name, even if it's an ordinary word such as "don" or "the".
-- Refused names aren't sought in look-alike letters.
-- Only a person's role in the case's own course decides what they may see and do there.
-- A role can't be corrected, even if it was given by mistake. The person needs another account.
 - A student isn't told of a case that's dismissed before a notice is sent, and is never told why one
   was dismissed.
 - A notice that's added to keeps its `sent_at`, and the case doesn't record who added to it, or when.
@@ -47,14 +39,12 @@ These are in a student's words.
 - A case that left its instructors' view under an older release stays hidden from them.
 - A case that an older release saved starts from the aliases that it showed at the upgrade, so a reply
   from before an older late change may have meant someone else.
-- An assignment that was scanned with the first rules for words keeps them. There, a question that was
-  pasted with radicals, subscripts or separate voicing marks has to be uploaded in that form too. So
-  does one with look-alike letters, if it was scanned with the first rules or the second, and one with
-  Turkish capitals, if it was scanned with any of the first three.
+- In an assignment that was scanned with the first rules for words, a question that was pasted with
+  radicals, subscripts or separate voicing marks has to be uploaded in that form too. So does one with
+  look-alike letters under the first rules or the second, and one with Turkish capitals under any of
+  the first three.
 - An assignment that was scanned before blanks ended a line gets that rule at its next fair scan.
 - A list of earlier assignments that has several faults gets the first of 404, `not_scanned`,
   `scanned`, `listed_twice` and `full`.
 - A list takes one of an earlier assignment's four places as soon as it's accepted, and keeps it for
   good once its own assignment is scanned.
-- An account can't be renamed or deleted, and its password can't be changed or reset, even if a
-  student's deadlines are running.

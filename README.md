@@ -89,9 +89,7 @@ The finding is upheld, with 12 copied words.
   for words that it was scanned with.
 - I, i, İ (U+0130) and ı (U+0131) are one letter, whether İ's dot is composed or apart.
 - The Cyrillic а е о р с у х і ј ѕ are the Latin a e o p c y x i j s, and the Greek ο is o, in either
-  case and with any accent. Passages are still quoted as they were typed. Other look-alikes don't
-  match. Thai, Lao, Khmer and Burmese are only split at spaces and punctuation, so copying in them is
-  mostly missed.
+  case and with any accent. Passages are still quoted as they were typed.
 - A word is **supplied** if it's among four in a row from the instructor's material, or in a shorter
   line of the material that appears whole. Any of Unicode's line breaks ends a line, and so does a
   blank of three or more underscores (U+005F) in a row. No other kind of blank does, such as dots,
@@ -103,9 +101,9 @@ The finding is upheld, with 12 copied words.
   matches, directly or through others, are a **group**.
 
 Material can be added at any time, and the teams can be replaced. After the scan, teams can only be
-added, grow or join, so one that's recorded by mistake can't be taken back. A list that parts two
-teammates gets 409 `splits_team`. After late material or a late team, every case goes by the **fair
-scan**, which is the scan as it would have been with all the material and the teams so far.
+added, grow or join, and a list that parts two teammates gets 409 `splits_team`. Material or a team
+that comes after the scan is a **late change**. Every case then goes by the **fair scan**, which is
+the scan as it would have been with all the material and the teams so far.
 
 - A word of a passage keeps counting only if it's in a match of the fair scan, and one that has
   stopped never counts again. A passage that's left with fewer than `shortest_match` no longer
@@ -168,11 +166,8 @@ with its present stage and findings. So they can see that a finding was set asid
 A notice's message or a vote's reason is refused if it has the whole account name of another student
 in the group, even one that has since split, of anyone who has been one of the case's sources, or of
 an earlier source that the scan gave any case in that group. I, i, İ and ı are one letter here too,
-in old cases and new, though accounts may differ by them. The student's own name is allowed, unless
-it could be read as another's. The `message` of that `names_a_student` error has a name that was
-found. It can't catch a first name or a description, so staff still have to take care. **Staff must
-leave an earlier source's course out of a notice or a ballot.** Neither its title nor its id is
-refused, and the student would read it.
+in old cases and new, though accounts may differ by them. The `message` of that `names_a_student`
+error has a name that was found. Staff still have to take care, since it has [limits](#known-limits).
 
 ### Adding to a notice
 
@@ -239,20 +234,81 @@ default 14) and `panel_size` (1, 3, 5 or 7, by default 3). A person has one role
 good. An assignment's scans, materials, teams and lists are taken one at a time. Its late material and
 teams also take turns with any list that names it, and with the scans, materials and teams of the
 assignments that list it. A request that waits four minutes gets 409 `try_again`, and changes nothing.
+Different assignments may be scanned at once.
 
-**Limits.** A submission or a material has up to 10,000 words in 100,000 bytes, and a message, reason
-or explanation up to 4,000 bytes. An assignment has up to 2,000 submissions. It takes up to 200
-materials until the scan, and up to 400 in all after it. A team has up to 50 students. A case keeps
-its 100 longest passages, and tells the screener how many it left out. A passage lists its 10 earliest
-sources. Scanning 2,000 submissions of the largest size took 13 to 45 seconds with nearly 400 of the
-largest materials, late material or a late team took about as long, and the server used up to 3.8 GB
-of memory. Different assignments may be scanned at once, and each needs its own. A case with the
-longest reply and ballots keeps 6 MB more in memory.
+## Known limits
 
-With the largest list, which makes 4,000 such submissions, and 1,600 to 1,800 of the largest
-materials in all, a scan took 32 to 96 seconds. A late change that gave five such assignments a fair
-scan took 3 to 7 minutes, so a client or a proxy has to wait that long, and a request that's
-queued behind it may get `try_again`. The server used up to 8.7 GB, including its stored data.
+### Text that can count although the instructor gave it
+
+- **A worksheet's numbers, right answers or stock phrases can join into a match** once the supplied
+  questions between them are taken out. Upload the questions with their numbers. A screener can leave
+  such a passage out of the notice, or dismiss the case.
+- **A question that's typed another way has to be uploaded that way too,** which can be done after the
+  scan. The known forms are Greek capitals, which drop their accents; Persian ی and ک typed as Arabic
+  ي and ك; Romanian ș and ț typed as ş and ţ; x² typed as x2; ´ for an apostrophe; and a PDF's words
+  that are hyphenated at the ends of lines.
+
+### Copying that can be hidden for good
+
+Material can't be taken back, and no case or passage is added after the scan.
+
+- **Key words on lines of their own** are supplied wherever they appear, which can leave a copied
+  sentence too short to match. Upload them on one line, of four words or more, or leave them out.
+- **A forgotten template can fill a case's 100 passages,** and push out a shorter one that was really
+  copied. Upload templates before the scan. A screener sees `passages_left_out` if any were lost.
+- **U+3164, the Hangul filler, in place of each space** makes a text one word, which gets no case.
+  Look-alike letters other than those above don't match either. Staff can read the submissions, and
+  search them for such characters.
+- **Thai, Lao, Khmer and Burmese** are split only at spaces and punctuation, so copying in them is
+  mostly missed, with no warning. Compare such work by hand.
+- **A team that's recorded by mistake** can't be taken back after the scan. Check the names first.
+
+### Hearings
+
+- **A course needs twice `panel_size` panelists, or an appeal waits,** with its findings still upheld.
+  An administrator can enroll more at any time.
+- **A student can stall a case by not opening its notice.** No mail is sent, and the time to appeal
+  runs from the ruling whether or not they have read it. Tell students of both in some other way.
+- **`earlier` means a listed assignment, whenever the work was handed in.** If two classes ran side by
+  side, ask an instructor of both to compare the submissions' `handed_in_at`.
+- **After a late change, a passage is still quoted whole,** and nothing shows which of its unsupplied
+  words have stopped counting. Go by its `words` and `stands`. A screener can read the sources' work
+  in their own course to see what's still shared.
+- **A late change goes by the moment that its save began.** If `appeal_due` passes in the seconds that
+  the save takes, an instructor may see a finding that it's setting aside, and then get 404 for the
+  case. Look again before acting on a finding. A screener can still see the case.
+
+### Names in a notice or a ballot
+
+- **An inflected, accented or reordered name isn't refused,** such as "Marias" or "MARÍA" for maria, or
+  "Diaz, Bo" for bo.diaz. Nor is a part of a name, a name in look-alike letters, a description, or an
+  earlier source's course. The student would read those, so write "the other student" or an alias.
+- **A student's own name is refused if it has another's in it,** as ann.lee has ann, or could be read
+  as another's. So is an ordinary word that's an account's name, such as "don" in "don't". Staff can't
+  override that, so reword the text.
+
+### Accounts
+
+- **A password can't be changed or reset,** even if a student's deadlines are running, and an account
+  can't be renamed or deleted. Tell people to keep their passwords safe.
+- **A role can't be corrected,** even if it was given by mistake. The person needs another account.
+
+### Sizes and times
+
+- **A submission or a material** has up to 10,000 words in 100,000 bytes, and a message, reason or
+  explanation up to 4,000 bytes. Upload a longer material in parts.
+- **An assignment** has up to 2,000 submissions, so set a larger class several. It takes up to 200
+  materials until the scan, and up to 400 in all after it, so put short ones together. A team has up
+  to 50 students.
+- **A case** keeps its 100 longest passages, and a passage lists its 10 earliest sources. A case with
+  the longest reply and ballots keeps 6 MB more in memory.
+- **The largest scans need time and memory,** and each one that runs at once needs its own. Have
+  clients and proxies wait as long as below. If a request that's queued gets `try_again`, repeat it.
+
+| With the largest submissions and materials | A scan took | A late change took | The server used |
+|-|-|-|-|
+| 2,000 submissions, and nearly 400 materials | 13 to 45 s | about as long | up to 3.8 GB |
+| 2,000 more on a list, and 1,600 to 1,800 materials | 32 to 96 s | 3 to 7 minutes, for five such assignments | up to 8.7 GB |
 
 ## What's proved, and what's tested
 
