@@ -81,6 +81,21 @@ After the ballot, the stage is ruled.
 The finding is upheld, with 12 copied words.
 ```
 
+## What's proved, and what's only tested
+
+These are **proved** of the functions that decide them, for every input:
+
+- A word that a scan was given as supplied text never counts, and no word counts twice.
+- A finding is upheld only by a panel's majority, on a passage that the student was shown and had a
+  chance to answer.
+- Neither an appeal, nor material or a team that's added after the scan, ever adds a finding.
+- The case that a student is shown doesn't depend on another student's stored name, work or reply.
+
+It's **only tested** that text is split into the right words, that every match is found, that each
+route lets the right person through and uses those functions, that names are refused in what staff
+write, and that the server recovers from a crash. [The last section](#the-proofs-and-tests-in-detail)
+has the full lists.
+
 ## How matching works
 
 - Words are compared without case, punctuation or invisible characters. Each Chinese or Japanese
@@ -310,129 +325,74 @@ Material can't be taken back, and no case or passage is added after the scan.
 | 2,000 submissions, and nearly 400 materials | 13 to 45 s | about as long | up to 3.8 GB |
 | 2,000 more on a list, and 1,600 to 1,800 materials | 32 to 96 s | 3 to 7 minutes, for five such assignments | up to 8.7 GB |
 
-## What's proved, and what's tested
+## The proofs and tests in detail
 
-The proofs take the server library's store on trust, and say nothing of a request that panics. Three
-things that many of the rules below rest on are only tested:
+The proofs take the server library's store on trust, and say nothing of a request that panics, or of
+how long an answer takes. `stet prove --list-claims` prints their exact words.
 
-- **Words.** How a text is split into words and lines, and when two words are the same. It's proved
-  only that the words are in order and don't overlap.
-- **Routes.** The rules about scans and cases are proved of the functions that decide them. It's only
-  tested that each route lets the right person through, and saves and sends that function's answer.
-- **Policy.** A case's deadlines and panel size follow the case's own copy of the policy. It's only
-  tested that this is its assignment's.
+### Proved of the functions that decide
 
-**Proved about supplied text and matches**
-- A scan reads all the materials and submissions of its assignment, and of those on its list. It's
-  only tested that it reads no other material.
-- A case is against the author of one of the assignment's own submissions.
-- A word is marked as supplied exactly if it's among four in a row from a material that the scan read,
-  or in a whole shorter line of one.
-- All of a passage lies in matches, and each of its sources shares one of them. Finding every match,
-  keeping the longest passages, `found_in`, and listing the earliest sources in order and under the
-  right names are only tested.
-- No source is the student's own work, or by their teammate in this assignment or in the source's.
-  That's proved for the teams that a scan or a fair scan is given. It's only tested that it's always
-  given the recorded teams, and that nobody is in two of an assignment's teams.
+- **Scans.** A scan reads all the materials and submissions of its assignment and of those it lists,
+  and only its own submissions' authors get cases. A word is marked as supplied exactly if it's among
+  four in a row from a material that was read, or in a whole shorter line of one. All of a passage lies
+  in matches, and each source shares one of them. No source is the student's own work or a teammate's,
+  by the teams that the scan is given, if nobody is in two.
+- **Late changes.** A fair scan never adds a finding or raises `copied_words`. A word goes on counting
+  exactly if it's unsupplied and in a match that the fair scan found. Two cases stay together exactly
+  if it found them linked. Once it's saved, a case is shown and takes its steps with what it left.
+- **Notices and replies.** A notice loses no passage, and never changes after the first ballot. Once
+  it's opened, the student and the panel get exactly its passages, quoted from the student's own work.
+  An addition or a reply is taken exactly if the case's stage allows it and it has the right passages.
+  No answer is lost. Nobody votes before `reply_due`, unless each standing passage has an answer.
+- **Findings.** A ruling has a finding on just the notice's passages. One is upheld exactly if its
+  passage stands, most of a full panel voted that it was copied, and no appeal panel's majority
+  disagreed. `copied_words` counts each word of those passages that still counts, once.
+- **Appeals.** An appeal is taken exactly if it's the first, lists one or more upheld findings once
+  each, and comes before `appeal_due`, which never moves. Its panel votes only on those, and never adds
+  a finding. No account votes twice on a case.
+- **Anonymity.** The access checks give a student no case or submission but their own, and no source's
+  name or course. When they ask for a case or try a step of one, the answer doesn't depend on another
+  student's stored name, submission, case or reply, or on which assignments are listed. Their own case
+  does tell them which words were matched, by how many others, in what order and whether in an earlier
+  assignment, and has whatever staff wrote.
+- **Aliases and instructors.** Adding to a list of aliases moves none, and gives each new source one
+  unused number. The passing of time never takes a case out of the instructors' view.
 
-**Proved about late material and late teams**
-- A fair scan never adds a finding, or raises `copied_words`.
-- A word that counted goes on counting exactly if it's in a match that the fair scan found, and no
-  material supplies it, old or new. Each source shares a match that covers such a word.
-- Two cases stay together exactly if they were together and the fair scan links them. Finding the
-  links is only tested.
-- Late teams count as a split exactly if two students who were together no longer are, given that
-  nobody is in two teams.
-- Once a fair scan is saved, a case is shown and takes its steps with the passages that it left. It's
-  only tested that each late change gets its fair scans, and that they reach every case, both in its
-  own assignment and in those that list it.
+### Proved of every route
 
-**Proved about notices and replies**
-- A notice loses no passage and keeps its message, and never changes after the first ballot.
-- An addition is taken exactly if the case has a notice and isn't void, dismissed or voted on, and the
-  addition lists one or more standing passages that were left out, once each. It adds just those, and
-  a refusal changes nothing. Their order is only tested.
-- Once the student has opened the notice, they and the panel are given exactly its passages.
-- A passage's `text` is from the student's own submission, and has all of that passage's words and no
-  others. Its `words` is the number that a finding on it counts. The right words are picked for
-  `supplied`, but quoting them is only tested.
-- A reply is taken exactly if the student has opened the notice since its last addition, the case
-  isn't dismissed or voted on, and the reply answers each standing passage of the notice that has no
-  answer yet, once each. There has to be at least one. No answer is lost or changed.
-- Nobody votes before `reply_due`, unless the student has answered each standing passage of the
-  notice. Only an addition moves `reply_due`.
-
-**Proved about findings and appeals**
-- A ruling has a finding on each passage of the notice, and on no other. The student had opened the
-  notice since its last addition.
-- A passage stands exactly if `shortest_match` or more of its words count.
-- A finding is upheld exactly if its passage stands, most of a full panel voted that it was copied,
-  and no appeal panel's majority disagreed.
-- `copied_words` counts each word of the upheld passages once, and none that's marked as supplied or
-  as no longer matching.
-- An appeal is taken exactly if it's the first, lists one or more upheld findings once each, and
-  comes before `appeal_due`. That's `appeal_days` after the deciding ballot, and never moves. Until
-  then, a case with an upheld finding and no appeal is `ruled`.
-- An appeal's panel votes only on what was appealed, and never adds a finding. No account votes twice
-  on a case, even across the two panels.
-- A ballot that's taken is counted. It's only tested that a proper ballot is taken, and so that an
-  appeal can be heard.
-
-**Proved about anonymity**
-- The access checks give a student no case or submission but their own, and no source's name or
-  course. It's only tested that they get no `aliases`.
-- When a student asks for a case or tries a step of one, the answer or refusal doesn't depend on
-  another student's stored name, submission, case or reply, in any course. Nor does it depend on which
-  earlier assignments are listed.
-- Their own case does tell them which of their words were matched, by how many others, in what order
-  and whether in an earlier assignment. It also has whatever staff wrote to them. It's only tested
-  that the other routes give nothing away, and how long an answer takes isn't covered.
-
-**Proved about aliases and what an instructor sees**
-- When a list of aliases is extended for some passages, those in it keep their numbers, and each new
-  source of those passages gets one unused number. It's only tested which passages it's extended for,
-  and in what order, and that each alias is shown for the right source.
-- The passing of time never takes a case out of the instructors' view.
-
-**Proved for every route**
-- Only an administrator sets up a course, and a role never changes. Only a course's instructor sets
-  its work.
-- An assignment keeps its policy, and never goes back a phase. After the scan, it keeps its version of
-  the rules for words, and no team is split.
-- A list of earlier assignments is set only before the scan, and has only scanned ones that the caller
-  teaches.
+- Only an administrator sets up a course, and a role never changes. Only its instructor sets its work.
+- An assignment keeps its policy, and never goes back a phase. After the scan it keeps its rules for
+  words and its list, and no team is split. Only scanned ones that the caller teaches are put on a list.
 - A student hands in their own work, while the assignment is open. Submissions and materials never
-  change.
-- Adding material or a team rewrites no case's record, so long replies and ballots can't make that
-  change too large to save.
-- Every scan goes through the function that makes it wait its turn. The waiting is only tested.
+  change, and adding material or a team rewrites no case's record.
 
-**Checked on every change**
-- A case begins at the scan, with nothing on its record. Its passages don't overlap.
-- Each step is taken by the right person, so only a screener adds to a notice.
-- No step loses anything from the record, which keeps the times of an earlier opening and reply. An
-  opening, a reply, a ballot and an appeal have the server's time.
-- A word that has stopped counting never counts again, and no passage is added or moved. A case only
-  moves to a group that's led by one it was already with.
-- No step or fair scan drops or renumbers an alias.
-- A fair scan that changes a case records whether its instructors could see it until then. Nothing
-  else sets that, and nothing clears it.
-- Only an instructor of a case's course can revise it, unless the change adds material or teams to an
-  assignment that the case's assignment lists.
+### Checked on every change, but not proved
 
-**Checked whenever a case is shown.** Its submission is its student's, and has as many words as were
-scanned.
+- A case begins at the scan, with nothing on its record. Each step is taken by the right person, and
+  loses nothing from the record. An opening, a reply, a ballot and an appeal have the server's time.
+- Passages don't overlap, and none is added or moved. A word that has stopped counting never counts
+  again, a case only moves to a group that's led by one it was with, and no alias is renumbered.
+- A fair scan that changes a case records whether its instructors could see it. Only they can cause
+  one, unless the change is to the material or teams of a listed assignment.
 
-**Only tested,** besides what's named above: refusing names in free text, what staff may see, keeping
-courses apart, that a later assignment's material and teams revise no earlier case, finding an
-account by its name, that a repeated step saves nothing, simultaneous requests, and recovery from a
-crash.
+### Only tested
 
-The scan, the fair scan and a case's steps are each compared with a plain version. Two searches send
-generated requests, and between them save every step of a case. test/run.py takes the largest case,
-the most additions and the longest bodies through the built server, and slow/largest_class.py the
-largest assignment, with 200 materials. test/repeated_scans.py measures one scan that's asked for
-many times. slow/longest_records.py adds a late team and the 400th material to 120 cases with the
-longest replies and ballots. slow/largest_lists.py takes late material and a late team through five
-of the largest assignments at once, each with the largest list. slow/most_aliases.py takes both
-through 10,000 final cases, each with hundreds of aliases.
+Whatever isn't named above is only tested. These matter most:
+
+- **Words.** How a text is split into words and lines, and when two words are the same.
+- **Routes.** That each lets the right person through, and saves and sends the proved function's
+  answer. That a case's copy of the policy is its assignment's, and that nobody is in two teams.
+- **Scans.** Finding every match and link, keeping the longest passages, `found_in`, and the sources'
+  order and names. That a scan is always given the recorded teams, and no unlisted assignment's
+  material.
+- **Late changes.** That each gets its fair scans, and that they reach every case.
+- **Hearings.** That a proper ballot is taken, and so that an appeal can be heard.
+- **Privacy.** Refusing names in free text, what staff may see, keeping courses apart, and that the
+  other routes give nothing away. That each alias is given in order and shown for the right source,
+  and that a student gets no `aliases`.
+- **Failures.** Simultaneous requests, waiting for a turn, and recovery from a crash.
+
+`stet test --scripts` compares the scan, the fair scan and a case's steps with plain versions, and sends
+generated requests to every route. It also runs the scripts in test/, which take the example above and
+the largest case through the built server. Those in slow/ take the largest assignments and lists
+through it, and are run by hand.
