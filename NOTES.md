@@ -44,7 +44,5 @@ These are in a student's words.
   look-alike letters under the first rules or the second, and one with Turkish capitals under any of
   the first three.
 - An assignment that was scanned before blanks ended a line gets that rule at its next fair scan.
-- A list of earlier assignments that has several faults gets the first of 404, `not_scanned`,
-  `scanned`, `listed_twice` and `full`.
 - A list takes one of an earlier assignment's four places as soon as it's accepted, and keeps it for
   good once its own assignment is scanned.

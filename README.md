@@ -85,11 +85,12 @@ The finding is upheld, with 12 copied words.
 
 These are **proved** of the functions that decide them, for every input:
 
-- A word that a scan was given as supplied text never counts, and no word counts twice.
+- A word that the material supplies, by the rule below, never counts. No word counts twice.
 - A finding is upheld only by a panel's majority, on a passage that the student was shown and had a
   chance to answer.
 - Neither an appeal, nor material or a team that's added after the scan, ever adds a finding.
-- The case that a student is shown doesn't depend on another student's stored name, work or reply.
+- The case that a student is shown doesn't depend on another student's stored name, work or reply. It
+  has only what the scans found and what was written in that case.
 
 It's **only tested** that text is split into the right words, that every match is found, that each
 route lets the right person through and uses those functions, that names are refused in what staff
@@ -366,7 +367,7 @@ how long an answer takes. `stet prove --list-claims` prints their exact words.
 - A student hands in their own work, while the assignment is open. Submissions and materials never
   change, and adding material or a team rewrites no case's record.
 
-### Checked on every change, but not proved
+### Checked as the server runs, but not proved
 
 - A case begins at the scan, with nothing on its record. Each step is taken by the right person, and
   loses nothing from the record. An opening, a reply, a ballot and an appeal have the server's time.
@@ -374,6 +375,7 @@ how long an answer takes. `stet prove --list-claims` prints their exact words.
   again, a case only moves to a group that's led by one it was with, and no alias is renumbered.
 - A fair scan that changes a case records whether its instructors could see it. Only they can cause
   one, unless the change is to the material or teams of a listed assignment.
+- A case is shown only if its submission is its student's, and has as many words as were scanned.
 
 ### Only tested
 
