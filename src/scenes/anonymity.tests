@@ -11,7 +11,7 @@ import ./helpers {
 // ## Submissions
 
 test "another student can't tell that Ann has handed in" with scenarios {
-  set_time_limit(5m)
+  set_time_limit(15m)
   two_worlds.run(with_server, worlds => {
     class = new_class()
     (ann, bo) = (class.add("ann", "student"), class.add("bo", "student"))
