@@ -319,12 +319,13 @@ Material can't be taken back, and no case or passage is added after the scan.
 - **A case** keeps its 100 longest passages, and a passage lists its 10 earliest sources. A case with
   the longest reply and ballots keeps 6 MB more in memory.
 - **The largest scans need time and memory,** and each one that runs at once needs its own. Have
-  clients and proxies wait as long as below. If a request that's queued gets `try_again`, repeat it.
+  clients and proxies wait as long as below, or three times that on a busy machine. If a request
+  that's queued gets `try_again`, repeat it.
 
 | With the largest submissions and materials | A scan took | A late change took | The server used |
 |-|-|-|-|
 | 2,000 submissions, and nearly 400 materials | 13 to 45 s | about as long | up to 3.8 GB |
-| 2,000 more on a list, and 1,600 to 1,800 materials | 32 to 96 s | 3 to 7 minutes, for five such assignments | up to 8.7 GB |
+| 2,000 more on a list, and 1,600 to 1,800 materials | 32 to 116 s | 3 to 10 minutes, for five such assignments | up to 8.7 GB |
 
 ## The proofs and tests in detail
 
